@@ -1,0 +1,21 @@
+# Notes
+
+## Open questions about the spec
+- **Which notebook format?** The spec names none. This reads Python in the "percent" format, with
+  the counter on each cell's marker, as in `# %% [3]`.
+- **What if a variable is defined only by cells that ran later?** That happens when the author ran
+  the defining cell again, which erased its earlier counter. The counters then point to no cell, so
+  the read is reported as a missing definition, and no cell moves on its account.
+- **What if two cells have the same counter,** as after a kernel restart? The upper one is taken to
+  have run first, and that guess is reported.
+- **How strongly is the existing order favored?** Few cells move, but not always the fewest
+  possible, since no fast way to find those is known.
+
+## Rules that must always hold
+1. When I run the result from the top, each variable comes from the cell that the counters say it
+   came from.
+2. Each of my cells appears exactly once, with its text unchanged.
+3. A notebook that's already in a good order comes back exactly as it was.
+4. My prose stays directly above the code that it explains.
+5. I'm told of every variable that has no definition.
+6. Code that the tool can't follow is refused, and my file is left as it was.
