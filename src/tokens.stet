@@ -1,0 +1,149 @@
+// Splits Python into statements, and those into tokens that nest as their brackets do.
+import scan { Scanner }
+import unicode
+
+pub type Token =
+  | word(Text)    // A name or a keyword.
+  | symbol(Text)  // An operator, a comma or a dot.
+  | literal       // A number or a string.
+  | group(Bracket, List<Token>)
+
+pub table Bracket | open: Str | close: Str {
+  round           | "("       | ")"
+  square          | "["       | "]"
+  curly           | "\{"      | "}"
+}
+
+pub data Statement { offset: Size, tokens: List<Token> }
+
+// Code that isn't Python, or isn't a simple statement.
+pub data Rejected { offset: Size, message: Text }
+
+// Python's own limit.
+const max_nesting = 200
+
+const blanks = ascii_set(" \t\u{c}")
+const line_breaks = ascii_set("\r\n")
+const number_bytes = ascii_set_where(c => c.is_digit() or c.is_letter() or c is '_' | '.')
+const string_prefixes: List<Text> = ["r", "u", "b", "br", "rb"]
+
+// A symbol is listed before those that it begins with.
+const symbols: List<Text> = [
+  "**=", "//=", ">>=", "<<=", "**", "//", ">>", "<<", "==", "!=", "<=", ">=", ":=", "+=", "-=",
+  "*=", "/=", "%=", "@=", "&=", "|=", "^=", "+", "-", "*", "/", "%", "@", "&", "|", "^", "~", "<",
+  ">", "=", ".", ",", ":",
+]
+
+fn is_name_char(c: Char) -> Bool {
+  c is 'a'..='z' | 'A'..='Z' | '0'..='9' | '_' or (Int(c) > 127 and not c.is_space())
+}
+
+fn eat_line_break(edit input: Scanner) -> Bool { input.eat("\n") or input.eat("\r\n") }
+
+// Skips blanks and comments, and joins lines that end in a backslash.
+fn skip_blanks(edit input: Scanner) {
+  loop {
+    input.skip_while(blanks)
+    if input.eat("#") { _ = input.eat_until_one_of(line_breaks) }
+    if not (input.eat("\\\n") or input.eat("\\\r\n")) { return }
+    if input.is_at_end() {
+      fail Rejected { offset: input.offset() - 1, message: "the cell ends in a backslash" }
+    }
+  }
+}
+
+fn read_group(edit input: Scanner, bracket: Bracket, depth: Int) -> Token {
+  offset = input.offset()
+  var tokens = List<Token>()
+  loop {
+    skip_blanks(edit input)
+    if input.eat(bracket.close) { return :group(bracket, tokens) }
+    if input.is_at_end() {
+      fail Rejected { offset, message: "`{bracket.open}` is never closed" }
+    }
+
+    if not eat_line_break(edit input) { tokens.push(read_token(edit input, depth + 1)) }
+  }
+}
+
+fn eat_opening_quote(edit input: Scanner) -> Str? {
+  for quote in [`"""`, "'''", `"`, "'"] {
+    if input.eat(quote) { return quote }
+  }
+
+  none
+}
+
+// Reads a string from just after its opening quote.
+fn read_string(edit input: Scanner, quote: Str) -> Token {
+  offset = input.offset()
+  while not input.eat(quote) {
+    if input.is_at_end() or (quote.size == 1 and input.peek() == '\n') {
+      fail Rejected { offset, message: "a string is never closed" }
+    }
+
+    // Even in a raw string, a backslash keeps the next quote from closing it.
+    if input.eat("\\") and eat_line_break(edit input) { continue }
+    _ = input.next()
+  }
+
+  :literal
+}
+
+// `depth` is the number of brackets that are open around the token.
+fn read_token(edit input: Scanner, depth: Int) -> Token {
+  offset = input.offset()
+  if depth > max_nesting {
+    fail Rejected { offset, message: "brackets are nested too deeply" }
+  }
+
+  if input.peek() is some('0'..='9') {
+    input.skip_while(number_bytes)
+    return :literal
+  }
+
+  word = input.eat_chars_while(is_name_char)
+  if word.is_empty() or string_prefixes.has(word.lower_ascii()) {
+    if eat_opening_quote(edit input) is some(quote) { return read_string(edit input, quote) }
+  }
+
+  // Python takes names with the same NFKC form to be one variable.
+  if not word.is_empty() { return :word(unicode.nfkc(word)) }
+
+  for bracket in Bracket.all {
+    if input.eat(bracket.open) { return read_group(edit input, bracket, depth) }
+  }
+
+  for symbol in symbols {
+    if input.eat(symbol) { return :symbol(symbol) }
+  }
+
+  unexpected = input.peek() else panic("callers stop at the end of the code")
+  fail Rejected { offset, message: "unexpected `{unexpected}`" }
+}
+
+// Reads the statements up to the end of a line, or further if brackets or strings are open there.
+fn read_line(edit input: Scanner, edit statements: List<Statement>) {
+  start = input.offset()
+  var tokens = List<Token>()
+  loop {
+    skip_blanks(edit input)
+    is_last = input.is_at_end() or eat_line_break(edit input)
+    if not is_last and not input.eat(";") {
+      tokens.push(read_token(edit input, 0))
+      continue
+    }
+
+    if not tokens.is_empty() {
+      statements.push(Statement { offset: start, tokens: replace(edit tokens, []) })
+    }
+
+    if is_last { return }
+  }
+}
+
+pub fn read_statements(code: Str) -> List<Statement> {
+  var input = scan.new(code), statements = List<Statement>()
+  while not input.is_at_end() { read_line(edit input, edit statements) }
+  statements
+}
