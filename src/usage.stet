@@ -1,0 +1,127 @@
+// Works out which variables a cell takes from other cells, and which it sets.
+import ./expressions { name_of, names_read }
+import ./tokens { Rejected, Statement, Token, read_statements }
+
+// `reads` leaves out a variable that the cell has already set by the time it reads it.
+pub data Usage { reads: Set<Text> = Set(), writes: Set<Text> = Set() }
+
+// What these statements set can depend on the data, or on when they're called.
+const unsupported_keywords: List<Text> = [
+  "async", "break", "class", "continue", "def", "del", "elif", "else", "except", "finally", "for",
+  "global", "if", "nonlocal", "return", "try", "while", "with",
+]
+
+const updating_operators: List<Text> = [
+  "+=", "-=", "*=", "/=", "//=", "%=", "**=", "@=", "&=", "|=", "^=", ">>=", "<<=",
+]
+
+// Why a statement is rejected.
+data Unsupported { message: Text }
+
+fn unsupported(what: Str) -> Unsupported {
+  Unsupported {
+    message: "{what} isn't supported, only simple assignments, imports and expressions",
+  }
+}
+
+fn is_comma(token: Token) -> Bool { token is :symbol(",") }
+
+fn is_updating_operator(token: Token) -> Bool {
+  token is :symbol(symbol) and updating_operators.has(symbol)
+}
+
+fn has_walrus(tokens: [Token]) -> Bool {
+  tokens.any(token => token is :symbol(":=") or (token is :group(_, inner) and has_walrus(inner)))
+}
+
+fn Usage.evaluate(edit self, expression: [Token]) {
+  for name in names_read(expression) {
+    if not @writes.has(name) { @reads.add(name) }
+  }
+}
+
+// Handles what stands left of an `=`, which may be several targets.
+fn Usage.assign(edit self, targets: [Token]) {
+  for target in targets.split_where(is_comma) {
+    match target {
+      [] => {}
+      [:symbol("*"), ..] => @assign_one(target[1..])
+      else => @assign_one(target)
+    }
+  }
+}
+
+fn Usage.assign_one(edit self, target: [Token]) {
+  if target is [:group(:round | :square, inner)] { return @assign(inner) }
+
+  is_place = target is [_] | [_, :symbol(".") | :group(_, _), ..]
+  name = if is_place { name_of(target[0]) } else { none }
+  variable = name else fail Unsupported { message: "expected a variable left of `=`" }
+
+  // `table["a"] = 1` makes a new version of `table` out of the old one.
+  if target.size > 1 { @evaluate(target) }
+  @writes.add(variable)
+}
+
+// Handles the list after `import`, such as `os.path, numpy as np`.
+fn Usage.import_names(edit self, list: [Token]) {
+  if list is [:group(:round, inner)] { return @import_names(inner) }
+
+  for item in list.split_where(is_comma) {
+    match item {
+      [] => {}
+      [.., :word("as"), :word(name)] | [:word(name), ..] => @writes.add(name)
+      [:symbol("*")] => fail unsupported("`import *`")
+      else => fail Unsupported { message: "expected a name to import" }
+    }
+  }
+}
+
+// Handles `a = b = value`, `a: Type = value`, or an expression by itself.
+fn Usage.run_assignment(edit self, tokens: [Token]) {
+  parts = tokens.split_where(token => token is :symbol("="))
+  value = parts[parts.size - 1]
+  if parts.any(part => part.is_empty()) {
+    fail Unsupported { message: "expected something on each side of `=`" }
+  }
+
+  // `a: Type` alone neither reads `a` nor sets it.
+  if parts.size == 1 and value is [:word(_), :symbol(":"), ..] { return @evaluate(value[2..]) }
+
+  @evaluate(value)
+  for target in parts[..parts.size - 1] {
+    colon = target.find(:symbol(":")) else target.size
+    @assign(target[..colon])
+    @evaluate(target[colon..])
+  }
+}
+
+fn Usage.run(edit self, tokens: [Token]) {
+  if has_walrus(tokens) { fail unsupported("`:=`") }
+
+  match tokens {
+    [:word(word), ..] if unsupported_keywords.has(word) => fail unsupported("`{word}`")
+    [:word(_), .., :symbol(":")] => fail unsupported("a block")
+    [:symbol("%"), ..] => fail unsupported("a `%` command")
+    [:word("import" | "from"), ..] => {
+      at = tokens.find(:word("import")) else fail Unsupported { message: "expected `import`" }
+      @import_names(tokens[at + 1..])
+    }
+    else => {
+      at = tokens.find_where(is_updating_operator) else return @run_assignment(tokens)
+      @evaluate(tokens)
+      @assign_one(tokens[..at])
+    }
+  }
+}
+
+pub fn of_code(code: Str) -> Usage {
+  var usage = Usage {}
+  for statement in read_statements(code) {
+    usage.run(statement.tokens) catch e {
+      fail Rejected { offset: statement.offset, message: e.message }
+    }
+  }
+
+  usage
+}

@@ -1,0 +1,55 @@
+// Shows the variables that the code reads, and then those that it sets.
+fn shown(code: Str) -> Text {
+  usage = of_code(code)
+  "{usage.reads.keys().join(" ")} -> {usage.writes.keys().join(" ")}".trim()
+}
+
+test "assignments" {
+  expect shown("a = b + c * b") == "b c -> a"
+  expect shown("a = b = c") == "c -> a b"
+  expect shown("a, (b, *c), [d] = e") == "e -> a b c d"
+  expect shown("a, b = b, a") == "b a -> a b"
+  expect shown("a: T = b") == "b T -> a"
+  expect shown("a: T") == "T ->"
+  expect shown("a = b if c == d else None") == "b c d -> a"
+}
+
+test "an update reads the variable and sets it" {
+  expect shown("a += b") == "a b -> a"
+  expect shown("a[i:j] = b") == "b a i j -> a"
+  expect shown("a.b.c //= 2") == "a -> a"
+}
+
+test "a variable that the cell has already set doesn't come from another" {
+  expect shown("a = 1; b = a\na += b") == "-> a b"
+  expect shown("b = a\na = 1") == "a -> b a"
+}
+
+test "attributes and the labels of arguments aren't variables" {
+  expect shown("print(a.b.c(d), sep=e)") == "print a d e ->"
+}
+
+test "imports" {
+  expect shown("import os.path, numpy as np, a.b as c") == "-> os np c"
+  expect shown("from ..a.b import (c,\n  d as e,\n)") == "-> c e"
+}
+
+test "a statement that can't be followed is rejected, at its line" {
+  code = each(
+    "for a in b: c = a",
+    "if a:\n  b = 1",
+    "def f(): pass",
+    "del a",
+    "match a:",
+    "f((a := 1))",
+    "from a import *",
+    "%time a = 1",
+    "1 = a",
+    "a =",
+    "= a",
+    "a + b = c",
+    "type A = int",
+    "+= 1",
+  )
+  expect of_code("a = 1\n{code}") fails Rejected { offset: 6, .. }
+}
