@@ -79,17 +79,20 @@ fn Usage.import_names(edit self, list: [Token]) {
 
 // Handles `a = b = value`, `a: Type = value`, or an expression by itself.
 fn Usage.run_assignment(edit self, tokens: [Token]) {
-  parts = tokens.split_where(token => token is :symbol("="))
-  value = parts[parts.size - 1]
-  if parts.any(part => part.is_empty()) {
+  // After `lambda`, an `=` gives a parameter its default.
+  lambda = tokens.find(:word("lambda")) else tokens.size
+  parts = tokens[..lambda].split_where(token => token is :symbol("="))
+  targets = parts[..parts.size - 1]
+  value = tokens[lambda - parts[parts.size - 1].size..]
+  if value.is_empty() or targets.any(target => target.is_empty()) {
     fail Unsupported { message: "expected something on each side of `=`" }
   }
 
   // `a: Type` alone neither reads `a` nor sets it.
-  if parts.size == 1 and value is [:word(_), :symbol(":"), ..] { return @evaluate(value[2..]) }
+  if targets.is_empty() and value is [:word(_), :symbol(":"), ..] { return @evaluate(value[2..]) }
 
   @evaluate(value)
-  for target in parts[..parts.size - 1] {
+  for target in targets {
     colon = target.find(:symbol(":")) else target.size
     @assign(target[..colon])
     @evaluate(target[colon..])

@@ -53,3 +53,18 @@ test "a statement that can't be followed is rejected, at its line" {
   )
   expect of_code("a = 1\n{code}") fails Rejected { offset: 6, .. }
 }
+
+test "a comprehension's variables are its own" {
+  expect shown("a = [b * c for b in d if b > e]") == "d c e -> a"
+  expect shown("a = \{k: v for row in b for k, (v, _) in row}") == "b -> a"
+  expect shown("a = [a for a in a]") == "a -> a"
+  expect shown("sum(b for b in c) + b") == "sum c b ->"
+}
+
+test "a lambda's parameters are its own" {
+  expect shown("f = lambda a, *b, c=a: a + b + c + d") == "a d -> f"
+  expect shown("sorted(b, key=lambda a: (a, c), reverse=a)") == "sorted b c a ->"
+  expect shown("lambda a: lambda b=a: a + b + c") == "c ->"
+  expect shown("[lambda a: a + b for b in a]") == "a ->"
+  expect shown("f = " + "lambda: ".repeat(100_000) + "a") == "a -> f"
+}
