@@ -25,7 +25,7 @@ const max_nesting = 200
 const blanks = ascii_set(" \t\u{c}")
 const line_breaks = ascii_set("\r\n")
 const number_bytes = ascii_set_where(c => c.is_digit() or c.is_letter() or c is '_' | '.')
-const string_prefixes: List<Text> = ["r", "u", "b", "br", "rb"]
+const string_prefixes: List<Text> = ["r", "u", "b", "br", "rb", "f", "fr", "rf", "t", "tr", "rt"]
 
 // A symbol is listed before those that it begins with.
 const symbols: List<Text> = [
@@ -74,20 +74,65 @@ fn eat_opening_quote(edit input: Scanner) -> Str? {
   none
 }
 
-// Reads a string from just after its opening quote.
-fn read_string(edit input: Scanner, quote: Str) -> Token {
+// Reads the format after the `:` in an f-string's field, which may have fields of its own.
+fn read_format(edit input: Scanner, edit fields: List<Token>, depth: Int) {
+  while not input.eat("}") {
+    if input.eat("\{") {
+      read_field(edit input, edit fields, depth + 1)
+    } else if input.next() is none {
+      return  // The string's reader reports this.
+    }
+  }
+}
+
+// Reads an f-string's field, such as `{a + b=!r:>{width}}`, from just after its opening brace.
+fn read_field(edit input: Scanner, edit fields: List<Token>, depth: Int) {
   offset = input.offset()
+  check_nesting(offset, depth)
+
+  var tokens = List<Token>()
+  loop {
+    skip_blanks(edit input)
+    if eat_line_break(edit input) or input.eat("!r") or input.eat("!s") or input.eat("!a") {
+      continue
+    }
+
+    if input.is_at_end() { fail Rejected { offset, message: "`\{` is never closed" } }
+    if input.peek() is some(':' | '}') { break }
+    tokens.push(read_token(edit input, depth + 1))
+  }
+
+  if tokens.last() is some(:symbol("=")) { _ = tokens.pop() }
+  fields.push(:group(:round, tokens))
+  read_format(edit input, edit fields, depth)
+}
+
+// Reads a string from just after its opening quote. An f-string becomes a group of its fields.
+fn read_string(edit input: Scanner, prefix: Str, quote: Str, depth: Int) -> Token {
+  offset = input.offset()
+  has_fields = prefix.has('f') or prefix.has('t')
+  var fields = List<Token>()
   while not input.eat(quote) {
     if input.is_at_end() or (quote.size == 1 and input.peek() == '\n') {
       fail Rejected { offset, message: "a string is never closed" }
     }
 
-    // Even in a raw string, a backslash keeps the next quote from closing it.
-    if input.eat("\\") and eat_line_break(edit input) { continue }
-    _ = input.next()
+    if has_fields and input.eat("\{") {
+      if not input.eat("\{") { read_field(edit input, edit fields, depth) }
+    } else if input.next() == '\\' {
+      // `\N{…}` names a character. Even in a raw string, `\"` doesn't close the string.
+      is_skipped = eat_line_break(edit input) or (not prefix.has('r') and input.eat("N\{"))
+      if not is_skipped and input.peek() != '{' { _ = input.next() }
+    }
   }
 
-  :literal
+  if has_fields { :group(:curly, fields) } else { :literal }
+}
+
+fn check_nesting(offset: Size, depth: Int) {
+  if depth > max_nesting {
+    fail Rejected { offset, message: "brackets are nested too deeply" }
+  }
 }
 
 // `depth` is the number of brackets that are open around the token.
@@ -104,7 +149,9 @@ fn read_token(edit input: Scanner, depth: Int) -> Token {
 
   word = input.eat_chars_while(is_name_char)
   if word.is_empty() or string_prefixes.has(word.lower_ascii()) {
-    if eat_opening_quote(edit input) is some(quote) { return read_string(edit input, quote) }
+    if eat_opening_quote(edit input) is some(quote) {
+      return read_string(edit input, word.lower_ascii(), quote, depth)
+    }
   }
 
   // Python takes names with the same NFKC form to be one variable.

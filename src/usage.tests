@@ -68,3 +68,10 @@ test "a lambda's parameters are its own" {
   expect shown("[lambda a: a + b for b in a]") == "a ->"
   expect shown("f = " + "lambda: ".repeat(100_000) + "a") == "a -> f"
 }
+
+test "an f-string reads the variables in its fields" {
+  expect shown(`a = f"{b} {{c}} {d['e']!r:>{f}.2f} {g=} {h != i:=^5}"`) == "b d f g h i -> a"
+  expect shown(`F'{f"{a}"}' + '{b}'`) == "a ->"
+  expect shown(`f"\N{DASH} \{a} \" {b}" + rf"\N{c}"`) == "a b c ->"
+  expect of_code(each(`f"{a`, `f"{a:b"`, "f'" + "\{a:".repeat(100_000))) fails Rejected { .. }
+}
