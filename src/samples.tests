@@ -8,3 +8,20 @@ pub fn cell(counter: Size?, line: Str) -> Summary {
   (writes, reads) = line.cut('=')
   Summary { counter, reads: names(reads else ""), writes: names(writes) }
 }
+
+// With so few names and counters, generated cells often share them.
+type Name = a | b | c | d
+type Counter = Size where it < 12
+pub data Sample { counter: Counter, has_run: u8, reads: (Name?, Name?), writes: (Name?, Name?) }
+
+fn distinct_names(pair: (Name?, Name?)) -> List<Text> {
+  Name.all.filter(name => pair.0 == name or pair.1 == name).map(name => copy name.name)
+}
+
+pub fn Sample.summary(self) -> Summary {
+  Summary {
+    counter: if @has_run % 8 == 7 { none } else { @counter },
+    reads: distinct_names(@reads),
+    writes: distinct_names(@writes),
+  }
+}

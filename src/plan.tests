@@ -1,0 +1,42 @@
+import ./links { find_links, honors }
+import ./samples { Sample, cell }
+
+fn planned(cells: [Summary]) -> List<Size> { propose(cells, find_links(cells, Set())) }
+
+test "a writer that comes between a source and its reader moves out" {
+  expect planned([cell(1, "a ="), cell(3, "a ="), cell(2, "= a")]) == [0, 2, 1]
+}
+
+test "sections that reuse a name keep their order, though they ran the other way round" {
+  expect planned([cell(3, "t ="), cell(4, "= t"), cell(2, "= t"), cell(1, "t =")]) == [0, 1, 3, 2]
+  expect planned([cell(3, "t ="), cell(1, "t ="), cell(4, "= t"), cell(2, "= t")]) == [0, 2, 1, 3]
+}
+
+test "such sections swap if the upper one needs the lower one's result" {
+  cells = [cell(3, "t ="), cell(4, "= t a"), cell(1, "t ="), cell(2, "a = t")]
+  expect planned(cells) == [2, 3, 0, 1]
+}
+
+test "cells that only share a scratch name don't drag each other along" {
+  cells = [
+    cell(5, "t = a"),
+    cell(3, "t ="),
+    cell(2, "t ="),
+    cell(1, "t a ="),
+    cell(6, "t ="),
+    cell(7, "= t"),
+  ]
+  expect planned(cells) == [3, 0, 1, 2, 4, 5]
+}
+
+test "a cell that never ran can't overwrite what another needs" {
+  expect planned([cell(1, "a ="), cell(none, "a ="), cell(2, "= a")]) == [0, 2, 1]
+}
+
+test "every proposal has each cell once, and honors the links" (samples: List<Sample>) {
+  cells = samples.map(sample => sample.summary())
+  links = find_links(cells, Set.of(["d"]))
+  order = propose(cells, links)
+  expect order.sorted() == List.filled_by(cells.size, index => index)
+  expect honors(cells, order, links)
+}
