@@ -2,7 +2,9 @@
 import cli
 import io
 import system
+import ./analysis { analyze }
 import ./notebook { Unreadable }
+import ./order
 
 // Reorders a notebook's cells so that it runs from the top as it did for its author.
 data Options {
@@ -16,7 +18,8 @@ const exit_failed: u8 = 2
 fn run(options: Options) -> u8 {
   input = io.reader_or_stdin(options.file?.path()).read_all()
   book = notebook.parse(notebook.decode(input))
-  io.write_stdout(book.render(List.filled_by(book.cells.size, index => Size(index))))
+  found = analyze(book)
+  io.write_stdout(book.render(order.choose(found.cells, found.links)))
   0
 }
 

@@ -26,3 +26,40 @@ test "input that can't be read is refused" with scenarios {
       == refusal("line 1: no cells: each begins with a line such as `# %% [3]`")
   })
 }
+
+const header = "# Sales\nimport math\n\n"
+const total = "# %% [markdown]\n# The total.\n\n# %% [3]\ntotal = math.ceil(price * 2)\n\n"
+const price = "# %% [markdown]\n# The price.\n\n# %% [2]\nprice = 4.2  # each\n\n"
+const footer = "# %% [markdown]\n# The end.\n"
+
+test "cells move with their prose, between the header and the footer" with scenarios {
+  with_tool(() => {
+    expect run_command("", input: header + total + price + footer)
+      == CommandResult { stdout: header + price + total + footer }
+  })
+}
+
+test "a notebook that works isn't rearranged, whatever order it ran in" with scenarios {
+  text = "# %% [3]\na = 1\n# %% [9]\nprint(a)\n# %% [1]\na = 2\n# %% [2]\nprint(a)"
+  with_tool(() => {
+    expect run_command("", input: text) == CommandResult { stdout: text }
+  })
+}
+
+test "a builtin, or a name from the header, is read before a cell replaces it" with scenarios {
+  name = each("sum", "math")
+  replaces = "# %% [2]\n{name} = 1\n"
+  reads = "# %% [1]\nprint({name})\n"
+  with_tool(() => {
+    expect run_command("", input: header + replaces + reads).stdout == header + reads + replaces
+  })
+}
+
+test "code that can't be followed is refused, with its line" with scenarios {
+  with_tool(() => {
+    expect run_command("", input: header + price + "# %% [4]\na = 1\nfor b in c:\n  a = b\n")
+      == refusal("line 12: `for` isn't supported, only simple assignments, imports and expressions")
+    expect run_command("", input: "\u{FEFF}\na = (\n" + price)
+      == refusal("line 2: `(` is never closed")
+  })
+}

@@ -98,7 +98,7 @@ pub fn propose(cells: [Summary], links: [Link]) -> List<Size> {
   // handover between two turns that ran the other way round, so each pass leaves fewer such pairs.
   loop {
     handovers = variables.map(variable => variable.handovers())
-    edges = supplies + handovers.flat_map(group => group.map(handover => handover.edge))
+    edges = copy supplies + handovers.flat_map(group => group.map(handover => handover.edge))
     cycles = Cycles(cells.size, edges)
     if not edges.any(edge => cycles.has(edge)) { return arrange(cells.size, edges) }
 

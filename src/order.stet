@@ -1,0 +1,20 @@
+// Decides the order of the cells. The planner only proposes one, and it's checked here.
+import ./links { Link, Summary, honors }
+import ./plan
+
+// Whether `order` lists each of `count` cells exactly once.
+fn has_each_once(order: [Size], count: Size) -> Bool {
+  order.sorted() == List.filled_by(count, index => Size(index))
+}
+
+pub fn choose(cells: [Summary], links: [Link]) -> List<Size> {
+  unchanged = List.filled_by(cells.size, index => Size(index))
+  if honors(cells, unchanged, links) { return unchanged }
+
+  order = plan.propose(cells, links)
+  if not has_each_once(order, cells.size) or not honors(cells, order, links) {
+    panic("the planner proposed a wrong order")
+  }
+
+  order
+}
