@@ -5,7 +5,12 @@ import ./links { Link, Summary, find_links }
 import ./notebook { Notebook, Unreadable, byte_order_mark }
 import ./usage { Usage }
 
-pub data Analysis { cells: List<Summary>, links: List<Link> }
+pub data Analysis {
+  cells: List<Summary>,
+  given: Set<Text>,  // The names that exist before the first cell runs.
+  links: List<Link>,
+  missing_in_header: List<Text>,
+}
 
 fn usage_of(code: Str, first_line: Int) -> Usage {
   usage.of_code(code) catch rejected {
@@ -24,5 +29,6 @@ pub fn analyze(book: Notebook) -> Analysis {
     Summary { counter: cell.counter, reads: used.reads.keys(), writes: used.writes.keys() }
   })
 
-  Analysis { links: find_links(cells, given), cells }
+  missing_in_header = header.reads.difference(builtins.names).keys()
+  Analysis { links: find_links(cells, given), cells, given, missing_in_header }
 }

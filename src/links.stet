@@ -39,3 +39,19 @@ pub fn honors(cells: [Summary], order: [Size], links: [Link]) -> Bool {
   actual = replay(cells, order)
   links.all(link => actual.has(link))
 }
+
+// Returns the reads that have no definition, each with the source that it gets in `order`. A cell
+// that ran lacks one if no cell that defines the name ran before it. A cell that never ran lacks
+// one if none comes above it.
+pub fn find_missing(cells: [Summary], given: Set<Text>, order: [Size]) -> List<Link> {
+  as_run = replay(cells, run_order(cells))
+  replay(cells, order).keys().filter(link => {
+    is_undefined = if cells[link.reader].counter is none {
+      link.source is none
+    } else {
+      as_run.has(Link { ..link, source: none })
+    }
+
+    is_undefined and not given.has(link.name)
+  })
+}

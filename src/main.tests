@@ -63,3 +63,48 @@ test "code that can't be followed is refused, with its line" with scenarios {
       == refusal("line 2: `(` is never closed")
   })
 }
+
+// Expects the notebook to come back unchanged, with these problems.
+fn expect_problems(text: Str, problems: [Str]) {
+  stderr = problems.map(problem => "straighten: {problem}\n").join("")
+  expect run_command("", input: text) == CommandResult { exit_code: 1, stdout: text, stderr }
+}
+
+test "missing definitions are reported, and move nothing" with scenarios {
+  with_tool(() => {
+    expect_problems("# %% [1]\na += len(b) + b\n", [
+      "line 1: cell [1] reads `a`, but no other cell defines it",
+      "line 1: cell [1] reads `b`, but no other cell defines it",
+    ])
+    expect_problems("# %% [5]\na = 1\n# %% [2]\nb = a\n", [
+      "line 3: cell [2] reads `a`, but no cell that ran before it defines it; it will get the value from cell [5] at line 1",
+    ])
+    expect_problems("# %% [2]\nb = a\n# %% [ ]\na = 1\n", [
+      "line 1: cell [2] reads `a`, but no cell that ran before it defines it, and none above it does",
+    ])
+    expect_problems("# %% [ ]\nb = a\n# %% [1]\na = 1\n# %% [ ]\nc = a + b\n", [
+      "line 1: cell [ ] reads `a`, but no cell above it defines it",
+    ])
+    expect_problems("b = a\n# %% [1]\na = b\n", [
+      "line 1: the header reads `a`, but doesn't define it first",
+    ])
+  })
+}
+
+test "a missing definition doesn't stop the rest from being straightened" with scenarios {
+  with_tool(() => {
+    expect run_command("", input: total + price) == CommandResult {
+      exit_code: 1,
+      stdout: price + total,
+      stderr: "straighten: line 4: cell [3] reads `math`, but no other cell defines it\n",
+    }
+  })
+}
+
+test "a repeated counter is reported" with scenarios {
+  with_tool(() => {
+    expect_problems("# %% [1]\na = 1\n# %% [1]\nb = a\n# %% [ ]\n# %% [ ]\n", [
+      "line 3: cell [1] has the same counter as line 1, and is taken to have run later",
+    ])
+  })
+}

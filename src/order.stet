@@ -7,7 +7,7 @@ fn has_each_once(order: [Size], count: Size) -> Bool {
   order.sorted() == List.filled_by(count, index => Size(index))
 }
 
-pub fn choose(cells: [Summary], links: [Link]) -> List<Size> {
+pub fn choose_order(cells: [Summary], links: [Link]) -> List<Size> {
   unchanged = List.filled_by(cells.size, index => Size(index))
   if honors(cells, unchanged, links) { return unchanged }
 

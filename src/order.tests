@@ -28,7 +28,7 @@ fn is_right(cells: [Summary], order: [Size]) -> Bool {
   true
 }
 
-fn chosen(cells: [Summary]) -> List<Size> { choose(cells, links.find_links(cells, Set())) }
+fn chosen(cells: [Summary]) -> List<Size> { choose_order(cells, links.find_links(cells, Set())) }
 
 test "the order agrees with a model of the spec" (samples: List<Sample>) {
   cells = samples.map(sample => sample.summary())

@@ -1,0 +1,66 @@
+// Words what the user is told. Its line numbers are those of the input.
+import ./analysis { Analysis }
+import ./links { Link, find_missing }
+import ./notebook { Cell, Notebook }
+
+pub data Problem { line: Int, message: Text }
+
+fn label(cell: Cell) -> Text {
+  if cell.counter is some(counter) { "cell [{counter}]" } else { "cell [ ]" }
+}
+
+fn label_with_line(cell: Cell) -> Text { "{label(cell)} at line {cell.line}" }
+
+// `writers` has the cells that define the missing name.
+fn describe_missing(book: Notebook, missing: Link, writers: [Size]) -> Problem {
+  reader = book.cells[missing.reader]
+  reason = if writers.all(writer => writer == missing.reader) {
+    "no other cell defines it"
+  } else if reader.counter is none {
+    "no cell above it defines it"
+  } else if missing.source is some(source) {
+    "no cell that ran before it defines it; it will get the value from "
+      + label_with_line(book.cells[source])
+  } else {
+    "no cell that ran before it defines it, and none above it does"
+  }
+
+  Problem { line: reader.line, message: "{label(reader)} reads `{missing.name}`, but {reason}" }
+}
+
+fn missing_definitions(book: Notebook, found: Analysis, order: [Size]) -> List<Problem> {
+  var writers = Map<Text, List<Size>>()
+  for index, cell in found.cells {
+    for name in cell.writes { writers.get_or_insert(name, []).push(index) }
+  }
+
+  in_header = found.missing_in_header.map(name => {
+    Problem { line: 1, message: "the header reads `{name}`, but doesn't define it first" }
+  })
+
+  in_header + find_missing(found.cells, found.given, order).map(missing => {
+    describe_missing(book, missing, writers.get(missing.name) else [])
+  })
+}
+
+fn repeated_counters(book: Notebook) -> List<Problem> {
+  var repeats = List<Problem>(), lines = Map<Size, Int>()
+  for cell in book.cells {
+    counter = cell.counter else continue
+    if lines.get(counter) is some(line) {
+      message = "{label(cell)} has the same counter as line {line}, and is taken to have run later"
+      repeats.push(Problem { line: cell.line, message })
+    }
+
+    lines[counter] = cell.line
+  }
+
+  repeats
+}
+
+// Returns what may keep the notebook from doing in `order` what it did for its author.
+pub fn problems(book: Notebook, found: Analysis, order: [Size]) -> List<Problem> {
+  (repeated_counters(book) + missing_definitions(book, found, order)).sorted_by(
+    problem => problem.line
+  )
+}
