@@ -18,6 +18,8 @@ pub fn replay(cells: [Summary], order: [Size]) -> Set<Link> {
   links
 }
 
+pub fn file_order(count: Size) -> List<Size> { List.filled_by(count, index => Size(index)) }
+
 // The order in which the author ran the cells, followed by those that never ran.
 pub fn run_order(cells: [Summary]) -> List<Size> {
   List

@@ -1,14 +1,12 @@
 // Decides the order of the cells. The planner only proposes one, and it's checked here.
-import ./links { Link, Summary, honors }
+import ./links { Link, Summary, file_order, honors }
 import ./plan
 
 // Whether `order` lists each of `count` cells exactly once.
-fn has_each_once(order: [Size], count: Size) -> Bool {
-  order.sorted() == List.filled_by(count, index => Size(index))
-}
+fn has_each_once(order: [Size], count: Size) -> Bool { order.sorted() == file_order(count) }
 
 pub fn choose_order(cells: [Summary], links: [Link]) -> List<Size> {
-  unchanged = List.filled_by(cells.size, index => Size(index))
+  unchanged = file_order(cells.size)
   if honors(cells, unchanged, links) { return unchanged }
 
   order = plan.propose(cells, links)

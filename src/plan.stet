@@ -6,7 +6,7 @@
 // back to the order in which they ran, which is known to work.
 import graph
 import ./arrange { Edge, arrange }
-import ./links { Link, Summary, run_order }
+import ./links { Link, Summary, file_order, replay, run_order }
 
 // `writers` is in the order of their turns, and `readers` is keyed by their source.
 type Variable { writers: List<Size> = [], readers: Map<Size?, List<Size>> = Map() }
@@ -87,12 +87,31 @@ fn Cycles.new(count: Size, edges: [Edge]) -> Cycles {
 
 fn Cycles.has(self, edge: Edge) -> Bool { @components[edge.above] == @components[edge.below] }
 
+fn edge_of(link: Link) -> Edge? { Edge { above: try link.source, below: link.reader } }
+
+// The counters say nothing about a read whose cell never ran, or whose source was run again later.
+// But if it has a definition above it in the file, it's better to keep that there.
+fn find_hints(cells: [Summary], links: [Link]) -> List<Edge> {
+  linked = Set.of(links.map(link => (link.reader, link.name)))
+  replay(cells, file_order(cells.size))
+    .keys()
+    .filter(link => not linked.has((link.reader, link.name)))
+    .filter_map(edge_of)
+}
+
+// Follows all of the edges, and those hints that don't close a cycle.
+fn arrange_with_hints(count: Size, edges: [Edge], hints: [Edge]) -> List<Size> {
+  cycles = Cycles(count, edges + hints)
+  arrange(count, edges + hints.filter(hint => not cycles.has(hint)))
+}
+
 pub fn propose(cells: [Summary], links: [Link]) -> List<Size> {
   var ranks = List.filled(cells.size, Size(0))
   for rank, cell in run_order(cells) { ranks[cell] = rank }
 
-  supplies = links.filter_map(link => Edge { above: try link.source, below: link.reader })
-  var variables = variables_of(cells, links, arrange(cells.size, supplies))
+  supplies = links.filter_map(edge_of)
+  hints = find_hints(cells, links)
+  var variables = variables_of(cells, links, arrange_with_hints(cells.size, supplies, hints))
 
   // This ends, because a cycle has an edge that goes against the run order. That can only be a
   // handover between two turns that ran the other way round, so each pass leaves fewer such pairs.
@@ -100,7 +119,9 @@ pub fn propose(cells: [Summary], links: [Link]) -> List<Size> {
     handovers = variables.map(variable => variable.handovers())
     edges = copy supplies + handovers.flat_map(group => group.map(handover => handover.edge))
     cycles = Cycles(cells.size, edges)
-    if not edges.any(edge => cycles.has(edge)) { return arrange(cells.size, edges) }
+    if not edges.any(edge => cycles.has(edge)) {
+      return arrange_with_hints(cells.size, edges, hints)
+    }
 
     for at, candidates in handovers {
       variables[at].restore_run_order(

@@ -33,6 +33,17 @@ test "a cell that never ran can't overwrite what another needs" {
   expect planned([cell(1, "a ="), cell(none, "a ="), cell(2, "= a")]) == [0, 2, 1]
 }
 
+test "a read without a link keeps the definition that's above it" {
+  // The cell that sets `a` was run again, after the one that reads it.
+  expect planned([cell(3, "= b"), cell(5, "a ="), cell(2, "b = a")]) == [1, 2, 0]
+  expect planned([cell(3, "a = b c"), cell(none, "= a"), cell(1, "b ="), cell(2, "c =")])
+    == [2, 3, 0, 1]
+}
+
+test "a link wins over such a definition" {
+  expect planned([cell(2, "a = b"), cell(1, "b = a")]) == [1, 0]
+}
+
 test "every proposal has each cell once, and honors the links" (samples: List<Sample>) {
   cells = samples.map(sample => sample.summary())
   links = find_links(cells, Set.of(["d"]))
