@@ -2,6 +2,7 @@
 import cli
 import io
 import ./analysis { analyze }
+import ./links { file_order }
 import ./notebook { Unreadable }
 import ./order { choose_order }
 import ./report
@@ -9,9 +10,11 @@ import ./report
 // Reorders a notebook's cells so that it runs from the top as it did for its author.
 data Options {
   file: cli.FileOrDash?,  // the notebook (standard input if it's left out)
-}
+  out: cli.FileOrDash?,   // save the result here, which may be the notebook itself
+  check: Bool,            // write no notebook, but list the links that its present order breaks
+} where not check or out is none, "--check writes no notebook, so it can't go with --out"
 
-Options is cli.Cli { file as "FILE" }
+Options is cli.Cli { file as "FILE", out as "-o --out FILE" }
 
 const exit_problems: u8 = 1
 const exit_failed: u8 = 2
@@ -19,13 +22,23 @@ const exit_failed: u8 = 2
 fn print_problem(line: Int, message: Str) { io.print_error("straighten: line {line}: {message}") }
 
 fn run(options: Options) -> u8 {
+  // A notebook that's refused, or only checked, is never written.
+  claim if options.check { io.save_or_print never called }
+  claim before io.save_or_print(_, _) { analyze returned _ }
+  claim never uses files except [io.reader_or_stdin, io.Reader.read_all, io.save_or_print]
+
   input = io.reader_or_stdin(options.file?.path()).read_all()
   book = notebook.parse(notebook.decode(input))
   found = analyze(book)
-  order = choose_order(found.cells, found.links)
-  io.write_stdout(book.render(order))
+  problems = if options.check {
+    report.problems(book, found, file_order(found.cells.size))
+  } else {
+    order = choose_order(found.cells, found.links)
+    output = book.render(order)
+    io.save_or_print(options.out?.path(), add => add(output))
+    report.problems(book, found, order)
+  }
 
-  problems = report.problems(book, found, order)
   for problem in problems { print_problem(problem.line, problem.message) }
   if problems.is_empty() { 0 } else { exit_problems }
 }

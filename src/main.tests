@@ -1,5 +1,5 @@
 // These tests run the real main on a simulated machine.
-import server/scenarios { CommandResult, run_command, write_file }
+import server/scenarios { CommandResult, check_all_or_nothing, read_file, run_command, write_file }
 
 fn with_tool(scene: fn()) { scenarios.run(main, autostart: false, scene) }
 
@@ -106,5 +106,44 @@ test "a repeated counter is reported" with scenarios {
     expect_problems("# %% [1]\na = 1\n# %% [1]\nb = a\n# %% [ ]\n# %% [ ]\n", [
       "line 3: cell [1] has the same counter as line 1, and is taken to have run later",
     ])
+  })
+}
+
+test "--check lists the broken links, and writes no notebook" with scenarios {
+  with_tool(() => {
+    expect run_command("--check", input: header + price + total) == CommandResult {}
+    expect run_command("--check", input: header + total + price) == CommandResult {
+      exit_code: 1,
+      stderr: "straighten: line 7: cell [3] read `price` from cell [2] at line 13, but won't in this order\n",
+    }
+
+    expect run_command("--check", input: "# %% [2]\nid = 1\n# %% [1]\nid(0)\n").stderr
+      == "straighten: line 3: cell [1] read `id` before any cell had set it, but won't in this order\n"
+    expect run_command("--check -o out.py").exit_code == 2
+  })
+}
+
+test "--out saves to another file, or in place" with scenarios {
+  out = each("out.py", "in.py")
+  with_tool(() => {
+    write_file("in.py", header + total + price)
+    expect run_command("in.py -o {out}") == CommandResult {}
+    expect read_file(out) == header + price + total
+  })
+}
+
+test "a notebook that's refused is left as it was" with scenarios {
+  text = total + price + "# %% [4]\ndel price\n"
+  with_tool(() => {
+    write_file("in.py", text)
+    expect run_command("in.py -o in.py").exit_code == 2
+    expect read_file("in.py") == text
+  })
+}
+
+test "whatever fails, a notebook saved in place is the old one or the new one" with scenarios {
+  with_tool(() => {
+    write_file("in.py", header + total + price)
+    check_all_or_nothing("in.py -o in.py")
   })
 }

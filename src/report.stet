@@ -1,6 +1,6 @@
 // Words what the user is told. Its line numbers are those of the input.
 import ./analysis { Analysis }
-import ./links { Link, find_missing }
+import ./links { Link, find_missing, replay }
 import ./notebook { Cell, Notebook }
 
 pub data Problem { line: Int, message: Text }
@@ -43,6 +43,21 @@ fn missing_definitions(book: Notebook, found: Analysis, order: [Size]) -> List<P
   })
 }
 
+fn broken_links(book: Notebook, found: Analysis, order: [Size]) -> List<Problem> {
+  actual = replay(found.cells, order)
+  found.links.filter(link => not actual.has(link)).map(link => {
+    reader = book.cells[link.reader]
+    wanted = if link.source is some(source) {
+      "from {label_with_line(book.cells[source])}"
+    } else {
+      "before any cell had set it"
+    }
+
+    message = "{label(reader)} read `{link.name}` {wanted}, but won't in this order"
+    Problem { line: reader.line, message }
+  })
+}
+
 fn repeated_counters(book: Notebook) -> List<Problem> {
   var repeats = List<Problem>(), lines = Map<Size, Int>()
   for cell in book.cells {
@@ -60,7 +75,9 @@ fn repeated_counters(book: Notebook) -> List<Problem> {
 
 // Returns what may keep the notebook from doing in `order` what it did for its author.
 pub fn problems(book: Notebook, found: Analysis, order: [Size]) -> List<Problem> {
-  (repeated_counters(book) + missing_definitions(book, found, order)).sorted_by(
-    problem => problem.line
-  )
+  (
+    repeated_counters(book)
+      + broken_links(book, found, order)
+      + missing_definitions(book, found, order)
+  ).sorted_by(problem => problem.line)
 }
