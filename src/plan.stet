@@ -2,17 +2,15 @@
 //
 // A source has to come before its readers, and no other writer of the variable may come between
 // them. So the writers of each variable take turns, and once the turns are chosen, the rest is a
-// topological sort. The turns begin as the file has them. Wherever that leads to a cycle, they go
-// back to the order in which they ran, which is known to work.
+// topological sort. The turns begin as the file has them, once sources are above their readers.
+// Wherever that leads to a cycle, they go back to the order in which they ran, which is known to
+// work.
 import graph
 import ./arrange { Edge, arrange }
 import ./links { Link, Summary, file_order, replay, run_order }
 
 // `writers` is in the order of their turns, and `readers` is keyed by their source.
 type Variable { writers: List<Size> = [], readers: Map<Size?, List<Size>> = Map() }
-
-// An edge that keeps the turn `earlier` from overlapping the turn `later`.
-data Handover { edge: Edge, earlier: Size, later: Size }
 
 // Returns the variables that have links, with their writers in the order of `draft`.
 fn variables_of(cells: [Summary], links: [Link], draft: [Size]) -> List<Variable> {
@@ -31,49 +29,26 @@ fn variables_of(cells: [Summary], links: [Link], draft: [Size]) -> List<Variable
   variables.values()
 }
 
-// Writers whose values nobody reads only have to keep out of the others' turns. They aren't ordered
-// among themselves, so moving one doesn't drag the rest along.
-fn Variable.handovers(self) -> List<Handover> {
-  var handovers = List<Handover>(), unread = List<Size>()
-  var readers = @readers.get(none) else [], turn_being_read: Size = 0
-  for later, below in @writers {
-    for above in readers {
-      if above != below {
-        handovers.push(Handover { edge: Edge { above, below }, earlier: turn_being_read, later })
-      }
-    }
+// The edges that make a writer wait for the turn before its own, and for all who read from that
+// one.
+fn Variable.handover(self, turn: Size) -> List<Edge> {
+  previous: Size? = @writers.get(turn - 1)
+  var finished: List<Size> = @readers.get(previous) else []
+  if previous is some(writer) { finished.push(writer) }
 
-    next_readers = @readers.get(below) else {
-      unread.push(later)
-      continue
-    }
-
-    for earlier in replace(edit unread, []) {
-      handovers.push(Handover { edge: Edge { above: @writers[earlier], below }, earlier, later })
-    }
-
-    readers = next_readers
-    turn_being_read = later
-  }
-
-  handovers
+  below = @writers[turn]
+  finished.filter(above => above != below).map(above => Edge { above, below })
 }
 
-// Sorts each range of turns that the `stuck` handovers span by when they ran.
-fn Variable.restore_run_order(edit self, stuck: [Handover], ranks: [Size]) {
-  var reach = List.filled_by(@writers.size, turn => turn)
-  for handover in stuck {
-    reach[handover.earlier] = max(reach[handover.earlier], handover.later)
+// Finds each run of turns whose handovers are on a cycle, and sorts it by when its writers ran.
+fn Variable.restore_run_order(edit self, cycles: Cycles, ranks: [Size]) {
+  var sorted = List<Size>()
+  for turn in 1..=@writers.size {
+    if turn < @writers.size and @handover(turn).any(edge => cycles.has(edge)) { continue }
+    sorted.append(@writers[sorted.size..turn].sorted_by(writer => ranks[writer]))
   }
 
-  var start = 0, end = 0
-  for turn in 0..@writers.size {
-    end = max(end, reach[turn])
-    if end == turn {
-      @writers[start..turn + 1].sort_by(writer => ranks[writer])
-      start = turn + 1
-    }
-  }
+  @writers = sorted
 }
 
 // The strongly connected component of each cell.
@@ -116,18 +91,16 @@ pub fn propose(cells: [Summary], links: [Link]) -> List<Size> {
   // This ends, because a cycle has an edge that goes against the run order. That can only be a
   // handover between two turns that ran the other way round, so each pass leaves fewer such pairs.
   loop {
-    handovers = variables.map(variable => variable.handovers())
-    edges = copy supplies + handovers.flat_map(group => group.map(handover => handover.edge))
+    var edges = copy supplies
+    for variable in variables {
+      for turn in 0..variable.writers.size { edges.append(variable.handover(turn)) }
+    }
+
     cycles = Cycles(cells.size, edges)
     if not edges.any(edge => cycles.has(edge)) {
       return arrange_with_hints(cells.size, edges, hints)
     }
 
-    for at, candidates in handovers {
-      variables[at].restore_run_order(
-        candidates.filter(handover => cycles.has(handover.edge)),
-        ranks,
-      )
-    }
+    for edit variable in variables { variable.restore_run_order(cycles, ranks) }
   }
 }
