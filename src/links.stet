@@ -7,15 +7,86 @@ pub data Summary { counter: Size?, reads: List<Text>, writes: List<Text> }
 // cell has set the variable yet.
 pub data Link { reader: Size, name: Text, source: Size? }
 
+pub spec fn sets(cells: [Summary], cell: Int, name: Str) -> Bool {
+  0 <= cell < cells.size and cells[cell].writes.has(name)
+}
+
+pub spec fn gets(cells: [Summary], cell: Int, name: Str) -> Bool {
+  0 <= cell < cells.size and cells[cell].reads.has(name)
+}
+
+// The cell whose value `name` has, once the first `count` cells of `order` have run.
+pub spec fn holder(cells: [Summary], order: [Size], count: Int, name: Str) -> Size? {
+  if count <= 0 or count > order.size { return none }
+  if sets(cells, order[count - 1], name) {
+    order[count - 1]
+  } else {
+    holder(cells, order, count - 1, name)
+  }
+}
+
+// Whether running the cells in `order` makes the read that `link` describes.
+pub spec fn happens(cells: [Summary], order: [Size], link: Link) -> Bool {
+  gets(cells, link.reader, link.name) and any at in 0..order.size {
+    order[at] == link.reader and holder(cells, order, at, link.name) == link.source
+  }
+}
+
 // Returns where each read gets its value if the cells run in `order`.
 pub fn replay(cells: [Summary], order: [Size]) -> Set<Link> {
+  claim every link: Link { result.has(link) == happens(cells, order, link) }
+
   var links = Set<Link>(), writers = Map<Text, Size>()
-  for reader in order {
-    for name in cells[reader].reads { links.add(Link { reader, name, source: writers.get(name) }) }
-    for name in cells[reader].writes { writers[name] = reader }
+  for at, reader in order {
+    invariant every name: Text { writers.get(name) == holder(cells, order, at, name) }
+    invariant every link: Link {
+      links.has(link)
+        == (gets(cells, link.reader, link.name) and any done in 0..at {
+          order[done] == link.reader and holder(cells, order, done, link.name) == link.source
+        })
+    }
+
+    add_reads(edit links, reader, cells[reader].reads, writers)
+    add_writes(edit writers, reader, cells[reader].writes)
   }
 
   links
+}
+
+fn add_reads(edit links: Set<Link>, reader: Size, names: [Text], writers: Map<Text, Size>) {
+  claim every link: Link {
+    links.has(link)
+      == ((old links).has(link)
+        or (link.reader == reader
+          and names.has(link.name)
+          and link.source == writers.get(link.name)))
+  }
+
+  for at, name in names {
+    invariant every link: Link {
+      links.has(link)
+        == ((old links).has(link)
+          or (link.reader == reader
+            and names[..at].has(link.name)
+            and link.source == writers.get(link.name)))
+    }
+
+    links.add(Link { reader, name, source: writers.get(name) })
+  }
+}
+
+fn add_writes(edit writers: Map<Text, Size>, writer: Size, names: [Text]) {
+  claim every name: Text {
+    writers.get(name) == if names.has(name) { writer } else { (old writers).get(name) }
+  }
+
+  for at, name in names {
+    invariant every other: Text {
+      writers.get(other) == if names[..at].has(other) { writer } else { (old writers).get(other) }
+    }
+
+    writers[name] = writer
+  }
 }
 
 pub fn file_order(count: Size) -> List<Size> { List.filled_by(count, index => Size(index)) }
@@ -38,6 +109,8 @@ pub fn find_links(cells: [Summary], given: Set<Text>) -> List<Link> {
 
 // Whether running the cells in `order` gives each linked read its value from the right cell.
 pub fn honors(cells: [Summary], order: [Size], links: [Link]) -> Bool {
+  claim result == every link in links { happens(cells, order, link) }
+
   actual = replay(cells, order)
   links.all(link => actual.has(link))
 }
