@@ -1,14 +1,13 @@
-// Reads the code in a notebook, and links its cells.
+// Reads the code in a notebook, and sums up each cell.
 import scan
 import ./builtins
-import ./links { Link, Summary, find_links }
+import ./links { Summary }
 import ./notebook { Notebook, Unreadable, byte_order_mark }
 import ./usage { Usage }
 
 pub data Analysis {
   cells: List<Summary>,
   given: Set<Text>,  // The names that exist before the first cell runs.
-  links: List<Link>,
   missing_in_header: List<Text>,
 }
 
@@ -30,5 +29,5 @@ pub fn analyze(book: Notebook) -> Analysis {
   })
 
   missing_in_header = header.reads.difference(builtins.names).keys()
-  Analysis { links: find_links(cells, given), cells, given, missing_in_header }
+  Analysis { cells, given, missing_in_header }
 }

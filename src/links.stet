@@ -1,4 +1,7 @@
 // Works out which cell supplied each variable. A cell is known by its position in the file.
+import ./meaning {
+  gets, happens, holder, is_indicated, is_required, is_run_order, ran_before, sets,
+}
 
 // All that matters about a cell for its place in the order.
 pub data Summary { counter: Size?, reads: List<Text>, writes: List<Text> }
@@ -6,31 +9,6 @@ pub data Summary { counter: Size?, reads: List<Text>, writes: List<Text> }
 // Says that the cell `reader` gets the variable `name` from the cell `source`. If that's none, no
 // cell has set the variable yet.
 pub data Link { reader: Size, name: Text, source: Size? }
-
-pub spec fn sets(cells: [Summary], cell: Int, name: Str) -> Bool {
-  0 <= cell < cells.size and cells[cell].writes.has(name)
-}
-
-pub spec fn gets(cells: [Summary], cell: Int, name: Str) -> Bool {
-  0 <= cell < cells.size and cells[cell].reads.has(name)
-}
-
-// The cell whose value `name` has, once the first `count` cells of `order` have run.
-pub spec fn holder(cells: [Summary], order: [Size], count: Int, name: Str) -> Size? {
-  if count <= 0 or count > order.size { return none }
-  if sets(cells, order[count - 1], name) {
-    order[count - 1]
-  } else {
-    holder(cells, order, count - 1, name)
-  }
-}
-
-// Whether running the cells in `order` makes the read that `link` describes.
-pub spec fn happens(cells: [Summary], order: [Size], link: Link) -> Bool {
-  gets(cells, link.reader, link.name) and any at in 0..order.size {
-    order[at] == link.reader and holder(cells, order, at, link.name) == link.source
-  }
-}
 
 // Returns where each read gets its value if the cells run in `order`.
 pub fn replay(cells: [Summary], order: [Size]) -> Set<Link> {
@@ -98,11 +76,32 @@ pub fn run_order(cells: [Summary]) -> List<Size> {
     .sorted_by(index => (cells[index].counter is none, cells[index].counter else 0, index))
 }
 
+fn replay_as_run(cells: [Summary]) -> Set<Link> {
+  claim every link: Link {
+    is_indicated(cells, link)
+      == (link.reader < cells.size and result.has(link) and cells[link.reader].counter is not none)
+  }
+
+  claim every link in result { link.reader < cells.size }
+
+  order = run_order(cells)
+  prove every link: Link {
+    is_indicated(cells, link)
+      == (happens(cells, order, link) and cells[link.reader].counter is not none)
+  } by {
+    meaning.run_order_makes_indicated_reads(cells, order, link)
+  }
+
+  replay(cells, order)
+}
+
 // Returns the links that the counters indicate. `given` has the names that exist before any cell
 // runs. A read of one of those has a link even if no cell supplied it, so that it stays above a
 // cell that sets the name later.
 pub fn find_links(cells: [Summary], given: Set<Text>) -> List<Link> {
-  replay(cells, run_order(cells)).keys().filter(link => {
+  claim every link: Link { result.has(link) == is_required(cells, given, link) }
+
+  replay_as_run(cells).keys().filter(link => {
     cells[link.reader].counter is not none and (link.source is not none or given.has(link.name))
   })
 }
@@ -119,7 +118,20 @@ pub fn honors(cells: [Summary], order: [Size], links: [Link]) -> Bool {
 // that ran lacks one if no cell that defines the name ran before it. A cell that never ran lacks
 // one if none comes above it.
 pub fn find_missing(cells: [Summary], given: Set<Text>, order: [Size]) -> List<Link> {
-  as_run = replay(cells, run_order(cells))
+  claim every link: Link {
+    result.has(link)
+      == (happens(cells, order, link)
+        and not given.has(link.name)
+        and if cells[link.reader].counter is none {
+          link.source is none
+        } else {
+          every other in 0..cells.size {
+            not (sets(cells, other, link.name) and ran_before(cells, other, link.reader))
+          }
+        })
+  }
+
+  as_run = replay_as_run(cells)
   replay(cells, order).keys().filter(link => {
     is_undefined = if cells[link.reader].counter is none {
       link.source is none

@@ -33,7 +33,7 @@ fn run(options: Options) -> u8 {
   problems = if options.check {
     report.problems(book, found, file_order(found.cells.size))
   } else {
-    order = choose_order(found.cells, found.links)
+    order = choose_order(found.cells, found.given)
     output = book.render(order)
     io.save_or_print(options.out?.path(), add => add(output))
     report.problems(book, found, order)

@@ -67,15 +67,26 @@ fn find_markers(text: Str) -> List<Marker> {
   markers
 }
 
+// The cells' text, one after another.
+spec fn joined(cells: [Cell]) -> [u8] { cells.flat_map(cell => cell.text.bytes) }
+
 pub fn parse(text: Str) -> Notebook {
+  // Every byte of the file is in exactly one piece.
+  claim if succeeds {
+    result.header.bytes + joined(result.cells) + result.footer.bytes == text.bytes
+  }
+
   markers = find_markers(text)
   if markers.is_empty() and not text.is_blank() {
     fail Unreadable { line: 1, message: "no cells: each begins with a line such as `# %% [3]`" }
   }
 
   header_end = markers.first()?.offset else text.size
+  header = text[..header_end]
   var cells = List<Cell>(), start = header_end
   for index, marker in markers {
+    invariant header_end <= start <= text.size and joined(cells) == text.bytes[header_end..start]
+
     :code(counter) = marker.kind else continue
     end = markers.get(index + 1)?.offset else text.size
     cells.push(Cell {
@@ -88,19 +99,39 @@ pub fn parse(text: Str) -> Notebook {
     start = end
   }
 
-  Notebook { header: text[..header_end], cells, footer: text[start..] }
+  Notebook { header, cells, footer: text[start..] }
 }
 
 // The line break that a cell needs before another can follow it. Only the cell that ends a file can
 // lack one.
 fn Cell.missing_line_break(self) -> Str {
+  claim if @text.ends_with("\n") { result == "" } else { result == "\n" or result == "\r\n" }
+
   if @text.ends_with("\n") { "" } else if @text.contains("\r\n") { "\r\n" } else { "\n" }
+}
+
+// The cells' text in `order`, with nothing between them but a line break that's missing.
+spec fn Notebook.laid_out(self, order: [Size]) -> [u8] {
+  last = order.last() else return []
+  cell = @cells.get(last) else return []
+  above = order[..order.size - 1]
+  gap = if above.last() is some(index) and @cells.get(index) is some(previous) {
+    previous.missing_line_break().bytes
+  } else {
+    []
+  }
+
+  @laid_out(above) + gap + cell.text.bytes
 }
 
 // Returns the notebook's text with its cells in `order`, which lists their positions in the file.
 pub fn Notebook.render(self, order: [Size]) -> Text {
+  claim result.bytes == @header.bytes + @laid_out(order) + @footer.bytes
+
   var output = copy @header
   for at, index in order {
+    invariant output.bytes == @header.bytes + @laid_out(order[..at])
+
     if at > 0 { output.add(@cells[order[at - 1]].missing_line_break()) }
     output.add(@cells[index].text)
   }

@@ -28,12 +28,10 @@ fn is_right(cells: [Summary], order: [Size]) -> Bool {
   true
 }
 
-fn chosen(cells: [Summary]) -> List<Size> { choose_order(cells, links.find_links(cells, Set())) }
-
 test "the order agrees with a model of the spec" (samples: List<Sample>) {
   cells = samples.map(sample => sample.summary())
   unchanged = List.filled_by(cells.size, index => Size(index))
-  order = chosen(cells)
+  order = choose_order(cells, Set())
   expect order.sorted() == unchanged
   expect is_right(cells, order)
   expect (order == unchanged) == is_right(cells, unchanged)

@@ -1,6 +1,6 @@
 // Words what the user is told. Its line numbers are those of the input.
 import ./analysis { Analysis }
-import ./links { Link, find_missing, replay }
+import ./links { Link, find_links, find_missing, replay }
 import ./notebook { Cell, Notebook }
 
 pub data Problem { line: Int, message: Text }
@@ -45,7 +45,7 @@ fn missing_definitions(book: Notebook, found: Analysis, order: [Size]) -> List<P
 
 fn broken_links(book: Notebook, found: Analysis, order: [Size]) -> List<Problem> {
   actual = replay(found.cells, order)
-  found.links.filter(link => not actual.has(link)).map(link => {
+  find_links(found.cells, found.given).filter(link => not actual.has(link)).map(link => {
     reader = book.cells[link.reader]
     wanted = if link.source is some(source) {
       "from {label_with_line(book.cells[source])}"

@@ -1,0 +1,124 @@
+// Defines the terms that the claims use, and proves how they relate. None of this runs.
+import ./links { Link, Summary }
+
+pub spec fn sets(cells: [Summary], cell: Int, name: Str) -> Bool {
+  0 <= cell < cells.size and cells[cell].writes.has(name)
+}
+
+pub spec fn gets(cells: [Summary], cell: Int, name: Str) -> Bool {
+  0 <= cell < cells.size and cells[cell].reads.has(name)
+}
+
+// The cell whose value `name` has, once the first `count` cells of `order` have run.
+pub spec fn holder(cells: [Summary], order: [Size], count: Int, name: Str) -> Size? {
+  if count <= 0 or count > order.size { return none }
+  if sets(cells, order[count - 1], name) {
+    order[count - 1]
+  } else {
+    holder(cells, order, count - 1, name)
+  }
+}
+
+// Whether running the cells in `order` makes the read that `link` describes.
+pub spec fn happens(cells: [Summary], order: [Size], link: Link) -> Bool {
+  gets(cells, link.reader, link.name) and any at in 0..order.size {
+    order[at] == link.reader and holder(cells, order, at, link.name) == link.source
+  }
+}
+
+// Of two cells with the same counter, the upper one is taken to have run first.
+pub spec fn ran_before(cells: [Summary], a: Int, b: Int) -> Bool {
+  0 <= a < cells.size
+    and 0 <= b < cells.size
+    and cells[a].counter is some(first)
+    and cells[b].counter is some(second)
+    and (first < second or (first == second and a < b))
+}
+
+// Whether the counters say that the author made this read: its source is the last cell to set the
+// name before the reader ran, or is none if no cell had.
+pub spec fn is_indicated(cells: [Summary], link: Link) -> Bool {
+  gets(cells, link.reader, link.name)
+    and cells[link.reader].counter is not none
+    and if link.source is some(source) {
+      sets(cells, source, link.name)
+        and ran_before(cells, source, link.reader)
+        and every other in 0..cells.size {
+          not (sets(cells, other, link.name)
+            and ran_before(cells, source, other)
+            and ran_before(cells, other, link.reader))
+        }
+    } else {
+      every other in 0..cells.size {
+        not (sets(cells, other, link.name) and ran_before(cells, other, link.reader))
+      }
+    }
+}
+
+// Whether a straightened notebook has to make this read.
+pub spec fn is_required(cells: [Summary], given: Set<Text>, link: Link) -> Bool {
+  is_indicated(cells, link) and (link.source is not none or given.has(link.name))
+}
+
+// Whether `order` has every cell, and those that ran are first and in the order that they ran.
+pub spec fn is_run_order(cells: [Summary], order: [Size]) -> Bool {
+  (every cell in 0..cells.size {
+    any at in 0..order.size { order[at] == cell }
+  })
+    and every later in 0..order.size {
+      order[later] < cells.size and every earlier in 0..later {
+        cells[order[later]].counter is none or ran_before(cells, order[earlier], order[later])
+      }
+    }
+}
+
+proof fn holder_is_last_writer(cells: [Summary], order: [Size], count: Int, name: Str) {
+  require 0 <= count <= order.size
+  claim if holder(cells, order, count, name) is some(source) {
+    any at in 0..count {
+      order[at] == source
+        and sets(cells, source, name)
+        and every later in at + 1..count { not sets(cells, order[later], name) }
+    }
+  } else {
+    every at in 0..count { not sets(cells, order[at], name) }
+  }
+
+  if count > 0 { holder_is_last_writer(cells, order, count - 1, name) }
+}
+
+proof fn indicated_source_is_unique(cells: [Summary], a: Link, b: Link) {
+  claim if is_indicated(cells, a)
+      and is_indicated(cells, b)
+      and a.reader == b.reader
+      and a.name == b.name {
+    a.source == b.source
+  }
+}
+
+proof fn holder_is_indicated(cells: [Summary], order: [Size], at: Int, link: Link) {
+  require is_run_order(cells, order), 0 <= at < order.size, order[at] == link.reader
+  require gets(cells, link.reader, link.name), cells[link.reader].counter is not none
+  claim is_indicated(cells, link) == (holder(cells, order, at, link.name) == link.source)
+
+  holder_is_last_writer(cells, order, at, link.name)
+  actual = Link { ..link, source: holder(cells, order, at, link.name) }
+  prove is_indicated(cells, actual)
+  indicated_source_is_unique(cells, link, actual)
+}
+
+pub proof fn run_order_makes_indicated_reads(cells: [Summary], order: [Size], link: Link) {
+  require is_run_order(cells, order)
+  claim is_indicated(cells, link)
+    == (happens(cells, order, link) and cells[link.reader].counter is not none)
+
+  if gets(cells, link.reader, link.name) and cells[link.reader].counter is not none {
+    prove every at in 0..order.size {
+      if order[at] == link.reader {
+        is_indicated(cells, link) == (holder(cells, order, at, link.name) == link.source)
+      }
+    } by {
+      if order[at] == link.reader { holder_is_indicated(cells, order, at, link) }
+    }
+  }
+}
