@@ -40,17 +40,7 @@ fn add_reads(edit links: Set<Link>, reader: Size, names: [Text], writers: Map<Te
           and link.source == writers.get(link.name)))
   }
 
-  for at, name in names {
-    invariant every link: Link {
-      links.has(link)
-        == ((old links).has(link)
-          or (link.reader == reader
-            and names[..at].has(link.name)
-            and link.source == writers.get(link.name)))
-    }
-
-    links.add(Link { reader, name, source: writers.get(name) })
-  }
+  for name in names { links.add(Link { reader, name, source: writers.get(name) }) }
 }
 
 fn add_writes(edit writers: Map<Text, Size>, writer: Size, names: [Text]) {

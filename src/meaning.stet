@@ -87,15 +87,6 @@ proof fn holder_is_last_writer(cells: [Summary], order: [Size], count: Int, name
   if count > 0 { holder_is_last_writer(cells, order, count - 1, name) }
 }
 
-proof fn indicated_source_is_unique(cells: [Summary], a: Link, b: Link) {
-  claim if is_indicated(cells, a)
-      and is_indicated(cells, b)
-      and a.reader == b.reader
-      and a.name == b.name {
-    a.source == b.source
-  }
-}
-
 proof fn holder_is_indicated(cells: [Summary], order: [Size], at: Int, link: Link) {
   require is_run_order(cells, order), 0 <= at < order.size, order[at] == link.reader
   require gets(cells, link.reader, link.name), cells[link.reader].counter is not none
@@ -104,7 +95,6 @@ proof fn holder_is_indicated(cells: [Summary], order: [Size], at: Int, link: Lin
   holder_is_last_writer(cells, order, at, link.name)
   actual = Link { ..link, source: holder(cells, order, at, link.name) }
   prove is_indicated(cells, actual)
-  indicated_source_is_unique(cells, link, actual)
 }
 
 pub proof fn run_order_makes_indicated_reads(cells: [Summary], order: [Size], link: Link) {

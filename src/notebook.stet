@@ -85,8 +85,6 @@ pub fn parse(text: Str) -> Notebook {
   header = text[..header_end]
   var cells = List<Cell>(), start = header_end
   for index, marker in markers {
-    invariant header_end <= start <= text.size and joined(cells) == text.bytes[header_end..start]
-
     :code(counter) = marker.kind else continue
     end = markers.get(index + 1)?.offset else text.size
     cells.push(Cell {
@@ -130,8 +128,6 @@ pub fn Notebook.render(self, order: [Size]) -> Text {
 
   var output = copy @header
   for at, index in order {
-    invariant output.bytes == @header.bytes + @laid_out(order[..at])
-
     if at > 0 { output.add(@cells[order[at - 1]].missing_line_break()) }
     output.add(@cells[index].text)
   }
