@@ -57,12 +57,15 @@ fn add_writes(edit writers: Map<Text, Size>, writer: Size, names: [Text]) {
   }
 }
 
-pub fn file_order(count: Size) -> List<Size> { List.filled_by(count, index => Size(index)) }
+pub fn file_order(count: Size) -> List<Size> {
+  claim result.size == count and every index in 0..count { result[index] == index }
+
+  List.filled_by(count, index => Size(index))
+}
 
 // The order in which the author ran the cells, followed by those that never ran.
 pub fn run_order(cells: [Summary]) -> List<Size> {
-  List
-    .filled_by(cells.size, index => Size(index))
+  file_order(cells.size)
     .sorted_by(index => (cells[index].counter is none, cells[index].counter else 0, index))
 }
 
