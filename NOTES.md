@@ -19,3 +19,19 @@
 4. My prose stays directly above the code that it explains.
 5. I'm told of every variable that has no definition.
 6. Code that the tool can't follow is refused, and my file is left as it was.
+
+## Other rules
+- Assigning to an item or an attribute, as in `table["a"] = 1`, reads `table` and makes a new
+  version of it.
+- A name that a cell sets before it reads it doesn't come from another cell.
+- Python's builtins, and names that the text above the first marker defines, aren't missing. A cell
+  that read one before another cell replaced it is put above that cell.
+- A cell that never ran has no links, but it's kept from overwriting a value that another cell needs.
+  Its reads are reported only if nothing above it in the result defines them.
+- If a read has no link but has a definition above it, that definition stays above it, unless the
+  links, or other such reads, pull the opposite way.
+- A marker with no counter, or a file with text but no markers, is refused.
+- A marker at the start of a line always begins a cell, even inside a multi-line string, which is then
+  refused as unclosed. What's in a prose cell is never read as code.
+- A byte-order mark stays at the top, and line endings are kept. If the last line has no line break
+  and its cell moves up, it gets one.

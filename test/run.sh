@@ -18,10 +18,21 @@ expect_text() {
   grep -qF -- "$2" "$1" || { echo "expected '$2' in $1, but got: $(cat "$1")"; exit 1; }
 }
 
-printf '# %%%% [1]\na = 1\n' > in
-cp in expected
+printf '%s\n' '# %% [2]' 'b = a' '# %% [1]' 'a = 1' > in
+printf '%s\n' '# %% [1]' 'a = 1' '# %% [2]' 'b = a' > expected
 expect_exit 0 "$PROGRAM" in
 diff expected out
+
+expect_exit 1 "$PROGRAM" --check in
+expect_text err 'read `a` from cell [1] at line 3'
+expect_exit 0 "$PROGRAM" in -o in
+diff expected in
+expect_exit 0 "$PROGRAM" --check in
+
+printf '%s\n' '# %% [3]' 'c = d' >> in
+expect_exit 1 "$PROGRAM" in -o new
+expect_text err 'reads `d`, but no other cell defines it'
+diff in new
 
 expect_exit 2 "$PROGRAM" missing
 expect_text err 'no such file or folder'
