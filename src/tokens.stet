@@ -24,7 +24,8 @@ const max_nesting = 200
 
 const blanks = ascii_set(" \t\u{c}")
 const line_breaks = ascii_set("\r\n")
-const number_bytes = ascii_set_where(c => c.is_digit() or c.is_letter() or c is '_' | '.')
+const digits = ascii_set("0123456789_")
+const hex_digits = ascii_set("0123456789_abcdefABCDEF")
 const string_prefixes: List<Text> = ["r", "u", "b", "br", "rb", "f", "fr", "rf", "t", "tr", "rt"]
 
 // A symbol is listed before those that it begins with.
@@ -50,6 +51,35 @@ fn skip_blanks(edit input: Scanner) {
       fail Rejected { offset: input.offset() - 1, message: "the cell ends in a backslash" }
     }
   }
+}
+
+// Skips one of `prefixes` if a digit follows it, and returns whether it did.
+fn eat_before_digit(edit input: Scanner, prefixes: [Str]) -> Bool {
+  for prefix in prefixes {
+    var ahead = copy input
+    if ahead.eat(prefix) and ahead.peek() is some('0'..='9') { return input.eat(prefix) }
+  }
+
+  false
+}
+
+// Skips a number, and no more than that, since a keyword may follow it at once, as in `0for`.
+fn eat_number(edit input: Scanner) -> Bool {
+  has_point = eat_before_digit(edit input, ["."])
+  if input.peek() is not some('0'..='9') { return false }
+
+  if input.eat("0x") or input.eat("0X") {
+    input.skip_while(hex_digits)
+  } else if input.eat("0b") or input.eat("0B") or input.eat("0o") or input.eat("0O") {
+    input.skip_while(digits)
+  } else {
+    input.skip_while(digits)
+    if not has_point and input.eat(".") { input.skip_while(digits) }
+    if eat_before_digit(edit input, ["e", "E", "e+", "E+", "e-", "E-"]) { input.skip_while(digits) }
+    _ = input.eat("j") or input.eat("J")
+  }
+
+  true
 }
 
 fn read_group(edit input: Scanner, bracket: Bracket, depth: Int) -> Token {
@@ -142,10 +172,7 @@ fn read_token(edit input: Scanner, depth: Int) -> Token {
     fail Rejected { offset, message: "brackets are nested too deeply" }
   }
 
-  if input.peek() is some('0'..='9') {
-    input.skip_while(number_bytes)
-    return :literal
-  }
+  if eat_number(edit input) { return :literal }
 
   word = input.eat_chars_while(is_name_char)
   if word.is_empty() or string_prefixes.has(word.lower_ascii()) {

@@ -59,6 +59,7 @@ test "a comprehension's variables are its own" {
   expect shown("a = \{k: v for row in b for k, (v, _) in row}") == "b -> a"
   expect shown("a = [a for a in a]") == "a -> a"
   expect shown("sum(b for b in c) + b") == "sum c b ->"
+  expect shown("[0for x in y]") == "y ->"
 }
 
 test "a lambda's parameters are its own" {

@@ -1,0 +1,128 @@
+#!/usr/bin/env python3
+"""Checks that the tool finds exactly the reads and writes that Python's compiler does.
+
+Every proof rests on those. A read that's missed can leave a notebook broken, and one that isn't
+really there can rearrange a good one.
+"""
+import ast
+import dis
+import os
+import random
+import re
+import subprocess
+import warnings
+
+CASES = int(os.environ.get("CASES", 2000))
+
+# Each <kind> is replaced by one of that kind's forms. The first form of a kind doesn't recurse.
+GRAMMAR = {
+    # Some of these can also begin a string, end a number or begin a statement.
+    "name": ["a", "b", "e", "f", "j", "r", "x", "e5", "_", "match", "größe", "ﬁt", "fit"],
+    "number": ["0", "12", "1_0", "1.", ".5", "1.5", "1e5", "1.e-5", "1E+5", "2j", "1e5J", "0xe", "0XaF", "0b1", "0o_7"],
+    "string": ["'<name>'", '"# <name>"', "rb'\\'<name>'", "'{<name>}'", '"""\n<name> = 1\n"""', "<f-string>"],
+    "f-string": [
+        "f'{<name>}'", 'f"{{<name>}} { <value> }"', 'F"{<name>!r:>{<name>}}"', 'f"{<name> = }"',
+        'f"{<name> != <name>:<name>}"', 'rf"\\N{<name>}"', 'f"\\N{DIGIT ONE}\\\\{<name>}"',
+    ],
+    "atom": [
+        "<name>", "<name>", "<number>", "<number>", "<string>", "None", "...", "( <value> )",
+        "<atom> . <name>", "<atom> ( <arguments> )", "<atom> [ <index> ]", "[ <value> , * <atom> ]",
+        "{ <value> : <value> , ** <atom> }", "( <value> ,  # <name>\n <value> )",
+        "[ <value> <loops> ]", "{ <value> : <value> <loops> }", "<name> ( <value> <loops> )",
+    ],
+    "operator": ["+", "-", "*", "**", "//", "%", "@", "|", "<<", "==", "<=", "!=", "and", "or", "in", "not in", "is"],
+    "term": ["<atom>", "<atom>", "<atom> <operator> <atom>", "- <atom>", "not <atom>"],
+    "value": ["<term>", "<term>", "<term> if <term> else <value>"],
+    "arguments": ["", "<value>", "<value> , <name> = <value>", "* <atom> , ** <atom>"],
+    "index": ["<value>", "<value> : <value>", ": : <value> , <value>"],
+    "loops": ["for <pattern> in <term>", "<loops> if <term>", "<loops> for <pattern> in <term>"],
+    "pattern": ["<name>", "<name> , * <name>", "( <name> , [ <pattern> ] )"],
+    "place": ["<name>", "<name>", "<name> [ <index> ]", "<name> . <name>", "<name> . <name> [ <index> ] . <name>"],
+    "target": ["<place>", "<place>", "<place> , <target>", "( <place> , * <place> )", "[ <target> ]"],
+    "update": ["+=", "-=", "*=", "/=", "//=", "%=", "**=", "@=", "&=", "|=", "^=", ">>=", "<<="],
+    "alias": ["<name>", "<name> as <name>", "<alias> , <alias>"],
+    "statement": [
+        "<target> = <value>", "<target> = <target> = <value> , <value>", "<place> <update> <value>",
+        "<place> : <term> = <value>", "<place> : <term>", "<value>", "assert <value> , <value>", "pass",
+        "import <alias>", "import <name> . <alias>", "from <name> . <name> import <alias>",
+        "from . import ( <alias> ,\n )",
+    ],
+    "cell": ["<statement>", "<statement> ; <statement>", "<statement>  # <name>\n<cell>", "<name> = \\\n <value>"],
+}
+
+
+def expand(rng, kind, depth):
+    forms = GRAMMAR[kind]
+    is_leaf = not any(re.search(r"<[a-z-]+>", form) for form in forms)
+    form = rng.choice(forms) if depth > 0 or is_leaf else forms[0]
+    return re.sub(r"<([a-z-]+)>", lambda slot: expand(rng, slot[1], depth - 1), form)
+
+
+def squeezed(code):
+    """Leaves out the spaces that Python doesn't need, as in `[0for x in y]`."""
+    code = re.sub(r"(\b\d\w*) (?=[a-z])", r"\1", code)
+    return re.sub(r"(?<=\W) | (?=\W)", "", code)
+
+
+class HideConstants(ast.NodeTransformer):
+    """Keeps the compiler from dropping the read in `0 and a`."""
+
+    def visit_Constant(self, node):
+        return ast.copy_location(ast.Name("CONSTANT", ast.Load()), node)
+
+
+def accesses(code):
+    """Yields each load or store of a notebook's variable, in order. Nested code counts where it's written."""
+    for step in dis.get_instructions(code):
+        if step.opname in ("LOAD_NAME", "LOAD_GLOBAL", "STORE_NAME"):
+            yield step.opname == "STORE_NAME", step.argval
+        elif step.opname == "LOAD_CONST" and hasattr(step.argval, "co_code"):
+            yield from accesses(step.argval)
+
+
+def changed_objects(tree):
+    """Yields each variable that has an item or an attribute assigned."""
+    declared = [node.target for node in tree.body if isinstance(node, ast.AnnAssign) and not node.value]
+    for node in ast.walk(tree):
+        if isinstance(node, (ast.Attribute, ast.Subscript)) and type(node.ctx) is ast.Store and node not in declared:
+            while not isinstance(node, ast.Name):
+                node = node.value
+            yield node.id
+
+
+def python_usage(code):
+    tree = HideConstants().visit(ast.parse(code))
+    reads, writes = set(), set()
+    for is_store, name in accesses(compile(tree, "cell", "exec")):
+        if is_store:
+            writes.add(name)
+        elif name not in writes:
+            reads.add(name)
+    return reads - {"CONSTANT", "__annotations__"}, writes | set(changed_objects(tree))
+
+
+def tool_usage(code, names):
+    """All that a first cell reads is reported as missing, and so is all that it leaves unset for a second."""
+    text = f"# %% [1]\n{code}\n# %% [2]\n{', '.join(names)}\n"
+    done = subprocess.run([os.environ["PROGRAM"]], input=text.encode(), capture_output=True)
+    assert done.returncode in (0, 1) and done.stdout.decode() == text, (code, done)
+    missing = lambda cell: set(re.findall(rf"cell \[{cell}\] reads `(.*?)`", done.stderr.decode()))
+    return missing(1), names - missing(2)
+
+
+warnings.simplefilter("ignore")  # Python warns of `0for`, but runs it.
+tried = 0
+for seed in range(CASES):
+    rng = random.Random(seed)
+    code = expand(rng, "cell", rng.randint(3, 8))
+    for code in [code, squeezed(code)]:
+        try:
+            expected = python_usage(code)
+        except SyntaxError:
+            continue
+        found = tool_usage(code, expected[1] | set(GRAMMAR["name"]) - {"ﬁt"})
+        assert found == expected, f"seed {seed}: {code!r}\nPython: {expected}\nthe tool: {found}"
+        tried += 1
+
+print(f"{tried} cells agree")
+assert tried > 1.5 * CASES, "too few of the cells were Python"
