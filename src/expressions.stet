@@ -42,37 +42,54 @@ fn names_read_in_brackets(tokens: [Token]) -> List<Text> {
   names_read(tokens[start..end]) + inside.filter(name => not own.has(name))
 }
 
-// Adds the parameters in a lambda's list to `own`, and returns what their defaults read.
-fn declare_parameters(list: [Token], edit own: Set<Text>) -> List<Text> {
-  var names = List<Text>()
-  for parameter in list.split_where(token => token is :symbol(",")) {
-    equals = find_from(parameter, 0, token => token is :symbol("="))
-    own.extend(names_read(parameter[..equals]))
-    names.append(names_read(parameter[equals..]))
-  }
+// The part of `lambda parameter=default: body` that's being read.
+type Part = parameter | default | body
+type Lambda { part: Part = :parameter, parameters: List<Text> = [] }
 
-  names
+// The lambdas that are open around a token, innermost last. `bound` counts, for each name, those
+// whose body the token is in and that have it as a parameter.
+type Lambdas { open: List<Lambda> = [], bound: Map<Text, Int> = Map() }
+
+fn Lambdas.end_bodies(edit self) {
+  while @open.last()?.part is some(:body) and @open.pop() is some(ended) {
+    for name in ended.parameters { @bound.get_or_insert(name, 0) -= 1 }
+  }
+}
+
+// Ends the bodies that are open. If they were in another lambda's default, that moves on to `part`.
+fn Lambdas.move_on(edit self, part: Part) {
+  @end_bodies()
+  if @open.is_empty() { return }
+
+  edit lambda = @open[@open.size - 1]
+  lambda.part = part
+  if part is :body {
+    for name in lambda.parameters { @bound.increment(name) }
+  }
 }
 
 // Returns the variables that the tokens read. A lambda counts as reading where it's written.
 pub fn names_read(tokens: [Token]) -> List<Text> {
-  var names = List<Text>(), parameters = Set<Text>(), at: Size = 0
-  while at < tokens.size {
-    var found = List<Text>(), declared = Set<Text>()
-    match tokens[at] {
+  var names = List<Text>(), lambdas = Lambdas {}
+  for at, token in tokens {
+    var found = List<Text>()
+    match token {
       :group(_, inner) => found = names_read_in_brackets(inner)
-      :word("lambda") => {
-        end = find_from(tokens, at + 1, token => token is :symbol(":") | :word("lambda"))
-        found = declare_parameters(tokens[at + 1..end], edit declared)
-        at = end - 1
+      :word("lambda") => lambdas.open.push(Lambda {})
+      :symbol(",") => lambdas.move_on(:parameter)
+      :symbol("=") => lambdas.move_on(:default)
+      :symbol(":") => lambdas.move_on(:body)
+      :word("for" | "from") => lambdas.end_bodies()
+      else => if name_of(token) is some(name) {
+        if lambdas.open.last()?.part is some(:parameter) {
+          lambdas.open[lambdas.open.size - 1].parameters.push(name)
+        } else if is_variable(tokens, at) {
+          found = [name]
+        }
       }
-      :symbol(",") | :word("for") => parameters.clear()  // These end a lambda's body.
-      else => if name_of(tokens[at]) is some(name) and is_variable(tokens, at) { found = [name] }
     }
 
-    names.append(found.filter(name => not parameters.has(name)))
-    parameters.add_all(declared)
-    at += 1
+    names.append(found.filter(name => (lambdas.bound.get(name) else 0) == 0))
   }
 
   names

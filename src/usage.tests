@@ -70,6 +70,13 @@ test "a lambda's parameters are its own" {
   expect shown("f = " + "lambda: ".repeat(100_000) + "a") == "a -> f"
 }
 
+test "a lambda ends at a colon, or inside another's parameters" {
+  expect shown("\{lambda a: a: a}") == "a ->"
+  expect shown("b[lambda a: a: a]") == "b a ->"
+  expect shown("lambda a=lambda b, c: b + a, d=c: a + d + b") == "a c b ->"
+  expect shown("raise lambda a: a from a") == "a ->"
+}
+
 test "an f-string reads the variables in its fields" {
   expect shown(`a = f"{b} {{c}} {d['e']!r:>{f}.2f} {g=} {h != i:=^5}"`) == "b d f g h i -> a"
   expect shown(`F'{f"{a}"}' + '{b}'`) == "a ->"

@@ -32,7 +32,8 @@ GRAMMAR = {
     ],
     "operator": ["+", "-", "*", "**", "//", "%", "@", "|", "<<", "==", "<=", "!=", "and", "or", "in", "not in", "is"],
     "term": ["<atom>", "<atom>", "<atom> <operator> <atom>", "- <atom>", "not <atom>"],
-    "value": ["<term>", "<term>", "<term> if <term> else <value>"],
+    "value": ["<term>", "<term>", "<term> if <term> else <value>", "lambda <parameters> : <value>"],
+    "parameters": ["", "<name>", "<name> = <value>", "<name> , / , <parameters>", "* <name> , <parameters>", "** <name>"],
     "arguments": ["", "<value>", "<value> , <name> = <value>", "* <atom> , ** <atom>"],
     "index": ["<value>", "<value> : <value>", ": : <value> , <value>"],
     "loops": ["for <pattern> in <term>", "<loops> if <term>", "<loops> for <pattern> in <term>"],
