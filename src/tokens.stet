@@ -26,6 +26,7 @@ const blanks = ascii_set(" \t\u{c}")
 const line_breaks = ascii_set("\r\n")
 const digits = ascii_set("0123456789_")
 const hex_digits = ascii_set("0123456789_abcdefABCDEF")
+const character_name = ascii_set_where(c => c.is_digit() or c.is_letter() or c is ' ' | '-')
 const string_prefixes: List<Text> = ["r", "u", "b", "br", "rb", "f", "fr", "rf", "t", "tr", "rt"]
 
 // A symbol is listed before those that it begins with.
@@ -104,11 +105,24 @@ fn eat_opening_quote(edit input: Scanner) -> Str? {
   none
 }
 
+// Skips what a backslash in a string applies to. `\N{…}` names a character. Even in a raw string,
+// `\"` doesn't close the string.
+fn skip_escaped(edit input: Scanner, is_raw: Bool) {
+  if not is_raw and input.eat("N\{") {
+    input.skip_while(character_name)
+    _ = input.eat("}")
+  } else if not eat_line_break(edit input) and input.peek() is not some('{' | '}') {
+    _ = input.next()
+  }
+}
+
 // Reads the format after the `:` in an f-string's field, which may have fields of its own.
-fn read_format(edit input: Scanner, edit fields: List<Token>, depth: Int) {
+fn read_format(edit input: Scanner, edit fields: List<Token>, is_raw: Bool, depth: Int) {
   while not input.eat("}") {
     if input.eat("\{") {
-      read_field(edit input, edit fields, depth + 1)
+      read_field(edit input, edit fields, is_raw, depth + 1)
+    } else if input.eat("\\") {
+      skip_escaped(edit input, is_raw)
     } else if input.next() is none {
       return  // The string's reader reports this.
     }
@@ -116,7 +130,7 @@ fn read_format(edit input: Scanner, edit fields: List<Token>, depth: Int) {
 }
 
 // Reads an f-string's field, such as `{a + b=!r:>{width}}`, from just after its opening brace.
-fn read_field(edit input: Scanner, edit fields: List<Token>, depth: Int) {
+fn read_field(edit input: Scanner, edit fields: List<Token>, is_raw: Bool, depth: Int) {
   offset = input.offset()
   check_nesting(offset, depth)
 
@@ -134,13 +148,14 @@ fn read_field(edit input: Scanner, edit fields: List<Token>, depth: Int) {
 
   if tokens.last() is some(:symbol("=")) { _ = tokens.pop() }
   fields.push(:group(:round, tokens))
-  read_format(edit input, edit fields, depth)
+  read_format(edit input, edit fields, is_raw, depth)
 }
 
 // Reads a string from just after its opening quote. An f-string becomes a group of its fields.
 fn read_string(edit input: Scanner, prefix: Str, quote: Str, depth: Int) -> Token {
   offset = input.offset()
   has_fields = prefix.has('f') or prefix.has('t')
+  is_raw = prefix.has('r')
   var fields = List<Token>()
   while not input.eat(quote) {
     if input.is_at_end() or (quote.size == 1 and input.peek() == '\n') {
@@ -148,11 +163,9 @@ fn read_string(edit input: Scanner, prefix: Str, quote: Str, depth: Int) -> Toke
     }
 
     if has_fields and input.eat("\{") {
-      if not input.eat("\{") { read_field(edit input, edit fields, depth) }
+      if not input.eat("\{") { read_field(edit input, edit fields, is_raw, depth) }
     } else if input.next() == '\\' {
-      // `\N{…}` names a character. Even in a raw string, `\"` doesn't close the string.
-      is_skipped = eat_line_break(edit input) or (not prefix.has('r') and input.eat("N\{"))
-      if not is_skipped and input.peek() != '{' { _ = input.next() }
+      skip_escaped(edit input, is_raw)
     }
   }
 

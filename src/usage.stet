@@ -34,6 +34,27 @@ fn has_walrus(tokens: [Token]) -> Bool {
   tokens.any(token => token is :symbol(":=") or (token is :group(_, inner) and has_walrus(inner)))
 }
 
+// Whether the token is one name, in any number of parentheses.
+fn is_lone_name(token: Token) -> Bool {
+  token is :word(_) or (token is :group(:round, [inner]) and is_lone_name(inner))
+}
+
+// Whether the tokens after a comprehension's `for` name nothing but its own variables.
+fn is_pattern(tokens: [Token]) -> Bool {
+  tokens.split_where(is_comma).all(part => match part {
+    [] | [:word(_)] | [:symbol("*"), :word(_)] => true
+    [:group(_, inner)] | [:symbol("*"), :group(_, inner)] => is_pattern(inner)
+    else => false
+  })
+}
+
+// Whether a comprehension assigns to an item or an attribute, as `[0 for a[i] in b]` does.
+fn has_loop_over_place(tokens: [Token]) -> Bool {
+  loops = tokens.split_where(token => token is :word("for"))
+  loops[1..].any(rest => not is_pattern(rest[..rest.find(:word("in")) else rest.size]))
+    or tokens.any(token => token is :group(_, inner) and has_loop_over_place(inner))
+}
+
 fn Usage.evaluate(edit self, expression: [Token]) {
   for name in names_read(expression) {
     if not @writes.has(name) { @reads.add(name) }
@@ -88,8 +109,14 @@ fn Usage.run_assignment(edit self, tokens: [Token]) {
     fail Unsupported { message: "expected something on each side of `=`" }
   }
 
+  if lambda < tokens.size and parts[parts.size - 1].has(:symbol(":")) {
+    fail unsupported("a lambda as a type")
+  }
+
   // `a: Type` alone neither reads `a` nor sets it.
-  if targets.is_empty() and value is [:word(_), :symbol(":"), ..] { return @evaluate(value[2..]) }
+  if targets.is_empty() and value is [first, :symbol(":"), ..] and is_lone_name(first) {
+    return @evaluate(value[2..])
+  }
 
   @evaluate(value)
   for target in targets {
@@ -106,6 +133,7 @@ fn Usage.run(edit self, tokens: [Token]) {
     [:word(word), ..] if unsupported_keywords.has(word) => fail unsupported("`{word}`")
     [:word(_), .., :symbol(":")] => fail unsupported("a block")
     [:symbol("%"), ..] => fail unsupported("a `%` command")
+    _ if has_loop_over_place(tokens) => fail unsupported("a loop that sets an item or attribute")
     [:word("import" | "from"), ..] => {
       at = tokens.find(:word("import")) else fail Unsupported { message: "expected `import`" }
       @import_names(tokens[at + 1..])

@@ -10,7 +10,7 @@ test "assignments" {
   expect shown("a, (b, *c), [d] = e") == "e -> a b c d"
   expect shown("a, b = b, a") == "b a -> a b"
   expect shown("a: T = b") == "b T -> a"
-  expect shown("a: T") == "T ->"
+  expect shown(each("a: T", "((a)): T")) == "T ->"
   expect shown("a = b if c == d else None") == "b c d -> a"
 }
 
@@ -50,6 +50,9 @@ test "a statement that can't be followed is rejected, at its line" {
     "a + b = c",
     "type A = int",
     "+= 1",
+    "[0 for a[i] in b]",
+    "f(0 for a in b for c, (d.e, _) in a)",
+    "a: lambda: 0 = b",
   )
   expect of_code("a = 1\n{code}") fails Rejected { offset: 6, .. }
 }
@@ -81,5 +84,6 @@ test "an f-string reads the variables in its fields" {
   expect shown(`a = f"{b} {{c}} {d['e']!r:>{f}.2f} {g=} {h != i:=^5}"`) == "b d f g h i -> a"
   expect shown(`F'{f"{a}"}' + '{b}'`) == "a ->"
   expect shown(`f"\N{DASH} \{a} \" {b}" + rf"\N{c}"`) == "a b c ->"
+  expect shown(`f"{a:\N{EM DASH}^{b}}" + rf"{c:\N{d}}"`) == "a b c d ->"
   expect of_code(each(`f"{a`, `f"{a:b"`, "f'" + "\{a:".repeat(100_000))) fails Rejected { .. }
 }

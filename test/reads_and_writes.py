@@ -23,6 +23,7 @@ GRAMMAR = {
     "f-string": [
         "f'{<name>}'", 'f"{{<name>}} { <value> }"', 'F"{<name>!r:>{<name>}}"', 'f"{<name> = }"',
         'f"{<name> != <name>:<name>}"', 'rf"\\N{<name>}"', 'f"\\N{DIGIT ONE}\\\\{<name>}"',
+        'f"{<name>:\\N{EM DASH}^{<name>}}"', 'rf"{<name>:\\N{<name>}}"', 'f"{<name>:\\\\N{<name>}}"',
     ],
     "atom": [
         "<name>", "<name>", "<number>", "<number>", "<string>", "None", "...", "( <value> )",
@@ -38,7 +39,7 @@ GRAMMAR = {
     "index": ["<value>", "<value> : <value>", ": : <value> , <value>"],
     "loops": ["for <pattern> in <term>", "<loops> if <term>", "<loops> for <pattern> in <term>"],
     "pattern": ["<name>", "<name> , * <name>", "( <name> , [ <pattern> ] )"],
-    "place": ["<name>", "<name>", "<name> [ <index> ]", "<name> . <name>", "<name> . <name> [ <index> ] . <name>"],
+    "place": ["<name>", "<name>", "( <place> )", "<name> [ <index> ]", "<name> . <name>", "<name> . <name> [ <index> ] . <name>"],
     "target": ["<place>", "<place>", "<place> , <target>", "( <place> , * <place> )", "[ <target> ]"],
     "update": ["+=", "-=", "*=", "/=", "//=", "%=", "**=", "@=", "&=", "|=", "^=", ">>=", "<<="],
     "alias": ["<name>", "<name> as <name>", "<alias> , <alias>"],
