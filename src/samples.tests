@@ -25,3 +25,15 @@ pub fn Sample.summary(self) -> Summary {
     writes: distinct_names(@writes),
   }
 }
+
+// Every order of `count` cells.
+pub fn all_orders(count: Size) -> List<List<Size>> {
+  if count == 0 { return [[]] }
+  all_orders(count - 1).flat_map(order => {
+    List.filled_by(count, at => order[..at] + [Size(count - 1)] + order[at..])
+  })
+}
+
+pub fn is_above(order: [Size], above: Size, below: Size) -> Bool {
+  order[..order.find(below) else 0].has(above)
+}

@@ -1,0 +1,81 @@
+// Searches for an order that honors the links and follows some edges as well. Unlike the planner,
+// it tries every way in which the writers of a variable could take turns.
+//
+// It sorts the cells along the edges, and looks for a writer that has come between a source and its
+// reader. That has to go above the source or below the reader, so it tries an edge for each. The
+// problem is NP-complete, so the search has a budget.
+import graph
+import ./arrange { Edge, arrange }
+import ./links { Link, Summary, replay }
+
+// `:impossible` has some of the edges, which no order that honors the links can follow together.
+pub type Outcome = found(List<Size>) | impossible(Set<Edge>) | gave_up
+
+// Follows the edges, and moves few of the cells from where `start` has them.
+fn arrange_near(start: [Size], edges: [Edge]) -> List<Size> {
+  var places = List.filled(start.size, Size(0))
+  for place, cell in start { places[cell] = place }
+
+  by_place = edges.map(edge => Edge { above: places[edge.above], below: places[edge.below] })
+  arrange(start.size, by_place).map(place => start[place])
+}
+
+// Returns a chain of the edges that leads the opposite way to `edge`.
+fn find_opposed(count: Size, edges: [Edge], edge: Edge) -> Set<Edge>? {
+  pairs = edges.map(each => (Int(each.above), Int(each.below)))
+  whole = graph.Graph.from_edges(count, pairs) else panic("there are more than 2^30 edges")
+  path = try whole.shortest_path(edge.below, cell => cell == edge.above)
+  Set.of(List.filled_by(path.size - 1, at => {
+    Edge { above: Size(path[at]), below: Size(path[at + 1]) }
+  }))
+}
+
+// If `order` breaks a link, returns edges of which every order that honors the link follows one.
+fn find_remedies(cells: [Summary], links: [Link], order: [Size]) -> List<Edge>? {
+  actual = replay(cells, order)
+  link = try links.first_where(link => not actual.has(link))
+  at = order.find(link.reader) else panic("an order has every cell")
+  writer = order[..at].last_where(cell => cells[cell].writes.has(link.name))
+    else panic("the edges keep each source above its readers")
+
+  below_reader = Edge { above: link.reader, below: writer }
+  source = link.source else return [below_reader]
+  [Edge { above: writer, below: source }, below_reader]
+}
+
+// Looks for an order near `start` that honors the links, and follows `edges` and `added`. The
+// `edges` have to put each source above its readers, and mustn't form a cycle. Each step takes the
+// number of cells and edges from `budget`.
+pub fn find_order(
+  cells: [Summary],
+  links: [Link],
+  start: [Size],
+  edges: [Edge],
+  added: Edge,
+  edit budget: Int,
+) -> Outcome {
+  budget -= cells.size + edges.size
+  if budget < 0 { return :gave_up }
+
+  if find_opposed(cells.size, edges, added) is some(chain) {
+    return :impossible(chain.union(Set.of([added])))
+  }
+
+  all_edges = edges + [added]
+  order = arrange_near(start, all_edges)
+  remedies = find_remedies(cells, links, order) else return :found(order)
+
+  var blamed = Set<Edge>()
+  for remedy in remedies {
+    outcome = find_order(cells, links, start, all_edges, remedy, edit budget)
+
+    // If the remedy isn't to blame, another would fail in the same way.
+    if outcome is :impossible(reasons) and reasons.has(remedy) {
+      blamed.extend(reasons.keys().filter(reason => reason != remedy))
+    } else {
+      return outcome
+    }
+  }
+
+  :impossible(blamed)
+}
