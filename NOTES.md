@@ -10,6 +10,10 @@
   have run first, and that guess is reported.
 - **How strongly is the existing order favored?** Few cells move, but not always the fewest
   possible, since no fast way to find those is known.
+- **How long may it look for an order that keeps a definition above a read with no link?** Whether
+  there is one is NP-complete. So the search is complete, but stops after a fixed amount of work, a
+  few seconds at most, and reports each definition that it gave up on. In trials, that never happened
+  with 300 cells or fewer.
 
 ## Rules that must always hold
 1. When I run the result from the top, each variable comes from the cell that the counters say it
@@ -28,8 +32,9 @@
   that read one before another cell replaced it is put above that cell.
 - A cell that never ran has no links, but it's kept from overwriting a value that another cell needs.
   Its reads are reported only if nothing above it in the result defines them.
-- If a read has no link but has a definition above it, that definition stays above it, unless the
-  links, or other such reads, pull the opposite way.
+- If a read has no link but has a definition above it, the nearest one stays above it, unless no
+  order can do that while it honors the links and keeps the other such definitions that were kept. If
+  the search for that order is cut off, I'm told.
 - A marker with no counter, or a file with text but no markers, is refused.
 - A marker at the start of a line always begins a cell, even inside a multi-line string, which is then
   refused as unclosed. What's in a prose cell is never read as code.

@@ -3,6 +3,13 @@
 // Says that the cell `above` has to come before the cell `below`.
 pub data Edge { above: Size, below: Size }
 
+// Where each cell is in `order`, which has each of them once.
+pub fn places_in(order: [Size]) -> List<Size> {
+  var places = List.filled(order.size, Size(0))
+  for place, cell in order { places[cell] = place }
+  places
+}
+
 // The least number of cells that have to be dragged elsewhere to turn the file's order into
 // `order`. The others form its longest rising subsequence.
 pub fn count_moves(order: [Size]) -> Int {

@@ -1,4 +1,5 @@
 // Works out which cell supplied each variable. A cell is known by its position in the file.
+import ./arrange { Edge }
 import ./meaning {
   gets, happens, holder, is_indicated, is_required, is_run_order, ran_before, sets,
 }
@@ -9,6 +10,8 @@ pub data Summary { counter: Size?, reads: List<Text>, writes: List<Text> }
 // Says that the cell `reader` gets the variable `name` from the cell `source`. If that's none, no
 // cell has set the variable yet.
 pub data Link { reader: Size, name: Text, source: Size? }
+
+pub fn edge_of(link: Link) -> Edge? { Edge { above: try link.source, below: link.reader } }
 
 // Returns where each read gets its value if the cells run in `order`.
 pub fn replay(cells: [Summary], order: [Size]) -> Set<Link> {

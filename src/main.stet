@@ -2,9 +2,10 @@
 import cli
 import io
 import ./analysis { analyze }
+import ./hints { Choice }
 import ./links { file_order }
 import ./notebook { Unreadable }
-import ./order { choose_order }
+import ./order { choose_order, usual_search_limit }
 import ./report
 
 // Reorders a notebook's cells so that it runs from the top as it did for its author.
@@ -31,12 +32,12 @@ fn run(options: Options) -> u8 {
   book = notebook.parse(notebook.decode(input))
   found = analyze(book)
   problems = if options.check {
-    report.problems(book, found, file_order(found.cells.size))
+    report.problems(book, found, Choice { order: file_order(found.cells.size) })
   } else {
-    order = choose_order(found.cells, found.given)
-    output = book.render(order)
+    choice = choose_order(found.cells, found.given, usual_search_limit)
+    output = book.render(choice.order)
     io.save_or_print(options.out?.path(), add => add(output))
-    report.problems(book, found, order)
+    report.problems(book, found, choice)
   }
 
   for problem in problems { print_problem(problem.line, problem.message) }

@@ -101,6 +101,18 @@ test "a missing definition doesn't stop the rest from being straightened" with s
   })
 }
 
+test "a definition stays above its reader, though a link makes its cell move" with scenarios {
+  (first, third) = ("# %% [1]\na = 1\n", "# %% [3]\na = 2; b = 5\n")
+  second = "# %% [2]\nprint(a, b)\n"
+  with_tool(() => {
+    expect run_command("", input: first + third + second) == CommandResult {
+      exit_code: 1,
+      stdout: third + first + second,
+      stderr: "straighten: line 5: cell [2] reads `b`, but no cell that ran before it defines it; it will get the value from cell [3] at line 3\n",
+    }
+  })
+}
+
 test "a repeated counter is reported" with scenarios {
   with_tool(() => {
     expect_problems("# %% [1]\na = 1\n# %% [1]\nb = a\n# %% [ ]\n# %% [ ]\n", [

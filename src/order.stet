@@ -1,31 +1,37 @@
 // Decides the order of the cells. The planner only proposes one, and it's checked here.
-import ./links { Link, Summary, file_order, find_links, honors }
+import ./hints { Choice, find_hints, win_back }
+import ./links { Link, Summary, edge_of, file_order, find_links, honors }
 import ./meaning { happens, is_required }
 import ./plan
+
+// This is about a second of searching, or a few in a huge notebook.
+pub const usual_search_limit = 20_000_000
 
 // Whether `order` lists each of `count` cells exactly once.
 fn has_each_once(order: [Size], count: Size) -> Bool { order.sorted() == file_order(count) }
 
-pub fn choose_order(cells: [Summary], given: Set<Text>) -> List<Size> {
-  claim is_permutation(result, file_order(cells.size))
+pub fn choose_order(cells: [Summary], given: Set<Text>, search_limit: Int) -> Choice {
+  claim is_permutation(result.order, file_order(cells.size))
   claim every link: Link {
-    if is_required(cells, given, link) { happens(cells, result, link) }
+    if is_required(cells, given, link) { happens(cells, result.order, link) }
   }
 
   claim if every link: Link {
     if is_required(cells, given, link) { happens(cells, file_order(cells.size), link) }
   } {
-    result == file_order(cells.size)
+    result.order == file_order(cells.size)
   }
 
   links = find_links(cells, given)
   unchanged = file_order(cells.size)
-  if honors(cells, unchanged, links) { return unchanged }
+  if honors(cells, unchanged, links) { return Choice { order: unchanged } }
 
-  order = plan.propose(cells, links)
-  if not has_each_once(order, cells.size) or not honors(cells, order, links) {
+  hints = find_hints(cells, links)
+  draft = plan.propose(cells, links, hints.filter_map(edge_of))
+  choice = win_back(cells, links, hints, draft, search_limit)
+  if not has_each_once(choice.order, cells.size) or not honors(cells, choice.order, links) {
     panic("the planner proposed a wrong order")
   }
 
-  order
+  choice
 }

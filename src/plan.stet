@@ -6,8 +6,8 @@
 // Wherever that leads to a cycle, they go back to the order in which they ran, which is known to
 // work.
 import graph
-import ./arrange { Edge, arrange }
-import ./links { Link, Summary, file_order, replay, run_order }
+import ./arrange { Edge, arrange, places_in }
+import ./links { Link, Summary, edge_of, run_order }
 
 // `writers` is in the order of their turns, and `readers` is keyed by their source.
 type Variable { writers: List<Size> = [], readers: Map<Size?, List<Size>> = Map() }
@@ -40,6 +40,15 @@ fn Variable.handover(self, turn: Size) -> List<Edge> {
   finished.filter(above => above != below).map(above => Edge { above, below })
 }
 
+fn handovers(variables: [Variable]) -> List<Edge> {
+  var edges = List<Edge>()
+  for variable in variables {
+    for turn in 0..variable.writers.size { edges.append(variable.handover(turn)) }
+  }
+
+  edges
+}
+
 // Finds each run of turns whose handovers are on a cycle, and sorts it by when its writers ran.
 fn Variable.restore_run_order(edit self, cycles: Cycles, ranks: [Size]) {
   var sorted = List<Size>()
@@ -62,40 +71,22 @@ fn Cycles.new(count: Size, edges: [Edge]) -> Cycles {
 
 fn Cycles.has(self, edge: Edge) -> Bool { @components[edge.above] == @components[edge.below] }
 
-fn edge_of(link: Link) -> Edge? { Edge { above: try link.source, below: link.reader } }
-
-// The counters say nothing about a read whose cell never ran, or whose source was run again later.
-// But if it has a definition above it in the file, it's better to keep that there.
-fn find_hints(cells: [Summary], links: [Link]) -> List<Edge> {
-  linked = Set.of(links.map(link => (link.reader, link.name)))
-  replay(cells, file_order(cells.size))
-    .keys()
-    .filter(link => not linked.has((link.reader, link.name)))
-    .filter_map(edge_of)
-}
-
 // Follows all of the edges, and those hints that don't close a cycle.
 fn arrange_with_hints(count: Size, edges: [Edge], hints: [Edge]) -> List<Size> {
   cycles = Cycles(count, edges + hints)
   arrange(count, edges + hints.filter(hint => not cycles.has(hint)))
 }
 
-pub fn propose(cells: [Summary], links: [Link]) -> List<Size> {
-  var ranks = List.filled(cells.size, Size(0))
-  for rank, cell in run_order(cells) { ranks[cell] = rank }
-
+// The order follows the `hints` too, where the turns that were chosen allow it.
+pub fn propose(cells: [Summary], links: [Link], hints: [Edge]) -> List<Size> {
+  ranks = places_in(run_order(cells))
   supplies = links.filter_map(edge_of)
-  hints = find_hints(cells, links)
   var variables = variables_of(cells, links, arrange_with_hints(cells.size, supplies, hints))
 
   // This ends, because a cycle has an edge that goes against the run order. That can only be a
   // handover between two turns that ran the other way round, so each pass leaves fewer such pairs.
   loop {
-    var edges = copy supplies
-    for variable in variables {
-      for turn in 0..variable.writers.size { edges.append(variable.handover(turn)) }
-    }
-
+    edges = copy supplies + handovers(variables)
     cycles = Cycles(cells.size, edges)
     if not edges.any(edge => cycles.has(edge)) {
       return arrange_with_hints(cells.size, edges, hints)
@@ -103,4 +94,11 @@ pub fn propose(cells: [Summary], links: [Link]) -> List<Size> {
 
     for edit variable in variables { variable.restore_run_order(cycles, ranks) }
   }
+}
+
+// Takes an order that honors the links and follows `kept`, and returns another that does, with the
+// same turns but as near to the file's order as `arrange` can find.
+pub fn tidy(cells: [Summary], links: [Link], kept: [Edge], order: [Size]) -> List<Size> {
+  turns = handovers(variables_of(cells, links, order))
+  arrange(cells.size, links.filter_map(edge_of) + turns + kept)
 }

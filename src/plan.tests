@@ -1,7 +1,11 @@
+import ./hints { find_hints }
 import ./links { find_links, honors }
 import ./samples { Sample, cell }
 
-fn planned(cells: [Summary]) -> List<Size> { propose(cells, find_links(cells, Set())) }
+fn planned(cells: [Summary], given: Set<Text> = Set()) -> List<Size> {
+  links = find_links(cells, given)
+  propose(cells, links, find_hints(cells, links).filter_map(edge_of))
+}
 
 test "a writer that comes between a source and its reader moves out" {
   expect planned([cell(1, "a ="), cell(3, "a ="), cell(2, "= a")]) == [0, 2, 1]
@@ -47,7 +51,7 @@ test "a link wins over such a definition" {
 test "every proposal has each cell once, and honors the links" (samples: List<Sample>) {
   cells = samples.map(sample => sample.summary())
   links = find_links(cells, Set.of(["d"]))
-  order = propose(cells, links)
+  order = planned(cells, Set.of(["d"]))
   expect order.sorted() == List.filled_by(cells.size, index => index)
   expect honors(cells, order, links)
 }

@@ -1,5 +1,6 @@
 // Words what the user is told. Its line numbers are those of the input.
 import ./analysis { Analysis }
+import ./hints { Choice }
 import ./links { Link, find_links, find_missing, replay }
 import ./notebook { Cell, Notebook }
 
@@ -73,11 +74,19 @@ fn repeated_counters(book: Notebook) -> List<Problem> {
   repeats
 }
 
-// Returns what may keep the notebook from doing in `order` what it did for its author.
-pub fn problems(book: Notebook, found: Analysis, order: [Size]) -> List<Problem> {
+fn describe_unsettled(book: Notebook, hint: Link) -> Problem? {
+  reader = book.cells[hint.reader]
+  message = "{label(reader)} had `{hint.name}` from {label_with_line(book.cells[try hint.source])}"
+    + ", and the search for an order that keeps that above it took too long"
+  Problem { line: reader.line, message }
+}
+
+// Returns what may keep the notebook from doing in the chosen order what it did for its author.
+pub fn problems(book: Notebook, found: Analysis, choice: Choice) -> List<Problem> {
   (
     repeated_counters(book)
-      + broken_links(book, found, order)
-      + missing_definitions(book, found, order)
+      + broken_links(book, found, choice.order)
+      + missing_definitions(book, found, choice.order)
+      + choice.unsettled.filter_map(hint => describe_unsettled(book, hint))
   ).sorted_by(problem => problem.line)
 }

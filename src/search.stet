@@ -5,7 +5,7 @@
 // reader. That has to go above the source or below the reader, so it tries an edge for each. The
 // problem is NP-complete, so the search has a budget.
 import graph
-import ./arrange { Edge, arrange }
+import ./arrange { Edge, arrange, places_in }
 import ./links { Link, Summary, replay }
 
 // `:impossible` has some of the edges, which no order that honors the links can follow together.
@@ -13,9 +13,7 @@ pub type Outcome = found(List<Size>) | impossible(Set<Edge>) | gave_up
 
 // Follows the edges, and moves few of the cells from where `start` has them.
 fn arrange_near(start: [Size], edges: [Edge]) -> List<Size> {
-  var places = List.filled(start.size, Size(0))
-  for place, cell in start { places[cell] = place }
-
+  places = places_in(start)
   by_place = edges.map(edge => Edge { above: places[edge.above], below: places[edge.below] })
   arrange(start.size, by_place).map(place => start[place])
 }
@@ -31,12 +29,17 @@ fn find_opposed(count: Size, edges: [Edge], edge: Edge) -> Set<Edge>? {
 }
 
 // If `order` breaks a link, returns edges of which every order that honors the link follows one.
-fn find_remedies(cells: [Summary], links: [Link], order: [Size]) -> List<Edge>? {
+// It takes the broken link nearest the cell `moved`, and the first writer that's in its way. Any
+// would be right, but in trials this choice made the search much faster.
+fn find_remedies(cells: [Summary], links: [Link], order: [Size], moved: Size) -> List<Edge>? {
   actual = replay(cells, order)
-  link = try links.first_where(link => not actual.has(link))
-  at = order.find(link.reader) else panic("an order has every cell")
-  writer = order[..at].last_where(cell => cells[cell].writes.has(link.name))
-    else panic("the edges keep each source above its readers")
+  places = places_in(order)
+  broken = links.filter(link => not actual.has(link))
+  link = try broken.min_by(link => (places[link.reader] - places[moved]).abs())
+
+  first = if link.source is some(source) { places[source] + 1 } else { 0 }
+  writer = order[first..places[link.reader]].first_where(cell => cells[cell].writes.has(link.name))
+    else panic("only a writer can break a link whose source is above its reader")
 
   below_reader = Edge { above: link.reader, below: writer }
   source = link.source else return [below_reader]
@@ -45,7 +48,7 @@ fn find_remedies(cells: [Summary], links: [Link], order: [Size]) -> List<Edge>? 
 
 // Looks for an order near `start` that honors the links, and follows `edges` and `added`. The
 // `edges` have to put each source above its readers, and mustn't form a cycle. Each step takes the
-// number of cells and edges from `budget`.
+// number of cells, names and edges from `budget`.
 pub fn find_order(
   cells: [Summary],
   links: [Link],
@@ -54,7 +57,7 @@ pub fn find_order(
   added: Edge,
   edit budget: Int,
 ) -> Outcome {
-  budget -= cells.size + edges.size
+  budget -= edges.size + cells.sum(cell => 1 + cell.reads.size + cell.writes.size)
   if budget < 0 { return :gave_up }
 
   if find_opposed(cells.size, edges, added) is some(chain) {
@@ -63,10 +66,12 @@ pub fn find_order(
 
   all_edges = edges + [added]
   order = arrange_near(start, all_edges)
-  remedies = find_remedies(cells, links, order) else return :found(order)
+  remedies = find_remedies(cells, links, order, added.below) else return :found(order)
 
+  // `start` honors the links, so the remedy that it follows is the likelier to work.
+  places = places_in(start)
   var blamed = Set<Edge>()
-  for remedy in remedies {
+  for remedy in remedies.sorted_by(edge => places[edge.above] > places[edge.below]) {
     outcome = find_order(cells, links, start, all_edges, remedy, edit budget)
 
     // If the remedy isn't to blame, another would fail in the same way.

@@ -1,14 +1,11 @@
-import ./links { find_links, honors, run_order }
+import ./links { edge_of, find_links, honors, run_order }
 import ./samples { Sample, all_orders, cell, is_above }
-
-fn supplies(links: [Link]) -> List<Edge> {
-  links.filter_map(link => Edge { above: try link.source, below: link.reader })
-}
 
 fn search(cells: [Summary], above: Size, below: Size, limit: Int = 1_000_000) -> Outcome {
   var budget = limit
   links = find_links(cells, Set.of(["d"]))
-  find_order(cells, links, run_order(cells), supplies(links), Edge { above, below }, edit budget)
+  supplies = links.filter_map(edge_of)
+  find_order(cells, links, run_order(cells), supplies, Edge { above, below }, edit budget)
 }
 
 test "a writer that has to be above a reader goes above its source too" {
@@ -22,14 +19,15 @@ test "it can't if it needs that source" {
 }
 
 test "choices that aren't to blame aren't tried again" {
-  // Pulling the last cell up takes 20 writers along, and there are two places for each.
+  // Pulling cell 62 up takes 20 writers along, and there are two places for each.
   var cells = List<Summary>(), needs = ""
   for n in 0..20 {
     cells.append([cell(1, "t{n} ="), cell(3, "= t{n}"), cell(4, "t{n} u{n} =")])
     needs.add(" u{n}")
   }
 
-  cells.append([cell(1, "a b ="), cell(2, "= a"), cell(9, "a = b{needs}")])
+  cells.append([cell(1, "a b ="), cell(2, "x ="), cell(9, "a = b{needs}"), cell(5, "= a x")])
+  cells.append(List.filled(30, cell(3, "= x")))
   expect search(cells, 62, 61, limit: 100_000) is :impossible(_)
 }
 

@@ -41,3 +41,25 @@ for shape, code_at in SHAPES.items():
         assert (done.returncode, done.stderr) == (0, ""), done.stderr[:500]
         assert sorted(done.stdout.split("# %%")) == sorted(text.split("# %%"))
         subprocess.run([os.environ["PROGRAM"], "--check"], input=done.stdout, text=True, check=True)
+
+
+def session(count):
+    """A notebook that was written from the top down, after which one cell in five was run again."""
+    cells = [[at, f"v{at} = v{max(at - 1 - rng.randrange(9), 0)}" if at else "v0 = 0"] for at in range(count)]
+    for at, cell in enumerate(cells):
+        cell[1] += rng.choice(["", "; t = 1", "; print(t)"]) if at else "; t = 1"
+    for later in range(count // 5):
+        rng.choice(cells)[0] = count + later
+    return "".join(f"# %% [{counter}]\n{code}\n" for counter, code in cells)
+
+
+# The search for an order that keeps each definition finishes at a real size, and is cut off at a huge one.
+for count, should_finish in [(300, True), (20_000, False)]:
+    text = session(count)
+    start = time.monotonic()
+    done = subprocess.run([os.environ["PROGRAM"]], input=text, text=True, capture_output=True, timeout=60)
+    print(f"a session of {count} cells: {time.monotonic() - start:.2f} s", flush=True)
+    assert done.returncode == 1 and ("took too long" not in done.stderr) == should_finish, done.stderr[:500]
+    assert sorted(done.stdout.split("# %%")) == sorted(text.split("# %%"))
+    checked = subprocess.run([os.environ["PROGRAM"], "--check"], input=done.stdout, text=True, capture_output=True)
+    assert checked.returncode == 1 and "won't in this order" not in checked.stderr
