@@ -8,6 +8,7 @@ pub data Cell {
   code: Str,       // The code cell alone, from its marker on.
   line: Int,       // The line of the code cell's marker.
   counter: Size?,  // This is none if the cell never ran.
+  start: Size,     // Where `text` begins in the file.
 }
 
 // The header is the text above the first marker, and the footer is the prose below the last code
@@ -17,7 +18,7 @@ pub data Notebook { header: Str, cells: List<Cell>, footer: Str }
 // Why a notebook is refused.
 pub data Unreadable { line: Int, message: Text }
 
-type Kind = prose | code(Size?)
+pub type Kind = prose | code(Size?) | malformed
 data Marker { kind: Kind, offset: Size, line: Int }
 
 pub fn decode(bytes: [u8]) -> Str {
@@ -29,7 +30,7 @@ pub fn decode(bytes: [u8]) -> Str {
 }
 
 // Returns what follows the `# %%` on a line, or none if the line isn't a marker.
-fn marker_text(line: Str) -> Str? {
+fn marker_text(line: [u8]) -> [u8]? {
   rest = try (line.strip_prefix("# %%") else line.strip_prefix("#%%"))
 
   // `# %%time` is a magic command that was commented out.
@@ -38,7 +39,7 @@ fn marker_text(line: Str) -> Str? {
 }
 
 // Reads the tag that a marker's text begins with. Whatever follows it is a title.
-fn parse_tag(text: Str) -> Kind? {
+fn parse_tag(text: [u8]) -> Kind? {
   (tag, some(_)) = (try text.strip_prefix("[")).cut(']') else return none
   match tag.trim() {
     "markdown" | "md" | "raw" => :prose
@@ -47,20 +48,75 @@ fn parse_tag(text: Str) -> Kind? {
   }
 }
 
+// What the line that `text` begins with says, if it's a marker.
+fn first_line_kind(text: [u8]) -> Kind? {
+  claim if result is not none { text.starts_with("# %%") or text.starts_with("#%%") }
+  claim if text.starts_with("# %% ") or text.starts_with("#%% ") { result is not none }
+
+  line = text[..text.find_or_end('\n')]
+  parse_tag(try marker_text(line)) else :malformed
+}
+
+// What the marker that begins at the byte `at` says, if one does.
+pub spec fn kind_at(text: Str, at: Int) -> Kind? {
+  opaque
+  first = if text.starts_with(byte_order_mark) { byte_order_mark.size } else { 0 }
+  if first <= at < text.size and (at == first or text.bytes[at - 1] == '\n') {
+    first_line_kind(text.bytes[at..])
+  } else {
+    none
+  }
+}
+
+pub spec fn line_number(text: Str, at: Int) -> Int {
+  if 0 <= at <= text.size { 1 + text.bytes[..at].count(byte => byte == '\n') } else { 0 }
+}
+
+// Whether these are all of the markers before the byte `end`, in order.
+spec fn are_markers(text: Str, markers: [Marker], end: Int) -> Bool {
+  (every marker in markers {
+    marker.offset < end
+      and marker.offset < text.size
+      and kind_at(text, marker.offset) == marker.kind
+      and marker.kind is not :malformed
+      and marker.line == line_number(text, marker.offset)
+  })
+    and (every index in 1..markers.size { markers[index - 1].offset < markers[index].offset })
+    and every index in 0..=markers.size {
+      from = if index == 0 { 0 } else { markers[index - 1].offset + 1 }
+      to = if index == markers.size { end } else { markers[index].offset }
+      every at in from..to { kind_at(text, at) is none }
+    }
+}
+
 fn find_markers(text: Str) -> List<Marker> {
-  body = text.trim_prefix(byte_order_mark)
-  var markers = List<Marker>(), offset = text.size - body.size, line = 1
-  for content in body.split('\n') {
-    if marker_text(content) is some(tag) {
-      kind = parse_tag(tag) else fail Unreadable {
+  claim if succeeds { are_markers(text, result, text.size) }
+  claim if fails {
+    any at in 0..text.size { kind_at(text, at) is some(:malformed) }
+  }
+
+  first = if text.starts_with(byte_order_mark) { byte_order_mark.size } else { 0 }
+  var markers = List<Marker>(), offset: Size = first, line = 1
+  while offset < text.size {
+    invariant first <= offset <= text.size + 1
+    invariant offset == first or offset > text.size or text.bytes[offset - 1] == '\n'
+    invariant offset > text.size or line == line_number(text, offset)
+    invariant are_markers(text, markers, offset)
+
+    rest = text.bytes[offset..]
+    prove kind_at(text, offset) == first_line_kind(rest)
+    match first_line_kind(rest) {
+      none => {}
+      some(:malformed) => fail Unreadable {
         line,
         message: "expected a run counter such as [3], or [ ] or [markdown], after `# %%`",
       }
-
-      markers.push(Marker { kind, offset, line })
+      some(kind) => markers.push(Marker { kind, offset, line })
     }
 
-    offset += content.size + 1
+    next = offset + rest.find_or_end('\n') + 1
+    prove every at in offset + 1..next { kind_at(text, at) is none }
+    offset = next
     line += 1
   }
 
@@ -68,12 +124,50 @@ fn find_markers(text: Str) -> List<Marker> {
 }
 
 // The cells' text, one after another.
-spec fn joined(cells: [Cell]) -> [u8] { cells.flat_map(cell => cell.text.bytes) }
+pub spec fn joined(cells: [Cell]) -> [u8] { cells.flat_map(cell => cell.text.bytes) }
+
+pub spec fn Cell.end(self) -> Int { @start + @text.size }
+pub spec fn Cell.code_start(self) -> Int { @end() - @code.size }
+
+// Whether the cell is a run of prose cells in `text` and then one whole code cell, whose code, line
+// and counter it has.
+pub spec fn Cell.is_part_of(self, text: Str) -> Bool {
+  @start <= @code_start() < @end() <= text.size
+    and @text.bytes == text.bytes[@start..@end()]
+    and @code.bytes == text.bytes[@code_start()..@end()]
+    and @line == line_number(text, @code_start())
+    and kind_at(text, @start) is not none
+    and (every at in @start..@code_start() { kind_at(text, at) is none | some(:prose) })
+    and kind_at(text, @code_start()) == :code(@counter)
+    and (every at in @code_start() + 1..@end() { kind_at(text, at) is none })
+    and (@end() == text.size or kind_at(text, @end()) is not none)
+}
+
+// Where the first `count` cells end.
+pub spec fn Notebook.end_of(self, count: Int) -> Int {
+  if @cells.get(count - 1) is some(cell) { cell.end() } else { @header.size }
+}
+
+// Whether the notebook is `text`, cut at the right places.
+pub spec fn Notebook.is_split_from(self, text: Str) -> Bool {
+  @header.bytes + joined(@cells) + @footer.bytes == text.bytes
+    and (every at in 0..@header.size { kind_at(text, at) is none })
+    and (every index, cell in @cells { cell.is_part_of(text) and cell.start == @end_of(index) })
+    and every at in @end_of(@cells.size)..text.size { kind_at(text, at) is none | some(:prose) }
+}
 
 pub fn parse(text: Str) -> Notebook {
   // Every byte of the file is in exactly one piece.
   claim if succeeds {
     result.header.bytes + joined(result.cells) + result.footer.bytes == text.bytes
+  }
+
+  claim if succeeds { result.is_split_from(text) }
+
+  // It's refused only for a marker that can't be read, or for having text but no markers.
+  claim if fails {
+    (any at in 0..text.size { kind_at(text, at) is some(:malformed) })
+      or (not text.is_blank() and every at in 0..text.size { kind_at(text, at) is none })
   }
 
   markers = find_markers(text)
@@ -85,6 +179,17 @@ pub fn parse(text: Str) -> Notebook {
   header = text[..header_end]
   var cells = List<Cell>(), start = header_end
   for index, marker in markers {
+    spec done = markers.get(index)?.offset else text.size
+
+    invariant start <= done and header.bytes + joined(cells) == text.bytes[..start]
+    invariant start == if cells.last() is some(cell) { cell.end() } else { header_end }
+    invariant start == text.size or kind_at(text, start) is not none
+    invariant every at in start..done { kind_at(text, at) is none | some(:prose) }
+    invariant every cell in cells { cell.is_part_of(text) }
+    invariant every at, cell in cells {
+      cell.start == if at == 0 { header_end } else { cells[at - 1].end() }
+    }
+
     :code(counter) = marker.kind else continue
     end = markers.get(index + 1)?.offset else text.size
     cells.push(Cell {
@@ -92,6 +197,7 @@ pub fn parse(text: Str) -> Notebook {
       code: text[marker.offset..end],
       line: marker.line,
       counter,
+      start,
     })
 
     start = end

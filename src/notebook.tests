@@ -9,8 +9,9 @@ test "prose belongs to the code cell below it" {
       code: "# %% [2] Load\na = 1\n",
       line: 5,
       counter: 2,
+      start: 8,
     },
-    Cell { text: "#%% [ ]\n", code: "#%% [ ]\n", line: 7, counter: none },
+    Cell { text: "#%% [ ]\n", code: "#%% [ ]\n", line: 7, counter: none, start: 59 },
   ]
 }
 
@@ -37,4 +38,39 @@ test "an unfinished last line gets a line break only if its cell moves up" {
   text = "# %% [2]{eol}b{eol}# %% [1]{eol}a"
   expect parse(text).render([0, 1]) == text
   expect parse(text).render([1, 0]) == "# %% [1]{eol}a{eol}# %% [2]{eol}b{eol}"
+}
+
+type Tag = ran(Size) | never_ran | markdown | md | raw
+type Title = untitled | load | in_brackets
+type Style { is_tight: Bool, is_padded: Bool, title: Title, is_crlf: Bool }
+
+fn written(tag: Tag, style: Style) -> Text {
+  word = match tag {
+    :ran(counter) => "{counter}"
+    :never_ran => ""
+    else => "{tag}"
+  }
+
+  (opening, pad) = (if style.is_tight { "#%%" } else { "# %% " }, " ".repeat(Int(style.is_padded)))
+  title = ["", " Load", " [7] [markdown]"][Int(style.title)]
+  eol = if style.is_crlf { "\r\n" } else { "\n" }
+  "{opening}[{pad}{word}{pad}]{title}{eol}größe = 1  # %% [8]{eol}"
+}
+
+// The claims take it on trust what a marker's tag says.
+test "markers of every style are read as they were written" (pieces: [(Tag, Style)]) {
+  var text = "", waiting = "", expected = List<(Text, Size?)>()
+  for (tag, style) in pieces {
+    text.add(written(tag, style))
+    waiting.add(written(tag, style))
+    match tag {
+      :ran(counter) => expected.push((replace(edit waiting, ""), counter))
+      :never_ran => expected.push((replace(edit waiting, ""), none))
+      :markdown | :md | :raw => {}
+    }
+  }
+
+  book = parse(text)
+  expect book.cells.map(cell => (copy cell.text, cell.counter)) == expected
+  expect book.footer == waiting
 }
