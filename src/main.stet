@@ -5,8 +5,8 @@ import ./analysis { analyze }
 import ./hints { Choice }
 import ./links { file_order }
 import ./notebook { Unreadable }
-import ./order { choose_order, usual_search_limit }
 import ./report
+import ./straighten { straighten }
 
 // Reorders a notebook's cells so that it runs from the top as it did for its author.
 data Options {
@@ -29,15 +29,14 @@ fn run(options: Options) -> u8 {
   claim never uses files except [io.reader_or_stdin, io.Reader.read_all, io.save_or_print]
 
   input = io.reader_or_stdin(options.file?.path()).read_all()
-  book = notebook.parse(notebook.decode(input))
-  found = analyze(book)
+  text = notebook.decode(input)
   problems = if options.check {
-    report.problems(book, found, Choice { order: file_order(found.cells.size) })
+    book = notebook.parse(text)
+    report.problems(book, analyze(book), Choice { order: file_order(book.cells.size) })
   } else {
-    choice = choose_order(found.cells, found.given, usual_search_limit)
-    output = book.render(choice.order)
-    io.save_or_print(options.out?.path(), add => add(output))
-    report.problems(book, found, choice)
+    done = straighten(text)
+    io.save_or_print(options.out?.path(), add => add(done.output))
+    report.problems(done.book, done.found, done.choice)
   }
 
   for problem in problems { print_problem(problem.line, problem.message) }

@@ -215,7 +215,7 @@ fn Cell.missing_line_break(self) -> Str {
 }
 
 // The cells' text in `order`, with nothing between them but a line break that's missing.
-spec fn Notebook.laid_out(self, order: [Size]) -> [u8] {
+pub spec fn Notebook.laid_out(self, order: [Size]) -> [u8] {
   last = order.last() else return []
   cell = @cells.get(last) else return []
   above = order[..order.size - 1]
@@ -239,4 +239,24 @@ pub fn Notebook.render(self, order: [Size]) -> Text {
   }
 
   output + @footer
+}
+
+// Only the last cell can lack a line break, so none is added if the cells keep their order.
+pub proof fn file_order_changes_nothing(book: Notebook, text: Str, order: [Size]) {
+  require book.is_split_from(text), order.size <= book.cells.size
+  require every at, index in order { index == at }
+  claim book.laid_out(order) == joined(book.cells[..order.size])
+
+  if order.size > 0 {
+    file_order_changes_nothing(book, text, order[..order.size - 1])
+  }
+
+  if order.size > 1 {
+    spec last = book.cells[order.size - 1]
+    spec previous = book.cells[order.size - 2]
+    prove previous.is_part_of(text) and last.is_part_of(text) and last.start == previous.end()
+    prove kind_at(text, previous.start) is not none and kind_at(text, last.start) is not none
+    prove text.bytes[last.start - 1] == '\n'
+    prove previous.text.ends_with("\n")
+  }
 }

@@ -1,0 +1,49 @@
+// Joins the steps, from a notebook's text to the new text, and claims the spec's rules of the
+// whole.
+import ./analysis { Analysis, analyze }
+import ./hints { Choice }
+import ./links { Link, file_order }
+import ./meaning { happens, is_required }
+import ./notebook { Notebook }
+import ./order { choose_order, usual_search_limit }
+
+pub data Straightened { book: Notebook, found: Analysis, choice: Choice, output: Text }
+
+// Whether each read comes from the cell that the counters indicate, if the cells run in `order`.
+pub spec fn is_good_order(found: Analysis, order: [Size]) -> Bool {
+  every link: Link {
+    if is_required(found.cells, found.given, link) { happens(found.cells, order, link) }
+  }
+}
+
+pub fn straighten(text: Str) -> Straightened {
+  // The cells are those of the text, and each is ordered by its own counter and code.
+  claim if succeeds {
+    result.book.is_split_from(text) and result.found.describes(result.book)
+  }
+
+  // The output has each cell once, with its text unchanged, in an order that honors the links.
+  claim if succeeds {
+    is_permutation(result.choice.order, file_order(result.book.cells.size))
+      and is_good_order(result.found, result.choice.order)
+      and result.output.bytes
+        == result.book.header.bytes
+          + result.book.laid_out(result.choice.order)
+          + result.book.footer.bytes
+  }
+
+  // A notebook that's already in a good order comes back byte for byte.
+  claim if succeeds and is_good_order(result.found, file_order(result.book.cells.size)) {
+    result.output == text
+  }
+
+  book = notebook.parse(text)
+  found = analyze(book)
+  choice = choose_order(found.cells, found.given, usual_search_limit)
+  output = book.render(choice.order)
+  prove if choice.order == file_order(book.cells.size) { output == text } by {
+    notebook.file_order_changes_nothing(book, text, choice.order)
+  }
+
+  Straightened { book, found, choice, output }
+}
