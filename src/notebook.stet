@@ -1,4 +1,5 @@
 // Splits a notebook's text into the pieces that move, and joins them again in a new order.
+part notebook_proofs
 
 pub const byte_order_mark = "\u{FEFF}"
 
@@ -241,22 +242,11 @@ pub fn Notebook.render(self, order: [Size]) -> Text {
   output + @footer
 }
 
-// Only the last cell can lack a line break, so none is added if the cells keep their order.
-pub proof fn file_order_changes_nothing(book: Notebook, text: Str, order: [Size]) {
-  require book.is_split_from(text), order.size <= book.cells.size
-  require every at, index in order { index == at }
-  claim book.laid_out(order) == joined(book.cells[..order.size])
-
-  if order.size > 0 {
-    file_order_changes_nothing(book, text, order[..order.size - 1])
-  }
-
-  if order.size > 1 {
-    spec last = book.cells[order.size - 1]
-    spec previous = book.cells[order.size - 2]
-    prove previous.is_part_of(text) and last.is_part_of(text) and last.start == previous.end()
-    prove kind_at(text, previous.start) is not none and kind_at(text, last.start) is not none
-    prove text.bytes[last.start - 1] == '\n'
-    prove previous.text.ends_with("\n")
+// Whether the bytes `from..to` are any number of prose cells, and then one code cell or its start.
+pub spec fn is_passage(text: Str, from: Int, to: Int) -> Bool {
+  0 <= from < to <= text.size and kind_at(text, from) is not none and any code in from..to {
+    kind_at(text, code) is some(:code(_))
+      and (every at in from..code { kind_at(text, at) is none | some(:prose) })
+      and every at in code + 1..to { kind_at(text, at) is none }
   }
 }

@@ -4,7 +4,7 @@ import ./analysis { Analysis, analyze }
 import ./hints { Choice }
 import ./links { Link, file_order }
 import ./meaning { happens, is_required }
-import ./notebook { Notebook }
+import ./notebook { Notebook, is_passage }
 import ./order { choose_order, usual_search_limit }
 
 pub data Straightened { book: Notebook, found: Analysis, choice: Choice, output: Text }
@@ -37,12 +37,27 @@ pub fn straighten(text: Str) -> Straightened {
     result.output == text
   }
 
+  // Each code cell is in the output with all of the prose that was directly above it.
+  claim if succeeds {
+    every from: Size, to: Size {
+      if is_passage(text, from, to) { result.output.bytes.contains(text.bytes[from..to]) }
+    }
+  }
+
   book = notebook.parse(text)
   found = analyze(book)
   choice = choose_order(found.cells, found.given, usual_search_limit)
   output = book.render(choice.order)
   prove if choice.order == file_order(book.cells.size) { output == text } by {
     notebook.file_order_changes_nothing(book, text, choice.order)
+  }
+
+  prove every from: Size, to: Size {
+    if is_passage(text, from, to) { output.bytes.contains(text.bytes[from..to]) }
+  } by {
+    if is_passage(text, from, to) {
+      notebook.passage_stays_whole(book, text, choice.order, output.bytes, from, to)
+    }
   }
 
   Straightened { book, found, choice, output }
