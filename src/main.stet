@@ -22,11 +22,33 @@ const exit_failed: u8 = 2
 
 fn print_problem(line: Int, message: Str) { io.print_error("straighten: line {line}: {message}") }
 
+fn write(out: Path?, text: Str) {
+  claim io.save_or_print.calls.size == 1
+  claim before io.save_or_print(path, _) { identical(path, out) }
+  claim if succeeds and out is none { io.printed() == text.bytes }
+
+  io.save_or_print(out, add => add(text))
+}
+
 fn run(options: Options) -> u8 {
   // A notebook that's refused, or only checked, is never written.
   claim if options.check { io.save_or_print never called }
   claim before io.save_or_print(_, _) { analyze returned _ }
   claim never uses files except [io.reader_or_stdin, io.Reader.read_all, io.save_or_print]
+  claim never uses io.save_or_print except [write]
+  claim never uses Stdout except [write]
+
+  // What's written is the input, straightened. It's written once, and where `--out` says.
+  claim before write(out, written) {
+    identical(out, options.out?.path()) and any io.Reader.read_all(_, _) returned contents {
+      any straighten(original) returned straightened {
+        original.bytes == contents and written == straightened.output
+      }
+    }
+  }
+
+  claim write.calls.size <= 1
+  claim if succeeds and not options.check { write returned _ }
 
   input = io.reader_or_stdin(options.file?.path()).read_all()
   text = notebook.decode(input)
@@ -35,7 +57,7 @@ fn run(options: Options) -> u8 {
     report.problems(book, analyze(book), Choice { order: file_order(book.cells.size) })
   } else {
     done = straighten(text)
-    io.save_or_print(options.out?.path(), add => add(done.output))
+    write(options.out?.path(), done.output)
     report.problems(done.book, done.found, done.choice)
   }
 
