@@ -1,7 +1,8 @@
 // Reads the code in a notebook, and sums up each cell.
 import scan
 import ./builtins
-import ./links { Summary }
+import ./links { Link, Summary }
+import ./meaning { happens, is_required }
 import ./notebook { Cell, Notebook, Unreadable, byte_order_mark }
 import ./usage { Usage }
 
@@ -31,6 +32,13 @@ pub spec fn Analysis.describes(self, book: Notebook) -> Bool {
         and @missing_in_header.has(name)
           == (header.reads.has(name) and not builtins.names.has(name))
     }
+}
+
+// Whether each read comes from the cell that the counters indicate, if the cells run in `order`.
+pub spec fn Analysis.is_good_order(self, order: [Size]) -> Bool {
+  every link: Link {
+    if is_required(@cells, @given, link) { happens(@cells, order, link) }
+  }
 }
 
 fn usage_of(code: Str, first_line: Int) -> Usage {

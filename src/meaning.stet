@@ -60,6 +60,27 @@ pub spec fn is_required(cells: [Summary], given: Set<Text>, link: Link) -> Bool 
   is_indicated(cells, link) and (link.source is not none or given.has(link.name))
 }
 
+// Whether the cell reads a name that has no definition. If the cell ran, that means that none ran
+// before it, and otherwise that `order` has none above it.
+pub spec fn is_undefined(
+  cells: [Summary],
+  given: Set<Text>,
+  order: [Size],
+  reader: Int,
+  name: Str,
+) -> Bool {
+  gets(cells, reader, name) and not given.has(name) and any at in 0..order.size {
+    order[at] == reader
+      and if cells[reader].counter is none {
+        holder(cells, order, at, name) is none
+      } else {
+        every other in 0..cells.size {
+          not (sets(cells, other, name) and ran_before(cells, other, reader))
+        }
+      }
+  }
+}
+
 // Whether `order` has every cell, and those that ran are first and in the order that they ran.
 pub spec fn is_run_order(cells: [Summary], order: [Size]) -> Bool {
   (every cell in 0..cells.size {

@@ -2,9 +2,83 @@
 import ./analysis { Analysis }
 import ./hints { Choice }
 import ./links { Link, find_links, find_missing, replay }
+import ./meaning { gets, happens, holder, is_required, is_undefined }
 import ./notebook { Cell, Notebook }
 
 pub data Problem { line: Int, message: Text }
+
+// Whether a message for this line has `words`, and then the name in backticks.
+pub spec fn mentions(problems: [Problem], line: Int, words: Str, name: Str) -> Bool {
+  any problem in problems { problem.says(line, words, name) }
+}
+
+pub spec fn Problem.says(self, line: Int, words: Str, name: Str) -> Bool {
+  opaque
+  @line == line and @message.bytes.contains(words.bytes + " `".bytes + name.bytes + "`".bytes)
+}
+
+// Whether each read that has no definition is reported, by its name and its cell's line.
+pub spec fn has_all_missing(
+  problems: [Problem],
+  book: Notebook,
+  found: Analysis,
+  order: [Size],
+) -> Bool {
+  (every name in found.missing_in_header { mentions(problems, 1, "reads", name) })
+    and every reader, cell in book.cells {
+      every name: Text {
+        if is_undefined(found.cells, found.given, order, reader, name) {
+          mentions(problems, cell.line, "reads", name)
+        }
+      }
+    }
+}
+
+// Whether each link that `order` breaks is reported.
+pub spec fn has_all_broken(
+  problems: [Problem],
+  book: Notebook,
+  found: Analysis,
+  order: [Size],
+) -> Bool {
+  every link: Link {
+    if is_required(found.cells, found.given, link) and not happens(found.cells, order, link) {
+      book.cells.get(link.reader) is some(cell) and mentions(problems, cell.line, "read", link.name)
+    }
+  }
+}
+
+// Whether each definition that the search gave up on is reported.
+pub spec fn has_all_unsettled(problems: [Problem], book: Notebook, choice: Choice) -> Bool {
+  every hint in choice.unsettled {
+    book.cells.get(hint.reader) is some(cell) and mentions(problems, cell.line, "had", hint.name)
+  }
+}
+
+spec fn lacks_nothing(found: Analysis, order: [Size]) -> Bool {
+  found.missing_in_header.is_empty() and every reader: Size, name: Text {
+    not is_undefined(found.cells, found.given, order, reader, name)
+  }
+}
+
+spec fn has_distinct_counters(book: Notebook) -> Bool {
+  every index, cell in book.cells {
+    cell.counter is none or every above in 0..index { book.cells[above].counter != cell.counter }
+  }
+}
+
+// Words a message such as "cell [3] reads `a`, but …".
+fn problem_with(line: Int, subject: Str, verb: Str, name: Str, rest: Str) -> Problem {
+  claim result.says(line, verb, name)
+
+  message = "{subject} {verb} `{name}`{rest}"
+  prove appears_at(
+    message.bytes,
+    verb.bytes + " `".bytes + name.bytes + "`".bytes,
+    subject.size + 1,
+  )
+  Problem { line, message }
+}
 
 fn label(cell: Cell) -> Text {
   if cell.counter is some(counter) { "cell [{counter}]" } else { "cell [ ]" }
@@ -14,6 +88,8 @@ fn label_with_line(cell: Cell) -> Text { "{label(cell)} at line {cell.line}" }
 
 // `writers` has the cells that define the missing name.
 fn describe_missing(book: Notebook, missing: Link, writers: [Size]) -> Problem {
+  claim result.says(book.cells[missing.reader].line, "reads", missing.name)
+
   reader = book.cells[missing.reader]
   reason = if writers.all(writer => writer == missing.reader) {
     "no other cell defines it"
@@ -26,25 +102,49 @@ fn describe_missing(book: Notebook, missing: Link, writers: [Size]) -> Problem {
     "no cell that ran before it defines it, and none above it does"
   }
 
-  Problem { line: reader.line, message: "{label(reader)} reads `{missing.name}`, but {reason}" }
+  problem_with(reader.line, label(reader), "reads", missing.name, ", but {reason}")
 }
 
 fn missing_definitions(book: Notebook, found: Analysis, order: [Size]) -> List<Problem> {
+  claim has_all_missing(result, book, found, order)
+  claim if lacks_nothing(found, order) { result.is_empty() }
+
   var writers = Map<Text, List<Size>>()
   for index, cell in found.cells {
     for name in cell.writes { writers.get_or_insert(name, []).push(index) }
   }
 
   in_header = found.missing_in_header.map(name => {
-    Problem { line: 1, message: "the header reads `{name}`, but doesn't define it first" }
+    problem_with(1, "the header", "reads", name, ", but doesn't define it first")
   })
 
-  in_header + find_missing(found.cells, found.given, order).map(missing => {
+  reads = find_missing(found.cells, found.given, order)
+  prove every reader in 0..found.cells.size {
+    every name: Text {
+      if is_undefined(found.cells, found.given, order, reader, name) {
+        any link in reads { link.reader == reader and link.name == name }
+      }
+    }
+  } by {
+    prove every at in 0..order.size {
+      spec link = Link { reader: order[at], name, source: holder(found.cells, order, at, name) }
+      if gets(found.cells, order[at], name) { happens(found.cells, order, link) }
+    }
+  }
+
+  prove every link in reads {
+    is_undefined(found.cells, found.given, order, link.reader, link.name)
+  }
+
+  in_header + reads.map(missing => {
     describe_missing(book, missing, writers.get(missing.name) else [])
   })
 }
 
 fn broken_links(book: Notebook, found: Analysis, order: [Size]) -> List<Problem> {
+  claim has_all_broken(result, book, found, order)
+  claim if found.is_good_order(order) { result.is_empty() }
+
   actual = replay(found.cells, order)
   find_links(found.cells, found.given).filter(link => not actual.has(link)).map(link => {
     reader = book.cells[link.reader]
@@ -54,14 +154,27 @@ fn broken_links(book: Notebook, found: Analysis, order: [Size]) -> List<Problem>
       "before any cell had set it"
     }
 
-    message = "{label(reader)} read `{link.name}` {wanted}, but won't in this order"
-    Problem { line: reader.line, message }
+    problem_with(
+      reader.line,
+      label(reader),
+      "read",
+      link.name,
+      " {wanted}, but won't in this order",
+    )
   })
 }
 
 fn repeated_counters(book: Notebook) -> List<Problem> {
+  claim if has_distinct_counters(book) { result.is_empty() }
+
   var repeats = List<Problem>(), lines = Map<Size, Int>()
-  for cell in book.cells {
+  for index, cell in book.cells {
+    invariant every counter, _ in lines {
+      any above in 0..index { book.cells[above].counter == counter }
+    }
+
+    invariant if has_distinct_counters(book) { repeats.is_empty() }
+
     counter = cell.counter else continue
     if lines.get(counter) is some(line) {
       message = "{label(cell)} has the same counter as line {line}, and is taken to have run later"
@@ -74,19 +187,37 @@ fn repeated_counters(book: Notebook) -> List<Problem> {
   repeats
 }
 
-fn describe_unsettled(book: Notebook, hint: Link) -> Problem? {
-  reader = book.cells[hint.reader]
-  message = "{label(reader)} had `{hint.name}` from {label_with_line(book.cells[try hint.source])}"
-    + ", and the search for an order that keeps that above it took too long"
-  Problem { line: reader.line, message }
+fn unsettled_hints(book: Notebook, choice: Choice) -> List<Problem> {
+  claim has_all_unsettled(result, book, choice)
+  claim result.size == choice.unsettled.size
+
+  choice.unsettled.map(hint => {
+    reader = book.cells[hint.reader]
+    source = book.cells[hint.source else panic("a hint has a source")]
+    rest = " from {label_with_line(source)}, "
+      + "and the search for an order that keeps that above it took too long"
+    problem_with(reader.line, label(reader), "had", hint.name, rest)
+  })
 }
 
 // Returns what may keep the notebook from doing in the chosen order what it did for its author.
 pub fn problems(book: Notebook, found: Analysis, choice: Choice) -> List<Problem> {
+  claim has_all_missing(result, book, found, choice.order)
+  claim has_all_broken(result, book, found, choice.order)
+  claim has_all_unsettled(result, book, choice)
+
+  // There's no false alarm.
+  claim if lacks_nothing(found, choice.order)
+      and found.is_good_order(choice.order)
+      and choice.unsettled.is_empty()
+      and has_distinct_counters(book) {
+    result.is_empty()
+  }
+
   (
     repeated_counters(book)
       + broken_links(book, found, choice.order)
       + missing_definitions(book, found, choice.order)
-      + choice.unsettled.filter_map(hint => describe_unsettled(book, hint))
+      + unsettled_hints(book, choice)
   ).sorted_by(problem => problem.line)
 }

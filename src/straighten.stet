@@ -2,19 +2,11 @@
 // whole.
 import ./analysis { Analysis, analyze }
 import ./hints { Choice }
-import ./links { Link, file_order }
-import ./meaning { happens, is_required }
+import ./links { file_order }
 import ./notebook { Notebook, is_passage }
 import ./order { choose_order, usual_search_limit }
 
 pub data Straightened { book: Notebook, found: Analysis, choice: Choice, output: Text }
-
-// Whether each read comes from the cell that the counters indicate, if the cells run in `order`.
-pub spec fn is_good_order(found: Analysis, order: [Size]) -> Bool {
-  every link: Link {
-    if is_required(found.cells, found.given, link) { happens(found.cells, order, link) }
-  }
-}
 
 pub fn straighten(text: Str) -> Straightened {
   // The cells are those of the text, and each is ordered by its own counter and code.
@@ -25,7 +17,7 @@ pub fn straighten(text: Str) -> Straightened {
   // The output has each cell once, with its text unchanged, in an order that honors the links.
   claim if succeeds {
     is_permutation(result.choice.order, file_order(result.book.cells.size))
-      and is_good_order(result.found, result.choice.order)
+      and result.found.is_good_order(result.choice.order)
       and result.output.bytes
         == result.book.header.bytes
           + result.book.laid_out(result.choice.order)
@@ -33,7 +25,7 @@ pub fn straighten(text: Str) -> Straightened {
   }
 
   // A notebook that's already in a good order comes back byte for byte.
-  claim if succeeds and is_good_order(result.found, file_order(result.book.cells.size)) {
+  claim if succeeds and result.found.is_good_order(file_order(result.book.cells.size)) {
     result.output == text
   }
 
