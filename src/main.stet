@@ -2,11 +2,9 @@
 import cli
 import io
 import ./analysis { analyze }
-import ./hints { Choice }
-import ./links { file_order }
 import ./notebook { Unreadable }
-import ./report
-import ./straighten { straighten }
+import ./report { Problem }
+import ./straighten { check, straighten }
 
 // Reorders a notebook's cells so that it runs from the top as it did for its author.
 data Options {
@@ -20,7 +18,27 @@ Options is cli.Cli { file as "FILE", out as "-o --out FILE" }
 const exit_problems: u8 = 1
 const exit_failed: u8 = 2
 
+spec fn is_printed(problem: Problem) -> Bool {
+  any io.print_error(text) returned _ {
+    text == "straighten: line {problem.line}: {problem.message}"
+  }
+}
+
 fn print_problem(line: Int, message: Str) { io.print_error("straighten: line {line}: {message}") }
+
+// Prints the problems, and returns the exit code.
+fn tell(problems: [Problem]) -> u8 {
+  claim every problem in problems { is_printed(problem) }
+  claim result == if problems.is_empty() { 0 } else { 1 }
+
+  for at, problem in problems {
+    invariant every done in problems[..at] { is_printed(done) }
+
+    print_problem(problem.line, problem.message)
+  }
+
+  if problems.is_empty() { 0 } else { exit_problems }
+}
 
 fn write(out: Path?, text: Str) {
   claim io.save_or_print.calls.size == 1
@@ -37,6 +55,7 @@ fn run(options: Options) -> u8 {
   claim never uses files except [io.reader_or_stdin, io.Reader.read_all, io.save_or_print]
   claim never uses io.save_or_print except [write]
   claim never uses Stdout except [write]
+  claim before io.reader_or_stdin(path) { identical(path, options.file?.path()) }
 
   // What's written is the input, straightened. It's written once, and where `--out` says.
   claim before write(out, written) {
@@ -50,19 +69,29 @@ fn run(options: Options) -> u8 {
   claim write.calls.size <= 1
   claim if succeeds and not options.check { write returned _ }
 
-  input = io.reader_or_stdin(options.file?.path()).read_all()
-  text = notebook.decode(input)
-  problems = if options.check {
-    book = notebook.parse(text)
-    report.problems(book, analyze(book), Choice { order: file_order(book.cells.size) })
-  } else {
-    done = straighten(text)
-    write(options.out?.path(), done.output)
-    report.problems(done.book, done.found, done.choice)
+  // The user is told of the problems that were found in that input, and the exit code shows it.
+  claim if succeeds { last tell returned code and result == code }
+  claim before tell(told) {
+    any io.Reader.read_all(_, _) returned contents {
+      if options.check {
+        any check(original) returned checked {
+          original.bytes == contents and told == checked.problems
+        }
+      } else {
+        any straighten(original) returned straightened {
+          original.bytes == contents and told == straightened.problems
+        }
+      }
+    }
   }
 
-  for problem in problems { print_problem(problem.line, problem.message) }
-  if problems.is_empty() { 0 } else { exit_problems }
+  input = io.reader_or_stdin(options.file?.path()).read_all()
+  text = notebook.decode(input)
+  if options.check { return tell(check(text).problems) }
+
+  done = straighten(text)
+  write(options.out?.path(), done.output)
+  tell(done.problems)
 }
 
 fn main() -> u8 {

@@ -1,12 +1,20 @@
-// Joins the steps, from a notebook's text to the new text, and claims the spec's rules of the
-// whole.
+// Takes a notebook from its text to the result, and claims the rules for the whole way.
 import ./analysis { Analysis, analyze }
 import ./hints { Choice }
 import ./links { file_order }
 import ./notebook { Notebook, is_passage }
 import ./order { choose_order, usual_search_limit }
+import ./report { Problem, has_all_broken, has_all_missing, has_all_unsettled }
 
-pub data Straightened { book: Notebook, found: Analysis, choice: Choice, output: Text }
+pub data Straightened {
+  book: Notebook,
+  found: Analysis,
+  choice: Choice,
+  output: Text,
+  problems: List<Problem>,
+}
+
+pub data Checked { book: Notebook, found: Analysis, problems: List<Problem> }
 
 pub fn straighten(text: Str) -> Straightened {
   // The cells are those of the text, and each is ordered by its own counter and code.
@@ -36,6 +44,15 @@ pub fn straighten(text: Str) -> Straightened {
     }
   }
 
+  // Each read with no definition is reported, and so is each one that the search gave up on.
+  claim if succeeds {
+    has_all_missing(result.problems, result.book, result.found, result.choice.order)
+      and has_all_unsettled(result.problems, result.book, result.choice)
+  }
+
+  // A notebook whose markers and code can be read is never refused.
+  claim if notebook.parse(text) returns parsed and analyze(parsed) returns _ { succeeds }
+
   book = notebook.parse(text)
   found = analyze(book)
   choice = choose_order(found.cells, found.given, usual_search_limit)
@@ -52,5 +69,24 @@ pub fn straighten(text: Str) -> Straightened {
     }
   }
 
-  Straightened { book, found, choice, output }
+  problems = report.problems(book, found, choice)
+  Straightened { book, found, choice, output, problems }
+}
+
+// Finds what's wrong with the notebook in the order that it has.
+pub fn check(text: Str) -> Checked {
+  claim if succeeds {
+    result.book.is_split_from(text) and result.found.describes(result.book)
+  }
+
+  claim if succeeds {
+    order = file_order(result.book.cells.size)
+    has_all_missing(result.problems, result.book, result.found, order)
+      and has_all_broken(result.problems, result.book, result.found, order)
+  }
+
+  book = notebook.parse(text)
+  found = analyze(book)
+  problems = report.problems(book, found, Choice { order: file_order(book.cells.size) })
+  Checked { book, found, problems }
 }

@@ -63,3 +63,12 @@ for count, should_finish in [(300, True), (20_000, False)]:
     assert sorted(done.stdout.split("# %%")) == sorted(text.split("# %%"))
     checked = subprocess.run([os.environ["PROGRAM"], "--check"], input=done.stdout, text=True, capture_output=True)
     assert checked.returncode == 1 and "won't in this order" not in checked.stderr
+
+# However many definitions are missing, each of them is printed.
+text = "".join(f"# %% [{COUNT - at}]\nprint(v{at})\n" for at in range(COUNT))
+done = subprocess.run([os.environ["PROGRAM"]], input=text, text=True, capture_output=True, timeout=60)
+assert (done.returncode, done.stdout) == (1, text)
+assert done.stderr.splitlines() == [
+    f"straighten: line {2 * at + 1}: cell [{COUNT - at}] reads `v{at}`, but no other cell defines it"
+    for at in range(COUNT)
+]
