@@ -1,4 +1,5 @@
 // Defines the terms that the claims use, and proves how they relate. None of this runs.
+import ./arrange { Edge }
 import ./links { Link, Summary }
 
 pub spec fn sets(cells: [Summary], cell: Int, name: Str) -> Bool {
@@ -91,6 +92,44 @@ pub spec fn is_run_order(cells: [Summary], order: [Size]) -> Bool {
         cells[order[later]].counter is none or ran_before(cells, order[earlier], order[later])
       }
     }
+}
+
+pub spec fn place(order: [Size], cell: Size) -> Int { order.find(cell) else order.size }
+
+pub spec fn follows(order: [Size], edge: Edge) -> Bool {
+  place(order, edge.above) < place(order, edge.below)
+}
+
+// Whether `order` has no cell twice, and makes all of the reads in `links`.
+pub spec fn is_allowed(cells: [Summary], links: [Link], order: [Size]) -> Bool {
+  (every at, cell in order { place(order, cell) == at })
+    and every link in links { happens(cells, order, link) }
+}
+
+// Whether no order can honor the links and follow all of these edges.
+pub spec fn cannot_follow(cells: [Summary], links: [Link], edges: Set<Edge>) -> Bool {
+  every order: List<Size> {
+    if is_allowed(cells, links, order) {
+      any edge in edges { not follows(order, edge) }
+    }
+  }
+}
+
+pub proof fn writer_is_out_of_the_way(
+  cells: [Summary],
+  links: [Link],
+  order: [Size],
+  link: Link,
+  writer: Size,
+) {
+  require is_allowed(cells, links, order), links.has(link)
+  require sets(cells, writer, link.name), writer != link.reader, writer != link.source
+  claim follows(order, Edge { above: link.reader, below: writer })
+    or (link.source is some(source) and follows(order, Edge { above: writer, below: source }))
+
+  prove happens(cells, order, link)
+
+  holder_is_last_writer(cells, order, place(order, link.reader), link.name)
 }
 
 proof fn holder_is_last_writer(cells: [Summary], order: [Size], count: Int, name: Str) {

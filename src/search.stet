@@ -7,6 +7,7 @@
 import graph
 import ./arrange { Edge, arrange, places_in }
 import ./links { Link, Summary, replay }
+import ./meaning { cannot_follow, follows, is_allowed, place }
 
 // `:impossible` has some of the edges, which no order that honors the links can follow together.
 pub type Outcome = found(List<Size>) | impossible(Set<Edge>) | gave_up
@@ -18,20 +19,52 @@ fn arrange_near(start: [Size], edges: [Edge]) -> List<Size> {
   arrange(start.size, by_place).map(place => start[place])
 }
 
-// Returns a chain of the edges that leads the opposite way to `edge`.
-fn find_opposed(count: Size, edges: [Edge], edge: Edge) -> Set<Edge>? {
+// Returns a cycle that `added` makes with some of the edges.
+fn find_cycle(count: Size, edges: [Edge], added: Edge) -> Set<Edge>? {
+  claim if result is some(cycle) {
+    (every edge in cycle { edge == added or edges.has(edge) }) and every order: List<Size> {
+      any edge in cycle { not follows(order, edge) }
+    }
+  }
+
   pairs = edges.map(each => (Int(each.above), Int(each.below)))
   whole = graph.Graph.from_edges(count, pairs) else panic("there are more than 2^30 edges")
-  path = try whole.shortest_path(edge.below, cell => cell == edge.above)
-  Set.of(List.filled_by(path.size - 1, at => {
-    Edge { above: Size(path[at]), below: Size(path[at + 1]) }
-  }))
+  path = try whole.shortest_path(added.below, cell => cell == added.above)
+
+  known = Set.of(edges)
+  var cycle = Set.of([added]), end = added.below
+  for next in path[1..] {
+    invariant every edge in cycle { edge == added or edges.has(edge) }
+    invariant every order: List<Size> {
+      place(order, added.above) < place(order, end)
+        or any edge in cycle { not follows(order, edge) }
+    }
+
+    step = Edge { above: end, below: Size(next) }
+    if not known.has(step) { panic("a path follows the edges") }
+    cycle.add(step)
+    end = step.below
+  }
+
+  if end != added.above { panic("a path ends at its goal") }
+  cycle
 }
 
-// If `order` breaks a link, returns edges of which every order that honors the link follows one.
+// Whether every order that honors the links follows one of the edges.
+spec fn must_follow_one(cells: [Summary], links: [Link], edges: [Edge]) -> Bool {
+  every order: List<Size> {
+    if is_allowed(cells, links, order) {
+      any edge in edges { follows(order, edge) }
+    }
+  }
+}
+
+// If `order` breaks a link, returns the edges that would get one writer out of its way.
 // It takes the broken link nearest the cell `moved`, and the first writer that's in its way. Any
 // would be right, but in trials this choice made the search much faster.
 fn find_remedies(cells: [Summary], links: [Link], order: [Size], moved: Size) -> List<Edge>? {
+  claim if result is some(remedies) { must_follow_one(cells, links, remedies) }
+
   actual = replay(cells, order)
   places = places_in(order)
   broken = links.filter(link => not actual.has(link))
@@ -40,6 +73,19 @@ fn find_remedies(cells: [Summary], links: [Link], order: [Size], moved: Size) ->
   first = if link.source is some(source) { places[source] + 1 } else { 0 }
   writer = order[first..places[link.reader]].first_where(cell => cells[cell].writes.has(link.name))
     else panic("only a writer can break a link whose source is above its reader")
+
+  if writer == link.reader or writer == link.source { panic("an order has each cell once") }
+
+  prove every other: List<Size> {
+    if is_allowed(cells, links, other) {
+      follows(other, Edge { above: link.reader, below: writer })
+        or (link.source is some(above) and follows(other, Edge { above: writer, below: above }))
+    }
+  } by {
+    if is_allowed(cells, links, other) {
+      meaning.writer_is_out_of_the_way(cells, links, other, link, writer)
+    }
+  }
 
   below_reader = Edge { above: link.reader, below: writer }
   source = link.source else return [below_reader]
@@ -57,12 +103,15 @@ pub fn find_order(
   added: Edge,
   edit budget: Int,
 ) -> Outcome {
+  claim if result is :impossible(blamed) {
+    cannot_follow(cells, links, blamed)
+      and every edge in blamed { edge == added or edges.has(edge) }
+  }
+
   budget -= edges.size + cells.sum(cell => 1 + cell.reads.size + cell.writes.size)
   if budget < 0 { return :gave_up }
 
-  if find_opposed(cells.size, edges, added) is some(chain) {
-    return :impossible(chain.union(Set.of([added])))
-  }
+  if find_cycle(cells.size, edges, added) is some(cycle) { return :impossible(cycle) }
 
   all_edges = edges + [added]
   order = arrange_near(start, all_edges)
@@ -70,8 +119,16 @@ pub fn find_order(
 
   // `start` honors the links, so the remedy that it follows is the likelier to work.
   places = places_in(start)
+  to_try = remedies.sorted_by(edge => places[edge.above] > places[edge.below])
   var blamed = Set<Edge>()
-  for remedy in remedies.sorted_by(edge => places[edge.above] > places[edge.below]) {
+  for at, remedy in to_try {
+    invariant every edge in blamed { edge == added or edges.has(edge) }
+    invariant every other: List<Size> {
+      if is_allowed(cells, links, other) and any tried in to_try[..at] { follows(other, tried) } {
+        any edge in blamed { not follows(other, edge) }
+      }
+    }
+
     outcome = find_order(cells, links, start, all_edges, remedy, edit budget)
 
     // If the remedy isn't to blame, another would fail in the same way.
