@@ -1,12 +1,24 @@
 // Orders cells so that some come before others, and moves few of them to do it.
+import ./meaning { place }
 
 // Says that the cell `above` has to come before the cell `below`.
 pub data Edge { above: Size, below: Size }
 
 // Where each cell is in `order`, which has each of them once.
 pub fn places_in(order: [Size]) -> List<Size> {
-  var places = List.filled(order.size, Size(0))
-  for place, cell in order { places[cell] = place }
+  claim result.size == order.size
+    and every cell in 0..order.size { result[cell] == place(order, Size(cell)) }
+
+  var places = List.filled(order.size, Size(order.size))
+  for at, cell in reverse order {
+    invariant places.size == order.size
+    invariant every other in 0..order.size {
+      places[other] == if order[at..].find(Size(other)) is some(k) { at + k } else { order.size }
+    }
+
+    places[cell] = at
+  }
+
   places
 }
 

@@ -3,6 +3,9 @@
 // with the nearest definition as its source, is a hint.
 import ./arrange { Edge, places_in }
 import ./links { Link, Summary, edge_of, file_order, replay }
+import ./meaning {
+  follows, happens, is_allowed, is_hint, is_nearest_above, is_outweighed, is_required, keeps,
+}
 import ./plan
 import ./search { find_order }
 
@@ -10,16 +13,52 @@ import ./search { find_order }
 pub data Choice { order: List<Size>, unsettled: List<Link> = [] }
 
 pub fn find_hints(cells: [Summary], links: [Link]) -> List<Link> {
+  claim every given: Set<Text> {
+    if every link: Link { links.has(link) == is_required(cells, given, link) } {
+      every hint: Link { result.has(hint) == is_hint(cells, given, hint) }
+    }
+  }
+
+  order = file_order(cells.size)
+  prove every link: Link {
+    (happens(cells, order, link) and link.source is not none) == is_nearest_above(cells, link)
+  } by {
+    meaning.source_in_file_order(cells, order, link)
+  }
+
   linked = Set.of(links.map(link => (link.reader, link.name)))
-  replay(cells, file_order(cells.size))
+  replay(cells, order)
     .keys()
     .filter(link => link.source is not none and not linked.has((link.reader, link.name)))
 }
 
 // The edges of the hints that `order` keeps.
 fn kept_in(order: [Size], hints: [Link]) -> Set<Edge> {
+  claim every hint in hints {
+    if edge_of(hint) is some(edge) { result.has(edge) == keeps(order, hint) }
+  }
+
+  claim every edge in result {
+    any hint in hints { edge_of(hint) == edge }
+  }
+
   places = places_in(order)
   Set.of(hints.filter_map(edge_of).filter(edge => places[edge.above] < places[edge.below]))
+}
+
+// Whether every order that honors the links and keeps `hint` drops a hint that `order` keeps.
+pub spec fn is_blocked(
+  cells: [Summary],
+  links: [Link],
+  hints: [Link],
+  order: [Size],
+  hint: Link,
+) -> Bool {
+  every other: List<Size> {
+    if is_allowed(cells, links, other) and keeps(other, hint) {
+      any rival in hints { keeps(order, rival) and not keeps(other, rival) }
+    }
+  }
 }
 
 // Takes an order that honors the links. From the top of the file down, it wins back each hint that
@@ -31,10 +70,36 @@ pub fn win_back(
   draft: [Size],
   search_limit: Int,
 ) -> Choice {
+  claim every hint in hints {
+    keeps(result.order, hint)
+      or result.unsettled.has(hint)
+      or is_blocked(cells, links, hints, result.order, hint)
+  }
+
   supplies = links.filter_map(edge_of)
+  prove every other: List<Size> {
+    if is_allowed(cells, links, other) {
+      every supply in supplies { follows(other, supply) }
+    }
+  } by {
+    if is_allowed(cells, links, other) { meaning.sources_are_above(cells, links, other) }
+  }
+
   var order = copy draft, kept = kept_in(draft, hints), unsettled = List<Link>()
   var budget = search_limit
-  for hint in hints {
+  for at, hint in hints {
+    invariant every each in hints {
+      if edge_of(each) is some(edge) { kept.has(edge) == keeps(order, each) }
+    }
+
+    invariant every edge in kept {
+      any each in hints { edge_of(each) == edge }
+    }
+
+    invariant every done in hints[..at] {
+      keeps(order, done) or unsettled.has(done) or is_blocked(cells, links, hints, order, done)
+    }
+
     edge = edge_of(hint) else continue
     if kept.has(edge) { continue }
     if budget < 0 {
@@ -52,10 +117,25 @@ pub fn win_back(
 
         kept = now_kept
       }
-      :impossible(_) => {}
+      :impossible(_) => {
+        prove is_blocked(cells, links, hints, order, hint)
+      }
       :gave_up => unsettled.push(hint)
     }
   }
 
   Choice { order, unsettled }
+}
+
+pub proof fn blocked_is_outweighed(
+  cells: [Summary],
+  given: Set<Text>,
+  links: [Link],
+  hints: [Link],
+  order: [Size],
+  hint: Link,
+) {
+  require every link in links { is_required(cells, given, link) }
+  require every rival in hints { is_hint(cells, given, rival) }
+  claim if is_blocked(cells, links, hints, order, hint) { is_outweighed(cells, given, order, hint) }
 }

@@ -100,10 +100,50 @@ pub spec fn follows(order: [Size], edge: Edge) -> Bool {
   place(order, edge.above) < place(order, edge.below)
 }
 
+pub spec fn has_no_repeats(order: [Size]) -> Bool {
+  every at, cell in order { place(order, cell) == at }
+}
+
 // Whether `order` has no cell twice, and makes all of the reads in `links`.
 pub spec fn is_allowed(cells: [Summary], links: [Link], order: [Size]) -> Bool {
-  (every at, cell in order { place(order, cell) == at })
-    and every link in links { happens(cells, order, link) }
+  has_no_repeats(order) and every link in links { happens(cells, order, link) }
+}
+
+// Whether the link's source is above its reader.
+pub spec fn keeps(order: [Size], link: Link) -> Bool {
+  link.source is some(source) and place(order, source) < place(order, link.reader)
+}
+
+// Whether the link's source is the nearest definition above its reader in the file.
+pub spec fn is_nearest_above(cells: [Summary], link: Link) -> Bool {
+  gets(cells, link.reader, link.name)
+    and link.source is some(source)
+    and source < link.reader
+    and sets(cells, source, link.name)
+    and every between in source + 1..link.reader { not sets(cells, between, link.name) }
+}
+
+// Whether this pairs a read that has no link with the nearest definition above it.
+pub spec fn is_hint(cells: [Summary], given: Set<Text>, hint: Link) -> Bool {
+  is_nearest_above(cells, hint) and every link: Link {
+    not (link.reader == hint.reader and link.name == hint.name and is_required(cells, given, link))
+  }
+}
+
+// Whether every order that honors the links and keeps `hint` drops another that `order` keeps.
+pub spec fn is_outweighed(cells: [Summary], given: Set<Text>, order: [Size], hint: Link) -> Bool {
+  opaque
+  every other: List<Size> {
+    if has_no_repeats(other)
+        and (every link: Link {
+          if is_required(cells, given, link) { happens(cells, other, link) }
+        })
+        and keeps(other, hint) {
+      any rival: Link {
+        is_hint(cells, given, rival) and keeps(order, rival) and not keeps(other, rival)
+      }
+    }
+  }
 }
 
 // Whether no order can honor the links and follow all of these edges.
@@ -111,6 +151,32 @@ pub spec fn cannot_follow(cells: [Summary], links: [Link], edges: Set<Edge>) -> 
   every order: List<Size> {
     if is_allowed(cells, links, order) {
       any edge in edges { not follows(order, edge) }
+    }
+  }
+}
+
+pub proof fn sources_are_above(cells: [Summary], links: [Link], order: [Size]) {
+  require is_allowed(cells, links, order)
+  claim every link in links { link.source is none or keeps(order, link) } by {
+    prove happens(cells, order, link)
+    holder_is_last_writer(cells, order, place(order, link.reader), link.name)
+  }
+}
+
+// In the file's order, a read gets the nearest definition above it.
+pub proof fn source_in_file_order(cells: [Summary], order: [Size], link: Link) {
+  require order.size == cells.size, every at, cell in order { cell == at }
+  claim (happens(cells, order, link) and link.source is not none) == is_nearest_above(cells, link)
+
+  if link.reader < cells.size {
+    holder_is_last_writer(cells, order, link.reader, link.name)
+    prove order[link.reader] == link.reader
+    prove every at in 0..link.reader {
+      sets(cells, at, link.name) == sets(cells, order[at], link.name)
+    }
+
+    prove if is_nearest_above(cells, link) {
+      holder(cells, order, link.reader, link.name) == link.source
     }
   }
 }

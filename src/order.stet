@@ -1,7 +1,7 @@
 // Decides the order of the cells. The planner only proposes one, and it's checked here.
-import ./hints { Choice, find_hints, win_back }
+import ./hints { Choice, blocked_is_outweighed, find_hints, is_blocked, win_back }
 import ./links { Link, Summary, edge_of, file_order, find_links, honors }
-import ./meaning { happens, is_required }
+import ./meaning { happens, is_hint, is_outweighed, is_required, keeps, place }
 import ./plan
 
 // This is about a second of searching, or a few in a huge notebook.
@@ -22,8 +22,26 @@ pub fn choose_order(cells: [Summary], given: Set<Text>, search_limit: Int) -> Ch
     result.order == file_order(cells.size)
   }
 
+  // A definition stays above a read with no link, unless the links and the other such definitions
+  // that are kept rule that out, or the search gave up on it.
+  claim every hint: Link {
+    if is_hint(cells, given, hint) {
+      keeps(result.order, hint)
+        or is_outweighed(cells, given, result.order, hint)
+        or result.unsettled.has(hint)
+    }
+  }
+
   links = find_links(cells, given)
   unchanged = file_order(cells.size)
+  prove every cell: Size {
+    if cell < cells.size { unchanged[cell] == cell and place(unchanged, cell) == cell }
+  }
+
+  prove every hint: Link {
+    if is_hint(cells, given, hint) { keeps(unchanged, hint) }
+  }
+
   if honors(cells, unchanged, links) { return Choice { order: unchanged } }
 
   hints = find_hints(cells, links)
@@ -31,6 +49,16 @@ pub fn choose_order(cells: [Summary], given: Set<Text>, search_limit: Int) -> Ch
   choice = win_back(cells, links, hints, draft, search_limit)
   if not has_each_once(choice.order, cells.size) or not honors(cells, choice.order, links) {
     panic("the planner proposed a wrong order")
+  }
+
+  prove every link in links { is_required(cells, given, link) }
+  prove every hint: Link { hints.has(hint) == is_hint(cells, given, hint) }
+  prove every hint in hints {
+    if is_blocked(cells, links, hints, choice.order, hint) {
+      is_outweighed(cells, given, choice.order, hint)
+    }
+  } by {
+    blocked_is_outweighed(cells, given, links, hints, choice.order, hint)
   }
 
   choice

@@ -16,7 +16,7 @@ pub type Outcome = found(List<Size>) | impossible(Set<Edge>) | gave_up
 fn arrange_near(start: [Size], edges: [Edge]) -> List<Size> {
   places = places_in(start)
   by_place = edges.map(edge => Edge { above: places[edge.above], below: places[edge.below] })
-  arrange(start.size, by_place).map(place => start[place])
+  arrange(start.size, by_place).map(at => start[at])
 }
 
 // Returns a cycle that `added` makes with some of the edges.

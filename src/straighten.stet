@@ -1,7 +1,8 @@
 // Takes a notebook from its text to the result, and claims the rules for the whole way.
 import ./analysis { Analysis, analyze }
 import ./hints { Choice }
-import ./links { file_order }
+import ./links { Link, file_order }
+import ./meaning { is_hint, is_outweighed, keeps }
 import ./notebook { Notebook, is_passage }
 import ./order { choose_order, usual_search_limit }
 import ./report { Problem, has_all_broken, has_all_missing, has_all_unsettled }
@@ -41,6 +42,17 @@ pub fn straighten(text: Str) -> Straightened {
   claim if succeeds {
     every from: Size, to: Size {
       if is_passage(text, from, to) { result.output.bytes.contains(text.bytes[from..to]) }
+    }
+  }
+
+  // A definition that was above a read with no link stays there if it can.
+  claim if succeeds {
+    every hint: Link {
+      if is_hint(result.found.cells, result.found.given, hint) {
+        keeps(result.choice.order, hint)
+          or is_outweighed(result.found.cells, result.found.given, result.choice.order, hint)
+          or result.choice.unsettled.has(hint)
+      }
     }
   }
 
