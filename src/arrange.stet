@@ -11,7 +11,6 @@ pub fn places_in(order: [Size]) -> List<Size> {
 
   var places = List.filled(order.size, Size(order.size))
   for at, cell in reverse order {
-    invariant places.size == order.size
     invariant every other in 0..order.size {
       places[other] == if order[at..].find(Size(other)) is some(k) { at + k } else { order.size }
     }

@@ -31,11 +31,7 @@ fn tell(problems: [Problem]) -> u8 {
   claim every problem in problems { is_printed(problem) }
   claim result == if problems.is_empty() { 0 } else { 1 }
 
-  for at, problem in problems {
-    invariant every done in problems[..at] { is_printed(done) }
-
-    print_problem(problem.line, problem.message)
-  }
+  for problem in problems { print_problem(problem.line, problem.message) }
 
   if problems.is_empty() { 0 } else { exit_problems }
 }

@@ -158,7 +158,6 @@ pub spec fn cannot_follow(cells: [Summary], links: [Link], edges: Set<Edge>) -> 
 pub proof fn sources_are_above(cells: [Summary], links: [Link], order: [Size]) {
   require is_allowed(cells, links, order)
   claim every link in links { link.source is none or keeps(order, link) } by {
-    prove happens(cells, order, link)
     holder_is_last_writer(cells, order, place(order, link.reader), link.name)
   }
 }
@@ -169,14 +168,8 @@ pub proof fn source_in_file_order(cells: [Summary], order: [Size], link: Link) {
   claim (happens(cells, order, link) and link.source is not none) == is_nearest_above(cells, link)
 
   if link.reader < cells.size {
-    holder_is_last_writer(cells, order, link.reader, link.name)
-    prove order[link.reader] == link.reader
     prove every at in 0..link.reader {
       sets(cells, at, link.name) == sets(cells, order[at], link.name)
-    }
-
-    prove if is_nearest_above(cells, link) {
-      holder(cells, order, link.reader, link.name) == link.source
     }
   }
 }
@@ -192,8 +185,6 @@ pub proof fn writer_is_out_of_the_way(
   require sets(cells, writer, link.name), writer != link.reader, writer != link.source
   claim follows(order, Edge { above: link.reader, below: writer })
     or (link.source is some(source) and follows(order, Edge { above: writer, below: source }))
-
-  prove happens(cells, order, link)
 
   holder_is_last_writer(cells, order, place(order, link.reader), link.name)
 }

@@ -99,8 +99,6 @@ fn find_markers(text: Str) -> List<Marker> {
   first = if text.starts_with(byte_order_mark) { byte_order_mark.size } else { 0 }
   var markers = List<Marker>(), offset: Size = first, line = 1
   while offset < text.size {
-    invariant first <= offset <= text.size + 1
-    invariant offset == first or offset > text.size or text.bytes[offset - 1] == '\n'
     invariant offset > text.size or line == line_number(text, offset)
     invariant are_markers(text, markers, offset)
 
@@ -115,9 +113,7 @@ fn find_markers(text: Str) -> List<Marker> {
       some(kind) => markers.push(Marker { kind, offset, line })
     }
 
-    next = offset + rest.find_or_end('\n') + 1
-    prove every at in offset + 1..next { kind_at(text, at) is none }
-    offset = next
+    offset += rest.find_or_end('\n') + 1
     line += 1
   }
 

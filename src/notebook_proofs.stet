@@ -16,8 +16,8 @@ pub proof fn file_order_changes_nothing(book: Notebook, text: Str, order: [Size]
     spec last = book.cells[order.size - 1]
     spec previous = book.cells[order.size - 2]
     prove previous.is_part_of(text) and last.is_part_of(text) and last.start == previous.end()
-    prove kind_at(text, previous.start) is not none and kind_at(text, last.start) is not none
-    prove text.bytes[last.start - 1] == '\n'
+
+    // A marker follows it, and a marker begins a line.
     prove previous.text.ends_with("\n")
   }
 }
@@ -34,14 +34,7 @@ proof fn passage_is_in_one_cell(book: Notebook, text: Str, from: Int, to: Int) {
   require book.is_split_from(text), is_passage(text, from, to)
   claim any cell in book.cells { cell.start <= from and to <= cell.end() }
 
-  prove book.header.size <= from < book.end_of(book.cells.size)
-
   some_cell_has(book, book.cells.size, from)
-  prove every cell in book.cells {
-    if cell.start <= from < cell.end() { to <= cell.end() }
-  } by {
-    prove cell.is_part_of(text)
-  }
 }
 
 proof fn is_laid_out_whole(book: Notebook, order: [Size], at: Int) {
@@ -52,12 +45,7 @@ proof fn is_laid_out_whole(book: Notebook, order: [Size], at: Int) {
   claim cell.text.size <= end <= book.laid_out(order).size
   claim book.laid_out(order)[end - cell.text.size..end] == cell.text.bytes
 
-  if at < order.size - 1 {
-    is_laid_out_whole(book, order[..order.size - 1], at)
-    prove order[..order.size - 1][..at + 1] == order[..at + 1]
-  } else {
-    prove order[..at + 1] == order
-  }
+  if at < order.size - 1 { is_laid_out_whole(book, order[..order.size - 1], at) }
 }
 
 pub proof fn passage_stays_whole(
@@ -82,9 +70,7 @@ pub proof fn passage_stays_whole(
       is some(at) {
     is_laid_out_whole(book, order, at)
     spec cell = book.cells[order[at]]
-    prove cell.is_part_of(text)
     spec begin = book.header.size + book.laid_out(order[..at + 1]).size - cell.text.size
-    prove output[begin..begin + cell.text.size] == cell.text.bytes
     prove appears_at(output, text.bytes[from..to], begin + from - cell.start)
   }
 }

@@ -38,10 +38,6 @@ pub fn choose_order(cells: [Summary], given: Set<Text>, search_limit: Int) -> Ch
     if cell < cells.size { unchanged[cell] == cell and place(unchanged, cell) == cell }
   }
 
-  prove every hint: Link {
-    if is_hint(cells, given, hint) { keeps(unchanged, hint) }
-  }
-
   if honors(cells, unchanged, links) { return Choice { order: unchanged } }
 
   hints = find_hints(cells, links)
@@ -51,7 +47,6 @@ pub fn choose_order(cells: [Summary], given: Set<Text>, search_limit: Int) -> Ch
     panic("the planner proposed a wrong order")
   }
 
-  prove every link in links { is_required(cells, given, link) }
   prove every hint: Link { hints.has(hint) == is_hint(cells, given, hint) }
   prove every hint in hints {
     if is_blocked(cells, links, hints, choice.order, hint) {

@@ -72,11 +72,6 @@ fn problem_with(line: Int, subject: Str, verb: Str, name: Str, rest: Str) -> Pro
   claim result.says(line, verb, name)
 
   message = "{subject} {verb} `{name}`{rest}"
-  prove appears_at(
-    message.bytes,
-    verb.bytes + " `".bytes + name.bytes + "`".bytes,
-    subject.size + 1,
-  )
   Problem { line, message }
 }
 
@@ -172,8 +167,6 @@ fn repeated_counters(book: Notebook) -> List<Problem> {
     invariant every counter, _ in lines {
       any above in 0..index { book.cells[above].counter == counter }
     }
-
-    invariant if has_distinct_counters(book) { repeats.is_empty() }
 
     counter = cell.counter else continue
     if lines.get(counter) is some(line) {

@@ -34,7 +34,6 @@ fn find_cycle(count: Size, edges: [Edge], added: Edge) -> Set<Edge>? {
   known = Set.of(edges)
   var cycle = Set.of([added]), end = added.below
   for next in path[1..] {
-    invariant every edge in cycle { edge == added or edges.has(edge) }
     invariant every order: List<Size> {
       place(order, added.above) < place(order, end)
         or any edge in cycle { not follows(order, edge) }
