@@ -5,11 +5,13 @@ Every proof rests on those. A read that's missed can leave a notebook broken, an
 really there can rearrange a good one.
 """
 import ast
+import builtins
 import dis
 import os
 import random
 import re
 import subprocess
+import sys
 import warnings
 
 CASES = int(os.environ.get("CASES", 2000))
@@ -103,10 +105,14 @@ def python_usage(code):
     return reads - {"CONSTANT", "__annotations__"}, writes | set(changed_objects(tree))
 
 
+def straighten(text):
+    return subprocess.run([os.environ["PROGRAM"]], input=text.encode(), capture_output=True)
+
+
 def tool_usage(code, names):
     """All that a first cell reads is reported as missing, and so is all that it leaves unset for a second."""
     text = f"# %% [1]\n{code}\n# %% [2]\n{', '.join(names)}\n"
-    done = subprocess.run([os.environ["PROGRAM"]], input=text.encode(), capture_output=True)
+    done = straighten(text)
     assert done.returncode in (0, 1) and done.stdout.decode() == text, (code, done)
     missing = lambda cell: set(re.findall(rf"cell \[{cell}\] reads `(.*?)`", done.stderr.decode()))
     return missing(1), names - missing(2)
@@ -128,3 +134,19 @@ for seed in range(CASES):
 
 print(f"{tried} cells agree")
 assert tried > 1.5 * CASES, "too few of the cells were Python"
+
+# Each of these is Python, but what it sets can't be followed.
+for code in [
+    "if a: b = 1", "while a: b = 1", "for a in b: pass", "with a as b: pass", "class a: pass", "def a(): pass",
+    "async def a(): pass", "@a\ndef b(): pass", "try: a = 1\nfinally: pass", "match a:\n case b: pass",
+    "a = 1; del a", "global a", "a = [(b := c) for c in d]", "f'{(a := 1)}'", "from a import *",
+    "[0 for a.b in c]", "a: lambda: 0 = b",
+]:
+    compile(code, "cell", "exec")
+    done = straighten(f"# %% [1]\n{code}\n")
+    assert (done.returncode, done.stdout) == (2, b""), (code, done)
+
+# The tool has the builtins of Python 3.11, and later versions add more.
+if sys.version_info < (3, 12):
+    done = straighten(f"# %% [1]\n{', '.join(dir(builtins))}\n")
+    assert (done.returncode, done.stderr) == (0, b""), done.stderr
