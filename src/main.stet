@@ -91,6 +91,14 @@ fn run(options: Options) -> u8 {
 }
 
 fn main() -> u8 {
+  // The run gets the options that were given, it's all that writes, and its exit code is passed on.
+  claim before run(used) {
+    any cli.read<Options>(_, _, _, _, _) returned given { identical(used, given) }
+  }
+
+  claim never uses files except [run]
+  claim every run(_) returned code { result == code }
+
   options = cli.read<Options>("straighten") catch e { return cli.report(e) }
   run(options) catch e {
     match e {

@@ -67,6 +67,10 @@ spec fn has_distinct_counters(book: Notebook) -> Bool {
   }
 }
 
+pub spec fn is_flawless(book: Notebook, found: Analysis, order: [Size]) -> Bool {
+  lacks_nothing(found, order) and found.is_good_order(order) and has_distinct_counters(book)
+}
+
 // Words a message such as "cell [3] reads `a`, but …".
 fn problem_with(line: Int, subject: Str, verb: Str, name: Str, rest: Str) -> Problem {
   claim result.says(line, verb, name)
@@ -200,10 +204,7 @@ pub fn problems(book: Notebook, found: Analysis, choice: Choice) -> List<Problem
   claim has_all_unsettled(result, book, choice)
 
   // There's no false alarm.
-  claim if lacks_nothing(found, choice.order)
-      and found.is_good_order(choice.order)
-      and choice.unsettled.is_empty()
-      and has_distinct_counters(book) {
+  claim if is_flawless(book, found, choice.order) and choice.unsettled.is_empty() {
     result.is_empty()
   }
 

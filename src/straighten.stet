@@ -5,7 +5,7 @@ import ./links { Link, file_order }
 import ./meaning { is_hint, is_outweighed, keeps }
 import ./notebook { Notebook, is_passage }
 import ./order { choose_order, usual_search_limit }
-import ./report { Problem, has_all_broken, has_all_missing, has_all_unsettled }
+import ./report { Problem, has_all_broken, has_all_missing, has_all_unsettled, is_flawless }
 
 pub data Straightened {
   book: Notebook,
@@ -62,6 +62,11 @@ pub fn straighten(text: Str) -> Straightened {
       and has_all_unsettled(result.problems, result.book, result.choice)
   }
 
+  // There's no false alarm.
+  claim if succeeds and is_flawless(result.book, result.found, result.choice.order) {
+    result.problems.is_empty() or not result.choice.unsettled.is_empty()
+  }
+
   // A notebook whose markers and code can be read is never refused.
   claim if notebook.parse(text) returns parsed and analyze(parsed) returns _ { succeeds }
 
@@ -95,7 +100,10 @@ pub fn check(text: Str) -> Checked {
     order = file_order(result.book.cells.size)
     has_all_missing(result.problems, result.book, result.found, order)
       and has_all_broken(result.problems, result.book, result.found, order)
+      and (result.problems.is_empty() or not is_flawless(result.book, result.found, order))
   }
+
+  claim if notebook.parse(text) returns parsed and analyze(parsed) returns _ { succeeds }
 
   book = notebook.parse(text)
   found = analyze(book)
