@@ -12,8 +12,8 @@
   possible, since no fast way to find those is known.
 - **How long may it look for an order that keeps a definition above a read with no link?** Whether
   there is one is NP-complete. So the search is complete, but stops after a fixed amount of work, a
-  few seconds at most, and reports each definition that it gave up on. In trials, that never happened
-  with 300 cells or fewer.
+  few seconds at most, and reports each definition that it gave up on. In trials, that never
+  happened with 300 cells or fewer.
 
 ## Rules that must always hold
 1. When I run the result from the top, each variable comes from the cell that the counters say it
@@ -26,15 +26,15 @@
 
 ## Other rules
 - Assigning to an item or an attribute, as in `table["a"] = 1`, reads `table` and makes a new
-  version of it.
+  version of it. So does `table.at(0).b = 1`, or `table(0).b = 1`, since the first name is taken.
 - A name that a cell sets before it reads it doesn't come from another cell.
 - Python's builtins, and names that the text above the first marker defines, aren't missing. A cell
   that read one before another cell replaced it is put above that cell.
 - A cell that never ran has no links, but it's kept from overwriting a value that another cell needs.
   Its reads are reported only if nothing above it in the result defines them.
 - If a read has no link but has a definition above it, the nearest one stays above it, unless no
-  order can do that while it honors the links and keeps the other such definitions that were kept. If
-  the search for that order is cut off, I'm told.
+  order can do that while it honors the links and keeps the other such definitions that were kept.
+  If the search for that order is cut off, I'm told, and the exit code is 1.
 - A marker with no counter, or a file with text but no markers, is refused.
 - A marker at the start of a line always begins a cell, even inside a multi-line string, which is then
   refused as unclosed. What's in a prose cell is never read as code.

@@ -77,27 +77,47 @@ code cell stays at the end.
 
 Code may have assignments (`a = b = …`, `a, b = …`, `a += …`, `a: int = …`, `a[k] = …`, `a.b = …`),
 imports and expressions, including comprehensions, lambdas and f-strings. Blocks such as `if`, `for`
-and `def` are refused, as are `del`, `:=`, `import *` and `%` or `!` commands.
+and `def` are refused, as are `del`, `:=`, `import *`, `%` or `!` commands, a lambda as a type, and
+a comprehension that assigns to an item or an attribute.
 
 Only variables are followed. A change made by a call, as in `rows.append(1)`, through another name
 for the same object, or through a file isn't seen. A lambda or a generator counts as reading its
-variables where it's written, and not where it's used.
+variables where it's written, and not where it's used. A name in a type counts as read, even after
+`from __future__ import annotations`.
 
 ## How sure it is
-**Proved,** given each cell's counter and the names that it reads and sets:
-- The links are exactly those that the counters indicate, and the missing definitions that are found
-  are exactly those that the cells lack.
-- If the file's order already satisfies the links, it's the order that's chosen.
+The proofs start from two things that are only tested: what one marker line says, and which names a
+piece of Python reads and sets. They say nothing of a run that panics or never ends.
 
-It's also proved that splitting a file into cells loses and changes no byte, and that joining them
-adds only a line break after a last line that had none. `--check` saves nothing, and nor does a run
-whose notebook is refused.
+**Proved,** from the bytes that are read to the text that's written:
+- Each piece that moves is one code cell with all of the prose directly above it, and its place is
+  decided by that cell's own counter and code. Each is whole in the output, and nothing is added but
+  a line break after a last line that had none.
+- The links are exactly those that the counters indicate. A notebook whose order already satisfies
+  them comes back byte for byte.
+- Each read that has no definition is printed with its name and its cell's line, and so is each link
+  that `--check` finds broken. The exit code is then 1, unless the run fails first. If no definition
+  is missing, no link is broken, no counter is repeated and no search was cut off, the list of
+  problems is empty.
+- What's written is the straightened input, once, to where `--out` says. `--check` writes no notebook,
+  and nor does a run whose notebook is refused.
 
-**Checked on every run,** by a check that's proved right: the new order has each cell exactly once,
-and every linked read comes from the cell that the counters indicate. If that ever failed, the tool
-would stop before it wrote anything.
+For standard output, that goes as far as the bytes that are printed. For a file, it stops at the call
+that saves it.
 
-**Only tested:** reading the markers and the Python, attaching prose to its cell, that an order is
-always found and moves few cells, the messages, and the command that joins these parts. The tests
-compare with a model of the spec, have Python run random notebooks before and after, and straighten
-notebooks of 20,000 cells.
+**Checked on every run,** by checks that are proved to be enough. If one ever failed, the tool would
+stop before it wrote anything.
+- The new order has each cell exactly once, and every linked read comes from the cell that the
+  counters indicate.
+- A definition that was above a read with no link is still above it, or else no order could keep it
+  there along with the links and the other such definitions that were kept, or else you're told that
+  the search was cut off. It's proved that the search leaves out no order.
+
+**Only tested:**
+- Which names a cell reads and sets, and which code is refused. Nearly 4,000 generated cells are
+  compared with Python's compiler, which notices a read too many as well as one too few.
+- Reading a marker's tag, the list of builtins, the rest of each message, and the exit code 2.
+- That an order is always found and moves few cells, and that the search finishes on a notebook of
+  300 cells. A model tries every order of small notebooks, Python runs random ones before and after,
+  and a script straightens some of 20,000 cells.
+- That a saved file holds the result, and is the old one or the new one whatever fails.
