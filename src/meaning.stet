@@ -157,9 +157,7 @@ pub spec fn cannot_follow(cells: [Summary], links: [Link], edges: Set<Edge>) -> 
 
 pub proof fn sources_are_above(cells: [Summary], links: [Link], order: [Size]) {
   require is_allowed(cells, links, order)
-  claim every link in links { link.source is none or keeps(order, link) } by {
-    holder_is_last_writer(cells, order, place(order, link.reader), link.name)
-  }
+  claim every link in links { link.source is none or keeps(order, link) }
 }
 
 // In the file's order, a read gets the nearest definition above it.

@@ -13,9 +13,7 @@ pub proof fn file_order_changes_nothing(book: Notebook, text: Str, order: [Size]
   }
 
   if order.size > 1 {
-    spec last = book.cells[order.size - 1]
     spec previous = book.cells[order.size - 2]
-    prove previous.is_part_of(text) and last.is_part_of(text) and last.start == previous.end()
 
     // A marker follows it, and a marker begins a line.
     prove previous.text.ends_with("\n")

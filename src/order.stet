@@ -47,7 +47,6 @@ pub fn choose_order(cells: [Summary], given: Set<Text>, search_limit: Int) -> Ch
     panic("the planner proposed a wrong order")
   }
 
-  prove every hint: Link { hints.has(hint) == is_hint(cells, given, hint) }
   prove every hint in hints {
     if is_blocked(cells, links, hints, choice.order, hint) {
       is_outweighed(cells, given, choice.order, hint)
