@@ -121,6 +121,15 @@ test "a repeated counter is reported" with scenarios {
   })
 }
 
+test "cells with the same counter stay in order, so a second pass changes no value" with scenarios {
+  (first, second, reader) = ("# %% [1]\na = 1\n", "# %% [1]\na = 2\n", "# %% [2]\nprint(a)\n")
+  with_tool(() => {
+    once = run_command("", input: reader + first + second).stdout
+    expect once == first + second + reader
+    expect run_command("", input: once).stdout == once
+  })
+}
+
 test "--check lists the broken links, and writes no notebook" with scenarios {
   with_tool(() => {
     expect run_command("--check", input: header + price + total) == CommandResult {}
