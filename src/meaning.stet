@@ -104,6 +104,18 @@ pub spec fn has_no_repeats(order: [Size]) -> Bool {
   every at, cell in order { place(order, cell) == at }
 }
 
+// Whether cells with the same counter are in `order` as they are in the file, which is all that
+// says which of them ran first.
+pub spec fn keeps_ties(cells: [Summary], order: [Size]) -> Bool {
+  every lower in 0..cells.size {
+    every upper in 0..lower {
+      if cells[upper].counter is not none and cells[upper].counter == cells[lower].counter {
+        place(order, Size(upper)) < place(order, Size(lower))
+      }
+    }
+  }
+}
+
 // Whether `order` has no cell twice, and makes all of the reads in `links`.
 pub spec fn is_allowed(cells: [Summary], links: [Link], order: [Size]) -> Bool {
   has_no_repeats(order) and every link in links { happens(cells, order, link) }

@@ -1,7 +1,7 @@
 // Decides the order of the cells. The planner only proposes one, and it's checked here.
 import ./hints { Choice, blocked_is_outweighed, find_hints, is_blocked, win_back }
 import ./links { Link, Summary, edge_of, file_order, find_links, honors }
-import ./meaning { happens, is_hint, is_outweighed, is_required, keeps, place }
+import ./meaning { happens, is_hint, is_outweighed, is_required, keeps, keeps_ties, place }
 import ./plan
 
 // This is about a second of searching, or a few in a huge notebook.
@@ -21,6 +21,9 @@ pub fn choose_order(cells: [Summary], given: Set<Text>, search_limit: Int) -> Ch
   } {
     result.order == file_order(cells.size)
   }
+
+  // The result still says which cell ran first.
+  claim keeps_ties(cells, result.order)
 
   // A definition stays above a read with no link, unless the links and the other such definitions
   // that are kept rule that out, or the search gave up on it.

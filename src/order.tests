@@ -43,6 +43,12 @@ test "the order agrees with a model of the spec" (samples: List<Sample>) {
   expect (order == unchanged) == is_right(cells, unchanged)
 }
 
+test "a second pass moves nothing" (samples: List<Sample>) {
+  cells = samples.map(sample => sample.summary())
+  straightened = chosen(cells).map(index => cells[index])
+  expect chosen(straightened).is_sorted()
+}
+
 // For each read with no link, the nearest definition above it in the file, and the reader.
 fn definitions(cells: [Summary]) -> List<(Size, Size)> {
   var pairs = List<(Size, Size)>()

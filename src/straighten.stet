@@ -2,7 +2,7 @@
 import ./analysis { Analysis, analyze }
 import ./hints { Choice }
 import ./links { Link, file_order }
-import ./meaning { is_hint, is_outweighed, keeps }
+import ./meaning { is_hint, is_outweighed, keeps, keeps_ties }
 import ./notebook { Notebook, is_passage }
 import ./order { choose_order, usual_search_limit }
 import ./report { Problem, has_all_broken, has_all_missing, has_all_unsettled, is_flawless }
@@ -32,6 +32,9 @@ pub fn straighten(text: Str) -> Straightened {
           + result.book.laid_out(result.choice.order)
           + result.book.footer.bytes
   }
+
+  // Cells with the same counter keep their order, so the output says the same of when they ran.
+  claim if succeeds { keeps_ties(result.found.cells, result.choice.order) }
 
   // A notebook that's already in a good order comes back byte for byte.
   claim if succeeds and result.found.is_good_order(file_order(result.book.cells.size)) {
