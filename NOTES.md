@@ -7,7 +7,7 @@
   the defining cell again, which erased its earlier counter. The counters then point to no cell, so
   the read is reported as a missing definition, and no cell moves on its account.
 - **What if two cells have the same counter,** as after a kernel restart? The upper one is taken to
-  have run first, and that guess is reported.
+  have run first, and that guess is reported. It stays the upper one, so the result says the same.
 - **How strongly is the existing order favored?** Few cells move, but not always the fewest
   possible, since no fast way to find those is known.
 - **How long may it look for an order that keeps a definition above a read with no link?** Whether
@@ -33,8 +33,9 @@
 - A cell that never ran has no links, but it's kept from overwriting a value that another cell needs.
   Its reads are reported only if nothing above it in the result defines them.
 - If a read has no link but has a definition above it, the nearest one stays above it, unless no
-  order can do that while it honors the links and keeps the other such definitions that were kept.
-  If the search for that order is cut off, I'm told, and the exit code is 1.
+  order can do that while it honors the links, keeps cells with one counter in order, and keeps the
+  other such definitions that were kept. If the search for that order is cut off, I'm told, and
+  the exit code is 1.
 - A marker with no counter, or a file with text but no markers, is refused.
 - A marker at the start of a line always begins a cell, even inside a multi-line string, which is then
   refused as unclosed. What's in a prose cell is never read as code.

@@ -108,10 +108,10 @@ that saves it.
 **Checked on every run,** by checks that are proved to be enough. If one ever failed, the tool would
 stop before it wrote anything.
 - The new order has each cell exactly once, and every linked read comes from the cell that the
-  counters indicate.
+  counters indicate. Cells with the same counter keep their order.
 - A definition that was above a read with no link is still above it, or else no order could keep it
-  there along with the links and the other such definitions that were kept, or else you're told that
-  the search was cut off. It's proved that the search leaves out no order.
+  there along with those rules and the other such definitions that were kept, or else you're told
+  that the search was cut off. It's proved that the search leaves out no order.
 
 **Only tested:**
 - Which names a cell reads and sets, and which code is refused. Nearly 4,000 generated cells are

@@ -5,6 +5,7 @@ import ./arrange { Edge, places_in }
 import ./links { Link, Summary, edge_of, file_order, replay }
 import ./meaning {
   follows, happens, is_allowed, is_hint, is_nearest_above, is_outweighed, is_required, keeps,
+  keeps_ties,
 }
 import ./plan
 import ./search { find_order }
@@ -46,7 +47,8 @@ fn kept_in(order: [Size], hints: [Link]) -> Set<Edge> {
   Set.of(hints.filter_map(edge_of).filter(edge => places[edge.above] < places[edge.below]))
 }
 
-// Whether every order that honors the links and keeps `hint` drops a hint that `order` keeps.
+// Whether every order that honors the links and the ties and keeps `hint` drops a hint that
+// `order` keeps.
 pub spec fn is_blocked(
   cells: [Summary],
   links: [Link],
@@ -55,7 +57,7 @@ pub spec fn is_blocked(
   hint: Link,
 ) -> Bool {
   every other: List<Size> {
-    if is_allowed(cells, links, other) and keeps(other, hint) {
+    if is_allowed(cells, links, other) and keeps_ties(cells, other) and keeps(other, hint) {
       any rival in hints { keeps(order, rival) and not keeps(other, rival) }
     }
   }
@@ -76,10 +78,10 @@ pub fn win_back(
       or is_blocked(cells, links, hints, result.order, hint)
   }
 
-  supplies = links.filter_map(edge_of)
+  fixed = plan.fixed_edges(cells, links)
   prove every other: List<Size> {
-    if is_allowed(cells, links, other) {
-      every supply in supplies { follows(other, supply) }
+    if is_allowed(cells, links, other) and keeps_ties(cells, other) {
+      every edge in fixed { follows(other, edge) }
     }
   } by {
     if is_allowed(cells, links, other) { meaning.sources_are_above(cells, links, other) }
@@ -107,7 +109,7 @@ pub fn win_back(
       continue
     }
 
-    match find_order(cells, links, order, copy supplies + kept.keys(), edge, edit budget) {
+    match find_order(cells, links, order, copy fixed + kept.keys(), edge, edit budget) {
       :found(found) => {
         order = plan.tidy(cells, links, kept.keys() + [edge], found)
         now_kept = kept_in(order, hints)

@@ -1,7 +1,8 @@
 // Works out which cell supplied each variable. A cell is known by its position in the file.
 import ./arrange { Edge }
 import ./meaning {
-  gets, happens, holder, is_indicated, is_required, is_run_order, ran_before, sets,
+  follows, gets, happens, holder, is_indicated, is_required, is_run_order, keeps_ties, ran_before,
+  sets,
 }
 
 // All that matters about a cell for its place in the order.
@@ -12,6 +13,39 @@ pub data Summary { counter: Size?, reads: List<Text>, writes: List<Text> }
 pub data Link { reader: Size, name: Text, source: Size? }
 
 pub fn edge_of(link: Link) -> Edge? { Edge { above: try link.source, below: link.reader } }
+
+// Returns an edge to each cell from the nearest one above it that has the same counter.
+pub fn find_ties(cells: [Summary]) -> List<Edge> {
+  claim every order: List<Size> {
+    keeps_ties(cells, order) == every tie in result { follows(order, tie) }
+  }
+
+  var ties = List<Edge>(), latest = Map<Size, Size>()
+  for below, cell in cells {
+    invariant every counter, above in latest { above < below and cells[above].counter == counter }
+    invariant every tie in ties {
+      tie.above < tie.below < below
+        and cells[tie.above].counter is not none
+        and cells[tie.above].counter == cells[tie.below].counter
+    }
+
+    invariant every upper in 0..below {
+      if cells[upper].counter is some(counter) {
+        latest.get(counter) is some(last) and upper <= last
+      }
+    }
+
+    invariant every order: List<Size> {
+      if every tie in ties { follows(order, tie) } { keeps_ties(cells[..below], order) }
+    }
+
+    counter = cell.counter else continue
+    if latest.get(counter) is some(above) { ties.push(Edge { above, below }) }
+    latest[counter] = below
+  }
+
+  ties
+}
 
 // Returns where each read gets its value if the cells run in `order`.
 pub fn replay(cells: [Summary], order: [Size]) -> Set<Link> {

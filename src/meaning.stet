@@ -105,7 +105,7 @@ pub spec fn has_no_repeats(order: [Size]) -> Bool {
 }
 
 // Whether cells with the same counter are in `order` as they are in the file, which is all that
-// says which of them ran first.
+// says which of them ran first. Two such cells are a tie.
 pub spec fn keeps_ties(cells: [Summary], order: [Size]) -> Bool {
   every lower in 0..cells.size {
     every upper in 0..lower {
@@ -142,11 +142,13 @@ pub spec fn is_hint(cells: [Summary], given: Set<Text>, hint: Link) -> Bool {
   }
 }
 
-// Whether every order that honors the links and keeps `hint` drops another that `order` keeps.
+// Whether every order that honors the links and the ties and keeps `hint` drops another that
+// `order` keeps.
 pub spec fn is_outweighed(cells: [Summary], given: Set<Text>, order: [Size], hint: Link) -> Bool {
   opaque
   every other: List<Size> {
     if has_no_repeats(other)
+        and keeps_ties(cells, other)
         and (every link: Link {
           if is_required(cells, given, link) { happens(cells, other, link) }
         })

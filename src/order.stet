@@ -1,6 +1,7 @@
 // Decides the order of the cells. The planner only proposes one, and it's checked here.
+import ./arrange { places_in }
 import ./hints { Choice, blocked_is_outweighed, find_hints, is_blocked, win_back }
-import ./links { Link, Summary, edge_of, file_order, find_links, honors }
+import ./links { Link, Summary, edge_of, file_order, find_links, find_ties, honors }
 import ./meaning { happens, is_hint, is_outweighed, is_required, keeps, keeps_ties, place }
 import ./plan
 
@@ -9,6 +10,13 @@ pub const usual_search_limit = 20_000_000
 
 // Whether `order` lists each of `count` cells exactly once.
 fn has_each_once(order: [Size], count: Size) -> Bool { order.sorted() == file_order(count) }
+
+fn follows_ties(cells: [Summary], order: [Size]) -> Bool {
+  claim result == keeps_ties(cells, order)
+
+  places = places_in(order)
+  find_ties(cells).all(tie => places[tie.above] < places[tie.below])
+}
 
 pub fn choose_order(cells: [Summary], given: Set<Text>, search_limit: Int) -> Choice {
   claim is_permutation(result.order, file_order(cells.size))
@@ -25,8 +33,8 @@ pub fn choose_order(cells: [Summary], given: Set<Text>, search_limit: Int) -> Ch
   // The result still says which cell ran first.
   claim keeps_ties(cells, result.order)
 
-  // A definition stays above a read with no link, unless the links and the other such definitions
-  // that are kept rule that out, or the search gave up on it.
+  // A definition stays above a read with no link, unless the links, the ties and the other such
+  // definitions that are kept rule that out, or the search gave up on it.
   claim every hint: Link {
     if is_hint(cells, given, hint) {
       keeps(result.order, hint)
@@ -46,7 +54,9 @@ pub fn choose_order(cells: [Summary], given: Set<Text>, search_limit: Int) -> Ch
   hints = find_hints(cells, links)
   draft = plan.propose(cells, links, hints.filter_map(edge_of))
   choice = win_back(cells, links, hints, draft, search_limit)
-  if not has_each_once(choice.order, cells.size) or not honors(cells, choice.order, links) {
+  if not has_each_once(choice.order, cells.size)
+      or not honors(cells, choice.order, links)
+      or not follows_ties(cells, choice.order) {
     panic("the planner proposed a wrong order")
   }
 

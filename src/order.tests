@@ -25,6 +25,10 @@ fn indicated(cells: [Summary], reader: Size, name: Str) -> Size? {
 
 fn is_right(cells: [Summary], order: [Size]) -> Bool {
   for at, reader in order {
+    counter = cells[reader].counter
+    is_tied_below = order[..at].any(above => above > reader and cells[above].counter == counter)
+    if counter is not none and is_tied_below { return false }
+
     for name in cells[reader].reads {
       wanted = indicated(cells, reader, name) else continue
       if order[..at].last_where(above => cells[above].writes.has(name)) != wanted { return false }

@@ -7,7 +7,7 @@
 // work.
 import graph
 import ./arrange { Edge, arrange, places_in }
-import ./links { Link, Summary, edge_of, run_order }
+import ./links { Link, Summary, edge_of, find_ties, run_order }
 
 // `writers` is in the order of their turns, and `readers` is keyed by their source.
 type Variable { writers: List<Size> = [], readers: Map<Size?, List<Size>> = Map() }
@@ -77,16 +77,22 @@ fn arrange_with_hints(count: Size, edges: [Edge], hints: [Edge]) -> List<Size> {
   arrange(count, edges + hints.filter(hint => not cycles.has(hint)))
 }
 
+// The edges that hold whatever the turns: a source is above its readers, and cells with the same
+// counter keep their order.
+pub fn fixed_edges(cells: [Summary], links: [Link]) -> List<Edge> {
+  links.filter_map(edge_of) + find_ties(cells)
+}
+
 // The order follows the `hints` too, where the turns that were chosen allow it.
 pub fn propose(cells: [Summary], links: [Link], hints: [Edge]) -> List<Size> {
   ranks = places_in(run_order(cells))
-  supplies = links.filter_map(edge_of)
-  var variables = variables_of(cells, links, arrange_with_hints(cells.size, supplies, hints))
+  fixed = fixed_edges(cells, links)
+  var variables = variables_of(cells, links, arrange_with_hints(cells.size, fixed, hints))
 
   // This ends, because a cycle has an edge that goes against the run order. That can only be a
   // handover between two turns that ran the other way round, so each pass leaves fewer such pairs.
   loop {
-    edges = copy supplies + handovers(variables)
+    edges = copy fixed + handovers(variables)
     cycles = Cycles(cells.size, edges)
     if not edges.any(edge => cycles.has(edge)) {
       return arrange_with_hints(cells.size, edges, hints)
@@ -100,5 +106,5 @@ pub fn propose(cells: [Summary], links: [Link], hints: [Edge]) -> List<Size> {
 // same turns but as near to the file's order as `arrange` can find.
 pub fn tidy(cells: [Summary], links: [Link], kept: [Edge], order: [Size]) -> List<Size> {
   turns = handovers(variables_of(cells, links, order))
-  arrange(cells.size, links.filter_map(edge_of) + turns + kept)
+  arrange(cells.size, fixed_edges(cells, links) + turns + kept)
 }
