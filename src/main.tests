@@ -55,6 +55,20 @@ test "a builtin, or a name from the header, is read before a cell replaces it" w
   })
 }
 
+test "that's reported, since the cell that replaces it may just have been run again"
+    with scenarios {
+  (defines, reads) = ("# %% [5]\nmax = 100\n", "# %% [2]\nprint(max + 1)\n")
+  with_tool(() => {
+    expect run_command("", input: defines + reads) == CommandResult {
+      exit_code: 1,
+      stdout: reads + defines,
+      stderr: "straighten: line 3: cell [2] reads `max`, but is now above its definition in cell [5] at line 1\n",
+    }
+
+    expect run_command("", input: reads + defines) == CommandResult { stdout: reads + defines }
+  })
+}
+
 test "code that can't be followed is refused, with its line" with scenarios {
   with_tool(() => {
     expect run_command("", input: header + price + "# %% [4]\na = 1\nfor b in c:\n  a = b\n")
