@@ -135,6 +135,11 @@ pub spec fn is_nearest_above(cells: [Summary], link: Link) -> Bool {
     and every between in source + 1..link.reader { not sets(cells, between, link.name) }
 }
 
+// Whether the link is a read that has a definition above it in the file, but none in `order`.
+pub spec fn is_lost(cells: [Summary], order: [Size], link: Link) -> Bool {
+  is_nearest_above(cells, link) and happens(cells, order, Link { ..link, source: none })
+}
+
 // Whether this pairs a read that has no link with the nearest definition above it.
 pub spec fn is_hint(cells: [Summary], given: Set<Text>, hint: Link) -> Bool {
   is_nearest_above(cells, hint) and every link: Link {

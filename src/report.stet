@@ -2,7 +2,7 @@
 import ./analysis { Analysis }
 import ./hints { Choice }
 import ./links { Link, find_links, find_missing, replay }
-import ./meaning { gets, happens, holder, is_required, is_undefined }
+import ./meaning { gets, happens, holder, is_lost, is_required, is_undefined }
 import ./notebook { Cell, Notebook }
 
 pub data Problem { line: Int, message: Text }
@@ -44,6 +44,21 @@ pub spec fn has_all_broken(
   every link: Link {
     if is_required(found.cells, found.given, link) and not happens(found.cells, order, link) {
       book.cells.get(link.reader) is some(cell) and mentions(problems, cell.line, "read", link.name)
+    }
+  }
+}
+
+// Whether each read that `order` leaves without the definitions that it had above it is reported.
+pub spec fn has_all_lost(
+  problems: [Problem],
+  book: Notebook,
+  found: Analysis,
+  order: [Size],
+) -> Bool {
+  every link: Link {
+    if is_lost(found.cells, order, link) {
+      book.cells.get(link.reader) is some(cell)
+        and mentions(problems, cell.line, "reads", link.name)
     }
   }
 }
@@ -201,6 +216,7 @@ fn unsettled_hints(book: Notebook, choice: Choice) -> List<Problem> {
 pub fn problems(book: Notebook, found: Analysis, choice: Choice) -> List<Problem> {
   claim has_all_missing(result, book, found, choice.order)
   claim has_all_broken(result, book, found, choice.order)
+  claim has_all_lost(result, book, found, choice.order)
   claim has_all_unsettled(result, book, choice)
 
   // There's no false alarm.

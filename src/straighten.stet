@@ -5,7 +5,9 @@ import ./links { Link, file_order }
 import ./meaning { is_hint, is_outweighed, keeps, keeps_ties }
 import ./notebook { Notebook, is_passage }
 import ./order { choose_order, usual_search_limit }
-import ./report { Problem, has_all_broken, has_all_missing, has_all_unsettled, is_flawless }
+import ./report {
+  Problem, has_all_broken, has_all_lost, has_all_missing, has_all_unsettled, is_flawless,
+}
 
 pub data Straightened {
   book: Notebook,
@@ -63,6 +65,11 @@ pub fn straighten(text: Str) -> Straightened {
   claim if succeeds {
     has_all_missing(result.problems, result.book, result.found, result.choice.order)
       and has_all_unsettled(result.problems, result.book, result.choice)
+  }
+
+  // No read is moved above all of its definitions without a word.
+  claim if succeeds {
+    has_all_lost(result.problems, result.book, result.found, result.choice.order)
   }
 
   // There's no false alarm.
