@@ -6,6 +6,10 @@
 - **What if a variable is defined only by cells that ran later?** That happens when the author ran
   the defining cell again, which erased its earlier counter. The counters then point to no cell, so
   the read is reported as a missing definition, and no cell moves on its account.
+- **And if that variable is also a builtin, or is defined above the first marker?** Say that cell [5]
+  sets `max` and cell [2] below it reads `max`. Either [2] read Python's own, or [5] was run again,
+  and the file can't tell which. The tool takes the first, moves [2] above [5], and reports that.
+  If [5] was run again, this breaks a notebook that worked. It could report it and move nothing.
 - **What if two cells have the same counter,** as after a kernel restart? The upper one is taken to
   have run first, and that guess is reported. It stays the upper one, so the result says the same.
 - **How strongly is the existing order favored?** Few cells move, but not always the fewest
@@ -21,7 +25,8 @@
 2. Each of my cells appears exactly once, with its text unchanged.
 3. A notebook that's already in a good order comes back exactly as it was.
 4. My prose stays directly above the code that it explains.
-5. I'm told of every variable that has no definition.
+5. I'm told of every variable that has no definition, and of every read that's moved above all of
+   its definitions.
 6. Code that the tool can't follow is refused, and my file is left as it was.
 
 ## Other rules

@@ -96,9 +96,9 @@ piece of Python reads and sets. They say nothing of a run that panics or never e
 - The links are exactly those that the counters indicate. A notebook whose order already satisfies
   them comes back byte for byte.
 - Each read that has no definition is printed with its name and its cell's line, and so is each link
-  that `--check` finds broken. The exit code is then 1, unless the run fails first. If no definition
-  is missing, no link is broken, no counter is repeated and no search was cut off, the list of
-  problems is empty.
+  that `--check` finds broken, and each read that had a definition in a cell above it and now has
+  none. The exit code is then 1, unless the run fails first. If there's none of those, no counter is
+  repeated and no search was cut off, the list of problems is empty.
 - What's written is the straightened input, once, to where `--out` says. `--check` writes no notebook,
   and nor does a run whose notebook is refused.
 

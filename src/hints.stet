@@ -2,11 +2,8 @@
 // But if it has a definition above it in the file, it's better to keep that there. Such a read,
 // with the nearest definition as its source, is a hint.
 import ./arrange { Edge, places_in }
-import ./links { Link, Summary, edge_of, file_order, replay }
-import ./meaning {
-  follows, happens, is_allowed, is_hint, is_nearest_above, is_outweighed, is_required, keeps,
-  keeps_ties,
-}
+import ./links { Link, Summary, edge_of, find_nearest }
+import ./meaning { follows, is_allowed, is_hint, is_outweighed, is_required, keeps, keeps_ties }
 import ./plan
 import ./search { find_order }
 
@@ -20,17 +17,8 @@ pub fn find_hints(cells: [Summary], links: [Link]) -> List<Link> {
     }
   }
 
-  order = file_order(cells.size)
-  prove every link: Link {
-    (happens(cells, order, link) and link.source is not none) == is_nearest_above(cells, link)
-  } by {
-    meaning.source_in_file_order(cells, order, link)
-  }
-
   linked = Set.of(links.map(link => (link.reader, link.name)))
-  replay(cells, order)
-    .keys()
-    .filter(link => link.source is not none and not linked.has((link.reader, link.name)))
+  find_nearest(cells).filter(link => not linked.has((link.reader, link.name)))
 }
 
 // The edges of the hints that `order` keeps.

@@ -1,8 +1,8 @@
 // Works out which cell supplied each variable. A cell is known by its position in the file.
 import ./arrange { Edge }
 import ./meaning {
-  follows, gets, happens, holder, is_indicated, is_required, is_run_order, keeps_ties, ran_before,
-  sets,
+  follows, gets, happens, holder, is_indicated, is_lost, is_nearest_above, is_required,
+  is_run_order, keeps_ties, ran_before, sets,
 }
 
 // All that matters about a cell for its place in the order.
@@ -171,4 +171,26 @@ pub fn find_missing(cells: [Summary], given: Set<Text>, order: [Size]) -> List<L
 
     is_undefined and not given.has(link.name)
   })
+}
+
+// Returns the reads that have a definition above them in the file, each with the nearest one.
+pub fn find_nearest(cells: [Summary]) -> List<Link> {
+  claim every link: Link { result.has(link) == is_nearest_above(cells, link) }
+
+  order = file_order(cells.size)
+  prove every link: Link {
+    (happens(cells, order, link) and link.source is not none) == is_nearest_above(cells, link)
+  } by {
+    meaning.source_in_file_order(cells, order, link)
+  }
+
+  replay(cells, order).keys().filter(link => link.source is not none)
+}
+
+// Returns those of them that have no definition above them in `order`.
+pub fn find_lost(cells: [Summary], order: [Size]) -> List<Link> {
+  claim every link: Link { result.has(link) == is_lost(cells, order, link) }
+
+  actual = replay(cells, order)
+  find_nearest(cells).filter(link => actual.has(Link { ..link, source: none }))
 }

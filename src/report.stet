@@ -1,7 +1,7 @@
 // Words what the user is told. Its line numbers are those of the input.
 import ./analysis { Analysis }
 import ./hints { Choice }
-import ./links { Link, find_links, find_missing, replay }
+import ./links { Link, find_links, find_lost, find_missing, replay }
 import ./meaning { gets, happens, holder, is_lost, is_required, is_undefined }
 import ./notebook { Cell, Notebook }
 
@@ -76,6 +76,10 @@ spec fn lacks_nothing(found: Analysis, order: [Size]) -> Bool {
   }
 }
 
+spec fn loses_nothing(found: Analysis, order: [Size]) -> Bool {
+  every link: Link { not is_lost(found.cells, order, link) }
+}
+
 spec fn has_distinct_counters(book: Notebook) -> Bool {
   every index, cell in book.cells {
     cell.counter is none or every above in 0..index { book.cells[above].counter != cell.counter }
@@ -83,7 +87,10 @@ spec fn has_distinct_counters(book: Notebook) -> Bool {
 }
 
 pub spec fn is_flawless(book: Notebook, found: Analysis, order: [Size]) -> Bool {
-  lacks_nothing(found, order) and found.is_good_order(order) and has_distinct_counters(book)
+  lacks_nothing(found, order)
+    and loses_nothing(found, order)
+    and found.is_good_order(order)
+    and has_distinct_counters(book)
 }
 
 // Words a message such as "cell [3] reads `a`, but …".
@@ -155,6 +162,29 @@ fn missing_definitions(book: Notebook, found: Analysis, order: [Size]) -> List<P
   })
 }
 
+// A builtin, say, is never missing. But if the cell that replaced it was run again, the counters
+// put its readers above it, and that's wrong. Nothing in the file tells whether it was.
+fn lost_definitions(book: Notebook, found: Analysis, order: [Size]) -> List<Problem> {
+  claim every link: Link {
+    if is_lost(found.cells, order, link)
+        and not is_undefined(found.cells, found.given, order, link.reader, link.name) {
+      book.cells.get(link.reader) is some(cell) and mentions(result, cell.line, "reads", link.name)
+    }
+  }
+
+  claim if loses_nothing(found, order) { result.is_empty() }
+
+  missing = Set.of(find_missing(found.cells, found.given, order))
+  find_lost(found.cells, order)
+    .filter(lost => not missing.has(Link { ..lost, source: none }))
+    .map(lost => {
+      reader = book.cells[lost.reader]
+      source = book.cells[lost.source else panic("a lost definition has a cell")]
+      rest = ", but is now above its definition in {label_with_line(source)}"
+      problem_with(reader.line, label(reader), "reads", lost.name, rest)
+    })
+}
+
 fn broken_links(book: Notebook, found: Analysis, order: [Size]) -> List<Problem> {
   claim has_all_broken(result, book, found, order)
   claim if found.is_good_order(order) { result.is_empty() }
@@ -214,6 +244,7 @@ fn unsettled_hints(book: Notebook, choice: Choice) -> List<Problem> {
 
 // Returns what may keep the notebook from doing in the chosen order what it did for its author.
 pub fn problems(book: Notebook, found: Analysis, choice: Choice) -> List<Problem> {
+  require found.cells.size == book.cells.size
   claim has_all_missing(result, book, found, choice.order)
   claim has_all_broken(result, book, found, choice.order)
   claim has_all_lost(result, book, found, choice.order)
@@ -228,6 +259,7 @@ pub fn problems(book: Notebook, found: Analysis, choice: Choice) -> List<Problem
     repeated_counters(book)
       + broken_links(book, found, choice.order)
       + missing_definitions(book, found, choice.order)
+      + lost_definitions(book, found, choice.order)
       + unsettled_hints(book, choice)
   ).sorted_by(problem => problem.line)
 }
