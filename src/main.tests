@@ -69,6 +69,16 @@ test "that's reported, since the cell that replaces it may just have been run ag
   })
 }
 
+test "a submodule stays above its reader, though another import set the package's name"
+    with scenarios {
+  (dom, sax) = ("# %% [1]\nimport xml.dom\n", "# %% [2]\nimport xml.sax\n")
+  reads = "# %% [3]\nprint(xml.dom.Node)\n"
+  with_tool(() => {
+    expect run_command("", input: each(sax + dom + reads, sax + reads + dom))
+      == CommandResult { stdout: dom + sax + reads }
+  })
+}
+
 test "code that can't be followed is refused, with its line" with scenarios {
   with_tool(() => {
     expect run_command("", input: header + price + "# %% [4]\na = 1\nfor b in c:\n  a = b\n")
