@@ -32,6 +32,8 @@
 ## Other rules
 - Assigning to an item or an attribute, as in `table["a"] = 1`, reads `table` and makes a new
   version of it. So does `table.at(0).b = 1`, or `table(0).b = 1`, since the first name is taken.
+- `import a.b` sets `a.b` as well as `a`, so a cell that uses `a.b` is linked to it, whatever else has
+  imported `a` since. `a.b` is never reported as missing, since it may be an attribute.
 - A name that a cell sets before it reads it doesn't come from another cell.
 - Python's builtins, and names that the text above the first marker defines, aren't missing. A cell
   that read one before another cell replaced it is put above that cell.

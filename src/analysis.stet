@@ -17,7 +17,7 @@ pub data Analysis {
 pub spec fn sums_up(summary: Summary, cell: Cell) -> Bool {
   opaque
   summary.counter == cell.counter and usage.of_code(cell.code) returns used and every name: Text {
-    summary.reads.has(name) == used.reads.has(name)
+    summary.reads.has(name) == (used.reads.has(name) or used.members.has(name))
       and summary.writes.has(name) == used.writes.has(name)
   }
 }
@@ -54,7 +54,8 @@ fn summarize(cell: Cell) -> Summary {
   claim if succeeds { sums_up(result, cell) }
 
   used = usage_of(cell.code, cell.line)
-  Summary { counter: cell.counter, reads: used.reads.keys(), writes: used.writes.keys() }
+  reads = used.reads.union(used.members).keys()
+  Summary { counter: cell.counter, reads, writes: used.writes.keys() }
 }
 
 pub fn analyze(book: Notebook) -> Analysis {

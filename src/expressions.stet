@@ -1,4 +1,4 @@
-// Finds the variables that an expression reads.
+// Finds the variables that an expression reads, and the dotted names that begin with them.
 import ./tokens { Token }
 
 const keywords: Set<Text> = Set.of([
@@ -17,6 +17,23 @@ pub fn name_of(token: Token) -> Str? {
 fn is_variable(tokens: [Token], at: Size) -> Bool {
   tokens.get(at - 1) is not some(:symbol(".")) and tokens.get(at + 1) is not some(:symbol("="))
 }
+
+// No package is nested this deeply, and following a longer chain would take quadratic memory.
+const max_dots = 200
+
+// For tokens that begin with `a.b.c`, returns `a`, `a.b` and `a.b.c`.
+pub fn dotted_names(tokens: [Token]) -> List<Text> {
+  [:word(first), ..] = tokens else return []
+  var names: List<Text> = [first], rest = tokens[1..]
+  while rest is [:symbol("."), :word(member), ..] and names.size <= max_dots {
+    names.push("{names[names.size - 1]}.{member}")
+    rest = rest[2..]
+  }
+
+  names
+}
+
+fn variable_of(name: Str) -> Str { name.cut('.').0 }
 
 // Returns the position of the first token from `start` on that passes `is_wanted`, or else the end.
 fn find_from(tokens: [Token], start: Size, is_wanted: fn(Token) -> Bool) -> Size {
@@ -39,7 +56,7 @@ fn names_read_in_brackets(tokens: [Token]) -> List<Text> {
   start = find_from(tokens, first_for, token => token is :word("in"))
   end = find_from(tokens, start, token => token is :word("for" | "if"))
   inside = names_read(tokens[..start]) + names_read(tokens[end..])
-  names_read(tokens[start..end]) + inside.filter(name => not own.has(name))
+  names_read(tokens[start..end]) + inside.filter(name => not own.has(variable_of(name)))
 }
 
 // The part of `lambda parameter=default: body` that's being read.
@@ -68,7 +85,8 @@ fn Lambdas.move_on(edit self, part: Part) {
   }
 }
 
-// Returns the variables that the tokens read. A lambda counts as reading where it's written.
+// Returns the variables and dotted names that the tokens read. A lambda counts as reading where
+// it's written.
 pub fn names_read(tokens: [Token]) -> List<Text> {
   var names = List<Text>(), lambdas = Lambdas {}
   for at, token in tokens {
@@ -84,12 +102,12 @@ pub fn names_read(tokens: [Token]) -> List<Text> {
         if lambdas.open.last()?.part is some(:parameter) {
           lambdas.open[lambdas.open.size - 1].parameters.push(name)
         } else if is_variable(tokens, at) {
-          found = [name]
+          found = dotted_names(tokens[at..])
         }
       }
     }
 
-    names.append(found.filter(name => (lambdas.bound.get(name) else 0) == 0))
+    names.append(found.filter(name => (lambdas.bound.get(variable_of(name)) else 0) == 0))
   }
 
   names

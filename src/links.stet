@@ -146,12 +146,13 @@ pub fn honors(cells: [Summary], order: [Size], links: [Link]) -> Bool {
 
 // Returns the reads that have no definition, each with the source that it gets in `order`. A cell
 // that ran lacks one if no cell that defines the name ran before it. A cell that never ran lacks
-// one if none comes above it.
+// one if none comes above it. A dotted name never lacks one.
 pub fn find_missing(cells: [Summary], given: Set<Text>, order: [Size]) -> List<Link> {
   claim every link: Link {
     result.has(link)
       == (happens(cells, order, link)
         and not given.has(link.name)
+        and not link.name.has('.')
         and if cells[link.reader].counter is none {
           link.source is none
         } else {
@@ -169,7 +170,7 @@ pub fn find_missing(cells: [Summary], given: Set<Text>, order: [Size]) -> List<L
       as_run.has(Link { ..link, source: none })
     }
 
-    is_undefined and not given.has(link.name)
+    is_undefined and not given.has(link.name) and not link.name.has('.')
   })
 }
 

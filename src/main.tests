@@ -79,6 +79,14 @@ test "a submodule stays above its reader, though another import set the package'
   })
 }
 
+test "a submodule that's only imported later isn't missing, since it may be an attribute"
+    with scenarios {
+  text = "# %% [1]\nimport os\n# %% [2]\nos.path\n# %% [3]\nimport os.path\n"
+  with_tool(() => {
+    expect run_command("", input: text) == CommandResult { stdout: text }
+  })
+}
+
 test "code that can't be followed is refused, with its line" with scenarios {
   with_tool(() => {
     expect run_command("", input: header + price + "# %% [4]\na = 1\nfor b in c:\n  a = b\n")

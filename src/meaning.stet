@@ -62,7 +62,8 @@ pub spec fn is_required(cells: [Summary], given: Set<Text>, link: Link) -> Bool 
 }
 
 // Whether the cell reads a name that has no definition. If the cell ran, that means that none ran
-// before it, and otherwise that `order` has none above it.
+// before it, and otherwise that `order` has none above it. A dotted name needs no definition, since
+// it may be any attribute.
 pub spec fn is_undefined(
   cells: [Summary],
   given: Set<Text>,
@@ -70,16 +71,19 @@ pub spec fn is_undefined(
   reader: Int,
   name: Str,
 ) -> Bool {
-  gets(cells, reader, name) and not given.has(name) and any at in 0..order.size {
-    order[at] == reader
-      and if cells[reader].counter is none {
-        holder(cells, order, at, name) is none
-      } else {
-        every other in 0..cells.size {
-          not (sets(cells, other, name) and ran_before(cells, other, reader))
+  gets(cells, reader, name)
+    and not given.has(name)
+    and not name.has('.')
+    and any at in 0..order.size {
+      order[at] == reader
+        and if cells[reader].counter is none {
+          holder(cells, order, at, name) is none
+        } else {
+          every other in 0..cells.size {
+            not (sets(cells, other, name) and ran_before(cells, other, reader))
+          }
         }
-      }
-  }
+    }
 }
 
 // Whether `order` has every cell, and those that ran are first and in the order that they ran.

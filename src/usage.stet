@@ -1,9 +1,12 @@
 // Works out which variables a cell takes from other cells, and which it sets.
-import ./expressions { name_of, names_read }
+import ./expressions { dotted_names, name_of, names_read }
 import ./tokens { Rejected, Statement, Token, read_statements }
 
 // `reads` leaves out a variable that the cell has already set by the time it reads it.
-pub data Usage { reads: Set<Text> = Set(), writes: Set<Text> = Set() }
+//
+// `import a.b` adds to the package `a`, and a later `import a.c` doesn't undo that. So it sets
+// `a.b` as well as `a`, and `members` has each such dotted name that the cell reads.
+pub data Usage { reads: Set<Text> = Set(), members: Set<Text> = Set(), writes: Set<Text> = Set() }
 
 // What these statements set can depend on the data, or on when they're called.
 const unsupported_keywords: List<Text> = [
@@ -57,7 +60,8 @@ fn has_loop_over_place(tokens: [Token]) -> Bool {
 
 fn Usage.evaluate(edit self, expression: [Token]) {
   for name in names_read(expression) {
-    if not @writes.has(name) { @reads.add(name) }
+    if @writes.has(name) { continue }
+    if name.has('.') { @members.add(name) } else { @reads.add(name) }
   }
 }
 
@@ -91,7 +95,8 @@ fn Usage.import_names(edit self, list: [Token]) {
   for item in list.split_where(is_comma) {
     match item {
       [] => {}
-      [.., :word("as"), :word(name)] | [:word(name), ..] => @writes.add(name)
+      [.., :word("as"), :word(name)] => @writes.add(name)
+      [:word(_), ..] => @writes.extend(dotted_names(item))
       [:symbol("*")] => fail unsupported("`import *`")
       else => fail Unsupported { message: "expected a name to import" }
     }

@@ -30,8 +30,15 @@ test "attributes and the labels of arguments aren't variables" {
 }
 
 test "imports" {
-  expect shown("import os.path, numpy as np, a.b as c") == "-> os np c"
+  expect shown("import os.path, numpy as np, a.b as c") == "-> os os.path np c"
   expect shown("from ..a.b import (c,\n  d as e,\n)") == "-> c e"
+}
+
+test "a dotted name may be a submodule, unless it's the cell's own or begins with a local" {
+  expect of_code("a.b.c(d).e").members.keys() == ["a.b", "a.b.c"]
+  expect of_code("import a.b; a.b.c, a.d").members.keys() == ["a.b.c", "a.d"]
+  expect of_code(each("[a.b for a in c]", "lambda a: a.b")).members.is_empty()
+  expect shown("a" + ".b".repeat(100_000)) == "a ->"
 }
 
 test "a statement that can't be followed is rejected, at its line" {
