@@ -51,6 +51,7 @@ test "a statement that can't be followed is rejected, at its line" {
     "f((a := 1))",
     "from a import *",
     "%time a = 1",
+    "a = %pwd",
     "1 = a",
     "a =",
     "= a",
