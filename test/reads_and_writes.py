@@ -146,6 +146,15 @@ for code in [
     done = straighten(f"# %% [1]\n{code}\n")
     assert (done.returncode, done.stdout) == (2, b""), (code, done)
 
+# IPython takes a command wherever a statement or an assignment's value can begin. None is Python.
+for seed in range(200):
+    rng = random.Random(seed)
+    start = rng.choice(["", "<statement> ; ", "<target> = ", "<target> = <target> = ", "<place> : <term> = ", "<place> <update> "])
+    form = start + rng.choice(["%", "%%", "!", "!!"]) + rng.choice(["<name>", "<name> <value>", "<name> -<name> <value>"])
+    code = re.sub(r"<([a-z-]+)>", lambda slot: expand(rng, slot[1], 2), form)
+    done = straighten(f"# %% [1]\n{code}\n")
+    assert (done.returncode, done.stdout) == (2, b""), f"seed {seed}: {code!r} wasn't refused"
+
 # The tool has the builtins of Python 3.11, and later versions add more.
 if sys.version_info < (3, 12):
     done = straighten(f"# %% [1]\n{', '.join(dir(builtins))}\n")
