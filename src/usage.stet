@@ -37,6 +37,12 @@ fn has_walrus(tokens: [Token]) -> Bool {
   tokens.any(token => token is :symbol(":=") or (token is :group(_, inner) and has_walrus(inner)))
 }
 
+// Whether a `%` begins the statement or the value that it assigns, as in `here = %pwd`.
+fn has_percent_command(tokens: [Token]) -> Bool {
+  parts = tokens.split_where(token => token is :symbol("=") or is_updating_operator(token))
+  parts.any(part => part is [:symbol("%"), ..])
+}
+
 // Whether the token is one name, in any number of parentheses.
 fn is_lone_name(token: Token) -> Bool {
   token is :word(_) or (token is :group(:round, [inner]) and is_lone_name(inner))
@@ -137,7 +143,7 @@ fn Usage.run(edit self, tokens: [Token]) {
   match tokens {
     [:word(word), ..] if unsupported_keywords.has(word) => fail unsupported("`{word}`")
     [:word(_), .., :symbol(":")] => fail unsupported("a block")
-    [:symbol("%"), ..] => fail unsupported("a `%` command")
+    _ if has_percent_command(tokens) => fail unsupported("a `%` command")
     _ if has_loop_over_place(tokens) => fail unsupported("a loop that sets an item or attribute")
     [:word("import" | "from"), ..] => {
       at = tokens.find(:word("import")) else fail Unsupported { message: "expected `import`" }
