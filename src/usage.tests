@@ -73,6 +73,11 @@ test "a comprehension's variables are its own" {
   expect shown("[0for x in y]") == "y ->"
 }
 
+test "a loop that isn't Python is rejected, and at once" {
+  nested = "[0 for " + "(for, ".repeat(40) + "a" + ")".repeat(40) + " in b]"
+  expect of_code(each("[0 for a]", nested)) fails Rejected { .. }
+}
+
 test "a lambda's parameters are its own" {
   expect shown("f = lambda a, *b, c=a: a + b + c + d") == "a d -> f"
   expect shown("sorted(b, key=lambda a: (a, c), reverse=a)") == "sorted b c a ->"
