@@ -1,5 +1,6 @@
 #!/usr/bin/env python3
-"""Straightens very large notebooks, in shapes that are hard on the planner."""
+"""Straightens very large notebooks, in shapes that are hard on the planner, and very long lines."""
+import itertools
 import os
 import random
 import subprocess
@@ -72,3 +73,13 @@ assert done.stderr.splitlines() == [
     f"straighten: line {2 * at + 1}: cell [{COUNT - at}] reads `v{at}`, but no other cell defines it"
     for at in range(COUNT)
 ]
+
+# Code that repeats or nests any few tokens is read or refused quickly, whether or not it's Python.
+TOKENS = ["a", "for", "in", "if", "lambda", ",", ":", "=", ".", "*", "()"]
+for pair in itertools.product(TOKENS, repeat=2):
+    piece = " ".join(pair) + " "
+    for code in [piece * 100_000, f"({piece}" * 100 + ")" * 100, f"({piece}" * 100 + " in a)" * 100]:
+        for line in [f"a {code}", f"[a for {code} in a]", f"[a for {code}]"]:
+            text = f"# %% [1]\n{line}\n"
+            done = subprocess.run([os.environ["PROGRAM"]], input=text, text=True, capture_output=True, timeout=10)
+            assert done.returncode in (0, 1, 2), (line[:50], done.stderr[:500])
