@@ -51,17 +51,25 @@ fn is_lone_name(token: Token) -> Bool {
 // Whether the tokens after a comprehension's `for` name nothing but its own variables.
 fn is_pattern(tokens: [Token]) -> Bool {
   tokens.split_where(is_comma).all(part => match part {
-    [] | [:word(_)] | [:symbol("*"), :word(_)] => true
+    [] => true
     [:group(_, inner)] | [:symbol("*"), :group(_, inner)] => is_pattern(inner)
+    [token] | [:symbol("*"), token] => name_of(token) is not none
     else => false
   })
 }
 
-// Whether a comprehension assigns to an item or an attribute, as `[0 for a[i] in b]` does.
-fn has_loop_over_place(tokens: [Token]) -> Bool {
+// Checks that each `for` is followed by variables and then `in`. `names_read` counts on that, and
+// couldn't follow `[0 for a[i] in b]`.
+fn check_loops(tokens: [Token]) {
   loops = tokens.split_where(token => token is :word("for"))
-  loops[1..].any(rest => not is_pattern(rest[..rest.find(:word("in")) else rest.size]))
-    or tokens.any(token => token is :group(_, inner) and has_loop_over_place(inner))
+  for rest in loops[1..] {
+    end = rest.find(:word("in")) else fail Unsupported { message: "expected `in` after `for`" }
+    if not is_pattern(rest[..end]) { fail unsupported("a loop that sets anything but variables") }
+  }
+
+  for token in tokens {
+    if token is :group(_, inner) { check_loops(inner) }
+  }
 }
 
 fn Usage.evaluate(edit self, expression: [Token]) {
@@ -144,12 +152,12 @@ fn Usage.run(edit self, tokens: [Token]) {
     [:word(word), ..] if unsupported_keywords.has(word) => fail unsupported("`{word}`")
     [:word(_), .., :symbol(":")] => fail unsupported("a block")
     _ if has_percent_command(tokens) => fail unsupported("a `%` command")
-    _ if has_loop_over_place(tokens) => fail unsupported("a loop that sets an item or attribute")
     [:word("import" | "from"), ..] => {
       at = tokens.find(:word("import")) else fail Unsupported { message: "expected `import`" }
       @import_names(tokens[at + 1..])
     }
     else => {
+      check_loops(tokens)
       at = tokens.find_where(is_updating_operator) else return @run_assignment(tokens)
       @evaluate(tokens)
       @assign_one(tokens[..at])

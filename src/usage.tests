@@ -75,7 +75,7 @@ test "a comprehension's variables are its own" {
 
 test "a loop that isn't Python is rejected, and at once" {
   nested = "[0 for " + "(for, ".repeat(40) + "a" + ")".repeat(40) + " in b]"
-  expect of_code(each("[0 for a]", nested)) fails Rejected { .. }
+  expect of_code(each("[0 for a]", nested, nested.replace(")", ", in)"))) fails Rejected { .. }
 }
 
 test "a lambda's parameters are its own" {
