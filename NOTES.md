@@ -1,8 +1,24 @@
 # Notes
 
 ## Open questions about the spec
+- **Should a change to an object count as setting its variable?** Only assignments do. So a cell with
+  `rows.append(x + y)` can be left below a `print(rows)` that ran after it, or be moved there, and
+  nothing is reported. The same goes for `b = a; b[0] = 1`, and for `os.environ["K"] = "1"` once
+  another cell has run `import os` again. Counting each `rows.f()` statement would catch the first,
+  but `table.head()` would then rearrange good notebooks. Warning of such cells is a third choice.
+- **When does a lambda or a generator read its variables?** The tool says where it's written, but
+  Python reads them when it's used. So if `k` is set again after `f = lambda: k`, `f()` can get the
+  wrong `k` with no report. If `k` is first set after it, or the lambda calls itself, a missing
+  definition is reported that isn't one. The tool could refuse to have one stored in a variable.
 - **Which notebook format?** The spec names none. This reads Python in the "percent" format, with
   the counter on each cell's marker, as in `# %% [3]`.
+- **Should a line that's nearly a marker be refused?** One that's indented, or is spelled `#  %%` or
+  `# %%%`, or follows a lone carriage return in prose, is taken as part of the cell above it, with no
+  report. So is code in a prose cell, which Python would run. Some editors begin a cell at such lines.
+- **Must the result also run as a plain script?** Two things there depend on their place in the file.
+  A cell can be moved above one with a `from __future__` import, and a comment such as
+  `# Label encoding: words` can be moved to line 1 or 2, where it names the file's encoding. Python
+  then refuses the file. Two lines of header, with the import among them, prevent both.
 - **What if a variable is defined only by cells that ran later?** That happens when the author ran
   the defining cell again, which erased its earlier counter. The counters then point to no cell, so
   the read is reported as a missing definition, and no cell moves on its account.
@@ -13,7 +29,11 @@
 - **What if two cells have the same counter,** as after a kernel restart? The upper one is taken to
   have run first, and that guess is reported. It stays the upper one, so the result says the same.
 - **How strongly is the existing order favored?** Few cells move, but not always the fewest
-  possible, since no fast way to find those is known.
+  possible, since no fast way to find those is known. In trials with one cell out of place among 300,
+  it moved more than one in 11% of notebooks, and 31 at worst.
+- **Are these two guesses wanted?** `f(x).y = 1` counts as setting `f`, and a name in a type counts as
+  read even after `from __future__ import annotations`. Each can rearrange a notebook that works,
+  and the second can report a definition as missing that Python never looks for.
 - **How long may it look for an order that keeps a definition above a read with no link?** Whether
   there is one is NP-complete. So the search is complete, but stops after a fixed amount of work, a
   few seconds at most, and reports each definition that it gave up on. In trials, that never
@@ -27,7 +47,7 @@
 4. My prose stays directly above the code that it explains.
 5. I'm told of every variable that has no definition, and of every read that's moved above all of
    its definitions.
-6. Code that the tool can't follow is refused, and my file is left as it was.
+6. A statement of a kind that the tool can't follow is refused, and my file is left as it was.
 
 ## Other rules
 - Assigning to an item or an attribute, as in `table["a"] = 1`, reads `table` and makes a new
@@ -43,7 +63,7 @@
   order can do that while it honors the links, keeps cells with one counter in order, and keeps the
   other such definitions that were kept. If the search for that order is cut off, I'm told, and
   the exit code is 1.
-- A marker with no counter, or a file with text but no markers, is refused.
+- A marker with no counter, or a file with text but no markers, is refused. An empty file isn't.
 - A marker at the start of a line always begins a cell, even inside a multi-line string, which is then
   refused as unclosed. What's in a prose cell is never read as code.
 - A byte-order mark stays at the top, and line endings are kept. If the last line has no line break

@@ -80,10 +80,14 @@ imports and expressions, including comprehensions, lambdas and f-strings. Blocks
 and `def` are refused, as are `del`, `:=`, `import *`, `%` or `!` commands, a lambda as a type, and
 a comprehension that assigns to an item or an attribute.
 
-Only variables are followed. A change made by a call, as in `rows.append(1)`, through another name
-for the same object, or through a file isn't seen. A lambda or a generator counts as reading its
-variables where it's written, and not where it's used. A name in a type counts as read, even after
-`from __future__ import annotations`.
+Only variables and imported submodules are followed, so **compare the results if your notebook relies
+on one of these.** Their cells can end up in the wrong order, with nothing reported.
+- A change made by a call, as in `rows.append(1)`, through another name for the same object, or
+  through a file. A change to a module is also forgotten once the module is imported again.
+- A lambda or a generator whose variables change before it's used. It counts as reading them where
+  it's written.
+
+A name in a type counts as read, even after `from __future__ import annotations`.
 
 ## How sure it is
 The proofs start from two things that are only tested: what one marker line says, and which names a
@@ -100,7 +104,7 @@ piece of Python reads and sets. They say nothing of a run that panics or never e
   none. The exit code is then 1, unless the run fails first. If there's none of those, no counter is
   repeated and no search was cut off, the list of problems is empty.
 - What's written is the straightened input, once, to where `--out` says. `--check` writes no notebook,
-  and nor does a run whose notebook is refused.
+  and nor does a run whose notebook is refused. A run that fails exits with 2.
 
 For standard output, that goes as far as the bytes that are printed. For a file, it stops at the call
 that saves it.
@@ -115,8 +119,10 @@ stop before it wrote anything.
 
 **Only tested:**
 - Which names a cell reads and sets, and which code is refused. Nearly 4,000 generated cells are
-  compared with Python's compiler, which notices a read too many as well as one too few.
-- Reading a marker's tag, the list of builtins, the rest of each message, and the exit code 2.
+  compared with Python's compiler, which notices a read too many as well as one too few. Python also
+  runs random notebooks that import submodules.
+- Reading a marker's tag, the list of builtins, the rest of each message, and that a repeated counter
+  is reported.
 - That an order is always found and moves few cells, and that the search finishes on a notebook of
   300 cells. A model tries every order of small notebooks, Python runs random ones before and after,
   and a script straightens some of 20,000 cells.

@@ -99,6 +99,11 @@ fn main() -> u8 {
   claim never uses files except [run]
   claim every run(_) returned code { result == code }
 
+  // Good options always lead to a run, and one that fails exits with 2.
+  claim cli.read<Options> called
+  claim after cli.read<Options>(_, _, _, _, _) returned _ { run called }
+  claim run never called or run returned _ or result == 2
+
   options = cli.read<Options>("straighten") catch e { return cli.report(e) }
   run(options) catch e {
     match e {
