@@ -87,6 +87,45 @@ test "a submodule that's only imported later isn't missing, since it may be an a
   })
 }
 
+// Expects the cells to come back in `order`, with nothing to report.
+fn expect_order(cells: [Str], order: [Size], top: Str = "") {
+  stdout = top + order.map(index => copy cells[index]).join("")
+  expect run_command("", input: top + cells.join("")) == CommandResult { stdout }
+}
+
+test "a change that's made by a call stays above those who saw it" with scenarios {
+  (x, y) = each(("1", "2"), ("len(rows) + 1", "x * 2"))
+  cells: List<Str> = [
+    "# %% [1]\nrows = []\n",
+    "# %% [4]\nrows.append(x + y)\n",
+    "# %% [5]\nprint(rows)\n",
+    "# %% [2]\nx = {x}\n",
+    "# %% [3]\ny = {y}\n",
+  ]
+  with_tool(() => expect_order(cells, [0, 3, 4, 1, 2]))
+}
+
+test "so does one that's made in place" with scenarios {
+  cells: List<Str> = [
+    "# %% [1]\nimport pandas as pd\ndf = pd.read_csv('a.csv')\n",
+    "# %% [4]\nprint(df.sum())\n",
+    "# %% [3]\ndf['n'].fillna(0, inplace=True)\n",
+    "# %% [2]\ndf.dropna(inplace=True)\n",
+  ]
+  with_tool(() => expect_order(cells, [0, 3, 2, 1]))
+}
+
+test "other calls move nothing" with scenarios {
+  cells: List<Str> = [
+    "# %% [1]\nimport numpy as np\nimport pandas as pd\ndf = pd.read_csv('a.csv')\n",
+    "# %% [5]\nprint(df, np.pi)\n",
+    "# %% [2]\n# %%time\ndf.head()\n",
+    "# %% [3]\nranked = np.sort(df['n'])\n",
+    "# %% [4]\ndf.dropna(inplace=False)\n",
+  ]
+  with_tool(() => expect_order(cells, [0, 1, 2, 3, 4]))
+}
+
 test "code that can't be followed is refused, with its line" with scenarios {
   with_tool(() => {
     expect run_command("", input: header + price + "# %% [4]\na = 1\nfor b in c:\n  a = b\n")
