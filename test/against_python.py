@@ -35,6 +35,9 @@ STATEMENTS = [
     "<X>[len(<Q>):] += [<N>]",
     "box.<X> = [<N>, len(<P>)]",
     "<X> = [<N>, box.<P>]",
+    "<X>.append([<N>, len(<P>)])",
+    "(box.<X>\n    .insert(0, [<N>, len(<P>)]))",
+    "print(<P>.count(<N>))",
 ]
 
 

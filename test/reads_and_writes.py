@@ -14,7 +14,9 @@ import subprocess
 import sys
 import warnings
 
-CASES = int(os.environ.get("CASES", 2000))
+CASES = int(os.environ.get("CASES", 3000))
+
+CHANGING_METHODS = "append extend insert remove pop clear sort reverse update setdefault add discard fit".split()
 
 # Each <kind> is replaced by one of that kind's forms. The first form of a kind doesn't recurse.
 GRAMMAR = {
@@ -45,7 +47,21 @@ GRAMMAR = {
     "target": ["<place>", "<place>", "<place> , <target>", "( <place> , * <place> )", "[ <target> ]"],
     "update": ["+=", "-=", "*=", "/=", "//=", "%=", "**=", "@=", "&=", "|=", "^=", ">>=", "<<="],
     "alias": ["<name>", "<name> as <name>", "<alias> , <alias>"],
+    "changing": CHANGING_METHODS,
+    "method": ["<changing>", "<changing>", "<name>", "head", "sort_values"],
+    "option": ["inplace = True", "inplace = ( True )", "inplace = False", "inplace == True", "<name> = True"],
+    "options": [
+        "<arguments>", "<option>", "<value> , <option> , <name> = <value>", "<option> or <atom>", "<name> ( <option> )",
+        "lambda <name> , <option> , * <name> : <value>", "<name> = lambda <parameters> : <value> , <option> ,",
+    ],
+    "object": ["<name>", "<place>", "<atom>", "<call>", "<name> ( <options> )", "( <object> )"],
+    "call": ["<object> . <method> ( <options> )"] * 4 + ["( <call> )", "( <object> . <method> ) ( <options> )"],
+    "use": ["<call>"] * 6 + [
+        "<method> ( <options> )", "<call> . <name>", "<call> [ <index> ]", "<call> ( )", "<call> ,", "[ <call> ]", "not <call>",
+        "<atom> <operator> <call>", "<target> = <call>", "<name> : <call>", "assert ( <call> )", "( <call> <loops> )",
+    ],
     "statement": [
+        "<use>", "<use>", "<use>", "<use>",
         "<target> = <value>", "<target> = <target> = <value> , <value>", "<place> <update> <value>",
         "<place> : <term> = <value>", "<place> : <term>", "<value>", "assert <value> , <value>", "pass",
         "import <alias>", "import <name> . <alias>", "from <name> . <name> import <alias>",
@@ -84,8 +100,20 @@ def accesses(code):
             yield from accesses(step.argval)
 
 
+def is_changing_call(node):
+    if not (isinstance(node, ast.Call) and isinstance(node.func, ast.Attribute)):
+        return False
+    return node.func.attr in CHANGING_METHODS or "inplace=True" in map(ast.unparse, node.keywords)
+
+
 def changed_objects(tree):
-    """Yields each variable that has an item or an attribute assigned."""
+    """Yields each variable that has an item or an attribute assigned, or that a call changes."""
+    for node in [node.value for node in tree.body if isinstance(node, ast.Expr) and is_changing_call(node.value)]:
+        while isinstance(node, (ast.Call, ast.Attribute, ast.Subscript)):
+            node = node.func if isinstance(node, ast.Call) else node.value
+        if isinstance(node, ast.Name):
+            yield node.id
+
     declared = [node.target for node in tree.body if isinstance(node, ast.AnnAssign) and not node.value]
     for node in ast.walk(tree):
         if isinstance(node, (ast.Attribute, ast.Subscript)) and type(node.ctx) is ast.Store and node not in declared:
@@ -102,7 +130,7 @@ def python_usage(code):
             writes.add(name)
         elif name not in writes:
             reads.add(name)
-    return reads - {"CONSTANT", "__annotations__"}, writes | set(changed_objects(tree))
+    return reads - {"CONSTANT", "__annotations__"}, writes | set(changed_objects(ast.parse(code)))
 
 
 def straighten(text):
