@@ -1,11 +1,6 @@
 # Notes
 
 ## Open questions about the spec
-- **Should a change to an object count as setting its variable?** Only assignments do. So a cell with
-  `rows.append(x + y)` can be left below a `print(rows)` that ran after it, or be moved there, and
-  nothing is reported. The same goes for `b = a; b[0] = 1`, and for `os.environ["K"] = "1"` once
-  another cell has run `import os` again. Counting each `rows.f()` statement would catch the first,
-  but `table.head()` would then rearrange good notebooks. Warning of such cells is a third choice.
 - **When does a lambda or a generator read its variables?** The tool says where it's written, but
   Python reads them when it's used. So if `k` is set again after `f = lambda: k`, `f()` can get the
   wrong `k` with no report. If `k` is first set after it, or the lambda calls itself, a missing
@@ -41,7 +36,7 @@
 
 ## Rules that must always hold
 1. When I run the result from the top, each variable comes from the cell that the counters say it
-   came from.
+   came from. That counts the calls that change a variable.
 2. Each of my cells appears exactly once, with its text unchanged.
 3. A notebook that's already in a good order comes back exactly as it was.
 4. My prose stays directly above the code that it explains.
@@ -52,6 +47,9 @@
 ## Other rules
 - Assigning to an item or an attribute, as in `table["a"] = 1`, reads `table` and makes a new
   version of it. So does `table.at(0).b = 1`, or `table(0).b = 1`, since the first name is taken.
+- Parentheses make no difference to a call that changes its object, so `(rows).append(1)` sets `rows`.
+  If the object doesn't begin with a variable, or has an operator, as in `[a].pop()` or
+  `(a + b).sort()`, nothing is set.
 - `import a.b` sets `a.b` as well as `a`, so a cell that uses `a.b` is linked to it, whatever else has
   imported `a` since. `a.b` is never reported as missing, since it may be an attribute.
 - A name that a cell sets before it reads it doesn't come from another cell.

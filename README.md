@@ -80,10 +80,16 @@ imports and expressions, including comprehensions, lambdas and f-strings. Blocks
 and `def` are refused, as are `del`, `:=`, `import *`, `%` or `!` commands, a lambda as a type, and
 a comprehension that assigns to an item or an attribute.
 
+A statement that's nothing but a method call reads and sets its first name, as `rows[0] = 1` does, if
+its last method is given `inplace=True`, or is `append`, `extend`, `insert`, `remove`, `pop`, `clear`,
+`sort`, `reverse`, `update`, `setdefault`, `add`, `discard` or `fit`. So `groups["a"].append(1)` sets
+`groups`, while `table.head()` only reads, and `b = np.sort(a)` sets only `b`.
+
 Only variables and imported submodules are followed, so **compare the results if your notebook relies
 on one of these.** Their cells can end up in the wrong order, with nothing reported.
-- A change made by a call, as in `rows.append(1)`, through another name for the same object, or
-  through a file. A change to a module is also forgotten once the module is imported again.
+- A change made by any other call, as in `shuffle(rows)` or `last = rows.pop()`, through another name
+  for the same object, or through a file. A change to a module is also forgotten once the module is
+  imported again.
 - A lambda or a generator whose variables change before it's used. It counts as reading them where
   it's written.
 

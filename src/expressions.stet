@@ -13,6 +13,10 @@ pub fn name_of(token: Token) -> Str? {
   if token is :word(word) and not keywords.has(word) { word } else { none }
 }
 
+pub fn without_parentheses(tokens: [Token]) -> [Token] {
+  if tokens is [:group(:round, inner)] { without_parentheses(inner) } else { tokens }
+}
+
 // Whether the name at `at` is a variable, and not an attribute or an argument's label.
 fn is_variable(tokens: [Token], at: Size) -> Bool {
   tokens.get(at - 1) is not some(:symbol(".")) and tokens.get(at + 1) is not some(:symbol("="))

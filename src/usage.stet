@@ -1,4 +1,5 @@
 // Works out which variables a cell takes from other cells, and which it sets.
+import ./calls { changed_variable }
 import ./expressions { dotted_names, name_of, names_read }
 import ./tokens { Rejected, Statement, Token, read_statements }
 
@@ -138,6 +139,8 @@ fn Usage.run_assignment(edit self, tokens: [Token]) {
   }
 
   @evaluate(value)
+  if changed_variable(tokens) is some(variable) { @writes.add(variable) }
+
   for target in targets {
     colon = target.find(:symbol(":")) else target.size
     @assign(target[..colon])

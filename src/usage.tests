@@ -20,6 +20,28 @@ test "an update reads the variable and sets it" {
   expect shown("a.b.c //= 2") == "a -> a"
 }
 
+test "so does a statement that only calls a method that changes its object" {
+  expect shown("groups['a'].append(b)") == "groups b -> groups"
+  expect shown(each("a.b().fit()", "(a\n  .sort())", "(a).add(1)", "a.b(1, inplace=True)"))
+    == "a -> a"
+}
+
+test "any other call only reads" {
+  code = each(
+    "a.head()",
+    "a.pop().strip()",
+    "1 + a.pop()",
+    "[a].pop()",
+    "a(inplace=True)",
+    "a.b(inplace=False)",
+    "a.b(inplace=True).c()",
+    "a.b(a(inplace=True))",
+    "a.b(lambda c, inplace=True, d=0: 0)",
+  )
+  expect shown(code) == "a ->"
+  expect shown("b = np.sort(a)") == "np a -> b"
+}
+
 test "a variable that the cell has already set doesn't come from another" {
   expect shown("a = 1; b = a\na += b") == "-> a b"
   expect shown("b = a\na = 1") == "a -> b a"

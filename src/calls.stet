@@ -1,0 +1,46 @@
+// Finds the variable that a call changes. The text can't always tell, so this goes by one rule.
+import ./expressions { name_of, without_parentheses }
+import ./tokens { Token }
+
+const changing_methods: List<Text> = [
+  "append", "extend", "insert", "remove", "pop", "clear", "sort", "reverse", "update", "setdefault",
+  "add", "discard", "fit",
+]
+
+// Returns `a` for `a.b[c](d)`, and none unless it's all a name with attributes, items and calls.
+fn first_name(tokens: [Token]) -> Str? {
+  var rest = tokens
+  loop {
+    match rest {
+      [:group(:round, inner)] => rest = inner
+      [token] => return name_of(token)
+      [.., :group(:round | :square, _)] => rest = rest[..rest.size - 1]
+      [.., :symbol("."), :word(_)] => rest = rest[..rest.size - 2]
+      else => return none
+    }
+  }
+}
+
+fn is_in_place(arguments: [Token]) -> Bool {
+  var open_lambdas = 0  // Until its colon, a comma separates a lambda's own parameters.
+  for part in arguments.split_where(token => token is :symbol(",")) {
+    if open_lambdas == 0 and part is [:word("inplace"), :symbol("="), ..] {
+      return without_parentheses(part[2..]) is [:word("True")]
+    }
+
+    open_lambdas += part.count(token => token is :word("lambda"))
+    open_lambdas -= part.count(token => token is :symbol(":"))
+  }
+
+  false
+}
+
+// If the statement is nothing but a call of a method that changes its object, returns its first
+// name.
+pub fn changed_variable(statement: [Token]) -> Str? {
+  call = without_parentheses(statement)
+  [_, .., :group(:round, arguments)] = call else return none
+  callee = without_parentheses(call[..call.size - 1])
+  [.., :symbol("."), :word(method)] = callee else return none
+  if changing_methods.has(method) or is_in_place(arguments) { first_name(callee) } else { none }
+}
