@@ -126,6 +126,30 @@ test "other calls move nothing" with scenarios {
   with_tool(() => expect_order(cells, [0, 1, 2, 3, 4]))
 }
 
+test "a stored lambda gets the values that it had where it was used" with scenarios {
+  lambda = each("lambda x: x * k", "lambda x, base=k: base + x * k")
+  cells: List<Str> = [
+    "# %% [1]\nk = 1\n",
+    "# %% [2]\nf = {lambda}\n",
+    "# %% [4]\nprint(f(10))\n",
+    "# %% [3]\nk = 2\n",
+  ]
+  with_tool(() => expect_order(cells, [0, 1, 3, 2]))
+}
+
+test "so its variables can be set after it, and it can call itself" with scenarios {
+  (defines, sets, uses) = each(
+    ("f = lambda x: x * k", "k = 2", "print(f(10))"),
+    (
+      "fact = lambda n: n * fact(n - 1) if n else one\nshow = lambda n: print(fact(n))",
+      "one = 1",
+      "show(3)",
+    ),
+  )
+  cells: List<Str> = ["# %% [1]\n{defines}\n", "# %% [2]\n{sets}\n", "# %% [3]\n{uses}\n"]
+  with_tool(() => expect_order(cells, [0, 1, 2]))
+}
+
 test "code that can't be followed is refused, with its line" with scenarios {
   with_tool(() => {
     expect run_command("", input: header + price + "# %% [4]\na = 1\nfor b in c:\n  a = b\n")
