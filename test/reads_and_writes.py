@@ -60,8 +60,10 @@ GRAMMAR = {
         "<method> ( <options> )", "<call> . <name>", "<call> [ <index> ]", "<call> ( )", "<call> ,", "[ <call> ]", "not <call>",
         "<atom> <operator> <call>", "<target> = <call>", "<name> : <call>", "assert ( <call> )", "( <call> <loops> )",
     ],
+    "lambda": ["lambda <parameters> : <value>"] * 4 + ["( <lambda> )", "<lambda> , <value>", "( <lambda> <loops> )"],
+    "stored": ["<name> = <lambda>", "<name> = <lambda>", "<target> = <stored>", "<place> : <term> = <lambda>", "<place> <update> <lambda>"],
     "statement": [
-        "<use>", "<use>", "<use>", "<use>",
+        "<use>", "<use>", "<use>", "<use>", "<stored>", "<stored> ; <statement>", "<stored> ; <statement>",
         "<target> = <value>", "<target> = <target> = <value> , <value>", "<place> <update> <value>",
         "<place> : <term> = <value>", "<place> : <term>", "<value>", "assert <value> , <value>", "pass",
         "import <alias>", "import <name> . <alias>", "from <name> . <name> import <alias>",
@@ -122,15 +124,45 @@ def changed_objects(tree):
             yield node.id
 
 
+def accesses_of(statement):
+    return list(accesses(compile(ast.fix_missing_locations(ast.Module([statement], [])), "cell", "exec")))
+
+
+def take_body(statement):
+    """If the statement stores a lambda, returns the targets that hold it and the outside names in its body.
+    Unless the lambda is kept in some other way too, the statement is left without that body."""
+    if not isinstance(statement, (ast.Assign, ast.AnnAssign)) or not isinstance(statement.value, ast.Lambda):
+        return [], []
+    compiled = compile(ast.Expression(statement.value), "cell", "eval")
+    body = [constant for constant in compiled.co_consts if hasattr(constant, "co_code")][-1]
+    targets = statement.targets if isinstance(statement, ast.Assign) else [statement.target]
+    if all(isinstance(target, ast.Name) for target in targets):
+        statement.value.body = ast.Name("CONSTANT", ast.Load())
+    holders = [target for target in targets if isinstance(target, ast.Name)]
+    return holders, [name for _, name in accesses(body)]
+
+
 def python_usage(code):
-    tree = HideConstants().visit(ast.parse(code))
-    reads, writes = set(), set()
-    for is_store, name in accesses(compile(tree, "cell", "exec")):
-        if is_store:
-            writes.add(name)
-        elif name not in writes:
-            reads.add(name)
+    """Returns what the cell reads and sets. `bodies` has the names in each lambda that a variable holds."""
+    compile(code, "cell", "exec")
+    reads, writes, bodies = set(), set(), {}
+    for statement in HideConstants().visit(ast.parse(code)).body:
+        holders, body = take_body(statement)
+        for holder in holders:
+            holder.id = f"holds {holder.id}"
+        for is_store, target in accesses_of(statement):
+            name = target.removeprefix("holds ")
+            if is_store:
+                writes.add(name)
+                bodies[name] = body if name != target else []
+            else:
+                reads |= reached([name], bodies) - writes
     return reads - {"CONSTANT", "__annotations__"}, writes | set(changed_objects(ast.parse(code)))
+
+
+def reached(names, bodies):
+    more = set(names).union(*(bodies.get(name, []) for name in names))
+    return more if more == set(names) else reached(more, bodies)
 
 
 def straighten(text):
