@@ -1,10 +1,9 @@
 # Notes
 
 ## Open questions about the spec
-- **When does a lambda or a generator read its variables?** The tool says where it's written, but
-  Python reads them when it's used. So if `k` is set again after `f = lambda: k`, `f()` can get the
-  wrong `k` with no report. If `k` is first set after it, or the lambda calls itself, a missing
-  definition is reported that isn't one. The tool could refuse to have one stored in a variable.
+- **Is the lambda in `f = table["a"] = lambda: k` stored, or kept another way?** It's both, so the tool
+  reads `k` wherever `f` is read, and also where it's written. Otherwise nothing would keep `k` above
+  a later `table["a"]()`.
 - **Which notebook format?** The spec names none. This reads Python in the "percent" format, with
   the counter on each cell's marker, as in `# %% [3]`.
 - **Should a line that's nearly a marker be refused?** One that's indented, or is spelled `#  %%` or
@@ -36,7 +35,7 @@
 
 ## Rules that must always hold
 1. When I run the result from the top, each variable comes from the cell that the counters say it
-   came from. That counts the calls that change a variable.
+   came from. That counts the calls that change a variable, and the reads of stored lambdas.
 2. Each of my cells appears exactly once, with its text unchanged.
 3. A notebook that's already in a good order comes back exactly as it was.
 4. My prose stays directly above the code that it explains.
@@ -50,6 +49,8 @@
 - Parentheses make no difference to a call that changes its object, so `(rows).append(1)` sets `rows`.
   If the object doesn't begin with a variable, or has an operator, as in `[a].pop()` or
   `(a + b).sort()`, nothing is set.
+- A variable holds its lambda until it's given another value. `f.name = "a"` reads `f`, and so the
+  lambda's names, and leaves the lambda there. A lambda that's never read reads only its defaults.
 - `import a.b` sets `a.b` as well as `a`, so a cell that uses `a.b` is linked to it, whatever else has
   imported `a` since. `a.b` is never reported as missing, since it may be an attribute.
 - A name that a cell sets before it reads it doesn't come from another cell.

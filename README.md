@@ -85,24 +85,33 @@ its last method is given `inplace=True`, or is `append`, `extend`, `insert`, `re
 `sort`, `reverse`, `update`, `setdefault`, `add`, `discard` or `fit`. So `groups["a"].append(1)` sets
 `groups`, while `table.head()` only reads, and `b = np.sort(a)` sets only `b`.
 
+When a lambda is the whole value assigned to a variable, as in `f = lambda x: x * k`, the outside names
+in its body are read wherever `f` is read while it holds that lambda, and reports name that cell. This
+goes for a lambda above the first marker too, and on into any stored lambda that it uses, even itself.
+Its defaults are read where they're written. Where the counters don't say what `f` held, it's taken
+from the nearest definition above the read in the input.
+
 Only variables and imported submodules are followed, so **compare the results if your notebook relies
 on one of these.** Their cells can end up in the wrong order, with nothing reported.
 - A change made by any other call, as in `shuffle(rows)` or `last = rows.pop()`, through another name
   for the same object, or through a file. A change to a module is also forgotten once the module is
   imported again.
-- A lambda or a generator whose variables change before it's used. It counts as reading them where
-  it's written.
+- A generator, or a lambda that's kept any other way, as in a list or by `g = f`, whose variables
+  change before it's used. It counts as reading them where it's written, or where `f` is read.
 
 A name in a type counts as read, even after `from __future__ import annotations`.
 
 ## How sure it is
 The proofs start from two things that are only tested: what one marker line says, and which names a
-piece of Python reads and sets. They say nothing of a run that panics or never ends.
+piece of Python reads, sets or leaves in a stored lambda. They say nothing of a run that panics or never ends.
 
 **Proved,** from the bytes that are read to the text that's written:
 - Each piece that moves is one code cell with all of the prose directly above it, and its place is
-  decided by that cell's own counter and code. Each is whole in the output, and nothing is added but
-  a line break after a last line that had none.
+  decided by that cell's own counter and code, and the stored lambdas that it reads. Each is whole in
+  the output, and nothing is added but a line break after a last line that had none.
+- A cell reads exactly the names that its code leads to, through any number of stored lambdas, before
+  it has set them. Each lambda is the cell's own, or else the one that the counters indicate, or else
+  the nearest above.
 - The links are exactly those that the counters indicate. A notebook whose order already satisfies
   them comes back byte for byte.
 - Each read that has no definition is printed with its name and its cell's line, and so is each link
@@ -124,9 +133,10 @@ stop before it wrote anything.
   that the search was cut off. It's proved that the search leaves out no order.
 
 **Only tested:**
-- Which names a cell reads and sets, and which code is refused. Nearly 4,000 generated cells are
-  compared with Python's compiler, which notices a read too many as well as one too few. Python also
-  runs random notebooks that import submodules.
+- Which names a statement reads and sets, which calls change a variable, which lambdas are stored,
+  and which code is refused. Over 4,500 generated cells are compared with Python's compiler, which
+  notices a read too many as well as one too few. Python also runs random notebooks that import
+  submodules, and ones that store lambdas.
 - Reading a marker's tag, the list of builtins, the rest of each message, and that a repeated counter
   is reported.
 - That an order is always found and moves few cells, and that the search finishes on a notebook of

@@ -89,8 +89,8 @@ fn Lambdas.move_on(edit self, part: Part) {
   }
 }
 
-// Returns the variables and dotted names that the tokens read. A lambda counts as reading where
-// it's written.
+// Returns the variables and dotted names that the tokens read. That includes the body of each
+// lambda among them.
 pub fn names_read(tokens: [Token]) -> List<Text> {
   var names = List<Text>(), lambdas = Lambdas {}
   for at, token in tokens {
@@ -115,4 +115,30 @@ pub fn names_read(tokens: [Token]) -> List<Text> {
   }
 
   names
+}
+
+// The outside names that a lambda reads when it's made, and those that it reads when it's called.
+pub data LambdaReads { defaults: List<Text>, body: List<Text> }
+
+// Returns none unless the expression is one lambda and nothing more.
+pub fn split_lambda(expression: [Token]) -> LambdaReads? {
+  tokens = without_parentheses(expression)
+  if tokens is not [:word("lambda"), ..] { return none }
+
+  // `awaited` counts the lambdas that have yet to reach their colon.
+  var awaited = 0, colon: Size? = none
+  for at, token in tokens {
+    match token {
+      :word("lambda") => awaited += 1
+      :symbol(":") => awaited -= 1
+      :symbol(",") | :word("for") if awaited == 0 => return none
+      else => {}
+    }
+
+    if awaited == 0 and colon is none { colon = at }
+  }
+
+  // The names come in the order that they're written, so the defaults' are first.
+  defaults = names_read(tokens[..try colon])
+  LambdaReads { defaults, body: names_read(tokens).split_off(defaults.size) }
 }

@@ -186,6 +186,52 @@ test "missing definitions are reported, and move nothing" with scenarios {
   })
 }
 
+test "a lambda in the header is followed, until a cell replaces it" with scenarios {
+  cells: List<Str> = [
+    "# %% [2]\nprint(f())\n",
+    "# %% [1]\nk = 1\n",
+    "# %% [3]\nf = 0\n",
+    "# %% [4]\nprint(f)\n",
+  ]
+  with_tool(() => {
+    expect_order(cells[..2], [1, 0], top: "f = lambda: k\n")
+    expect_order(cells[2..], [0, 1], top: "f = lambda: k\n")
+    expect_problems("f = lambda: k\nf()\n" + cells[1], [
+      "line 1: the header reads `k`, but doesn't define it first",
+    ])
+  })
+}
+
+test "a report names the cell that reads the lambda's variable" with scenarios {
+  defines = "# %% [1]\nf = lambda: k\n"
+  with_tool(() => {
+    expect_order([defines], [0])
+    expect_problems(defines + "# %% [2]\nf()\n", [
+      "line 3: cell [2] reads `k`, but no other cell defines it",
+    ])
+    expect run_command("--check", input: defines + "# %% [3]\nf()\n# %% [2]\nk = 1\n").stderr
+      == "straighten: line 3: cell [3] read `k` from cell [2] at line 5, but won't in this order\n"
+  })
+}
+
+test "where the counters don't say which lambda was read, it's the nearest one above"
+    with scenarios {
+  (far, near) = ("# %% [9]\nf = lambda: a\n", "# %% [8]\nf = lambda: b\n")
+  below = "# %% [7]\nf = lambda: c\n"
+  with_tool(() => {
+    expect_problems(far + near + "# %% [ ]\nf()\n" + below, [
+      "line 5: cell [ ] reads `b`, but no other cell defines it",
+    ])
+    expect_problems(far + near + "# %% [1]\nf()\n" + below, [
+      "line 5: cell [1] reads `f`, but no cell that ran before it defines it; it will get the value from cell [8] at line 3",
+      "line 5: cell [1] reads `b`, but no other cell defines it",
+    ])
+    expect_problems("f = lambda: d\n# %% [ ]\nf()\n" + below, [
+      "line 2: cell [ ] reads `d`, but no other cell defines it",
+    ])
+  })
+}
+
 test "a missing definition doesn't stop the rest from being straightened" with scenarios {
   with_tool(() => {
     expect run_command("", input: total + price) == CommandResult {

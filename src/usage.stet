@@ -1,13 +1,21 @@
-// Works out which variables a cell takes from other cells, and which it sets.
+// Works out which variables a cell reads and sets, and in what order.
 import ./calls { changed_variable }
-import ./expressions { dotted_names, name_of, names_read }
+import ./expressions { dotted_names, name_of, names_read, split_lambda, without_parentheses }
 import ./tokens { Rejected, Statement, Token, read_statements }
 
-// `reads` leaves out a variable that the cell has already set by the time it reads it.
-//
 // `import a.b` adds to the package `a`, and a later `import a.c` doesn't undo that. So it sets
-// `a.b` as well as `a`, and `members` has each such dotted name that the cell reads.
-pub data Usage { reads: Set<Text> = Set(), members: Set<Text> = Set(), writes: Set<Text> = Set() }
+// `a.b` as well as `a`, and code that uses `a.b` gets both of those names.
+pub type Step =
+  | get(Text)
+  | change(Text)              // Makes a new version of the object, as `a[0] = 1` does.
+  | define(Text, List<Text>)  // If the value is a lambda, this has the outside names in its body.
+
+// `writes` has each name that the steps change or define, and `bodies` has the last definitions.
+pub data Usage {
+  steps: List<Step> = [],
+  writes: Set<Text> = Set(),
+  bodies: Map<Text, List<Text>> = Map(),
+}
 
 // What these statements set can depend on the data, or on when they're called.
 const unsupported_keywords: List<Text> = [
@@ -49,6 +57,13 @@ fn is_lone_name(token: Token) -> Bool {
   token is :word(_) or (token is :group(:round, [inner]) and is_lone_name(inner))
 }
 
+// Returns the variable, if the target is just that, with or without a type.
+fn variable_in(target: [Token]) -> Str? {
+  [token] =
+    without_parentheses(target[..target.find(:symbol(":")) else target.size]) else return none
+  name_of(token)
+}
+
 // Whether the tokens after a comprehension's `for` name nothing but its own variables.
 fn is_pattern(tokens: [Token]) -> Bool {
   tokens.split_where(is_comma).all(part => match part {
@@ -73,11 +88,21 @@ fn check_loops(tokens: [Token]) {
   }
 }
 
-fn Usage.evaluate(edit self, expression: [Token]) {
-  for name in names_read(expression) {
-    if @writes.has(name) { continue }
-    if name.has('.') { @members.add(name) } else { @reads.add(name) }
-  }
+fn Usage.get(edit self, names: [Text]) {
+  for name in names { @steps.push(:get(name)) }
+}
+
+fn Usage.evaluate(edit self, expression: [Token]) { @get(names_read(expression)) }
+
+fn Usage.change(edit self, name: Str) {
+  @steps.push(:change(name))
+  @writes.add(name)
+}
+
+fn Usage.define(edit self, name: Str, body: [Text] = []) {
+  @steps.push(:define(name, body))
+  @writes.add(name)
+  @bodies[name] = body
 }
 
 // Handles what stands left of an `=`, which may be several targets.
@@ -98,9 +123,11 @@ fn Usage.assign_one(edit self, target: [Token]) {
   name = if is_place { name_of(target[0]) } else { none }
   variable = name else fail Unsupported { message: "expected a variable left of `=`" }
 
+  if target.size == 1 { return @define(variable) }
+
   // `table["a"] = 1` makes a new version of `table` out of the old one.
-  if target.size > 1 { @evaluate(target) }
-  @writes.add(variable)
+  @evaluate(target)
+  @change(variable)
 }
 
 // Handles the list after `import`, such as `os.path, numpy as np`.
@@ -110,8 +137,8 @@ fn Usage.import_names(edit self, list: [Token]) {
   for item in list.split_where(is_comma) {
     match item {
       [] => {}
-      [.., :word("as"), :word(name)] => @writes.add(name)
-      [:word(_), ..] => @writes.extend(dotted_names(item))
+      [.., :word("as"), :word(name)] => @define(name)
+      [:word(_), ..] => for name in dotted_names(item) { @define(name) }
       [:symbol("*")] => fail unsupported("`import *`")
       else => fail Unsupported { message: "expected a name to import" }
     }
@@ -138,12 +165,25 @@ fn Usage.run_assignment(edit self, tokens: [Token]) {
     return @evaluate(value[2..])
   }
 
-  @evaluate(value)
-  if changed_variable(tokens) is some(variable) { @writes.add(variable) }
+  // A lambda that's only stored in variables leaves its body to be read where they are.
+  stored = split_lambda(value)
+  is_only_stored = not targets.is_empty() and targets.all(target => variable_in(target) is not none)
+  if is_only_stored and stored is some(function) {
+    @get(function.defaults)
+  } else {
+    @evaluate(value)
+  }
+
+  if changed_variable(tokens) is some(variable) { @change(variable) }
 
   for target in targets {
     colon = target.find(:symbol(":")) else target.size
-    @assign(target[..colon])
+    if stored is some(function) and variable_in(target) is some(variable) {
+      @define(variable, function.body)
+    } else {
+      @assign(target[..colon])
+    }
+
     @evaluate(target[colon..])
   }
 }

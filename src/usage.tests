@@ -1,7 +1,17 @@
+import ./definitions { Definitions, Held }
+import ./lambdas { find_reads }
+
+fn reads(code: Str) -> List<Text> {
+  definitions = Definitions(of_code(code), [])
+  find_reads(definitions.header.steps, Held { definitions, cell: none }).keys()
+}
+
+fn members(code: Str) -> List<Text> { reads(code).filter(name => name.has('.')) }
+
 // Shows the variables that the code reads, and then those that it sets.
 fn shown(code: Str) -> Text {
-  usage = of_code(code)
-  "{usage.reads.keys().join(" ")} -> {usage.writes.keys().join(" ")}".trim()
+  variables = reads(code).filter(name => not name.has('.'))
+  "{variables.join(" ")} -> {of_code(code).writes.keys().join(" ")}".trim()
 }
 
 test "assignments" {
@@ -57,9 +67,9 @@ test "imports" {
 }
 
 test "a dotted name may be a submodule, unless it's the cell's own or begins with a local" {
-  expect of_code("a.b.c(d).e").members.keys() == ["a.b", "a.b.c"]
-  expect of_code("import a.b; a.b.c, a.d").members.keys() == ["a.b.c", "a.d"]
-  expect of_code(each("[a.b for a in c]", "lambda a: a.b")).members.is_empty()
+  expect members("a.b.c(d).e") == ["a.b", "a.b.c"]
+  expect members("import a.b; a.b.c, a.d") == ["a.b.c", "a.d"]
+  expect members(each("[a.b for a in c]", "lambda a: a.b")).is_empty()
   expect shown("a" + ".b".repeat(100_000)) == "a ->"
 }
 
@@ -101,11 +111,41 @@ test "a loop that isn't Python is rejected, and at once" {
 }
 
 test "a lambda's parameters are its own" {
-  expect shown("f = lambda a, *b, c=a: a + b + c + d") == "a d -> f"
+  expect shown("f = lambda a, *b, c=a: a + b + c + d; f()") == "a d -> f"
   expect shown("sorted(b, key=lambda a: (a, c), reverse=a)") == "sorted b c a ->"
   expect shown("lambda a: lambda b=a: a + b + c") == "c ->"
   expect shown("[lambda a: a + b for b in a]") == "a ->"
-  expect shown("f = " + "lambda: ".repeat(100_000) + "a") == "a -> f"
+  expect shown("f = " + "lambda: ".repeat(100_000) + "a; f()") == "a -> f"
+}
+
+test "a stored lambda reads its defaults at once, and its body where its variable is read" {
+  code = each("f = lambda c=a: b", "(f): T = (lambda c=lambda d, e: a: lambda d, e=b: c)")
+  expect shown("T = 1; {code}") == "a -> T f"
+  expect shown("T = 1; {code}; f()") == "a b -> T f"
+  expect shown("T = 1; {code}; b = 1; f()") == "a -> T f b"
+  expect shown("f = g = lambda: a; f = 1; f") == "-> f g"
+  expect shown("f = g = lambda: a; f = 1; g") == "a -> f g"
+}
+
+test "it's followed into the lambdas that the variables hold by then" {
+  expect shown("f = lambda: g(); g = lambda: f(a); f()") == "a -> f g"
+  expect shown("f = lambda: g(); g = 1; f(); g = lambda: a; f()") == "a -> f g"
+  expect shown("f = lambda: g(); g = 1; f.b = 1; g = lambda: a; f()") == "a -> f g"
+}
+
+test "a lambda that's kept any other way reads where it's written" {
+  code = each(
+    "f = lambda: a, 1",
+    "f, = lambda: a,",
+    "f = [lambda: a]",
+    "f = (lambda: a)()",
+    "f = (lambda: a for _ in '')",
+    "f = 1 if 1 else lambda: a",
+    "f = 1; f += lambda: a",
+    "f = 1; f.b = lambda: a",
+    "f = 1; f[0] = f = lambda: a",
+  )
+  expect shown(code) == "a -> f"
 }
 
 test "a lambda ends at a colon, or inside another's parameters" {
