@@ -159,6 +159,16 @@ test "code that can't be followed is refused, with its line" with scenarios {
   })
 }
 
+test "a mistyped marker is refused, with its line" with scenarios {
+  marker = each("# %%% [2]", "#  %% [2]", "  # %% [2]")
+  with_tool(() => {
+    expect run_command(
+      each("", "--check"),
+      input: "# %% [1]\na = 1\n# %% [3]\nprint(a)\n{marker}\na = 2\n",
+    ) == refusal("line 5: this looks like a cell's marker, but those begin the line with `# %%`")
+  })
+}
+
 // Expects the notebook to come back unchanged, with these problems.
 fn expect_problems(text: Str, problems: [Str]) {
   stderr = problems.map(problem => "straighten: {problem}\n").join("")
