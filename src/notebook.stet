@@ -58,14 +58,27 @@ fn first_line_kind(text: [u8]) -> Kind? {
   parse_tag(try marker_text(line)) else :malformed
 }
 
+spec fn begins_line(text: Str, at: Int) -> Bool {
+  first = if text.starts_with(byte_order_mark) { byte_order_mark.size } else { 0 }
+  first <= at < text.size and (at == first or text.bytes[at - 1] == '\n')
+}
+
 // What the marker that begins at the byte `at` says, if one does.
 pub spec fn kind_at(text: Str, at: Int) -> Kind? {
   opaque
-  first = if text.starts_with(byte_order_mark) { byte_order_mark.size } else { 0 }
-  if first <= at < text.size and (at == first or text.bytes[at - 1] == '\n') {
-    first_line_kind(text.bytes[at..])
-  } else {
-    none
+  if begins_line(text, at) { first_line_kind(text.bytes[at..]) } else { none }
+}
+
+// Whether the text begins with `#`, two or more `%` and `[`, with any blanks before each of those.
+spec fn looks_like_marker(text: [u8]) -> Bool {
+  opaque
+  any hash: Size, from: Size, to: Size, bracket: Size {
+    hash < from
+      and from + 2 <= to <= bracket < text.size
+      and text[hash] == '#'
+      and text[bracket] == '['
+      and (every at in from..to { text[at] == '%' })
+      and every at in 0..bracket { at == hash or from <= at < to or text[at] is ' ' | '\t' }
   }
 }
 
@@ -160,6 +173,15 @@ pub fn parse(text: Str) -> Notebook {
   }
 
   claim if succeeds { result.is_split_from(text) }
+
+  // A line that looks like a marker never passes as a comment.
+  claim if succeeds {
+    every at in 0..text.size {
+      if begins_line(text, at) and looks_like_marker(text.bytes[at..]) {
+        kind_at(text, at) is some(:prose | :code(_))
+      }
+    }
+  }
 
   // It's refused only for a marker that can't be read, or for having text but no markers.
   claim if fails {

@@ -74,3 +74,37 @@ test "markers of every style are read as they were written" (pieces: [(Tag, Styl
   expect book.cells.map(cell => (copy cell.text, cell.counter)) == expected
   expect book.footer == waiting
 }
+
+type Gap = nothing | space | tab | two_spaces | mixed
+type Percents = Size where it < 5
+type Tail = counter | markdown | word | nothing
+
+fn spelled(gap: Gap) -> Str { ["", " ", "\t", "  ", " \t "][Int(gap)] }
+
+fn refused_line(text: Str) -> Int? {
+  _ = parse(text) catch e { return e.line }
+  none
+}
+
+test "a line that looks like a marker begins a cell or is refused, wherever it is" (
+  gaps: [Gap; 3],
+  percents: Percents,
+  tail: Tail,
+) {
+  [indent, before, after] = gaps.map(spelled) else panic("there are three gaps")
+  ending = ["[2]", "[markdown]", "time [2]", ""][Int(tail)]
+  line = "{indent}#{before}{"%".repeat(percents)}{after}{ending}"
+  above = each("", "\u{FEFF}", "# Title\n", "# %% [1]\r\n", "# %% [md]\n", "# %% [1]\na = '''\n")
+  text = "{above}{line}\n# %% [3]\n"
+
+  is_marker =
+    indent == "" and before is "" | " " and percents == 2 and not (after == "" and tail is :word)
+  has_tag = percents >= 2 and tail is :counter | :markdown
+  if is_marker and has_tag {
+    expect find_markers(text).size == 2 + above.count("%%")
+  } else if is_marker or has_tag {
+    expect refused_line(text) == 1 + above.count("\n")
+  } else {
+    expect find_markers(text).size == 1 + above.count("%%")
+  }
+}
