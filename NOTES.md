@@ -6,9 +6,6 @@
   a later `table["a"]()`.
 - **Which notebook format?** The spec names none. This reads Python in the "percent" format, with
   the counter on each cell's marker, as in `# %% [3]`.
-- **Should a line that's nearly a marker be refused?** One that's indented, or is spelled `#  %%` or
-  `# %%%`, or follows a lone carriage return in prose, is taken as part of the cell above it, with no
-  report. So is code in a prose cell, which Python would run. Some editors begin a cell at such lines.
 - **Must the result also run as a plain script?** Two things there depend on their place in the file.
   A cell can be moved above one with a `from __future__` import, and a comment such as
   `# Label encoding: words` can be moved to line 1 or 2, where it names the file's encoding. Python
@@ -42,6 +39,7 @@
 5. I'm told of every variable that has no definition, and of every read that's moved above all of
    its definitions.
 6. A statement of a kind that the tool can't follow is refused, and my file is left as it was.
+7. A mistyped marker, of the form that the README gives, never passes as a comment.
 
 ## Other rules
 - Assigning to an item or an attribute, as in `table["a"] = 1`, reads `table` and makes a new
@@ -64,6 +62,8 @@
   the exit code is 1.
 - A marker with no counter, or a file with text but no markers, is refused. An empty file isn't.
 - A marker at the start of a line always begins a cell, even inside a multi-line string, which is then
-  refused as unclosed. What's in a prose cell is never read as code.
+  refused as unclosed. A mistyped one is refused there too, and in prose and in the header.
+- What's in a prose cell is never read as code, though Python would run it. Nor does a lone carriage
+  return there begin a line that could be a marker.
 - A byte-order mark stays at the top, and line endings are kept. If the last line has no line break
   and its cell moves up, it gets one.

@@ -75,6 +75,10 @@ A notebook is a UTF-8 Python file in which each cell begins with a marker. A tit
 Text above the first marker stays at the top, so put the notebook's title there. Prose below the last
 code cell stays at the end.
 
+A mistyped marker, such as `# %%% [2]`, `#  %% [2]` or an indented one, is refused with its line. That's
+any other line that begins with `#`, two or more `%` and `[`, with any spaces or tabs before each of the
+three. Other comments, such as `# %%time`, are just comments.
+
 Code may have assignments (`a = b = …`, `a, b = …`, `a += …`, `a: int = …`, `a[k] = …`, `a.b = …`),
 imports and expressions, including comprehensions, lambdas and f-strings. Blocks such as `if`, `for`
 and `def` are refused, as are `del`, `:=`, `import *`, `%` or `!` commands, a lambda as a type, and
@@ -109,6 +113,7 @@ piece of Python reads, sets or leaves in a stored lambda. They say nothing of a 
 - Each piece that moves is one code cell with all of the prose directly above it, and its place is
   decided by that cell's own counter and code, and the stored lambdas that it reads. Each is whole in
   the output, and nothing is added but a line break after a last line that had none.
+- A line that has the shape of a mistyped marker never passes as a comment.
 - A cell reads exactly the names that its code leads to, through any number of stored lambdas, before
   it has set them. Each lambda is the cell's own, or else the one that the counters indicate, or else
   the nearest above.

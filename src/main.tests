@@ -161,11 +161,10 @@ test "code that can't be followed is refused, with its line" with scenarios {
 
 test "a mistyped marker is refused, with its line" with scenarios {
   marker = each("# %%% [2]", "#  %% [2]", "  # %% [2]")
+  input = "# %% [1]\na = 1\n# %% [3]\nprint(a)\n{marker}\na = 2\n"
   with_tool(() => {
-    expect run_command(
-      each("", "--check"),
-      input: "# %% [1]\na = 1\n# %% [3]\nprint(a)\n{marker}\na = 2\n",
-    ) == refusal("line 5: this looks like a cell's marker, but those begin the line with `# %%`")
+    expect run_command(each("", "--check"), input: input)
+      == refusal("line 5: a mistyped marker: expected exactly `# %%`, at the start of the line")
   })
 }
 

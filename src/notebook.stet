@@ -19,7 +19,8 @@ pub data Notebook { header: Str, cells: List<Cell>, footer: Str }
 // Why a notebook is refused.
 pub data Unreadable { line: Int, message: Text }
 
-pub type Kind = prose | code(Size?) | malformed
+// A `malformed` marker has no tag that can be read, and a `mistyped` one only looks like a marker.
+pub type Kind = prose | code(Size?) | malformed | mistyped
 data Marker { kind: Kind, offset: Size, line: Int }
 
 pub fn decode(bytes: [u8]) -> Str {
@@ -49,13 +50,52 @@ fn parse_tag(text: [u8]) -> Kind? {
   }
 }
 
-// What the line that `text` begins with says, if it's a marker.
+// Whether the text has `#`, a run of `%` and `[` at these places, and only blanks before each.
+spec fn has_parts_at(text: [u8], hash: Int, from: Int, to: Int, bracket: Int) -> Bool {
+  0 <= hash < from < to <= bracket < text.size
+    and text[hash] == '#'
+    and text[bracket] == '['
+    and (every at in from..to { text[at] == '%' })
+    and every at in 0..bracket { at == hash or from <= at < to or text[at] is ' ' | '\t' }
+}
+
+spec fn looks_like_marker(text: [u8]) -> Bool {
+  opaque
+  any hash: Int, from: Int, to: Int, bracket: Int {
+    has_parts_at(text, hash, from, to, bracket) and to - from >= 2
+  }
+}
+
+const blanks = ascii_set(" \t")
+
+fn has_marker_shape(text: [u8]) -> Bool {
+  claim result == looks_like_marker(text)
+
+  hash = text.skip(0, blanks)
+  if text.get(hash) != '#' { return false }
+
+  from = text.skip(hash + 1, blanks)
+  to = text.skip(from, "%")
+  bracket = text.skip(to, blanks)
+  prove if from < to and text.get(bracket) == '[' { has_parts_at(text, hash, from, to, bracket) }
+  to - from >= 2 and text.get(bracket) == '['
+}
+
+// What the line that `text` begins with says, if it's a marker or looks like one.
 fn first_line_kind(text: [u8]) -> Kind? {
-  claim if result is not none { text.starts_with("# %%") or text.starts_with("#%%") }
-  claim if text.starts_with("# %% ") or text.starts_with("#%% ") { result is not none }
+  claim match result {
+    none => not looks_like_marker(text)
+    some(:mistyped) => looks_like_marker(text)
+    else => text.starts_with("# %%") or text.starts_with("#%%")
+  }
+
+  claim if text.starts_with("# %% ") or text.starts_with("#%% ") {
+    result is some(:prose | :code(_) | :malformed)
+  }
 
   line = text[..text.find_or_end('\n')]
-  parse_tag(try marker_text(line)) else :malformed
+  if marker_text(line) is some(rest) { return parse_tag(rest) else :malformed }
+  if has_marker_shape(text) { :mistyped } else { none }
 }
 
 spec fn begins_line(text: Str, at: Int) -> Bool {
@@ -69,19 +109,6 @@ pub spec fn kind_at(text: Str, at: Int) -> Kind? {
   if begins_line(text, at) { first_line_kind(text.bytes[at..]) } else { none }
 }
 
-// Whether the text begins with `#`, two or more `%` and `[`, with any blanks before each of those.
-spec fn looks_like_marker(text: [u8]) -> Bool {
-  opaque
-  any hash: Size, from: Size, to: Size, bracket: Size {
-    hash < from
-      and from + 2 <= to <= bracket < text.size
-      and text[hash] == '#'
-      and text[bracket] == '['
-      and (every at in from..to { text[at] == '%' })
-      and every at in 0..bracket { at == hash or from <= at < to or text[at] is ' ' | '\t' }
-  }
-}
-
 pub spec fn line_number(text: Str, at: Int) -> Int {
   if 0 <= at <= text.size { 1 + text.bytes[..at].count(byte => byte == '\n') } else { 0 }
 }
@@ -92,7 +119,7 @@ spec fn are_markers(text: Str, markers: [Marker], end: Int) -> Bool {
     marker.offset < end
       and marker.offset < text.size
       and kind_at(text, marker.offset) == marker.kind
-      and marker.kind is not :malformed
+      and marker.kind is :prose | :code(_)
       and marker.line == line_number(text, marker.offset)
   })
     and (every index in 1..markers.size { markers[index - 1].offset < markers[index].offset })
@@ -106,7 +133,7 @@ spec fn are_markers(text: Str, markers: [Marker], end: Int) -> Bool {
 fn find_markers(text: Str) -> List<Marker> {
   claim if succeeds { are_markers(text, result, text.size) }
   claim if fails {
-    any at in 0..text.size { kind_at(text, at) is some(:malformed) }
+    any at in 0..text.size { kind_at(text, at) is some(:malformed | :mistyped) }
   }
 
   first = if text.starts_with(byte_order_mark) { byte_order_mark.size } else { 0 }
@@ -122,6 +149,10 @@ fn find_markers(text: Str) -> List<Marker> {
       some(:malformed) => fail Unreadable {
         line,
         message: "expected a run counter such as [3], or [ ] or [markdown], after `# %%`",
+      }
+      some(:mistyped) => fail Unreadable {
+        line,
+        message: "a mistyped marker: expected exactly `# %%`, at the start of the line",
       }
       some(kind) => markers.push(Marker { kind, offset, line })
     }
@@ -183,9 +214,9 @@ pub fn parse(text: Str) -> Notebook {
     }
   }
 
-  // It's refused only for a marker that can't be read, or for having text but no markers.
+  // It's refused only for a marker that's malformed or mistyped, or for having text but no markers.
   claim if fails {
-    (any at in 0..text.size { kind_at(text, at) is some(:malformed) })
+    (any at in 0..text.size { kind_at(text, at) is some(:malformed | :mistyped) })
       or (not text.is_blank() and every at in 0..text.size { kind_at(text, at) is none })
   }
 

@@ -16,7 +16,8 @@ test "prose belongs to the code cell below it" {
 }
 
 test "only a line that begins with a marker starts a cell" {
-  expect parse("# %% [1]\n# %%time\n # %% [2]\na = 1 # %% [3]\n").cells.size == 1
+  expect parse("# %% [1]\n# %%time\n # %% 2\na = 1 # %% [3]\n").cells.size == 1
+  expect parse("# %% [1]\n # %% [2]\n") fails Unreadable { line: 2, .. }
 }
 
 test "a marker without a counter is refused" {
