@@ -280,6 +280,39 @@ test "cells with the same counter stay in order, so a second pass changes no val
   })
 }
 
+// Expects the result to be written with this one problem, and `--check` to report it too.
+fn expect_warned(input: Str, stdout: Str, problem: Str) {
+  stderr = "straighten: {problem}\n"
+  expect run_command("", input: input) == CommandResult { exit_code: 1, stdout, stderr }
+
+  checked = run_command("--check", input: input)
+  expect checked.exit_code == 1 and checked.stdout == "" and checked.stderr.contains(stderr)
+}
+
+test "a __future__ import that ends up below another cell is reported" with scenarios {
+  future = "# %% [2]\nfrom __future__ import annotations{each("; ", "\n")}rate = 2\n"
+  (first, last) = ("# %% [1]\nrate = 1; base = 5\n", "# %% [3]\nprint(base * rate)\n")
+  line = future.count("\n") + 1
+  with_tool(
+    () => expect_warned(
+      future + first + last,
+      first + future + last,
+      "line 2: the new order puts cell [1] at line {line} above this `from __future__` import, which Python wants first",
+    )
+  )
+}
+
+test "so is a comment that moves to where it names the encoding" with scenarios {
+  (reads, sets) = ("# %% [2]\nprint(a)\n", "# %% [1]\n# Label encoding: words\na = 1\n")
+  with_tool(
+    () => expect_warned(
+      reads + sets,
+      sets + reads,
+      "line 4: the new order puts this comment in the first two lines, where Python takes it to name the file's encoding",
+    )
+  )
+}
+
 test "--check lists the broken links, and writes no notebook" with scenarios {
   with_tool(() => {
     expect run_command("--check", input: header + price + total) == CommandResult {}
