@@ -6,10 +6,6 @@
   a later `table["a"]()`.
 - **Which notebook format?** The spec names none. This reads Python in the "percent" format, with
   the counter on each cell's marker, as in `# %% [3]`.
-- **Must the result also run as a plain script?** Two things there depend on their place in the file.
-  A cell can be moved above one with a `from __future__` import, and a comment such as
-  `# Label encoding: words` can be moved to line 1 or 2, where it names the file's encoding. Python
-  then refuses the file. Two lines of header, with the import among them, prevent both.
 - **What if a variable is defined only by cells that ran later?** That happens when the author ran
   the defining cell again, which erased its earlier counter. The counters then point to no cell, so
   the read is reported as a missing definition, and no cell moves on its account.
@@ -65,5 +61,7 @@
   refused as unclosed. A mistyped one is refused there too, and in prose and in the header.
 - What's in a prose cell is never read as code, though Python would run it. Nor does a lone carriage
   return there begin a line that could be a marker.
+- A moved comment is reported whatever encoding it names, even `utf-8`, and a marker's title can be
+  one. One on line 2 isn't reported if line 1 is code or names an encoding, since Python skips it.
 - A byte-order mark stays at the top, and line endings are kept. If the last line has no line break
   and its cell moves up, it gets one.

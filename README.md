@@ -63,6 +63,14 @@ It exits with 0 if there's nothing to report, with 1 if it reported something (t
 written), and with 2 if the notebook was refused or couldn't be read or saved. Line numbers are those
 of the input.
 
+Two kinds of line can keep Python from starting the result. They don't affect the order, but each is
+reported, by `--check` too:
+- A `from __future__` import that now has a code cell above it that wasn't above it before.
+- A comment that has moved into the first two lines from below them, and that Python takes as naming
+  the file's encoding, such as `# Label encoding: words`.
+
+Two lines above the first marker, with the import among them, prevent both.
+
 ## The notebook
 A notebook is a UTF-8 Python file in which each cell begins with a marker. A title may follow it.
 
@@ -121,8 +129,10 @@ piece of Python reads, sets or leaves in a stored lambda. They say nothing of a 
   them comes back byte for byte.
 - Each read that has no definition is printed with its name and its cell's line, and so is each link
   that `--check` finds broken, and each read that had a definition in a cell above it and now has
-  none. The exit code is then 1, unless the run fails first. If there's none of those, no counter is
-  repeated and no search was cut off, the list of problems is empty.
+  none. So are the lines of each `from __future__` import that a cell is moved above, and of an
+  encoding comment that's found to have moved up, with or without `--check`. The exit code is then 1,
+  unless the run fails first. If there's none of those, no counter is repeated and no search was cut
+  off, the list of problems is empty.
 - What's written is the straightened input, once, to where `--out` says. `--check` writes no notebook,
   and nor does a run whose notebook is refused. A run that fails exits with 2.
 
@@ -142,6 +152,8 @@ stop before it wrote anything.
   and which code is refused. Over 4,500 generated cells are compared with Python's compiler, which
   notices a read too many as well as one too few. Python also runs random notebooks that import
   submodules, and ones that store lambdas.
+- Finding the `from __future__` imports, and the comment that Python takes as the encoding. Python
+  compiles 1,500 random notebooks before and after.
 - Reading a marker's tag, the list of builtins, the rest of each message, and that a repeated counter
   is reported.
 - That an order is always found and moves few cells, and that the search finishes on a notebook of

@@ -1,5 +1,6 @@
 // Words what the user is told. Its line numbers are those of the input.
 import ./analysis { Analysis }
+import ./encoding { find_moved_comment }
 import ./hints { Choice }
 import ./links { Link, find_links, find_lost, find_missing, replay }
 import ./meaning { gets, happens, holder, is_lost, is_required, is_undefined }
@@ -68,6 +69,62 @@ pub spec fn has_all_unsettled(problems: [Problem], book: Notebook, choice: Choic
   every hint in choice.unsettled {
     book.cells.get(hint.reader) is some(cell) and mentions(problems, cell.line, "had", hint.name)
   }
+}
+
+spec fn Problem.has_word(self, line: Int, word: Str) -> Bool {
+  opaque
+  @line == line and @message.bytes.contains(word.bytes)
+}
+
+spec fn future_imports(found: Analysis, cell: Size) -> [Int] {
+  if found.definitions.cells.get(cell) is some(code) { code.used.future_imports } else { [] }
+}
+
+// Whether the cell at `at` in `order` has one above it that was below it in the file.
+spec fn is_overtaken(order: [Size], at: Int) -> Bool {
+  0 <= at < order.size and any above in 0..at { order[above] > order[at] }
+}
+
+// Whether each `from __future__` import in such a cell is reported, by its own line.
+spec fn has_all_imports(
+  problems: [Problem],
+  book: Notebook,
+  found: Analysis,
+  order: [Size],
+) -> Bool {
+  every at, index in order {
+    every lines in future_imports(found, index) {
+      if is_overtaken(order, at) {
+        book.cells.get(index) is some(cell)
+          and any problem in problems { problem.has_word(cell.line + lines, "__future__") }
+      }
+    }
+  }
+}
+
+// Whether each line that `order` puts where it may keep Python from starting is reported.
+pub spec fn has_all_displaced(
+  problems: [Problem],
+  book: Notebook,
+  found: Analysis,
+  order: [Size],
+) -> Bool {
+  has_all_imports(problems, book, found, order)
+    and if find_moved_comment(book, order) is some(line) {
+      any problem in problems { problem.has_word(line, "encoding") }
+    } else {
+      true
+    }
+}
+
+spec fn overtakes_no_import(found: Analysis, order: [Size]) -> Bool {
+  every at, index in order {
+    not is_overtaken(order, at) or future_imports(found, index).is_empty()
+  }
+}
+
+pub spec fn displaces_nothing(book: Notebook, found: Analysis, order: [Size]) -> Bool {
+  overtakes_no_import(found, order) and find_moved_comment(book, order) is none
 }
 
 spec fn lacks_nothing(found: Analysis, order: [Size]) -> Bool {
@@ -242,16 +299,69 @@ fn unsettled_hints(book: Notebook, choice: Choice) -> List<Problem> {
   })
 }
 
-// Returns what may keep the notebook from doing in the chosen order what it did for its author.
-pub fn problems(book: Notebook, found: Analysis, choice: Choice) -> List<Problem> {
+fn describe_import(line: Int, above: Cell) -> Problem {
+  claim result.has_word(line, "__future__")
+
+  message = "the new order puts {label_with_line(above)} above this `from __future__` import, "
+    + "which Python wants first"
+  Problem { line, message }
+}
+
+fn overtaken_imports(book: Notebook, found: Analysis, order: [Size]) -> List<Problem> {
+  claim has_all_imports(result, book, found, order)
+  claim if overtakes_no_import(found, order) { result.is_empty() }
+
+  var overtaken = List<Problem>(), lowest: Size = 0  // The lowest in the file of the cells so far.
+  for at, index in order {
+    invariant every above in 0..at { order[above] <= lowest }
+    invariant lowest == 0 or any above in 0..at { order[above] == lowest }
+    invariant has_all_imports(overtaken, book, found, order[..at])
+    invariant if overtakes_no_import(found, order) { overtaken.is_empty() }
+
+    if index < lowest {
+      overtaken.append(found.definitions.cells[index].used.future_imports.map(lines => {
+        describe_import(book.cells[index].line + lines, book.cells[lowest])
+      }))
+    }
+
+    lowest = max(lowest, index)
+  }
+
+  overtaken
+}
+
+fn moved_comment(book: Notebook, order: [Size]) -> List<Problem> {
+  claim if find_moved_comment(book, order) is some(line) {
+    result is [problem] and problem.has_word(line, "encoding")
+  } else {
+    result.is_empty()
+  }
+
+  line = find_moved_comment(book, order) else return []
+  message = "the new order puts this comment in the first two lines, "
+    + "where Python takes it to name the file's encoding"
+  [Problem { line, message }]
+}
+
+// Returns what may keep the notebook from doing in the chosen order what it did for its author, and
+// from starting at all in `new_order`. Those two orders differ only when it's being checked.
+pub fn problems(
+  book: Notebook,
+  found: Analysis,
+  choice: Choice,
+  new_order: [Size],
+) -> List<Problem> {
   require found.cells.size == book.cells.size
   claim has_all_missing(result, book, found, choice.order)
   claim has_all_broken(result, book, found, choice.order)
   claim has_all_lost(result, book, found, choice.order)
   claim has_all_unsettled(result, book, choice)
+  claim has_all_displaced(result, book, found, new_order)
 
   // There's no false alarm.
-  claim if is_flawless(book, found, choice.order) and choice.unsettled.is_empty() {
+  claim if is_flawless(book, found, choice.order)
+      and choice.unsettled.is_empty()
+      and displaces_nothing(book, found, new_order) {
     result.is_empty()
   }
 
@@ -261,5 +371,7 @@ pub fn problems(book: Notebook, found: Analysis, choice: Choice) -> List<Problem
       + missing_definitions(book, found, choice.order)
       + lost_definitions(book, found, choice.order)
       + unsettled_hints(book, choice)
+      + overtaken_imports(book, found, new_order)
+      + moved_comment(book, new_order)
   ).sorted_by(problem => problem.line)
 }

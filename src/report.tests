@@ -7,8 +7,32 @@ test "a definition that's dropped because the search gave up is reported" {
   found = analyze(book)
   choice = choose_order(found.cells, found.given, search_limit: each(0, 10))
   expect choice.order == [0, 2, 1]
-  expect problems(book, found, choice).map(problem => "{problem.line}: {problem.message}") == [
-    "5: cell [2] reads `b`, but no cell that ran before it defines it, and none above it does",
-    "5: cell [2] had `b` from cell [3] at line 3, and the search for an order that keeps that above it took too long",
-  ]
+  expect problems(book, found, choice, choice.order)
+      .map(problem => "{problem.line}: {problem.message}")
+    == [
+      "5: cell [2] reads `b`, but no cell that ran before it defines it, and none above it does",
+      "5: cell [2] had `b` from cell [3] at line 3, and the search for an order that keeps that above it took too long",
+    ]
+}
+
+// The lines that are reported as displaced if the cells are put in `order`.
+fn displaced(text: Str, order: [Size]) -> List<Int> {
+  book = notebook.parse(text)
+  (overtaken_imports(book, analyze(book), order) + moved_comment(book, order)).map(
+    each => each.line
+  )
+}
+
+test "a __future__ import is displaced only by a cell that was below it" {
+  text = "# %% [1]\n# %% [md]\n# %% [2]\n'''\na'''; from __future__ import division\n# %% [3]\n"
+  expect displaced(text, each([0, 1, 2], [1, 0, 2], [1, 2, 0])).is_empty()
+  expect displaced(text, each([0, 2, 1], [2, 0, 1], [2, 1, 0])) == [5]
+}
+
+test "a comment is displaced only if it comes from below line 2 to where Python looks" {
+  cells = "# %% [2]\na = 1\n# %% [1] coding: a\n# coding: b\n"
+  expect displaced(cells, [1, 0]) == [3]
+  expect displaced(each("\n", "# Title\n") + cells, [1, 0]) == [4]
+  expect displaced(each("b = 1\n", "# coding: utf-8\n", "\n\n") + cells, [1, 0]).is_empty()
+  expect displaced("# %% [2]\n# %% [1] coding: a\n", [1, 0]).is_empty()
 }

@@ -1,12 +1,14 @@
 // Takes a notebook from its text to the result, and claims the rules for the whole way.
 import ./analysis { Analysis, analyze }
+import ./encoding
 import ./hints { Choice }
 import ./links { Link, file_order }
 import ./meaning { is_hint, is_outweighed, keeps, keeps_ties }
 import ./notebook { Notebook, is_passage }
 import ./order { choose_order, usual_search_limit }
 import ./report {
-  Problem, has_all_broken, has_all_lost, has_all_missing, has_all_unsettled, is_flawless,
+  Problem, displaces_nothing, has_all_broken, has_all_displaced, has_all_lost, has_all_missing,
+  has_all_unsettled, is_flawless,
 }
 
 pub data Straightened {
@@ -72,9 +74,17 @@ pub fn straighten(text: Str) -> Straightened {
     has_all_lost(result.problems, result.book, result.found, result.choice.order)
   }
 
-  // There's no false alarm.
+  // Each line that's put where it may keep Python from starting is reported.
+  claim if succeeds {
+    has_all_displaced(result.problems, result.book, result.found, result.choice.order)
+  }
+
+  // There's no false alarm, and a notebook that isn't rearranged has no such line.
   claim if succeeds and is_flawless(result.book, result.found, result.choice.order) {
-    result.problems.is_empty() or not result.choice.unsettled.is_empty()
+    result.problems.is_empty()
+      or not result.choice.unsettled.is_empty()
+      or (result.choice.order != file_order(result.book.cells.size)
+        and not displaces_nothing(result.book, result.found, result.choice.order))
   }
 
   // A notebook whose markers and code can be read is never refused.
@@ -96,11 +106,12 @@ pub fn straighten(text: Str) -> Straightened {
     }
   }
 
-  problems = report.problems(book, found, choice)
+  problems = report.problems(book, found, choice, choice.order)
   Straightened { book, found, choice, output, problems }
 }
 
-// Finds what's wrong with the notebook in the order that it has.
+// Finds what's wrong with the notebook in the order that it has, and what straightening it would
+// displace.
 pub fn check(text: Str) -> Checked {
   claim if succeeds {
     result.book.is_split_from(text) and result.found.describes(result.book)
@@ -113,10 +124,26 @@ pub fn check(text: Str) -> Checked {
       and (result.problems.is_empty() or not is_flawless(result.book, result.found, order))
   }
 
+  claim if succeeds {
+    choice = choose_order(result.found.cells, result.found.given, usual_search_limit)
+    has_all_displaced(result.problems, result.book, result.found, choice.order)
+  }
+
   claim if notebook.parse(text) returns parsed and analyze(parsed) returns _ { succeeds }
 
   book = notebook.parse(text)
   found = analyze(book)
-  problems = report.problems(book, found, Choice { order: file_order(book.cells.size) })
+  unchanged = file_order(book.cells.size)
+
+  // Choosing an order can take seconds, and most notebooks have no line that one could displace.
+  is_at_risk = encoding.has_candidate(book)
+    or found.definitions.cells.any(code => not code.used.future_imports.is_empty())
+  new_order = if is_at_risk {
+    choose_order(found.cells, found.given, usual_search_limit).order
+  } else {
+    unchanged
+  }
+
+  problems = report.problems(book, found, Choice { order: unchanged }, new_order)
   Checked { book, found, problems }
 }

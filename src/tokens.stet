@@ -14,7 +14,8 @@ pub table Bracket | open: Str | close: Str {
   curly           | "\{"      | "}"
 }
 
-pub data Statement { offset: Size, tokens: List<Token> }
+// `offset` is where its line begins, and `start` is where its own first token does.
+pub data Statement { offset: Size, start: Size, tokens: List<Token> }
 
 // Code that isn't Python, or isn't a simple statement.
 pub data Rejected { offset: Size, message: Text }
@@ -211,18 +212,19 @@ fn read_token(edit input: Scanner, depth: Int) -> Token {
 
 // Reads the statements up to the end of a line, or further if brackets or strings are open there.
 fn read_line(edit input: Scanner, edit statements: List<Statement>) {
-  start = input.offset()
-  var tokens = List<Token>()
+  offset = input.offset()
+  var start = offset, tokens = List<Token>()
   loop {
     skip_blanks(edit input)
     is_last = input.is_at_end() or eat_line_break(edit input)
     if not is_last and not input.eat(";") {
+      if tokens.is_empty() { start = input.offset() }
       tokens.push(read_token(edit input, 0))
       continue
     }
 
     if not tokens.is_empty() {
-      statements.push(Statement { offset: start, tokens: replace(edit tokens, []) })
+      statements.push(Statement { offset, start, tokens: replace(edit tokens, []) })
     }
 
     if is_last { return }

@@ -15,6 +15,7 @@ pub data Usage {
   steps: List<Step> = [],
   writes: Set<Text> = Set(),
   bodies: Map<Text, List<Text>> = Map(),
+  future_imports: List<Int> = [],  // How many lines come before each `from __future__ import`.
 }
 
 // What these statements set can depend on the data, or on when they're called.
@@ -209,10 +210,16 @@ fn Usage.run(edit self, tokens: [Token]) {
 }
 
 pub fn of_code(code: Str) -> Usage {
-  var usage = Usage {}
+  var usage = Usage {}, lines = 0, counted = 0
   for statement in read_statements(code) {
     usage.run(statement.tokens) catch e {
       fail Rejected { offset: statement.offset, message: e.message }
+    }
+
+    if statement.tokens is [:word("from"), :word("__future__"), :word("import"), ..] {
+      lines += code[counted..statement.start].count("\n")
+      counted = statement.start
+      usage.future_imports.push(lines)
     }
   }
 
