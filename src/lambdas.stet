@@ -125,7 +125,7 @@ pub fn find_reads(steps: [Step], held: Held) -> Set<Text> {
       :define(name, body) => {
         writes.add(name)
         bodies[name] = body
-        if followed.has(name) and not body.is_empty() { followed = Set() }
+        if followed.has(name) and not body.all(next => followed.has(next)) { followed = Set() }
       }
     }
   }

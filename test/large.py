@@ -28,6 +28,9 @@ SHAPES = {
     "one scratch name": lambda at: "print(v0)" if at % 2 else "v0 = 1",
     "few names": lambda at: f"{name(5)} = {name(5)}",
     "many names": lambda at: f"{name(500)} = {name(500)} + {name(500)}",
+    "a chain of calls": lambda at: "v0.append(1)",
+    "one lambda, stored again and again": lambda at: ["v0()", "v0 = lambda: v1", "v1 = 1"][at % 3],
+    "a chain of lambdas": lambda at: f"f{at} = lambda: f{at + 1}()" if at < COUNT - 1 else f"f{at} = v0; f1()",
     "many readers, then many writers": lambda at: "print(v0)" if at < COUNT // 2 else "v0 = 1",
 }
 
@@ -74,12 +77,18 @@ assert done.stderr.splitlines() == [
     for at in range(COUNT)
 ]
 
+# Within a cell, a chain of lambdas isn't followed again for each read.
+links = "".join(f"f{at + 1} = lambda: f{at}()\nf{at + 1}()\n" for at in range(COUNT))
+text = "# %% [1]\nf0 = 0\n" + links + f"g = lambda: f{COUNT}(); g()\n" * COUNT
+done = subprocess.run([os.environ["PROGRAM"]], input=text, text=True, capture_output=True, timeout=10)
+assert (done.returncode, done.stdout) == (0, text), done.stderr[:500]
+
 # Code that repeats or nests any few tokens is read or refused quickly, whether or not it's Python.
 TOKENS = ["a", "for", "in", "if", "lambda", ",", ":", "=", ".", "*", "()"]
 for pair in itertools.product(TOKENS, repeat=2):
     piece = " ".join(pair) + " "
     for code in [piece * 100_000, f"({piece}" * 100 + ")" * 100, f"({piece}" * 100 + " in a)" * 100]:
-        for line in [f"a {code}", f"[a for {code} in a]", f"[a for {code}]"]:
+        for line in [f"a {code}", f"a = lambda {code}", f"a.a({code})", f"[a for {code} in a]", f"[a for {code}]"]:
             text = f"# %% [1]\n{line}\n"
             done = subprocess.run([os.environ["PROGRAM"]], input=text, text=True, capture_output=True, timeout=10)
             assert done.returncode in (0, 1, 2), (line[:50], done.stderr[:500])
