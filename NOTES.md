@@ -4,27 +4,8 @@
 - **Is the lambda in `f = table["a"] = lambda: k` stored, or kept another way?** It's both, so the tool
   reads `k` wherever `f` is read, and also where it's written. Otherwise nothing would keep `k` above
   a later `table["a"]()`.
-- **Which notebook format?** The spec names none. This reads Python in the "percent" format, with
-  the counter on each cell's marker, as in `# %% [3]`.
-- **What if a variable is defined only by cells that ran later?** That happens when the author ran
-  the defining cell again, which erased its earlier counter. The counters then point to no cell, so
-  the read is reported as a missing definition, and no cell moves on its account.
-- **And if that variable is also a builtin, or is defined above the first marker?** Say that cell [5]
-  sets `max` and cell [2] below it reads `max`. Either [2] read Python's own, or [5] was run again,
-  and the file can't tell which. The tool takes the first, moves [2] above [5], and reports that.
-  If [5] was run again, this breaks a notebook that worked. It could report it and move nothing.
-- **What if two cells have the same counter,** as after a kernel restart? The upper one is taken to
-  have run first, and that guess is reported. It stays the upper one, so the result says the same.
-- **How strongly is the existing order favored?** Few cells move, but not always the fewest
-  possible, since no fast way to find those is known. In trials with one cell out of place among 300,
-  it moved more than one in 11% of notebooks, and 31 at worst.
-- **Are these two guesses wanted?** `f(x).y = 1` counts as setting `f`, and a name in a type counts as
-  read even after `from __future__ import annotations`. Each can rearrange a notebook that works,
-  and the second can report a definition as missing that Python never looks for.
-- **How long may it look for an order that keeps a definition above a read with no link?** Whether
-  there is one is NP-complete. So the search is complete, but stops after a fixed amount of work, a
-  few seconds at most, and reports each definition that it gave up on. In trials, that never
-  happened with 300 cells or fewer.
+- **Should `(a or b).append(1)` set `a`?** The tool sets nothing when the object has an operator or
+  doesn't begin with a variable, since `(a + b).sort()` and `[a].pop()` change no variable.
 
 ## Rules that must always hold
 1. When I run the result from the top, each variable comes from the cell that the counters say it
@@ -41,21 +22,25 @@
 - Assigning to an item or an attribute, as in `table["a"] = 1`, reads `table` and makes a new
   version of it. So does `table.at(0).b = 1`, or `table(0).b = 1`, since the first name is taken.
 - Parentheses make no difference to a call that changes its object, so `(rows).append(1)` sets `rows`.
-  If the object doesn't begin with a variable, or has an operator, as in `[a].pop()` or
-  `(a + b).sort()`, nothing is set.
 - A variable holds its lambda until it's given another value. `f.name = "a"` reads `f`, and so the
   lambda's names, and leaves the lambda there. A lambda that's never read reads only its defaults.
 - `import a.b` sets `a.b` as well as `a`, so a cell that uses `a.b` is linked to it, whatever else has
   imported `a` since. `a.b` is never reported as missing, since it may be an attribute.
 - A name that a cell sets before it reads it doesn't come from another cell.
+- If a variable is defined only by cells that ran later, as when one was run again, the read is
+  reported as missing, and no cell moves on its account.
 - Python's builtins, and names that the text above the first marker defines, aren't missing. A cell
-  that read one before another cell replaced it is put above that cell.
+  that read one before another cell replaced it is put above that cell. That's reported if it leaves
+  the read above all of its definitions, since the other cell may just have been run again.
+- Of two cells with the same counter, the upper one is taken to have run first, and stays the upper
+  one. That guess is reported.
+- Few cells move, but not always the fewest possible.
 - A cell that never ran has no links, but it's kept from overwriting a value that another cell needs.
   Its reads are reported only if nothing above it in the result defines them.
 - If a read has no link but has a definition above it, the nearest one stays above it, unless no
   order can do that while it honors the links, keeps cells with one counter in order, and keeps the
-  other such definitions that were kept. If the search for that order is cut off, I'm told, and
-  the exit code is 1.
+  other such definitions that were kept. The search for that order is cut off after a fixed amount of
+  work, a few seconds at most. Then I'm told of each definition that it gave up on, with exit code 1.
 - A marker with no counter, or a file with text but no markers, is refused. An empty file isn't.
 - A marker at the start of a line always begins a cell, even inside a multi-line string, which is then
   refused as unclosed. A mistyped one is refused there too, and in prose and in the header.
