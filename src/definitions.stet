@@ -144,5 +144,12 @@ pub data Held { definitions: read Definitions, cell: Size? }
   where cell is not some(index) or index < definitions.cells.size
 
 pub fn Held.body(self, name: Str) -> [Text] {
+  // The claims on what a cell reads call this too, so they wouldn't notice if it lost a lambda.
+  claim if @cell is some(reader) {
+    result == @definitions.body(reader, name)
+  } else {
+    result.is_empty()
+  }
+
   if @cell is some(reader) { @definitions.body(reader, name) } else { [] }
 }
