@@ -12,19 +12,21 @@ type Role = plain | encoding | code
 // `number` is its line in the input.
 data Line { number: Int, role: Role }
 
-fn begins_with_name(after_coding: [u8]) -> Bool {
-  after_coding is [':' | '=', ..]
-    and after_coding.get(after_coding.skip(1, blanks)) is some(byte)
-    and name_bytes.has(byte)
+fn names_encoding(comment: [u8]) -> Bool {
+  var rest = comment
+  while rest.cut_bytes("coding") is (_, some(after)) {
+    rest = after
+    if rest is not [':' | '=', ..] { continue }
+    if rest.get(rest.skip(1, blanks)) is some(byte) and name_bytes.has(byte) { return true }
+  }
+
+  false
 }
 
 fn role_of(line: Str) -> Role {
   match line.get(line.skip(0, indents)) {
     none => :plain
-    some('#') => {
-      has_name = line.split_text("coding")[1..].any(rest => begins_with_name(rest))
-      if has_name { :encoding } else { :plain }
-    }
+    some('#') => if names_encoding(line) { :encoding } else { :plain }
     else => :code
   }
 }

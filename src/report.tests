@@ -34,5 +34,6 @@ test "a comment is displaced only if it comes from below line 2 to where Python 
   expect displaced(cells, [1, 0]) == [3]
   expect displaced(each("\n", "# Title\n") + cells, [1, 0]) == [4]
   expect displaced(each("b = 1\n", "# coding: utf-8\n", "\n\n") + cells, [1, 0]).is_empty()
+  expect displaced("# %% [2]\n# %% [1]\n# encoding: coding\n", [1, 0]) == [3]
   expect displaced("# %% [2]\n# %% [1] coding: a\n", [1, 0]).is_empty()
 }

@@ -13,7 +13,7 @@ import subprocess
 # Each <E> becomes a name of its own that's no encoding, so Python's error says which line it took.
 COMMENTS = [
     "", "# plain", "# Label encoding: <E>", "# -*- coding: <E> -*-", " \t\f#coding=\t<E>", "# coding : <E>",
-    "# Coding: <E>", "# coding: (<E>)", "# coding: é, decoding=<E>", "# encoding:",
+    "# Coding: <E>", "# coding: (<E>)", "# coding: é, decoding=<E>", "# encoding:", "# encoding: coding<E>",
 ]
 TITLES = ["", "", "", " Load", " Label encoding: <E>"]
 HEADERS = ["", "", "", "\n", "# Title\n", "# coding: utf-8\n", "'doc'\n", "# Title\n\n", "from __future__ import division\n"]
