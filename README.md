@@ -101,7 +101,8 @@ When a lambda is the whole value assigned to a variable, as in `f = lambda x: x 
 in its body are read wherever `f` is read while it holds that lambda, and reports name that cell. This
 goes for a lambda above the first marker too, and on into any stored lambda that it uses, even itself.
 Its defaults are read where they're written. Where the counters don't say what `f` held, it's taken
-from the nearest definition above the read in the input.
+from the nearest definition above the read in the input. Each name that's reached is one more read, so
+a chain of 2,000 lambdas, each called by a cell of its own, takes about ten seconds.
 
 Only variables and imported submodules are followed, so **compare the results if your notebook relies
 on one of these.** Their cells can end up in the wrong order, with nothing reported.
@@ -115,7 +116,8 @@ A name in a type counts as read, even after `from __future__ import annotations`
 
 ## How sure it is
 The proofs start from two things that are only tested: what one marker line says, and which names a
-piece of Python reads, sets or leaves in a stored lambda. They say nothing of a run that panics or never ends.
+piece of Python reads, sets or leaves in a stored lambda. They say nothing of a run that panics or
+never ends.
 
 **Proved,** from the bytes that are read to the text that's written:
 - Each piece that moves is one code cell with all of the prose directly above it, and its place is
