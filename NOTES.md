@@ -1,32 +1,54 @@
 # Notes
 
 ## Open questions about the spec
-- **Is the lambda in `f = table["a"] = lambda: k` stored, or kept another way?** It's both, so the tool
-  reads `k` wherever `f` is read, and also where it's written. Otherwise nothing would keep `k` above
-  a later `table["a"]()`.
-- **Should `(a or b).append(1)` set `a`?** The tool sets nothing when the object has an operator or
-  doesn't begin with a variable, since `(a + b).sort()` and `[a].pop()` change no variable.
+- **Does `add = lambda x: rows.append(x)` change `rows`, as a `def` would?** The tool says no, since a
+  notebook that was accepted before blocks has to get the same answer.
+- **May a later cell's `max = 9` stay above `if a: max = 1` and a read of `max`?** No cell comes between
+  those two, but the read could have had the builtin. So the tool counts a builtin, or a name from the
+  header, as the first thing that the read depends on, and moves the later cell below the read.
+- **Should a decorator with no `def` or `class` below it be refused?** It isn't Python, but it used to
+  be accepted. So it's refused only inside a block, or if it ends a cell and any cell begins with a
+  `def` or a `class`.
 
 ## Rules that must always hold
 1. When I run the result from the top, each variable comes from the cell that the counters say it
-   came from. That counts the calls that change a variable, and the reads of stored lambdas.
+   came from, whichever way my branches and loops go. That counts the calls that change a variable,
+   and what my functions, classes and stored lambdas read and change.
 2. Each of my cells appears exactly once, with its text unchanged.
 3. A notebook that's already in a good order comes back exactly as it was.
 4. My prose stays directly above the code that it explains.
 5. I'm told of every variable that has no definition, and of every read that's moved above all of
    its definitions.
-6. A statement of a kind that the tool can't follow is refused, and my file is left as it was.
+6. A statement of a kind that the tool can't follow is refused, however deep it lies, and my file is
+   left as it was.
 7. A mistyped marker, of the form that the README gives, never passes as a comment.
 
 ## Other rules
 - Assigning to an item or an attribute, as in `table["a"] = 1`, reads `table` and makes a new
   version of it. So does `table.at(0).b = 1`, or `table(0).b = 1`, since the first name is taken.
 - Parentheses make no difference to a call that changes its object, so `(rows).append(1)` sets `rows`.
+  It sets nothing if the object has an operator or doesn't begin with a variable, as in
+  `(a or b).append(1)` or `[a].pop()`.
+- `f = table["a"] = lambda: k` reads `k` where it's written, and also wherever `f` is read.
 - A variable holds its lambda until it's given another value. `f.name = "a"` reads `f`, and so the
   lambda's names, and leaves the lambda there. A lambda that's never read reads only its defaults.
 - `import a.b` sets `a.b` as well as `a`, so a cell that uses `a.b` is linked to it, whatever else has
   imported `a` since. `a.b` is never reported as missing, since it may be an attribute.
-- A name that a cell sets before it reads it doesn't come from another cell.
+- A `for` or a `with` may assign to an item or an attribute, as `=` does.
+- `break`, `continue` and `raise` don't change what's surely set, so `if a: b = 1` with `else: raise`
+  only may set `b`. With `except*`, an earlier clause may have run before a later one.
+- A variable may hold a function that a loop's earlier pass gave it. It may hold any that it's given
+  anywhere in a `try` that stopped, or in a loop that has a `break` or a `continue` in it.
+- A function's outside names include those of every function, lambda and class inside it.
+- A class's methods include the lambdas that its body stores and the methods of classes inside it, but
+  not those that it inherits. If its body reads one of them, that reads the method's names, except in
+  `@size.setter` or `__radd__ = __add__`, which call nothing.
+- Until a class's body has surely bound a name, a read of it there may get the notebook's variable, and
+  is linked. Its comprehensions and lambdas never see the class's names, as in Python. If the body
+  changes a variable of the notebook's, the cell may set it.
+- `return` outside a function, `break` or `continue` outside a loop, a clause that's out of place, and
+  type parameters, as in `def f[T]()`, are refused. So are more than 99 levels of indentation, and tabs
+  and spaces that are mixed in a way that Python refuses.
 - If a variable is defined only by cells that ran later, as when one was run again, the read is
   reported as missing, and no cell moves on its account.
 - Python's builtins, and names that the text above the first marker defines, aren't missing. A cell
