@@ -59,12 +59,20 @@ pub spec fn Analysis.is_good_order(self, order: [Size]) -> Bool {
   }
 }
 
+fn line_at(code: Str, first_line: Int, offset: Size) -> Int {
+  first_line + scan.position(code, offset).line - 1
+}
+
 fn usage_of(code: Str, first_line: Int) -> Usage {
   claim if succeeds { usage.of_code(code) returns used and identical(result, used) }
 
   usage.of_code(code) catch rejected {
-    line = first_line + scan.position(code, rejected.offset).line - 1
-    fail Unreadable { line, message: rejected.message }
+    var message = copy rejected.message
+    if rejected.opened is some(offset) {
+      message.add(" below line {line_at(code, first_line, offset)}")
+    }
+
+    fail Unreadable { line: line_at(code, first_line, rejected.offset), message }
   }
 }
 

@@ -44,6 +44,21 @@ fn find_from(tokens: [Token], start: Size, is_wanted: fn(Token) -> Bool) -> Size
   start + (tokens[start..].find_where(is_wanted) else tokens.size - start)
 }
 
+// Returns the position of the first `symbol` that isn't among a lambda's parameters, or its colon.
+pub fn find_outside_lambdas(tokens: [Token], symbol: Str) -> Size? {
+  var awaited = 0  // The lambdas that have yet to reach their colon.
+  for at, token in tokens {
+    match token {
+      :word("lambda") => awaited += 1
+      :symbol(":") if awaited > 0 => awaited -= 1
+      :symbol(found) if awaited == 0 and found == symbol => return at
+      else => {}
+    }
+  }
+
+  none
+}
+
 // Takes the tokens between a pair of brackets. If they're a comprehension, its loop variables are
 // its own.
 fn names_read_in_brackets(tokens: [Token]) -> List<Text> {

@@ -159,6 +159,25 @@ test "code that can't be followed is refused, with its line" with scenarios {
   })
 }
 
+test "so is indentation that wouldn't run, and a block that carries on into the next cell"
+    with scenarios {
+  (input, message) = each(
+    ("# %% [1]\na = 1\n  b = 2\n", "line 3: this line's indentation matches no block that's open"),
+    ("# %% [1]\nif 1:\n\nb = 2\n", "line 4: expected an indented block below line 2"),
+    (
+      "if 1:\n# %% [1]\n  b = 2\n",
+      "line 1: expected an indented block below this, in the same cell",
+    ),
+    (
+      "# %% [1]\n# %% [2]\n  b = 2\n",
+      "line 3: unexpected indentation: a block can't carry on from another cell",
+    ),
+  )
+  with_tool(() => {
+    expect run_command(each("", "--check"), input: input) == refusal(message)
+  })
+}
+
 test "a mistyped marker is refused, with its line" with scenarios {
   marker = each("# %%% [2]", "#  %% [2]", "  # %% [2]")
   input = "# %% [1]\na = 1\n# %% [3]\nprint(a)\n{marker}\na = 2\n"

@@ -14,11 +14,20 @@ pub table Bracket | open: Str | close: Str {
   curly           | "\{"      | "}"
 }
 
-// `offset` is where its line begins, and `start` is where its own first token does.
-pub data Statement { offset: Size, start: Size, tokens: List<Token> }
+// Python measures indentation twice: with tab stops eight columns apart, and with a tab as one
+// column. It refuses a line if the two don't agree on how it compares with its block.
+pub data Indent { wide: Int = 0, narrow: Int = 0 }
 
-// Code that isn't Python, or isn't a simple statement.
-pub data Rejected { offset: Size, message: Text }
+pub fn Indent.is_deeper_than(self, other: Indent) -> Bool {
+  @wide > other.wide and @narrow > other.narrow
+}
+
+// `offset` is where its line begins, and `start` is where its own first token does. Only the first
+// statement on a line has an `indent`.
+pub data Statement { offset: Size, start: Size, indent: Indent?, tokens: List<Token> }
+
+// Code that isn't Python, or can't be followed. `opened` is the line that it should have continued.
+pub data Rejected { offset: Size, message: Text, opened: Size? = none }
 
 // Python's own limit.
 const max_nesting = 200
@@ -210,10 +219,27 @@ fn read_token(edit input: Scanner, depth: Int) -> Token {
   fail Rejected { offset, message: "unexpected `{unexpected}`" }
 }
 
+fn indent_at(input: Scanner) -> Indent {
+  var ahead = copy input, indent = Indent {}
+  loop {
+    if ahead.eat(" ") {
+      indent = Indent { wide: indent.wide + 1, narrow: indent.narrow + 1 }
+    } else if ahead.eat("\t") {
+      indent = Indent { wide: (indent.wide + 1).round_up(8), narrow: indent.narrow + 1 }
+    } else if ahead.eat("\u{c}") {
+      indent = Indent {}
+    } else if not (ahead.eat("\\") and eat_line_break(edit ahead)) {
+      return indent
+    } else if indent.wide > 0 {
+      return Indent { wide: indent.wide, narrow: indent.wide }  // As Python does at a backslash.
+    }
+  }
+}
+
 // Reads the statements up to the end of a line, or further if brackets or strings are open there.
 fn read_line(edit input: Scanner, edit statements: List<Statement>) {
   offset = input.offset()
-  var start = offset, tokens = List<Token>()
+  var start = offset, indent: Indent? = indent_at(input), tokens = List<Token>()
   loop {
     skip_blanks(edit input)
     is_last = input.is_at_end() or eat_line_break(edit input)
@@ -224,7 +250,12 @@ fn read_line(edit input: Scanner, edit statements: List<Statement>) {
     }
 
     if not tokens.is_empty() {
-      statements.push(Statement { offset, start, tokens: replace(edit tokens, []) })
+      statements.push(Statement {
+        offset,
+        start,
+        indent: indent.take(),
+        tokens: replace(edit tokens, []),
+      })
     }
 
     if is_last { return }

@@ -1,4 +1,5 @@
 // Works out which variables a cell reads and sets, and in what order.
+import ./blocks { nest }
 import ./calls { changed_variable }
 import ./expressions { dotted_names, name_of, names_read, split_lambda, without_parentheses }
 import ./tokens { Rejected, Statement, Token, read_statements }
@@ -211,11 +212,17 @@ fn Usage.run(edit self, tokens: [Token]) {
 
 pub fn of_code(code: Str) -> Usage {
   var usage = Usage {}, lines = 0, counted = 0
-  for statement in read_statements(code) {
-    usage.run(statement.tokens) catch e {
-      fail Rejected { offset: statement.offset, message: e.message }
+  statements = read_statements(code)
+  for clause in nest(statements) {
+    {
+      usage.run(clause.head)
+      if not clause.body.is_empty() { fail unsupported("a block") }
+    } catch e {
+      fail Rejected { offset: clause.offset, message: e.message }
     }
+  }
 
+  for statement in statements {
     if statement.tokens is [:word("from"), :word("__future__"), :word("import"), ..] {
       lines += code[counted..statement.start].count("\n")
       counted = statement.start
