@@ -87,7 +87,9 @@ fn summarize(definitions: Definitions, index: Size) -> Summary {
 
   code = definitions.cells[index]
   names = find_reads(code.used.steps, Held { definitions, cell: index }).keys()
-  reads = names.sorted_by(name => name.has('.'))  // Variables are reported before submodules.
+
+  // Variables are reported before submodules.
+  reads = Set.of(names.sorted_by(name => name.has('.')))
   Summary { counter: code.counter, reads, writes: code.used.writes.keys() }
 }
 

@@ -2,14 +2,21 @@
 import ./arrange { Edge }
 import ./meaning {
   follows, gets, happens, holder, is_indicated, is_lost, is_nearest_above, is_required,
-  is_run_order, keeps_ties, ran_before, sets,
+  is_run_order, keeps_ties, meets, ran_before, sets,
 }
 
 // All that matters about a cell for its place in the order.
-pub data Summary { counter: Size?, reads: List<Text>, writes: List<Text> }
+pub data Summary {
+  counter: Size?,
+  reads: Set<Text>,
+  writes: List<Text>,
+  unsure: Set<Text> = Set(),   // The names in `writes` that it only may set.
+  excused: Set<Text> = Set(),  // The names in `reads` that it may have set itself by then.
+}
 
 // Says that the cell `reader` gets the variable `name` from the cell `source`. If that's none, no
-// cell has set the variable yet.
+// cell has set the variable yet. A cell that only may set a variable gets it too, since it may pass
+// the old value on. So a read that depends on several cells is a chain of links.
 pub data Link { reader: Size, name: Text, source: Size? }
 
 pub fn edge_of(link: Link) -> Edge? { Edge { above: try link.source, below: link.reader } }
@@ -47,7 +54,8 @@ pub fn find_ties(cells: [Summary]) -> List<Edge> {
   ties
 }
 
-// Returns where each read gets its value if the cells run in `order`.
+// Returns where each value comes from, that a cell reads or may pass on, if the cells run in
+// `order`.
 pub fn replay(cells: [Summary], order: [Size]) -> Set<Link> {
   claim every link: Link { result.has(link) == happens(cells, order, link) }
 
@@ -56,19 +64,20 @@ pub fn replay(cells: [Summary], order: [Size]) -> Set<Link> {
     invariant every name: Text { writers.get(name) == holder(cells, order, at, name) }
     invariant every link: Link {
       links.has(link)
-        == (gets(cells, link.reader, link.name) and any done in 0..at {
+        == (meets(cells, link.reader, link.name) and any done in 0..at {
           order[done] == link.reader and holder(cells, order, done, link.name) == link.source
         })
     }
 
     add_reads(edit links, reader, cells[reader].reads, writers)
+    add_reads(edit links, reader, cells[reader].unsure, writers)
     add_writes(edit writers, reader, cells[reader].writes)
   }
 
   links
 }
 
-fn add_reads(edit links: Set<Link>, reader: Size, names: [Text], writers: Map<Text, Size>) {
+fn add_reads(edit links: Set<Link>, reader: Size, names: Set<Text>, writers: Map<Text, Size>) {
   claim every link: Link {
     links.has(link)
       == ((old links).has(link)
@@ -125,15 +134,57 @@ fn replay_as_run(cells: [Summary]) -> Set<Link> {
   replay(cells, order)
 }
 
+// Returns each cell that only may set a name, with that name, if a read depends on the cell for it.
+fn find_passed_on(cells: [Summary]) -> Set<(Size, Text)> {
+  var passed = Set<(Size, Text)>(), wanted = Set<Text>()
+  for _, index in reverse run_order(cells) {
+    cell = cells[index]
+    if cell.counter is none { continue }
+
+    for name in cell.writes {
+      if not cell.unsure.has(name) {
+        _ = wanted.swap_remove(name)
+      } else if wanted.has(name) {
+        passed.add((index, name))
+      }
+    }
+
+    wanted.add_all(cell.reads)
+  }
+
+  passed
+}
+
 // Returns the links that the counters indicate. `given` has the names that exist before any cell
 // runs. A read of one of those has a link even if no cell supplied it, so that it stays above a
 // cell that sets the name later.
 pub fn find_links(cells: [Summary], given: Set<Text>) -> List<Link> {
   claim every link: Link { result.has(link) == is_required(cells, given, link) }
 
+  passed = find_passed_on(cells)
   replay_as_run(cells).keys().filter(link => {
-    cells[link.reader].counter is not none and (link.source is not none or given.has(link.name))
+    cells[link.reader].counter is not none
+      and (link.source is not none or given.has(link.name))
+      and (is_read(cells, link) or passed.has((link.reader, link.name)))
   })
+}
+
+// Whether the link's cell reads the name, and doesn't just pass it on.
+fn is_read(cells: [Summary], link: Link) -> Bool { cells[link.reader].reads.has(link.name) }
+
+// Returns the last link of each read that has a link anywhere in its chain that `order` breaks.
+pub fn find_broken(cells: [Summary], given: Set<Text>, order: [Size]) -> List<Link> {
+  actual = replay(cells, order)
+  var broken = Set<Link>(), spoiled = Set<(Size?, Text)>()
+  for link in replay_as_run(cells) {
+    if cells[link.reader].counter is none { continue }
+    if link.source is none and not given.has(link.name) { continue }
+    if actual.has(link) and not spoiled.has((link.source, link.name)) { continue }
+    if cells[link.reader].unsure.has(link.name) { spoiled.add((link.reader, link.name)) }
+    if is_read(cells, link) { broken.add(link) }
+  }
+
+  broken.keys()
 }
 
 // Whether running the cells in `order` gives each linked read its value from the right cell.
@@ -146,11 +197,13 @@ pub fn honors(cells: [Summary], order: [Size], links: [Link]) -> Bool {
 
 // Returns the reads that have no definition, each with the source that it gets in `order`. A cell
 // that ran lacks one if no cell that defines the name ran before it. A cell that never ran lacks
-// one if none comes above it. A dotted name never lacks one.
+// one if none comes above it. A dotted name never lacks one, and nor does one that's excused.
 pub fn find_missing(cells: [Summary], given: Set<Text>, order: [Size]) -> List<Link> {
   claim every link: Link {
     result.has(link)
       == (happens(cells, order, link)
+        and gets(cells, link.reader, link.name)
+        and not cells[link.reader].excused.has(link.name)
         and not given.has(link.name)
         and not link.name.has('.')
         and if cells[link.reader].counter is none {
@@ -170,7 +223,11 @@ pub fn find_missing(cells: [Summary], given: Set<Text>, order: [Size]) -> List<L
       as_run.has(Link { ..link, source: none })
     }
 
-    is_undefined and not given.has(link.name) and not link.name.has('.')
+    is_undefined
+      and is_read(cells, link)
+      and not cells[link.reader].excused.has(link.name)
+      and not given.has(link.name)
+      and not link.name.has('.')
   })
 }
 
@@ -180,12 +237,15 @@ pub fn find_nearest(cells: [Summary]) -> List<Link> {
 
   order = file_order(cells.size)
   prove every link: Link {
-    (happens(cells, order, link) and link.source is not none) == is_nearest_above(cells, link)
+    (happens(cells, order, link)
+        and link.source is not none
+        and gets(cells, link.reader, link.name))
+      == is_nearest_above(cells, link)
   } by {
     meaning.source_in_file_order(cells, order, link)
   }
 
-  replay(cells, order).keys().filter(link => link.source is not none)
+  replay(cells, order).keys().filter(link => link.source is not none and is_read(cells, link))
 }
 
 // Returns those of them that have no definition above them in `order`.

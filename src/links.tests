@@ -32,3 +32,16 @@ test "a link isn't honored if its source is below, is overwritten or is left out
   expect honors(cells, each([0, 1, 2], [2, 0, 1]), links)
   expect not honors(cells, each([1, 0, 2], [0, 2, 1], [2, 1, 1], [0, 2, 2]), links)
 }
+
+test "a read is linked back through each cell that may have set the name, to one that surely did" {
+  cells = [cell(1, "a? ="), cell(2, "a ="), cell(3, "a? ="), cell(4, "= a"), cell(5, "a? =")]
+  expect find_links(cells, Set())
+    == [Link { reader: 2, name: "a", source: 1 }, Link { reader: 3, name: "a", source: 2 }]
+}
+
+test "if none surely did, only a given value needs to be kept from later cells" {
+  cells = [cell(3, "a ="), cell(1, "a? ="), cell(2, "= a")]
+  expect find_broken(cells, Set(), [0, 1, 2]).is_empty()
+  expect find_broken(cells, Set.of(["a"]), [0, 1, 2]) == [Link { reader: 2, name: "a", source: 1 }]
+  expect find_missing(cells, Set(), [0, 1, 2]).is_empty()
+}

@@ -2,15 +2,25 @@
 import ./arrange { Edge }
 import ./links { Link, Summary }
 
+// Whether the cell may set the name, surely or not.
 pub spec fn sets(cells: [Summary], cell: Int, name: Str) -> Bool {
   0 <= cell < cells.size and cells[cell].writes.has(name)
+}
+
+pub spec fn surely_sets(cells: [Summary], cell: Int, name: Str) -> Bool {
+  sets(cells, cell, name) and not cells[cell].unsure.has(name)
 }
 
 pub spec fn gets(cells: [Summary], cell: Int, name: Str) -> Bool {
   0 <= cell < cells.size and cells[cell].reads.has(name)
 }
 
-// The cell whose value `name` has, once the first `count` cells of `order` have run.
+// Whether the cell reads the name, or may pass its value on.
+pub spec fn meets(cells: [Summary], cell: Int, name: Str) -> Bool {
+  0 <= cell < cells.size and (cells[cell].reads.has(name) or cells[cell].unsure.has(name))
+}
+
+// The last cell that may have set `name`, once the first `count` cells of `order` have run.
 pub spec fn holder(cells: [Summary], order: [Size], count: Int, name: Str) -> Size? {
   if count <= 0 or count > order.size { return none }
   if sets(cells, order[count - 1], name) {
@@ -22,7 +32,7 @@ pub spec fn holder(cells: [Summary], order: [Size], count: Int, name: Str) -> Si
 
 // Whether running the cells in `order` makes the read that `link` describes.
 pub spec fn happens(cells: [Summary], order: [Size], link: Link) -> Bool {
-  gets(cells, link.reader, link.name) and any at in 0..order.size {
+  meets(cells, link.reader, link.name) and any at in 0..order.size {
     order[at] == link.reader and holder(cells, order, at, link.name) == link.source
   }
 }
@@ -39,7 +49,7 @@ pub spec fn ran_before(cells: [Summary], a: Int, b: Int) -> Bool {
 // Whether the counters say that the author made this read: its source is the last cell to set the
 // name before the reader ran, or is none if no cell had.
 pub spec fn is_indicated(cells: [Summary], link: Link) -> Bool {
-  gets(cells, link.reader, link.name)
+  meets(cells, link.reader, link.name)
     and cells[link.reader].counter is not none
     and if link.source is some(source) {
       sets(cells, source, link.name)
@@ -56,14 +66,34 @@ pub spec fn is_indicated(cells: [Summary], link: Link) -> Bool {
     }
 }
 
-// Whether a straightened notebook has to make this read.
+// Whether `source` is the last cell that surely set the name before `reader` ran, or may have set
+// it since.
+pub spec fn depends_on(cells: [Summary], reader: Int, name: Str, source: Int) -> Bool {
+  sets(cells, source, name) and ran_before(cells, source, reader) and every other in 0..cells.size {
+    not (surely_sets(cells, other, name)
+      and ran_before(cells, source, other)
+      and ran_before(cells, other, reader))
+  }
+}
+
+// Whether the cell reads the name, or may pass its value on to a read that depends on the cell.
+pub spec fn is_needed(cells: [Summary], cell: Int, name: Str) -> Bool {
+  gets(cells, cell, name)
+    or (not surely_sets(cells, cell, name) and any reader in 0..cells.size {
+      gets(cells, reader, name) and depends_on(cells, reader, name, cell)
+    })
+}
+
+// Whether a straightened notebook has to have this link.
 pub spec fn is_required(cells: [Summary], given: Set<Text>, link: Link) -> Bool {
-  is_indicated(cells, link) and (link.source is not none or given.has(link.name))
+  is_indicated(cells, link)
+    and (link.source is not none or given.has(link.name))
+    and is_needed(cells, link.reader, link.name)
 }
 
 // Whether the cell reads a name that has no definition. If the cell ran, that means that none ran
 // before it, and otherwise that `order` has none above it. A dotted name needs no definition, since
-// it may be any attribute.
+// it may be any attribute, and nor does one that the cell may have set itself.
 pub spec fn is_undefined(
   cells: [Summary],
   given: Set<Text>,
@@ -72,6 +102,7 @@ pub spec fn is_undefined(
   name: Str,
 ) -> Bool {
   gets(cells, reader, name)
+    and not cells[reader].excused.has(name)
     and not given.has(name)
     and not name.has('.')
     and any at in 0..order.size {
@@ -186,7 +217,10 @@ pub proof fn sources_are_above(cells: [Summary], links: [Link], order: [Size]) {
 // In the file's order, a read gets the nearest definition above it.
 pub proof fn source_in_file_order(cells: [Summary], order: [Size], link: Link) {
   require order.size == cells.size, every at, cell in order { cell == at }
-  claim (happens(cells, order, link) and link.source is not none) == is_nearest_above(cells, link)
+  claim (happens(cells, order, link)
+      and link.source is not none
+      and gets(cells, link.reader, link.name))
+    == is_nearest_above(cells, link)
 
   if link.reader < cells.size {
     prove every at in 0..link.reader {
@@ -227,7 +261,7 @@ proof fn holder_is_last_writer(cells: [Summary], order: [Size], count: Int, name
 
 proof fn holder_is_indicated(cells: [Summary], order: [Size], at: Int, link: Link) {
   require is_run_order(cells, order), 0 <= at < order.size, order[at] == link.reader
-  require gets(cells, link.reader, link.name), cells[link.reader].counter is not none
+  require meets(cells, link.reader, link.name), cells[link.reader].counter is not none
   claim is_indicated(cells, link) == (holder(cells, order, at, link.name) == link.source)
 
   holder_is_last_writer(cells, order, at, link.name)
@@ -240,7 +274,7 @@ pub proof fn run_order_makes_indicated_reads(cells: [Summary], order: [Size], li
   claim is_indicated(cells, link)
     == (happens(cells, order, link) and cells[link.reader].counter is not none)
 
-  if gets(cells, link.reader, link.name) and cells[link.reader].counter is not none {
+  if meets(cells, link.reader, link.name) and cells[link.reader].counter is not none {
     prove every at in 0..order.size {
       if order[at] == link.reader {
         is_indicated(cells, link) == (holder(cells, order, at, link.name) == link.source)

@@ -1,3 +1,4 @@
+import ./links { find_broken }
 import ./samples { Sample, all_orders, cell, is_above }
 
 expect has_each_once([2, 0, 1], 3)
@@ -11,16 +12,31 @@ fn chosen(cells: [Summary]) -> List<Size> {
 
 // The model works from the spec's words, and calls none of the program's code.
 
-// The cell that the counters point to.
-fn indicated(cells: [Summary], reader: Size, name: Str) -> Size? {
-  limit = (try cells[reader].counter, reader)
-  var best: (Size, Size)? = none
+// The cells that a read depends on, in the order that they ran.
+fn indicated(cells: [Summary], reader: Size, name: Str) -> List<Size> {
+  limit = (cells[reader].counter else return [], reader)
+  var times = List<(Size, Size)>()
   for index, cell in cells {
     time = (cell.counter else continue, index)
-    if cell.writes.has(name) and time < limit and time >= (best else time) { best = time }
+    if cell.writes.has(name) and time < limit { times.push(time) }
   }
 
-  (try best).1
+  earlier = times.sorted().map(time => time.1)
+  copy earlier[earlier.find_last_where(index => not cells[index].unsure.has(name)) else 0..]
+}
+
+// The reads that `order` gets wrong.
+fn wrong_reads(cells: [Summary], order: [Size]) -> Set<(Size, Text)> {
+  var wrong = Set<(Size, Text)>()
+  for at, reader in order {
+    for name in cells[reader].reads {
+      wanted = indicated(cells, reader, name)
+      above = order[..at].filter(index => cells[index].writes.has(name))
+      if above.last_items(wanted.size) != wanted { wrong.add((reader, name)) }
+    }
+  }
+
+  wrong
 }
 
 fn is_right(cells: [Summary], order: [Size]) -> Bool {
@@ -28,14 +44,9 @@ fn is_right(cells: [Summary], order: [Size]) -> Bool {
     counter = cells[reader].counter
     is_tied_below = order[..at].any(above => above > reader and cells[above].counter == counter)
     if counter is not none and is_tied_below { return false }
-
-    for name in cells[reader].reads {
-      wanted = indicated(cells, reader, name) else continue
-      if order[..at].last_where(above => cells[above].writes.has(name)) != wanted { return false }
-    }
   }
 
-  true
+  wrong_reads(cells, order).is_empty()
 }
 
 test "the order agrees with a model of the spec" (samples: List<Sample>) {
@@ -45,6 +56,19 @@ test "the order agrees with a model of the spec" (samples: List<Sample>) {
   expect order.sorted() == unchanged
   expect is_right(cells, order)
   expect (order == unchanged) == is_right(cells, unchanged)
+}
+
+test "so do the reads that are found to be broken" (samples: List<Sample>) {
+  cells = samples.map(sample => sample.summary())
+  unchanged = List.filled_by(cells.size, index => Size(index))
+  broken = find_broken(cells, Set(), unchanged).map(link => (link.reader, link.name))
+  expect Set.of(broken) == wrong_reads(cells, unchanged)
+}
+
+test "cells that may set a name come in the order that they ran, if another reads it" {
+  cells = [cell(3, "a? ="), cell(2, "a? ="), cell(1, "a ="), cell(4, "= a")]
+  expect chosen(cells) == [2, 1, 0, 3]
+  expect chosen(cells[..3]) == [0, 1, 2]
 }
 
 test "a second pass moves nothing" (samples: List<Sample>) {
@@ -59,7 +83,7 @@ fn definitions(cells: [Summary]) -> List<(Size, Size)> {
   for reader, summary in cells {
     for name in summary.reads {
       source = cells[..reader].find_last_where(above => above.writes.has(name)) else continue
-      if indicated(cells, reader, name) is none { pairs.push((source, reader)) }
+      if indicated(cells, reader, name).is_empty() { pairs.push((source, reader)) }
     }
   }
 

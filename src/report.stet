@@ -2,7 +2,7 @@
 import ./analysis { Analysis }
 import ./encoding { find_moved_comment }
 import ./hints { Choice }
-import ./links { Link, find_links, find_lost, find_missing, replay }
+import ./links { Link, find_broken, find_lost, find_missing }
 import ./meaning { gets, happens, holder, is_lost, is_required, is_undefined }
 import ./notebook { Cell, Notebook }
 
@@ -246,22 +246,16 @@ fn broken_links(book: Notebook, found: Analysis, order: [Size]) -> List<Problem>
   claim has_all_broken(result, book, found, order)
   claim if found.is_good_order(order) { result.is_empty() }
 
-  actual = replay(found.cells, order)
-  find_links(found.cells, found.given).filter(link => not actual.has(link)).map(link => {
+  find_broken(found.cells, found.given, order).map(link => {
     reader = book.cells[link.reader]
-    wanted = if link.source is some(source) {
-      "from {label_with_line(book.cells[source])}"
-    } else {
-      "before any cell had set it"
+    rest = match link.source {
+      none => " before any cell had set it, but won't in this order"
+      some(source) if found.cells[source].unsure.has(link.name) =>
+        " from {label_with_line(book.cells[source])} or from before it, but may not in this order"
+      some(source) => " from {label_with_line(book.cells[source])}, but won't in this order"
     }
 
-    problem_with(
-      reader.line,
-      label(reader),
-      "read",
-      link.name,
-      " {wanted}, but won't in this order",
-    )
+    problem_with(reader.line, label(reader), "read", link.name, rest)
   })
 }
 

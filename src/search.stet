@@ -107,7 +107,8 @@ pub fn find_order(
       and every edge in blamed { edge == added or edges.has(edge) }
   }
 
-  budget -= edges.size + cells.sum(cell => 1 + cell.reads.size + cell.writes.size)
+  budget -= edges.size
+    + cells.sum(cell => 1 + cell.reads.size + cell.writes.size + cell.unsure.size)
   if budget < 0 { return :gave_up }
 
   if find_cycle(cells.size, edges, added) is some(cycle) { return :impossible(cycle) }
