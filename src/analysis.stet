@@ -2,7 +2,7 @@
 import scan
 import ./builtins
 import ./definitions { Code, Definitions, Held }
-import ./lambdas { find_reads, is_read }
+import ./lambdas { find_uses, is_used }
 import ./links { Link, Summary }
 import ./meaning { happens, is_required }
 import ./notebook { Cell, Notebook, Unreadable, byte_order_mark }
@@ -23,16 +23,18 @@ spec fn is_code_of(code: Code, cell: Cell) -> Bool {
     and identical(code.used, used)
 }
 
-// Whether the summary has the code's counter and what it sets, and all that it reads, whether
-// itself or through the lambdas that variables hold for it.
-spec fn sums_up(summary: Summary, definitions: Definitions, index: Size) -> Bool {
+// Whether the summary has the counter and what the code sets, and all that it reads, whether itself
+// or through the functions that variables hold for it.
+spec fn sums_up(summary: Summary, counter: Size?, used: Usage, held: Held) -> Bool {
   opaque
-  definitions.cells.get(index) is some(code)
-    and summary.counter == code.counter
-    and every name: Text {
-      summary.reads.has(name) == is_read(code.used.steps, Held { definitions, cell: index }, name)
-        and summary.writes.has(name) == code.used.writes.has(name)
-    }
+  summary.counter == counter and every name: Text {
+    summary.reads.has(name) == is_used(used.steps, held, name, :maybe)
+      and summary.excused.has(name)
+        == (summary.reads.has(name) and not is_used(used.steps, held, name, :no))
+      and summary.writes.has(name) == used.effects.has(name)
+      and summary.unsure.has(name)
+        == (summary.writes.has(name) and used.effects.get(name)?.sets is not some(:surely))
+  }
 }
 
 // Whether each cell has its own summary, and the header gives what it sets.
@@ -40,13 +42,19 @@ pub spec fn Analysis.describes(self, book: Notebook) -> Bool {
   @cells.size == book.cells.size
     and @definitions.cells.size == book.cells.size
     and (every index, code in @definitions.cells { is_code_of(code, book.cells[index]) })
-    and (every index, summary in @cells { sums_up(summary, @definitions, Size(index)) })
+    and (every index, summary in @cells {
+      code = @definitions.cells[index]
+      sums_up(summary, code.counter, code.used, Held {
+        definitions: @definitions,
+        cell: Size(index),
+      })
+    })
     and usage.of_code(book.header.trim_prefix(byte_order_mark)) returns header
     and identical(@definitions.header, header)
     and every name: Text {
-      @given.has(name) == (header.writes.has(name) or builtins.names.has(name))
+      @given.has(name) == (header.effects.has(name) or builtins.names.has(name))
         and @missing_in_header.has(name)
-          == (is_read(header.steps, Held { definitions: @definitions, cell: none }, name)
+          == (is_used(header.steps, Held { definitions: @definitions, cell: none }, name, :no)
             and not builtins.names.has(name)
             and not name.has('.'))
     }
@@ -82,15 +90,19 @@ fn code_of(cell: Cell) -> Code {
   Code { counter: cell.counter, used: usage_of(cell.code, cell.line) }
 }
 
-fn summarize(definitions: Definitions, index: Size) -> Summary {
-  claim sums_up(result, definitions, index)
+fn summarize(counter: Size?, used: Usage, held: Held) -> Summary {
+  claim sums_up(result, counter, used, held)
 
-  code = definitions.cells[index]
-  names = find_reads(code.used.steps, Held { definitions, cell: index }).keys()
-
-  // Variables are reported before submodules.
-  reads = Set.of(names.sorted_by(name => name.has('.')))
-  Summary { counter: code.counter, reads, writes: code.used.writes.keys() }
+  uses = find_uses(used.steps, held)
+  names = uses.keys().filter(name => uses[name] is not :surely)
+  writes = used.effects.keys()
+  Summary {
+    counter,
+    reads: Set.of(names.sorted_by(name => name.has('.'))),  // Variables are reported first.
+    writes,
+    unsure: Set.of(writes.filter(name => used.effects.get(name)?.sets is not some(:surely))),
+    excused: Set.of(names.filter(name => uses[name] is :maybe)),
+  }
 }
 
 pub fn analyze(book: Notebook) -> Analysis {
@@ -100,10 +112,17 @@ pub fn analyze(book: Notebook) -> Analysis {
   definitions = Definitions(header, book.cells.map(code_of))
 
   // The header stays at the top, so every cell can count on what it defines.
-  given = definitions.header.writes.union(builtins.names)
+  top = summarize(none, definitions.header, Held { definitions, cell: none })
+  given = Set.of(top.writes).union(builtins.names)
 
-  cells = List.filled_by(book.cells.size, index => summarize(definitions, Size(index)))
-  in_header = find_reads(definitions.header.steps, Held { definitions, cell: none }).keys()
-  missing_in_header = in_header.filter(name => not builtins.names.has(name) and not name.has('.'))
+  cells = List.filled_by(book.cells.size, index => {
+    code = definitions.cells[index]
+    summarize(code.counter, code.used, Held { definitions, cell: Size(index) })
+  })
+
+  missing_in_header = top.reads.keys().filter(name => {
+    not top.excused.has(name) and not builtins.names.has(name) and not name.has('.')
+  })
+
   Analysis { cells, given, missing_in_header, definitions }
 }

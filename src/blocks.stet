@@ -6,7 +6,7 @@ import ./tokens { Indent, Rejected, Statement, Token }
 // clause with no body. `offset` is where its line begins.
 pub data Clause { offset: Size, head: [Token], body: List<Clause> = [] }
 
-const opening_keywords: List<Text> = [
+pub const opening_keywords: List<Text> = [
   "class", "def", "elif", "else", "except", "finally", "for", "if", "try", "while", "with",
 ]
 

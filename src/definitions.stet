@@ -1,11 +1,22 @@
-// Finds the lambda that a variable held when a cell began to run.
+// Finds the functions that a variable may have held when a cell began to run.
 import ./builtins
 import ./usage { Usage }
 
 pub data Code { counter: Size?, used: Usage }
 
+// Whether the cell may give the variable another value.
 spec fn defines(cells: [Code], cell: Int, name: Str) -> Bool {
-  0 <= cell < cells.size and cells[cell].used.bodies.has(name)
+  0 <= cell < cells.size and cells[cell].used.effects.get(name)?.binds is some(:maybe | :surely)
+}
+
+// Whether it surely does.
+spec fn replaces(cells: [Code], cell: Int, name: Str) -> Bool {
+  0 <= cell < cells.size and cells[cell].used.effects.get(name)?.binds is some(:surely)
+}
+
+// Whether the code may leave a function in `name` that has `inner` in its body.
+spec fn leaves(used: Usage, name: Str, inner: Text) -> Bool {
+  used.effects.get(name) is some(effect) and effect.body.has(inner)
 }
 
 spec fn ran_before(cells: [Code], a: Int, b: Int) -> Bool {
@@ -15,12 +26,16 @@ spec fn ran_before(cells: [Code], a: Int, b: Int) -> Bool {
 }
 
 // `in_file` and `as_run` list the cells that define each variable, in those two orders.
+// `functions` has the variables that the header or any cell may leave a function in.
 pub type Definitions {
   pub readonly header: Usage,
   pub readonly cells: List<Code>,
   in_file: Map<Text, List<Size>>,
   as_run: Map<Text, List<Size>>,
+  functions: Set<Text>,
 }
+  claim has_functions_of(@functions, @header)
+  claim every code in @cells { has_functions_of(@functions, code.used) }
   claim every name: Text {
     definers = @in_file.get(name) else []
     (every cell: Size { definers.has(cell) == defines(@cells, cell, name) })
@@ -49,10 +64,24 @@ fn group_by_variable(cells: [Code], order: [Size]) -> Map<Text, List<Size>> {
       (definers.get(name) else []) == order[..at].filter(done => defines(cells, done, name))
     }
 
-    for name, _ in cells[cell].used.bodies { definers.get_or_insert(name, []).push(cell) }
+    for name, effect in cells[cell].used.effects {
+      if effect.binds is not :no { definers.get_or_insert(name, []).push(cell) }
+    }
   }
 
   definers
+}
+
+spec fn has_functions_of(functions: Set<Text>, used: Usage) -> Bool {
+  every name, effect in used.effects { effect.body.is_empty() or functions.has(name) }
+}
+
+fn add_functions(edit functions: Set<Text>, used: Usage) {
+  claim functions.has_all(old functions) and has_functions_of(functions, used)
+
+  for name, effect in used.effects {
+    if not effect.body.is_empty() { functions.add(name) }
+  }
 }
 
 pub fn Definitions.new(take header: Usage, take cells: List<Code>) -> Definitions {
@@ -62,41 +91,48 @@ pub fn Definitions.new(take header: Usage, take cells: List<Code>) -> Definition
   ran = all.filter(cell => cells[cell].counter is not none)
   as_run = group_by_variable(cells, ran.sorted_by(cell => (cells[cell].counter else 0, cell)))
   in_file = group_by_variable(cells, all)
-  Definitions { header, cells, in_file, as_run }
+  var functions = Set<Text>()
+  add_functions(edit functions, header)
+  for code in cells { add_functions(edit functions, code.used) }
+  Definitions { header, cells, in_file, as_run, functions }
 }
 
-fn Definitions.last_run(self, reader: Size, name: Str) -> Size? {
-  claim if result is some(cell) {
-    defines(@cells, cell, name) and ran_before(@cells, cell, reader)
+// The cells that define the name and ran before `reader`, in the order that they ran.
+fn Definitions.run_before(self, reader: Size, name: Str) -> [Size] {
+  claim every cell: Size {
+    result.has(cell) == (defines(@cells, cell, name) and ran_before(@cells, cell, reader))
   }
 
-  claim every other in 0..@cells.size {
-    if defines(@cells, other, name) and ran_before(@cells, other, reader) {
-      result is some(cell) and not ran_before(@cells, cell, other)
-    }
+  claim every later in 0..result.size {
+    every earlier in 0..later { not ran_before(@cells, result[later], result[earlier]) }
   }
 
-  counter = try @cells[reader].counter
-  definers = try @as_run.get(name)
-  count = definers.partition_point(cell => (@cells[cell].counter else 0, cell) < (counter, reader))
-  definers.get(count - 1)
+  counter = @cells[reader].counter else return []
+  definers = @as_run.get(name) else return []
+  definers[
+    ..definers.partition_point(cell => (@cells[cell].counter else 0, cell) < (counter, reader))
+  ]
 }
 
-fn Definitions.nearest_above(self, reader: Size, name: Str) -> Size? {
-  claim if result is some(cell) { defines(@cells, cell, name) and cell < reader }
-  claim every other in 0..reader {
-    if defines(@cells, other, name) { result is some(cell) and other <= cell }
+// The cells above `reader` that define the name, from the top down.
+fn Definitions.above(self, reader: Size, name: Str) -> [Size] {
+  claim every cell: Size {
+    result.has(cell) == (defines(@cells, cell, name) and cell < reader)
   }
 
-  definers = try @in_file.get(name)
-  definers.get(definers.partition_point(cell => cell < reader) - 1)
+  claim every later in 0..result.size {
+    every earlier in 0..later { result[earlier] < result[later] }
+  }
+
+  definers = @in_file.get(name) else return []
+  definers[..definers.partition_point(cell => cell < reader)]
 }
 
 // Whether the counters say what `name` held for `reader`: what a cell that ran before it defined,
 // or else what's there before any cell runs.
 spec fn Definitions.is_known(self, reader: Size, name: Str) -> Bool {
   @cells.get(reader)?.counter is not none
-    and (@header.writes.has(name) or builtins.names.has(name) or any cell in 0..@cells.size {
+    and (@header.effects.has(name) or builtins.names.has(name) or any cell in 0..@cells.size {
       defines(@cells, cell, name) and ran_before(@cells, cell, reader)
     })
 }
@@ -106,50 +142,60 @@ spec fn Definitions.precedes(self, reader: Size, name: Str, a: Int, b: Int) -> B
   if @is_known(reader, name) { ran_before(@cells, a, b) } else { a < b }
 }
 
-// The outside names in the body of the lambda that `name` holds when `reader` begins, if any.
-fn Definitions.body(self, reader: Size, name: Str) -> [Text] {
-  // It's the last definition before the reader, or else the header's.
-  claim every cell in 0..@cells.size {
-    if defines(@cells, cell, name) and @precedes(reader, name, cell, reader) {
-      result == @cells[cell].used.bodies[name] or any later in 0..@cells.size {
-        defines(@cells, later, name)
+// Whether `name` may hold a function with `inner` in its body when `reader` begins: one that a cell
+// or the header left there, and that no cell has surely replaced since.
+spec fn Definitions.holds(self, reader: Size, name: Str, inner: Text) -> Bool {
+  opaque
+  (any cell in 0..@cells.size {
+    defines(@cells, cell, name)
+      and leaves(@cells[cell].used, name, inner)
+      and @precedes(reader, name, cell, reader)
+      and every later in 0..@cells.size {
+        not (replaces(@cells, later, name)
           and @precedes(reader, name, cell, later)
-          and @precedes(reader, name, later, reader)
+          and @precedes(reader, name, later, reader))
       }
-    }
+  })
+    or (leaves(@header, name, inner) and every cell in 0..@cells.size {
+      not (replaces(@cells, cell, name) and @precedes(reader, name, cell, reader))
+    })
+}
+
+// The cells that define the name and count as coming before `reader`, in that order.
+fn Definitions.preceding(self, reader: Size, name: Str) -> [Size] {
+  earlier = @run_before(reader, name)
+  is_given = @header.effects.has(name) or builtins.names.has(name)
+  is_known = not earlier.is_empty() or (is_given and @cells[reader].counter is not none)
+  if is_known { earlier } else { @above(reader, name) }
+}
+
+fn Definitions.body(self, reader: Size, name: Str) -> Set<Text> {
+  claim every inner: Text { result.has(inner) == @holds(reader, name, inner) }
+
+  var body = Set<Text>()
+  if not @functions.has(name) { return body }
+
+  for _, cell in reverse @preceding(reader, name) {
+    effect = @cells[cell].used.effects[name]
+    body.add_all(effect.body)
+    if effect.binds is :surely { return body }
   }
 
-  claim result == (@header.bodies.get(name) else []) or any cell in 0..@cells.size {
-    defines(@cells, cell, name) and @precedes(reader, name, cell, reader)
-  }
-
-  source = @last_run(reader, name) else {
-    is_given = @header.writes.has(name) or builtins.names.has(name)
-    if is_given and @cells[reader].counter is not none {
-      none
-    } else {
-      @nearest_above(reader, name)
-    }
-  }
-
-  if source is some(cell) {
-    @cells[cell].used.bodies[name]
-  } else {
-    @header.bodies.get(name) else []
-  }
+  if @header.effects.get(name) is some(effect) { body.add_all(effect.body) }
+  body
 }
 
 // What the variables hold when a cell begins to run. If `cell` is none, that's the header.
 pub data Held { definitions: read Definitions, cell: Size? }
   where cell is not some(index) or index < definitions.cells.size
 
-pub fn Held.body(self, name: Str) -> [Text] {
-  // The claims on what a cell reads call this too, so they wouldn't notice if it lost a lambda.
-  claim if @cell is some(reader) {
-    result == @definitions.body(reader, name)
-  } else {
-    result.is_empty()
-  }
+pub spec fn Held.holds(self, name: Str, inner: Text) -> Bool {
+  @cell is some(reader) and @definitions.holds(reader, name, inner)
+}
 
-  if @cell is some(reader) { @definitions.body(reader, name) } else { [] }
+// The outside names in the body of each function that `name` may hold.
+pub fn Held.body(self, name: Str) -> Set<Text> {
+  claim every inner: Text { result.has(inner) == @holds(name, inner) }
+
+  if @cell is some(reader) { @definitions.body(reader, name) } else { Set() }
 }

@@ -59,6 +59,18 @@ pub fn find_outside_lambdas(tokens: [Token], symbol: Str) -> Size? {
   none
 }
 
+// Splits a list into its items. A comma may follow the last.
+pub fn split_at_commas(tokens: [Token]) -> List<[Token]> {
+  var items = List<[Token]>(), rest = tokens
+  while find_outside_lambdas(rest, ",") is some(at) {
+    items.push(rest[..at])
+    rest = rest[at + 1..]
+  }
+
+  if not rest.is_empty() { items.push(rest) }
+  items
+}
+
 // Takes the tokens between a pair of brackets. If they're a comprehension, its loop variables are
 // its own.
 fn names_read_in_brackets(tokens: [Token]) -> List<Text> {

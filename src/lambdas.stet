@@ -1,63 +1,77 @@
-// Follows a read of a variable into the lambda that it holds, and from that one into the next.
+// Follows a read of a variable into each function that it may hold, and from those into the next.
 import ./definitions { Held }
-import ./usage { Step }
+import ./effects { Chance, Effect, Step }
 
-// The outside names in the lambda that `name` holds after the steps, if it holds one.
-spec fn body_after(steps: [Step], held: Held, name: Str) -> [Text] {
-  last = steps.last() else return held.body(name)
-  if last is :define(defined, body) and defined == name {
-    body
+// What the cell has done to `name` on the way to the end of the steps, if anything.
+spec fn effect_after(steps: [Step], name: Str) -> Effect? {
+  last = try steps.last()
+  if last is :put(set, effect) and set == name {
+    effect
   } else {
-    body_after(steps[..steps.size - 1], held, name)
+    effect_after(steps[..steps.size - 1], name)
   }
 }
 
-// Whether the last of the steps gets `name`, by way of `depth` lambdas.
-spec fn reaches(steps: [Step], held: Held, depth: Int, name: Str) -> Bool {
+// How sure it is that the cell has set `name` by then.
+spec fn chance_after(steps: [Step], name: Str) -> Chance {
+  effect_after(steps, name)?.sets else :no
+}
+
+// Whether `name` may then hold a function that has `inner` in its body: one of the cell's own, or
+// else what it held when the cell began.
+spec fn holds(steps: [Step], held: Held, name: Str, inner: Text) -> Bool {
+  effect = effect_after(steps, name) else return held.holds(name, inner)
+  effect.body.has(inner) or (effect.binds is not :surely and held.holds(name, inner))
+}
+
+// Whether the last of the steps gets `name`, by way of `depth` functions.
+spec fn reaches(steps: [Step], held: Held, depth: Int, name: Text) -> Bool {
   if depth <= 0 { return steps.last() is some(:get(first)) and first == name }
   any caller: Text {
-    reaches(steps, held, depth - 1, caller) and body_after(steps, held, caller).has(name)
+    reaches(steps, held, depth - 1, caller) and holds(steps, held, caller, name)
   }
 }
 
 spec data Depth { count: Int }
 
-spec fn is_reached(steps: [Step], held: Held, name: Str) -> Bool {
+spec fn is_reached(steps: [Step], held: Held, name: Text) -> Bool {
   steps.last() is some(:get(_)) and any depth: Depth { reaches(steps, held, depth.count, name) }
 }
 
-spec fn is_set(steps: [Step], name: Str) -> Bool {
-  any step in steps { step is :change(set) | :define(set, _) and set == name }
-}
-
-// Whether a step gets `name`, itself or through lambdas, before any has set it.
-pub spec fn is_read(steps: [Step], held: Held, name: Str) -> Bool {
+// Whether a step gets `name`, itself or through functions, where it's no surer than `limit` that
+// the cell has set it.
+pub spec fn is_used(steps: [Step], held: Held, name: Text, limit: Chance) -> Bool {
   steps.size > 0
-    and (is_read(steps[..steps.size - 1], held, name)
-      or (is_reached(steps, held, name) and not is_set(steps, name)))
+    and (is_used(steps[..steps.size - 1], held, name, limit)
+      or (is_reached(steps, held, name) and chance_after(steps, name).rank <= limit.rank))
 }
 
-// Whether `names` has all that's in the lambdas that they hold.
+// Whether `names` has all that's in the functions that they hold.
 spec fn is_closed(steps: [Step], held: Held, names: Set<Text>) -> Bool {
   every name in names {
-    every next in body_after(steps, held, name) { names.has(next) }
+    every next: Text {
+      if holds(steps, held, name, next) { names.has(next) }
+    }
   }
 }
 
+// `effects` has what the cell itself has done by then.
+fn body_of(name: Str, held: Held, effects: Map<Text, Effect>) -> Set<Text> {
+  effect = effects.get(name) else return held.body(name)
+  if effect.binds is :surely { effect.body } else { effect.body.union(held.body(name)) }
+}
+
 // Marks each name that a read of `first` leads to as `followed`, and returns those that are new.
-// `bodies` has what the cell itself has defined by then.
 fn follow(
-  first: Str,
+  first: Text,
   held: Held,
-  bodies: Map<Text, List<Text>>,
+  effects: Map<Text, Effect>,
   edit followed: Set<Text>,
   steps: ProofOnly<[Step]>,
 ) -> List<Text> {
   proved require steps.last() is some(:get(got)) and got == first
   proved require is_closed(steps, held, followed)
-  proved require every name: Text {
-    (bodies.get(name) else held.body(name)) == body_after(steps, held, name)
-  }
+  proved require every name: Text { identical(effects.get(name), effect_after(steps, name)) }
 
   claim is_closed(steps, held, followed)
   claim every name: Text {
@@ -80,12 +94,14 @@ fn follow(
     }
 
     invariant every each in followed {
-      every next in body_after(steps, held, each) { followed.has(next) or waiting.has(next) }
+      every next: Text {
+        if holds(steps, held, each, next) { followed.has(next) or waiting.has(next) }
+      }
     }
 
     if not followed.add(name) { continue }
     proof body_is_reached(steps, held, name)
-    waiting.append((bodies.get(name) else held.body(name)).reversed())
+    waiting.append(body_of(name, held, effects).keys().reversed())
     found.push(name)
   }
 
@@ -100,37 +116,59 @@ fn follow(
   found
 }
 
-// Returns the names that the steps take from the header or from other cells.
-pub fn find_reads(steps: [Step], held: Held) -> Set<Text> {
-  claim every name: Text { result.has(name) == is_read(steps, held, name) }
+// Whether reading `name` again could find something new, once it has `effect` in place of `before`.
+fn is_stale(name: Str, before: Effect, effect: Effect, followed: Set<Text>) -> Bool {
+  (effect.sets.rank < before.sets.rank
+      or effect.binds.rank < before.binds.rank
+      or not followed.has_all(effect.body))
+    and followed.has(name)
+}
 
-  var reads = Set<Text>(), writes = Set<Text>(), bodies = Map<Text, List<Text>>()
+// Returns the names that the steps get, each with the least chance that they had set it by then.
+pub fn find_uses(steps: [Step], held: Held) -> Map<Text, Chance> {
+  claim every name: Text, limit: Chance {
+    (result.get(name) is some(least) and least.rank <= limit.rank)
+      == is_used(steps, held, name, limit)
+  }
+
+  var uses = Map<Text, Chance>(), effects = Map<Text, Effect>()
   var followed = Set<Text>()  // Reading one of these again would find nothing new.
   for at, step in steps {
-    invariant every name: Text { writes.has(name) == is_set(steps[..at], name) }
     invariant every name: Text {
-      (bodies.get(name) else held.body(name)) == body_after(steps[..at], held, name)
+      identical(effects.get(name), effect_after(steps[..at], name))
     }
 
     invariant is_closed(steps[..at], held, followed)
-    invariant every name in followed { reads.has(name) or writes.has(name) }
-    invariant every name: Text { reads.has(name) == is_read(steps[..at], held, name) }
+    invariant every name in followed {
+      uses.get(name) is some(least) and least.rank <= chance_after(steps[..at], name).rank
+    }
+
+    invariant every name: Text, limit: Chance {
+      (uses.get(name) is some(least) and least.rank <= limit.rank)
+        == is_used(steps[..at], held, name, limit)
+    }
 
     match step {
-      :get(first) => {
-        found = follow(first, held, bodies, edit followed, proof_only(steps[..at + 1]))
-        reads.extend(found.filter(name => not writes.has(name)))
+      :get(first) => for name in follow(
+        first,
+        held,
+        effects,
+        edit followed,
+        proof_only(steps[..at + 1]),
+      ) {
+        chance = effects.get(name)?.sets else :no
+        edit least = uses.get_or_insert(name, chance)
+        if chance.rank < least.rank { least = chance }
       }
-      :change(name) => writes.add(name)
-      :define(name, body) => {
-        writes.add(name)
-        bodies[name] = body
-        if followed.has(name) and not body.all(next => followed.has(next)) { followed = Set() }
+      :put(name, effect) => {
+        edit before = effects.get_or_insert(name, Effect {})
+        if is_stale(name, before, effect, followed) { followed = Set() }
+        before = effect
       }
     }
   }
 
-  reads
+  uses
 }
 
 proof fn closed_has_all(steps: [Step], held: Held, names: Set<Text>, depth: Int) {
@@ -143,16 +181,22 @@ proof fn closed_has_all(steps: [Step], held: Held, names: Set<Text>, depth: Int)
   if depth > 0 { closed_has_all(steps, held, names, depth - 1) }
 }
 
-proof fn body_is_reached(steps: [Step], held: Held, name: Str) {
+proof fn body_is_reached(steps: [Step], held: Held, name: Text) {
   require is_reached(steps, held, name)
-  claim every next in body_after(steps, held, name) { is_reached(steps, held, next) }
+  claim every next: Text {
+    if holds(steps, held, name, next) { is_reached(steps, held, next) }
+  }
 
   prove every depth: Depth {
     if reaches(steps, held, depth.count, name) {
-      every next in body_after(steps, held, name) { is_reached(steps, held, next) }
+      every next: Text {
+        if holds(steps, held, name, next) { is_reached(steps, held, next) }
+      }
     }
   } by {
     spec deeper = Depth { count: max(depth.count, 0) + 1 }
-    prove every next in body_after(steps, held, name) { reaches(steps, held, deeper.count, next) }
+    prove every next: Text {
+      if holds(steps, held, name, next) { reaches(steps, held, deeper.count, next) }
+    }
   }
 }

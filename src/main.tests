@@ -150,10 +150,52 @@ test "so its variables can be set after it, and it can call itself" with scenari
   with_tool(() => expect_order(cells, [0, 1, 2]))
 }
 
+test "--check names a read whose cells aren't in the order that they ran" with scenarios {
+  cells: List<Str> = [
+    "# %% [1]\nrate = 1\nvip = sale = True\n",
+    "# %% [3]\nif vip:\n    rate = 3\n",
+    "# %% [2]\nif sale:\n    rate = 2\n",
+    "# %% [4]\nprint(rate)\n",
+  ]
+  with_tool(() => {
+    expect run_command("--check", input: cells.join("")) == CommandResult {
+      exit_code: 1,
+      stderr: "straighten: line 10: cell [4] read `rate` from cell [3] at line 4 or from before it, but may not in this order\n",
+    }
+
+    expect_order(cells, [0, 2, 1, 3])
+    expect_order(cells[..3], [0, 1, 2])
+  })
+}
+
+test "a read isn't missing if it may have been set" with scenarios {
+  (sets, reads) = ("if id: a = 1\n", "print(a)\n")
+  with_tool(() => {
+    expect_order(["# %% [2]\n{reads}", "# %% [1]\n{sets}"], [1, 0])
+    expect_order(["# %% [1]\n{sets}{reads}"], [0])
+    expect_order(["# %% [1]\n{reads}"], [0], top: sets + reads)
+  })
+}
+
+test "every lambda that a cell may have left in a variable is followed" with scenarios {
+  cells: List<Str> = [
+    "# %% [1]\nif id: f = lambda: b\n",
+    "# %% [2]\nif id: f = 0\n",
+    "# %% [3]\nf()\n",
+  ]
+  with_tool(() => {
+    expect_problems("f = lambda: a\n" + cells.join(""), [
+      "line 6: cell [3] reads `b`, but no other cell defines it",
+      "line 6: cell [3] reads `a`, but no other cell defines it",
+    ])
+    expect_order([cells[0], "# %% [2]\nf = 0\n", cells[2]], [0, 1, 2], top: "f = lambda: a\n")
+  })
+}
+
 test "code that can't be followed is refused, with its line" with scenarios {
   with_tool(() => {
-    expect run_command("", input: header + price + "# %% [4]\na = 1\nfor b in c:\n  a = b\n")
-      == refusal("line 12: `for` isn't supported, only simple assignments, imports and expressions")
+    expect run_command("", input: header + price + "# %% [4]\na = 1\nif a:\n  global b\n")
+      == refusal("line 13: `global` isn't supported")
     expect run_command("", input: "\u{FEFF}\na = (\n" + price)
       == refusal("line 2: `(` is never closed")
   })

@@ -1,28 +1,28 @@
 // Works out which variables a cell reads and sets, and in what order.
-import ./blocks { nest }
+import ./blocks { Clause, nest, opening_keywords }
 import ./calls { changed_variable }
-import ./expressions { dotted_names, name_of, names_read, split_lambda, without_parentheses }
-import ./tokens { Rejected, Statement, Token, read_statements }
+import ./effects { Action, Effect, Step, as_actions, binding, effects_of, flatten, one_of }
+import ./expressions {
+  dotted_names, find_outside_lambdas, name_of, names_read, split_at_commas, split_lambda,
+  without_parentheses,
+}
+import ./tokens { Rejected, Token, read_statements }
 
-// `import a.b` adds to the package `a`, and a later `import a.c` doesn't undo that. So it sets
-// `a.b` as well as `a`, and code that uses `a.b` gets both of those names.
-pub type Step =
-  | get(Text)
-  | change(Text)              // Makes a new version of the object, as `a[0] = 1` does.
-  | define(Text, List<Text>)  // If the value is a lambda, this has the outside names in its body.
+part usage_blocks
 
-// `writes` has each name that the steps change or define, and `bodies` has the last definitions.
+// `effects` has what the steps have done by their end, to each name that they may set.
 pub data Usage {
   steps: List<Step> = [],
-  writes: Set<Text> = Set(),
-  bodies: Map<Text, List<Text>> = Map(),
+  effects: Map<Text, Effect> = Map(),
   future_imports: List<Int> = [],  // How many lines come before each `from __future__ import`.
 }
 
+// The actions of a block that's being read.
+type Script { actions: List<Action> = [] }
+
 // What these statements set can depend on the data, or on when they're called.
 const unsupported_keywords: List<Text> = [
-  "async", "break", "class", "continue", "def", "del", "elif", "else", "except", "finally", "for",
-  "global", "if", "nonlocal", "return", "try", "while", "with",
+  "async", "break", "continue", "del", "global", "nonlocal", "return",
 ]
 
 const updating_operators: List<Text> = [
@@ -32,11 +32,7 @@ const updating_operators: List<Text> = [
 // Why a statement is rejected.
 data Unsupported { message: Text }
 
-fn unsupported(what: Str) -> Unsupported {
-  Unsupported {
-    message: "{what} isn't supported, only simple assignments, imports and expressions",
-  }
-}
+fn unsupported(what: Str) -> Unsupported { Unsupported { message: "{what} isn't supported" } }
 
 fn is_comma(token: Token) -> Bool { token is :symbol(",") }
 
@@ -90,25 +86,20 @@ fn check_loops(tokens: [Token]) {
   }
 }
 
-fn Usage.get(edit self, names: [Text]) {
-  for name in names { @steps.push(:get(name)) }
+fn Script.get(edit self, names: [Text]) {
+  for name in names { @actions.push(:get(name)) }
 }
 
-fn Usage.evaluate(edit self, expression: [Token]) { @get(names_read(expression)) }
+fn Script.evaluate(edit self, expression: [Token]) { @get(names_read(expression)) }
 
-fn Usage.change(edit self, name: Str) {
-  @steps.push(:change(name))
-  @writes.add(name)
-}
+fn Script.change(edit self, name: Str) { @actions.push(:set(name, Effect { sets: :surely })) }
 
-fn Usage.define(edit self, name: Str, body: [Text] = []) {
-  @steps.push(:define(name, body))
-  @writes.add(name)
-  @bodies[name] = body
+fn Script.define(edit self, name: Str, body: [Text] = []) {
+  @actions.push(:set(name, binding(body)))
 }
 
 // Handles what stands left of an `=`, which may be several targets.
-fn Usage.assign(edit self, targets: [Token]) {
+fn Script.assign(edit self, targets: [Token]) {
   for target in targets.split_where(is_comma) {
     match target {
       [] => {}
@@ -118,7 +109,7 @@ fn Usage.assign(edit self, targets: [Token]) {
   }
 }
 
-fn Usage.assign_one(edit self, target: [Token]) {
+fn Script.assign_one(edit self, target: [Token]) {
   if target is [:group(:round | :square, inner)] { return @assign(inner) }
 
   is_place = target is [_] | [_, :symbol(".") | :group(_, _), ..]
@@ -133,7 +124,7 @@ fn Usage.assign_one(edit self, target: [Token]) {
 }
 
 // Handles the list after `import`, such as `os.path, numpy as np`.
-fn Usage.import_names(edit self, list: [Token]) {
+fn Script.import_names(edit self, list: [Token]) {
   if list is [:group(:round, inner)] { return @import_names(inner) }
 
   for item in list.split_where(is_comma) {
@@ -148,7 +139,7 @@ fn Usage.import_names(edit self, list: [Token]) {
 }
 
 // Handles `a = b = value`, `a: Type = value`, or an expression by itself.
-fn Usage.run_assignment(edit self, tokens: [Token]) {
+fn Script.run_assignment(edit self, tokens: [Token]) {
   // After `lambda`, an `=` gives a parameter its default.
   lambda = tokens.find(:word("lambda")) else tokens.size
   parts = tokens[..lambda].split_where(token => token is :symbol("="))
@@ -190,12 +181,13 @@ fn Usage.run_assignment(edit self, tokens: [Token]) {
   }
 }
 
-fn Usage.run(edit self, tokens: [Token]) {
+fn Script.run(edit self, tokens: [Token]) {
   if has_walrus(tokens) { fail unsupported("`:=`") }
 
   match tokens {
     [:word(word), ..] if unsupported_keywords.has(word) => fail unsupported("`{word}`")
-    [:word(_), .., :symbol(":")] => fail unsupported("a block")
+    [:word(word), ..] if opening_keywords.has(word) => fail unsupported("`{word}` within a line")
+    [:word(_), .., :symbol(":")] => fail unsupported("a block within a line")
     _ if has_percent_command(tokens) => fail unsupported("a `%` command")
     [:word("import" | "from"), ..] => {
       at = tokens.find(:word("import")) else fail Unsupported { message: "expected `import`" }
@@ -213,14 +205,7 @@ fn Usage.run(edit self, tokens: [Token]) {
 pub fn of_code(code: Str) -> Usage {
   var usage = Usage {}, lines = 0, counted = 0
   statements = read_statements(code)
-  for clause in nest(statements) {
-    {
-      usage.run(clause.head)
-      if not clause.body.is_empty() { fail unsupported("a block") }
-    } catch e {
-      fail Rejected { offset: clause.offset, message: e.message }
-    }
-  }
+  flatten(actions_of(nest(statements)), edit usage.effects, edit usage.steps)
 
   for statement in statements {
     if statement.tokens is [:word("from"), :word("__future__"), :word("import"), ..] {

@@ -1,17 +1,25 @@
 import ./definitions { Definitions, Held }
-import ./lambdas { find_reads }
+import ./lambdas { find_uses }
 
+// A name that the code may have set by then has a `?`.
 fn reads(code: Str) -> List<Text> {
   definitions = Definitions(of_code(code), [])
-  find_reads(definitions.header.steps, Held { definitions, cell: none }).keys()
+  uses = find_uses(definitions.header.steps, Held { definitions, cell: none })
+  uses.filter_map((name, chance) => match chance {
+    :no => copy name
+    :maybe => "{name}?"
+    :surely => none
+  })
 }
 
 fn members(code: Str) -> List<Text> { reads(code).filter(name => name.has('.')) }
 
-// Shows the variables that the code reads, and then those that it sets.
+// Shows the variables that the code reads, and then those that it sets, with a `?` if it only may.
 fn shown(code: Str) -> Text {
   variables = reads(code).filter(name => not name.has('.'))
-  "{variables.join(" ")} -> {of_code(code).writes.keys().join(" ")}".trim()
+  writes = of_code(code).effects
+    .map((name, effect) => if effect.sets is :surely { copy name } else { "{name}?" })
+  "{variables.join(" ")} -> {writes.join(" ")}".trim()
 }
 
 test "assignments" {
@@ -76,7 +84,13 @@ test "a dotted name may be a submodule, unless it's the cell's own or begins wit
 test "a statement that can't be followed is rejected, at its line" {
   code = each(
     "for a in b: c = a",
-    "if a:\n  b = 1",
+    "if a: if b: c",
+    "a; with b: c",
+    "else: a",
+    "if a = 1: b",
+    "if (a := 1): b",
+    "with a as 1: b",
+    "with: a",
     "def f(): pass",
     "del a",
     "match a:",
@@ -161,4 +175,31 @@ test "an f-string reads the variables in its fields" {
   expect shown(`f"\N{DASH} \{a} \" {b}" + rf"\N{c}"`) == "a b c ->"
   expect shown(`f"{a:\N{EM DASH}^{b}}" + rf"{c:\N{d}}"`) == "a b c d ->"
   expect of_code(each(`f"{a`, `f"{a:b"`, "f'" + "\{a:".repeat(100_000))) fails Rejected { .. }
+}
+
+test "an `if` surely sets what every branch does, if it has an `else`" {
+  expect shown("if a: b = c = 1\nelif d: b = 2\nelse: b = c = 3") == "a d -> b c?"
+  expect shown("if a: b = 1\nelif c: b = 2") == "a c -> b?"
+  expect shown("if a:\n  if a: b = 1\n  else: b = 2\nelse: b = 3\nb") == "a -> b"
+  expect shown("b = 1\nif a: b = 2\nb") == "a -> b"
+}
+
+test "a read sees only what's set on the way to it" {
+  expect shown("if a: b = 1; b") == "a -> b?"
+  expect shown("if a: b = 1\nb") == "a b? -> b?"
+  expect shown("if a: b = 1; b\nelse: b") == "a b -> b?"
+  expect shown("if a: b = 1\nelif b: pass\nb") == "a b -> b?"
+}
+
+test "a `with` sets its names, and runs to its end" {
+  expect shown("with a as b, c(b), d as (e, f): g = e") == "a c d -> b e f g"
+  expect shown("with (a as b,\n  b as c.d,\n): pass") == "a c -> b c"
+  expect shown(each("with (a, b): pass", "with (a), (c for c in b): pass")) == "a b ->"
+}
+
+test "each lambda that a variable may hold counts" {
+  expect shown("f = lambda: a\nif 1: f = lambda: b\nf()") == "a b -> f"
+  expect shown("f = lambda: a\nif 1: f = lambda: b\nelse: f = 0\nf()") == "b -> f"
+  expect shown("f = lambda: a\nif 1: f = 0; f\nelse: f()") == "a -> f"
+  expect shown("f = lambda: a\nif 1: a = 0; f()\nf()") == "a? -> f a?"
 }

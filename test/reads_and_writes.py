@@ -197,7 +197,7 @@ assert tried > 1.5 * CASES, "too few of the cells were Python"
 
 # Each of these is Python, but what it sets can't be followed.
 for code in [
-    "if a: b = 1", "while a: b = 1", "for a in b: pass", "with a as b: pass", "class a: pass", "def a(): pass",
+    "while a: b = 1", "for a in b: pass", "class a: pass", "def a(): pass",
     "async def a(): pass", "@a\ndef b(): pass", "try: a = 1\nfinally: pass", "match a:\n case b: pass",
     "a = 1; del a", "global a", "a = [(b := c) for c in d]", "f'{(a := 1)}'", "from a import *",
     "[0 for a.b in c]", "a: lambda: 0 = b",

@@ -1,0 +1,104 @@
+// What code does to its variables, when nobody knows which way its blocks will go.
+
+pub table Chance | rank: Int {
+  no             | 0
+  maybe          | 1
+  surely         | 2
+}
+
+// The chance that one or the other happens, when both are tried.
+fn stronger(a: Chance, b: Chance) -> Chance {
+  if a.rank < b.rank { b } else { a }
+}
+
+// The chance when just one of them is tried, and it may be either.
+fn blend(a: Chance, b: Chance) -> Chance {
+  if a == b { a } else { :maybe }
+}
+
+// What some code does to one variable.
+pub data Effect {
+  sets: Chance = :no,       // That it binds it, or makes a new version, as `a[0] = 1` does.
+  binds: Chance = :no,      // That it gives it another value.
+  body: Set<Text> = Set(),  // The outside names in each function that it may leave there.
+}
+
+pub fn binding(body: [Text] = []) -> Effect {
+  Effect { sets: :surely, binds: :surely, body: Set.of(body) }
+}
+
+fn Effect.follow_with(edit self, next: Effect) {
+  @sets = stronger(@sets, next.sets)
+  @binds = stronger(@binds, next.binds)
+  if next.binds is :surely { @body = next.body } else { @body.add_all(next.body) }
+}
+
+fn Effect.allow(edit self, other: Effect) {
+  @sets = blend(@sets, other.sets)
+  @binds = blend(@binds, other.binds)
+  @body.add_all(other.body)
+}
+
+// `import a.b` adds to the package `a`, and a later `import a.c` doesn't undo that. So it sets
+// `a.b` as well as `a`, and code that uses `a.b` gets both of those names.
+pub type Action =
+  | get(Text)
+  | set(Text, Effect)
+  | aside(List<Action>)  // Only the actions in it see what it sets. Those after it sum that up.
+
+// What the actions have done by the time that they end.
+pub fn effects_of(actions: [Action]) -> Map<Text, Effect> {
+  var effects = Map<Text, Effect>()
+  for action in actions {
+    if action is :set(name, effect) { effects.get_or_insert(name, Effect {}).follow_with(effect) }
+  }
+
+  effects
+}
+
+// What has been done once any one of the branches has run.
+pub fn one_of(branches: [Map<Text, Effect>]) -> Map<Text, Effect> {
+  var merged = Map<Text, Effect>(), counts = Map<Text, Int>()
+  for branch in branches {
+    for name, effect in branch {
+      merged.get_or_insert(name, effect).allow(effect)
+      counts.increment(name)
+    }
+  }
+
+  for name, count in counts {
+    if count < branches.size { merged[name].allow(Effect {}) }
+  }
+
+  merged
+}
+
+pub fn as_actions(effects: Map<Text, Effect>) -> List<Action> {
+  effects.map((name, effect) => Action.set(name, effect))
+}
+
+// A `put` has all that the code has done to the variable on the way to the steps after it.
+pub type Step = get(Text) | put(Text, Effect)
+
+// Adds the steps for the actions. `effects` has what's been done on the way to them, and then to
+// their end.
+pub fn flatten(actions: [Action], edit effects: Map<Text, Effect>, edit steps: List<Step>) {
+  for action in actions {
+    match action {
+      :get(name) => steps.push(:get(name))
+      :set(name, next) => {
+        edit effect = effects.get_or_insert(name, Effect {})
+        effect.follow_with(next)
+        steps.push(:put(name, effect))
+      }
+      :aside(inner) => {
+        before = effects_of(inner).map((name, _) => (name, effects.get(name) else Effect {}))
+        flatten(inner, edit effects, edit steps)
+        for (name, effect) in before {
+          effects[name] = effect
+          steps.push(:put(name, effect))
+        }
+      }
+    }
+  }
+}
