@@ -45,6 +45,7 @@ pub type Action =
   | get(Text)
   | set(Text, Effect)
   | aside(List<Action>)  // Only the actions in it see what it sets. Those after it sum that up.
+  | jump                 // A `break` or a `continue`.
 
 // What the actions have done by the time that they end.
 pub fn effects_of(actions: [Action]) -> Map<Text, Effect> {
@@ -73,6 +74,29 @@ pub fn one_of(branches: [Map<Text, Effect>]) -> Map<Text, Effect> {
   merged
 }
 
+// What the actions may have done if they stop at any point.
+pub fn effects_if_stopped(actions: [Action]) -> Map<Text, Effect> {
+  var effects = Map<Text, Effect>()
+  allow_all(edit effects, actions)
+  effects
+}
+
+fn allow_all(edit effects: Map<Text, Effect>, actions: [Action]) {
+  for action in actions {
+    if action is :set(name, effect) { effects.get_or_insert(name, Effect {}).allow(effect) }
+    if action is :aside(inner) { allow_all(edit effects, inner) }
+  }
+}
+
+fn has_jump(actions: [Action]) -> Bool {
+  actions.any(action => action is :jump or (action is :aside(inner) and has_jump(inner)))
+}
+
+// What any number of passes through a loop's body may have done.
+pub fn effects_of_passes(body: [Action]) -> Map<Text, Effect> {
+  if has_jump(body) { effects_if_stopped(body) } else { one_of([effects_of(body), Map()]) }
+}
+
 pub fn as_actions(effects: Map<Text, Effect>) -> List<Action> {
   effects.map((name, effect) => Action.set(name, effect))
 }
@@ -91,6 +115,7 @@ pub fn flatten(actions: [Action], edit effects: Map<Text, Effect>, edit steps: L
         effect.follow_with(next)
         steps.push(:put(name, effect))
       }
+      :jump => {}
       :aside(inner) => {
         before = effects_of(inner).map((name, _) => (name, effects.get(name) else Effect {}))
         flatten(inner, edit effects, edit steps)

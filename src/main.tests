@@ -150,6 +150,46 @@ test "so its variables can be set after it, and it can call itself" with scenari
   with_tool(() => expect_order(cells, [0, 1, 2]))
 }
 
+test "a loop's cell comes after what it adds to" with scenarios {
+  cells: List<Str> = [
+    "# %% [4]\nprint(total)\n",
+    "# %% [markdown]\n# Leave out refunds.\n# %% [3]\nfor sale in sales[1:]:\n    if sale < 0:\n        continue\n\n    total += sale\n",
+    "# %% [1]\nwith open(\"sales.txt\") as file:\n    sales = [int(line) for line in file]\n",
+    "# %% [2]\ntotal = sales[0]\n",
+  ]
+  with_tool(() => {
+    expect_order(cells, [2, 3, 1, 0])
+    expect_problems("# %% [1]\nxs = [1, 2]\n\n# %% [2]\nfor x in xs:\n    total += x\n", [
+      "line 4: cell [2] reads `total`, but no other cell defines it",
+    ])
+  })
+}
+
+test "a read comes after each cell that may have set its variable" with scenarios {
+  cells: List<Str> = [
+    "# %% [3]\ntry:\n    rate = float(typed)\nexcept ValueError as error:\n    print(error)\n",
+    "# %% [2]\nfor rate in offers: pass\n",
+    "# %% [4]\nprint(rate)\n",
+    "# %% [1]\nrate = 1\n",
+  ]
+  with_tool(
+    () => expect_order(
+      cells,
+      [3, 1, 0, 2],
+      top: "offers = []\nif not offers:\n    typed = \"none\"\n",
+    )
+  )
+}
+
+test "a clause can't be in the next cell" with scenarios {
+  opening = each("if 1: pass", "for a in '': pass", "try: pass\nexcept: pass")
+  line = opening.count("\n") + 4
+  with_tool(() => {
+    expect run_command("", input: "# %% [1]\n{opening}\n# %% [2]\nelse: pass\n")
+      == refusal("line {line}: `else` doesn't continue a statement in this cell")
+  })
+}
+
 test "--check names a read whose cells aren't in the order that they ran" with scenarios {
   cells: List<Str> = [
     "# %% [1]\nrate = 1\nvip = sale = True\n",
@@ -398,7 +438,7 @@ test "--out saves to another file, or in place" with scenarios {
 }
 
 test "a notebook that's refused is left as it was" with scenarios {
-  text = total + price + "# %% [4]\ndel price\n"
+  text = total + price + "# %% [4]\nglobal price\n"
   with_tool(() => {
     write_file("in.py", text)
     expect run_command("in.py -o in.py").exit_code == 2

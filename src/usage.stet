@@ -1,7 +1,10 @@
 // Works out which variables a cell reads and sets, and in what order.
 import ./blocks { Clause, nest, opening_keywords }
 import ./calls { changed_variable }
-import ./effects { Action, Effect, Step, as_actions, binding, effects_of, flatten, one_of }
+import ./effects {
+  Action, Effect, Step, as_actions, binding, effects_if_stopped, effects_of, effects_of_passes,
+  flatten, one_of,
+}
 import ./expressions {
   dotted_names, find_outside_lambdas, name_of, names_read, split_at_commas, split_lambda,
   without_parentheses,
@@ -17,13 +20,14 @@ pub data Usage {
   future_imports: List<Int> = [],  // How many lines come before each `from __future__ import`.
 }
 
+// What's around a block.
+type Scope { is_in_loop: Bool = false }
+
 // The actions of a block that's being read.
-type Script { actions: List<Action> = [] }
+type Script { scope: Scope, actions: List<Action> = [] }
 
 // What these statements set can depend on the data, or on when they're called.
-const unsupported_keywords: List<Text> = [
-  "async", "break", "continue", "del", "global", "nonlocal", "return",
-]
+const unsupported_keywords: List<Text> = ["async", "global", "nonlocal", "return"]
 
 const updating_operators: List<Text> = [
   "+=", "-=", "*=", "/=", "//=", "%=", "**=", "@=", "&=", "|=", "^=", ">>=", "<<=",
@@ -114,13 +118,25 @@ fn Script.assign_one(edit self, target: [Token]) {
 
   is_place = target is [_] | [_, :symbol(".") | :group(_, _), ..]
   name = if is_place { name_of(target[0]) } else { none }
-  variable = name else fail Unsupported { message: "expected a variable left of `=`" }
+  variable = name else fail Unsupported { message: "expected a variable to set" }
 
   if target.size == 1 { return @define(variable) }
 
   // `table["a"] = 1` makes a new version of `table` out of the old one.
   @evaluate(target)
   @change(variable)
+}
+
+// Handles the list after `del`.
+fn Script.delete(edit self, targets: [Token]) {
+  for target in split_at_commas(targets) {
+    if target is [:group(:round | :square, inner)] {
+      @delete(inner)
+    } else {
+      @evaluate(target)
+      @assign_one(target)
+    }
+  }
 }
 
 // Handles the list after `import`, such as `os.path, numpy as np`.
@@ -189,6 +205,15 @@ fn Script.run(edit self, tokens: [Token]) {
     [:word(word), ..] if opening_keywords.has(word) => fail unsupported("`{word}` within a line")
     [:word(_), .., :symbol(":")] => fail unsupported("a block within a line")
     _ if has_percent_command(tokens) => fail unsupported("a `%` command")
+    [:word("break" | "continue")] if @scope.is_in_loop => @actions.push(:jump)
+    [:word("break" | "continue"), ..] => {
+      fail Unsupported { message: "`break` and `continue` have to be by themselves, in a loop" }
+    }
+    [:word("del")] => fail Unsupported { message: "expected a variable to delete" }
+    [:word("del"), ..] => {
+      check_loops(tokens)
+      @delete(tokens[1..])
+    }
     [:word("import" | "from"), ..] => {
       at = tokens.find(:word("import")) else fail Unsupported { message: "expected `import`" }
       @import_names(tokens[at + 1..])
@@ -205,7 +230,7 @@ fn Script.run(edit self, tokens: [Token]) {
 pub fn of_code(code: Str) -> Usage {
   var usage = Usage {}, lines = 0, counted = 0
   statements = read_statements(code)
-  flatten(actions_of(nest(statements)), edit usage.effects, edit usage.steps)
+  flatten(actions_of(nest(statements), Scope {}), edit usage.effects, edit usage.steps)
 
   for statement in statements {
     if statement.tokens is [:word("from"), :word("__future__"), :word("import"), ..] {

@@ -83,7 +83,11 @@ test "a dotted name may be a submodule, unless it's the cell's own or begins wit
 
 test "a statement that can't be followed is rejected, at its line" {
   code = each(
-    "for a in b: c = a",
+    "for a: b",
+    "while: a",
+    "break",
+    "try: a",
+    "try: a\nelse: b",
     "if a: if b: c",
     "a; with b: c",
     "else: a",
@@ -92,7 +96,8 @@ test "a statement that can't be followed is rejected, at its line" {
     "with a as 1: b",
     "with: a",
     "def f(): pass",
-    "del a",
+    "del",
+    "del a + b",
     "match a:",
     "f((a := 1))",
     "from a import *",
@@ -202,4 +207,46 @@ test "each lambda that a variable may hold counts" {
   expect shown("f = lambda: a\nif 1: f = lambda: b\nelse: f = 0\nf()") == "b -> f"
   expect shown("f = lambda: a\nif 1: f = 0; f\nelse: f()") == "a -> f"
   expect shown("f = lambda: a\nif 1: a = 0; f()\nf()") == "a? -> f a?"
+}
+
+test "a loop only may set its variables, and what its body or `else` sets" {
+  expect shown("for a, (b, *c) in d: e = a + b") == "d -> a? b? c? e?"
+  expect shown("for a in a: pass\nelse: b = a") == "a -> a? b?"
+  expect shown("for a.b in c: break") == "c a -> a?"
+  expect shown("while True: a = 1\nelse: b = a\nb") == "a? b? -> a? b?"
+}
+
+test "its earlier passes excuse no read, but their lambdas are followed" {
+  expect shown("for x in xs: total += x") == "xs total -> x? total?"
+  expect shown("while not done: done = 1") == "done -> done?"
+  expect shown("f = 0\nwhile f: f = lambda: a") == "a -> f"
+  expect shown("f = 0\nwhile 1: f(); f = lambda: a; f = lambda: b") == "b -> f"
+  expect shown("f = 0\nwhile 1:\n f = lambda: a\n if 1: {each("break", "continue")}\n f = 0\nf")
+    == "a -> f"
+}
+
+test "a `try` surely sets what its `finally` does, and what every way through it does" {
+  expect shown("try: a = b = c = 1\nexcept E: a = b = d = 2\nexcept: a = d = 3\nelse: d = c")
+    == "E -> a b? c? d"
+  expect shown("try: a = 1\nfinally: b = 2") == "-> a b"
+}
+
+test "it can stop anywhere" {
+  expect shown("try: a = 1\nexcept: a") == "a? -> a?"
+  expect shown("try: a = 1\nexcept: a = 2\nfinally: a") == "a? -> a"
+  expect shown("try: 0\nexcept: a = 1\nelse: a") == "a -> a?"
+  expect shown("try: 0\nexcept E: a = 1\nexcept E: a") == "E a -> a?"
+  expect shown("try: 0\nexcept* E: a = 1\nexcept* E: a") == "E a? -> a?"
+  expect shown("try: f = lambda: a; f = 0\nexcept: pass\nf") == "f? a -> f?"
+  expect shown("try: f = lambda: a; f = 0\nexcept: f = 0\nf") == "-> f"
+}
+
+test "the name that an `except` binds is sure only inside it" {
+  expect shown("try: 0\nexcept (A, B) as e: e") == "A B -> e?"
+  expect shown("try: e = 0\nexcept A as e: e = 1\ne") == "A e? -> e?"
+}
+
+test "`del` reads and sets" {
+  expect shown("del a, (b[c], [d.e]),") == "a b c d -> a b d"
+  expect shown("f = lambda: a; del f; f") == "a -> f"
 }

@@ -8,8 +8,12 @@ fn keyword_of(clause: Clause) -> Str {
 
 // Whether a statement that began with `first` may go on from its clause `previous` to `next`.
 table can_go_on(first: Str, previous: Str, next: Str) -> Bool {
-  "if" | "if" or "elif" | "elif" or "else" => true
-  _    | _              | _                => false
+  "if"             | "if" or "elif"              | "elif" or "else" => true
+  "for" or "while" | "for" or "while"            | "else"           => true
+  "try"            | "try" or "except"           | "except"         => true
+  "try"            | "except"                    | "else"           => true
+  "try"            | "try" or "except" or "else" | "finally"        => true
+  _                | _                           | _                => false
 }
 
 // Returns the clauses of the first statement.
@@ -69,11 +73,105 @@ fn Script.run_if(edit self, clauses: [Clause]) {
       if keyword_of(clause) == "else" { expect_nothing(tokens) } else { @evaluate_whole(tokens) }
     })
 
-    branches.push(@set_aside(actions_of(clause.body)))
+    branches.push(@set_aside(actions_of(clause.body, @scope)))
   }
 
   if keyword_of(clauses[clauses.size - 1]) != "else" { branches.push(Map()) }
   @apply(one_of(branches))
+}
+
+// Returns the actions of an `else`, a `try` or a `finally`.
+fn Script.bare_clause(self, clause: Clause) -> List<Action> {
+  read_head(clause, expect_nothing)
+  actions_of(clause.body, @scope)
+}
+
+fn Script.run_loop(edit self, clauses: [Clause]) {
+  var pass = Script { scope: Scope { ..@scope, is_in_loop: true } }
+  read_head(clauses[0], tokens => {
+    if keyword_of(clauses[0]) == "while" { return pass.evaluate_whole(tokens) }
+
+    at = tokens.find(:word("in")) else 0
+    if at == 0 {
+      fail Unsupported { message: "expected variables and `in` after `for`" }
+    }
+
+    @evaluate_whole(tokens[at + 1..])
+    pass.assign(tokens[..at])
+  })
+
+  pass.run_block(clauses[0].body)
+  passes = effects_of_passes(pass.actions)
+
+  // Earlier passes may have left functions in variables, but don't count as having set any.
+  earlier =
+    passes.map((name, effect) => Action.set(name, Effect { ..effect, sets: :no, binds: :no }))
+  @actions.push(:aside(earlier + pass.actions))
+  @apply(passes)
+  if clauses is [_, last] { @apply(one_of([@set_aside(@bare_clause(last)), Map()])) }
+}
+
+// Adds an `except` clause, and returns what it does if it's the one that's taken.
+fn Script.run_handler(edit self, clause: Clause) -> Map<Text, Effect> {
+  var handler = Script { scope: @scope }, caught: Text? = none
+  is_grouped = clause.head is [_, :symbol("*"), ..]
+  read_head(clause, tokens => {
+    var kind = tokens[if is_grouped { 1 } else { 0 }..]
+    if tokens.has(:word("as")) {
+      [_, .., :word("as"), :word(name)] = kind
+        else fail Unsupported { message: "expected a name after `as`" }
+      handler.define(name)
+      caught = name
+      kind = kind[..kind.size - 2]
+    }
+
+    if not tokens.is_empty() { @evaluate_whole(kind) }
+  })
+
+  handler.run_block(clause.body)
+
+  // Several `except*` clauses may run, each after the last has ended or failed.
+  overlap = if is_grouped { effects_if_stopped(handler.actions) } else { Map() }
+  var effects = @set_aside(handler.actions)
+  @apply(overlap)
+  if caught is some(name) { effects[name] = Effect { sets: :maybe, binds: :maybe } }
+  effects
+}
+
+fn Script.run_try(edit self, clauses: [Clause]) {
+  if clauses.size == 1 {
+    fail Rejected {
+      offset: clauses[0].offset,
+      message: "expected `except` or `finally` below this, in the same cell",
+    }
+  }
+
+  var body = @bare_clause(clauses[0]), handlers = Script { scope: @scope }
+  var taken = List<Map<Text, Effect>>(), ending = List<Action>()
+  handlers.apply(effects_if_stopped(body))
+  for clause in clauses[1..] {
+    match keyword_of(clause) {
+      "except" => taken.push(handlers.run_handler(clause))
+      "else" => body.append(@bare_clause(clause))
+      else => ending = @bare_clause(clause)
+    }
+  }
+
+  start = @actions.size
+  var outcomes: List<Map<Text, Effect>> = [@set_aside(body)]
+  if not taken.is_empty() {
+    outcomes.push(effects_of(handlers.actions + as_actions(one_of(taken))))
+    @actions.push(:aside(handlers.actions))
+  }
+
+  // `finally` begins wherever the rest stopped, but the next statement only after it has ended.
+  ended = effects_of(ending)
+  if not ending.is_empty() {
+    @actions.push(:aside(as_actions(effects_if_stopped(@actions[start..])) + ending))
+  }
+
+  @apply(one_of(outcomes))
+  @apply(ended)
 }
 
 // Handles the list after `with`, such as `open(a) as b, lock`.
@@ -97,6 +195,8 @@ fn Script.run_block(edit self, block: [Clause]) {
     match keyword {
       "" => @run(first.head) catch e { fail Rejected { offset: first.offset, message: e.message } }
       "if" => @run_if(clauses)
+      "for" | "while" => @run_loop(clauses)
+      "try" => @run_try(clauses)
       "with" => {
         read_head(first, tokens => @enter(tokens))
         @run_block(first.body)
@@ -110,8 +210,8 @@ fn Script.run_block(edit self, block: [Clause]) {
   }
 }
 
-fn actions_of(block: [Clause]) -> List<Action> {
-  var script = Script {}
+fn actions_of(block: [Clause], scope: Scope) -> List<Action> {
+  var script = Script { scope }
   script.run_block(block)
   script.actions
 }

@@ -197,9 +197,9 @@ assert tried > 1.5 * CASES, "too few of the cells were Python"
 
 # Each of these is Python, but what it sets can't be followed.
 for code in [
-    "while a: b = 1", "for a in b: pass", "class a: pass", "def a(): pass",
-    "async def a(): pass", "@a\ndef b(): pass", "try: a = 1\nfinally: pass", "match a:\n case b: pass",
-    "a = 1; del a", "global a", "a = [(b := c) for c in d]", "f'{(a := 1)}'", "from a import *",
+    "class a: pass", "def a(): pass",
+    "async def a(): pass", "@a\ndef b(): pass", "match a:\n case b: pass",
+    "global a", "a = [(b := c) for c in d]", "f'{(a := 1)}'", "from a import *",
     "[0 for a.b in c]", "a: lambda: 0 = b",
 ]:
     compile(code, "cell", "exec")
