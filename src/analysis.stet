@@ -6,7 +6,7 @@ import ./lambdas { find_uses, is_used }
 import ./links { Link, Summary }
 import ./meaning { happens, is_required }
 import ./notebook { Cell, Notebook, Unreadable, byte_order_mark }
-import ./usage { Usage }
+import ./usage { Usage, stray_decorator }
 
 pub data Analysis {
   cells: List<Summary>,
@@ -90,6 +90,23 @@ fn code_of(cell: Cell) -> Code {
   Code { counter: cell.counter, used: usage_of(cell.code, cell.line) }
 }
 
+// Refuses a decorator that's cut off from a definition, or that a move could put above one.
+fn check_decorators(book: Notebook, definitions: Definitions) {
+  if not definitions.cells.any(code => code.used.begins_with_definition) { return }
+
+  if definitions.header.last_decorator is some(offset) {
+    fail Unreadable {
+      line: line_at(book.header.trim_prefix(byte_order_mark), 1, offset),
+      message: stray_decorator,
+    }
+  }
+
+  for index, cell in book.cells {
+    offset = definitions.cells[index].used.last_decorator else continue
+    fail Unreadable { line: line_at(cell.code, cell.line, offset), message: stray_decorator }
+  }
+}
+
 fn summarize(counter: Size?, used: Usage, held: Held) -> Summary {
   claim sums_up(result, counter, used, held)
 
@@ -110,6 +127,7 @@ pub fn analyze(book: Notebook) -> Analysis {
 
   header = usage_of(book.header.trim_prefix(byte_order_mark), 1)
   definitions = Definitions(header, book.cells.map(code_of))
+  check_decorators(book, definitions)
 
   // The header stays at the top, so every cell can count on what it defines.
   top = summarize(none, definitions.header, Held { definitions, cell: none })

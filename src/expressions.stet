@@ -37,7 +37,7 @@ pub fn dotted_names(tokens: [Token]) -> List<Text> {
   names
 }
 
-fn variable_of(name: Str) -> Str { name.cut('.').0 }
+pub fn variable_of(name: Str) -> Str { name.cut('.').0 }
 
 // Returns the position of the first token from `start` on that passes `is_wanted`, or else the end.
 fn find_from(tokens: [Token], start: Size, is_wanted: fn(Token) -> Bool) -> Size {

@@ -181,6 +181,34 @@ test "a read comes after each cell that may have set its variable" with scenario
   )
 }
 
+test "names that are surely set, or are a function's own, move nothing" with scenarios {
+  cells: List<Str> = [
+    "# %% [4]\ndef unused(i):\n    mode = i\n    return mode + never_defined\n",
+    "# %% [3]\ntry:\n    import ujson as json\nexcept ImportError:\n    import json\n",
+    "if len(\"ab\") > 2:\n    mode = \"long\"\nelif len(\"ab\") > 1:\n    mode = \"short\"\nelse:\n    mode = \"tiny\"\n",
+    "# %% [5]\nfor i in range(3): print(i, mode, json.dumps(i))\n",
+    "# %% [2]\nfor i in range(2):\n    print(i)\n",
+    "# %% [1]\ni = mode = json = None\n",
+  ]
+  with_tool(() => expect_order(cells, [0, 1, 2, 3, 4, 5]))
+}
+
+test "what can't be followed is refused, however deep it lies" with scenarios {
+  input = "# %% [1]\ncount = 0\n# %% [2]\nif count == 0:\n    def bump():\n        global count\n        count += 1\n"
+  with_tool(() => {
+    expect run_command("", input: input) == refusal("line 6: `global` isn't supported")
+  })
+}
+
+test "a decorator can't be cut off from its function" with scenarios {
+  message = "line 2: expected `def` or `class` below this decorator, in the same block and cell"
+  input = each("# %% [1]\n@id\n# %% [2]\n", "\n@id\n# %% [2]\n@id\n", "if 1:\n  @id\n# %% [1]\n")
+  with_tool(() => {
+    expect run_command("", input: input + "def f(): pass\n") == refusal(message)
+    expect_order(["# %% [1]\n@id\n", "# %% [2]\na = 1\n"], [0, 1])  // As before there were blocks.
+  })
+}
+
 test "a clause can't be in the next cell" with scenarios {
   opening = each("if 1: pass", "for a in '': pass", "try: pass\nexcept: pass")
   line = opening.count("\n") + 4

@@ -9,25 +9,33 @@ import ./expressions {
   dotted_names, find_outside_lambdas, name_of, names_read, split_at_commas, split_lambda,
   without_parentheses,
 }
+import ./scopes { outside_function }
 import ./tokens { Rejected, Token, read_statements }
 
-part usage_blocks
+part usage_blocks, usage_functions
 
 // `effects` has what the steps have done by their end, to each name that they may set.
 pub data Usage {
   steps: List<Step> = [],
   effects: Map<Text, Effect> = Map(),
   future_imports: List<Int> = [],  // How many lines come before each `from __future__ import`.
+
+  // A decorator at the end of one cell would apply to a definition at the start of the next.
+  last_decorator: Size? = none,
+  begins_with_definition: Bool = false,
 }
 
+// Whose variables a block binds.
+type Owner = notebook | function
+
 // What's around a block.
-type Scope { is_in_loop: Bool = false }
+type Scope { owner: Owner = :notebook, is_in_loop: Bool = false }
 
 // The actions of a block that's being read.
 type Script { scope: Scope, actions: List<Action> = [] }
 
-// What these statements set can depend on the data, or on when they're called.
-const unsupported_keywords: List<Text> = ["async", "global", "nonlocal", "return"]
+// These begin statements that can't be followed.
+const unsupported_keywords: List<Text> = ["async", "global", "nonlocal"]
 
 const updating_operators: List<Text> = [
   "+=", "-=", "*=", "/=", "//=", "%=", "**=", "@=", "&=", "|=", "^=", ">>=", "<<=",
@@ -169,8 +177,9 @@ fn Script.run_assignment(edit self, tokens: [Token]) {
     fail unsupported("a lambda as a type")
   }
 
-  // `a: Type` alone neither reads `a` nor sets it.
+  // `a: Type` alone neither reads `a` nor sets it, but it does make it a function's own.
   if targets.is_empty() and value is [first, :symbol(":"), ..] and is_lone_name(first) {
+    if @scope.owner is :function and first is :word(name) { @define(name) }
     return @evaluate(value[2..])
   }
 
@@ -209,6 +218,14 @@ fn Script.run(edit self, tokens: [Token]) {
     [:word("break" | "continue"), ..] => {
       fail Unsupported { message: "`break` and `continue` have to be by themselves, in a loop" }
     }
+    [:word("return"), ..] => {
+      if @scope.owner is not :function {
+        fail Unsupported { message: "`return` is outside a function" }
+      }
+
+      check_loops(tokens)
+      if tokens.size > 1 { @evaluate_whole(tokens[1..]) }
+    }
     [:word("del")] => fail Unsupported { message: "expected a variable to delete" }
     [:word("del"), ..] => {
       check_loops(tokens)
@@ -230,7 +247,12 @@ fn Script.run(edit self, tokens: [Token]) {
 pub fn of_code(code: Str) -> Usage {
   var usage = Usage {}, lines = 0, counted = 0
   statements = read_statements(code)
-  flatten(actions_of(nest(statements), Scope {}), edit usage.effects, edit usage.steps)
+  clauses = nest(statements)
+  var script = Script { scope: Scope {} }
+  script.run_statements(clauses)
+  flatten(script.actions, edit usage.effects, edit usage.steps)
+  usage.begins_with_definition = begins_with_definition(clauses)
+  if clauses.last() is some(last) and is_decorator(last) { usage.last_decorator = last.offset }
 
   for statement in statements {
     if statement.tokens is [:word("from"), :word("__future__"), :word("import"), ..] {

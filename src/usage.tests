@@ -95,7 +95,13 @@ test "a statement that can't be followed is rejected, at its line" {
     "if (a := 1): b",
     "with a as 1: b",
     "with: a",
-    "def f(): pass",
+    "def f[T](): pass",
+    "def f(a: lambda: 0): pass",
+    "def f() -> lambda: 0: pass",
+    "def f(a=(b := 1)): pass",
+    "def f(): nonlocal a",
+    "async def f(): pass",
+    "return a",
     "del",
     "del a + b",
     "match a:",
@@ -249,4 +255,35 @@ test "the name that an `except` binds is sure only inside it" {
 test "`del` reads and sets" {
   expect shown("del a, (b[c], [d.e]),") == "a b c d -> a b d"
   expect shown("f = lambda: a; del f; f") == "a -> f"
+}
+
+test "a `def` reads its decorators, defaults and types at once, and its body where it's read" {
+  code = "@a(b)\ndef f(p, /, q: c = lambda r, s=d: r, *t: e, u=p, **v) -> g:\n  return p, q, t, u, v, h\n"
+  expect shown(code) == "a b c d e p g -> f"
+  expect shown(code + "f") == "a b c d e p g h -> f"
+  expect shown(code + "h = 0; f") == "a b c d e p g -> f h"
+}
+
+test "a name that a function binds anywhere is its own" {
+  binds = each(
+    "a = 1",
+    "a += 1",
+    "a: 0",
+    "del a",
+    "import a.b",
+    "for a in '': pass",
+    "with 0 as a: pass",
+    "def a(): pass",
+    "try: 0\n  except 0 as a: 0",
+  )
+  expect reads("def f():\n  a.b\n  {binds}\nf()").is_empty()
+}
+
+test "the outside names of a function inside it are its own outside names" {
+  expect shown("def f(a):\n  def g(b=c): return a, b, d, e\n  e = lambda: b\nf()") == "c d b -> f"
+}
+
+test "a function isn't in the loop that's around it" {
+  expect of_code("while 1:\n  def f(): break") fails Rejected { offset: 9, .. }
+  expect of_code("while 1: 0\nelse: break") fails Rejected { offset: 11, .. }
 }

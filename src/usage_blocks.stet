@@ -186,7 +186,7 @@ fn Script.enter(edit self, list: [Token]) {
   }
 }
 
-fn Script.run_block(edit self, block: [Clause]) {
+fn Script.run_statements(edit self, block: [Clause]) {
   var rest = block
   while rest.first() is some(first) {
     clauses = first_statement(rest)
@@ -197,6 +197,7 @@ fn Script.run_block(edit self, block: [Clause]) {
       "if" => @run_if(clauses)
       "for" | "while" => @run_loop(clauses)
       "try" => @run_try(clauses)
+      "def" => @run_def(first)
       "with" => {
         read_head(first, tokens => @enter(tokens))
         @run_block(first.body)
@@ -206,6 +207,17 @@ fn Script.run_block(edit self, block: [Clause]) {
         message: "`{keyword}` doesn't continue a statement in this cell",
       }
       else => fail Rejected { offset: first.offset, message: unsupported("`{keyword}`").message }
+    }
+  }
+}
+
+// Runs the body of a clause.
+fn Script.run_block(edit self, block: [Clause]) {
+  @run_statements(block)
+  for at, clause in block {
+    is_applied = block.get(at + 1) is some(next) and (is_decorator(next) or is_definition(next))
+    if is_decorator(clause) and not is_applied {
+      fail Rejected { offset: clause.offset, message: stray_decorator }
     }
   }
 }
