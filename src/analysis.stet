@@ -2,6 +2,7 @@
 import scan
 import ./builtins
 import ./definitions { Code, Definitions, Held }
+import ./effects { Access, Use }
 import ./lambdas { find_uses, is_used }
 import ./links { Link, Summary }
 import ./meaning { happens, is_required }
@@ -23,17 +24,32 @@ spec fn is_code_of(code: Code, cell: Cell) -> Bool {
     and identical(code.used, used)
 }
 
-// Whether the summary has the counter and what the code sets, and all that it reads, whether itself
-// or through the functions that variables hold for it.
+// Whether the code uses the name in any way before it has surely set it.
+spec fn is_read(used: Usage, held: Held, name: Text) -> Bool {
+  any access: Access { is_used(used.steps, held, Use { name, access }, :maybe) }
+}
+
+// Whether it gets the name where it can't have set it.
+spec fn is_wanted(used: Usage, held: Held, name: Text) -> Bool {
+  is_used(used.steps, held, Use { name, access: :get }, :no)
+}
+
+// Whether it may set the name, or reads a function that changes it.
+spec fn is_written(used: Usage, held: Held, name: Text) -> Bool {
+  used.effects.has(name) or is_used(used.steps, held, Use { name, access: :change }, :surely)
+}
+
+// Whether the summary has the counter, and all that the code reads and sets, whether itself or
+// through the functions that variables hold for it.
 spec fn sums_up(summary: Summary, counter: Size?, used: Usage, held: Held) -> Bool {
   opaque
   summary.counter == counter and every name: Text {
-    summary.reads.has(name) == is_used(used.steps, held, name, :maybe)
+    summary.reads.has(name) == is_read(used, held, name)
       and summary.excused.has(name)
-        == (summary.reads.has(name) and not is_used(used.steps, held, name, :no))
-      and summary.writes.has(name) == used.effects.has(name)
+        == (is_read(used, held, name) and not is_wanted(used, held, name))
+      and summary.writes.has(name) == is_written(used, held, name)
       and summary.unsure.has(name)
-        == (summary.writes.has(name) and used.effects.get(name)?.sets is not some(:surely))
+        == (is_written(used, held, name) and used.effects.get(name)?.sets is not some(:surely))
   }
 }
 
@@ -52,9 +68,10 @@ pub spec fn Analysis.describes(self, book: Notebook) -> Bool {
     and usage.of_code(book.header.trim_prefix(byte_order_mark)) returns header
     and identical(@definitions.header, header)
     and every name: Text {
-      @given.has(name) == (header.effects.has(name) or builtins.names.has(name))
+      top = Held { definitions: @definitions, cell: none }
+      @given.has(name) == (is_written(@definitions.header, top, name) or builtins.names.has(name))
         and @missing_in_header.has(name)
-          == (is_used(header.steps, Held { definitions: @definitions, cell: none }, name, :no)
+          == (is_wanted(@definitions.header, top, name)
             and not builtins.names.has(name)
             and not name.has('.'))
     }
@@ -111,14 +128,15 @@ fn summarize(counter: Size?, used: Usage, held: Held) -> Summary {
   claim sums_up(result, counter, used, held)
 
   uses = find_uses(used.steps, held)
-  names = uses.keys().filter(name => uses[name] is not :surely)
-  writes = used.effects.keys()
+  names = uses.filter_map((use, chance) => if chance is :surely { none } else { copy use.name })
+  changed = uses.filter_map((use, _) => if use.access is :change { copy use.name } else { none })
+  writes = used.effects.keys() + changed.filter(name => not used.effects.has(name))
   Summary {
     counter,
     reads: Set.of(names.sorted_by(name => name.has('.'))),  // Variables are reported first.
     writes,
     unsure: Set.of(writes.filter(name => used.effects.get(name)?.sets is not some(:surely))),
-    excused: Set.of(names.filter(name => uses[name] is :maybe)),
+    excused: Set.of(names.filter(name => uses.get(Use { name }) is not some(:no))),
   }
 }
 

@@ -1,5 +1,6 @@
 // Finds the functions that a variable may have held when a cell began to run.
 import ./builtins
+import ./effects { Use }
 import ./usage { Usage }
 
 pub data Code { counter: Size?, used: Usage }
@@ -15,7 +16,7 @@ spec fn replaces(cells: [Code], cell: Int, name: Str) -> Bool {
 }
 
 // Whether the code may leave a function in `name` that has `inner` in its body.
-spec fn leaves(used: Usage, name: Str, inner: Text) -> Bool {
+spec fn leaves(used: Usage, name: Str, inner: Use) -> Bool {
   used.effects.get(name) is some(effect) and effect.body.has(inner)
 }
 
@@ -144,7 +145,7 @@ spec fn Definitions.precedes(self, reader: Size, name: Str, a: Int, b: Int) -> B
 
 // Whether `name` may hold a function with `inner` in its body when `reader` begins: one that a cell
 // or the header left there, and that no cell has surely replaced since.
-spec fn Definitions.holds(self, reader: Size, name: Str, inner: Text) -> Bool {
+spec fn Definitions.holds(self, reader: Size, name: Str, inner: Use) -> Bool {
   opaque
   (any cell in 0..@cells.size {
     defines(@cells, cell, name)
@@ -169,10 +170,10 @@ fn Definitions.preceding(self, reader: Size, name: Str) -> [Size] {
   if is_known { earlier } else { @above(reader, name) }
 }
 
-fn Definitions.body(self, reader: Size, name: Str) -> Set<Text> {
-  claim every inner: Text { result.has(inner) == @holds(reader, name, inner) }
+fn Definitions.body(self, reader: Size, name: Str) -> Set<Use> {
+  claim every inner: Use { result.has(inner) == @holds(reader, name, inner) }
 
-  var body = Set<Text>()
+  var body = Set<Use>()
   if not @functions.has(name) { return body }
 
   for _, cell in reverse @preceding(reader, name) {
@@ -189,13 +190,13 @@ fn Definitions.body(self, reader: Size, name: Str) -> Set<Text> {
 pub data Held { definitions: read Definitions, cell: Size? }
   where cell is not some(index) or index < definitions.cells.size
 
-pub spec fn Held.holds(self, name: Str, inner: Text) -> Bool {
+pub spec fn Held.holds(self, name: Str, inner: Use) -> Bool {
   @cell is some(reader) and @definitions.holds(reader, name, inner)
 }
 
-// The outside names in the body of each function that `name` may hold.
-pub fn Held.body(self, name: Str) -> Set<Text> {
-  claim every inner: Text { result.has(inner) == @holds(name, inner) }
+// The outside uses in the body of each function that `name` may hold.
+pub fn Held.body(self, name: Str) -> Set<Use> {
+  claim every inner: Use { result.has(inner) == @holds(name, inner) }
 
   if @cell is some(reader) { @definitions.body(reader, name) } else { Set() }
 }

@@ -16,14 +16,18 @@ fn blend(a: Chance, b: Chance) -> Chance {
   if a == b { a } else { :maybe }
 }
 
+// Code that changes a variable, as `a[0] = 1` does, gets it first.
+pub type Access = get | change
+pub data Use { name: Text, access: Access = :get }
+
 // What some code does to one variable.
 pub data Effect {
-  sets: Chance = :no,       // That it binds it, or makes a new version, as `a[0] = 1` does.
-  binds: Chance = :no,      // That it gives it another value.
-  body: Set<Text> = Set(),  // The outside names in each function that it may leave there.
+  sets: Chance = :no,      // That it binds it, or makes a new version, as `a[0] = 1` does.
+  binds: Chance = :no,     // That it gives it another value.
+  body: Set<Use> = Set(),  // The outside uses of each function that it may leave there.
 }
 
-pub fn binding(body: [Text] = []) -> Effect {
+pub fn binding(body: [Use] = []) -> Effect {
   Effect { sets: :surely, binds: :surely, body: Set.of(body) }
 }
 
@@ -42,7 +46,7 @@ fn Effect.allow(edit self, other: Effect) {
 // `import a.b` adds to the package `a`, and a later `import a.c` doesn't undo that. So it sets
 // `a.b` as well as `a`, and code that uses `a.b` gets both of those names.
 pub type Action =
-  | get(Text)
+  | use(Use)
   | set(Text, Effect)
   | aside(List<Action>)  // Only the actions in it see what it sets. Those after it sum that up.
   | jump                 // A `break` or a `continue`.
@@ -102,14 +106,14 @@ pub fn as_actions(effects: Map<Text, Effect>) -> List<Action> {
 }
 
 // A `put` has all that the code has done to the variable on the way to the steps after it.
-pub type Step = get(Text) | put(Text, Effect)
+pub type Step = use(Use) | put(Text, Effect)
 
 // Adds the steps for the actions. `effects` has what's been done on the way to them, and then to
 // their end.
 pub fn flatten(actions: [Action], edit effects: Map<Text, Effect>, edit steps: List<Step>) {
   for action in actions {
     match action {
-      :get(name) => steps.push(:get(name))
+      :use(use) => steps.push(:use(use))
       :set(name, next) => {
         edit effect = effects.get_or_insert(name, Effect {})
         effect.follow_with(next)

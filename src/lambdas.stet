@@ -1,6 +1,6 @@
 // Follows a read of a variable into each function that it may hold, and from those into the next.
 import ./definitions { Held }
-import ./effects { Chance, Effect, Step }
+import ./effects { Access, Chance, Effect, Step, Use }
 
 // What the cell has done to `name` on the way to the end of the steps, if anything.
 spec fn effect_after(steps: [Step], name: Str) -> Effect? {
@@ -19,95 +19,95 @@ spec fn chance_after(steps: [Step], name: Str) -> Chance {
 
 // Whether `name` may then hold a function that has `inner` in its body: one of the cell's own, or
 // else what it held when the cell began.
-spec fn holds(steps: [Step], held: Held, name: Str, inner: Text) -> Bool {
+spec fn holds(steps: [Step], held: Held, name: Str, inner: Use) -> Bool {
   effect = effect_after(steps, name) else return held.holds(name, inner)
   effect.body.has(inner) or (effect.binds is not :surely and held.holds(name, inner))
 }
 
-// Whether the last of the steps gets `name`, by way of `depth` functions.
-spec fn reaches(steps: [Step], held: Held, depth: Int, name: Text) -> Bool {
-  if depth <= 0 { return steps.last() is some(:get(first)) and first == name }
-  any caller: Text {
-    reaches(steps, held, depth - 1, caller) and holds(steps, held, caller, name)
+// Whether the last of the steps makes `use`, by way of `depth` functions.
+spec fn reaches(steps: [Step], held: Held, depth: Int, use: Use) -> Bool {
+  if depth <= 0 { return steps.last() is some(:use(first)) and first == use }
+  any caller: Use {
+    reaches(steps, held, depth - 1, caller) and holds(steps, held, caller.name, use)
   }
 }
 
 spec data Depth { count: Int }
 
-spec fn is_reached(steps: [Step], held: Held, name: Text) -> Bool {
-  steps.last() is some(:get(_)) and any depth: Depth { reaches(steps, held, depth.count, name) }
+spec fn is_reached(steps: [Step], held: Held, use: Use) -> Bool {
+  steps.last() is some(:use(_)) and any depth: Depth { reaches(steps, held, depth.count, use) }
 }
 
-// Whether a step gets `name`, itself or through functions, where it's no surer than `limit` that
-// the cell has set it.
-pub spec fn is_used(steps: [Step], held: Held, name: Text, limit: Chance) -> Bool {
+// Whether a step makes `use`, itself or through functions, where it's no surer than `limit` that
+// the cell has set its name.
+pub spec fn is_used(steps: [Step], held: Held, use: Use, limit: Chance) -> Bool {
   steps.size > 0
-    and (is_used(steps[..steps.size - 1], held, name, limit)
-      or (is_reached(steps, held, name) and chance_after(steps, name).rank <= limit.rank))
+    and (is_used(steps[..steps.size - 1], held, use, limit)
+      or (is_reached(steps, held, use) and chance_after(steps, use.name).rank <= limit.rank))
 }
 
-// Whether `names` has all that's in the functions that they hold.
-spec fn is_closed(steps: [Step], held: Held, names: Set<Text>) -> Bool {
-  every name in names {
-    every next: Text {
-      if holds(steps, held, name, next) { names.has(next) }
+// Whether `uses` has all that's in the functions that they hold.
+spec fn is_closed(steps: [Step], held: Held, uses: Set<Use>) -> Bool {
+  every use in uses {
+    every next: Use {
+      if holds(steps, held, use.name, next) { uses.has(next) }
     }
   }
 }
 
 // `effects` has what the cell itself has done by then.
-fn body_of(name: Str, held: Held, effects: Map<Text, Effect>) -> Set<Text> {
+fn body_of(name: Str, held: Held, effects: Map<Text, Effect>) -> Set<Use> {
   effect = effects.get(name) else return held.body(name)
   if effect.binds is :surely { effect.body } else { effect.body.union(held.body(name)) }
 }
 
-// Marks each name that a read of `first` leads to as `followed`, and returns those that are new.
+// Marks each use that `first` leads to as `followed`, and returns those that are new.
 fn follow(
-  first: Text,
+  first: Use,
   held: Held,
   effects: Map<Text, Effect>,
-  edit followed: Set<Text>,
+  edit followed: Set<Use>,
   steps: ProofOnly<[Step]>,
-) -> List<Text> {
-  proved require steps.last() is some(:get(got)) and got == first
+) -> List<Use> {
+  proved require steps.last() is some(:use(got)) and got == first
   proved require is_closed(steps, held, followed)
   proved require every name: Text { identical(effects.get(name), effect_after(steps, name)) }
 
   claim is_closed(steps, held, followed)
-  claim every name: Text {
-    followed.has(name) == ((old followed).has(name) or result.has(name))
+  claim every use: Use {
+    followed.has(use) == ((old followed).has(use) or result.has(use))
   }
 
-  claim every name in result { is_reached(steps, held, name) }
-  claim every name: Text {
-    if is_reached(steps, held, name) { followed.has(name) }
+  claim every use in result { is_reached(steps, held, use) }
+  claim every use: Use {
+    if is_reached(steps, held, use) { followed.has(use) }
   }
 
-  var found = List<Text>(), waiting: List<Text> = [first]
+  var found = List<Use>(), waiting: List<Use> = [first]
   prove reaches(steps, held, Depth { count: 0 }.count, first)
-  while waiting.pop() is some(name) {
+  while waiting.pop() is some(use) {
     invariant followed.has(first) or waiting.has(first)
     invariant every each in waiting { is_reached(steps, held, each) }
     invariant every each in found { is_reached(steps, held, each) }
-    invariant every each: Text {
+    invariant every each: Use {
       followed.has(each) == ((old followed).has(each) or found.has(each))
     }
 
     invariant every each in followed {
-      every next: Text {
-        if holds(steps, held, each, next) { followed.has(next) or waiting.has(next) }
+      every next: Use {
+        if holds(steps, held, each.name, next) { followed.has(next) or waiting.has(next) }
       }
     }
 
-    if not followed.add(name) { continue }
-    proof body_is_reached(steps, held, name)
-    waiting.append(body_of(name, held, effects).keys().reversed())
-    found.push(name)
+    if not followed.add(use) { continue }
+    proof body_is_reached(steps, held, use)
+    waiting.append(body_of(use.name, held, effects).keys().reversed())
+    found.push(use)
   }
 
   prove every depth: Depth {
-    every name: Text {
-      if reaches(steps, held, depth.count, name) { followed.has(name) }
+    every use: Use {
+      if reaches(steps, held, depth.count, use) { followed.has(use) }
     }
   } by {
     closed_has_all(steps, held, followed, depth.count)
@@ -117,47 +117,47 @@ fn follow(
 }
 
 // Whether reading `name` again could find something new, once it has `effect` in place of `before`.
-fn is_stale(name: Str, before: Effect, effect: Effect, followed: Set<Text>) -> Bool {
+fn is_stale(name: Str, before: Effect, effect: Effect, followed: Set<Use>) -> Bool {
   (effect.sets.rank < before.sets.rank
       or effect.binds.rank < before.binds.rank
       or not followed.has_all(effect.body))
-    and followed.has(name)
+    and Access.all.any(access => followed.has(Use { name, access }))
 }
 
-// Returns the names that the steps get, each with the least chance that they had set it by then.
-pub fn find_uses(steps: [Step], held: Held) -> Map<Text, Chance> {
-  claim every name: Text, limit: Chance {
-    (result.get(name) is some(least) and least.rank <= limit.rank)
-      == is_used(steps, held, name, limit)
+// Returns the uses that the steps make, each with the least chance that they had set its name.
+pub fn find_uses(steps: [Step], held: Held) -> Map<Use, Chance> {
+  claim every use: Use, limit: Chance {
+    (result.get(use) is some(least) and least.rank <= limit.rank)
+      == is_used(steps, held, use, limit)
   }
 
-  var uses = Map<Text, Chance>(), effects = Map<Text, Effect>()
-  var followed = Set<Text>()  // Reading one of these again would find nothing new.
+  var uses = Map<Use, Chance>(), effects = Map<Text, Effect>()
+  var followed = Set<Use>()  // Making one of these again would find nothing new.
   for at, step in steps {
     invariant every name: Text {
       identical(effects.get(name), effect_after(steps[..at], name))
     }
 
     invariant is_closed(steps[..at], held, followed)
-    invariant every name in followed {
-      uses.get(name) is some(least) and least.rank <= chance_after(steps[..at], name).rank
+    invariant every use in followed {
+      uses.get(use) is some(least) and least.rank <= chance_after(steps[..at], use.name).rank
     }
 
-    invariant every name: Text, limit: Chance {
-      (uses.get(name) is some(least) and least.rank <= limit.rank)
-        == is_used(steps[..at], held, name, limit)
+    invariant every use: Use, limit: Chance {
+      (uses.get(use) is some(least) and least.rank <= limit.rank)
+        == is_used(steps[..at], held, use, limit)
     }
 
     match step {
-      :get(first) => for name in follow(
+      :use(first) => for use in follow(
         first,
         held,
         effects,
         edit followed,
         proof_only(steps[..at + 1]),
       ) {
-        chance = effects.get(name)?.sets else :no
-        edit least = uses.get_or_insert(name, chance)
+        chance = effects.get(use.name)?.sets else :no
+        edit least = uses.get_or_insert(use, chance)
         if chance.rank < least.rank { least = chance }
       }
       :put(name, effect) => {
@@ -171,32 +171,32 @@ pub fn find_uses(steps: [Step], held: Held) -> Map<Text, Chance> {
   uses
 }
 
-proof fn closed_has_all(steps: [Step], held: Held, names: Set<Text>, depth: Int) {
-  require is_closed(steps, held, names)
-  require steps.last() is some(:get(first)) and names.has(first)
-  claim every name: Text {
-    if reaches(steps, held, depth, name) { names.has(name) }
+proof fn closed_has_all(steps: [Step], held: Held, uses: Set<Use>, depth: Int) {
+  require is_closed(steps, held, uses)
+  require steps.last() is some(:use(first)) and uses.has(first)
+  claim every use: Use {
+    if reaches(steps, held, depth, use) { uses.has(use) }
   }
 
-  if depth > 0 { closed_has_all(steps, held, names, depth - 1) }
+  if depth > 0 { closed_has_all(steps, held, uses, depth - 1) }
 }
 
-proof fn body_is_reached(steps: [Step], held: Held, name: Text) {
-  require is_reached(steps, held, name)
-  claim every next: Text {
-    if holds(steps, held, name, next) { is_reached(steps, held, next) }
+proof fn body_is_reached(steps: [Step], held: Held, use: Use) {
+  require is_reached(steps, held, use)
+  claim every next: Use {
+    if holds(steps, held, use.name, next) { is_reached(steps, held, next) }
   }
 
   prove every depth: Depth {
-    if reaches(steps, held, depth.count, name) {
-      every next: Text {
-        if holds(steps, held, name, next) { is_reached(steps, held, next) }
+    if reaches(steps, held, depth.count, use) {
+      every next: Use {
+        if holds(steps, held, use.name, next) { is_reached(steps, held, next) }
       }
     }
   } by {
     spec deeper = Depth { count: max(depth.count, 0) + 1 }
-    prove every next: Text {
-      if holds(steps, held, name, next) { reaches(steps, held, deeper.count, next) }
+    prove every next: Use {
+      if holds(steps, held, use.name, next) { reaches(steps, held, deeper.count, next) }
     }
   }
 }

@@ -181,6 +181,16 @@ test "a read comes after each cell that may have set its variable" with scenario
   )
 }
 
+test "a change that a function makes stays above those who saw it" with scenarios {
+  cells: List<Str> = [
+    "# %% [1]\nrows = []\ndef add(x):\n    y = x * k\n    rows.append(y)\ndef add_all(xs):\n    for x in xs:\n        add(x)\n",
+    "# %% [4]\nprint(rows)\n",
+    "# %% [3]\nadd_all([1, 2])\n",
+    "# %% [2]\nk = len(rows) + 2\n",
+  ]
+  with_tool(() => expect_order(cells, [0, 3, 2, 1]))
+}
+
 test "names that are surely set, or are a function's own, move nothing" with scenarios {
   cells: List<Str> = [
     "# %% [4]\ndef unused(i):\n    mode = i\n    return mode + never_defined\n",

@@ -1,12 +1,12 @@
 // Tells the names that are a function's own from the notebook's.
-import ./effects { Action, effects_if_stopped }
+import ./effects { Action, Use, effects_if_stopped }
 import ./expressions { variable_of }
 
 // Adds all that the actions use, and all that the functions that they define do.
-fn add_uses(edit uses: Set<Text>, actions: [Action]) {
+fn add_uses(edit uses: Set<Use>, actions: [Action]) {
   for action in actions {
     match action {
-      :get(name) => uses.add(name)
+      :use(use) => uses.add(use)
       :set(_, effect) => uses.add_all(effect.body)
       :aside(inner) => add_uses(edit uses, inner)
       :jump => {}
@@ -14,11 +14,11 @@ fn add_uses(edit uses: Set<Text>, actions: [Action]) {
   }
 }
 
-// Returns the outside names in a function's body. As in Python, a name that it binds anywhere is
-// its own everywhere.
-pub fn outside_function(body: [Action]) -> List<Text> {
-  var uses = Set<Text>()
+// Returns what a function's body does with outside names. As in Python, a name that it binds
+// anywhere is its own everywhere.
+pub fn outside_function(body: [Action]) -> List<Use> {
+  var uses = Set<Use>()
   add_uses(edit uses, body)
   effects = effects_if_stopped(body)
-  uses.keys().filter(name => effects.get(variable_of(name))?.binds is none | some(:no))
+  uses.keys().filter(use => effects.get(variable_of(use.name))?.binds is none | some(:no))
 }

@@ -2,7 +2,7 @@
 import ./blocks { Clause, nest, opening_keywords }
 import ./calls { changed_variable }
 import ./effects {
-  Action, Effect, Step, as_actions, binding, effects_if_stopped, effects_of, effects_of_passes,
+  Action, Effect, Step, Use, as_actions, binding, effects_if_stopped, effects_of, effects_of_passes,
   flatten, one_of,
 }
 import ./expressions {
@@ -99,14 +99,17 @@ fn check_loops(tokens: [Token]) {
 }
 
 fn Script.get(edit self, names: [Text]) {
-  for name in names { @actions.push(:get(name)) }
+  for name in names { @actions.push(:use(Use { name })) }
 }
 
 fn Script.evaluate(edit self, expression: [Token]) { @get(names_read(expression)) }
 
-fn Script.change(edit self, name: Str) { @actions.push(:set(name, Effect { sets: :surely })) }
+fn Script.change(edit self, name: Str) {
+  @actions.push(:use(Use { name, access: :change }))
+  @actions.push(:set(name, Effect { sets: :surely }))
+}
 
-fn Script.define(edit self, name: Str, body: [Text] = []) {
+fn Script.define(edit self, name: Str, body: [Use] = []) {
   @actions.push(:set(name, binding(body)))
 }
 
@@ -197,7 +200,7 @@ fn Script.run_assignment(edit self, tokens: [Token]) {
   for target in targets {
     colon = target.find(:symbol(":")) else target.size
     if stored is some(function) and variable_in(target) is some(variable) {
-      @define(variable, function.body)
+      @define(variable, function.body.map(name => Use { name }))
     } else {
       @assign(target[..colon])
     }

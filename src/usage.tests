@@ -1,15 +1,17 @@
-import ./definitions { Definitions, Held }
-import ./lambdas { find_uses }
+import ./analysis { analyze }
+import ./links { Summary }
+import ./notebook
+
+fn summary_of(code: Str) -> Summary { analyze(notebook.parse("# %% [1]\n{code}")).cells[0] }
+
+fn marked(names: [Text], doubtful: Set<Text>) -> List<Text> {
+  names.map(name => if doubtful.has(name) { "{name}?" } else { copy name })
+}
 
 // A name that the code may have set by then has a `?`.
 fn reads(code: Str) -> List<Text> {
-  definitions = Definitions(of_code(code), [])
-  uses = find_uses(definitions.header.steps, Held { definitions, cell: none })
-  uses.filter_map((name, chance) => match chance {
-    :no => copy name
-    :maybe => "{name}?"
-    :surely => none
-  })
+  summary = summary_of(code)
+  marked(summary.reads.keys(), summary.excused)
 }
 
 fn members(code: Str) -> List<Text> { reads(code).filter(name => name.has('.')) }
@@ -17,8 +19,8 @@ fn members(code: Str) -> List<Text> { reads(code).filter(name => name.has('.')) 
 // Shows the variables that the code reads, and then those that it sets, with a `?` if it only may.
 fn shown(code: Str) -> Text {
   variables = reads(code).filter(name => not name.has('.'))
-  writes = of_code(code).effects
-    .map((name, effect) => if effect.sets is :surely { copy name } else { "{name}?" })
+  summary = summary_of(code)
+  writes = marked(summary.writes, summary.unsure)
   "{variables.join(" ")} -> {writes.join(" ")}".trim()
 }
 
@@ -286,4 +288,17 @@ test "the outside names of a function inside it are its own outside names" {
 test "a function isn't in the loop that's around it" {
   expect of_code("while 1:\n  def f(): break") fails Rejected { offset: 9, .. }
   expect of_code("while 1: 0\nelse: break") fails Rejected { offset: 11, .. }
+}
+
+test "code that reads a function may set what it changes" {
+  changes = each("a[0] = 1", "a.b += 1", "del a[0]", "a.append(1)", "a.b(inplace=True)")
+  code = "def f(): {changes}\ng = lambda: f\n"
+  expect shown(code) == "-> f g"
+  expect shown(code + each("f", "g", "if 1: g()")) == "a -> f g a?"
+  expect shown(code + "a = 0; f()") == "-> f g a"
+}
+
+test "but not what's its own, or what a lambda changes" {
+  expect shown("def f(a):\n  b = []\n  def g(): a.pop(); b.pop()\nf()") == "-> f"
+  expect shown(each("def f(): return a.pop()", "f = lambda: a.pop()") + "\nf()") == "a -> f"
 }
