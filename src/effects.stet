@@ -16,15 +16,21 @@ fn blend(a: Chance, b: Chance) -> Chance {
   if a == b { a } else { :maybe }
 }
 
-// Code that changes a variable, as `a[0] = 1` does, gets it first.
-pub type Access = get | change
+// Code that changes a variable, as `a[0] = 1` does, gets it first. A class's body falls back on the
+// notebook's variable if it reads a name of its own that it hasn't bound yet.
+pub type Access = get | change | fall_back
 pub data Use { name: Text, access: Access = :get }
+
+// This matters only in a class's body. `outside` skips the class's names, and `naming` calls none
+// of its methods.
+pub type Lookup = usual | outside | naming
 
 // What some code does to one variable.
 pub data Effect {
   sets: Chance = :no,      // That it binds it, or makes a new version, as `a[0] = 1` does.
   binds: Chance = :no,     // That it gives it another value.
   body: Set<Use> = Set(),  // The outside uses of each function that it may leave there.
+  may_delete: Bool = false,
 }
 
 pub fn binding(body: [Use] = []) -> Effect {
@@ -34,19 +40,26 @@ pub fn binding(body: [Use] = []) -> Effect {
 fn Effect.follow_with(edit self, next: Effect) {
   @sets = stronger(@sets, next.sets)
   @binds = stronger(@binds, next.binds)
-  if next.binds is :surely { @body = next.body } else { @body.add_all(next.body) }
+  if next.binds is :surely {
+    @body = next.body
+    @may_delete = next.may_delete
+  } else {
+    @body.add_all(next.body)
+    @may_delete = @may_delete or next.may_delete
+  }
 }
 
 fn Effect.allow(edit self, other: Effect) {
   @sets = blend(@sets, other.sets)
   @binds = blend(@binds, other.binds)
   @body.add_all(other.body)
+  @may_delete = @may_delete or other.may_delete
 }
 
 // `import a.b` adds to the package `a`, and a later `import a.c` doesn't undo that. So it sets
 // `a.b` as well as `a`, and code that uses `a.b` gets both of those names.
 pub type Action =
-  | use(Use)
+  | use(Use, Lookup)
   | set(Text, Effect)
   | aside(List<Action>)  // Only the actions in it see what it sets. Those after it sum that up.
   | jump                 // A `break` or a `continue`.
@@ -106,14 +119,14 @@ pub fn as_actions(effects: Map<Text, Effect>) -> List<Action> {
 }
 
 // A `put` has all that the code has done to the variable on the way to the steps after it.
-pub type Step = use(Use) | put(Text, Effect)
+pub type Step = use(Use, Lookup) | put(Text, Effect)
 
 // Adds the steps for the actions. `effects` has what's been done on the way to them, and then to
 // their end.
 pub fn flatten(actions: [Action], edit effects: Map<Text, Effect>, edit steps: List<Step>) {
   for action in actions {
     match action {
-      :use(use) => steps.push(:use(use))
+      :use(use, lookup) => steps.push(:use(use, lookup))
       :set(name, next) => {
         edit effect = effects.get_or_insert(name, Effect {})
         effect.follow_with(next)

@@ -71,15 +71,20 @@ pub fn split_at_commas(tokens: [Token]) -> List<[Token]> {
   items
 }
 
+// A variable or a dotted name. It's inner if a lambda's body or a comprehension reads it, since
+// those don't see the names of a class that they're in.
+pub data Read { name: Text, is_inner: Bool }
+
 // Takes the tokens between a pair of brackets. If they're a comprehension, its loop variables are
 // its own.
-fn names_read_in_brackets(tokens: [Token]) -> List<Text> {
+fn names_read_in_brackets(tokens: [Token]) -> List<Read> {
   first_for = tokens.find(:word("for")) else return names_read(tokens)
 
   var own = Set<Text>()
   for at, token in tokens {
     if token is :word("for") {
-      own.extend(names_read(tokens[at..find_from(tokens, at, next => next is :word("in"))]))
+      pattern = tokens[at..find_from(tokens, at, next => next is :word("in"))]
+      own.extend(names_read(pattern).map(each => copy each.name))
     }
   }
 
@@ -87,7 +92,8 @@ fn names_read_in_brackets(tokens: [Token]) -> List<Text> {
   start = find_from(tokens, first_for, token => token is :word("in"))
   end = find_from(tokens, start, token => token is :word("for" | "if"))
   inside = names_read(tokens[..start]) + names_read(tokens[end..])
-  names_read(tokens[start..end]) + inside.filter(name => not own.has(variable_of(name)))
+  outside = inside.filter(each => not own.has(variable_of(each.name)))
+  names_read(tokens[start..end]) + outside.map(each => Read { ..each, is_inner: true })
 }
 
 // The part of `lambda parameter=default: body` that's being read.
@@ -95,11 +101,12 @@ type Part = parameter | default | body
 type Lambda { part: Part = :parameter, parameters: List<Text> = [] }
 
 // The lambdas that are open around a token, innermost last. `bound` counts, for each name, those
-// whose body the token is in and that have it as a parameter.
-type Lambdas { open: List<Lambda> = [], bound: Map<Text, Int> = Map() }
+// whose body the token is in and that have it as a parameter, and `bodies` counts them all.
+type Lambdas { open: List<Lambda> = [], bound: Map<Text, Int> = Map(), bodies: Int = 0 }
 
 fn Lambdas.end_bodies(edit self) {
   while @open.last()?.part is some(:body) and @open.pop() is some(ended) {
+    @bodies -= 1
     for name in ended.parameters { @bound.get_or_insert(name, 0) -= 1 }
   }
 }
@@ -113,15 +120,16 @@ fn Lambdas.move_on(edit self, part: Part) {
   lambda.part = part
   if part is :body {
     for name in lambda.parameters { @bound.increment(name) }
+    @bodies += 1
   }
 }
 
 // Returns the variables and dotted names that the tokens read. That includes the body of each
 // lambda among them.
-pub fn names_read(tokens: [Token]) -> List<Text> {
-  var names = List<Text>(), lambdas = Lambdas {}
+pub fn names_read(tokens: [Token]) -> List<Read> {
+  var names = List<Read>(), lambdas = Lambdas {}
   for at, token in tokens {
-    var found = List<Text>()
+    var found = List<Read>()
     match token {
       :group(_, inner) => found = names_read_in_brackets(inner)
       :word("lambda") => lambdas.open.push(Lambda {})
@@ -133,19 +141,23 @@ pub fn names_read(tokens: [Token]) -> List<Text> {
         if lambdas.open.last()?.part is some(:parameter) {
           lambdas.open[lambdas.open.size - 1].parameters.push(name)
         } else if is_variable(tokens, at) {
-          found = dotted_names(tokens[at..])
+          found = dotted_names(tokens[at..]).map(dotted => Read { name: dotted, is_inner: false })
         }
       }
     }
 
-    names.append(found.filter(name => (lambdas.bound.get(variable_of(name)) else 0) == 0))
+    for each in take found {
+      if (lambdas.bound.get(variable_of(each.name)) else 0) > 0 { continue }
+      is_inner = each.is_inner or lambdas.bodies > 0
+      names.push(Read { ..each, is_inner })
+    }
   }
 
   names
 }
 
 // The outside names that a lambda reads when it's made, and those that it reads when it's called.
-pub data LambdaReads { defaults: List<Text>, body: List<Text> }
+pub data LambdaReads { defaults: List<Read>, body: List<Read> }
 
 // Returns none unless the expression is one lambda and nothing more.
 pub fn split_lambda(expression: [Token]) -> LambdaReads? {

@@ -26,7 +26,7 @@ spec fn holds(steps: [Step], held: Held, name: Str, inner: Use) -> Bool {
 
 // Whether the last of the steps makes `use`, by way of `depth` functions.
 spec fn reaches(steps: [Step], held: Held, depth: Int, use: Use) -> Bool {
-  if depth <= 0 { return steps.last() is some(:use(first)) and first == use }
+  if depth <= 0 { return steps.last() is some(:use(first, _)) and first == use }
   any caller: Use {
     reaches(steps, held, depth - 1, caller) and holds(steps, held, caller.name, use)
   }
@@ -35,7 +35,7 @@ spec fn reaches(steps: [Step], held: Held, depth: Int, use: Use) -> Bool {
 spec data Depth { count: Int }
 
 spec fn is_reached(steps: [Step], held: Held, use: Use) -> Bool {
-  steps.last() is some(:use(_)) and any depth: Depth { reaches(steps, held, depth.count, use) }
+  steps.last() is some(:use(_, _)) and any depth: Depth { reaches(steps, held, depth.count, use) }
 }
 
 // Whether a step makes `use`, itself or through functions, where it's no surer than `limit` that
@@ -69,7 +69,7 @@ fn follow(
   edit followed: Set<Use>,
   steps: ProofOnly<[Step]>,
 ) -> List<Use> {
-  proved require steps.last() is some(:use(got)) and got == first
+  proved require steps.last() is some(:use(got, _)) and got == first
   proved require is_closed(steps, held, followed)
   proved require every name: Text { identical(effects.get(name), effect_after(steps, name)) }
 
@@ -149,7 +149,7 @@ pub fn find_uses(steps: [Step], held: Held) -> Map<Use, Chance> {
     }
 
     match step {
-      :use(first) => for use in follow(
+      :use(first, _) => for use in follow(
         first,
         held,
         effects,
@@ -173,7 +173,7 @@ pub fn find_uses(steps: [Step], held: Held) -> Map<Use, Chance> {
 
 proof fn closed_has_all(steps: [Step], held: Held, uses: Set<Use>, depth: Int) {
   require is_closed(steps, held, uses)
-  require steps.last() is some(:use(first)) and uses.has(first)
+  require steps.last() is some(:use(first, _)) and uses.has(first)
   claim every use: Use {
     if reaches(steps, held, depth, use) { uses.has(use) }
   }

@@ -191,6 +191,18 @@ test "a change that a function makes stays above those who saw it" with scenario
   with_tool(() => expect_order(cells, [0, 3, 2, 1]))
 }
 
+test "a class's body gets its values where it's written, and its methods where it's used"
+    with scenarios {
+  cells: List<Str> = [
+    "# %% [5]\nprint(Menu().cost())\n",
+    "# %% [4]\ntax = prices.pop(\"tea\")\nprices[\"tax\"] = tax\n",
+    "# %% [3]\nclass Menu:\n    size = len(prices)\n    def cost(self):\n        return self.size * tax\n",
+    "# %% [1]\nprices = \{\"tea\": 2, \"old\": 9}\n",
+    "# %% [2]\ndel prices[\"old\"]\n",
+  ]
+  with_tool(() => expect_order(cells, [3, 4, 2, 1, 0]))
+}
+
 test "names that are surely set, or are a function's own, move nothing" with scenarios {
   cells: List<Str> = [
     "# %% [4]\ndef unused(i):\n    mode = i\n    return mode + never_defined\n",

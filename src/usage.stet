@@ -2,14 +2,14 @@
 import ./blocks { Clause, nest, opening_keywords }
 import ./calls { changed_variable }
 import ./effects {
-  Action, Effect, Step, Use, as_actions, binding, effects_if_stopped, effects_of, effects_of_passes,
-  flatten, one_of,
+  Action, Effect, Lookup, Step, Use, as_actions, binding, effects_if_stopped, effects_of,
+  effects_of_passes, flatten, one_of,
 }
 import ./expressions {
-  dotted_names, find_outside_lambdas, name_of, names_read, split_at_commas, split_lambda,
+  Read, dotted_names, find_outside_lambdas, name_of, names_read, split_at_commas, split_lambda,
   without_parentheses,
 }
-import ./scopes { outside_function }
+import ./scopes { outside_class, outside_function, outside_methods }
 import ./tokens { Rejected, Token, read_statements }
 
 part usage_blocks, usage_functions
@@ -26,7 +26,7 @@ pub data Usage {
 }
 
 // Whose variables a block binds.
-type Owner = notebook | function
+type Owner = notebook | function | class
 
 // What's around a block.
 type Scope { owner: Owner = :notebook, is_in_loop: Bool = false }
@@ -98,14 +98,30 @@ fn check_loops(tokens: [Token]) {
   }
 }
 
-fn Script.get(edit self, names: [Text]) {
-  for name in names { @actions.push(:use(Use { name })) }
+// Whether the expression names a function and surely doesn't call it, as `@size.setter` does.
+fn is_naming(expression: [Token]) -> Bool {
+  match expression {
+    [:word(_)] => true
+    [:symbol("@"), :word(_), :symbol("."), :word("getter" | "setter" | "deleter")] => true
+    [:word("property" | "staticmethod" | "classmethod"), :group(:round, arguments)] => {
+      not arguments.any(token => token is :group(_, _))
+    }
+    else => false
+  }
 }
 
-fn Script.evaluate(edit self, expression: [Token]) { @get(names_read(expression)) }
+fn Script.get(edit self, reads: [Read], lookup: Lookup = :usual) {
+  for each in reads {
+    @actions.push(:use(Use { name: each.name }, if each.is_inner { :outside } else { lookup }))
+  }
+}
+
+fn Script.evaluate(edit self, expression: [Token]) {
+  @get(names_read(expression), if is_naming(expression) { :naming } else { :usual })
+}
 
 fn Script.change(edit self, name: Str) {
-  @actions.push(:use(Use { name, access: :change }))
+  @actions.push(:use(Use { name, access: :change }, :usual))
   @actions.push(:set(name, Effect { sets: :surely }))
 }
 
@@ -145,7 +161,11 @@ fn Script.delete(edit self, targets: [Token]) {
       @delete(inner)
     } else {
       @evaluate(target)
-      @assign_one(target)
+      if target is [token] and name_of(token) is some(name) {
+        @actions.push(:set(name, Effect { ..binding(), may_delete: true }))
+      } else {
+        @assign_one(target)
+      }
     }
   }
 }
@@ -200,7 +220,7 @@ fn Script.run_assignment(edit self, tokens: [Token]) {
   for target in targets {
     colon = target.find(:symbol(":")) else target.size
     if stored is some(function) and variable_in(target) is some(variable) {
-      @define(variable, function.body.map(name => Use { name }))
+      @define(variable, function.body.map(each => Use { name: each.name }))
     } else {
       @assign(target[..colon])
     }

@@ -104,6 +104,8 @@ test "a statement that can't be followed is rejected, at its line" {
     "def f(): nonlocal a",
     "async def f(): pass",
     "return a",
+    "class A: return",
+    "class A[T]: pass",
     "del",
     "del a + b",
     "match a:",
@@ -301,4 +303,33 @@ test "code that reads a function may set what it changes" {
 test "but not what's its own, or what a lambda changes" {
   expect shown("def f(a):\n  b = []\n  def g(): a.pop(); b.pop()\nf()") == "-> f"
   expect shown(each("def f(): return a.pop()", "f = lambda: a.pop()") + "\nf()") == "a -> f"
+}
+
+test "a class reads its bases and body at once, and its methods where it's read" {
+  code =
+    "@a\nclass A(b, meta=c):\n  d: e = f\n  g = lambda s: d\n  def m(s, p=d): h.pop(); __class__\n"
+  expect shown(code) == "a b c f e -> A"
+  expect shown(code + "A") == "a b c f e d h -> A h?"
+}
+
+test "a name that its body binds is the notebook's only until then" {
+  expect shown("class A: a = a; b = a, __qualname__") == "a -> A"
+  expect shown("class A:\n  if 1: a = 1\n  b = a") == "a? -> A"
+  expect shown("class A: a = b = 1; del a, b; a") == "a? -> A"
+  expect shown("class A: a = []; a.pop(); b.pop()") == "b -> A b?"
+  expect shown("def f(a, b):\n  class A: a = a + b\nf") == "a? -> f"
+}
+
+test "what's nested in its body doesn't see its names" {
+  expect shown("class A: a = b = 1; [a for _ in b]") == "a -> A"
+  expect shown("class A: a = b = 1; [lambda c=b: a]") == "a -> A"
+  expect shown("class A:\n  a = 1\n  class B:\n    c = a\n    def m(s): b\nA") == "a b -> A"
+}
+
+test "a method's names are read at once if the body may call it" {
+  code = "class A:\n  def m(s): a\n  "
+  expect shown(code + "b = m(0)") == "a -> A"
+  expect shown(code + each("b = m", "@m.setter\n  def m(s): 0")) == "-> A"
+  expect shown(code + "b = property(m)") == "property -> A"
+  expect shown(code + "@m.setter\n  def m(s): b\nA") == "a b -> A"
 }

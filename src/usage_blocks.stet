@@ -134,7 +134,10 @@ fn Script.run_handler(edit self, clause: Clause) -> Map<Text, Effect> {
   overlap = if is_grouped { effects_if_stopped(handler.actions) } else { Map() }
   var effects = @set_aside(handler.actions)
   @apply(overlap)
-  if caught is some(name) { effects[name] = Effect { sets: :maybe, binds: :maybe } }
+  if caught is some(name) {
+    effects[name] = Effect { sets: :maybe, binds: :maybe, may_delete: true }
+  }
+
   effects
 }
 
@@ -198,6 +201,7 @@ fn Script.run_statements(edit self, block: [Clause]) {
       "for" | "while" => @run_loop(clauses)
       "try" => @run_try(clauses)
       "def" => @run_def(first)
+      "class" => @run_class(first)
       "with" => {
         read_head(first, tokens => @enter(tokens))
         @run_block(first.body)

@@ -1,4 +1,4 @@
-// Follows the statements that define functions.
+// Follows the statements that define functions and classes.
 part of usage
 
 fn Script.read_type(edit self, tokens: [Token]) {
@@ -40,6 +40,21 @@ fn Script.run_def(edit self, clause: Clause) {
 
   function.run_block(clause.body)
   @define(name, outside_function(function.actions))
+}
+
+fn Script.run_class(edit self, clause: Clause) {
+  var name = ""
+  read_head(clause, tokens => {
+    found = if tokens is [_] | [_, :group(:round, _)] { name_of(tokens[0]) } else { none }
+    name = found else fail Unsupported { message: "expected a name and any bases after `class`" }
+    @evaluate(tokens[1..])
+  })
+
+  var class = Script { scope: Scope { owner: :class } }
+  for implicit in ["__module__", "__qualname__"] { class.define(implicit) }
+  class.run_block(clause.body)
+  for use in outside_class(class.actions) { @actions.push(:use(use, :outside)) }
+  @define(name, outside_methods(class.actions))
 }
 
 // A decorator is read like any expression, where it's written.

@@ -197,7 +197,6 @@ assert tried > 1.5 * CASES, "too few of the cells were Python"
 
 # Each of these is Python, but what it sets can't be followed.
 for code in [
-    "class a: pass",
     "async def a(): pass", "match a:\n case b: pass",
     "global a", "a = [(b := c) for c in d]", "f'{(a := 1)}'", "from a import *",
     "[0 for a.b in c]", "a: lambda: 0 = b",
