@@ -195,15 +195,91 @@ for seed in range(CASES):
 print(f"{tried} cells agree")
 assert tried > 1.5 * CASES, "too few of the cells were Python"
 
-# Each of these is Python, but what it sets can't be followed.
+# In a function, Python's compiler says which names are outside ones. A class's body reads them at once.
+SCOPES = [
+    "def top ( <parameters> ) :\n <statement>\n return <value>",
+    "@ <atom>\ndef top ( <name> : <term> = <value> , * <name> : <term> ) -> <term> : <statement> ; <statement>",
+    "def top ( ) :\n for <target> in <value> :\n  if <value> : <statement>\n else : del <place> , [ <place> ]",
+    "def top ( ) :\n try : <statement>\n except <term> as <name> : raise\n while <value> : yield <value>",
+    "def top ( ) :\n with <value> as <place> , <value> :\n  def <name> ( <parameters> ) : <statement>",
+    "class top ( <arguments> ) :\n <name> = [ <value> ]\n <name> = [ <value> ]\n def m ( <parameters> ) : <statement>",
+]
+
+
+def outside_names(code, bound):
+    for step in dis.get_instructions(code):
+        if step.opname == "STORE_NAME":
+            bound.add(step.argval)
+        elif step.opname == "LOAD_GLOBAL" or step.opname == "LOAD_NAME" and step.argval not in bound:
+            yield step.argval
+        elif step.opname == "LOAD_CONST" and hasattr(step.argval, "co_code"):
+            yield from outside_names(step.argval, set())
+
+
+class ReadTypes(HideConstants):
+    """A name in a type counts as read, though Python doesn't evaluate one in a function."""
+
+    def visit_AnnAssign(self, node):
+        return [self.generic_visit(node), ast.Expr(node.annotation)]
+
+
+tried = 0
+for seed in range(CASES // 2):
+    rng = random.Random(seed)
+    code = re.sub(r"<([a-z-]+)>", lambda slot: expand(rng, slot[1], rng.randint(1, 5)), rng.choice(SCOPES)) + "\ntop"
+    try:
+        compiled = compile(ast.fix_missing_locations(ReadTypes().visit(ast.parse(code))), "cell", "exec")
+    except SyntaxError:
+        continue
+    expected, found = set(outside_names(compiled, set())) - {"CONSTANT", "__name__"}, tool_usage(code, {"top"})[0]
+    assert found == expected, f"seed {seed}: {code!r}\nPython: {expected}\nthe tool: {found}"
+    tried += 1
+
+print(f"{tried} functions and classes agree")
+assert tried > CASES / 3, "too few of them were Python"
+
+# Each of these is Python, but what it sets can't be followed. It's refused at its line, in any blocks.
+OPENINGS = [
+    "if a:", "if a: pass\nelif a:", "if a: pass\nelse:", "for a in a:", "while a: pass\nelse:", "with a:", "def a():", "class a:",
+    "try: pass\nexcept a:", "try: pass\nfinally:",
+]
 for code in [
-    "async def a(): pass", "match a:\n case b: pass",
-    "global a", "a = [(b := c) for c in d]", "f'{(a := 1)}'", "from a import *",
-    "[0 for a.b in c]", "a: lambda: 0 = b",
+    "async def a(): pass", "match a:\n case b: pass", "global z", "a = [(b := c) for c in d]", "f'{(a := 1)}'",
+    "from a import *", "[0 for a.b in c]", "a: lambda: 0 = b", "while (a := 1): pass", "for a in [0 for a.b in c]: pass",
+    "with (a := 1): pass", "def a(b=(c := 1)): pass", "class a((b := c)): pass", "del a[(b := 1)]", "@(a := b)\ndef c(): pass",
+    "if a: b = 1; global z",
 ]:
     compile(code, "cell", "exec")
-    done = straighten(f"# %% [1]\n{code}\n")
-    assert (done.returncode, done.stdout) == (2, b""), (code, done)
+    for openings in [[], *([each] for each in OPENINGS), *(random.Random(seed).choices(OPENINGS, k=5) for seed in range(5))]:
+        lines = [" " * depth + line for depth, part in enumerate([*openings, code]) for line in part.split("\n")]
+        done = straighten("# %% [1]\n" + "".join(line + "\n" for line in lines))
+        assert (done.returncode, done.stdout) == (2, b""), (lines, done)
+        assert f"line {1 + len(lines) - code.count(chr(10))}:".encode() in done.stderr, (lines, done)
+
+# Lines with any indentation are accepted exactly if Python compiles each of their cells.
+LINES = ["a"] * 5 + [
+    "if a:", "if a:", "if a: a; a", "elif a: a", "else:", "else: a", "for a in a:", "while a: break", "try:", "try: a", "except a: a",
+    "finally: a", "def a():", "class a:", "return", "continue", "# a", "", "(a,\n   a)", "\\\n a",
+]
+INDENTS = ["", "", "", "", " ", " ", " ", "  ", "\t", " \t", " " * 8, "\t ", " \f", "\f "]
+accepted = 0
+for seed in range(CASES):
+    rng = random.Random(seed)
+    cells = []
+    for counter in range(rng.choice([1, 1, 2])):
+        indents, lines = [""], []
+        for line in rng.choices(LINES, k=rng.randint(1, 4)):
+            lines.append(rng.choice([rng.choice(INDENTS), rng.choice(indents)] + [indents[-1]] * 3) + line + "\n")
+            indents += [indents[-1] + rng.choice(" \t")] * line.endswith(":")
+        cells.append(f"# %% [{counter}]\n" + "".join(lines))
+    try:
+        compiles = all([compile(cell, "cell", "exec") for cell in cells])
+    except SyntaxError:
+        compiles = False
+    assert straighten("".join(cells)).returncode in ((0, 1) if compiles else (2,)), f"seed {seed}: {cells}"
+    accepted += compiles
+
+assert CASES / 10 < accepted < CASES * 9 / 10, "too few tried each side of the rule"
 
 # IPython takes a command wherever a statement or an assignment's value can begin. None is Python.
 for seed in range(200):
