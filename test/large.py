@@ -31,6 +31,8 @@ SHAPES = {
     "a chain of calls": lambda at: "v0.append(1)",
     "one lambda, stored again and again": lambda at: ["v0()", "v0 = lambda: v1", "v1 = 1"][at % 3],
     "a chain of lambdas": lambda at: f"f{at} = lambda: f{at + 1}()" if at < COUNT - 1 else f"f{at} = v0; f1()",
+    "cells that may set a name": lambda at: "for v0 in '': pass" if at % 2 else "print(v0)",
+    "a function that changes a name": lambda at: "def f(): v0.append(1)" if at % 100 == 1 else "f()",
     "many readers, then many writers": lambda at: "print(v0)" if at < COUNT // 2 else "v0 = 1",
 }
 
@@ -82,6 +84,29 @@ links = "".join(f"f{at + 1} = lambda: f{at}()\nf{at + 1}()\n" for at in range(CO
 text = "# %% [1]\nf0 = 0\n" + links + f"g = lambda: f{COUNT}(); g()\n" * COUNT
 done = subprocess.run([os.environ["PROGRAM"]], input=text, text=True, capture_output=True, timeout=10)
 assert (done.returncode, done.stdout) == (0, text), done.stderr[:500]
+
+# One cell with very many blocks, clauses or methods, or with the deepest blocks, is read quickly.
+def nested(*heads):
+    opened = "".join(f"{' ' * depth}{heads[0]}\n" for depth in range(99))
+    body = "".join(f"{' ' * 99}v{at} = lambda: id\n" for at in range(100))
+    return opened + body + "".join(f"{' ' * depth}{head}\n" for depth in range(98, -1, -1) for head in heads[1:])
+
+
+for code in [
+    "".join(f"for v{at} in '': print(v{at})\n" for at in range(COUNT)),
+    "if id: pass\n" + "".join(f"elif id: v{at} = f = lambda: v{at}\n" for at in range(COUNT)) + "f()\n",
+    "try:\n" + "".join(f" v{at} = 1\n" for at in range(COUNT)) + "except id: pass\n" * COUNT,
+    "class A:\n" + "".join(f" def m{at}(self): A.v{at} = 1\n" for at in range(COUNT)) + "A()\n" * COUNT,
+    nested("while id:", "else: break")[:-len("else: break\n")],
+    nested("try:", "except id: pass", "finally: v0()"),
+    nested("def f():"),
+    nested("class A:"),
+]:
+    text = "# %% [1]\n" + code
+    start = time.monotonic()
+    done = subprocess.run([os.environ["PROGRAM"]], input=text, text=True, capture_output=True, timeout=20)
+    print(f"{code[:12]!r}: {time.monotonic() - start:.2f} s", flush=True)
+    assert (done.returncode, done.stdout) == (0, text), done.stderr[:500]
 
 # Code that repeats or nests any few tokens is read or refused quickly, whether or not it's Python.
 TOKENS = ["a", "for", "in", "if", "lambda", ",", ":", "=", ".", "*", "()"]
