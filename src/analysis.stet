@@ -1,11 +1,11 @@
 // Reads the code in a notebook, and sums up each cell.
 import scan
 import ./builtins
+import ./chains { breaks_nothing }
 import ./definitions { Code, Definitions, Held }
-import ./effects { Access, Use }
-import ./lambdas { find_uses, is_used }
-import ./links { Link, Summary }
-import ./meaning { happens, is_required }
+import ./effects { Access, Chance, Use }
+import ./lambdas { find_uses, is_used, is_within }
+import ./links { Summary }
 import ./notebook { Cell, Notebook, Unreadable, byte_order_mark }
 import ./usage { Usage, stray_decorator }
 
@@ -77,11 +77,9 @@ pub spec fn Analysis.describes(self, book: Notebook) -> Bool {
     }
 }
 
-// Whether each read comes from the cell that the counters indicate, if the cells run in `order`.
+// Whether each read comes from the cells that the counters indicate, if they run in `order`.
 pub spec fn Analysis.is_good_order(self, order: [Size]) -> Bool {
-  every link: Link {
-    if is_required(@cells, @given, link) { happens(@cells, order, link) }
-  }
+  breaks_nothing(@cells, @given, order)
 }
 
 fn line_at(code: Str, first_line: Int, offset: Size) -> Int {
@@ -124,12 +122,49 @@ fn check_decorators(book: Notebook, definitions: Definitions) {
   }
 }
 
+// The names that are used where they aren't surely set.
+fn names_taken(uses: Map<Use, Chance>) -> List<Text> {
+  claim every name: Text {
+    result.has(name) == any access: Access { is_within(uses, Use { name, access }, :maybe) }
+  }
+
+  uses.keys().filter(use => uses[use] is not :surely).map(use => copy use.name)
+}
+
+fn names_changed(uses: Map<Use, Chance>) -> List<Text> {
+  claim every name: Text {
+    result.has(name) == is_within(uses, Use { name, access: :change }, :surely)
+  }
+
+  uses.keys().filter(use => use.access is :change).map(use => copy use.name)
+}
+
 fn summarize(counter: Size?, used: Usage, held: Held) -> Summary {
   claim sums_up(result, counter, used, held)
+  claim every name: Text {
+    if is_wanted(used, held, name) { result.reads.has(name) }
+  }
 
   uses = find_uses(used.steps, held)
-  names = uses.filter_map((use, chance) => if chance is :surely { none } else { copy use.name })
-  changed = uses.filter_map((use, _) => if use.access is :change { copy use.name } else { none })
+  names = names_taken(uses)
+  changed = names_changed(uses)
+  prove every name: Text { names.has(name) == is_read(used, held, name) }
+  prove every name: Text {
+    (uses.get(Use { name }) is some(:no)) == is_wanted(used, held, name)
+  } by {
+    prove is_within(uses, Use { name }, :no) == is_wanted(used, held, name)
+  }
+
+  prove every name: Text {
+    if is_wanted(used, held, name) { names.has(name) }
+  } by {
+    prove if is_wanted(used, held, name) { is_within(uses, Use { name }, :maybe) }
+  }
+
+  prove every name: Text {
+    (used.effects.has(name) or changed.has(name)) == is_written(used, held, name)
+  }
+
   writes = used.effects.keys() + changed.filter(name => not used.effects.has(name))
   Summary {
     counter,
@@ -149,6 +184,13 @@ pub fn analyze(book: Notebook) -> Analysis {
 
   // The header stays at the top, so every cell can count on what it defines.
   top = summarize(none, definitions.header, Held { definitions, cell: none })
+  prove every name: Text {
+    held = Held { definitions, cell: none }
+    top.writes.has(name) == is_written(definitions.header, held, name)
+      and (top.reads.has(name) and not top.excused.has(name))
+        == is_wanted(definitions.header, held, name)
+  }
+
   given = Set.of(top.writes).union(builtins.names)
 
   cells = List.filled_by(book.cells.size, index => {

@@ -143,31 +143,49 @@ spec fn Definitions.precedes(self, reader: Size, name: Str, a: Int, b: Int) -> B
   if @is_known(reader, name) { ran_before(@cells, a, b) } else { a < b }
 }
 
-// Whether `name` may hold a function with `inner` in its body when `reader` begins: one that a cell
-// or the header left there, and that no cell has surely replaced since.
+// Whether the cell may have defined `name` before `reader`, and no cell has surely replaced it
+// since.
+spec fn Definitions.is_in_force(self, reader: Size, name: Str, cell: Int) -> Bool {
+  opaque
+  defines(@cells, cell, name)
+    and @precedes(reader, name, cell, reader)
+    and every later in 0..@cells.size {
+      not (replaces(@cells, later, name)
+        and @precedes(reader, name, cell, later)
+        and @precedes(reader, name, later, reader))
+    }
+}
+
+spec fn Definitions.is_header_in_force(self, reader: Size, name: Str) -> Bool {
+  opaque
+  every cell in 0..@cells.size {
+    not (replaces(@cells, cell, name) and @precedes(reader, name, cell, reader))
+  }
+}
+
+// Whether `name` may hold a function with `inner` in its body when `reader` begins.
 spec fn Definitions.holds(self, reader: Size, name: Str, inner: Use) -> Bool {
   opaque
-  (any cell in 0..@cells.size {
-    defines(@cells, cell, name)
-      and leaves(@cells[cell].used, name, inner)
-      and @precedes(reader, name, cell, reader)
-      and every later in 0..@cells.size {
-        not (replaces(@cells, later, name)
-          and @precedes(reader, name, cell, later)
-          and @precedes(reader, name, later, reader))
-      }
-  })
-    or (leaves(@header, name, inner) and every cell in 0..@cells.size {
-      not (replaces(@cells, cell, name) and @precedes(reader, name, cell, reader))
-    })
+  (@is_header_in_force(reader, name) and leaves(@header, name, inner))
+    or any cell in 0..@cells.size {
+      @is_in_force(reader, name, cell) and leaves(@cells[cell].used, name, inner)
+    }
 }
 
 // The cells that define the name and count as coming before `reader`, in that order.
 fn Definitions.preceding(self, reader: Size, name: Str) -> [Size] {
-  earlier = @run_before(reader, name)
+  claim every cell: Size {
+    result.has(cell) == (defines(@cells, cell, name) and @precedes(reader, name, cell, reader))
+  }
+
+  claim every later in 0..result.size {
+    every earlier in 0..later { not @precedes(reader, name, result[later], result[earlier]) }
+  }
+
+  ran = @run_before(reader, name)
   is_given = @header.effects.has(name) or builtins.names.has(name)
-  is_known = not earlier.is_empty() or (is_given and @cells[reader].counter is not none)
-  if is_known { earlier } else { @above(reader, name) }
+  is_known = not ran.is_empty() or (is_given and @cells[reader].counter is not none)
+  if is_known { ran } else { @above(reader, name) }
 }
 
 fn Definitions.body(self, reader: Size, name: Str) -> Set<Use> {
@@ -176,13 +194,31 @@ fn Definitions.body(self, reader: Size, name: Str) -> Set<Use> {
   var body = Set<Use>()
   if not @functions.has(name) { return body }
 
-  for _, cell in reverse @preceding(reader, name) {
-    effect = @cells[cell].used.effects[name]
-    body.add_all(effect.body)
-    if effect.binds is :surely { return body }
+  definers = @preceding(reader, name)
+  last = definers.find_last_where(cell => @cells[cell].used.effects[name].binds is :surely)
+  first = last else 0
+  prove every at, cell in definers {
+    if first <= at { @is_in_force(reader, name, cell) }
   }
 
-  if @header.effects.get(name) is some(effect) { body.add_all(effect.body) }
+  prove every cell in 0..@cells.size {
+    if @is_in_force(reader, name, cell) {
+      any at in first..definers.size { definers[at] == cell }
+    }
+  }
+
+  prove (last is none) == @is_header_in_force(reader, name)
+
+  for at, cell in definers[first..] {
+    invariant every inner: Use {
+      body.has(inner)
+        == any done in first..first + at { leaves(@cells[definers[done]].used, name, inner) }
+    }
+
+    body.add_all(@cells[cell].used.effects[name].body)
+  }
+
+  if last is none and @header.effects.get(name) is some(effect) { body.add_all(effect.body) }
   body
 }
 

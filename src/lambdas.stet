@@ -124,11 +124,35 @@ fn is_stale(name: Str, before: Effect, effect: Effect, followed: Set<Use>) -> Bo
     and Access.all.any(access => followed.has(Use { name, access }))
 }
 
+// Whether `uses` has the use, with a chance that's no surer than `limit`.
+pub spec fn is_within(uses: Map<Use, Chance>, use: Use, limit: Chance) -> Bool {
+  uses.get(use) is some(least) and least.rank <= limit.rank
+}
+
+fn record(edit uses: Map<Use, Chance>, found: [Use], effects: Map<Text, Effect>) {
+  claim every use: Use, limit: Chance {
+    is_within(uses, use, limit)
+      == (is_within(old uses, use, limit)
+        or (found.has(use) and (effects.get(use.name)?.sets else :no).rank <= limit.rank))
+  }
+
+  for at, next in found {
+    invariant every use: Use, limit: Chance {
+      is_within(uses, use, limit)
+        == (is_within(old uses, use, limit)
+          or (found[..at].has(use) and (effects.get(use.name)?.sets else :no).rank <= limit.rank))
+    }
+
+    chance = effects.get(next.name)?.sets else :no
+    edit least = uses.get_or_insert(next, chance)
+    if chance.rank < least.rank { least = chance }
+  }
+}
+
 // Returns the uses that the steps make, each with the least chance that they had set its name.
 pub fn find_uses(steps: [Step], held: Held) -> Map<Use, Chance> {
   claim every use: Use, limit: Chance {
-    (result.get(use) is some(least) and least.rank <= limit.rank)
-      == is_used(steps, held, use, limit)
+    is_within(result, use, limit) == is_used(steps, held, use, limit)
   }
 
   var uses = Map<Use, Chance>(), effects = Map<Text, Effect>()
@@ -139,26 +163,16 @@ pub fn find_uses(steps: [Step], held: Held) -> Map<Use, Chance> {
     }
 
     invariant is_closed(steps[..at], held, followed)
-    invariant every use in followed {
-      uses.get(use) is some(least) and least.rank <= chance_after(steps[..at], use.name).rank
-    }
+    invariant every use in followed { is_within(uses, use, chance_after(steps[..at], use.name)) }
 
     invariant every use: Use, limit: Chance {
-      (uses.get(use) is some(least) and least.rank <= limit.rank)
-        == is_used(steps[..at], held, use, limit)
+      is_within(uses, use, limit) == is_used(steps[..at], held, use, limit)
     }
 
     match step {
-      :use(first, _) => for use in follow(
-        first,
-        held,
-        effects,
-        edit followed,
-        proof_only(steps[..at + 1]),
-      ) {
-        chance = effects.get(use.name)?.sets else :no
-        edit least = uses.get_or_insert(use, chance)
-        if chance.rank < least.rank { least = chance }
+      :use(first, _) => {
+        found = follow(first, held, effects, edit followed, proof_only(steps[..at + 1]))
+        record(edit uses, found, effects)
       }
       :put(name, effect) => {
         edit before = effects.get_or_insert(name, Effect {})

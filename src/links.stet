@@ -1,8 +1,9 @@
 // Works out which cell supplied each variable. A cell is known by its position in the file.
 import ./arrange { Edge }
+import ./chains { has_run, is_awaited, is_broken, is_order, is_supplied }
 import ./meaning {
-  follows, gets, happens, holder, is_indicated, is_lost, is_nearest_above, is_required,
-  is_run_order, keeps_ties, meets, ran_before, sets,
+  depends_on, surely_sets, is_needed, follows, gets, happens, holder, is_indicated, is_lost,
+  is_nearest_above, is_required, is_run_order, keeps_ties, meets, ran_before, sets,
 }
 
 // All that matters about a cell for its place in the order.
@@ -134,22 +135,71 @@ fn replay_as_run(cells: [Summary]) -> Set<Link> {
   replay(cells, order)
 }
 
-// Returns each cell that only may set a name, with that name, if a read depends on the cell for it.
-fn find_passed_on(cells: [Summary]) -> Set<(Size, Text)> {
-  var passed = Set<(Size, Text)>(), wanted = Set<Text>()
-  for _, index in reverse run_order(cells) {
-    cell = cells[index]
-    if cell.counter is none { continue }
+// Whether the cell only may set the name, and a read depends on it.
+spec fn passes_on(cells: [Summary], cell: Int, name: Str) -> Bool {
+  opaque
+  not surely_sets(cells, cell, name) and any reader in 0..cells.size {
+    gets(cells, reader, name) and depends_on(cells, reader, name, cell)
+  }
+}
 
-    for name in cell.writes {
-      if not cell.unsure.has(name) {
-        _ = wanted.swap_remove(name)
-      } else if wanted.has(name) {
-        passed.add((index, name))
+// Takes the names that are read after the cell before they're surely set, and makes those the ones
+// that are from its start on. Returns the names whose old values it may pass on to such a read.
+fn step_back(edit awaited: Set<Text>, cell: Summary) -> List<Text> {
+  claim every name: Text {
+    result.has(name)
+      == ((old awaited).has(name) and cell.writes.has(name) and cell.unsure.has(name))
+  }
+
+  claim every name: Text {
+    awaited.has(name)
+      == (cell.reads.has(name)
+        or ((old awaited).has(name) and (cell.unsure.has(name) or not cell.writes.has(name))))
+  }
+
+  passed = cell.writes.filter(name => cell.unsure.has(name) and awaited.has(name))
+  for at, name in cell.writes {
+    invariant every each: Text {
+      awaited.has(each)
+        == ((old awaited).has(each) and (cell.unsure.has(each) or not cell.writes[..at].has(each)))
+    }
+
+    if not cell.unsure.has(name) { _ = awaited.swap_remove(name) }
+  }
+
+  awaited.add_all(cell.reads)
+  passed
+}
+
+// Returns the names that each cell passes on.
+fn find_passed_on(cells: [Summary]) -> List<Set<Text>> {
+  claim result.size == cells.size and every cell, names in result {
+    every name: Text { names.has(name) == passes_on(cells, cell, name) }
+  }
+
+  order = run_order(cells)
+  prove is_run_order(cells, order)
+  var passed = List.filled(cells.size, Set<Text>()), awaited = Set<Text>()
+  for at, cell in reverse order {
+    invariant every name: Text { awaited.has(name) == is_awaited(cells, order, at, name) }
+    invariant every done in at..order.size {
+      every name: Text {
+        passed[order[done]].has(name) == passes_on(cells, order[done], name)
       }
     }
 
-    wanted.add_all(cell.reads)
+    prove every name: Text {
+      passes_on(cells, cell, name)
+        == (awaited.has(name) and cells[cell].writes.has(name) and cells[cell].unsure.has(name))
+    } by {
+      chains.awaited_is_depended_on(cells, order, at, name)
+    }
+
+    passed[cell] = if cells[cell].counter is not none {
+      Set.of(step_back(edit awaited, cells[cell]))
+    } else {
+      Set()
+    }
   }
 
   passed
@@ -165,7 +215,7 @@ pub fn find_links(cells: [Summary], given: Set<Text>) -> List<Link> {
   replay_as_run(cells).keys().filter(link => {
     cells[link.reader].counter is not none
       and (link.source is not none or given.has(link.name))
-      and (is_read(cells, link) or passed.has((link.reader, link.name)))
+      and (is_read(cells, link) or passed[link.reader].has(link.name))
   })
 }
 
@@ -174,17 +224,47 @@ fn is_read(cells: [Summary], link: Link) -> Bool { cells[link.reader].reads.has(
 
 // Returns the last link of each read that has a link anywhere in its chain that `order` breaks.
 pub fn find_broken(cells: [Summary], given: Set<Text>, order: [Size]) -> List<Link> {
-  actual = replay(cells, order)
-  var broken = Set<Link>(), spoiled = Set<(Size?, Text)>()
-  for link in replay_as_run(cells) {
-    if cells[link.reader].counter is none { continue }
-    if link.source is none and not given.has(link.name) { continue }
-    if actual.has(link) and not spoiled.has((link.source, link.name)) { continue }
-    if cells[link.reader].unsure.has(link.name) { spoiled.add((link.reader, link.name)) }
-    if is_read(cells, link) { broken.add(link) }
+  proved require is_order(cells, order)
+  claim every link in result { is_broken(cells, given, order, link.reader, link.name) }
+  claim every reader: Size, name: Text {
+    if is_broken(cells, given, order, reader, name) {
+      any link in result { link.reader == reader and link.name == name }
+    }
   }
 
-  broken.keys()
+  actual = replay(cells, order)
+  links =
+    find_links(cells, given).sorted_by(link => (cells[link.reader].counter else 0, link.reader))
+  prove every reader: Size, name: Text {
+    if is_needed(cells, reader, name)
+        and has_run(cells, reader)
+        and not is_supplied(cells, given, order, reader, name) {
+      any link in links { link.reader == reader and link.name == name }
+    }
+  } by {
+    chains.unsupplied_has_link(cells, given, order, reader, name)
+  }
+
+  var spoiled = Set<(Size, Text)>()
+  for at, link in links {
+    invariant every reader: Size, name: Text {
+      if spoiled.has((reader, name)) { not is_supplied(cells, given, order, reader, name) }
+    }
+
+    invariant every done in links[..at] {
+      is_supplied(cells, given, order, done.reader, done.name)
+        or spoiled.has((done.reader, done.name))
+    }
+
+    proof chains.one_link(cells, given, order, link)
+    proof chains.source_is_needed(cells, link)
+    gets_spoiled = link.source is some(source)
+      and cells[source].unsure.has(link.name)
+      and spoiled.has((source, link.name))
+    if gets_spoiled or not actual.has(link) { spoiled.add((link.reader, link.name)) }
+  }
+
+  links.filter(link => spoiled.has((link.reader, link.name)) and is_read(cells, link))
 }
 
 // Whether running the cells in `order` gives each linked read its value from the right cell.

@@ -244,7 +244,7 @@ pub proof fn writer_is_out_of_the_way(
   holder_is_last_writer(cells, order, place(order, link.reader), link.name)
 }
 
-proof fn holder_is_last_writer(cells: [Summary], order: [Size], count: Int, name: Str) {
+pub proof fn holder_is_last_writer(cells: [Summary], order: [Size], count: Int, name: Str) {
   require 0 <= count <= order.size
   claim if holder(cells, order, count, name) is some(source) {
     any at in 0..count {

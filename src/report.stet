@@ -1,9 +1,10 @@
 // Words what the user is told. Its line numbers are those of the input.
 import ./analysis { Analysis }
+import ./chains { is_broken, is_order }
 import ./encoding { find_moved_comment }
 import ./hints { Choice }
 import ./links { Link, find_broken, find_lost, find_missing }
-import ./meaning { gets, happens, holder, is_lost, is_required, is_undefined }
+import ./meaning { gets, happens, holder, is_lost, is_undefined }
 import ./notebook { Cell, Notebook }
 
 pub data Problem { line: Int, message: Text }
@@ -35,16 +36,16 @@ pub spec fn has_all_missing(
     }
 }
 
-// Whether each link that `order` breaks is reported.
+// Whether each read that `order` gets wrong is reported.
 pub spec fn has_all_broken(
   problems: [Problem],
   book: Notebook,
   found: Analysis,
   order: [Size],
 ) -> Bool {
-  every link: Link {
-    if is_required(found.cells, found.given, link) and not happens(found.cells, order, link) {
-      book.cells.get(link.reader) is some(cell) and mentions(problems, cell.line, "read", link.name)
+  every reader: Size, name: Text {
+    if is_broken(found.cells, found.given, order, reader, name) {
+      book.cells.get(reader) is some(cell) and mentions(problems, cell.line, "read", name)
     }
   }
 }
@@ -243,6 +244,7 @@ fn lost_definitions(book: Notebook, found: Analysis, order: [Size]) -> List<Prob
 }
 
 fn broken_links(book: Notebook, found: Analysis, order: [Size]) -> List<Problem> {
+  proved require is_order(found.cells, order)
   claim has_all_broken(result, book, found, order)
   claim if found.is_good_order(order) { result.is_empty() }
 
@@ -346,6 +348,7 @@ pub fn problems(
   new_order: [Size],
 ) -> List<Problem> {
   require found.cells.size == book.cells.size
+  proved require is_order(found.cells, choice.order)
   claim has_all_missing(result, book, found, choice.order)
   claim has_all_broken(result, book, found, choice.order)
   claim has_all_lost(result, book, found, choice.order)

@@ -1,5 +1,6 @@
 // Takes a notebook from its text to the result, and claims the rules for the whole way.
 import ./analysis { Analysis, analyze }
+import ./chains { is_order, keeps_values }
 import ./encoding
 import ./hints { Choice }
 import ./links { Link, file_order }
@@ -35,6 +36,11 @@ pub fn straighten(text: Str) -> Straightened {
         == result.book.header.bytes
           + result.book.laid_out(result.choice.order)
           + result.book.footer.bytes
+  }
+
+  // Whichever way the blocks go, a read that had a value gets it from the same cell.
+  claim if succeeds {
+    keeps_values(result.found.cells, result.found.given, result.choice.order)
   }
 
   // Cells with the same counter keep their order, so the output says the same of when they ran.
@@ -93,6 +99,13 @@ pub fn straighten(text: Str) -> Straightened {
   book = notebook.parse(text)
   found = analyze(book)
   choice = choose_order(found.cells, found.given, usual_search_limit)
+  spec unchanged = file_order(book.cells.size)
+  proof chains.permutation_is_order(found.cells, unchanged, unchanged)
+  proof chains.permutation_is_order(found.cells, choice.order, unchanged)
+  proof chains.links_are_the_rule(found.cells, found.given, unchanged)
+  proof chains.links_are_the_rule(found.cells, found.given, choice.order)
+  proof chains.good_order_keeps_values(found.cells, found.given, choice.order)
+
   output = book.render(choice.order)
   prove if choice.order == file_order(book.cells.size) { output == text } by {
     notebook.file_order_changes_nothing(book, text, choice.order)
@@ -134,6 +147,8 @@ pub fn check(text: Str) -> Checked {
   book = notebook.parse(text)
   found = analyze(book)
   unchanged = file_order(book.cells.size)
+  proof chains.permutation_is_order(found.cells, unchanged, unchanged)
+  proof chains.links_are_the_rule(found.cells, found.given, unchanged)
 
   // Choosing an order can take seconds, and most notebooks have no line that one could displace.
   is_at_risk = encoding.has_candidate(book)
