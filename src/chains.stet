@@ -144,18 +144,6 @@ proof fn supplied_read_keeps_value(
       and gives_as_run(cells, given, skipped, link) {
     gives_in(cells, order, skipped, link)
   }
-
-  if gives_as_run(cells, given, skipped, link) {
-    prove every other in 0..cells.size {
-      if surely_sets(cells, other, link.name) { does_set(cells, skipped, Size(other), link.name) }
-    }
-
-    if link.source is some(source) {
-      prove depends_on(cells, link.reader, link.name, source)
-    } else {
-      prove may_get_given(cells, given, link.reader, link.name)
-    }
-  }
 }
 
 // Of the first `count` cells, the last to set the name before `reader` ran.
@@ -194,8 +182,6 @@ pub proof fn one_link(cells: [Summary], given: Set<Text>, order: [Size], link: L
           or (not surely_sets(cells, source, link.name)
             and depends_on(cells, source, link.name, other)))
     }
-  } else {
-    prove every other: Size { not depends_on(cells, link.reader, link.name, other) }
   }
 }
 
@@ -210,9 +196,6 @@ proof fn happens_by_place(cells: [Summary], order: [Size], link: Link) {
         }
       })
 
-  prove happens(cells, order, link)
-    == (holder(cells, order, place(order, link.reader), link.name) == link.source)
-
   holder_is_last_writer(cells, order, place(order, link.reader), link.name)
 }
 
@@ -221,16 +204,6 @@ pub proof fn source_is_needed(cells: [Summary], link: Link) {
   require is_indicated(cells, link), is_needed(cells, link.reader, link.name)
   claim if link.source is some(source) {
     surely_sets(cells, source, link.name) or is_needed(cells, source, link.name)
-  }
-
-  if link.source is some(source) {
-    prove depends_on(cells, link.reader, link.name, source)
-    prove every reader in 0..cells.size {
-      if depends_on(cells, reader, link.name, link.reader)
-          and not surely_sets(cells, link.reader, link.name) {
-        depends_on(cells, reader, link.name, source)
-      }
-    }
   }
 }
 
@@ -272,9 +245,7 @@ proof fn links_supply(cells: [Summary], given: Set<Text>, order: [Size], reader:
 
   link = Link { reader, name, source: last_setter(cells, reader, name, cells.size) }
   one_link(cells, given, order, link)
-  source_is_needed(cells, link)
   happens_by_place(cells, order, link)
-  prove is_required(cells, given, link) or (link.source is none and not given.has(name))
   if link.source is some(source) and not surely_sets(cells, source, name) {
     links_supply(cells, given, order, source, name)
   }
@@ -294,19 +265,6 @@ proof fn sources_are_supplied(
       and not surely_sets(cells, source, name) {
     is_supplied(cells, given, order, source, name)
   }
-
-  if depends_on(cells, reader, name, source) and not surely_sets(cells, source, name) {
-    prove every other: Size {
-      depends_on(cells, source, name, other)
-        == (depends_on(cells, reader, name, other) and ran_before(cells, other, source))
-    }
-
-    prove every other: Size {
-      if depends_on(cells, reader, name, other) and surely_sets(cells, other, name) {
-        ran_before(cells, other, source)
-      }
-    }
-  }
 }
 
 proof fn good_order_has_link(cells: [Summary], given: Set<Text>, order: [Size], link: Link) {
@@ -316,7 +274,6 @@ proof fn good_order_has_link(cells: [Summary], given: Set<Text>, order: [Size], 
   claim happens(cells, order, link)
 
   one_link(cells, given, order, link)
-  prove not is_broken(cells, given, order, link.reader, link.name)
   prove every reader in 0..cells.size {
     if gets(cells, reader, link.name)
         and depends_on(cells, reader, link.name, link.reader)
@@ -324,7 +281,6 @@ proof fn good_order_has_link(cells: [Summary], given: Set<Text>, order: [Size], 
       is_supplied(cells, given, order, link.reader, link.name)
     }
   } by {
-    prove not is_broken(cells, given, order, Size(reader), link.name)
     sources_are_supplied(cells, given, order, Size(reader), link.name, link.reader)
   }
 }
@@ -380,13 +336,6 @@ pub proof fn awaited_is_depended_on(cells: [Summary], order: [Size], at: Int, na
     }
 
   awaited_has_reader(cells, order, at + 1, name)
-  prove every later in 0..order.size {
-    depends_on(cells, order[later], name, order[at])
-      == (sets(cells, order[at], name)
-        and at < later
-        and has_run(cells, order[later])
-        and every between in at + 1..later { not surely_sets(cells, order[between], name) })
-  }
 }
 
 pub proof fn permutation_is_order(cells: [Summary], order: [Size], all: [Size]) {
