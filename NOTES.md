@@ -6,6 +6,8 @@
 - **May a later cell's `max = 9` stay above `if a: max = 1` and a read of `max`?** No cell comes between
   those two, but the read could have had the builtin. So the tool counts a builtin, or a name from the
   header, as the first thing that the read depends on, and moves the later cell below the read.
+- **Should `class Circle(Shape)` report `Circle` as missing if a method of `Shape` uses it?** It does,
+  since reading `Shape` reads its methods' names, though Python runs none of them there.
 - **Should a decorator with no `def` or `class` below it be refused?** It isn't Python, but it used to
   be accepted. So it's refused only inside a block, or if it ends a cell and any cell begins with a
   `def` or a `class`.

@@ -88,10 +88,36 @@ any other line that begins with `#`, two or more `%` and `[`, with any spaces or
 three. Other comments, such as `# %%time`, are just comments.
 
 Code may have assignments (`a = b = …`, `a, b = …`, `a += …`, `a: int = …`, `a[k] = …`, `a.b = …`),
-imports and expressions, including comprehensions, lambdas and f-strings. Blocks such as `if`, `for`
-and `def` are refused, as are `del`, `:=`, `import *`, `%` or `!` commands, a lambda as a type, and
-a comprehension that assigns to an item or an attribute.
+imports and expressions, including comprehensions, lambdas and f-strings. It may have `if`, `for`,
+`while`, `with`, `try`, `def`, `class` and `del`, with their clauses and statements. They may be nested,
+on one line, or above the first marker.
 
+These are refused with their line, at any depth: `global`, `nonlocal`, `match`, `async`, `:=`,
+`import *`, `%` or `!` commands, a lambda as a type, and a comprehension that assigns to an item or an
+attribute. So is indentation that wouldn't run, and a block that carries on into the next cell.
+
+### Blocks
+No condition is worked out, so a cell either surely sets a variable or only may set it.
+- An `if` surely sets what every branch does, provided it has an `else`.
+- A loop only may set its variables, and whatever its body or `else` sets.
+- A `with` sets its `as` names, and is taken to run to its end.
+- A `try` can stop anywhere. It surely sets what its `finally` does, and what's set both by its body,
+  with any `else`, and by every `except`. An `except`'s `as` name is surely set only inside that clause.
+- `del a` and `del a[k]` read and set `a`.
+
+### Links
+A read needs no other cell if its own cell has surely set the name by then, as with a loop's variable
+inside the loop. Otherwise it depends on the last cell that surely set the name before it ran, if any,
+and on each that may have set it since. Those come above it in the order that they ran, and no other
+cell that may set the name comes between the first of them and the read. `--check` names each read for
+which that isn't so. A value that no other cell reads links nothing, so cells that each loop over their
+own `i` stay put.
+
+A read isn't missing if an earlier-run cell may have set the name, or its own cell may have on the way
+there. A loop's earlier passes don't count for that, so `for x in xs: total += x` with no other `total`
+is reported.
+
+### Calls, functions and classes
 A statement that's nothing but a method call reads and sets its first name, as `rows[0] = 1` does, if
 its last method is given `inplace=True`, or is `append`, `extend`, `insert`, `remove`, `pop`, `clear`,
 `sort`, `reverse`, `update`, `setdefault`, `add`, `discard` or `fit`. So `groups["a"].append(1)` sets
@@ -104,33 +130,52 @@ Its defaults are read where they're written. Where the counters don't say what `
 from the nearest definition above the read in the input. Each name that's reached is one more read, so
 a chain of 2,000 lambdas, each called by a cell of its own, takes about ten seconds.
 
+A `def` sets its name, and then follows the same rule. Its parameters and the names that it binds are
+its own, and its decorators, defaults and types are read where they're written. Where a variable may
+hold any of several functions or lambdas, all count. If a `def` changes an outside variable, by
+assigning or deleting an item or an attribute or by a statement such as `rows.append(x)`, then any cell
+that reads the function, directly or through others, may set that variable.
+
+A `class` sets its name. Its bases and body are read where they're written, and its methods count as
+one function that its variable holds. Names that its body binds aren't the notebook's.
+
+### Limits
 Only variables and imported submodules are followed, so **compare the results if your notebook relies
 on one of these.** Their cells can end up in the wrong order, with nothing reported.
 - A change made by any other call, as in `shuffle(rows)` or `last = rows.pop()`, through another name
   for the same object, or through a file. A change to a module is also forgotten once the module is
   imported again.
+- A function that changes its argument, as `def add(rows): rows.append(1)` does, or a method that
+  changes `self`. A lambda's body changes nothing, since it isn't a statement.
+- A function that's reached through an instance or another name, as in `menu.cost()`, or `g()` after
+  `g = f`. That includes an inherited method, and a function that a decorator calls or returns. Its
+  variables are read and changed only where `Menu`, `f` or the decorator itself is read.
 - A generator, or a lambda that's kept any other way, as in a list or by `g = f`, whose variables
   change before it's used. It counts as reading them where it's written, or where `f` is read.
 
 A name in a type counts as read, even after `from __future__ import annotations`.
 
 ## How sure it is
-The proofs start from two things that are only tested: what one marker line says, and which names a
-piece of Python reads, sets or leaves in a stored lambda. They say nothing of a run that panics or
-never ends.
+The proofs start from two things that are only tested: what one marker line says, and what a piece of
+Python does by itself. That's which names it reads, how surely it has set them at each point, and what
+its functions read and change. They say nothing of a run that panics or never ends.
 
 **Proved,** from the bytes that are read to the text that's written:
 - Each piece that moves is one code cell with all of the prose directly above it, and its place is
-  decided by that cell's own counter and code, and the stored lambdas that it reads. Each is whole in
+  decided by that cell's own counter and code, and the functions that it reads. Each is whole in
   the output, and nothing is added but a line break after a last line that had none.
 - A line that has the shape of a mistyped marker never passes as a comment.
-- A cell reads exactly the names that its code leads to, through any number of stored lambdas, before
-  it has set them. Each lambda is the cell's own, or else the one that the counters indicate, or else
-  the nearest above.
-- The links are exactly those that the counters indicate. A notebook whose order already satisfies
-  them comes back byte for byte.
-- Each read that has no definition is printed with its name and its cell's line, and so is each link
-  that `--check` finds broken, and each read that had a definition in a cell above it and now has
+- A cell reads exactly the names that its code leads to, through any number of functions and stored
+  lambdas, where it hasn't surely set them. It may set exactly what its own code may, and what those
+  functions change. A variable holds the cell's own functions and, unless the cell has surely replaced
+  them, each that an earlier cell or the header left there and none has surely replaced. The counters
+  say which cells are earlier, or else the file does.
+- An order honors the links exactly if it meets the rule under "Links", where a builtin or a name from
+  the header comes before every cell. A notebook whose order already does comes back byte for byte.
+- In such an order, whichever cells do set what they only may, a read that has a value when the cells
+  run by their counters gets it from the same cell.
+- Each read that has no definition is printed with its name and its cell's line, and so is each read
+  whose links `--check` finds broken, and each read that had a definition in a cell above it and now has
   none. So are the lines of each `from __future__` import that a cell is moved above, and of an
   encoding comment that's found to have moved up, with or without `--check`. The exit code is then 1,
   unless the run fails first. If there's none of those, no counter is repeated and no search was cut
@@ -143,7 +188,7 @@ that saves it.
 
 **Checked on every run,** by checks that are proved to be enough. If one ever failed, the tool would
 stop before it wrote anything.
-- The new order has each cell exactly once, and every linked read comes from the cell that the
+- The new order has each cell exactly once, and every linked read comes from the cells that the
   counters indicate. Cells with the same counter keep their order.
 - A definition that was above a read with no link is still above it, or else no order could keep it
   there along with those rules and the other such definitions that were kept, or else you're told
@@ -154,6 +199,12 @@ stop before it wrote anything.
   and which code is refused. Over 4,500 generated cells are compared with Python's compiler, which
   notices a read too many as well as one too few. Python also runs random notebooks that import
   submodules, and ones that store lambdas.
+- The rules for blocks, and which names are a function's or a class's own. Python runs 1,500 random
+  notebooks before and after, each with its branches and loops going up to eight ways. For about half,
+  a model of the rules gives the missing and misplaced reads. Python's compiler says which names are
+  outside ones in over 1,000 functions and classes, and which of 3,000 notebooks are indented well.
+- That what can't be followed is refused at any depth. Sixteen such statements are tried inside every
+  kind of block.
 - Finding the `from __future__` imports, and the comment that Python takes as the encoding. Python
   compiles 1,500 random notebooks before and after.
 - Reading a marker's tag, the list of builtins, the rest of each message, and that a repeated counter

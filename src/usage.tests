@@ -312,6 +312,10 @@ test "a class reads its bases and body at once, and its methods where it's read"
   expect shown(code + "A") == "a b c f e d h -> A h?"
 }
 
+test "so a subclass reads the methods of its base" {
+  expect shown("class A:\n  def m(s): B\nclass B(A): pass") == "B -> A B"
+}
+
 test "a name that its body binds is the notebook's only until then" {
   expect shown("class A: a = a; b = a, __qualname__") == "a -> A"
   expect shown("class A:\n  if 1: a = 1\n  b = a") == "a? -> A"
