@@ -1,29 +1,26 @@
 # Notes
 
 ## Open questions about the spec
-- **Does `add = lambda x: rows.append(x)` change `rows`, as a `def` would?** The tool says no, since a
-  notebook that was accepted before blocks has to get the same answer.
-- **May a later cell's `max = 9` stay above `if a: max = 1` and a read of `max`?** No cell comes between
-  those two, but the read could have had the builtin. So the tool counts a builtin, or a name from the
-  header, as the first thing that the read depends on, and moves the later cell below the read.
-- **Should `class Circle(Shape)` report `Circle` as missing if a method of `Shape` uses it?** It does,
-  since reading `Shape` reads its methods' names, though Python runs none of them there.
-- **Should a decorator with no `def` or `class` below it be refused?** It isn't Python, but it used to
-  be accepted. So it's refused only inside a block, or if it ends a cell and any cell begins with a
-  `def` or a `class`.
+- **What if a rerun cell can't go above its read without breaking a link,** as when it needs a value
+  that the reading cell made? Rule 1 wins. The cell stays below, and the read is reported as missing.
+- **Should a cell that only changes a variable count as a second cell that may set it?** It does, as
+  everywhere else. So if `add(1)` and `add(2)` each append to `rows`, and `rows = []` was run again,
+  the first one's read of `rows` has no rerun cell and is reported, though only one could be meant.
 
 ## Rules that must always hold
 1. When I run the result from the top, each variable comes from the cell that the counters say it
    came from, whichever way my branches and loops go. That counts the calls that change a variable,
    and what my functions, classes and stored lambdas read and change.
 2. Each of my cells appears exactly once, with its text unchanged.
-3. A notebook that's already in a good order comes back exactly as it was.
+3. A notebook that's already in a good order comes back exactly as it was. With `--reruns`, a good
+   order also has each rerun cell above its read.
 4. My prose stays directly above the code that it explains.
 5. I'm told of every variable that has no definition, and of every read that's moved above all of
-   its definitions.
+   its definitions. With `--reruns`, a missing read goes unreported only if its definition is above it.
 6. A statement of a kind that the tool can't follow is refused, however deep it lies, and my file is
    left as it was.
 7. A mistyped marker, of the form that the README gives, never passes as a comment.
+8. Without `--reruns`, no read has a rerun cell, so none of the rules for those changes an answer.
 
 ## Other rules
 - Assigning to an item or an attribute, as in `table["a"] = 1`, reads `table` and makes a new
@@ -34,6 +31,7 @@
 - `f = table["a"] = lambda: k` reads `k` where it's written, and also wherever `f` is read.
 - A variable holds its lambda until it's given another value. `f.name = "a"` reads `f`, and so the
   lambda's names, and leaves the lambda there. A lambda that's never read reads only its defaults.
+- `add = lambda x: rows.append(x)` doesn't change `rows`, though a `def` would.
 - `import a.b` sets `a.b` as well as `a`, so a cell that uses `a.b` is linked to it, whatever else has
   imported `a` since. `a.b` is never reported as missing, since it may be an attribute.
 - A `for` or a `with` may assign to an item or an attribute, as `=` does.
@@ -45,17 +43,31 @@
 - A class's methods include the lambdas that its body stores and the methods of classes inside it, but
   not those that it inherits. If its body reads one of them, that reads the method's names, except in
   `@size.setter` or `__radd__ = __add__`, which call nothing.
+- Reading a class reads the names in its methods, even where it's only a base, as in `class B(A)`.
 - Until a class's body has surely bound a name, a read of it there may get the notebook's variable, and
   is linked. Its comprehensions and lambdas never see the class's names, as in Python. If the body
   changes a variable of the notebook's, the cell may set it.
 - `return` outside a function, `break` or `continue` outside a loop, a clause that's out of place, and
   type parameters, as in `def f[T]()`, are refused. So are more than 99 levels of indentation, and tabs
   and spaces that are mixed in a way that Python refuses.
+- A decorator with no `def` or `class` below it is refused only inside a block, or if it ends a cell
+  and any cell begins with a `def` or a `class`.
 - If a variable is defined only by cells that ran later, as when one was run again, the read is
-  reported as missing, and no cell moves on its account.
+  reported as missing, and no cell moves on its account, unless `--reruns` gives it a rerun cell.
+- A read that isn't missing has no rerun cell. That goes for a builtin, a name from the header, a
+  submodule such as `a.b`, and a name that the reading cell may have set by then.
+- A rerun cell goes above its read unless no order can do that while it honors the links, keeps cells
+  with one counter in order, and keeps the other rerun cells that were put above theirs. A notebook
+  that honors its links is rearranged only if that adds to the rerun cells that are above their reads.
+- A read follows its rerun cell's function even if that cell can't go above it. If the reading cell
+  changes the variable or may leave it as it was, so do the cells that get the variable from that one.
+- If following those functions shows that a second cell changes the name, as when a method of `A` has
+  `A.count += 1`, the read loses its rerun cell and is reported. It still follows the function.
 - Python's builtins, and names that the text above the first marker defines, aren't missing. A cell
   that read one before another cell replaced it is put above that cell. That's reported if it leaves
   the read above all of its definitions, since the other cell may just have been run again.
+- Such a name counts as the first thing that a read depends on. So a later cell's `max = 9` can't stay
+  above `if a: max = 1` and a read of `max`.
 - Of two cells with the same counter, the upper one is taken to have run first, and stays the upper
   one. That guess is reported.
 - Few cells move, but not always the fewest possible.
@@ -63,8 +75,9 @@
   Its reads are reported only if nothing above it in the result defines them.
 - If a read has no link but has a definition above it, the nearest one stays above it, unless no
   order can do that while it honors the links, keeps cells with one counter in order, and keeps the
-  other such definitions that were kept. The search for that order is cut off after a fixed amount of
-  work, a few seconds at most. Then I'm told of each definition that it gave up on, with exit code 1.
+  rerun cells and the other such definitions that were kept. The search for these orders is cut off
+  after a fixed amount of work, a few seconds at most. Then I'm told of each definition or rerun cell
+  that it gave up on, with exit code 1.
 - A marker with no counter, or a file with text but no markers, is refused. An empty file isn't.
 - A marker at the start of a line always begins a cell, even inside a multi-line string, which is then
   refused as unclosed. A mistyped one is refused there too, and in prose and in the header.
