@@ -155,6 +155,9 @@ on one of these.** Their cells can end up in the wrong order, with nothing repor
 
 A name in a type counts as read, even after `from __future__ import annotations`.
 
+`class Circle(Shape)` reads the names in `Shape`'s methods, though Python runs none of them there. So if
+one of them uses `Circle`, that's reported as missing, which is a false alarm.
+
 ## How sure it is
 The proofs start from two things that are only tested: what one marker line says, and what a piece of
 Python does by itself. That's which names it reads, how surely it has set them at each point, and what

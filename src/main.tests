@@ -203,6 +203,15 @@ test "a class's body gets its values where it's written, and its methods where i
   with_tool(() => expect_order(cells, [3, 4, 2, 1, 0]))
 }
 
+test "a base class's methods count as read, even if they name the new class" with scenarios {
+  shape = "# %% [1]\nclass Shape:\n    def round(self): return Circle()\n"
+  with_tool(() => {
+    expect_problems(shape + "# %% [2]\nclass Circle(Shape): pass\n", [
+      "line 4: cell [2] reads `Circle`, but no other cell defines it",
+    ])
+  })
+}
+
 test "names that are surely set, or are a function's own, move nothing" with scenarios {
   cells: List<Str> = [
     "# %% [4]\ndef unused(i):\n    mode = i\n    return mode + never_defined\n",
