@@ -5,8 +5,10 @@ import ./chains { breaks_nothing }
 import ./definitions { Code, Definitions, Held }
 import ./effects { Access, Chance, Use }
 import ./lambdas { find_uses, is_used, is_within }
-import ./links { Summary }
+import ./links { Link, Summary }
+import ./meaning { is_rerun }
 import ./notebook { Cell, Notebook, Unreadable, byte_order_mark }
+import ./reruns { find_reruns }
 import ./usage { Usage, stray_decorator }
 
 pub data Analysis {
@@ -14,6 +16,7 @@ pub data Analysis {
   given: Set<Text>,  // The names that exist before the first cell runs.
   missing_in_header: List<Text>,
   definitions: Definitions,
+  allows_reruns: Bool,
 }
 
 // Whether the code has the cell's counter, and what the Python reader finds in it.
@@ -80,6 +83,17 @@ pub spec fn Analysis.describes(self, book: Notebook) -> Bool {
 // Whether each read comes from the cells that the counters indicate, if they run in `order`.
 pub spec fn Analysis.is_good_order(self, order: [Size]) -> Bool {
   breaks_nothing(@cells, @given, order)
+}
+
+pub spec fn Analysis.has_rerun(self, link: Link) -> Bool {
+  @allows_reruns and is_rerun(@cells, @given, link)
+}
+
+// The reads that have a rerun cell, each with that as its source.
+pub fn Analysis.reruns(self) -> List<Link> {
+  claim every link: Link { result.has(link) == @has_rerun(link) }
+
+  if @allows_reruns { find_reruns(@cells, @given) } else { [] }
 }
 
 fn line_at(code: Str, first_line: Int, offset: Size) -> Int {
@@ -175,8 +189,10 @@ fn summarize(counter: Size?, used: Usage, held: Held) -> Summary {
   }
 }
 
-pub fn analyze(book: Notebook) -> Analysis {
-  claim if succeeds { result.describes(book) }
+pub fn analyze(book: Notebook, allows_reruns: Bool = false) -> Analysis {
+  claim if succeeds {
+    result.describes(book) and result.allows_reruns == allows_reruns
+  }
 
   header = usage_of(book.header.trim_prefix(byte_order_mark), 1)
   definitions = Definitions(header, book.cells.map(code_of))
@@ -202,5 +218,5 @@ pub fn analyze(book: Notebook) -> Analysis {
     not top.excused.has(name) and not builtins.names.has(name) and not name.has('.')
   })
 
-  Analysis { cells, given, missing_in_header, definitions }
+  Analysis { cells, given, missing_in_header, definitions, allows_reruns }
 }

@@ -55,6 +55,16 @@ pub fn find_ties(cells: [Summary]) -> List<Edge> {
   ties
 }
 
+// Returns the cells that may set each name, from the top down.
+pub fn find_writers(cells: [Summary]) -> Map<Text, List<Size>> {
+  var writers = Map<Text, List<Size>>()
+  for index, cell in cells {
+    for name in cell.writes { writers.get_or_insert(name, []).push(index) }
+  }
+
+  writers
+}
+
 // Returns where each value comes from, that a cell reads or may pass on, if the cells run in
 // `order`.
 pub fn replay(cells: [Summary], order: [Size]) -> Set<Link> {

@@ -11,6 +11,7 @@ data Options {
   file: cli.FileOrDash?,  // the notebook (standard input if it's left out)
   out: cli.FileOrDash?,   // save the result here, which may be the notebook itself
   check: Bool,            // write no notebook, but list the links that its present order breaks
+  reruns: Bool,           // if only a cell that ran later defines a name, take it as run again
 } where not check or out is none, "--check writes no notebook, so it can't go with --out"
 
 Options is cli.Cli { file as "FILE", out as "-o --out FILE" }
@@ -56,8 +57,10 @@ fn run(options: Options) -> u8 {
   // What's written is the input, straightened. It's written once, and where `--out` says.
   claim before write(out, written) {
     identical(out, options.out?.path()) and any io.Reader.read_all(_, _) returned contents {
-      any straighten(original) returned straightened {
-        original.bytes == contents and written == straightened.output
+      any straighten(original, allows_reruns) returned straightened {
+        original.bytes == contents
+          and allows_reruns == options.reruns
+          and written == straightened.output
       }
     }
   }
@@ -70,12 +73,16 @@ fn run(options: Options) -> u8 {
   claim before tell(told) {
     any io.Reader.read_all(_, _) returned contents {
       if options.check {
-        any check(original) returned checked {
-          original.bytes == contents and told == checked.problems
+        any check(original, allows_reruns) returned checked {
+          original.bytes == contents
+            and allows_reruns == options.reruns
+            and told == checked.problems
         }
       } else {
-        any straighten(original) returned straightened {
-          original.bytes == contents and told == straightened.problems
+        any straighten(original, allows_reruns) returned straightened {
+          original.bytes == contents
+            and allows_reruns == options.reruns
+            and told == straightened.problems
         }
       }
     }
@@ -83,9 +90,9 @@ fn run(options: Options) -> u8 {
 
   input = io.reader_or_stdin(options.file?.path()).read_all()
   text = notebook.decode(input)
-  if options.check { return tell(check(text).problems) }
+  if options.check { return tell(check(text, options.reruns).problems) }
 
-  done = straighten(text)
+  done = straighten(text, options.reruns)
   write(options.out?.path(), done.output)
   tell(done.problems)
 }

@@ -487,6 +487,42 @@ test "--check lists the broken links, and writes no notebook" with scenarios {
   })
 }
 
+const setup = "# %% [markdown]\n# Setup\n# %% [5]\nimport pandas as pd\n"
+const loads = "# %% [2]\ndf = pd.read_csv(\"a.csv\")\n# %% [3]\nprint(df)\n"
+
+const no_pd =
+  "cell [2] reads `pd`, but no cell that ran before it defines it, and none above it does"
+
+test "with --reruns, a read whose rerun cell is above it counts as defined" with scenarios {
+  with_tool(() => {
+    expect run_command("--reruns", input: setup + loads) == CommandResult { stdout: setup + loads }
+    expect run_command("--check --reruns", input: setup + loads) == CommandResult {}
+    expect run_command("--check --reruns", input: loads + setup)
+      == CommandResult { exit_code: 1, stderr: "straighten: line 1: {no_pd}\n" }
+    expect_problems(loads + setup, ["line 1: {no_pd}"])
+  })
+}
+
+// Expects `--reruns` to make no difference, and the run to end with `exit_code`.
+fn expect_no_rerun(input: Str, exit_code: u8) {
+  for option in ["", "--check"] {
+    plain = run_command(option, input: input)
+    expect plain.exit_code == exit_code and run_command("--reruns {option}", input: input) == plain
+  }
+}
+
+test "every other missing read is reported as it is without the option" with scenarios {
+  reads = "# %% [2]\nprint(rate, tax)\n"
+  sets = "# %% [5]\nrate = 1\n# %% [6]\nrate = 2\n# %% [ ]\ntax = 3\n"
+  with_tool(() => {
+    expect_no_rerun(each(reads + sets, sets + reads), 1)
+    expect_problems(reads + sets, [
+      "line 1: cell [2] reads `rate`, but no cell that ran before it defines it, and none above it does",
+      "line 1: cell [2] reads `tax`, but no cell that ran before it defines it, and none above it does",
+    ])
+  })
+}
+
 test "--out saves to another file, or in place" with scenarios {
   out = each("out.py", "in.py")
   with_tool(() => {

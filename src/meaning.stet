@@ -117,6 +117,23 @@ pub spec fn is_undefined(
     }
 }
 
+// Whether the link is a missing read by a cell that ran, and its source is the only other cell that
+// may set the name, and has a higher counter. That's the read's rerun cell.
+pub spec fn is_rerun(cells: [Summary], given: Set<Text>, link: Link) -> Bool {
+  gets(cells, link.reader, link.name)
+    and not cells[link.reader].excused.has(link.name)
+    and not given.has(link.name)
+    and not link.name.has('.')
+    and link.source is some(source)
+    and sets(cells, source, link.name)
+    and (every other in 0..cells.size {
+      not sets(cells, other, link.name) or other == source or other == link.reader
+    })
+    and cells[link.reader].counter is some(counter)
+    and cells[source].counter is some(later)
+    and counter < later
+}
+
 // Whether `order` has every cell, and those that ran are first and in the order that they ran.
 pub spec fn is_run_order(cells: [Summary], order: [Size]) -> Bool {
   (every cell in 0..cells.size {

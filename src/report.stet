@@ -3,8 +3,8 @@ import ./analysis { Analysis }
 import ./chains { is_broken, is_order }
 import ./encoding { find_moved_comment }
 import ./hints { Choice }
-import ./links { Link, find_broken, find_lost, find_missing }
-import ./meaning { gets, happens, holder, is_lost, is_undefined }
+import ./links { Link, find_broken, find_lost, find_missing, find_writers }
+import ./meaning { gets, happens, holder, is_lost, is_undefined, keeps }
 import ./notebook { Cell, Notebook }
 
 pub data Problem { line: Int, message: Text }
@@ -19,6 +19,13 @@ pub spec fn Problem.says(self, line: Int, words: Str, name: Str) -> Bool {
   @line == line and @message.bytes.contains(words.bytes + " `".bytes + name.bytes + "`".bytes)
 }
 
+// Whether the read has no definition, not even a rerun cell that's above it in `order`.
+spec fn is_missing(found: Analysis, order: [Size], reader: Int, name: Str) -> Bool {
+  is_undefined(found.cells, found.given, order, reader, name) and not any rerun: Link {
+    found.has_rerun(rerun) and rerun.reader == reader and rerun.name == name and keeps(order, rerun)
+  }
+}
+
 // Whether each read that has no definition is reported, by its name and its cell's line.
 pub spec fn has_all_missing(
   problems: [Problem],
@@ -29,9 +36,7 @@ pub spec fn has_all_missing(
   (every name in found.missing_in_header { mentions(problems, 1, "reads", name) })
     and every reader, cell in book.cells {
       every name: Text {
-        if is_undefined(found.cells, found.given, order, reader, name) {
-          mentions(problems, cell.line, "reads", name)
-        }
+        if is_missing(found, order, reader, name) { mentions(problems, cell.line, "reads", name) }
       }
     }
 }
@@ -129,9 +134,8 @@ pub spec fn displaces_nothing(book: Notebook, found: Analysis, order: [Size]) ->
 }
 
 spec fn lacks_nothing(found: Analysis, order: [Size]) -> Bool {
-  found.missing_in_header.is_empty() and every reader: Size, name: Text {
-    not is_undefined(found.cells, found.given, order, reader, name)
-  }
+  found.missing_in_header.is_empty()
+    and every reader: Size, name: Text { not is_missing(found, order, reader, name) }
 }
 
 spec fn loses_nothing(found: Analysis, order: [Size]) -> Bool {
@@ -188,19 +192,17 @@ fn missing_definitions(book: Notebook, found: Analysis, order: [Size]) -> List<P
   claim has_all_missing(result, book, found, order)
   claim if lacks_nothing(found, order) { result.is_empty() }
 
-  var writers = Map<Text, List<Size>>()
-  for index, cell in found.cells {
-    for name in cell.writes { writers.get_or_insert(name, []).push(index) }
-  }
-
+  writers = find_writers(found.cells)
   in_header = found.missing_in_header.map(name => {
     problem_with(1, "the header", "reads", name, ", but doesn't define it first")
   })
 
-  reads = find_missing(found.cells, found.given, order)
+  // A read gets its value from its rerun cell exactly if that's above it.
+  reruns = Set.of(found.reruns())
+  reads = find_missing(found.cells, found.given, order).filter(link => not reruns.has(link))
   prove every reader in 0..found.cells.size {
     every name: Text {
-      if is_undefined(found.cells, found.given, order, reader, name) {
+      if is_missing(found, order, reader, name) {
         any link in reads { link.reader == reader and link.name == name }
       }
     }
@@ -211,9 +213,7 @@ fn missing_definitions(book: Notebook, found: Analysis, order: [Size]) -> List<P
     }
   }
 
-  prove every link in reads {
-    is_undefined(found.cells, found.given, order, link.reader, link.name)
-  }
+  prove every link in reads { is_missing(found, order, link.reader, link.name) }
 
   in_header + reads.map(missing => {
     describe_missing(book, missing, writers.get(missing.name) else [])

@@ -22,10 +22,12 @@ pub data Straightened {
 
 pub data Checked { book: Notebook, found: Analysis, problems: List<Problem> }
 
-pub fn straighten(text: Str) -> Straightened {
+pub fn straighten(text: Str, allows_reruns: Bool) -> Straightened {
   // The cells are those of the text, and each is ordered by its own counter and code.
   claim if succeeds {
-    result.book.is_split_from(text) and result.found.describes(result.book)
+    result.book.is_split_from(text)
+      and result.found.describes(result.book)
+      and result.found.allows_reruns == allows_reruns
   }
 
   // The output has each cell once, with its text unchanged, in an order that honors the links.
@@ -94,10 +96,12 @@ pub fn straighten(text: Str) -> Straightened {
   }
 
   // A notebook whose markers and code can be read is never refused.
-  claim if notebook.parse(text) returns parsed and analyze(parsed) returns _ { succeeds }
+  claim if notebook.parse(text) returns parsed and analyze(parsed, allows_reruns) returns _ {
+    succeeds
+  }
 
   book = notebook.parse(text)
-  found = analyze(book)
+  found = analyze(book, allows_reruns)
   choice = choose_order(found.cells, found.given, usual_search_limit)
   spec unchanged = file_order(book.cells.size)
   proof chains.permutation_is_order(found.cells, unchanged, unchanged)
@@ -125,9 +129,11 @@ pub fn straighten(text: Str) -> Straightened {
 
 // Finds what's wrong with the notebook in the order that it has, and what straightening it would
 // displace.
-pub fn check(text: Str) -> Checked {
+pub fn check(text: Str, allows_reruns: Bool) -> Checked {
   claim if succeeds {
-    result.book.is_split_from(text) and result.found.describes(result.book)
+    result.book.is_split_from(text)
+      and result.found.describes(result.book)
+      and result.found.allows_reruns == allows_reruns
   }
 
   claim if succeeds {
@@ -142,10 +148,12 @@ pub fn check(text: Str) -> Checked {
     has_all_displaced(result.problems, result.book, result.found, choice.order)
   }
 
-  claim if notebook.parse(text) returns parsed and analyze(parsed) returns _ { succeeds }
+  claim if notebook.parse(text) returns parsed and analyze(parsed, allows_reruns) returns _ {
+    succeeds
+  }
 
   book = notebook.parse(text)
-  found = analyze(book)
+  found = analyze(book, allows_reruns)
   unchanged = file_order(book.cells.size)
   proof chains.permutation_is_order(found.cells, unchanged, unchanged)
   proof chains.links_are_the_rule(found.cells, found.given, unchanged)
