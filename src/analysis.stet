@@ -6,7 +6,7 @@ import ./definitions { Code, Definitions, Held }
 import ./effects { Access, Chance, Use }
 import ./lambdas { find_uses, is_used, is_within }
 import ./links { Link, Summary }
-import ./meaning { is_rerun }
+import ./meaning { is_rerun, keeps }
 import ./notebook { Cell, Notebook, Unreadable, byte_order_mark }
 import ./reruns { find_reruns }
 import ./usage { Usage, stray_decorator }
@@ -81,8 +81,15 @@ pub spec fn Analysis.describes(self, book: Notebook) -> Bool {
 }
 
 // Whether each read comes from the cells that the counters indicate, if they run in `order`.
-pub spec fn Analysis.is_good_order(self, order: [Size]) -> Bool {
+pub spec fn Analysis.honors_links(self, order: [Size]) -> Bool {
   breaks_nothing(@cells, @given, order)
+}
+
+// Whether each rerun cell is above its read as well.
+pub spec fn Analysis.is_good_order(self, order: [Size]) -> Bool {
+  @honors_links(order) and every link: Link {
+    if @has_rerun(link) { keeps(order, link) }
+  }
 }
 
 pub spec fn Analysis.has_rerun(self, link: Link) -> Bool {

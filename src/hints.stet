@@ -1,13 +1,14 @@
 // The counters say nothing about a read whose cell never ran, or whose source was run again later.
 // But if it has a definition above it in the file, it's better to keep that there. Such a read,
-// with the nearest definition as its source, is a hint.
+// with the nearest definition as its source, is a hint. A read with its rerun cell as its source is
+// won back in the same way, before any hint.
 import ./arrange { Edge, places_in }
 import ./links { Link, Summary, edge_of, find_nearest }
 import ./meaning { follows, is_allowed, is_hint, is_outweighed, is_required, keeps, keeps_ties }
 import ./plan
 import ./search { find_order }
 
-// `unsettled` has the hints for which the search gave up.
+// `unsettled` has the hints and the reruns for which the search gave up.
 pub data Choice { order: List<Size>, unsettled: List<Link> = [] }
 
 pub fn find_hints(cells: [Summary], links: [Link]) -> List<Link> {
@@ -22,7 +23,7 @@ pub fn find_hints(cells: [Summary], links: [Link]) -> List<Link> {
 }
 
 // The edges of the hints that `order` keeps.
-fn kept_in(order: [Size], hints: [Link]) -> Set<Edge> {
+pub fn kept_in(order: [Size], hints: [Link]) -> Set<Edge> {
   claim every hint in hints {
     if edge_of(hint) is some(edge) { result.has(edge) == keeps(order, hint) }
   }
@@ -58,8 +59,12 @@ pub fn win_back(
   links: [Link],
   hints: [Link],
   draft: [Size],
-  search_limit: Int,
+  edit budget: Int,
 ) -> Choice {
+  claim every hint in hints {
+    if keeps(draft, hint) { keeps(result.order, hint) }
+  }
+
   claim every hint in hints {
     keeps(result.order, hint)
       or result.unsettled.has(hint)
@@ -76,7 +81,6 @@ pub fn win_back(
   }
 
   var order = copy draft, kept = kept_in(draft, hints), unsettled = List<Link>()
-  var budget = search_limit
   for at, hint in hints {
     invariant every each in hints {
       if edge_of(each) is some(edge) { kept.has(edge) == keeps(order, each) }
@@ -121,11 +125,14 @@ pub proof fn blocked_is_outweighed(
   cells: [Summary],
   given: Set<Text>,
   links: [Link],
+  reruns: [Link],
   hints: [Link],
   order: [Size],
   hint: Link,
 ) {
   require every link in links { is_required(cells, given, link) }
-  require every rival in hints { is_hint(cells, given, rival) }
-  claim if is_blocked(cells, links, hints, order, hint) { is_outweighed(cells, given, order, hint) }
+  require every rival in hints { is_hint(cells, given, rival) or reruns.has(rival) }
+  claim if is_blocked(cells, links, hints, order, hint) {
+    is_outweighed(cells, given, reruns, order, hint)
+  }
 }

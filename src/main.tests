@@ -503,6 +503,62 @@ test "with --reruns, a read whose rerun cell is above it counts as defined" with
   })
 }
 
+// Expects `--reruns` to put the cells in `order` and report these problems, and then to move
+// nothing.
+fn expect_rerun(cells: [Str], order: [Size], problems: [Str] = []) {
+  stdout = order.map(index => copy cells[index]).join("")
+  stderr = problems.map(problem => "straighten: {problem}\n").join("")
+  exit_code: u8 = if problems.is_empty() { 0 } else { 1 }
+  expect run_command("--reruns", input: cells.join(""))
+    == CommandResult { exit_code, stdout, stderr }
+  expect run_command("--reruns", input: stdout).stdout == stdout
+  expect run_command("--reruns --check", input: stdout).exit_code == exit_code
+}
+
+test "a rerun cell goes above its readers, with its prose" with scenarios {
+  with_tool(() => {
+    expect_rerun(["# Sales\n", loads, setup], [0, 2, 1])
+    write_file("in.py", loads + setup)
+    expect run_command("in.py --reruns -o in.py") == CommandResult {}
+    expect read_file("in.py") == setup + loads
+  })
+}
+
+test "a rerun cell may have one of its own" with scenarios {
+  cells: List<Str> = [
+    "# %% [1]\nprint(df)\n",
+    "# %% [4]\ndf = pd.read_csv(\"a.csv\")\n",
+    "# %% [6]\nimport pandas as pd\n",
+  ]
+  with_tool(() => expect_rerun(cells, [2, 1, 0]))
+}
+
+test "a rerun cell doesn't overwrite what its reader got from another" with scenarios {
+  cells: List<Str> = ["# %% [1]\nk = 1\n", "# %% [2]\npd.f(k)\n", "# %% [5]\nimport pd; k = 2\n"]
+  with_tool(() => expect_rerun(cells, [2, 0, 1]))
+}
+
+test "one that would break a link stays below, and the read is reported" with scenarios {
+  (reads, sets) = each(("df = pd.f()", "df.head()"), ("pd.f(max)", "max = 1"))
+  cells: List<Str> = ["# %% [2]\n{reads}\n", "# %% [5]\nimport pd; {sets}\n"]
+  with_tool(() => {
+    expect_rerun(cells, [0, 1], ["line 1: {no_pd}"])
+    expect_rerun(
+      cells + ["# %% [3]\nnp.f()\n", "# %% [6]\nimport np\n"],
+      [0, 1, 3, 2],
+      ["line 1: {no_pd}"],
+    )
+  })
+}
+
+test "--check tells of an import that a rerun cell would displace" with scenarios {
+  input = "# %% [2]\nfrom __future__ import annotations; pd.f()\n" + setup
+  with_tool(() => {
+    expect run_command(each("--reruns", "--reruns --check"), input: input).stderr
+      .contains("line 2: the new order puts cell [5] at line 5 above this `from __future__` import")
+  })
+}
+
 // Expects `--reruns` to make no difference, and the run to end with `exit_code`.
 fn expect_no_rerun(input: Str, exit_code: u8) {
   for option in ["", "--check"] {

@@ -199,20 +199,45 @@ pub spec fn is_hint(cells: [Summary], given: Set<Text>, hint: Link) -> Bool {
   }
 }
 
-// Whether every order that honors the links and the ties and keeps `hint` drops another that
-// `order` keeps.
-pub spec fn is_outweighed(cells: [Summary], given: Set<Text>, order: [Size], hint: Link) -> Bool {
+// Whether `order` has no cell twice, and honors the links and the ties.
+pub spec fn is_possible(cells: [Summary], given: Set<Text>, order: [Size]) -> Bool {
+  has_no_repeats(order) and keeps_ties(cells, order) and every link: Link {
+    if is_required(cells, given, link) { happens(cells, order, link) }
+  }
+}
+
+// Whether every possible order that keeps `hint` drops another, or a rerun, that `order` keeps.
+pub spec fn is_outweighed(
+  cells: [Summary],
+  given: Set<Text>,
+  reruns: [Link],
+  order: [Size],
+  hint: Link,
+) -> Bool {
   opaque
   every other: List<Size> {
-    if has_no_repeats(other)
-        and keeps_ties(cells, other)
-        and (every link: Link {
-          if is_required(cells, given, link) { happens(cells, other, link) }
-        })
-        and keeps(other, hint) {
+    if is_possible(cells, given, other) and keeps(other, hint) {
       any rival: Link {
-        is_hint(cells, given, rival) and keeps(order, rival) and not keeps(other, rival)
+        (is_hint(cells, given, rival) or reruns.has(rival))
+          and keeps(order, rival)
+          and not keeps(other, rival)
       }
+    }
+  }
+}
+
+// Whether every possible order that keeps `rerun` drops another that `order` keeps.
+pub spec fn is_ruled_out(
+  cells: [Summary],
+  given: Set<Text>,
+  reruns: [Link],
+  order: [Size],
+  rerun: Link,
+) -> Bool {
+  opaque
+  every other: List<Size> {
+    if is_possible(cells, given, other) and keeps(other, rerun) {
+      any rival in reruns { keeps(order, rival) and not keeps(other, rival) }
     }
   }
 }

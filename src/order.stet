@@ -1,8 +1,10 @@
 // Decides the order of the cells. The planner only proposes one, and it's checked here.
 import ./arrange { places_in }
-import ./hints { Choice, blocked_is_outweighed, find_hints, is_blocked, win_back }
+import ./hints { Choice, blocked_is_outweighed, find_hints, is_blocked, kept_in, win_back }
 import ./links { Link, Summary, edge_of, file_order, find_links, find_ties, honors }
-import ./meaning { happens, is_hint, is_outweighed, is_required, keeps, keeps_ties, place }
+import ./meaning {
+  happens, is_hint, is_outweighed, is_required, is_ruled_out, keeps, keeps_ties, place,
+}
 import ./plan
 
 // This is about a second of searching, or a few in a huge notebook.
@@ -18,27 +20,47 @@ fn follows_ties(cells: [Summary], order: [Size]) -> Bool {
   find_ties(cells).all(tie => places[tie.above] < places[tie.below])
 }
 
-pub fn choose_order(cells: [Summary], given: Set<Text>, search_limit: Int) -> Choice {
+// Whether `order` keeps each of the reruns that `other` does, and another.
+fn keeps_more(order: [Size], other: [Size], reruns: [Link]) -> Bool {
+  (kept, rival) = (kept_in(order, reruns), kept_in(other, reruns))
+  kept.has_all(rival) and not rival.has_all(kept)
+}
+
+// `reruns` has the reads that have a rerun cell, each with that as its source.
+pub fn choose_order(
+  cells: [Summary],
+  given: Set<Text>,
+  reruns: [Link],
+  search_limit: Int,
+) -> Choice {
   claim is_permutation(result.order, file_order(cells.size))
   claim every link: Link {
     if is_required(cells, given, link) { happens(cells, result.order, link) }
   }
 
-  claim if every link: Link {
+  claim if (every link: Link {
     if is_required(cells, given, link) { happens(cells, file_order(cells.size), link) }
-  } {
+  }) and (every rerun in reruns { keeps(file_order(cells.size), rerun) }) {
     result.order == file_order(cells.size)
   }
 
   // The result still says which cell ran first.
   claim keeps_ties(cells, result.order)
 
-  // A definition stays above a read with no link, unless the links, the ties and the other such
+  // A rerun cell goes above its read, unless the links, the ties and the other rerun cells that are
+  // above theirs rule that out, or the search gave up on it.
+  claim every rerun in reruns {
+    keeps(result.order, rerun)
+      or is_ruled_out(cells, given, reruns, result.order, rerun)
+      or result.unsettled.has(rerun)
+  }
+
+  // A definition stays above a read with no link, unless those rules and the other such
   // definitions that are kept rule that out, or the search gave up on it.
   claim every hint: Link {
     if is_hint(cells, given, hint) {
       keeps(result.order, hint)
-        or is_outweighed(cells, given, result.order, hint)
+        or is_outweighed(cells, given, reruns, result.order, hint)
         or result.unsettled.has(hint)
     }
   }
@@ -49,23 +71,41 @@ pub fn choose_order(cells: [Summary], given: Set<Text>, search_limit: Int) -> Ch
     if cell < cells.size { unchanged[cell] == cell and place(unchanged, cell) == cell }
   }
 
-  if honors(cells, unchanged, links) { return Choice { order: unchanged } }
+  is_honored = honors(cells, unchanged, links)
+  if is_honored and reruns.all(rerun => rerun.source is some(source) and source < rerun.reader) {
+    return Choice { order: unchanged }
+  }
 
-  hints = find_hints(cells, links)
-  draft = plan.propose(cells, links, hints.filter_map(edge_of))
-  choice = win_back(cells, links, hints, draft, search_limit)
+  known = Set.of(reruns)
+  hints = find_hints(cells, links).filter(hint => not known.has(hint))
+  proposed = plan.propose(cells, links, reruns.filter_map(edge_of) + hints.filter_map(edge_of))
+
+  // A rerun cell that can't go above its read is no reason to move anything.
+  draft = if is_honored and not keeps_more(proposed, unchanged, reruns) {
+    unchanged
+  } else {
+    proposed
+  }
+
+  // The reruns are won back first, at the cost of any hint. Then those that are kept stay so.
+  var budget = search_limit
+  first = win_back(cells, links, reruns, draft, edit budget)
+  kept = kept_in(first.order, reruns)
+  wanted = reruns.filter(rerun => edge_of(rerun) is some(edge) and kept.has(edge)) + hints
+  second = win_back(cells, links, wanted, first.order, edit budget)
+  choice = Choice { order: second.order, unsettled: first.unsettled + second.unsettled }
   if not has_each_once(choice.order, cells.size)
       or not honors(cells, choice.order, links)
       or not follows_ties(cells, choice.order) {
     panic("the planner proposed a wrong order")
   }
 
-  prove every hint in hints {
-    if is_blocked(cells, links, hints, choice.order, hint) {
-      is_outweighed(cells, given, choice.order, hint)
+  prove every hint in wanted {
+    if is_blocked(cells, links, wanted, choice.order, hint) {
+      is_outweighed(cells, given, reruns, choice.order, hint)
     }
   } by {
-    blocked_is_outweighed(cells, given, links, hints, choice.order, hint)
+    blocked_is_outweighed(cells, given, links, reruns, wanted, choice.order, hint)
   }
 
   choice

@@ -1,11 +1,13 @@
 import ./links { find_broken }
+import ./reruns { find_reruns }
 import ./samples { Sample, all_orders, cell, is_above }
 
 expect has_each_once([2, 0, 1], 3)
 expect not has_each_once([0, 1], 3) and not has_each_once([0, 1, 1], 3)
 
-fn chosen(cells: [Summary]) -> List<Size> {
-  choice = choose_order(cells, Set(), usual_search_limit)
+fn chosen(cells: [Summary], allows_reruns: Bool = false) -> List<Size> {
+  reruns: List<Link> = if allows_reruns { find_reruns(cells, Set()) } else { [] }
+  choice = choose_order(cells, Set(), reruns, usual_search_limit)
   expect choice.unsettled.is_empty()
   choice.order
 }
@@ -121,4 +123,75 @@ test "that holds for every notebook of three cells and two names" {
       }
     }
   }
+}
+
+// For each read that has a rerun cell, that cell and the reader.
+fn rerun_pairs(cells: [Summary]) -> List<(Size, Size)> {
+  var pairs = List<(Size, Size)>()
+  for reader, summary in cells {
+    counter = summary.counter else continue
+    for name in summary.reads {
+      others = List
+        .filled_by(cells.size, index => Size(index))
+        .filter(other => other != reader and cells[other].writes.has(name))
+      if others is [only] and cells[only].counter is some(later) and later > counter {
+        pairs.push((only, reader))
+      }
+    }
+  }
+
+  pairs
+}
+
+fn kept_by(order: [Size], pairs: [(Size, Size)]) -> Set<(Size, Size)> {
+  Set.of(pairs.filter(((source, reader)) => is_above(order, source, reader)))
+}
+
+// Expects a right order, to which no other adds a rerun cell, or a definition at no such cost.
+fn expect_reruns_first(cells: [Summary], orders: [List<Size>]) {
+  order = chosen(cells, allows_reruns: true)
+  expect is_right(cells, order)
+  expect chosen(order.map(index => cells[index]), allows_reruns: true).is_sorted()
+
+  reruns = rerun_pairs(cells)
+  for pairs in [copy reruns, reruns + definitions(cells)] {
+    kept = kept_by(order, pairs)
+    if kept == Set.of(pairs) { continue }
+    for other in orders {
+      also_kept = kept_by(other, pairs)
+      expect not (also_kept.size > kept.size and also_kept.has_all(kept) and is_right(cells, other))
+    }
+  }
+
+  unchanged = order.sorted()
+  if is_right(cells, unchanged) and order != unchanged {
+    (before, after) = (kept_by(unchanged, reruns), kept_by(order, reruns))
+    expect after.size > before.size and after.has_all(before)
+  }
+}
+
+test "a rerun cell goes above its read, if any order allows it" (samples: [Sample; 5]) {
+  expect_reruns_first(samples.map(sample => sample.summary()), all_orders(5))
+}
+
+test "that too holds for every notebook of three cells and two names" {
+  names = ["", "a", "b", "a b"]
+  lines = names.flat_map(writes => names.map(reads => "{writes} = {reads}"))
+  counters = each(all_orders(3))
+  orders = all_orders(3)
+  for top in lines {
+    for middle in lines {
+      for bottom in lines {
+        cells = [cell(counters[0], top), cell(counters[1], middle), cell(counters[2], bottom)]
+        expect_reruns_first(cells, orders)
+      }
+    }
+  }
+}
+
+test "a rerun cell goes above its read even if that costs another read its definition" {
+  // Cell [2]'s `a` has two cells that may set it, so the one above it is no rerun cell.
+  cells = [cell(5, "a = c"), cell(2, "b = a"), cell(7, "c = b"), cell(9, "a =")]
+  expect chosen(cells) == [0, 1, 2, 3]
+  expect chosen(cells, allows_reruns: true) == [1, 2, 0, 3]
 }

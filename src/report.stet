@@ -151,7 +151,7 @@ spec fn has_distinct_counters(book: Notebook) -> Bool {
 pub spec fn is_flawless(book: Notebook, found: Analysis, order: [Size]) -> Bool {
   lacks_nothing(found, order)
     and loses_nothing(found, order)
-    and found.is_good_order(order)
+    and found.honors_links(order)
     and has_distinct_counters(book)
 }
 
@@ -246,7 +246,7 @@ fn lost_definitions(book: Notebook, found: Analysis, order: [Size]) -> List<Prob
 fn broken_links(book: Notebook, found: Analysis, order: [Size]) -> List<Problem> {
   proved require is_order(found.cells, order)
   claim has_all_broken(result, book, found, order)
-  claim if found.is_good_order(order) { result.is_empty() }
+  claim if found.honors_links(order) { result.is_empty() }
 
   find_broken(found.cells, found.given, order).map(link => {
     reader = book.cells[link.reader]

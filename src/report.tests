@@ -5,13 +5,26 @@ import ./order { choose_order }
 test "a definition that's dropped because the search gave up is reported" {
   book = notebook.parse("# %% [1]\na = 1\n# %% [3]\na = b = 2\n# %% [2]\na, b\n")
   found = analyze(book)
-  choice = choose_order(found.cells, found.given, search_limit: each(0, 10))
+  choice = choose_order(found.cells, found.given, [], search_limit: each(0, 10))
   expect choice.order == [0, 2, 1]
   expect problems(book, found, choice, choice.order)
       .map(problem => "{problem.line}: {problem.message}")
     == [
       "5: cell [2] reads `b`, but no cell that ran before it defines it, and none above it does",
       "5: cell [2] had `b` from cell [3] at line 3, and the search for an order that keeps that above it took too long",
+    ]
+}
+
+test "so is a rerun cell that the search gave up on, and its read is missing" {
+  book = notebook.parse("# %% [1]\na = 1\n# %% [2]\na, b\n# %% [3]\na = b = 2\n")
+  found = analyze(book, allows_reruns: true)
+  choice = choose_order(found.cells, found.given, found.reruns(), search_limit: each(0, 10))
+  expect choice.order == [0, 1, 2]
+  expect problems(book, found, choice, choice.order)
+      .map(problem => "{problem.line}: {problem.message}")
+    == [
+      "3: cell [2] reads `b`, but no cell that ran before it defines it, and none above it does",
+      "3: cell [2] had `b` from cell [3] at line 5, and the search for an order that keeps that above it took too long",
     ]
 }
 

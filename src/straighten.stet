@@ -4,7 +4,7 @@ import ./chains { is_order, keeps_values }
 import ./encoding
 import ./hints { Choice }
 import ./links { Link, file_order }
-import ./meaning { is_hint, is_outweighed, keeps, keeps_ties }
+import ./meaning { is_hint, is_outweighed, is_ruled_out, keeps, keeps_ties }
 import ./notebook { Notebook, is_passage }
 import ./order { choose_order, usual_search_limit }
 import ./report {
@@ -33,7 +33,7 @@ pub fn straighten(text: Str, allows_reruns: Bool) -> Straightened {
   // The output has each cell once, with its text unchanged, in an order that honors the links.
   claim if succeeds {
     is_permutation(result.choice.order, file_order(result.book.cells.size))
-      and result.found.is_good_order(result.choice.order)
+      and result.found.honors_links(result.choice.order)
       and result.output.bytes
         == result.book.header.bytes
           + result.book.laid_out(result.choice.order)
@@ -60,12 +60,35 @@ pub fn straighten(text: Str, allows_reruns: Bool) -> Straightened {
     }
   }
 
+  // A rerun cell goes above its read if it can.
+  claim if succeeds {
+    every rerun: Link {
+      if result.found.has_rerun(rerun) {
+        keeps(result.choice.order, rerun)
+          or is_ruled_out(
+            result.found.cells,
+            result.found.given,
+            result.found.reruns(),
+            result.choice.order,
+            rerun,
+          )
+          or result.choice.unsettled.has(rerun)
+      }
+    }
+  }
+
   // A definition that was above a read with no link stays there if it can.
   claim if succeeds {
     every hint: Link {
       if is_hint(result.found.cells, result.found.given, hint) {
         keeps(result.choice.order, hint)
-          or is_outweighed(result.found.cells, result.found.given, result.choice.order, hint)
+          or is_outweighed(
+            result.found.cells,
+            result.found.given,
+            result.found.reruns(),
+            result.choice.order,
+            hint,
+          )
           or result.choice.unsettled.has(hint)
       }
     }
@@ -102,7 +125,7 @@ pub fn straighten(text: Str, allows_reruns: Bool) -> Straightened {
 
   book = notebook.parse(text)
   found = analyze(book, allows_reruns)
-  choice = choose_order(found.cells, found.given, usual_search_limit)
+  choice = choose_order(found.cells, found.given, found.reruns(), usual_search_limit)
   spec unchanged = file_order(book.cells.size)
   proof chains.permutation_is_order(found.cells, unchanged, unchanged)
   proof chains.permutation_is_order(found.cells, choice.order, unchanged)
@@ -144,7 +167,12 @@ pub fn check(text: Str, allows_reruns: Bool) -> Checked {
   }
 
   claim if succeeds {
-    choice = choose_order(result.found.cells, result.found.given, usual_search_limit)
+    choice = choose_order(
+      result.found.cells,
+      result.found.given,
+      result.found.reruns(),
+      usual_search_limit,
+    )
     has_all_displaced(result.problems, result.book, result.found, choice.order)
   }
 
@@ -162,7 +190,7 @@ pub fn check(text: Str, allows_reruns: Bool) -> Checked {
   is_at_risk = encoding.has_candidate(book)
     or found.definitions.cells.any(code => not code.used.future_imports.is_empty())
   new_order = if is_at_risk {
-    choose_order(found.cells, found.given, usual_search_limit).order
+    choose_order(found.cells, found.given, found.reruns(), usual_search_limit).order
   } else {
     unchanged
   }
