@@ -2,10 +2,10 @@
 import scan
 import ./builtins
 import ./chains { breaks_nothing }
-import ./definitions { Code, Definitions, Held }
+import ./definitions { Code, Definitions, Held, Rerun }
 import ./effects { Access, Chance, Use }
 import ./lambdas { find_uses, is_used, is_within }
-import ./links { Link, Summary }
+import ./links { Link, Summary, find_writers }
 import ./meaning { is_rerun, keeps }
 import ./notebook { Cell, Notebook, Unreadable, byte_order_mark }
 import ./reruns { find_reruns }
@@ -56,11 +56,16 @@ spec fn sums_up(summary: Summary, counter: Size?, used: Usage, held: Held) -> Bo
   }
 }
 
+spec fn has_code_of(definitions: Definitions, book: Notebook) -> Bool {
+  definitions.cells.size == book.cells.size
+    and (every index, code in definitions.cells { is_code_of(code, book.cells[index]) })
+    and usage.of_code(book.header.trim_prefix(byte_order_mark)) returns header
+    and identical(definitions.header, header)
+}
+
 // Whether each cell has its own summary, and the header gives what it sets.
-pub spec fn Analysis.describes(self, book: Notebook) -> Bool {
-  @cells.size == book.cells.size
-    and @definitions.cells.size == book.cells.size
-    and (every index, code in @definitions.cells { is_code_of(code, book.cells[index]) })
+spec fn Analysis.is_summed_up(self) -> Bool {
+  @cells.size == @definitions.cells.size
     and (every index, summary in @cells {
       code = @definitions.cells[index]
       sums_up(summary, code.counter, code.used, Held {
@@ -68,8 +73,6 @@ pub spec fn Analysis.describes(self, book: Notebook) -> Bool {
         cell: Size(index),
       })
     })
-    and usage.of_code(book.header.trim_prefix(byte_order_mark)) returns header
-    and identical(@definitions.header, header)
     and every name: Text {
       top = Held { definitions: @definitions, cell: none }
       @given.has(name) == (is_written(@definitions.header, top, name) or builtins.names.has(name))
@@ -78,6 +81,17 @@ pub spec fn Analysis.describes(self, book: Notebook) -> Bool {
             and not builtins.names.has(name)
             and not name.has('.'))
     }
+}
+
+// Whether each read follows its rerun cell's functions, and none is assumed unless that's allowed.
+spec fn Analysis.follows_reruns(self) -> Bool {
+  (@allows_reruns or @definitions.reruns.is_empty()) and every link: Link {
+    if @has_rerun(link) { @definitions.is_followed(link) }
+  }
+}
+
+pub spec fn Analysis.describes(self, book: Notebook) -> Bool {
+  has_code_of(@definitions, book) and @is_summed_up() and @follows_reruns()
 }
 
 // Whether each read comes from the cells that the counters indicate, if they run in `order`.
@@ -196,14 +210,9 @@ fn summarize(counter: Size?, used: Usage, held: Held) -> Summary {
   }
 }
 
-pub fn analyze(book: Notebook, allows_reruns: Bool = false) -> Analysis {
-  claim if succeeds {
-    result.describes(book) and result.allows_reruns == allows_reruns
-  }
-
-  header = usage_of(book.header.trim_prefix(byte_order_mark), 1)
-  definitions = Definitions(header, book.cells.map(code_of))
-  check_decorators(book, definitions)
+fn summarize_all(take definitions: Definitions, allows_reruns: Bool) -> Analysis {
+  claim result.is_summed_up() and result.allows_reruns == allows_reruns
+  claim identical(result.definitions, definitions)
 
   // The header stays at the top, so every cell can count on what it defines.
   top = summarize(none, definitions.header, Held { definitions, cell: none })
@@ -216,7 +225,7 @@ pub fn analyze(book: Notebook, allows_reruns: Bool = false) -> Analysis {
 
   given = Set.of(top.writes).union(builtins.names)
 
-  cells = List.filled_by(book.cells.size, index => {
+  cells = List.filled_by(definitions.cells.size, index => {
     code = definitions.cells[index]
     summarize(code.counter, code.used, Held { definitions, cell: Size(index) })
   })
@@ -226,4 +235,49 @@ pub fn analyze(book: Notebook, allows_reruns: Bool = false) -> Analysis {
   })
 
   Analysis { cells, given, missing_in_header, definitions, allows_reruns }
+}
+
+// Has the reads in `reruns` follow their rerun cells' functions.
+fn Analysis.assume_reruns(edit self, reruns: [Link]) {
+  claim identical(@definitions.header, old @definitions.header)
+  claim identical(@definitions.cells, old @definitions.cells)
+
+  // If just one cell may set a name, it's the rerun cell of any earlier read that turns up.
+  // Assuming that now saves a pass for each function in a chain of calls.
+  for name, writers in find_writers(@cells) {
+    if writers is [cell] and not @given.has(name) {
+      @definitions.assume_rerun(name, Rerun { cell })
+    }
+  }
+
+  // If the reader may set it too, a read that came before that one has no rerun cell.
+  for rerun in reruns {
+    if not @cells[rerun.reader].writes.has(rerun.name) { continue }
+    cell = rerun.source else panic("a rerun has a source")
+    since = @cells[rerun.reader].counter else panic("a rerun's reader has run")
+    @definitions.assume_rerun(rerun.name, Rerun { cell, since })
+  }
+}
+
+pub fn analyze(book: Notebook, allows_reruns: Bool = false) -> Analysis {
+  claim if succeeds {
+    result.describes(book) and result.allows_reruns == allows_reruns
+  }
+
+  header = usage_of(book.header.trim_prefix(byte_order_mark), 1)
+  var definitions = Definitions(header, book.cells.map(code_of))
+  check_decorators(book, definitions)
+
+  // Following a rerun cell's function can lead to more reads that have one. This ends, because each
+  // pass assumes a rerun for another name, and cells only gain names that they read and may set.
+  loop {
+    invariant has_code_of(definitions, book) and (allows_reruns or definitions.reruns.is_empty())
+
+    var found = summarize_all(definitions, allows_reruns)
+    unfollowed = found.reruns().filter(rerun => not found.definitions.accounts_for(rerun))
+    if unfollowed.is_empty() { return found }
+
+    found.assume_reruns(unfollowed)
+    definitions = take found.definitions
+  }
 }

@@ -1,6 +1,7 @@
 // Finds the functions that a variable may have held when a cell began to run.
 import ./builtins
 import ./effects { Use }
+import ./links { Link }
 import ./usage { Usage }
 
 pub data Code { counter: Size?, used: Usage }
@@ -26,11 +27,15 @@ spec fn ran_before(cells: [Code], a: Int, b: Int) -> Bool {
     and (first < second or (first == second and a < b))
 }
 
+// Says that an earlier run of `cell` had defined a variable by the time of the counter `since`.
+pub data Rerun { cell: Size, since: Size = 0 }
+
 // `in_file` and `as_run` list the cells that define each variable, in those two orders.
 // `functions` has the variables that the header or any cell may leave a function in.
 pub type Definitions {
   pub readonly header: Usage,
   pub readonly cells: List<Code>,
+  pub readonly reruns: Map<Text, Rerun> = Map(),
   in_file: Map<Text, List<Size>>,
   as_run: Map<Text, List<Size>>,
   functions: Set<Text>,
@@ -87,6 +92,7 @@ fn add_functions(edit functions: Set<Text>, used: Usage) {
 
 pub fn Definitions.new(take header: Usage, take cells: List<Code>) -> Definitions {
   claim identical(result.header, header) and identical(result.cells, cells)
+  claim result.reruns.is_empty()
 
   all = List.filled_by(cells.size, cell => Size(cell))
   ran = all.filter(cell => cells[cell].counter is not none)
@@ -96,6 +102,12 @@ pub fn Definitions.new(take header: Usage, take cells: List<Code>) -> Definition
   add_functions(edit functions, header)
   for code in cells { add_functions(edit functions, code.used) }
   Definitions { header, cells, in_file, as_run, functions }
+}
+
+pub fn Definitions.assume_rerun(edit self, name: Str, rerun: Rerun) {
+  claim identical(@header, old @header) and identical(@cells, old @cells)
+
+  if @functions.has(name) { @reruns[name] = rerun }
 }
 
 // The cells that define the name and ran before `reader`, in the order that they ran.
@@ -163,13 +175,58 @@ spec fn Definitions.is_header_in_force(self, reader: Size, name: Str) -> Bool {
   }
 }
 
+// Whether an earlier run of the cell had defined `name` before `reader`, and no cell has surely
+// replaced it.
+spec fn Definitions.is_rerun_in_force(self, reader: Size, name: Str, cell: Int) -> Bool {
+  opaque
+  @reruns.get(name) is some(rerun)
+    and rerun.cell == cell
+    and @cells.get(reader)?.counter is some(counter)
+    and @cells.get(cell)?.counter is some(later)
+    and rerun.since <= counter < later
+    and every other in 0..@cells.size {
+      not (replaces(@cells, other, name) and ran_before(@cells, other, reader))
+    }
+}
+
+fn Definitions.rerun_in_force(self, reader: Size, name: Str) -> Size? {
+  claim every cell: Size { (result == cell) == @is_rerun_in_force(reader, name, cell) }
+
+  rerun = try @reruns.get(name)
+  counter = try @cells[reader].counter
+  later = try @cells[rerun.cell].counter
+  if counter < rerun.since or later <= counter { return none }
+
+  is_replaced =
+    @run_before(reader, name).any(cell => @cells[cell].used.effects[name].binds is :surely)
+  if is_replaced { none } else { rerun.cell }
+}
+
 // Whether `name` may hold a function with `inner` in its body when `reader` begins.
 spec fn Definitions.holds(self, reader: Size, name: Str, inner: Use) -> Bool {
   opaque
   (@is_header_in_force(reader, name) and leaves(@header, name, inner))
     or any cell in 0..@cells.size {
-      @is_in_force(reader, name, cell) and leaves(@cells[cell].used, name, inner)
+      (@is_in_force(reader, name, cell) or @is_rerun_in_force(reader, name, cell))
+        and leaves(@cells[cell].used, name, inner)
     }
+}
+
+// Whether the link's read follows each function that its source may leave in the variable.
+pub spec fn Definitions.is_followed(self, link: Link) -> Bool {
+  opaque
+  link.source is some(source) and source < @cells.size and every inner: Use {
+    if leaves(@cells[source].used, link.name, inner) { @holds(link.reader, link.name, inner) }
+  }
+}
+
+// Whether the rerun cell is already assumed for its read, or has no function to follow.
+pub fn Definitions.accounts_for(self, rerun: Link) -> Bool {
+  claim if result { @is_followed(rerun) }
+
+  source = rerun.source else panic("a rerun has a source")
+  effect = @cells[source].used.effects.get(rerun.name) else return true
+  effect.body.is_empty() or @rerun_in_force(rerun.reader, rerun.name) == source
 }
 
 // The cells that define the name and count as coming before `reader`, in that order.
@@ -219,6 +276,11 @@ fn Definitions.body(self, reader: Size, name: Str) -> Set<Use> {
   }
 
   if last is none and @header.effects.get(name) is some(effect) { body.add_all(effect.body) }
+  if @rerun_in_force(reader, name) is some(cell)
+      and @cells[cell].used.effects.get(name) is some(effect) {
+    body.add_all(effect.body)
+  }
+
   body
 }
 

@@ -551,6 +551,101 @@ test "one that would break a link stays below, and the read is reported" with sc
   })
 }
 
+test "a read follows its rerun cell's function, to names that have rerun cells too" with scenarios {
+  cells: List<Str> = [
+    "# %% [3]\nprint(area(2))\n",
+    "# %% [7]\nimport math\ndef area(r):\n    return pi * r * r\n",
+    "# %% [2]\npi = math.pi\n",
+  ]
+  chain: List<Str> = [
+    "# %% [1]\nf()\n",
+    "# %% [2]\nf = lambda: A().m()\n",
+    "# %% [3]\nclass A:\n    def m(self): return k\n",
+    "# %% [4]\nk = 1\n",
+  ]
+  with_tool(() => {
+    expect_rerun(cells, [1, 2, 0])
+    expect_rerun(chain, [1, 2, 3, 0])
+  })
+}
+
+test "a name that it reaches is reported if that's missing" with scenarios {
+  cells: List<Str> = [
+    "# %% [3]\nprint(convert(2))\n",
+    "# %% [7]\ndef convert(x):\n    return x * rate\n",
+  ]
+  with_tool(() => {
+    expect_rerun(cells, [1, 0], ["line 1: cell [3] reads `rate`, but no other cell defines it"])
+    expect run_command("--check --reruns", input: cells.join("")).stderr.contains("`rate`")
+  })
+}
+
+test "a change that it makes stays above those who saw it" with scenarios {
+  cells: List<Str> = [
+    "# %% [3]\nprint(rows)\n",
+    "# %% [2]\nadd(1)\n",
+    "# %% [7]\nrows = []\ndef add(x): rows.append(x)\n",
+  ]
+  with_tool(() => {
+    expect_rerun(cells, [2, 1, 0])
+    expect_rerun(
+      cells + ["# %% [4]\nadd(2)\n"],
+      [2, 1, 0, 3],
+      [
+        "line 3: cell [2] reads `rows`, but no cell that ran before it defines it; it will get the value from cell [7] at line 5",
+      ],
+    )
+  })
+}
+
+test "the function is passed on by a reader that doesn't surely replace it" with scenarios {
+  (reads, order) = each(
+    ("f.name = 'a'", [0, 4, 1, 3, 2]),
+    ("if f(): f = id", [0, 4, 1, 3, 2]),
+    ("f = f()", [0, 4, 1, 2, 3]),
+  )
+  cells: List<Str> = [
+    "# %% [1]\nk = 1\n",
+    "# %% [2]\n{reads}\n",
+    "# %% [4]\nf()\n",
+    "# %% [3]\nk += 1\n",
+    "# %% [7]\ndef f(): return k\n",
+  ]
+  with_tool(() => expect_rerun(cells, order.map(index => Size(index))))
+}
+
+test "a read that has no rerun cell doesn't follow a function that's below it" with scenarios {
+  (reads, exit_code) = each(
+    ("# %% [2]\nif id: f = id\nf()\n", u8(0)),
+    ("# %% [1]\nif id: f = id\n# %% [2]\nf()\n", 0),
+    ("f = id\n# %% [2]\nf()\n", 0),
+    ("# %% [ ]\nf()\n", 1),
+    ("# %% [7]\nf()\n", 1),
+    ("# %% [8]\nf = id\n# %% [2]\nf()\n", 1),
+    ("# %% [2]\nf()\n# %% [8]\ndef g(): f.a = k\nk = 1\n# %% [9]\ng()\n", 1),
+  )
+  other = "# %% [3]\nh()\n# %% [6]\nh = lambda: id\n"
+  input = reads + "# %% [7]\ndef f(): return nowhere\n"
+  with_tool(() => {
+    expect_no_rerun(input, exit_code)
+    expect run_command("--reruns", input: input + other).stderr
+      == run_command("", input: input).stderr
+  })
+}
+
+test "a read loses its rerun cell if the function has a second cell change the name"
+    with scenarios {
+  cells: List<Str> = [
+    "# %% [2]\nA()\n",
+    "# %% [3]\nA()\n",
+    "# %% [7]\nclass A:\n    def m(self): A.count += 1\n",
+  ]
+  with_tool(() => {
+    expect_rerun(cells[1..], [1, 0])
+    expect_rerun(cells, [0, 1, 2], ["line 1: {no_pd.replace("pd", "A")}"])
+  })
+}
+
 test "--check tells of an import that a rerun cell would displace" with scenarios {
   input = "# %% [2]\nfrom __future__ import annotations; pd.f()\n" + setup
   with_tool(() => {
