@@ -70,6 +70,29 @@ for count, should_finish in [(300, True), (20_000, False)]:
     checked = subprocess.run([os.environ["PROGRAM"], "--check"], input=done.stdout, text=True, capture_output=True)
     assert checked.returncode == 1 and "won't in this order" not in checked.stderr
 
+
+def with_reruns(shape, cells, is_mended=True):
+    text = "".join(f"# %% [{counter}]\n{code}\n" for counter, code in cells)
+    start = time.monotonic()
+    done = subprocess.run([os.environ["PROGRAM"], "--reruns"], input=text, text=True, capture_output=True, timeout=60)
+    print(f"--reruns, {shape}: {time.monotonic() - start:.2f} s", flush=True)
+    assert done.returncode == (not is_mended), done.stderr[:500]
+    assert sorted(done.stdout.split("# %%")) == sorted(text.split("# %%"))
+    checked = subprocess.run([os.environ["PROGRAM"], "--reruns", "--check"], input=done.stdout, text=True, capture_output=True)
+    assert checked.returncode == done.returncode and "won't in this order" not in checked.stderr, checked.stderr[:500]
+    return done
+
+
+for disorder in [list, shuffled]:
+    with_reruns("one import", disorder([(at, "pd.f()") for at in range(COUNT)] + [(COUNT, "import pd")]))
+    with_reruns("a chain", disorder([(at, f"v{at} = v{at + 1}") for at in range(COUNT)] + [(COUNT, f"v{COUNT} = 0")]))
+    lambdas = [(at, f"f{at} = lambda: f{at + 1}()") for at in range(1, COUNT)]
+    with_reruns("a chain of lambdas", disorder([(0, "f1()"), *lambdas, (COUNT, f"f{COUNT} = id")]))
+
+# Each rerun cell needs its reader's result, so every read is reported, whether or not the search got to it.
+cells = [(at, f"w{at} = v{at}") for at in range(COUNT // 2)] + [(COUNT + at, f"v{at} = w{at}") for at in range(COUNT // 2)]
+assert with_reruns("none can move", cells, is_mended=False).stderr.count("reads `v") == COUNT // 2
+
 # However many definitions are missing, each of them is printed.
 text = "".join(f"# %% [{COUNT - at}]\nprint(v{at})\n" for at in range(COUNT))
 done = subprocess.run([os.environ["PROGRAM"]], input=text, text=True, capture_output=True, timeout=60)
