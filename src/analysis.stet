@@ -85,6 +85,7 @@ spec fn Analysis.is_summed_up(self) -> Bool {
 
 // Whether each read follows its rerun cell's functions, and none is assumed unless that's allowed.
 spec fn Analysis.follows_reruns(self) -> Bool {
+  opaque
   (@allows_reruns or @definitions.reruns.is_empty()) and every link: Link {
     if @has_rerun(link) { @definitions.is_followed(link) }
   }

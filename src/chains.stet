@@ -3,7 +3,7 @@
 import ./links { Link, Summary }
 import ./meaning {
   depends_on, gets, happens, has_no_repeats, holder, holder_is_last_writer, is_indicated, is_needed,
-  is_required, is_run_order, meets, place, ran_before, sets, surely_sets,
+  is_required, is_rerun, is_run_order, keeps, meets, place, ran_before, sets, surely_sets,
 }
 
 pub spec fn has_run(cells: [Summary], cell: Int) -> Bool { cells.get(cell)?.counter is not none }
@@ -197,6 +197,20 @@ proof fn happens_by_place(cells: [Summary], order: [Size], link: Link) {
       })
 
   holder_is_last_writer(cells, order, place(order, link.reader), link.name)
+}
+
+// A read gets its value from its rerun cell exactly if that's above it.
+pub proof fn rerun_supplies(cells: [Summary], given: Set<Text>, order: [Size], rerun: Link) {
+  require is_order(cells, order)
+  claim if is_rerun(cells, given, rerun) {
+    every source: Size? {
+      if happens(cells, order, Link { ..rerun, source }) {
+        (source == rerun.source) == keeps(order, rerun)
+      }
+    }
+  }
+
+  if is_rerun(cells, given, rerun) { happens_by_place(cells, order, rerun) }
 }
 
 // A cell that passes a value on to one that's needed is needed too.

@@ -4,7 +4,9 @@
 // won back in the same way, before any hint.
 import ./arrange { Edge, places_in }
 import ./links { Link, Summary, edge_of, find_nearest }
-import ./meaning { follows, is_allowed, is_hint, is_outweighed, is_required, keeps, keeps_ties }
+import ./meaning {
+  follows, is_allowed, is_hint, is_outweighed, is_required, is_ruled_out, keeps, keeps_ties,
+}
 import ./plan
 import ./search { find_order }
 
@@ -54,7 +56,7 @@ pub spec fn is_blocked(
 
 // Takes an order that honors the links. From the top of the file down, it wins back each hint that
 // the order drops, if any order can keep it along with those that are kept by then.
-pub fn win_back(
+fn win_back(
   cells: [Summary],
   links: [Link],
   hints: [Link],
@@ -70,6 +72,8 @@ pub fn win_back(
       or result.unsettled.has(hint)
       or is_blocked(cells, links, hints, result.order, hint)
   }
+
+  if hints.is_empty() { return Choice { order: draft } }
 
   fixed = plan.fixed_edges(cells, links)
   prove every other: List<Size> {
@@ -121,6 +125,76 @@ pub fn win_back(
   Choice { order, unsettled }
 }
 
+// Wins back the reruns, at the cost of any hint, and then the hints, at the cost of no rerun.
+pub fn win_back_all(
+  cells: [Summary],
+  links: [Link],
+  reruns: [Link],
+  hints: [Link],
+  draft: [Size],
+  search_limit: Int,
+) -> Choice {
+  claim every rerun in reruns {
+    keeps(result.order, rerun)
+      or result.unsettled.has(rerun)
+      or is_blocked(cells, links, reruns, result.order, rerun)
+  }
+
+  claim every hint in hints {
+    keeps(result.order, hint)
+      or result.unsettled.has(hint)
+      or is_blocked(cells, links, reruns + hints, result.order, hint)
+  }
+
+  var budget = search_limit
+  first = win_back(cells, links, reruns, draft, edit budget)
+  (kept, tried) = (kept_in(first.order, reruns), Set.of(reruns))
+  wanted = reruns.filter(rerun => edge_of(rerun) is some(edge) and kept.has(edge))
+    + hints.filter(hint => not tried.has(hint))
+  second = win_back(cells, links, wanted, first.order, edit budget)
+  prove every rerun in reruns {
+    if keeps(first.order, rerun) { wanted.has(rerun) and keeps(second.order, rerun) }
+  }
+
+  prove every hint: Link {
+    if is_blocked(cells, links, reruns, first.order, hint) {
+      is_blocked(cells, links, reruns, second.order, hint)
+        and is_blocked(cells, links, reruns + hints, second.order, hint)
+    }
+  } by {
+    stays_blocked(cells, links, reruns, first.order, reruns, second.order, hint)
+    stays_blocked(cells, links, reruns, first.order, reruns + hints, second.order, hint)
+  }
+
+  prove every hint: Link {
+    if is_blocked(cells, links, wanted, second.order, hint) {
+      is_blocked(cells, links, reruns + hints, second.order, hint)
+    }
+  } by {
+    stays_blocked(cells, links, wanted, second.order, reruns + hints, second.order, hint)
+  }
+
+  Choice { order: second.order, unsettled: first.unsettled + second.unsettled }
+}
+
+proof fn stays_blocked(
+  cells: [Summary],
+  links: [Link],
+  rivals: [Link],
+  order: [Size],
+  more: [Link],
+  later: [Size],
+  hint: Link,
+) {
+  require every rival in rivals {
+    if keeps(order, rival) { more.has(rival) and keeps(later, rival) }
+  }
+
+  claim if is_blocked(cells, links, rivals, order, hint) {
+    is_blocked(cells, links, more, later, hint)
+  }
+}
+
 pub proof fn blocked_is_outweighed(
   cells: [Summary],
   given: Set<Text>,
@@ -131,8 +205,12 @@ pub proof fn blocked_is_outweighed(
   hint: Link,
 ) {
   require every link in links { is_required(cells, given, link) }
-  require every rival in hints { is_hint(cells, given, rival) or reruns.has(rival) }
-  claim if is_blocked(cells, links, hints, order, hint) {
+  require every rival in hints { is_hint(cells, given, rival) }
+  claim if is_blocked(cells, links, reruns, order, hint) {
+    is_ruled_out(cells, given, reruns, order, hint)
+  }
+
+  claim if is_blocked(cells, links, reruns + hints, order, hint) {
     is_outweighed(cells, given, reruns, order, hint)
   }
 }

@@ -55,11 +55,34 @@ pub fn find_ties(cells: [Summary]) -> List<Edge> {
   ties
 }
 
+// Whether `writers` has those of the first `count` cells that may set the name, from the top down.
+pub spec fn lists_writers(writers: [Size], cells: [Summary], count: Int, name: Str) -> Bool {
+  (every cell: Size {
+    writers.has(cell) == (cell < count and sets(cells, cell, name))
+  })
+    and every later in 0..writers.size {
+      every earlier in 0..later { writers[earlier] <= writers[later] }
+    }
+}
+
 // Returns the cells that may set each name, from the top down.
 pub fn find_writers(cells: [Summary]) -> Map<Text, List<Size>> {
+  claim every name: Text {
+    lists_writers(result.get(name) else [], cells, cells.size, name)
+  }
+
   var writers = Map<Text, List<Size>>()
   for index, cell in cells {
-    for name in cell.writes { writers.get_or_insert(name, []).push(index) }
+    invariant every name: Text { lists_writers(writers.get(name) else [], cells, index, name) }
+
+    for at, name in cell.writes {
+      invariant every each: Text {
+        count = if cell.writes[..at].has(each) { index + 1 } else { index }
+        lists_writers(writers.get(each) else [], cells, count, each)
+      }
+
+      writers.get_or_insert(name, []).push(index)
+    }
   }
 
   writers

@@ -1,9 +1,9 @@
 // Decides the order of the cells. The planner only proposes one, and it's checked here.
 import ./arrange { places_in }
-import ./hints { Choice, blocked_is_outweighed, find_hints, is_blocked, kept_in, win_back }
+import ./hints { Choice, blocked_is_outweighed, find_hints, is_blocked, kept_in, win_back_all }
 import ./links { Link, Summary, edge_of, file_order, find_links, find_ties, honors }
 import ./meaning {
-  happens, is_hint, is_outweighed, is_required, is_ruled_out, keeps, keeps_ties, place,
+  happens, is_hint, is_outweighed, is_required, is_rerun, is_ruled_out, keeps, keeps_ties, place,
 }
 import ./plan
 
@@ -33,6 +33,7 @@ pub fn choose_order(
   reruns: [Link],
   search_limit: Int,
 ) -> Choice {
+  proved require every rerun in reruns { is_rerun(cells, given, rerun) }
   claim is_permutation(result.order, file_order(cells.size))
   claim every link: Link {
     if is_required(cells, given, link) { happens(cells, result.order, link) }
@@ -76,8 +77,7 @@ pub fn choose_order(
     return Choice { order: unchanged }
   }
 
-  known = Set.of(reruns)
-  hints = find_hints(cells, links).filter(hint => not known.has(hint))
+  hints = find_hints(cells, links)
   proposed = plan.propose(cells, links, reruns.filter_map(edge_of) + hints.filter_map(edge_of))
 
   // A rerun cell that can't go above its read is no reason to move anything.
@@ -87,25 +87,20 @@ pub fn choose_order(
     proposed
   }
 
-  // The reruns are won back first, at the cost of any hint. Then those that are kept stay so.
-  var budget = search_limit
-  first = win_back(cells, links, reruns, draft, edit budget)
-  kept = kept_in(first.order, reruns)
-  wanted = reruns.filter(rerun => edge_of(rerun) is some(edge) and kept.has(edge)) + hints
-  second = win_back(cells, links, wanted, first.order, edit budget)
-  choice = Choice { order: second.order, unsettled: first.unsettled + second.unsettled }
+  choice = win_back_all(cells, links, reruns, hints, draft, search_limit)
   if not has_each_once(choice.order, cells.size)
       or not honors(cells, choice.order, links)
       or not follows_ties(cells, choice.order) {
     panic("the planner proposed a wrong order")
   }
 
-  prove every hint in wanted {
-    if is_blocked(cells, links, wanted, choice.order, hint) {
-      is_outweighed(cells, given, reruns, choice.order, hint)
-    }
+  prove every hint: Link {
+    (not is_blocked(cells, links, reruns, choice.order, hint)
+        or is_ruled_out(cells, given, reruns, choice.order, hint))
+      and (not is_blocked(cells, links, reruns + hints, choice.order, hint)
+        or is_outweighed(cells, given, reruns, choice.order, hint))
   } by {
-    blocked_is_outweighed(cells, given, links, reruns, wanted, choice.order, hint)
+    blocked_is_outweighed(cells, given, links, reruns, hints, choice.order, hint)
   }
 
   choice

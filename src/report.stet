@@ -4,7 +4,7 @@ import ./chains { is_broken, is_order }
 import ./encoding { find_moved_comment }
 import ./hints { Choice }
 import ./links { Link, find_broken, find_lost, find_missing, find_writers }
-import ./meaning { gets, happens, holder, is_lost, is_undefined, keeps }
+import ./meaning { gets, happens, holder, is_lost, is_undefined, keeps, place, sets }
 import ./notebook { Cell, Notebook }
 
 pub data Problem { line: Int, message: Text }
@@ -21,6 +21,7 @@ pub spec fn Problem.says(self, line: Int, words: Str, name: Str) -> Bool {
 
 // Whether the read has no definition, not even a rerun cell that's above it in `order`.
 spec fn is_missing(found: Analysis, order: [Size], reader: Int, name: Str) -> Bool {
+  opaque
   is_undefined(found.cells, found.given, order, reader, name) and not any rerun: Link {
     found.has_rerun(rerun) and rerun.reader == reader and rerun.name == name and keeps(order, rerun)
   }
@@ -39,6 +40,41 @@ pub spec fn has_all_missing(
         if is_missing(found, order, reader, name) { mentions(problems, cell.line, "reads", name) }
       }
     }
+}
+
+// Whether a read that the counters give no definition goes unreported only if reruns are allowed,
+// and the one other cell that may set its name is above it.
+pub spec fn hides_nothing(
+  problems: [Problem],
+  book: Notebook,
+  found: Analysis,
+  order: [Size],
+) -> Bool {
+  opaque
+  every reader, cell in book.cells {
+    every name: Text {
+      if is_undefined(found.cells, found.given, order, reader, name)
+          and not mentions(problems, cell.line, "reads", name) {
+        found.allows_reruns and any source: Size {
+          sets(found.cells, source, name)
+            and place(order, source) < place(order, Size(reader))
+            and every other: Size {
+              not sets(found.cells, other, name) or other == source or other == reader
+            }
+        }
+      }
+    }
+  }
+}
+
+pub proof fn nothing_is_hidden(
+  problems: [Problem],
+  book: Notebook,
+  found: Analysis,
+  order: [Size],
+) {
+  require has_all_missing(problems, book, found, order)
+  claim hides_nothing(problems, book, found, order)
 }
 
 // Whether each read that `order` gets wrong is reported.
@@ -151,7 +187,7 @@ spec fn has_distinct_counters(book: Notebook) -> Bool {
 pub spec fn is_flawless(book: Notebook, found: Analysis, order: [Size]) -> Bool {
   lacks_nothing(found, order)
     and loses_nothing(found, order)
-    and found.honors_links(order)
+    and found.is_good_order(order)
     and has_distinct_counters(book)
 }
 
@@ -188,7 +224,44 @@ fn describe_missing(book: Notebook, missing: Link, writers: [Size]) -> Problem {
   problem_with(reader.line, label(reader), "reads", missing.name, ", but {reason}")
 }
 
+// Returns the reads that are missing, each with the source that it gets in `order`.
+fn missing_reads(found: Analysis, order: [Size]) -> List<Link> {
+  proved require is_order(found.cells, order)
+  claim every link: Link {
+    result.has(link)
+      == (happens(found.cells, order, link) and is_missing(found, order, link.reader, link.name))
+  }
+
+  reruns = Set.of(found.reruns())
+  prove every link: Link {
+    if happens(found.cells, order, link) {
+      reruns.has(link) == any rerun: Link {
+        found.has_rerun(rerun)
+          and rerun.reader == link.reader
+          and rerun.name == link.name
+          and keeps(order, rerun)
+      }
+    }
+  } by {
+    chains.rerun_supplies(found.cells, found.given, order, link)
+    prove every rerun: Link {
+      if happens(found.cells, order, link)
+          and found.has_rerun(rerun)
+          and rerun.reader == link.reader
+          and rerun.name == link.name
+          and keeps(order, rerun) {
+        rerun == link
+      }
+    } by {
+      chains.rerun_supplies(found.cells, found.given, order, rerun)
+    }
+  }
+
+  find_missing(found.cells, found.given, order).filter(link => not reruns.has(link))
+}
+
 fn missing_definitions(book: Notebook, found: Analysis, order: [Size]) -> List<Problem> {
+  proved require is_order(found.cells, order)
   claim has_all_missing(result, book, found, order)
   claim if lacks_nothing(found, order) { result.is_empty() }
 
@@ -197,9 +270,7 @@ fn missing_definitions(book: Notebook, found: Analysis, order: [Size]) -> List<P
     problem_with(1, "the header", "reads", name, ", but doesn't define it first")
   })
 
-  // A read gets its value from its rerun cell exactly if that's above it.
-  reruns = Set.of(found.reruns())
-  reads = find_missing(found.cells, found.given, order).filter(link => not reruns.has(link))
+  reads = missing_reads(found, order)
   prove every reader in 0..found.cells.size {
     every name: Text {
       if is_missing(found, order, reader, name) {
@@ -213,8 +284,6 @@ fn missing_definitions(book: Notebook, found: Analysis, order: [Size]) -> List<P
     }
   }
 
-  prove every link in reads { is_missing(found, order, link.reader, link.name) }
-
   in_header + reads.map(missing => {
     describe_missing(book, missing, writers.get(missing.name) else [])
   })
@@ -223,16 +292,16 @@ fn missing_definitions(book: Notebook, found: Analysis, order: [Size]) -> List<P
 // A builtin, say, is never missing. But if the cell that replaced it was run again, the counters
 // put its readers above it, and that's wrong. Nothing in the file tells whether it was.
 fn lost_definitions(book: Notebook, found: Analysis, order: [Size]) -> List<Problem> {
+  proved require is_order(found.cells, order)
   claim every link: Link {
-    if is_lost(found.cells, order, link)
-        and not is_undefined(found.cells, found.given, order, link.reader, link.name) {
+    if is_lost(found.cells, order, link) and not is_missing(found, order, link.reader, link.name) {
       book.cells.get(link.reader) is some(cell) and mentions(result, cell.line, "reads", link.name)
     }
   }
 
   claim if loses_nothing(found, order) { result.is_empty() }
 
-  missing = Set.of(find_missing(found.cells, found.given, order))
+  missing = Set.of(missing_reads(found, order))
   find_lost(found.cells, order)
     .filter(lost => not missing.has(Link { ..lost, source: none }))
     .map(lost => {
@@ -362,7 +431,7 @@ pub fn problems(
     result.is_empty()
   }
 
-  (
+  by_line = (
     repeated_counters(book)
       + broken_links(book, found, choice.order)
       + missing_definitions(book, found, choice.order)
@@ -371,4 +440,16 @@ pub fn problems(
       + overtaken_imports(book, found, new_order)
       + moved_comment(book, new_order)
   ).sorted_by(problem => problem.line)
+  proof keeps_mentions(broken_links(book, found, choice.order), by_line)
+  proof keeps_mentions(missing_definitions(book, found, choice.order), by_line)
+  proof keeps_mentions(lost_definitions(book, found, choice.order), by_line)
+  proof keeps_mentions(unsettled_hints(book, choice), by_line)
+  by_line
+}
+
+proof fn keeps_mentions(few: [Problem], more: [Problem]) {
+  require every problem in few { more.has(problem) }
+  claim every line: Int, words: Text, name: Text {
+    if mentions(few, line, words, name) { mentions(more, line, words, name) }
+  }
 }

@@ -1,11 +1,41 @@
 // Finds the missing reads for which only one cell could be meant, if that was run again later.
-import ./links { Link, Summary, find_writers }
-import ./meaning { is_rerun }
+import ./links { Link, Summary, find_writers, lists_writers }
+import ./meaning { gets, is_rerun }
 
 // The one cell other than `reader` that's among the writers, if there's just one.
 fn only_other(writers: [Size], reader: Size) -> Size? {
+  proved require every later in 0..writers.size {
+    every earlier in 0..later { writers[earlier] <= writers[later] }
+  }
+
+  claim every cell: Size {
+    (result == cell)
+      == (cell != reader
+        and writers.has(cell)
+        and every other in writers { other == cell or other == reader })
+  }
+
   first = try writers.first_where(writer => writer != reader)
   if writers.last_where(writer => writer != reader) == first { first } else { none }
+}
+
+// `writers` has the cells that may set the name.
+fn rerun_cell(
+  cells: [Summary],
+  given: Set<Text>,
+  reader: Size,
+  name: Text,
+  writers: [Size],
+) -> Size? {
+  proved require gets(cells, reader, name), lists_writers(writers, cells, cells.size, name)
+  claim every source: Size? {
+    is_rerun(cells, given, Link { reader, name, source })
+      == (result is not none and result == source)
+  }
+
+  if cells[reader].excused.has(name) or given.has(name) or name.has('.') { return none }
+  source = try only_other(writers, reader)
+  if (try cells[reader].counter) < (try cells[source].counter) { source } else { none }
 }
 
 // Returns each read that has a rerun cell, with that cell as its source.
@@ -15,13 +45,18 @@ pub fn find_reruns(cells: [Summary], given: Set<Text>) -> List<Link> {
   writers = find_writers(cells)
   var reruns = List<Link>()
   for reader, cell in cells {
-    counter = cell.counter else continue
+    invariant every link: Link {
+      reruns.has(link) == (link.reader < reader and is_rerun(cells, given, link))
+    }
+
     for name in cell.reads {
-      if cell.excused.has(name) or given.has(name) or name.has('.') { continue }
-      source = only_other(writers.get(name) else [], reader) else continue
-      if cells[source].counter is some(later) and counter < later {
-        reruns.push(Link { reader, name, source })
+      invariant every link: Link {
+        is_done = link.reader < reader or (link.reader == reader and not _rest.has(link.name))
+        reruns.has(link) == (is_done and is_rerun(cells, given, link))
       }
+
+      source = rerun_cell(cells, given, reader, name, writers.get(name) else []) else continue
+      reruns.push(Link { reader, name, source })
     }
   }
 

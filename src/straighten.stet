@@ -9,7 +9,7 @@ import ./notebook { Notebook, is_passage }
 import ./order { choose_order, usual_search_limit }
 import ./report {
   Problem, displaces_nothing, has_all_broken, has_all_displaced, has_all_lost, has_all_missing,
-  has_all_unsettled, is_flawless,
+  has_all_unsettled, hides_nothing, is_flawless,
 }
 
 pub data Straightened {
@@ -100,6 +100,11 @@ pub fn straighten(text: Str, allows_reruns: Bool) -> Straightened {
       and has_all_unsettled(result.problems, result.book, result.choice)
   }
 
+  // Such a read is only let off if its definition is above it.
+  claim if succeeds {
+    hides_nothing(result.problems, result.book, result.found, result.choice.order)
+  }
+
   // No read is moved above all of its definitions without a word.
   claim if succeeds {
     has_all_lost(result.problems, result.book, result.found, result.choice.order)
@@ -147,6 +152,7 @@ pub fn straighten(text: Str, allows_reruns: Bool) -> Straightened {
   }
 
   problems = report.problems(book, found, choice, choice.order)
+  proof report.nothing_is_hidden(problems, book, found, choice.order)
   Straightened { book, found, choice, output, problems }
 }
 
@@ -162,6 +168,7 @@ pub fn check(text: Str, allows_reruns: Bool) -> Checked {
   claim if succeeds {
     order = file_order(result.book.cells.size)
     has_all_missing(result.problems, result.book, result.found, order)
+      and hides_nothing(result.problems, result.book, result.found, order)
       and has_all_broken(result.problems, result.book, result.found, order)
       and (result.problems.is_empty() or not is_flawless(result.book, result.found, order))
   }
@@ -196,5 +203,6 @@ pub fn check(text: Str, allows_reruns: Bool) -> Checked {
   }
 
   problems = report.problems(book, found, Choice { order: unchanged }, new_order)
+  proof report.nothing_is_hidden(problems, book, found, file_order(book.cells.size))
   Checked { book, found, problems }
 }
