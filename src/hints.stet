@@ -161,9 +161,6 @@ pub fn win_back_all(
       is_blocked(cells, links, reruns, second.order, hint)
         and is_blocked(cells, links, reruns + hints, second.order, hint)
     }
-  } by {
-    stays_blocked(cells, links, reruns, first.order, reruns, second.order, hint)
-    stays_blocked(cells, links, reruns, first.order, reruns + hints, second.order, hint)
   }
 
   prove every hint: Link {

@@ -244,17 +244,6 @@ fn missing_reads(found: Analysis, order: [Size]) -> List<Link> {
     }
   } by {
     chains.rerun_supplies(found.cells, found.given, order, link)
-    prove every rerun: Link {
-      if happens(found.cells, order, link)
-          and found.has_rerun(rerun)
-          and rerun.reader == link.reader
-          and rerun.name == link.name
-          and keeps(order, rerun) {
-        rerun == link
-      }
-    } by {
-      chains.rerun_supplies(found.cells, found.given, order, rerun)
-    }
   }
 
   find_missing(found.cells, found.given, order).filter(link => not reruns.has(link))
