@@ -58,6 +58,7 @@ straighten: line 15: cell [4] reads `discount`, but no other cell defines it
 | `out/straighten sales.py` | Prints the result. With no file, or `-`, it reads standard input. |
 | `out/straighten --check sales.py` | Writes no notebook, but also reports each read that the present order gets wrong. |
 | `out/straighten sales.py -o sales.py` | Saves the result, all or nothing, here over the input. |
+| `out/straighten --reruns sales.py` | Also puts a cell that was run again above its readers. It goes with any other option. |
 
 It exits with 0 if there's nothing to report, with 1 if it reported something (the result is still
 written), and with 2 if the notebook was refused or couldn't be read or saved. Line numbers are those
@@ -139,6 +140,29 @@ that reads the function, directly or through others, may set that variable.
 A `class` sets its name. Its bases and body are read where they're written, and its methods count as
 one function that its variable holds. Names that its body binds aren't the notebook's.
 
+### Cells that were run again
+If you run your imports or your helpers again, their counter is higher than their readers', and those
+reads are reported as missing. With `--reruns`, a missing read has a *rerun cell* if its own cell has
+run, exactly one other cell may set the name, and that cell has a higher counter. Here that's cell [5]:
+
+```python
+# %% [2]
+df = pd.read_csv("a.csv")
+
+# %% [5]
+import pandas as pd
+```
+
+- The rerun cell goes above the read, and a notebook is in a good order only when that's so too. But
+  it stays below if moving it would break a link, as it would here if cell [5] also read `df`.
+- If it gives the name a function, a lambda or a class, the read follows that as usual, wherever it lay
+  in the input. The names that it reaches may have rerun cells too.
+- A read whose rerun cell is above it in the result counts as defined, and isn't reported. For
+  `--check`, the present order decides.
+- Every other missing read is reported as it is without the option, as when two other cells may set the
+  name, or the only one never ran. A cell that changes the variable, itself or through a function, is
+  one that may set it.
+
 ### Limits
 Only variables and imported submodules are followed, so **compare the results if your notebook relies
 on one of these.** Their cells can end up in the wrong order, with nothing reported.
@@ -172,17 +196,22 @@ its functions read and change. They say nothing of a run that panics or never en
   lambdas, where it hasn't surely set them. It may set exactly what its own code may, and what those
   functions change. A variable holds the cell's own functions and, unless the cell has surely replaced
   them, each that an earlier cell or the header left there and none has surely replaced. The counters
-  say which cells are earlier, or else the file does.
+  say which cells are earlier, or else the file does. With `--reruns` it also holds what a read's rerun
+  cell leaves there. Which other reads follow that cell too is only tested.
+- The reads that have a rerun cell are exactly those under "Cells that were run again", and there are
+  none without `--reruns`. A missing read goes unreported only with that option, and only if the one
+  other cell that may set its name is above it.
 - An order honors the links exactly if it meets the rule under "Links", where a builtin or a name from
-  the header comes before every cell. A notebook whose order already does comes back byte for byte.
+  the header comes before every cell. A notebook whose order already does comes back byte for byte,
+  provided that each rerun cell is above its read.
 - In such an order, whichever cells do set what they only may, a read that has a value when the cells
   run by their counters gets it from the same cell.
-- Each read that has no definition is printed with its name and its cell's line, and so is each read
-  whose links `--check` finds broken, and each read that had a definition in a cell above it and now has
-  none. So are the lines of each `from __future__` import that a cell is moved above, and of an
-  encoding comment that's found to have moved up, with or without `--check`. The exit code is then 1,
-  unless the run fails first. If there's none of those, no counter is repeated and no search was cut
-  off, the list of problems is empty.
+- Each read that has no definition, and no rerun cell above it, is printed with its name and its cell's
+  line. So is each read whose links `--check` finds broken, and each read that had a definition in a
+  cell above it and now has none. So are the lines of each `from __future__` import that a cell is moved
+  above, and of an encoding comment that's found to have moved up, with or without `--check`. The exit
+  code is then 1, unless the run fails first. If there's none of those, no counter is repeated and no
+  search was cut off, the list of problems is empty.
 - What's written is the straightened input, once, to where `--out` says. `--check` writes no notebook,
   and nor does a run whose notebook is refused. A run that fails exits with 2.
 
@@ -193,9 +222,11 @@ that saves it.
 stop before it wrote anything.
 - The new order has each cell exactly once, and every linked read comes from the cells that the
   counters indicate. Cells with the same counter keep their order.
+- A rerun cell is above its read, or else no order could put it there along with those rules and the
+  other rerun cells that are above theirs, or else you're told that the search was cut off.
 - A definition that was above a read with no link is still above it, or else no order could keep it
-  there along with those rules and the other such definitions that were kept, or else you're told
-  that the search was cut off. It's proved that the search leaves out no order.
+  there along with those rules, those rerun cells and the other such definitions that were kept, or else
+  you're told that the search was cut off. It's proved that the search leaves out no order.
 
 **Only tested:**
 - Which names a statement reads and sets, which calls change a variable, which lambdas are stored,
@@ -206,6 +237,10 @@ stop before it wrote anything.
   notebooks before and after, each with its branches and loops going up to eight ways. For about half,
   a model of the rules gives the missing and misplaced reads. Python's compiler says which names are
   outside ones in over 1,000 functions and classes, and which of 3,000 notebooks are indented well.
+- That a read with no rerun cell follows a later cell's function only where NOTES.md says, and that a
+  rerun cell that has to stay below moves nothing in a notebook that honors its links. A model checks
+  the order and the reports of 2,000 random notebooks with `--reruns`, and Python runs those that have
+  nothing to report.
 - That what can't be followed is refused at any depth. Sixteen such statements are tried inside every
   kind of block.
 - Finding the `from __future__` imports, and the comment that Python takes as the encoding. Python
