@@ -185,33 +185,41 @@ one of them uses `Circle`, that's reported as missing, which is a false alarm.
 ## How sure it is
 The proofs start from two things that are only tested: what one marker line says, and what a piece of
 Python does by itself. That's which names it reads, how surely it has set them at each point, and what
-its functions read and change. They say nothing of a run that panics or never ends.
+its functions read and change. The proofs say nothing of a run that panics or never ends.
+
+Below, any cell that may set a name counts as a definition of it, even one that deletes it or has it
+only as an `except`'s `as` name. So it isn't proved that a notebook with nothing reported runs from the
+top without a `NameError`.
 
 **Proved,** from the bytes that are read to the text that's written:
-- Each piece that moves is one code cell with all of the prose directly above it, and its place is
-  decided by that cell's own counter and code, and the functions that it reads. Each is whole in
-  the output, and nothing is added but a line break after a last line that had none.
+- A code cell moves together with all of the prose directly above it, and is ordered by its own counter
+  and code, and the functions that it reads. Each is whole in the output, and nothing is added but a
+  line break after a last line that had none.
 - A line that has the shape of a mistyped marker never passes as a comment.
 - A cell reads exactly the names that its code leads to, through any number of functions and stored
   lambdas, where it hasn't surely set them. It may set exactly what its own code may, and what those
-  functions change. A variable holds the cell's own functions and, unless the cell has surely replaced
-  them, each that an earlier cell or the header left there and none has surely replaced. The counters
-  say which cells are earlier, or else the file does. With `--reruns` it also holds what a read's rerun
-  cell leaves there. Which other reads follow that cell too is only tested.
+  functions change.
+- A read follows each function that its own cell, an earlier cell or the header may have left in the
+  variable, unless that has surely been replaced. The counters say which cells are earlier. Where they
+  don't, the input's order does, and not the result's. So if a function is moved above a never-run cell
+  that calls it, that call isn't followed, and a name that it lacks can go unreported.
 - The reads that have a rerun cell are exactly those under "Cells that were run again", and there are
-  none without `--reruns`. A missing read goes unreported only with that option, and only if the one
-  other cell that may set its name is above it.
+  none without `--reruns`. Each follows its rerun cell's functions. Which other reads follow them too is
+  only tested.
+- A missing read goes unreported only with `--reruns`, and only if the one other cell that may set its
+  name is above it.
 - An order honors the links exactly if it meets the rule under "Links", where a builtin or a name from
   the header comes before every cell. A notebook whose order already does comes back byte for byte,
   provided that each rerun cell is above its read.
-- In such an order, whichever cells do set what they only may, a read that has a value when the cells
-  run by their counters gets it from the same cell.
-- Each read that has no definition, and no rerun cell above it, is printed with its name and its cell's
-  line. So is each read whose links `--check` finds broken, and each read that had a definition in a
-  cell above it and now has none. So are the lines of each `from __future__` import that a cell is moved
-  above, and of an encoding comment that's found to have moved up, with or without `--check`. The exit
-  code is then 1, unless the run fails first. If there's none of those, no counter is repeated and no
-  search was cut off, the list of problems is empty.
+- In an order that honors the links, whichever way the blocks go, a read that has a value when the
+  cells run by their counters gets it from the same cell.
+- Each of these is printed with its line, and the exit code is then 1, unless the run fails first:
+  - A missing read, by name, unless its rerun cell is above it.
+  - A read that had a definition in a cell above it and now has none, by name.
+  - With `--check`, a read whose links are broken, by name.
+  - A `from __future__` import that a cell is moved above, and an encoding comment that's found to have
+    moved up, with or without `--check`.
+- If there's none of those, no counter is repeated and no search was cut off, nothing is reported.
 - What's written is the straightened input, once, to where `--out` says. `--check` writes no notebook,
   and nor does a run whose notebook is refused. A run that fails exits with 2.
 
@@ -222,11 +230,14 @@ that saves it.
 stop before it wrote anything.
 - The new order has each cell exactly once, and every linked read comes from the cells that the
   counters indicate. Cells with the same counter keep their order.
-- A rerun cell is above its read, or else no order could put it there along with those rules and the
-  other rerun cells that are above theirs, or else you're told that the search was cut off.
-- A definition that was above a read with no link is still above it, or else no order could keep it
-  there along with those rules, those rerun cells and the other such definitions that were kept, or else
-  you're told that the search was cut off. It's proved that the search leaves out no order.
+- A rerun cell is above its read, unless no order could put it there without breaking those rules or
+  putting another rerun cell below its read.
+- If a read with no link had definitions above it, the nearest one is still above it, though another
+  may now come between them. The exception is where no order could keep it there without breaking those
+  rules, or giving up a rerun cell or another such definition.
+
+For those last two, it's proved that the search leaves out no order, and that you're told if it's cut
+off.
 
 **Only tested:**
 - Which names a statement reads and sets, which calls change a variable, which lambdas are stored,
