@@ -108,3 +108,140 @@ README.md or NOTES.md allows each of the first four, but they could hurt a user.
   this in pandas' `df.query("n > @k")`.
 - **`(a or b)["k"] = 1` is refused,** with "expected a variable to set". That's safe, but README.md
   doesn't list it.
+
+## 2027-01-07, at f7f0c4e
+The code is the same as in the review above, so its bugs still stand. This one looked elsewhere.
+
+### What I tried
+- About 60 small notebooks, run by Python before and after. They had each form of import, `super()`,
+  `with`, iterators, wrapped functions, and never-run cells that call a function.
+- 40,000 random notebooks with functions, classes and blocks, run by Python. Where every cell had run
+  once, no result with exit code 0 had a wrong value. A never-run cell showed bug 2. The failures that
+  I read under `--reruns` came from `del`, or from a rerun that left no read missing or changed a branch.
+- 30,000 notebooks in run order but for one cell, to count the moves. That showed bug 3.
+- 1,061 modules of Python's library, cut into cells and shuffled, with and without `--reruns`. No text
+  was lost and no search was cut off. That also met bug 4.
+- 40,000 statements with a few tokens changed. None panicked, and the only valid ones that were refused
+  had a lambda as a type.
+- Reversed, shuffled, tied and chained notebooks of up to 1,500 cells. The slowest took 4 seconds. Only
+  one kind had its search cut off, and said so: every cell redefines one function inside an `if`.
+- Each way of writing the options, odd file names, pipes, a full disk and closed streams. All were right.
+
+### Bugs, worst first
+
+**1. A submodule that's imported with `as` or `from` can be moved below its reader, with nothing
+reported.**
+
+```python
+# %% [1]
+import xml
+size = 0
+# %% [4]
+import xml.dom as dom
+print(size)
+# %% [5]
+print(xml.dom.Node)
+# %% [2]
+n = 1
+# %% [3]
+size = n
+```
+
+- Right: [1], [2], [3], [4], [5], which is what `import xml.dom` in [4] gives. README.md says that
+  imported submodules are followed, and has no limit for these forms. Only [4] makes `xml.dom` exist.
+- Seen: [1], [5], [2], [3], [4] with exit code 0, and `--check` passes it. The input ran from the top,
+  but the result stops with an `AttributeError`.
+- The same happens with `from xml.dom import Node` or `from xml import dom` in [4]. It also happens with
+  a plain `import xml.dom`, if [1] has `import xml as x` and [5] reads `x.dom.Node`.
+
+**2. A never-run cell can change a value that another cell reads, with nothing reported.**
+
+```python
+# %% [1]
+rows = []
+# %% [4]
+print(n)
+# %% [ ]
+add(5)
+# %% [5]
+print(rows)
+# %% [2]
+n = 1
+def add(x): rows.append(x)
+```
+
+- Right: the never-run cell goes below [5], which prints `[]` as it did for its author. That's rule 1 in
+  NOTES.md, which also says that a never-run cell is kept from overwriting a value that another needs.
+- Seen: [1], [2], [4], [ ], [5] with exit code 0. It runs to the end, and [5] prints `[5]`. `--check` on
+  that result exits with 1.
+- It's akin to the last review's bug 2, but no name is missing, and nothing stops the wrong value.
+  README.md warns only of an unreported name. It happens too when `--reruns` moves the helpers up.
+
+**3. One misplaced cell can swap two whole sections that use the same variable.**
+
+```python
+# %% [7]
+print(df)
+# %% [1]
+df = "raw"
+# %% [2]
+df = df.upper()
+# %% [3]
+open("clean.txt", "w").write(df)
+# %% [4]
+df = open("clean.txt").read()
+# %% [5]
+print(len(df))
+# %% [6]
+print(df[0])
+```
+
+- Right: [7] goes below [4], and the rest stay. They're already in the order that they ran, and SPEC.md
+  favors the existing order. `--check` passes [1] to [7], and Python runs it.
+- Seen: [4], [7], [5], [6], [1], [2], [3] with exit code 0. The notebook now ends with its beginning, and
+  stops with a `FileNotFoundError`, or reads an old file. Files are a known limit, but nothing called
+  for moving those cells.
+- With two sections of 50 cells, 50 cells move where one would do. In random notebooks of 60 cells with
+  one misplaced, 7% moved more than one, and the worst moved 18. Unlike the last review's bug 3, it
+  takes only one misplaced cell.
+
+**4. `super().append(x)` in a method makes `super` a variable that cells define.**
+
+```python
+# %% [1]
+class Rows(list):
+    def put(self, x): super().append(x)
+# %% [3]
+a = Rows()
+# %% [2]
+b = Rows()
+```
+
+- Right: the notebook comes back as it is, with exit code 0. [2] and [3] pass nothing to each other, and
+  SPEC.md says that such a notebook is never rearranged. README.md's rule about a call's first name
+  leads here, but the call changes `self`, and no cell defines `super`.
+- Seen: [1], [2], [3] with exit code 1, and "cell [2] reads `super`, but is now above its definition in
+  cell [3]". `--check` fails the input. Each of the changing methods counts, so `super().fit(X, y)` does.
+- It can break a notebook that worked. Make the class's cell [9], add `spare = Rows()` to it, and follow
+  it with `[2] print(Rows())`. `--reruns` puts [2] first, which stops with a `NameError`. That's reported.
+
+### For the owner to decide
+The first two are the likeliest to hurt. Each of the first five exits with 0.
+
+- **An import can be moved above the `sys.path.append(…)` that it needs.** `[1] import sys`,
+  `[4] print(mine)`, `[2] sys.path.append("lib")`, `[3] import mine` becomes [1], [3], [4], [2], and stops
+  with a `ModuleNotFoundError`. "Limits" doesn't say that an import reads nothing.
+- **A `with` is taken to run to its end, which `suppress` doesn't.** With `suppress` imported,
+  `[3] with suppress(ValueError): n = int("x")`, `[4] print(n)`, `[2] n = 0` stays as it is, and stops with
+  a `NameError`.
+- **A function that imports a module itself changes it unseen.** If `f` has `import os` and then
+  `os.environ["Q"] = "1"`, then `[4] print(os.environ["Q"])` stays above `[3] f()`, and stops with a
+  `KeyError`.
+- **A loop that uses up an iterator isn't a change.** `[1] it = iter([1, 2, 3])`, `[3] print(list(it))`,
+  `[2] for a in it: break` stays as it is, and prints `[1, 2, 3]` where the author saw `[2, 3]`. "Limits"
+  names only calls.
+- **Some near markers pass as comments,** so their code joins the cell above and takes its counter:
+  `# %% [2]` with a no-break space for either space, `## %% [2]`, `# % [2]`, and a marker at the end of a
+  line of code, as when a file with no last line break is joined to another.
+- **`async` in a comprehension isn't refused,** as in `def f(b): return (a async for a in b)`, though
+  README.md says that it is at any depth. I saw no harm from it.
