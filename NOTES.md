@@ -1,11 +1,7 @@
 # Notes
 
 ## Open questions about the spec
-- **What if a rerun cell can't go above its read without breaking a link,** as when it needs a value
-  that the reading cell made? Rule 1 wins. The cell stays below, and the read is reported as missing.
-- **Should a cell that only changes a variable count as a second cell that may set it?** It does, as
-  everywhere else. So if `add(1)` and `add(2)` each append to `rows`, and `rows = []` was run again,
-  the first one's read of `rows` has no rerun cell and is reported, though only one could be meant.
+None.
 
 ## Rules that must always hold
 1. When I run the result from the top, each variable comes from the cell that the counters say it
@@ -56,6 +52,8 @@
   reported as missing, and no cell moves on its account, unless `--reruns` gives it a rerun cell.
 - A read that isn't missing has no rerun cell. That goes for a builtin, a name from the header, a
   submodule such as `a.b`, and a name that the reading cell may have set by then.
+- If `add(1)` and `add(2)` each append to `rows`, and `rows = []` was run again, the first one's read
+  of `rows` has no rerun cell and is reported, though only one could be meant.
 - A rerun cell goes above its read unless no order can do that while it honors the links, keeps cells
   with one counter in order, and keeps the other rerun cells that were put above theirs. A notebook
   that honors its links is rearranged only if that adds to the rerun cells that are above their reads.
