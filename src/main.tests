@@ -203,6 +203,15 @@ test "a class's body gets its values where it's written, and its methods where i
   with_tool(() => expect_order(cells, [3, 4, 2, 1, 0]))
 }
 
+test "a change through `super()` or `type(self)` moves nothing" with scenarios {
+  cells: List<Str> = [
+    "# %% [1]\nclass Rows(list):\n    count = 0\n    def put(self, x):\n        super().append(x)\n        type(self).count += 1\n",
+    "# %% [3]\na = Rows()\n",
+    "# %% [2]\nb = Rows()\n",
+  ]
+  with_tool(() => expect_order(cells, [0, 1, 2]))
+}
+
 test "a base class's methods count as read, even if they name the new class" with scenarios {
   shape = "# %% [1]\nclass Shape:\n    def round(self): return Circle()\n"
   with_tool(() => {
