@@ -1,4 +1,5 @@
 import ./analysis { analyze }
+import ./builtins
 import ./links { Summary }
 import ./notebook
 
@@ -45,6 +46,38 @@ test "so does a statement that only calls a method that changes its object" {
   expect shown(each("a.b().fit()", "(a\n  .sort())", "(a).add(1)", "a.b(1, inplace=True)"))
     == "a -> a"
 }
+
+// Each way of changing an object, which is written `@`.
+const object_changes: List<Text> = [
+  "@.append(a)",
+  "(@.b[0].fit(a))",
+  "(@).b().add(a)",
+  "@.b(a, inplace=True)",
+  "@.b = a",
+  "@[0] += a",
+  "@.b: a = 0",
+  "[@.b, *@.c] = a",
+  "del @[a]",
+  "for @.b in a: pass",
+  "with a as @.b: pass",
+]
+
+test "no change through a call of a builtin's name sets a variable" {
+  change = each(object_changes)
+  for name in builtins.names {
+    code = change.replace("@", "{name}(a)")
+    expect summary_of(code).writes.is_empty()
+    expect summary_of(code).reads == Set.of([copy name, "a"])
+    expect summary_of("class A:\n def m(s):\n  {code}\nA()").writes == ["A"]
+  }
+}
+
+test "but one through any other name does, or through a builtin's that isn't called" {
+  (name, rest) = each(("f", "(a)"), ("list", ""), ("list", "[0](a)"), ("list", ".b(a)"))
+  expect summary_of(each(object_changes).replace("@", "{name}{rest}")).writes == [name]
+}
+
+expect shown("(super)().append(a)") == "super a ->"
 
 test "any other call only reads" {
   code = each(
