@@ -21,6 +21,7 @@ None.
 ## Other rules
 - Assigning to an item or an attribute, as in `table["a"] = 1`, reads `table` and makes a new
   version of it. So does `table.at(0).b = 1`, or `table(0).b = 1`, since the first name is taken.
+  But `filter(0).b = 1` sets nothing, even if the notebook has defined or imported its own `filter`.
 - Parentheses make no difference to a call that changes its object, so `(rows).append(1)` sets `rows`.
   It sets nothing if the object has an operator or doesn't begin with a variable, as in
   `(a or b).append(1)` or `[a].pop()`.

@@ -122,7 +122,8 @@ is reported.
 A statement that's nothing but a method call reads and sets its first name, as `rows[0] = 1` does, if
 its last method is given `inplace=True`, or is `append`, `extend`, `insert`, `remove`, `pop`, `clear`,
 `sort`, `reverse`, `update`, `setdefault`, `add`, `discard` or `fit`. So `groups["a"].append(1)` sets
-`groups`, while `table.head()` only reads, and `b = np.sort(a)` sets only `b`.
+`groups`, while `table.head()` only reads, and `b = np.sort(a)` sets only `b`. A change that's made
+through a call of a builtin's name, as in `super().fit(X, y)` or `type(self).count += 1`, sets no variable.
 
 When a lambda is the whole value assigned to a variable, as in `f = lambda x: x * k`, the outside names
 in its body are read wherever `f` is read while it holds that lambda, and reports name that cell. This

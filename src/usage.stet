@@ -1,6 +1,6 @@
 // Works out which variables a cell reads and sets, and in what order.
 import ./blocks { Clause, nest, opening_keywords }
-import ./calls { changed_variable }
+import ./calls { changed_variable, owner_of }
 import ./effects {
   Action, Effect, Lookup, Step, Use, as_actions, binding, effects_if_stopped, effects_of,
   effects_of_passes, flatten, one_of,
@@ -151,7 +151,7 @@ fn Script.assign_one(edit self, target: [Token]) {
 
   // `table["a"] = 1` makes a new version of `table` out of the old one.
   @evaluate(target)
-  @change(variable)
+  if owner_of(target) is some(owner) { @change(owner) }
 }
 
 // Handles the list after `del`.
