@@ -683,6 +683,31 @@ test "every other missing read is reported as it is without the option" with sce
   })
 }
 
+test "a cell that deletes a name is never its rerun cell" with scenarios {
+  cells: List<Str> = [
+    "# %% [2]\nprint(len(raw))\n",
+    "# %% [5]\nraw = [3, 1]; clean = sorted(raw); del raw\n",
+  ]
+  with_tool(() => {
+    expect_rerun(cells, [0, 1], ["line 1: {no_pd.replace("pd", "raw")}"])
+    expect_rerun(
+      cells.reversed(),
+      [0, 1],
+      ["line 3: cell [2] reads `raw`, but no cell that ran before it defines it"],
+    )
+  })
+}
+
+const no_value = "but by then it's been deleted, or was only an `except`'s name"
+
+test "a read of a deleted name is reported" with scenarios {
+  input = "# %% [1]\nsales = 1\n# %% [2]\ndel sales\n# %% [3]\nprint(sales)\n"
+  with_tool(() => {
+    expect_problems(input, ["line 5: cell [3] reads `sales`, {no_value}"])
+    expect_no_rerun(input, 1)
+  })
+}
+
 test "--out saves to another file, or in place" with scenarios {
   out = each("out.py", "in.py")
   with_tool(() => {
