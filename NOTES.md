@@ -13,6 +13,7 @@ None.
 4. My prose stays directly above the code that it explains.
 5. I'm told of every variable that has no definition, and of every read that's moved above all of
    its definitions. With `--reruns`, a missing read goes unreported only if its definition is above it.
+   A cell that can't leave a value in a name never hides a missing read.
 6. A statement of a kind that the tool can't follow is refused, however deep it lies, and my file is
    left as it was.
 7. A mistyped marker, of the form that the README gives, never passes as a comment.
@@ -36,6 +37,10 @@ None.
   only may set `b`. With `except*`, an earlier clause may have run before a later one.
 - A variable may hold a function that a loop's earlier pass gave it. It may hold any that it's given
   anywhere in a `try` that stopped, or in a loop that has a `break` or a `continue` in it.
+- A `try` that's stopped may leave any value that it gave a name on the way, and a `break` or a
+  `continue` may leave one that a `finally` would delete. A cell that changes a variable leaves it a value.
+- A name that the header can't leave a value in is reported where a cell reads it, but has no rerun
+  cell. A builtin is back once its name is deleted, so that's not reported.
 - A function's outside names include those of every function, lambda and class inside it.
 - A class's methods include the lambdas that its body stores and the methods of classes inside it, but
   not those that it inherits. If its body reads one of them, that reads the method's names, except in

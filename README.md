@@ -118,6 +118,10 @@ A read isn't missing if an earlier-run cell may have set the name, or its own ce
 there. A loop's earlier passes don't count for that, so `for x in xs: total += x` with no other `total`
 is reported.
 
+A cell can't leave a value in a name that it ends by deleting, or has only as an `except`'s name. A read
+that could get its value only from such cells is reported, whatever the options, and so is one that
+follows its own cell's `del`. Such a cell still counts as one that may set the name, so it's linked.
+
 ### Calls, functions and classes
 A statement that's nothing but a method call reads and sets its first name, as `rows[0] = 1` does, if
 its last method is given `inplace=True`, or is `append`, `extend`, `insert`, `remove`, `pop`, `clear`,
@@ -144,7 +148,8 @@ one function that its variable holds. Names that its body binds aren't the noteb
 ### Cells that were run again
 If you run your imports or your helpers again, their counter is higher than their readers', and those
 reads are reported as missing. With `--reruns`, a missing read has a *rerun cell* if its own cell has
-run, exactly one other cell may set the name, and that cell has a higher counter. Here that's cell [5]:
+run, exactly one other cell may set the name, and that cell has a higher counter and may leave a value
+in it. Here that's cell [5]:
 
 ```python
 # %% [2]

@@ -3,8 +3,8 @@ import scan
 import ./builtins
 import ./chains { breaks_nothing }
 import ./definitions { Code, Definitions, Held, Rerun }
-import ./effects { Access, Chance, Use }
-import ./lambdas { find_uses, is_used, is_within }
+import ./effects { Access, Use }
+import ./lambdas { Spots, find_uses, is_used, is_within }
 import ./links { Link, Summary, find_writers }
 import ./meaning { is_rerun, keeps }
 import ./notebook { Cell, Notebook, Unreadable, byte_order_mark }
@@ -14,6 +14,7 @@ import ./usage { Usage, stray_decorator }
 pub data Analysis {
   cells: List<Summary>,
   given: Set<Text>,  // The names that exist before the first cell runs.
+  emptied_by_header: Set<Text>,
   missing_in_header: List<Text>,
   definitions: Definitions,
   allows_reruns: Bool,
@@ -29,17 +30,27 @@ spec fn is_code_of(code: Code, cell: Cell) -> Bool {
 
 // Whether the code uses the name in any way before it has surely set it.
 spec fn is_read(used: Usage, held: Held, name: Text) -> Bool {
-  any access: Access { is_used(used.steps, held, Use { name, access }, :maybe) }
+  any access: Access { is_used(used.steps, held, Use { name, access }, :unsure) }
 }
 
-// Whether it gets the name where it can't have set it.
+// Whether it gets the name where it can't have given it a value.
 spec fn is_wanted(used: Usage, held: Held, name: Text) -> Bool {
-  is_used(used.steps, held, Use { name, access: :get }, :no)
+  is_used(used.steps, held, Use { name, access: :get }, :unfilled)
+}
+
+// Whether it gets the name after it has surely removed its value.
+spec fn is_lacked(used: Usage, held: Held, name: Text) -> Bool {
+  is_used(used.steps, held, Use { name, access: :get }, :removed)
+}
+
+// Whether it may set the name, but can't leave a value in it.
+spec fn is_emptied(used: Usage, name: Text) -> Bool {
+  used.effects.get(name)?.value is some(:removed | :kept)
 }
 
 // Whether it may set the name, or reads a function that changes it.
 spec fn is_written(used: Usage, held: Held, name: Text) -> Bool {
-  used.effects.has(name) or is_used(used.steps, held, Use { name, access: :change }, :surely)
+  used.effects.has(name) or is_used(used.steps, held, Use { name, access: :change }, :anywhere)
 }
 
 // Whether the summary has the counter, and all that the code reads and sets, whether itself or
@@ -53,6 +64,8 @@ spec fn sums_up(summary: Summary, counter: Size?, used: Usage, held: Held) -> Bo
       and summary.writes.has(name) == is_written(used, held, name)
       and summary.unsure.has(name)
         == (is_written(used, held, name) and used.effects.get(name)?.sets is not some(:surely))
+      and summary.emptied.has(name) == is_emptied(used, name)
+      and summary.lacks.has(name) == is_lacked(used, held, name)
   }
 }
 
@@ -76,8 +89,10 @@ spec fn Analysis.is_summed_up(self) -> Bool {
     and every name: Text {
       top = Held { definitions: @definitions, cell: none }
       @given.has(name) == (is_written(@definitions.header, top, name) or builtins.names.has(name))
+        and @emptied_by_header.has(name) == is_emptied(@definitions.header, name)
         and @missing_in_header.has(name)
-          == (is_wanted(@definitions.header, top, name)
+          == ((is_wanted(@definitions.header, top, name)
+              or is_lacked(@definitions.header, top, name))
             and not builtins.names.has(name)
             and not name.has('.'))
     }
@@ -159,20 +174,30 @@ fn check_decorators(book: Notebook, definitions: Definitions) {
 }
 
 // The names that are used where they aren't surely set.
-fn names_taken(uses: Map<Use, Chance>) -> List<Text> {
+fn names_taken(uses: Map<Use, Spots>) -> List<Text> {
   claim every name: Text {
-    result.has(name) == any access: Access { is_within(uses, Use { name, access }, :maybe) }
+    result.has(name) == any access: Access { is_within(uses, Use { name, access }, :unsure) }
   }
 
-  uses.keys().filter(use => uses[use] is not :surely).map(use => copy use.name)
+  uses.keys().filter(use => uses[use].is_unsure).map(use => copy use.name)
 }
 
-fn names_changed(uses: Map<Use, Chance>) -> List<Text> {
+fn names_changed(uses: Map<Use, Spots>) -> List<Text> {
   claim every name: Text {
-    result.has(name) == is_within(uses, Use { name, access: :change }, :surely)
+    result.has(name) == is_within(uses, Use { name, access: :change }, :anywhere)
   }
 
   uses.keys().filter(use => use.access is :change).map(use => copy use.name)
+}
+
+fn names_lacked(uses: Map<Use, Spots>) -> List<Text> {
+  claim every name: Text { result.has(name) == is_within(uses, Use { name }, :removed) }
+
+  uses.filter_map((use, spots) => if use.access is :get and spots.is_removed {
+    copy use.name
+  } else {
+    none
+  })
 }
 
 fn summarize(counter: Size?, used: Usage, held: Held) -> Summary {
@@ -186,15 +211,15 @@ fn summarize(counter: Size?, used: Usage, held: Held) -> Summary {
   changed = names_changed(uses)
   prove every name: Text { names.has(name) == is_read(used, held, name) }
   prove every name: Text {
-    (uses.get(Use { name }) is some(:no)) == is_wanted(used, held, name)
+    (uses.get(Use { name })?.is_unfilled is some(true)) == is_wanted(used, held, name)
   } by {
-    prove is_within(uses, Use { name }, :no) == is_wanted(used, held, name)
+    prove is_within(uses, Use { name }, :unfilled) == is_wanted(used, held, name)
   }
 
   prove every name: Text {
     if is_wanted(used, held, name) { names.has(name) }
   } by {
-    prove if is_wanted(used, held, name) { is_within(uses, Use { name }, :maybe) }
+    prove if is_wanted(used, held, name) { is_within(uses, Use { name }, :unsure) }
   }
 
   prove every name: Text {
@@ -207,7 +232,9 @@ fn summarize(counter: Size?, used: Usage, held: Held) -> Summary {
     reads: Set.of(names.sorted_by(name => name.has('.'))),  // Variables are reported first.
     writes,
     unsure: Set.of(writes.filter(name => used.effects.get(name)?.sets is not some(:surely))),
-    excused: Set.of(names.filter(name => uses.get(Use { name }) is not some(:no))),
+    excused: Set.of(names.filter(name => uses.get(Use { name })?.is_unfilled is not some(true))),
+    emptied: Set.of(used.effects.keys().filter(name => used.effects[name].value is not :filled)),
+    lacks: Set.of(names_lacked(uses)),
   }
 }
 
@@ -231,11 +258,19 @@ fn summarize_all(take definitions: Definitions, allows_reruns: Bool) -> Analysis
     summarize(code.counter, code.used, Held { definitions, cell: Size(index) })
   })
 
-  missing_in_header = top.reads.keys().filter(name => {
-    not top.excused.has(name) and not builtins.names.has(name) and not name.has('.')
-  })
+  missing_in_header = top.reads.difference(top.excused)
+    .union(top.lacks)
+    .keys()
+    .filter(name => { not builtins.names.has(name) and not name.has('.') })
 
-  Analysis { cells, given, missing_in_header, definitions, allows_reruns }
+  Analysis {
+    cells,
+    given,
+    emptied_by_header: top.emptied,
+    missing_in_header,
+    definitions,
+    allows_reruns,
+  }
 }
 
 // Has the reads in `reruns` follow their rerun cells' functions.
@@ -246,7 +281,7 @@ fn Analysis.assume_reruns(edit self, reruns: [Link]) {
   // If just one cell may set a name, it's the rerun cell of any earlier read that turns up.
   // Assuming that now saves a pass for each function in a chain of calls.
   for name, writers in find_writers(@cells) {
-    if writers is [cell] and not @given.has(name) {
+    if writers is [cell] and not @given.has(name) and not @cells[cell].emptied.has(name) {
       @definitions.assume_rerun(name, Rerun { cell })
     }
   }

@@ -25,21 +25,31 @@ pub data Use { name: Text, access: Access = :get }
 // of its methods.
 pub type Lookup = usual | outside | naming
 
+// Whether code surely leaves a variable with no value, may at most leave the one that it had, or
+// may give it one.
+pub table Value | rank: Int {
+  removed       | 0
+  kept          | 1
+  filled        | 2
+}
+
 // What some code does to one variable.
 pub data Effect {
   sets: Chance = :no,      // That it binds it, or makes a new version, as `a[0] = 1` does.
   binds: Chance = :no,     // That it gives it another value.
   body: Set<Use> = Set(),  // The outside uses of each function that it may leave there.
   may_delete: Bool = false,
+  value: Value = :kept,
 }
 
 pub fn binding(body: [Use] = []) -> Effect {
-  Effect { sets: :surely, binds: :surely, body: Set.of(body) }
+  Effect { sets: :surely, binds: :surely, body: Set.of(body), value: :filled }
 }
 
 fn Effect.follow_with(edit self, next: Effect) {
   @sets = stronger(@sets, next.sets)
   @binds = stronger(@binds, next.binds)
+  if next.value is not :kept { @value = next.value }
   if next.binds is :surely {
     @body = next.body
     @may_delete = next.may_delete
@@ -54,15 +64,19 @@ fn Effect.allow(edit self, other: Effect) {
   @binds = blend(@binds, other.binds)
   @body.add_all(other.body)
   @may_delete = @may_delete or other.may_delete
+  if @value.rank < other.value.rank { @value = other.value }
 }
+
+// A `handler` is an `except` clause with a name, which Python deletes however the clause ends.
+pub type Block = branch | pass | handler(Text)
 
 // `import a.b` adds to the package `a`, and a later `import a.c` doesn't undo that. So it sets
 // `a.b` as well as `a`, and code that uses `a.b` gets both of those names.
 pub type Action =
   | use(Use, Lookup)
   | set(Text, Effect)
-  | aside(List<Action>)  // Only the actions in it see what it sets. Those after it sum that up.
-  | jump                 // A `break` or a `continue`.
+  | aside(Block, List<Action>)  // Only its actions see what it sets. Those after it sum that up.
+  | jump                        // A `break` or a `continue`.
 
 // What the actions have done by the time that they end.
 pub fn effects_of(actions: [Action]) -> Map<Text, Effect> {
@@ -100,18 +114,63 @@ pub fn effects_if_stopped(actions: [Action]) -> Map<Text, Effect> {
 
 fn allow_all(edit effects: Map<Text, Effect>, actions: [Action]) {
   for action in actions {
-    if action is :set(name, effect) { effects.get_or_insert(name, Effect {}).allow(effect) }
-    if action is :aside(inner) { allow_all(edit effects, inner) }
+    match action {
+      :set(name, effect) => effects.get_or_insert(name, Effect {}).allow(effect)
+      :aside(:handler(name), inner) => {
+        before = effects.get(name)?.value else :kept
+        allow_all(edit effects, inner)
+        effects[name].value = before
+      }
+      :aside(_, inner) => allow_all(edit effects, inner)
+      :use(_, _) | :jump => {}
+    }
   }
 }
 
-fn has_jump(actions: [Action]) -> Bool {
-  actions.any(action => action is :jump or (action is :aside(inner) and has_jump(inner)))
+pub fn has_jump(actions: [Action]) -> Bool {
+  actions.any(action => action is :jump or (action is :aside(_, inner) and has_jump(inner)))
+}
+
+// Adds to `left` the names that the actions may have filled when they jump. `filled` has those that
+// may be filled on the way to them, and aren't yet in `left`. `caught` has the handlers' names.
+fn add_left_at_jumps(
+  actions: [Action],
+  caught: [Text],
+  edit filled: Set<Text>,
+  edit left: Set<Text>,
+) {
+  for action in actions {
+    match action {
+      :set(name, effect) => match effect.value {
+        :filled => filled.add(name)
+        :removed => _ = filled.swap_remove(name)
+        :kept => {}
+      }
+      :jump => left.extend(replace(edit filled, Set()).keys().filter(name => not caught.has(name)))
+      :use(_, _) | :aside(:pass, _) => {}
+      :aside(block, inner) => {
+        before = effects_of(inner).map((name, _) => (name, filled.has(name)))
+        inside = if block is :handler(name) { caught + [name] } else { copy caught }
+        add_left_at_jumps(inner, inside, edit filled, edit left)
+        for (name, was_filled) in before {
+          if was_filled { filled.add(name) } else { _ = filled.swap_remove(name) }
+        }
+      }
+    }
+  }
 }
 
 // What any number of passes through a loop's body may have done.
 pub fn effects_of_passes(body: [Action]) -> Map<Text, Effect> {
-  if has_jump(body) { effects_if_stopped(body) } else { one_of([effects_of(body), Map()]) }
+  if not has_jump(body) { return one_of([effects_of(body), Map()]) }
+
+  var effects = effects_if_stopped(body), at_end = Set<Text>(), left = Set<Text>()
+  add_left_at_jumps(body, [], edit at_end, edit left)
+  for name, edit effect in effects {
+    if not at_end.has(name) and not left.has(name) { effect.value = :kept }
+  }
+
+  effects
 }
 
 pub fn as_actions(effects: Map<Text, Effect>) -> List<Action> {
@@ -133,7 +192,7 @@ pub fn flatten(actions: [Action], edit effects: Map<Text, Effect>, edit steps: L
         steps.push(:put(name, effect))
       }
       :jump => {}
-      :aside(inner) => {
+      :aside(_, inner) => {
         before = effects_of(inner).map((name, _) => (name, effects.get(name) else Effect {}))
         flatten(inner, edit effects, edit steps)
         for (name, effect) in before {

@@ -1,6 +1,6 @@
 // Follows a read of a variable into each function that it may hold, and from those into the next.
 import ./definitions { Held }
-import ./effects { Access, Chance, Effect, Step, Use }
+import ./effects { Access, Effect, Step, Use }
 
 // What the cell has done to `name` on the way to the end of the steps, if anything.
 spec fn effect_after(steps: [Step], name: Str) -> Effect? {
@@ -12,9 +12,48 @@ spec fn effect_after(steps: [Step], name: Str) -> Effect? {
   }
 }
 
-// How sure it is that the cell has set `name` by then.
-spec fn chance_after(steps: [Step], name: Str) -> Chance {
-  effect_after(steps, name)?.sets else :no
+// Where a use may be: anywhere, where the cell hasn't surely set the name, where it can't have
+// given it a value either, or where it has surely removed its value.
+pub type Spot = anywhere | unsure | unfilled | removed
+
+// Whether the end of the steps is such a spot for `name`.
+spec fn ends_at(steps: [Step], name: Str, spot: Spot) -> Bool {
+  effect = effect_after(steps, name) else return spot is not :removed
+  match spot {
+    :anywhere => true
+    :unsure => effect.sets is not :surely
+    :unfilled => effect.sets is not :surely and effect.value is not :filled
+    :removed => effect.value is :removed
+  }
+}
+
+// The kinds of spot where a use is made.
+pub data Spots { is_unsure: Bool, is_unfilled: Bool, is_removed: Bool }
+
+fn Spots.after(effect: read Effect?) -> Spots {
+  is_unsure = effect?.sets is not some(:surely)
+  Spots {
+    is_unsure,
+    is_unfilled: is_unsure and effect?.value is not some(:filled),
+    is_removed: effect?.value is some(:removed),
+  }
+}
+
+fn Spots.union(self, other: Spots) -> Spots {
+  Spots {
+    is_unsure: @is_unsure or other.is_unsure,
+    is_unfilled: @is_unfilled or other.is_unfilled,
+    is_removed: @is_removed or other.is_removed,
+  }
+}
+
+spec fn Spots.has(self, spot: Spot) -> Bool {
+  match spot {
+    :anywhere => true
+    :unsure => @is_unsure
+    :unfilled => @is_unfilled
+    :removed => @is_removed
+  }
 }
 
 // Whether `name` may then hold a function that has `inner` in its body: one of the cell's own, or
@@ -38,12 +77,11 @@ spec fn is_reached(steps: [Step], held: Held, use: Use) -> Bool {
   steps.last() is some(:use(_, _)) and any depth: Depth { reaches(steps, held, depth.count, use) }
 }
 
-// Whether a step makes `use`, itself or through functions, where it's no surer than `limit` that
-// the cell has set its name.
-pub spec fn is_used(steps: [Step], held: Held, use: Use, limit: Chance) -> Bool {
+// Whether a step makes `use`, itself or through functions, at such a spot.
+pub spec fn is_used(steps: [Step], held: Held, use: Use, spot: Spot) -> Bool {
   steps.size > 0
-    and (is_used(steps[..steps.size - 1], held, use, limit)
-      or (is_reached(steps, held, use) and chance_after(steps, use.name).rank <= limit.rank))
+    and (is_used(steps[..steps.size - 1], held, use, spot)
+      or (is_reached(steps, held, use) and ends_at(steps, use.name, spot)))
 }
 
 // Whether `uses` has all that's in the functions that they hold.
@@ -118,44 +156,44 @@ fn follow(
 
 // Whether reading `name` again could find something new, once it has `effect` in place of `before`.
 fn is_stale(name: Str, before: Effect, effect: Effect, followed: Set<Use>) -> Bool {
-  (effect.sets.rank < before.sets.rank
+  (Spots.after(before).union(Spots.after(effect)) != Spots.after(before)
       or effect.binds.rank < before.binds.rank
       or not followed.has_all(effect.body))
     and Access.all.any(access => followed.has(Use { name, access }))
 }
 
-// Whether `uses` has the use, with a chance that's no surer than `limit`.
-pub spec fn is_within(uses: Map<Use, Chance>, use: Use, limit: Chance) -> Bool {
-  uses.get(use) is some(least) and least.rank <= limit.rank
+// Whether `uses` has the use, at such a spot.
+pub spec fn is_within(uses: Map<Use, Spots>, use: Use, spot: Spot) -> Bool {
+  uses.get(use) is some(spots) and spots.has(spot)
 }
 
-fn record(edit uses: Map<Use, Chance>, found: [Use], effects: Map<Text, Effect>) {
-  claim every use: Use, limit: Chance {
-    is_within(uses, use, limit)
-      == (is_within(old uses, use, limit)
-        or (found.has(use) and (effects.get(use.name)?.sets else :no).rank <= limit.rank))
+fn record(edit uses: Map<Use, Spots>, found: [Use], effects: Map<Text, Effect>) {
+  claim every use: Use, spot: Spot {
+    is_within(uses, use, spot)
+      == (is_within(old uses, use, spot)
+        or (found.has(use) and Spots.after(effects.get(use.name)).has(spot)))
   }
 
   for at, next in found {
-    invariant every use: Use, limit: Chance {
-      is_within(uses, use, limit)
-        == (is_within(old uses, use, limit)
-          or (found[..at].has(use) and (effects.get(use.name)?.sets else :no).rank <= limit.rank))
+    invariant every use: Use, spot: Spot {
+      is_within(uses, use, spot)
+        == (is_within(old uses, use, spot)
+          or (found[..at].has(use) and Spots.after(effects.get(use.name)).has(spot)))
     }
 
-    chance = effects.get(next.name)?.sets else :no
-    edit least = uses.get_or_insert(next, chance)
-    if chance.rank < least.rank { least = chance }
+    here = Spots.after(effects.get(next.name))
+    edit spots = uses.get_or_insert(next, here)
+    spots = spots.union(here)
   }
 }
 
-// Returns the uses that the steps make, each with the least chance that they had set its name.
-pub fn find_uses(steps: [Step], held: Held) -> Map<Use, Chance> {
-  claim every use: Use, limit: Chance {
-    is_within(result, use, limit) == is_used(steps, held, use, limit)
+// Returns the uses that the steps make, each with the spots where they do.
+pub fn find_uses(steps: [Step], held: Held) -> Map<Use, Spots> {
+  claim every use: Use, spot: Spot {
+    is_within(result, use, spot) == is_used(steps, held, use, spot)
   }
 
-  var uses = Map<Use, Chance>(), effects = Map<Text, Effect>()
+  var uses = Map<Use, Spots>(), effects = Map<Text, Effect>()
   var followed = Set<Use>()  // Making one of these again would find nothing new.
   for at, step in steps {
     invariant every name: Text {
@@ -163,10 +201,14 @@ pub fn find_uses(steps: [Step], held: Held) -> Map<Use, Chance> {
     }
 
     invariant is_closed(steps[..at], held, followed)
-    invariant every use in followed { is_within(uses, use, chance_after(steps[..at], use.name)) }
+    invariant every use in followed {
+      every spot: Spot {
+        if ends_at(steps[..at], use.name, spot) { is_within(uses, use, spot) }
+      }
+    }
 
-    invariant every use: Use, limit: Chance {
-      is_within(uses, use, limit) == is_used(steps[..at], held, use, limit)
+    invariant every use: Use, spot: Spot {
+      is_within(uses, use, spot) == is_used(steps[..at], held, use, spot)
     }
 
     match step {

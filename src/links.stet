@@ -12,7 +12,9 @@ pub data Summary {
   reads: Set<Text>,
   writes: List<Text>,
   unsure: Set<Text> = Set(),   // The names in `writes` that it only may set.
-  excused: Set<Text> = Set(),  // The names in `reads` that it may have set itself by then.
+  excused: Set<Text> = Set(),  // The names in `reads` that it may have given a value by then.
+  emptied: Set<Text> = Set(),  // The names in `writes` that it can't leave a value in.
+  lacks: Set<Text> = Set(),    // The names that it gets after it has surely removed their values.
 }
 
 // Says that the cell `reader` gets the variable `name` from the cell `source`. If that's none, no

@@ -708,6 +708,18 @@ test "a read of a deleted name is reported" with scenarios {
   })
 }
 
+test "a builtin is back once its name is deleted, but a name from the header isn't" with scenarios {
+  with_tool(() => {
+    expect_order(["# %% [1]\nmax = 1; del max; max\n", "# %% [2]\nmax\n"], [0, 1])
+    expect_problems("a = 1\n# %% [1]\ndel a\n# %% [ ]\na\n", [
+      "line 4: cell [ ] reads `a`, {no_value}",
+    ])
+    expect_problems("a = 1; del a; a\n# %% [1]\n", [
+      "line 1: the header reads `a`, but doesn't define it first",
+    ])
+  })
+}
+
 test "--out saves to another file, or in place" with scenarios {
   out = each("out.py", "in.py")
   with_tool(() => {

@@ -11,6 +11,10 @@ pub spec fn surely_sets(cells: [Summary], cell: Int, name: Str) -> Bool {
   sets(cells, cell, name) and not cells[cell].unsure.has(name)
 }
 
+pub spec fn may_fill(cells: [Summary], cell: Int, name: Str) -> Bool {
+  sets(cells, cell, name) and not cells[cell].emptied.has(name)
+}
+
 pub spec fn gets(cells: [Summary], cell: Int, name: Str) -> Bool {
   0 <= cell < cells.size and cells[cell].reads.has(name)
 }
@@ -118,14 +122,15 @@ pub spec fn is_undefined(
 }
 
 // Whether the link is a missing read by a cell that ran, and its source is the only other cell that
-// may set the name, and has a higher counter. That's the read's rerun cell.
+// may set the name, may leave a value in it, and has a higher counter. That's the read's rerun
+// cell.
 pub spec fn is_rerun(cells: [Summary], given: Set<Text>, link: Link) -> Bool {
   gets(cells, link.reader, link.name)
     and not cells[link.reader].excused.has(link.name)
     and not given.has(link.name)
     and not link.name.has('.')
     and link.source is some(source)
-    and sets(cells, source, link.name)
+    and may_fill(cells, source, link.name)
     and (every other in 0..cells.size {
       not sets(cells, other, link.name) or other == source or other == link.reader
     })

@@ -1,10 +1,11 @@
 // Words what the user is told. Its line numbers are those of the input.
 import ./analysis { Analysis }
 import ./chains { is_broken, is_order }
+import ./deleted { find_deleted, finds_no_value, is_deleted }
 import ./encoding { find_moved_comment }
 import ./hints { Choice }
-import ./links { Link, find_broken, find_lost, find_missing, find_writers }
-import ./meaning { gets, happens, holder, is_lost, is_undefined, keeps, place, sets }
+import ./links { Link, Summary, find_broken, find_lost, find_missing, find_writers }
+import ./meaning { gets, happens, holder, is_lost, is_undefined, keeps, may_fill, place, sets }
 import ./notebook { Cell, Notebook }
 
 pub data Problem { line: Int, message: Text }
@@ -37,13 +38,15 @@ pub spec fn has_all_missing(
   (every name in found.missing_in_header { mentions(problems, 1, "reads", name) })
     and every reader, cell in book.cells {
       every name: Text {
-        if is_missing(found, order, reader, name) { mentions(problems, cell.line, "reads", name) }
+        if is_missing(found, order, reader, name) or is_deleted(found, order, Size(reader), name) {
+          mentions(problems, cell.line, "reads", name)
+        }
       }
     }
 }
 
-// Whether a read that the counters give no definition goes unreported only if reruns are allowed,
-// and the one other cell that may set its name is above it.
+// Whether a read that the counters give no value goes unreported only if reruns are allowed, and
+// the one other cell that may set its name is above it and may leave a value there.
 pub spec fn hides_nothing(
   problems: [Problem],
   book: Notebook,
@@ -53,10 +56,11 @@ pub spec fn hides_nothing(
   opaque
   every reader, cell in book.cells {
     every name: Text {
-      if is_undefined(found.cells, found.given, order, reader, name)
+      if (is_undefined(found.cells, found.given, order, reader, name)
+            or finds_no_value(found, order, Size(reader), name))
           and not mentions(problems, cell.line, "reads", name) {
         found.allows_reruns and any source: Size {
-          sets(found.cells, source, name)
+          may_fill(found.cells, source, name)
             and place(order, source) < place(order, Size(reader))
             and every other: Size {
               not sets(found.cells, other, name) or other == source or other == reader
@@ -73,7 +77,7 @@ pub proof fn nothing_is_hidden(
   found: Analysis,
   order: [Size],
 ) {
-  require has_all_missing(problems, book, found, order)
+  require is_order(found.cells, order), has_all_missing(problems, book, found, order)
   claim hides_nothing(problems, book, found, order)
 }
 
@@ -170,8 +174,9 @@ pub spec fn displaces_nothing(book: Notebook, found: Analysis, order: [Size]) ->
 }
 
 spec fn lacks_nothing(found: Analysis, order: [Size]) -> Bool {
-  found.missing_in_header.is_empty()
-    and every reader: Size, name: Text { not is_missing(found, order, reader, name) }
+  found.missing_in_header.is_empty() and every reader: Size, name: Text {
+    not is_missing(found, order, reader, name) and not is_deleted(found, order, reader, name)
+  }
 }
 
 spec fn loses_nothing(found: Analysis, order: [Size]) -> Bool {
@@ -206,7 +211,7 @@ fn label(cell: Cell) -> Text {
 fn label_with_line(cell: Cell) -> Text { "{label(cell)} at line {cell.line}" }
 
 // `writers` has the cells that define the missing name.
-fn describe_missing(book: Notebook, missing: Link, writers: [Size]) -> Problem {
+fn describe_missing(book: Notebook, cells: [Summary], missing: Link, writers: [Size]) -> Problem {
   claim result.says(book.cells[missing.reader].line, "reads", missing.name)
 
   reader = book.cells[missing.reader]
@@ -215,8 +220,12 @@ fn describe_missing(book: Notebook, missing: Link, writers: [Size]) -> Problem {
   } else if reader.counter is none {
     "no cell above it defines it"
   } else if missing.source is some(source) {
-    "no cell that ran before it defines it; it will get the value from "
-      + label_with_line(book.cells[source])
+    if cells[source].emptied.has(missing.name) {
+      "no cell that ran before it defines it"
+    } else {
+      "no cell that ran before it defines it; it will get the value from "
+        + label_with_line(book.cells[source])
+    }
   } else {
     "no cell that ran before it defines it, and none above it does"
   }
@@ -273,8 +282,13 @@ fn missing_definitions(book: Notebook, found: Analysis, order: [Size]) -> List<P
     }
   }
 
-  in_header + reads.map(missing => {
-    describe_missing(book, missing, writers.get(missing.name) else [])
+  deleted = find_deleted(found, order).keys().map(((reader, name)) => {
+    rest = ", but by then it's been deleted, or was only an `except`'s name"
+    problem_with(book.cells[reader].line, label(book.cells[reader]), "reads", name, rest)
+  })
+
+  in_header + deleted + reads.map(missing => {
+    describe_missing(book, found.cells, missing, writers.get(missing.name) else [])
   })
 }
 

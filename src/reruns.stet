@@ -35,6 +35,7 @@ fn rerun_cell(
 
   if cells[reader].excused.has(name) or given.has(name) or name.has('.') { return none }
   source = try only_other(writers, reader)
+  if cells[source].emptied.has(name) { return none }
   if (try cells[reader].counter) < (try cells[source].counter) { source } else { none }
 }
 

@@ -12,7 +12,7 @@ fn add_uses(edit uses: Set<Use>, actions: [Action]) {
     match action {
       :use(use, _) => uses.add(use)
       :set(_, effect) => uses.add_all(effect.body)
-      :aside(inner) => add_uses(edit uses, inner)
+      :aside(_, inner) => add_uses(edit uses, inner)
       :jump => {}
     }
   }

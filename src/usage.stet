@@ -2,8 +2,8 @@
 import ./blocks { Clause, nest, opening_keywords }
 import ./calls { changed_variable, owner_of }
 import ./effects {
-  Action, Effect, Lookup, Step, Use, as_actions, binding, effects_if_stopped, effects_of,
-  effects_of_passes, flatten, one_of,
+  Action, Block, Effect, Lookup, Step, Use, as_actions, binding, effects_if_stopped, effects_of,
+  effects_of_passes, flatten, has_jump, one_of,
 }
 import ./expressions {
   Read, dotted_names, find_outside_lambdas, name_of, names_read, split_at_commas, split_lambda,
@@ -122,7 +122,7 @@ fn Script.evaluate(edit self, expression: [Token]) {
 
 fn Script.change(edit self, name: Str) {
   @actions.push(:use(Use { name, access: :change }, :usual))
-  @actions.push(:set(name, Effect { sets: :surely }))
+  @actions.push(:set(name, Effect { sets: :surely, value: :filled }))
 }
 
 fn Script.define(edit self, name: Str, body: [Use] = []) {
@@ -162,7 +162,7 @@ fn Script.delete(edit self, targets: [Token]) {
     } else {
       @evaluate(target)
       if target is [token] and name_of(token) is some(name) {
-        @actions.push(:set(name, Effect { ..binding(), may_delete: true }))
+        @actions.push(:set(name, Effect { ..binding(), may_delete: true, value: :removed }))
       } else {
         @assign_one(target)
       }

@@ -320,6 +320,32 @@ test "the outside names of a function inside it are its own outside names" {
   expect shown("def f(a):\n  def g(b=c): return a, b, d, e\n  e = lambda: b\nf()") == "c d b -> f"
 }
 
+test "a cell can't leave a value in a name that it deletes, or has only as an `except`'s" {
+  code = each(
+    "a = 1; del a",
+    "if b: del a",
+    "for a in b: pass\ndel a",
+    "try: a = 1\nfinally: del a",
+    "try: 0\nexcept* E as a: a = 1\nexcept* F: pass",
+    "try:\n try: 0\n except E as a: a.b = 1\nexcept: pass",
+    "while b:\n try: 0\n except E as a: continue",
+    "while b:\n if b: continue\n a = 1\n while b: break\n del a",
+  )
+  expect summary_of(code).emptied == Set.of(["a"])
+}
+
+test "it may if any way through it does" {
+  code = each(
+    "del a; a = 1",
+    "a = 1\nif b: del a",
+    "a = 1\ntry: 0\nexcept E as a: pass",
+    "try: a = 1; del a\nexcept: pass",
+    "while b:\n a = 1\n if b: break\n del a",
+    "while b:\n try: continue\n finally: a = 1\n del a",
+  )
+  expect summary_of(code).emptied.is_empty()
+}
+
 test "a function isn't in the loop that's around it" {
   expect of_code("while 1:\n  def f(): break") fails Rejected { offset: 9, .. }
   expect of_code("while 1: 0\nelse: break") fails Rejected { offset: 11, .. }

@@ -58,9 +58,13 @@ fn Script.evaluate_whole(edit self, tokens: [Token]) {
 }
 
 // Adds actions that only some of the code after them will have run, and returns what they do.
-fn Script.set_aside(edit self, take actions: List<Action>) -> Map<Text, Effect> {
+fn Script.set_aside(
+  edit self,
+  take actions: List<Action>,
+  take block: Block = :branch,
+) -> Map<Text, Effect> {
   effects = effects_of(actions)
-  @actions.push(:aside(actions))
+  @actions.push(:aside(block, actions))
   effects
 }
 
@@ -104,9 +108,14 @@ fn Script.run_loop(edit self, clauses: [Clause]) {
   passes = effects_of_passes(pass.actions)
 
   // Earlier passes may have left functions in variables, but don't count as having set any.
-  earlier =
-    passes.map((name, effect) => Action.set(name, Effect { ..effect, sets: :no, binds: :no }))
-  @actions.push(:aside(earlier + pass.actions))
+  earlier = passes.map((name, effect) => Action.set(name, Effect {
+    ..effect,
+    sets: :no,
+    binds: :no,
+    value: :kept,
+  }))
+
+  @actions.push(:aside(:pass, earlier + pass.actions))
   @apply(passes)
   if clauses is [_, last] { @apply(one_of([@set_aside(@bare_clause(last)), Map()])) }
 }
@@ -130,12 +139,13 @@ fn Script.run_handler(edit self, clause: Clause) -> Map<Text, Effect> {
 
   handler.run_block(clause.body)
 
+  var effects =
+    @set_aside(handler.actions, if caught is some(name) { :handler(name) } else { :branch })
+
   // Several `except*` clauses may run, each after the last has ended or failed.
-  overlap = if is_grouped { effects_if_stopped(handler.actions) } else { Map() }
-  var effects = @set_aside(handler.actions)
-  @apply(overlap)
+  if is_grouped { @apply(effects_if_stopped(@actions.last_items(1))) }
   if caught is some(name) {
-    effects[name] = Effect { sets: :maybe, binds: :maybe, may_delete: true }
+    effects[name] = Effect { sets: :maybe, binds: :maybe, may_delete: true, value: :removed }
   }
 
   effects
@@ -164,13 +174,14 @@ fn Script.run_try(edit self, clauses: [Clause]) {
   var outcomes: List<Map<Text, Effect>> = [@set_aside(body)]
   if not taken.is_empty() {
     outcomes.push(effects_of(handlers.actions + as_actions(one_of(taken))))
-    @actions.push(:aside(handlers.actions))
+    @actions.push(:aside(:branch, handlers.actions))
   }
 
   // `finally` begins wherever the rest stopped, but the next statement only after it has ended.
   ended = effects_of(ending)
   if not ending.is_empty() {
-    @actions.push(:aside(as_actions(effects_if_stopped(@actions[start..])) + ending))
+    if has_jump(@actions[start..]) { ending.push(:jump) }
+    @actions.push(:aside(:branch, as_actions(effects_if_stopped(@actions[start..])) + ending))
   }
 
   @apply(one_of(outcomes))

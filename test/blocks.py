@@ -100,7 +100,8 @@ class World:
 
 
 # The model. `holds` has the functions in each variable, where BEFORE is what it held as the cell began.
-State = collections.namedtuple("State", "sure may holds")
+# The cell may have given the names in `filled` a value, and has surely left those in `gone` without one.
+State = collections.namedtuple("State", "sure may holds filled gone")
 Function = collections.namedtuple("Function", "reads changes")
 BEFORE = "before"
 
@@ -111,7 +112,12 @@ def held(state, name):
 
 def either(*states):
     holds = {name: frozenset().union(*(held(state, name) for state in states)) for name in NAMES}
-    return State(frozenset.intersection(*(s.sure for s in states)), frozenset().union(*(s.may for s in states)), holds)
+    sure, may, _, filled, gone = zip(*states)
+    return State(frozenset.intersection(*sure), frozenset.union(*may), holds, frozenset.union(*filled), frozenset.intersection(*gone))
+
+
+def without_value(state, name):
+    return state._replace(filled=state.filled - {name}, gone=state.gone | {name})
 
 
 def function_of(node):
@@ -130,7 +136,8 @@ class Model:
 
     def __init__(self, code, before):
         self.before, self.reads, self.wants, self.changes, self.states = before, set(), set(), set(), []
-        self.end = self.block(ast.parse(code).body, State(frozenset(), frozenset(), {}))
+        self.lacks, self.jumps = set(), []
+        self.end = self.block(ast.parse(code).body, State(frozenset(), frozenset(), {}, frozenset(), frozenset()))
         self.writes = self.end.may | self.changes
 
     def functions(self, state, name):
@@ -146,11 +153,14 @@ class Model:
                     waiting += function.reads
                     self.changes |= function.changes
         self.reads |= seen - state.sure
-        self.wants |= seen - state.may
+        self.wants |= seen - state.sure - state.filled
+        self.lacks |= seen & state.gone
 
-    def set(self, state, name, *functions):
+    def set(self, state, name, *functions, deletes=False):
         if name in NAMES:
-            state = State(state.sure | {name}, state.may | {name}, state.holds | {name: frozenset(functions)})
+            holds = state.holds | {name: frozenset(functions)}
+            state = State(state.sure | {name}, state.may | {name}, holds, state.filled | {name}, state.gone - {name})
+            state = without_value(state, name) if deletes else state
             self.states.append(state)
         return state
 
@@ -163,8 +173,10 @@ class Model:
         return either(start, *self.states[since:])
 
     def statement(self, node, state):
-        since = len(self.states)
+        since, jumps = len(self.states), len(self.jumps)
         match node:
+            case ast.Break() | ast.Continue():
+                self.jumps.append(state)
             case ast.Assign([ast.Name(name)], ast.Lambda()):
                 return self.set(state, name, function_of(node.value))
             case ast.Assign([ast.Name(name)]):
@@ -174,7 +186,7 @@ class Model:
                 return self.set(state, name, *held(state, name))
             case ast.Delete([ast.Name(name)]):
                 self.evaluate(node, state)
-                return self.set(state, name)
+                return self.set(state, name, deletes=True)
             case ast.FunctionDef():
                 self.evaluate(node.args, state)
                 return self.set(state, node.name, function_of(node))
@@ -190,7 +202,9 @@ class Model:
                     self.evaluate(ast.Pass() if is_for else node.test, start)
                     after = either(state, self.block(node.body, self.set(start, node.target.id) if is_for else start))
                     if has_jump(node.body):
-                        after = self.stopped(state, since)
+                        left = either(after, *self.jumps[jumps:])
+                        after = self.stopped(state, since)._replace(filled=left.filled, gone=left.gone)
+                        del self.jumps[jumps:]
                     start = state._replace(holds=after.holds)
                 return either(after, self.block(node.orelse, after))
             case ast.Try():
@@ -198,12 +212,19 @@ class Model:
                 stopped = self.stopped(state, since)
                 ends[0] = self.block(node.orelse, ends[0])
                 for handler in node.handlers:
-                    end = self.set(self.block(handler.body, self.set(stopped, handler.name)), handler.name)
+                    begun = [(self.states, len(self.states)), (self.jumps, len(self.jumps))]
+                    end = self.set(self.block(handler.body, self.set(stopped, handler.name)), handler.name, deletes=True)
+                    for states, at in begun:  # Python deletes the name however the clause ends.
+                        states[at:] = [without_value(each, handler.name) for each in states[at:]]
                     ends.append(end._replace(sure=end.sure - ({handler.name} - state.sure)))
                     if handler.name:  # It only may have replaced what the variable held.
                         ends[-1].holds[handler.name] = held(stopped, handler.name)
-                self.block(node.finalbody, self.stopped(state, since))
-                return self.block(node.finalbody, either(*ends))
+                ended = self.block(node.finalbody, self.stopped(state, since))
+                self.jumps += [ended] * bool(node.finalbody and has_jump([*node.body, *node.handlers, *node.orelse]))
+                judged = set(self.wants), set(self.lacks)  # Its reads count from wherever the rest stopped.
+                end = self.block(node.finalbody, either(*ends))
+                self.wants, self.lacks = judged
+                return end
         self.evaluate(node, state)
         return state
 
@@ -239,11 +260,12 @@ def expected_reports(header, as_run, in_file):
 
     order = [header, *in_file]
     for counter, cell in enumerate([header, *as_run], -1):
+        missing |= {(counter, name) for name in models[cell].lacks}
         for name, wanted in depends[cell].items():
             above = [other for other in order[:order.index(cell)] if name in models[other].writes]
-            if not wanted and name in models[cell].wants:
+            if name in models[cell].wants and all(name in models[other].end.may - models[other].end.filled for other in wanted):
                 missing.add((counter, name))
-            elif wanted and above[-len(wanted):] != wanted:
+            if wanted and above[-len(wanted):] != wanted:
                 broken.add((counter, name))
     return missing, broken
 
@@ -276,7 +298,7 @@ for seed in range(int(os.environ.get("CASES", 1500))):
 
     if "class" not in text and (expected := expected_reports(header, as_run, in_file)):
         stderr = straighten(text, "--check").stderr
-        found = reported(stderr, r"reads `(\w)`, but (?:no|doesn't) "), reported(stderr, r"read `(\w)`")
+        found = reported(stderr, r"reads `(\w)`, but (?:no|doesn't|by then) "), reported(stderr, r"read `(\w)`")
         assert found == expected, f"seed {seed}:\n{text}\nthe model: {expected}\nthe tool: {found}"
         assert (reordered == in_file) == (not expected[1]), f"seed {seed}: a good order wasn't kept\n{text}"
         assert not expected_reports(header, as_run, reordered)[1], f"seed {seed}: the result breaks a link\n{text}"
