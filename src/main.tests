@@ -683,6 +683,25 @@ test "every other missing read is reported as it is without the option" with sce
   })
 }
 
+test "a builtin's name that only the rerun imports set is like any other" with scenarios {
+  (module, name) = each(("math", "pow"), ("IPython.display", "display"))
+  cells: List<Str> = [
+    "# %% [9]\nimport math; from {module} import {name}\n",
+    "# %% [2]\nr = math.pi\n",
+    "# %% [3]\nprint({name}(r, 2))\n",
+  ]
+  with_tool(() => expect_rerun(cells, [0, 1, 2]))
+}
+
+test "but it's the builtin if a cell above the import reads it" with scenarios {
+  cells: List<Str> = [
+    "# %% [2]\nprint(pow(r, 2))\n",
+    "# %% [1]\nr = 3\n",
+    "# %% [3]\nfrom math import pow\nprint(pow(r, 2))\n",
+  ]
+  with_tool(() => expect_rerun(cells, [1, 0, 2]))
+}
+
 test "a cell that deletes a name is never its rerun cell" with scenarios {
   cells: List<Str> = [
     "# %% [2]\nprint(len(raw))\n",
