@@ -70,8 +70,10 @@ None.
 - Python's builtins, and names that the text above the first marker defines, aren't missing. A cell
   that read one before another cell replaced it is put above that cell. That's reported if it leaves
   the read above all of its definitions, since the other cell may just have been run again.
-- Such a name counts as the first thing that a read depends on. So a later cell's `max = 9` can't stay
-  above `if a: max = 1` and a read of `max`.
+- With `--reruns`, the header's own read of a builtin still gets the builtin, and doesn't keep a cell's
+  import from replacing it. That cell's own read of it, above its import, is reported as missing.
+- A builtin or a name from the header counts as the first thing that a read depends on. So a later
+  cell's `max = 9` can't stay above `if a: max = 1` and a read of `max`.
 - Of two cells with the same counter, the upper one is taken to have run first, and stays the upper
   one. That guess is reported.
 - Few cells move, but not always the fewest possible.

@@ -168,6 +168,10 @@ import pandas as pd
 - Every other missing read is reported as it is without the option, as when two other cells may set the
   name, or the only one never ran. A cell that changes the variable, itself or through a function, is
   one that may set it.
+- A name doesn't count as a builtin if only one cell may set it, that cell imports it, and no cell above
+  that one in the input reads it. So after `from math import pow`, `pow` is like any other name. The
+  counters can't tell whether you **added that import later.** If you did, the cells that ran before it
+  get the import in place of the builtin.
 
 ### Limits
 Only variables and imported submodules are followed, so **compare the results if your notebook relies

@@ -8,7 +8,7 @@ import ./lambdas { Spots, find_uses, is_used, is_within }
 import ./links { Link, Summary, find_writers }
 import ./meaning { is_rerun, keeps }
 import ./notebook { Cell, Notebook, Unreadable, byte_order_mark }
-import ./reruns { find_reruns }
+import ./reruns { find_replaced_builtins, find_reruns, is_imported_first }
 import ./usage { Usage, stray_decorator }
 
 pub data Analysis {
@@ -88,7 +88,9 @@ spec fn Analysis.is_summed_up(self) -> Bool {
     })
     and every name: Text {
       top = Held { definitions: @definitions, cell: none }
-      @given.has(name) == (is_written(@definitions.header, top, name) or builtins.names.has(name))
+      is_builtin = builtins.names.has(name)
+        and not (@allows_reruns and is_imported_first(@cells, @definitions.cells, name))
+      @given.has(name) == (is_written(@definitions.header, top, name) or is_builtin)
         and @emptied_by_header.has(name) == is_emptied(@definitions.header, name)
         and @missing_in_header.has(name)
           == ((is_wanted(@definitions.header, top, name)
@@ -251,12 +253,18 @@ fn summarize_all(take definitions: Definitions, allows_reruns: Bool) -> Analysis
         == is_wanted(definitions.header, held, name)
   }
 
-  given = Set.of(top.writes).union(builtins.names)
-
   cells = List.filled_by(definitions.cells.size, index => {
     code = definitions.cells[index]
     summarize(code.counter, code.used, Held { definitions, cell: Size(index) })
   })
+
+  replaced: Set<Text> = if allows_reruns {
+    find_replaced_builtins(cells, definitions.cells)
+  } else {
+    Set()
+  }
+
+  given = Set.of(top.writes).union(builtins.names.difference(replaced))
 
   missing_in_header = top.reads.difference(top.excused)
     .union(top.lacks)

@@ -40,6 +40,7 @@ pub data Effect {
   body: Set<Use> = Set(),  // The outside uses of each function that it may leave there.
   may_delete: Bool = false,
   value: Value = :kept,
+  may_import: Bool = false,
 }
 
 pub fn binding(body: [Use] = []) -> Effect {
@@ -49,6 +50,7 @@ pub fn binding(body: [Use] = []) -> Effect {
 fn Effect.follow_with(edit self, next: Effect) {
   @sets = stronger(@sets, next.sets)
   @binds = stronger(@binds, next.binds)
+  @may_import = @may_import or next.may_import
   if next.value is not :kept { @value = next.value }
   if next.binds is :surely {
     @body = next.body
@@ -64,6 +66,7 @@ fn Effect.allow(edit self, other: Effect) {
   @binds = blend(@binds, other.binds)
   @body.add_all(other.body)
   @may_delete = @may_delete or other.may_delete
+  @may_import = @may_import or other.may_import
   if @value.rank < other.value.rank { @value = other.value }
 }
 

@@ -1,6 +1,8 @@
 // Finds the missing reads for which only one cell could be meant, if that was run again later.
+import ./builtins
+import ./definitions { Code }
 import ./links { Link, Summary, find_writers, lists_writers }
-import ./meaning { gets, is_rerun }
+import ./meaning { gets, is_rerun, sets }
 
 // The one cell other than `reader` that's among the writers, if there's just one.
 fn only_other(writers: [Size], reader: Size) -> Size? {
@@ -37,6 +39,35 @@ fn rerun_cell(
   source = try only_other(writers, reader)
   if cells[source].emptied.has(name) { return none }
   if (try cells[reader].counter) < (try cells[source].counter) { source } else { none }
+}
+
+// Whether only one cell may set the name, that cell imports it, and no cell above that one reads
+// it.
+pub spec fn is_imported_first(cells: [Summary], codes: [Code], name: Str) -> Bool {
+  opaque
+  any source in 0..codes.size {
+    sets(cells, source, name)
+      and codes[source].used.effects.get(name)?.may_import is some(true)
+      and (every other in 0..cells.size { other == source or not sets(cells, other, name) })
+      and every above in 0..source { not gets(cells, above, name) }
+  }
+}
+
+// Returns the builtins' names that are imported in that way, which then don't count as builtins.
+pub fn find_replaced_builtins(cells: [Summary], codes: [Code]) -> Set<Text> {
+  require cells.size == codes.size
+  claim every name: Text {
+    result.has(name) == (builtins.names.has(name) and is_imported_first(cells, codes, name))
+  }
+
+  writers = find_writers(cells)
+  builtins.names.filter(name => {
+    writers.get(name) is some(list)
+      and list.first() is some(source)
+      and list.last() == source
+      and codes[source].used.effects.get(name)?.may_import is some(true)
+      and not cells[..source].any(cell => cell.reads.has(name))
+  })
 }
 
 // Returns each read that has a rerun cell, with that cell as its source.

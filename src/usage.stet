@@ -170,6 +170,10 @@ fn Script.delete(edit self, targets: [Token]) {
   }
 }
 
+fn Script.import_name(edit self, name: Str) {
+  @actions.push(:set(name, Effect { ..binding(), may_import: true }))
+}
+
 // Handles the list after `import`, such as `os.path, numpy as np`.
 fn Script.import_names(edit self, list: [Token]) {
   if list is [:group(:round, inner)] { return @import_names(inner) }
@@ -177,8 +181,8 @@ fn Script.import_names(edit self, list: [Token]) {
   for item in list.split_where(is_comma) {
     match item {
       [] => {}
-      [.., :word("as"), :word(name)] => @define(name)
-      [:word(_), ..] => for name in dotted_names(item) { @define(name) }
+      [.., :word("as"), :word(name)] => @import_name(name)
+      [:word(_), ..] => for name in dotted_names(item) { @import_name(name) }
       [:symbol("*")] => fail unsupported("`import *`")
       else => fail Unsupported { message: "expected a name to import" }
     }
