@@ -496,6 +496,20 @@ test "--check lists the broken links, and writes no notebook" with scenarios {
   })
 }
 
+const sections: List<Text> = [
+  "# %% [1]\ndf = \"raw\"\n",
+  "# %% [2]\ndf = df.upper()\n",
+  "# %% [3]\nopen(\"clean.txt\", \"w\").write(df)\n",
+  "# %% [4]\ndf = open(\"clean.txt\").read()\n",
+  "# %% [5]\nprint(len(df))\n",
+  "# %% [6]\nprint(df[0])\n",
+]
+
+test "one misplaced cell doesn't swap two sections" with scenarios {
+  last = each("", "# %% [ ]\nprint(1)\n")
+  with_tool(() => expect_order(["# %% [7]\nprint(df)\n", sections.join(""), last], [1, 0, 2]))
+}
+
 const setup = "# %% [markdown]\n# Setup\n# %% [5]\nimport pandas as pd\n"
 const loads = "# %% [2]\ndf = pd.read_csv(\"a.csv\")\n# %% [3]\nprint(df)\n"
 
@@ -530,6 +544,15 @@ test "a rerun cell goes above its readers, with its prose" with scenarios {
     write_file("in.py", loads + setup)
     expect run_command("in.py --reruns -o in.py") == CommandResult {}
     expect read_file("in.py") == setup + loads
+  })
+}
+
+test "it doesn't make a misplaced cell swap two sections" with scenarios {
+  (misplaced, rest) = ("# %% [7]\nprint(df)\n", sections.join("").replace("\"raw\"", "pd.f()"))
+  imports = "# %% [9]\nimport pandas as pd\n"
+  with_tool(() => {
+    expect_rerun([imports, misplaced, rest], [0, 2, 1])
+    expect_rerun([misplaced, rest, imports], [2, 1, 0])
   })
 }
 
