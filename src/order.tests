@@ -195,3 +195,64 @@ test "a rerun cell goes above its read even if that costs another read its defin
   expect chosen(cells) == [0, 1, 2, 3]
   expect chosen(cells, allows_reruns: true) == [1, 2, 0, 3]
 }
+
+// The fewest cells to drag. The rest are the most that keep their order.
+fn dragged(order: [Size]) -> Int {
+  var longest = List<Int>()  // The most that keep their order, of those up to each cell.
+  for at, index in order {
+    before = List.filled_by(at, above => if order[above] < index { longest[above] } else { 0 })
+    longest.push(1 + (before.max() else 0))
+  }
+
+  order.size - (longest.max() else 0)
+}
+
+test "if sorting by counter is right, another order has to drag fewer cells" (
+  samples: [Sample; 6],
+  allows_reruns: Bool,
+) {
+  cells = samples.map(sample => Summary { ..sample.summary(), counter: sample.counter })
+  sorted = List.filled_by(6, index => Size(index)).sorted_by(index => cells[index].counter else 0)
+
+  // Sorting puts no definition above a read with no link, so it's wrong if another order can.
+  pairs = definitions(cells) + if allows_reruns { rerun_pairs(cells) } else { [] }
+  order = chosen(cells, allows_reruns)
+  expect order == sorted or dragged(order) < dragged(sorted) or not kept_by(order, pairs).is_empty()
+}
+
+type Line = sets | changes | reads | other
+type Extra = never_ran | run_again | imports
+type Slot = Size where it < 9
+
+test "a misplaced cell goes back, whatever never-run and rerun cells are elsewhere" (
+  lines: [Line; 8],
+  from: Slot,
+  to: Slot,
+  extras: [(Extra, Slot)?; 3],
+) {
+  var cells: List<Summary> = [cell(0, "df =")]
+  for at, line in lines {
+    cells.push(cell(Size(at + 1), match line {
+      :sets => "df = pd"
+      :changes => "df = df"
+      :reads => "= df"
+      :other => "="
+    }))
+  }
+
+  cells.insert(to, cells.remove(from))
+  alone = chosen(cells).map(index => cells[index].counter else 0)
+  expect alone.is_sorted() or alone == cells.map(each => each.counter else 0)
+
+  for at, extra in extras {
+    (kind, slot) = extra else continue
+    cells.insert(slot, match kind {
+      :never_ran => cell(none, "x =")
+      :run_again => cell(Size(20 + at), "y =")
+      :imports => cell(Size(20 + at), if at == 0 { "pd =" } else { "np =" })
+    })
+  }
+
+  counters = chosen(cells, allows_reruns: true).filter_map(index => cells[index].counter)
+  expect counters.filter(counter => counter < 20) == alone
+}
