@@ -76,7 +76,8 @@ None.
   cell's `max = 9` can't stay above `if a: max = 1` and a read of `max`.
 - Of two cells with the same counter, the upper one is taken to have run first, and stays the upper
   one. That guess is reported.
-- Few cells move, but not always the fewest possible.
+- Few cells move, but not always the fewest possible. Of the orders that are tried and drag as many,
+  the one that's nearest to the counters' order is taken.
 - A cell that never ran has no links, but it's kept from overwriting a value that another cell needs.
   Its reads are reported only if nothing above it in the result defines them.
 - If a read has no link but has a definition above it, the nearest one stays above it, unless no

@@ -114,6 +114,10 @@ cell that may set the name comes between the first of them and the read. `--chec
 which that isn't so. A value that no other cell reads links nothing, so cells that each loop over their
 own `i` stay put.
 
+If every cell has run and sorting by counter is a right answer, another order is chosen only if it takes
+fewer dragged cells. With never-run or rerun cells, putting the others back by their counters is tried
+too, so one misplaced cell doesn't swap the sections that use its variable.
+
 A read isn't missing if an earlier-run cell may have set the name, or its own cell may have on the way
 there. A loop's earlier passes don't count for that, so `for x in xs: total += x` with no other `total`
 is reported.

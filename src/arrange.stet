@@ -21,17 +21,27 @@ pub fn places_in(order: [Size]) -> List<Size> {
   places
 }
 
-// The least number of cells that have to be dragged elsewhere to turn the file's order into
-// `order`. The others form its longest rising subsequence.
-pub fn count_moves(order: [Size]) -> Int {
-  var lowest_ends = List<Size>()  // The lowest cell that ends a rising subsequence of each length.
-  for cell in order {
-    at = lowest_ends.partition_point(end => end < cell)
-    if at == lowest_ends.size { lowest_ends.push(cell) } else { lowest_ends[at] = cell }
+// Returns a longest rising subsequence.
+pub fn longest_rise(numbers: [Size]) -> List<Size> {
+  var lowest_ends = List<Size>()  // The lowest that ends a rising subsequence of each length.
+  var lengths = List<Int>()       // The length of the longest one that each number ends.
+  for number in numbers {
+    at = lowest_ends.partition_point(end => end < number)
+    if at == lowest_ends.size { lowest_ends.push(number) } else { lowest_ends[at] = number }
+    lengths.push(at + 1)
   }
 
-  order.size - lowest_ends.size
+  var rise = List<Size>()
+  for at, number in reverse numbers {
+    if lengths[at] == lowest_ends.size - rise.size { rise.push(number) }
+  }
+
+  rise.reversed()
 }
+
+// The least number of cells that have to be dragged elsewhere to turn the file's order into
+// `order`.
+pub fn count_moves(order: [Size]) -> Int { order.size - longest_rise(order).size }
 
 // Sorts the cells topologically. Of those that could come next, it takes the one that
 // `is_preferred`.
@@ -81,4 +91,11 @@ pub fn arrange(count: Size, edges: [Edge]) -> List<Size> {
   }
 
   order
+}
+
+// Follows the edges, and moves few of the cells from where `start` has them.
+pub fn arrange_near(start: [Size], edges: [Edge]) -> List<Size> {
+  places = places_in(start)
+  by_place = edges.map(edge => Edge { above: places[edge.above], below: places[edge.below] })
+  arrange(start.size, by_place).map(at => start[at])
 }

@@ -1,11 +1,11 @@
 // Decides the order of the cells. The planner only proposes one, and it's checked here.
-import ./arrange { places_in }
+import ./arrange { count_moves, places_in }
+import ./drafts { choose_draft }
 import ./hints { Choice, blocked_is_outweighed, find_hints, is_blocked, kept_in, win_back_all }
-import ./links { Link, Summary, edge_of, file_order, find_links, find_ties, honors }
+import ./links { Link, Summary, file_order, find_links, find_ties, honors, run_order }
 import ./meaning {
   happens, is_hint, is_outweighed, is_required, is_rerun, is_ruled_out, keeps, keeps_ties, place,
 }
-import ./plan
 
 // This is about a second of searching, or a few in a huge notebook.
 pub const usual_search_limit = 20_000_000
@@ -24,6 +24,23 @@ fn follows_ties(cells: [Summary], order: [Size]) -> Bool {
 fn keeps_more(order: [Size], other: [Size], reruns: [Link]) -> Bool {
   (kept, rival) = (kept_in(order, reruns), kept_in(other, reruns))
   kept.has_all(rival) and not rival.has_all(kept)
+}
+
+// Whether every cell has run, and `order` keeps no rerun cell or definition above its read. Sorting
+// by counter keeps none, so it's a right answer only if that's so of every right answer.
+pub spec fn could_sort(cells: [Summary], given: Set<Text>, reruns: [Link], order: [Size]) -> Bool {
+  (every cell in cells { cell.counter is not none }) and every link: Link {
+    if reruns.has(link) or is_hint(cells, given, link) { not keeps(order, link) }
+  }
+}
+
+// Returns the cells by their counters, if that's as right as `order` and drags no more of them.
+fn prefer_sorted(cells: [Summary], hints: [Link], take order: List<Size>) -> List<Size> {
+  sorted = run_order(cells)
+  is_as_good = cells.all(cell => cell.counter is not none)
+    and count_moves(sorted) <= count_moves(order)
+    and kept_in(order, hints).is_empty()
+  if is_as_good { sorted } else { order }
 }
 
 // `reruns` has the reads that have a rerun cell, each with that as its source.
@@ -66,6 +83,11 @@ pub fn choose_order(
     }
   }
 
+  // If sorting by counter is as right, another order is chosen only if it drags fewer cells.
+  claim if could_sort(cells, given, reruns, result.order) {
+    result.order == run_order(cells) or count_moves(result.order) < count_moves(run_order(cells))
+  }
+
   links = find_links(cells, given)
   unchanged = file_order(cells.size)
   prove every cell: Size {
@@ -78,7 +100,8 @@ pub fn choose_order(
   }
 
   hints = find_hints(cells, links)
-  proposed = plan.propose(cells, links, reruns.filter_map(edge_of) + hints.filter_map(edge_of))
+  wanted = reruns + copy hints
+  proposed = choose_draft(cells, links, wanted)
 
   // A rerun cell that can't go above its read is no reason to move anything.
   draft = if is_honored and not keeps_more(proposed, unchanged, reruns) {
@@ -87,7 +110,8 @@ pub fn choose_order(
     proposed
   }
 
-  choice = win_back_all(cells, links, reruns, hints, draft, search_limit)
+  won = win_back_all(cells, links, reruns, hints, draft, search_limit)
+  choice = Choice { order: prefer_sorted(cells, wanted, won.order), unsettled: won.unsettled }
   if not has_each_once(choice.order, cells.size)
       or not honors(cells, choice.order, links)
       or not follows_ties(cells, choice.order) {

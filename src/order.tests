@@ -253,6 +253,14 @@ test "a misplaced cell goes back, whatever never-run and rerun cells are elsewhe
     })
   }
 
-  counters = chosen(cells, allows_reruns: true).filter_map(index => cells[index].counter)
-  expect counters.filter(counter => counter < 20) == alone
+  // If `pd` is imported too low for that order, one that drags just one cell drags fewer.
+  order = chosen(cells, allows_reruns: true)
+  is_too_low = rerun_pairs(cells).any(((source, reader)) => {
+    cells[..source].any(
+      above => above.counter is some(n) and (cells[reader].counter else 0) <= n < 20
+    )
+  })
+
+  counters = order.filter_map(index => cells[index].counter)
+  expect counters.filter(counter => counter < 20) == alone or (is_too_low and dragged(order) == 1)
 }

@@ -2,12 +2,11 @@
 //
 // A source has to come before its readers, and no other writer of the variable may come between
 // them. So the writers of each variable take turns, and once the turns are chosen, the rest is a
-// topological sort. The turns begin as the file has them, once sources are above their readers.
-// Wherever that leads to a cycle, they go back to the order in which they ran, which is known to
-// work.
+// topological sort. The turns begin as a draft has them. Wherever that leads to a cycle, they go
+// back to the order in which they ran, which is known to work.
 import graph
-import ./arrange { Edge, arrange, places_in }
-import ./links { Link, Summary, edge_of, find_ties, run_order }
+import ./arrange { Edge, arrange, arrange_near, places_in }
+import ./links { Link, Summary, edge_of, file_order, find_ties, run_order }
 
 // `writers` is in the order of their turns, and `readers` is keyed by their source.
 type Variable { writers: List<Size> = [], readers: Map<Size?, List<Size>> = Map() }
@@ -72,9 +71,9 @@ fn Cycles.new(count: Size, edges: [Edge]) -> Cycles {
 fn Cycles.has(self, edge: Edge) -> Bool { @components[edge.above] == @components[edge.below] }
 
 // Follows all of the edges, and those hints that don't close a cycle.
-fn arrange_with_hints(count: Size, edges: [Edge], hints: [Edge]) -> List<Size> {
-  cycles = Cycles(count, edges + hints)
-  arrange(count, edges + hints.filter(hint => not cycles.has(hint)))
+fn arrange_with_hints(start: [Size], edges: [Edge], hints: [Edge]) -> List<Size> {
+  cycles = Cycles(start.size, edges + hints)
+  arrange_near(start, edges + hints.filter(hint => not cycles.has(hint)))
 }
 
 // The edges that hold whatever the turns: a source is above its readers, and cells with the same
@@ -83,23 +82,41 @@ pub fn fixed_edges(cells: [Summary], links: [Link]) -> List<Edge> {
   links.filter_map(edge_of) + find_ties(cells)
 }
 
-// The order follows the `hints` too, where the turns that were chosen allow it.
-pub fn propose(cells: [Summary], links: [Link], hints: [Edge]) -> List<Size> {
+// Returns an order near `start`, whose turns begin as `draft` has them. It follows the `hints` too,
+// where the turns that were chosen allow it.
+fn mend(
+  cells: [Summary],
+  links: [Link],
+  hints: [Edge],
+  start: [Size],
+  draft: [Size],
+) -> List<Size> {
   ranks = places_in(run_order(cells))
   fixed = fixed_edges(cells, links)
-  var variables = variables_of(cells, links, arrange_with_hints(cells.size, fixed, hints))
+  var variables = variables_of(cells, links, draft)
 
   // This ends, because a cycle has an edge that goes against the run order. That can only be a
   // handover between two turns that ran the other way round, so each pass leaves fewer such pairs.
   loop {
     edges = copy fixed + handovers(variables)
     cycles = Cycles(cells.size, edges)
-    if not edges.any(edge => cycles.has(edge)) {
-      return arrange_with_hints(cells.size, edges, hints)
-    }
+    if not edges.any(edge => cycles.has(edge)) { return arrange_with_hints(start, edges, hints) }
 
     for edit variable in variables { variable.restore_run_order(cycles, ranks) }
   }
+}
+
+// Starts from the file's order, and has the turns begin as they are once sources are above their
+// readers.
+pub fn propose(cells: [Summary], links: [Link], hints: [Edge]) -> List<Size> {
+  start = file_order(cells.size)
+  mend(cells, links, hints, start, arrange_with_hints(start, fixed_edges(cells, links), hints))
+}
+
+// Starts from another order, and has the turns begin as they are once it follows the hints.
+pub fn propose_from(start: [Size], cells: [Summary], links: [Link], hints: [Edge]) -> List<Size> {
+  draft = arrange_with_hints(start, [], hints)
+  mend(cells, links, hints, draft, draft)
 }
 
 // Takes an order that honors the links and follows `kept`, and returns another that does, with the

@@ -5,19 +5,12 @@
 // reader. That has to go above the source or below the reader, so it tries an edge for each. The
 // problem is NP-complete, so the search has a budget.
 import graph
-import ./arrange { Edge, arrange, places_in }
+import ./arrange { Edge, arrange_near, places_in }
 import ./links { Link, Summary, replay }
 import ./meaning { cannot_follow, follows, is_allowed, place }
 
 // `:impossible` has some of the edges, which no order that honors the links can follow together.
 pub type Outcome = found(List<Size>) | impossible(Set<Edge>) | gave_up
-
-// Follows the edges, and moves few of the cells from where `start` has them.
-fn arrange_near(start: [Size], edges: [Edge]) -> List<Size> {
-  places = places_in(start)
-  by_place = edges.map(edge => Edge { above: places[edge.above], below: places[edge.below] })
-  arrange(start.size, by_place).map(at => start[at])
-}
 
 // Returns a cycle that `added` makes with some of the edges.
 fn find_cycle(count: Size, edges: [Edge], added: Edge) -> Set<Edge>? {
