@@ -191,6 +191,29 @@ test "a change that a function makes stays above those who saw it" with scenario
   with_tool(() => expect_order(cells, [0, 3, 2, 1]))
 }
 
+test "a never-run call of a function that's moved above it changes nothing that's read"
+    with scenarios {
+  cells: List<Str> = [
+    "# %% [2]\nrows = [n]; k = 5\n",
+    "# %% [ ]\nadd(k)\n",
+    "# %% [3]\nprint(rows)\n",
+    "# %% [1]\nn = 1\ndef add(x): rows.append(x)\n",
+  ]
+  with_tool(() => expect_order(cells, [3, 0, 2, 1]))
+}
+
+test "a name that such a call lacks is reported" with scenarios {
+  calls = "# %% [2]\nk = n\n# %% [ ]\nprint(convert(k))\n"
+  defines = "# %% [1]\nn = 1\ndef convert(x): return x * rate\n"
+  with_tool(() => {
+    expect run_command("", input: calls + defines) == CommandResult {
+      exit_code: 1,
+      stdout: defines + calls,
+      stderr: "straighten: line 3: cell [ ] reads `rate`, but no other cell defines it\n",
+    }
+  })
+}
+
 test "a class's body gets its values where it's written, and its methods where it's used"
     with scenarios {
   cells: List<Str> = [
