@@ -6,7 +6,8 @@ None.
 ## Rules that must always hold
 1. When I run the result from the top, each variable comes from the cell that the counters say it
    came from, whichever way my branches and loops go. That counts the calls that change a variable,
-   and what my functions, classes and stored lambdas read and change.
+   and what my functions, classes and stored lambdas read and change. It holds whatever my never-run
+   cells call.
 2. Each of my cells appears exactly once, with its text unchanged.
 3. A notebook that's already in a good order comes back exactly as it was. With `--reruns`, a good
    order also has each rerun cell above its read.
@@ -79,7 +80,11 @@ None.
 - Few cells move, but not always the fewest possible. Of the orders that are tried and drag as many,
   the one that's nearest to the counters' order is taken.
 - A cell that never ran has no links, but it's kept from overwriting a value that another cell needs.
-  Its reads are reported only if nothing above it in the result defines them.
+  Its reads are reported only if nothing above it in the result may leave them a value.
+- A never-run call also stays clear of what it would have changed in the input, or in an order that was
+  tried. If ten orders in a row are spoiled by such calls, they all go below the cells that ran.
+- If a never-run call changes a name in the result, it's a second cell that may set it. The name's rerun
+  cell still goes above its read, but the read is reported.
 - If a read has no link but has a definition above it, the nearest one stays above it, unless no
   order can do that while it honors the links, keeps cells with one counter in order, and keeps the
   rerun cells and the other such definitions that were kept. The search for these orders is cut off

@@ -137,7 +137,7 @@ When a lambda is the whole value assigned to a variable, as in `f = lambda x: x 
 in its body are read wherever `f` is read while it holds that lambda, and reports name that cell. This
 goes for a lambda above the first marker too, and on into any stored lambda that it uses, even itself.
 Its defaults are read where they're written. Where the counters don't say what `f` held, it's taken
-from the nearest definition above the read in the input. Each name that's reached is one more read, so
+from the nearest definition above the read in the input, or for a never-run cell, in the result. Each name that's reached is one more read, so
 a chain of 2,000 lambdas, each called by a cell of its own, takes about ten seconds.
 
 A `def` sets its name, and then follows the same rule. Its parameters and the names that it binds are
@@ -145,6 +145,9 @@ its own, and its decorators, defaults and types are read where they're written. 
 hold any of several functions or lambdas, all count. If a `def` changes an outside variable, by
 assigning or deleting an item or an attribute or by a statement such as `rows.append(x)`, then any cell
 that reads the function, directly or through others, may set that variable.
+
+A cell that never ran calls the functions that are above it **in the result.** It's kept from changing a
+value that another cell reads, and a name that its calls lack there is reported.
 
 A `class` sets its name. Its bases and body are read where they're written, and its methods count as
 one function that its variable holds. Names that its body binds aren't the notebook's.

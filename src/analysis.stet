@@ -12,11 +12,11 @@ import ./reruns { find_replaced_builtins, find_reruns, is_imported_first }
 import ./usage { Usage, stray_decorator }
 
 pub data Analysis {
-  cells: List<Summary>,
+  cells: Frozen<List<Summary>>,
   given: Set<Text>,  // The names that exist before the first cell runs.
   emptied_by_header: Set<Text>,
   missing_in_header: List<Text>,
-  definitions: Definitions,
+  definitions: Frozen<Definitions>,
   allows_reruns: Bool,
 }
 
@@ -159,10 +159,10 @@ fn code_of(cell: Cell) -> Code {
 }
 
 // Refuses a decorator that's cut off from a definition, or that a move could put above one.
-fn check_decorators(book: Notebook, definitions: Definitions) {
-  if not definitions.cells.any(code => code.used.begins_with_definition) { return }
+fn check_decorators(book: Notebook, header: Usage, cells: [Code]) {
+  if not cells.any(code => code.used.begins_with_definition) { return }
 
-  if definitions.header.last_decorator is some(offset) {
+  if header.last_decorator is some(offset) {
     fail Unreadable {
       line: line_at(book.header.trim_prefix(byte_order_mark), 1, offset),
       message: stray_decorator,
@@ -170,7 +170,7 @@ fn check_decorators(book: Notebook, definitions: Definitions) {
   }
 
   for index, cell in book.cells {
-    offset = definitions.cells[index].used.last_decorator else continue
+    offset = cells[index].used.last_decorator else continue
     fail Unreadable { line: line_at(cell.code, cell.line, offset), message: stray_decorator }
   }
 }
@@ -272,11 +272,11 @@ fn summarize_all(take definitions: Definitions, allows_reruns: Bool) -> Analysis
     .filter(name => { not builtins.names.has(name) and not name.has('.') })
 
   Analysis {
-    cells,
+    cells: Frozen.of(cells),
     given,
     emptied_by_header: top.emptied,
     missing_in_header,
-    definitions,
+    definitions: Frozen.of(definitions),
     allows_reruns,
   }
 }
@@ -290,7 +290,7 @@ fn Analysis.assume_reruns(edit self, reruns: [Link]) {
   // Assuming that now saves a pass for each function in a chain of calls.
   for name, writers in find_writers(@cells) {
     if writers is [cell] and not @given.has(name) and not @cells[cell].emptied.has(name) {
-      @definitions.assume_rerun(name, Rerun { cell })
+      @definitions.edit_value(all => all.assume_rerun(name, Rerun { cell }))
     }
   }
 
@@ -299,7 +299,35 @@ fn Analysis.assume_reruns(edit self, reruns: [Link]) {
     if not @cells[rerun.reader].writes.has(rerun.name) { continue }
     cell = rerun.source else panic("a rerun has a source")
     since = @cells[rerun.reader].counter else panic("a rerun's reader has run")
-    @definitions.assume_rerun(rerun.name, Rerun { cell, since })
+    @definitions.edit_value(all => all.assume_rerun(rerun.name, Rerun { cell, since }))
+  }
+}
+
+// Whether this sums up that code, and follows its reruns.
+spec fn Analysis.is_of(self, header: Usage, cells: [Code]) -> Bool {
+  identical(@definitions.header, header)
+    and identical(@definitions.cells[..], cells)
+    and @is_summed_up()
+    and @follows_reruns()
+}
+
+fn analyze_code(take header: Usage, take cells: List<Code>, allows_reruns: Bool) -> Analysis {
+  claim result.is_of(header, cells) and result.allows_reruns == allows_reruns
+
+  var definitions = Definitions(header, cells)
+
+  // Following a rerun cell's function can lead to more reads that have one. This ends, because each
+  // pass assumes a rerun for another name, and cells only gain names that they read and may set.
+  loop {
+    invariant identical(definitions.header, old header) and identical(definitions.cells, old cells)
+    invariant allows_reruns or definitions.reruns.is_empty()
+
+    var found = summarize_all(definitions, allows_reruns)
+    unfollowed = found.reruns().filter(rerun => not found.definitions.accounts_for(rerun))
+    if unfollowed.is_empty() { return found }
+
+    found.assume_reruns(unfollowed)
+    definitions = (take found.definitions).into_owned()
   }
 }
 
@@ -309,19 +337,12 @@ pub fn analyze(book: Notebook, allows_reruns: Bool = false) -> Analysis {
   }
 
   header = usage_of(book.header.trim_prefix(byte_order_mark), 1)
-  var definitions = Definitions(header, book.cells.map(code_of))
-  check_decorators(book, definitions)
+  cells = book.cells.map(code_of)
+  check_decorators(book, header, cells)
+  analyze_code(header, cells, allows_reruns)
+}
 
-  // Following a rerun cell's function can lead to more reads that have one. This ends, because each
-  // pass assumes a rerun for another name, and cells only gain names that they read and may set.
-  loop {
-    invariant has_code_of(definitions, book) and (allows_reruns or definitions.reruns.is_empty())
-
-    var found = summarize_all(definitions, allows_reruns)
-    unfollowed = found.reruns().filter(rerun => not found.definitions.accounts_for(rerun))
-    if unfollowed.is_empty() { return found }
-
-    found.assume_reruns(unfollowed)
-    definitions = take found.definitions
-  }
+// Returns the analysis that the notebook gets once its cells are in `order`.
+pub fn Analysis.reordered(self, order: [Size]) -> Analysis {
+  analyze_code(@definitions.header, order.map(index => @definitions.cells[index]), @allows_reruns)
 }

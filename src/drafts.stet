@@ -83,12 +83,14 @@ pub fn choose_draft(cells: [Summary], links: [Link], hints: [Link]) -> List<Size
   starts.dedup()
 
   var best = plan.propose(cells, links, edges)
+  var least = cost(best, ranks, is_guide)
   for start in starts {
-    if count_moves(start) > count_moves(best) { continue }
+    if count_moves(start) > least.0 { continue }
     order = plan.propose_from(start, cells, links, edges)
-    if cost(order, ranks, is_guide) < cost(best, ranks, is_guide)
-        and kept_in(order, hints).has_all(kept_in(best, hints)) {
+    price = cost(order, ranks, is_guide)
+    if price < least and kept_in(order, hints).has_all(kept_in(best, hints)) {
       best = order
+      least = price
     }
   }
 

@@ -202,6 +202,27 @@ test "a never-run call of a function that's moved above it changes nothing that'
   with_tool(() => expect_order(cells, [3, 0, 2, 1]))
 }
 
+test "that holds for a name from the header, and when --reruns moves the function" with scenarios {
+  cells: List<Str> = [
+    "# %% [2]\nprint(math.pi)\n",
+    "# %% [ ]\nadd(5)\n",
+    "# %% [3]\nprint(rows)\n",
+    "# %% [9]\nimport math\ndef add(x): rows.append(x)\n",
+  ]
+  with_tool(() => expect_rerun(["rows = []\n"] + cells, [0, 4, 1, 3, 2]))
+}
+
+test "a call that's moved below one function after another still ends up harmless" with scenarios {
+  count = each(2, 30)
+  var top = "# %% [1]\ndef add(): rows1.append(1)\n", rest = ""
+  for n in 1..=count {
+    top.add("rows{n} = []\n")
+    rest.add("# %% [{n + 1}]\nprint(rows{n})\ndef add(): rows{min(n + 1, count)}.append(1)\n")
+  }
+
+  with_tool(() => expect_order([top, "# %% [ ]\nadd()\n", rest], [0, 2, 1]))
+}
+
 test "a name that such a call lacks is reported" with scenarios {
   calls = "# %% [2]\nk = n\n# %% [ ]\nprint(convert(k))\n"
   defines = "# %% [1]\nn = 1\ndef convert(x): return x * rate\n"

@@ -4,7 +4,7 @@ import ./drafts { choose_draft }
 import ./hints { Choice, blocked_is_outweighed, find_hints, is_blocked, kept_in, win_back_all }
 import ./links { Link, Summary, file_order, find_links, find_ties, honors, run_order }
 import ./meaning {
-  happens, is_hint, is_outweighed, is_required, is_rerun, is_ruled_out, keeps, keeps_ties, place,
+  happens, is_hint, is_outweighed, is_required, is_ruled_out, keeps, keeps_ties, place,
 }
 
 // This is about a second of searching, or a few in a huge notebook.
@@ -43,14 +43,15 @@ fn prefer_sorted(cells: [Summary], hints: [Link], take order: List<Size>) -> Lis
   if is_as_good { sorted } else { order }
 }
 
-// `reruns` has the reads that have a rerun cell, each with that as its source.
+// `reruns` has the reads that have a rerun cell, each with that as its source. The sources of
+// the `wishes` go above their readers too, where that's easy.
 pub fn choose_order(
   cells: [Summary],
   given: Set<Text>,
   reruns: [Link],
   search_limit: Int,
+  wishes: [Link] = [],
 ) -> Choice {
-  proved require every rerun in reruns { is_rerun(cells, given, rerun) }
   claim is_permutation(result.order, file_order(cells.size))
   claim every link: Link {
     if is_required(cells, given, link) { happens(cells, result.order, link) }
@@ -101,7 +102,7 @@ pub fn choose_order(
 
   hints = find_hints(cells, links)
   wanted = reruns + copy hints
-  proposed = choose_draft(cells, links, wanted)
+  proposed = choose_draft(cells, links, copy wanted + wishes)
 
   // A rerun cell that can't go above its read is no reason to move anything.
   draft = if is_honored and not keeps_more(proposed, unchanged, reruns) {

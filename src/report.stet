@@ -99,11 +99,11 @@ pub spec fn has_all_broken(
 pub spec fn has_all_lost(
   problems: [Problem],
   book: Notebook,
-  found: Analysis,
+  before: [Summary],
   order: [Size],
 ) -> Bool {
   every link: Link {
-    if is_lost(found.cells, order, link) {
+    if is_lost(before, order, link) {
       book.cells.get(link.reader) is some(cell)
         and mentions(problems, cell.line, "reads", link.name)
     }
@@ -179,8 +179,8 @@ spec fn lacks_nothing(found: Analysis, order: [Size]) -> Bool {
   }
 }
 
-spec fn loses_nothing(found: Analysis, order: [Size]) -> Bool {
-  every link: Link { not is_lost(found.cells, order, link) }
+spec fn loses_nothing(before: [Summary], order: [Size]) -> Bool {
+  every link: Link { not is_lost(before, order, link) }
 }
 
 spec fn has_distinct_counters(book: Notebook) -> Bool {
@@ -189,9 +189,9 @@ spec fn has_distinct_counters(book: Notebook) -> Bool {
   }
 }
 
-pub spec fn is_flawless(book: Notebook, found: Analysis, order: [Size]) -> Bool {
+pub spec fn is_flawless(book: Notebook, found: Analysis, before: [Summary], order: [Size]) -> Bool {
   lacks_nothing(found, order)
-    and loses_nothing(found, order)
+    and loses_nothing(before, order)
     and found.is_good_order(order)
     and has_distinct_counters(book)
 }
@@ -233,13 +233,17 @@ fn describe_missing(book: Notebook, cells: [Summary], missing: Link, writers: [S
   problem_with(reader.line, label(reader), "reads", missing.name, ", but {reason}")
 }
 
-// Returns the reads that are missing, each with the source that it gets in `order`.
-fn missing_reads(found: Analysis, order: [Size]) -> List<Link> {
-  proved require is_order(found.cells, order)
-  claim every link: Link {
-    result.has(link)
+// Whether `reads` has those that are missing, each with the source that it gets in `order`.
+spec fn lists_missing(reads: [Link], found: Analysis, order: [Size]) -> Bool {
+  every link: Link {
+    reads.has(link)
       == (happens(found.cells, order, link) and is_missing(found, order, link.reader, link.name))
   }
+}
+
+fn missing_reads(found: Analysis, order: [Size]) -> List<Link> {
+  proved require is_order(found.cells, order)
+  claim lists_missing(result, found, order)
 
   reruns = Set.of(found.reruns())
   prove every link: Link {
@@ -258,8 +262,13 @@ fn missing_reads(found: Analysis, order: [Size]) -> List<Link> {
   find_missing(found.cells, found.given, order).filter(link => not reruns.has(link))
 }
 
-fn missing_definitions(book: Notebook, found: Analysis, order: [Size]) -> List<Problem> {
-  proved require is_order(found.cells, order)
+fn missing_definitions(
+  book: Notebook,
+  found: Analysis,
+  order: [Size],
+  reads: [Link],
+) -> List<Problem> {
+  proved require is_order(found.cells, order), lists_missing(reads, found, order)
   claim has_all_missing(result, book, found, order)
   claim if lacks_nothing(found, order) { result.is_empty() }
 
@@ -268,7 +277,6 @@ fn missing_definitions(book: Notebook, found: Analysis, order: [Size]) -> List<P
     problem_with(1, "the header", "reads", name, ", but doesn't define it first")
   })
 
-  reads = missing_reads(found, order)
   prove every reader in 0..found.cells.size {
     every name: Text {
       if is_missing(found, order, reader, name) {
@@ -294,18 +302,24 @@ fn missing_definitions(book: Notebook, found: Analysis, order: [Size]) -> List<P
 
 // A builtin, say, is never missing. But if the cell that replaced it was run again, the counters
 // put its readers above it, and that's wrong. Nothing in the file tells whether it was.
-fn lost_definitions(book: Notebook, found: Analysis, order: [Size]) -> List<Problem> {
-  proved require is_order(found.cells, order)
+fn lost_definitions(
+  book: Notebook,
+  found: Analysis,
+  before: [Summary],
+  order: [Size],
+  reads: [Link],
+) -> List<Problem> {
+  proved require is_order(found.cells, order), lists_missing(reads, found, order)
   claim every link: Link {
-    if is_lost(found.cells, order, link) and not is_missing(found, order, link.reader, link.name) {
+    if is_lost(before, order, link) and not is_missing(found, order, link.reader, link.name) {
       book.cells.get(link.reader) is some(cell) and mentions(result, cell.line, "reads", link.name)
     }
   }
 
-  claim if loses_nothing(found, order) { result.is_empty() }
+  claim if loses_nothing(before, order) { result.is_empty() }
 
-  missing = Set.of(missing_reads(found, order))
-  find_lost(found.cells, order)
+  missing = Set.of(reads)
+  find_lost(before, order)
     .filter(lost => not missing.has(Link { ..lost, source: none }))
     .map(lost => {
       reader = book.cells[lost.reader]
@@ -413,9 +427,11 @@ fn moved_comment(book: Notebook, order: [Size]) -> List<Problem> {
 
 // Returns what may keep the notebook from doing in the chosen order what it did for its author, and
 // from starting at all in `new_order`. Those two orders differ only when it's being checked.
+// `found` has what the cells do in the chosen order, and `before` has what they did in the input.
 pub fn problems(
   book: Notebook,
   found: Analysis,
+  before: [Summary],
   choice: Choice,
   new_order: [Size],
 ) -> List<Problem> {
@@ -423,29 +439,30 @@ pub fn problems(
   proved require is_order(found.cells, choice.order)
   claim has_all_missing(result, book, found, choice.order)
   claim has_all_broken(result, book, found, choice.order)
-  claim has_all_lost(result, book, found, choice.order)
+  claim has_all_lost(result, book, before, choice.order)
   claim has_all_unsettled(result, book, choice)
   claim has_all_displaced(result, book, found, new_order)
 
   // There's no false alarm.
-  claim if is_flawless(book, found, choice.order)
+  claim if is_flawless(book, found, before, choice.order)
       and choice.unsettled.is_empty()
       and displaces_nothing(book, found, new_order) {
     result.is_empty()
   }
 
+  missing = missing_reads(found, choice.order)
   by_line = (
     repeated_counters(book)
       + broken_links(book, found, choice.order)
-      + missing_definitions(book, found, choice.order)
-      + lost_definitions(book, found, choice.order)
+      + missing_definitions(book, found, choice.order, missing)
+      + lost_definitions(book, found, before, choice.order, missing)
       + unsettled_hints(book, choice)
       + overtaken_imports(book, found, new_order)
       + moved_comment(book, new_order)
   ).sorted_by(problem => problem.line)
   proof keeps_mentions(broken_links(book, found, choice.order), by_line)
-  proof keeps_mentions(missing_definitions(book, found, choice.order), by_line)
-  proof keeps_mentions(lost_definitions(book, found, choice.order), by_line)
+  proof keeps_mentions(missing_definitions(book, found, choice.order, missing), by_line)
+  proof keeps_mentions(lost_definitions(book, found, before, choice.order, missing), by_line)
   proof keeps_mentions(unsettled_hints(book, choice), by_line)
   by_line
 }

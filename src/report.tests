@@ -7,7 +7,7 @@ test "a definition that's dropped because the search gave up is reported" {
   found = analyze(book)
   choice = choose_order(found.cells, found.given, [], search_limit: each(0, 10))
   expect choice.order == [0, 2, 1]
-  expect problems(book, found, choice, choice.order)
+  expect problems(book, found, found.cells, choice, choice.order)
       .map(problem => "{problem.line}: {problem.message}")
     == [
       "5: cell [2] reads `b`, but no cell that ran before it defines it, and none above it does",
@@ -20,7 +20,7 @@ test "so is a rerun cell that the search gave up on, and its read is missing" {
   found = analyze(book, allows_reruns: true)
   choice = choose_order(found.cells, found.given, found.reruns(), search_limit: each(0, 10))
   expect choice.order == [0, 1, 2]
-  expect problems(book, found, choice, choice.order)
+  expect problems(book, found, found.cells, choice, choice.order)
       .map(problem => "{problem.line}: {problem.message}")
     == [
       "3: cell [2] reads `b`, but no cell that ran before it defines it, and none above it does",

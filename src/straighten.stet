@@ -5,8 +5,8 @@ import ./encoding
 import ./hints { Choice }
 import ./links { Link, file_order }
 import ./meaning { is_hint, is_outweighed, is_ruled_out, keeps, keeps_ties }
+import ./never_run { Plan, Settled, settle }
 import ./notebook { Notebook, is_passage }
-import ./order { choose_order, usual_search_limit }
 import ./report {
   Problem, displaces_nothing, has_all_broken, has_all_displaced, has_all_lost, has_all_missing,
   has_all_unsettled, hides_nothing, is_flawless,
@@ -15,6 +15,8 @@ import ./report {
 pub data Straightened {
   book: Notebook,
   found: Analysis,
+  placed: Analysis,  // The same, but with what the never-run cells do in the new order.
+  plan: Plan,
   choice: Choice,
   output: Text,
   problems: List<Problem>,
@@ -107,7 +109,7 @@ pub fn straighten(text: Str, allows_reruns: Bool) -> Straightened {
 
   // No read is moved above all of its definitions without a word.
   claim if succeeds {
-    has_all_lost(result.problems, result.book, result.found, result.choice.order)
+    has_all_lost(result.problems, result.book, result.found.cells, result.choice.order)
   }
 
   // Each line that's put where it may keep Python from starting is reported.
@@ -116,7 +118,8 @@ pub fn straighten(text: Str, allows_reruns: Bool) -> Straightened {
   }
 
   // There's no false alarm, and a notebook that isn't rearranged has no such line.
-  claim if succeeds and is_flawless(result.book, result.found, result.choice.order) {
+  claim if succeeds
+      and is_flawless(result.book, result.placed, result.found.cells, result.choice.order) {
     result.problems.is_empty()
       or not result.choice.unsettled.is_empty()
       or (result.choice.order != file_order(result.book.cells.size)
@@ -130,7 +133,7 @@ pub fn straighten(text: Str, allows_reruns: Bool) -> Straightened {
 
   book = notebook.parse(text)
   found = analyze(book, allows_reruns)
-  choice = choose_order(found.cells, found.given, found.reruns(), usual_search_limit)
+  Settled { plan, choice, placed } = settle(found)
   spec unchanged = file_order(book.cells.size)
   proof chains.permutation_is_order(found.cells, unchanged, unchanged)
   proof chains.permutation_is_order(found.cells, choice.order, unchanged)
@@ -151,9 +154,9 @@ pub fn straighten(text: Str, allows_reruns: Bool) -> Straightened {
     }
   }
 
-  problems = report.problems(book, found, choice, choice.order)
-  proof report.nothing_is_hidden(problems, book, found, choice.order)
-  Straightened { book, found, choice, output, problems }
+  problems = report.problems(book, placed, found.cells, choice, choice.order)
+  proof report.nothing_is_hidden(problems, book, placed, choice.order)
+  Straightened { book, found, placed, plan, choice, output, problems }
 }
 
 // Finds what's wrong with the notebook in the order that it has, and what straightening it would
@@ -170,16 +173,12 @@ pub fn check(text: Str, allows_reruns: Bool) -> Checked {
     has_all_missing(result.problems, result.book, result.found, order)
       and hides_nothing(result.problems, result.book, result.found, order)
       and has_all_broken(result.problems, result.book, result.found, order)
-      and (result.problems.is_empty() or not is_flawless(result.book, result.found, order))
+      and (result.problems.is_empty()
+        or not is_flawless(result.book, result.found, result.found.cells, order))
   }
 
   claim if succeeds {
-    choice = choose_order(
-      result.found.cells,
-      result.found.given,
-      result.found.reruns(),
-      usual_search_limit,
-    )
+    choice = settle(result.found).choice
     has_all_displaced(result.problems, result.book, result.found, choice.order)
   }
 
@@ -196,13 +195,9 @@ pub fn check(text: Str, allows_reruns: Bool) -> Checked {
   // Choosing an order can take seconds, and most notebooks have no line that one could displace.
   is_at_risk = encoding.has_candidate(book)
     or found.definitions.cells.any(code => not code.used.future_imports.is_empty())
-  new_order = if is_at_risk {
-    choose_order(found.cells, found.given, found.reruns(), usual_search_limit).order
-  } else {
-    unchanged
-  }
+  new_order = if is_at_risk { settle(found).choice.order } else { unchanged }
 
-  problems = report.problems(book, found, Choice { order: unchanged }, new_order)
+  problems = report.problems(book, found, found.cells, Choice { order: unchanged }, new_order)
   proof report.nothing_is_hidden(problems, book, found, file_order(book.cells.size))
   Checked { book, found, problems }
 }

@@ -93,6 +93,19 @@ for disorder in [list, shuffled]:
 cells = [(at, f"w{at} = v{at}") for at in range(COUNT // 2)] + [(COUNT + at, f"v{at} = w{at}") for at in range(COUNT // 2)]
 assert with_reruns("none can move", cells, is_mended=False).stderr.count("reads `v") == COUNT // 2
 
+# Every function is moved above a never-run call, which then has to go below a read.
+cells = []
+for at in range(COUNT // 4):
+    cells += [(3 * at + 1, f"rows{at} = [n{at}]"), (" ", f"add{at}()"), (3 * at + 2, f"print(rows{at})")]
+    cells += [(3 * at, f"n{at} = 1\ndef add{at}(): rows{at}.append(1)")]
+with_reruns("never-run calls", cells)
+
+# Each read that the calls are moved below gives them a function that would spoil the next read.
+cells = [(0, "def add(): rows0.append(1)\n" + "; ".join(f"rows{at} = []" for at in range(COUNT // 2 + 1)))]
+cells += [(" ", "add()")] * (COUNT // 2)
+cells += [(at + 1, f"print(rows{at})\ndef add(): rows{at + 1}.append(1)") for at in range(COUNT // 2)]
+assert with_reruns("never-run calls that keep moving", cells).stdout.endswith("# %% [ ]\nadd()\n" * (COUNT // 2))
+
 # However many definitions are missing, each of them is printed.
 text = "".join(f"# %% [{COUNT - at}]\nprint(v{at})\n" for at in range(COUNT))
 done = subprocess.run([os.environ["PROGRAM"]], input=text, text=True, capture_output=True, timeout=60)
