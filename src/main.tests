@@ -769,6 +769,19 @@ test "but it's the builtin if a cell above the import reads it" with scenarios {
   with_tool(() => expect_rerun(cells, [1, 0, 2]))
 }
 
+test "what --check would find in the result is reported, with its line in the input"
+    with scenarios {
+  // In the result, no cell above the import reads `pow`, so it's no longer a builtin.
+  imports: List<Str> = ["# %% [2]\npow(1, 2)\n", "# %% [1]\npow(1, 2); from math import pow\n"]
+
+  // In the result, `f` may hold the function that has moved above the call.
+  calls: List<Str> = ["# %% [2]\nif id: f = id\nf(pd)\n", "# %% [3]\nimport pd\ndef f(x): k\n"]
+  with_tool(() => {
+    expect_rerun(imports, [1, 0], ["line 3: cell [1] reads `pow`, but no other cell defines it"])
+    expect_rerun(calls, [1, 0], ["line 1: cell [2] reads `k`, but no other cell defines it"])
+  })
+}
+
 test "a cell that deletes a name is never its rerun cell" with scenarios {
   cells: List<Str> = [
     "# %% [2]\nprint(len(raw))\n",
