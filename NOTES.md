@@ -19,6 +19,7 @@ None.
    left as it was.
 7. A mistyped marker, of the form that the README gives, never passes as a comment.
 8. Without `--reruns`, no read has a rerun cell, so none of the rules for those changes an answer.
+9. If a run exits with 0, `--check` with the same options passes its result.
 
 ## Other rules
 - Assigning to an item or an attribute, as in `table["a"] = 1`, reads `table` and makes a new
@@ -85,6 +86,8 @@ None.
   tried. If ten orders in a row are spoiled by such calls, they all go below the cells that ran.
 - If a never-run call changes a name in the result, it's a second cell that may set it. The name's rerun
   cell still goes above its read, but the read is reported.
+- If there's nothing else to report, I'm told what `--check` would find in the result, as when a function
+  is moved above a cell that only may set that name itself before it calls it.
 - If a read has no link but has a definition above it, the nearest one stays above it, unless no
   order can do that while it honors the links, keeps cells with one counter in order, and keeps the
   rerun cells and the other such definitions that were kept. The search for these orders is cut off

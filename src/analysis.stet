@@ -5,7 +5,7 @@ import ./chains { breaks_nothing }
 import ./definitions { Code, Definitions, Held, Rerun }
 import ./effects { Access, Use }
 import ./lambdas { Spots, find_uses, is_used, is_within }
-import ./links { Link, Summary, find_writers }
+import ./links { Link, Summary, file_order, find_writers }
 import ./meaning { is_rerun, keeps }
 import ./notebook { Cell, Notebook, Unreadable, byte_order_mark }
 import ./reruns { find_replaced_builtins, find_reruns, is_imported_first }
@@ -345,4 +345,16 @@ pub fn analyze(book: Notebook, allows_reruns: Bool = false) -> Analysis {
 // Returns the analysis that the notebook gets once its cells are in `order`.
 pub fn Analysis.reordered(self, order: [Size]) -> Analysis {
   analyze_code(@definitions.header, order.map(index => @definitions.cells[index]), @allows_reruns)
+}
+
+// Returns that analysis, if it says something else of any cell or name than this one does. It can,
+// since the order decides which function a read follows where the counters don't, and whether an
+// import replaces a builtin.
+pub fn Analysis.changed_by(self, order: [Size]) -> Analysis? {
+  if order.is_sorted() or not (@allows_reruns or @definitions.has_any_function()) { return none }
+
+  moved = @reordered(order)
+  is_same =
+    moved.given == @given and file_order(order.size).all(at => moved.cells[at] == @cells[order[at]])
+  if is_same { none } else { moved }
 }

@@ -107,6 +107,8 @@ pub fn Definitions.new(take header: Usage, take cells: List<Code>) -> Definition
 // Whether the header or any cell may leave a function in the variable.
 pub fn Definitions.has_function(self, name: Str) -> Bool { @functions.has(name) }
 
+pub fn Definitions.has_any_function(self) -> Bool { not @functions.is_empty() }
+
 pub fn Definitions.assume_rerun(edit self, name: Str, rerun: Rerun) {
   claim identical(@header, old @header) and identical(@cells, old @cells)
 

@@ -24,6 +24,17 @@ pub data Straightened {
 
 pub data Checked { book: Notebook, found: Analysis, problems: List<Problem> }
 
+// Returns what `--check` will find in the result, beyond what `placed` shows.
+fn recheck(book: Notebook, placed: Analysis, order: [Size]) -> List<Problem> {
+  claim if placed.changed_by(order) is none { result.is_empty() }
+
+  found = placed.changed_by(order) else return []
+  moved = Notebook { ..book, cells: order.map(index => book.cells[index]) }
+  unchanged = file_order(found.cells.size)
+  proof chains.permutation_is_order(found.cells, unchanged, unchanged)
+  report.problems(moved, found, found.cells, Choice { order: unchanged }, unchanged)
+}
+
 pub fn straighten(text: Str, allows_reruns: Bool) -> Straightened {
   // The cells are those of the text, and each is ordered by its own counter and code.
   claim if succeeds {
@@ -122,6 +133,7 @@ pub fn straighten(text: Str, allows_reruns: Bool) -> Straightened {
       and is_flawless(result.book, result.placed, result.found.cells, result.choice.order) {
     result.problems.is_empty()
       or not result.choice.unsettled.is_empty()
+      or result.placed.changed_by(result.choice.order) is not none
       or (result.choice.order != file_order(result.book.cells.size)
         and not displaces_nothing(result.book, result.found, result.choice.order))
   }
@@ -154,7 +166,8 @@ pub fn straighten(text: Str, allows_reruns: Bool) -> Straightened {
     }
   }
 
-  problems = report.problems(book, placed, found.cells, choice, choice.order)
+  var problems = report.problems(book, placed, found.cells, choice, choice.order)
+  if problems.is_empty() { problems = recheck(book, placed, choice.order) }
   proof report.nothing_is_hidden(problems, book, placed, choice.order)
   Straightened { book, found, placed, plan, choice, output, problems }
 }
