@@ -77,7 +77,7 @@ spec fn has_code_of(definitions: Definitions, book: Notebook) -> Bool {
 }
 
 // Whether each cell has its own summary, and the header gives what it sets.
-spec fn Analysis.is_summed_up(self) -> Bool {
+pub spec fn Analysis.is_summed_up(self) -> Bool {
   @cells.size == @definitions.cells.size
     and (every index, summary in @cells {
       code = @definitions.cells[index]
@@ -202,6 +202,12 @@ fn names_lacked(uses: Map<Use, Spots>) -> List<Text> {
   })
 }
 
+fn names_emptied(used: Usage) -> Set<Text> {
+  claim every name: Text { result.has(name) == is_emptied(used, name) }
+
+  Set.of(used.effects.keys().filter(name => used.effects[name].value is not :filled))
+}
+
 fn summarize(counter: Size?, used: Usage, held: Held) -> Summary {
   claim sums_up(result, counter, used, held)
   claim every name: Text {
@@ -229,15 +235,43 @@ fn summarize(counter: Size?, used: Usage, held: Held) -> Summary {
   }
 
   writes = used.effects.keys() + changed.filter(name => not used.effects.has(name))
-  Summary {
+  summary = Summary {
     counter,
     reads: Set.of(names.sorted_by(name => name.has('.'))),  // Variables are reported first.
     writes,
     unsure: Set.of(writes.filter(name => used.effects.get(name)?.sets is not some(:surely))),
     excused: Set.of(names.filter(name => uses.get(Use { name })?.is_unfilled is not some(true))),
-    emptied: Set.of(used.effects.keys().filter(name => used.effects[name].value is not :filled)),
+    emptied: names_emptied(used),
     lacks: Set.of(names_lacked(uses)),
   }
+
+  prove every name: Text { summary.reads.has(name) == is_read(used, held, name) }
+  prove every name: Text { summary.writes.has(name) == is_written(used, held, name) }
+  prove every name: Text { summary.lacks.has(name) == is_lacked(used, held, name) }
+  prove every name: Text { summary.emptied.has(name) == is_emptied(used, name) }
+  prove every name: Text {
+    summary.excused.has(name) == (is_read(used, held, name) and not is_wanted(used, held, name))
+  }
+
+  prove every name: Text {
+    summary.unsure.has(name)
+      == (is_written(used, held, name) and used.effects.get(name)?.sets is not some(:surely))
+  }
+
+  summary
+}
+
+// The names that the header reads without a value.
+fn missing_in(header: Summary) -> List<Text> {
+  claim every name: Text {
+    result.has(name)
+      == (((header.reads.has(name) and not header.excused.has(name)) or header.lacks.has(name))
+        and not builtins.names.has(name)
+        and not name.has('.'))
+  }
+
+  unfilled = header.reads.difference(header.excused).union(header.lacks)
+  unfilled.keys().filter(name => not builtins.names.has(name) and not name.has('.'))
 }
 
 fn summarize_all(take definitions: Definitions, allows_reruns: Bool) -> Analysis {
@@ -251,6 +285,8 @@ fn summarize_all(take definitions: Definitions, allows_reruns: Bool) -> Analysis
     top.writes.has(name) == is_written(definitions.header, held, name)
       and (top.reads.has(name) and not top.excused.has(name))
         == is_wanted(definitions.header, held, name)
+      and top.lacks.has(name) == is_lacked(definitions.header, held, name)
+      and top.emptied.has(name) == is_emptied(definitions.header, name)
   }
 
   cells = List.filled_by(definitions.cells.size, index => {
@@ -266,16 +302,11 @@ fn summarize_all(take definitions: Definitions, allows_reruns: Bool) -> Analysis
 
   given = Set.of(top.writes).union(builtins.names.difference(replaced))
 
-  missing_in_header = top.reads.difference(top.excused)
-    .union(top.lacks)
-    .keys()
-    .filter(name => { not builtins.names.has(name) and not name.has('.') })
-
   Analysis {
     cells: Frozen.of(cells),
     given,
     emptied_by_header: top.emptied,
-    missing_in_header,
+    missing_in_header: missing_in(top),
     definitions: Frozen.of(definitions),
     allows_reruns,
   }
@@ -342,8 +373,24 @@ pub fn analyze(book: Notebook, allows_reruns: Bool = false) -> Analysis {
   analyze_code(header, cells, allows_reruns)
 }
 
+// Whether this is the analysis of the same code as `other`, with its cells in `order`.
+pub spec fn Analysis.is_reordered(self, other: Analysis, order: [Size]) -> Bool {
+  opaque
+  @definitions.cells.size == order.size
+    and @cells.size == order.size
+    and identical(@definitions.header, other.definitions.header)
+    and (every at, index in order {
+      index < other.definitions.cells.size
+        and identical(@definitions.cells[at], other.definitions.cells[index])
+    })
+    and @is_summed_up()
+    and @allows_reruns == other.allows_reruns
+}
+
 // Returns the analysis that the notebook gets once its cells are in `order`.
 pub fn Analysis.reordered(self, order: [Size]) -> Analysis {
+  claim result.is_reordered(self, order)
+
   analyze_code(@definitions.header, order.map(index => @definitions.cells[index]), @allows_reruns)
 }
 

@@ -47,37 +47,151 @@ pub spec fn finds_no_value(found: Analysis, order: [Size], reader: Size, name: S
         and not may_have_value(found, order, reader, name)))
 }
 
-// Whether that's so even though the name has been set.
+spec fn has_been_set(found: Analysis, order: [Size], reader: Size, name: Str) -> Bool {
+  found.given.has(name) or any other: Size {
+    sets(found.cells, other, name) and precedes(found.cells, order, reader, other, reader)
+  }
+}
+
+// Whether it finds no value even though the name has been set.
 pub spec fn is_deleted(found: Analysis, order: [Size], reader: Size, name: Str) -> Bool {
+  opaque
   finds_no_value(found, order, reader, name)
-    and (found.cells[reader].lacks.has(name) or found.given.has(name) or any other: Size {
-      sets(found.cells, other, name) and precedes(found.cells, order, reader, other, reader)
+    and (found.cells[reader].lacks.has(name) or has_been_set(found, order, reader, name))
+}
+
+// Whether the name may have a value once the first `count` cells of `sequence` have run, or none if
+// it hasn't been set.
+spec fn value_after(found: Analysis, sequence: [Size], count: Int, name: Str) -> Bool? {
+  if count <= 0 or count > sequence.size {
+    return if found.given.has(name) { not found.emptied_by_header.has(name) } else { none }
+  }
+
+  (cell, before) = (sequence[count - 1], value_after(found, sequence, count - 1, name))
+  if not sets(found.cells, cell, name) { return before }
+  may_fill(found.cells, cell, name)
+    or (before is some(true) and not removes(found.cells, cell, name))
+}
+
+proof fn value_by_place(found: Analysis, sequence: [Size], count: Int, name: Str) {
+  require 0 <= count <= sequence.size
+  claim (value_after(found, sequence, count, name) is not none)
+    == (found.given.has(name) or any at in 0..count { sets(found.cells, sequence[at], name) })
+  claim (value_after(found, sequence, count, name) is some(true))
+    == ((found.given.has(name)
+        and not found.emptied_by_header.has(name)
+        and every at in 0..count { not removes(found.cells, sequence[at], name) })
+      or any at in 0..count {
+        may_fill(found.cells, sequence[at], name)
+          and every later in at + 1..count { not removes(found.cells, sequence[later], name) }
+      })
+
+  if count > 0 { value_by_place(found, sequence, count - 1, name) }
+}
+
+// Whether `sequence` has the cells that precede the one at `at` above it, in their order.
+spec fn leads_up_to(cells: [Summary], order: [Size], sequence: [Size], at: Int) -> Bool {
+  0 <= at < sequence.size
+    and (every cell: Size {
+      if cell < cells.size and precedes(cells, order, sequence[at], cell, sequence[at]) {
+        any above in 0..at { sequence[above] == cell }
+      }
     })
+    and every a in 0..=at {
+      every b in 0..=at {
+        precedes(cells, order, sequence[at], sequence[a], sequence[b]) == (a < b)
+      }
+    }
+}
+
+proof fn value_at_read(found: Analysis, order: [Size], sequence: [Size], at: Int, name: Str) {
+  require leads_up_to(found.cells, order, sequence, at)
+  claim (value_after(found, sequence, at, name) is not none)
+    == has_been_set(found, order, sequence[at], name)
+  claim (value_after(found, sequence, at, name) is some(true))
+    == may_have_value(found, order, sequence[at], name)
+
+  value_by_place(found, sequence, at, name)
 }
 
 // Takes whether each name that's been set may have a value, and brings that past the cell.
 fn step_past(edit has_value: Map<Text, Bool>, cell: Summary) {
-  for name in cell.writes {
+  claim every name: Text {
+    has_value.get(name) == stepped((old has_value).get(name), cell, cell.writes, name)
+  }
+
+  for at, name in cell.writes {
+    invariant every each: Text {
+      has_value.get(each) == stepped((old has_value).get(each), cell, cell.writes[..at], each)
+    }
+
     edit value = has_value.get_or_insert(name, false)
     value = not cell.emptied.has(name) or (value and cell.unsure.has(name))
   }
 }
 
-// The names that the cell reads after their values were removed.
-fn deleted_in(found: Analysis, cell: Summary, has_value: Map<Text, Bool>) -> List<Text> {
-  unfilled =
-    cell.reads.filter(name => has_value.get(name) is some(false) and not cell.excused.has(name))
-  unfilled.union(cell.lacks).keys().filter(name => needs_value(found, name))
+spec fn stepped(before: Bool?, cell: Summary, writes: [Text], name: Text) -> Bool? {
+  if not writes.has(name) { return before }
+  not cell.emptied.has(name) or (before is some(true) and cell.unsure.has(name))
 }
 
-// Returns such reads by the cells that `have_run`, or else by the others, if all run in `order`.
-fn deleted_along(found: Analysis, order: [Size], have_run: Bool) -> Set<(Size, Text)> {
+// The names that the cell reads after their values were removed.
+fn deleted_in(found: Analysis, cell: Summary, has_value: Map<Text, Bool>) -> List<Text> {
+  claim every name: Text {
+    result.has(name)
+      == (needs_value(found, name)
+        and (cell.lacks.has(name)
+          or (cell.reads.has(name)
+            and not cell.excused.has(name)
+            and has_value.get(name) is some(false))))
+  }
+
+  unfilled = cell.reads.keys()
+    .filter(name => has_value.get(name) is some(false) and not cell.excused.has(name))
+  (unfilled + cell.lacks.keys()).filter(name => needs_value(found, name))
+}
+
+// Returns such reads by the cells that `have_run`, or else by the others. `sequence` has the order
+// that counts for those.
+fn deleted_along(
+  found: Analysis,
+  sequence: [Size],
+  have_run: Bool,
+  order: ProofOnly<[Size]>,
+) -> Set<(Size, Text)> {
+  proved require every at, cell in sequence {
+    if has_run(found.cells, cell) == have_run { leads_up_to(found.cells, order, sequence, at) }
+  }
+
+  claim every reader: Size, name: Text {
+    result.has((reader, name))
+      == (sequence.has(reader)
+        and has_run(found.cells, reader) == have_run
+        and is_deleted(found, order, reader, name))
+  }
+
   var deleted = Set<(Size, Text)>()
   var has_value = Map.of(found.given.keys(), name => (name, not found.emptied_by_header.has(name)))
-  for reader in order {
+  for at, reader in sequence {
+    invariant every name: Text {
+      has_value.get(name) == value_after(found, sequence, at, name)
+    }
+
+    invariant every done: Size, name: Text {
+      deleted.has((done, name))
+        == (sequence[..at].has(done)
+          and has_run(found.cells, done) == have_run
+          and is_deleted(found, order, done, name))
+    }
+
     cell = found.cells[reader]
     if (cell.counter is not none) == have_run {
-      deleted.extend(deleted_in(found, cell, has_value).map(name => (reader, name)))
+      names = deleted_in(found, cell, has_value)
+      prove every name: Text { names.has(name) == is_deleted(found, order, reader, name) } by {
+        value_at_read(found, order, sequence, at, name)
+      }
+
+      deleted.extend(names.map(name => (reader, name)))
     }
 
     step_past(edit has_value, cell)
@@ -93,5 +207,8 @@ pub fn find_deleted(found: Analysis, order: [Size]) -> Set<(Size, Text)> {
     result.has((reader, name)) == is_deleted(found, order, reader, name)
   }
 
-  deleted_along(found, run_order(found.cells), true).union(deleted_along(found, order, false))
+  as_run = run_order(found.cells)
+  prove is_run_order(found.cells, as_run)
+  deleted_along(found, as_run, true, proof_only(order))
+    .union(deleted_along(found, order, false, proof_only(order)))
 }

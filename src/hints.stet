@@ -174,7 +174,7 @@ pub fn win_back_all(
   Choice { order: second.order, unsettled: first.unsettled + second.unsettled }
 }
 
-proof fn stays_blocked(
+pub proof fn stays_blocked(
   cells: [Summary],
   links: [Link],
   rivals: [Link],

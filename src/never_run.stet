@@ -5,10 +5,12 @@
 // do in it. If that spoils it, it chooses again, allowing for all that they've been seen to do.
 import ./analysis { Analysis }
 import ./arrange { places_in }
+import ./chains { has_all_links, has_run, is_order }
 import ./definitions { Definitions }
 import ./hints { Choice }
-import ./links { Link, Summary, find_links, find_lost, honors, replay }
-import ./order { choose_order, usual_search_limit }
+import ./links { Link, Summary, file_order, find_links, find_lost, honors, replay }
+import ./meaning { keeps_ties }
+import ./order { choose_order, is_favored, usual_search_limit }
 
 // What an order is chosen for: the cells' summaries, and the names that exist before any runs.
 pub data Plan { cells: Frozen<List<Summary>>, given: Set<Text> }
@@ -22,7 +24,13 @@ const max_tries = 10
 // No variable has this name. If it's given, a cell that sets it has to be below all that read it.
 const barrier = ""
 
+spec fn has_counters_of(cells: [Summary], others: [Summary]) -> Bool {
+  cells.size == others.size and every index, cell in cells { cell.counter == others[index].counter }
+}
+
 fn allow_for(edit cells: List<Summary>, placed: [Summary]) {
+  claim has_counters_of(cells, old cells)
+
   for index, edit cell in cells {
     if cell.counter is not none { continue }
     added = Set.of(placed[index].writes).difference(Set.of(cell.writes))
@@ -34,6 +42,8 @@ fn allow_for(edit cells: List<Summary>, placed: [Summary]) {
 
 // Has each never-run cell that may call a function go below all that ran, where it can't harm them.
 fn Plan.put_calls_last(edit self, definitions: Definitions) {
+  claim has_counters_of(@cells, old @cells)
+
   @given.add(barrier)
   @cells.edit_value(cells => {
     for edit cell in cells {
@@ -53,39 +63,115 @@ fn find_calls(placed: Analysis, order: [Size]) -> List<Link> {
   })
 }
 
-// Returns the analysis with each never-run cell summed up as it is once the cells are in `order`.
+// Whether `moved` is the analysis of the notebook that `order` makes, and `cells` has its summary
+// of each never-run cell.
+spec fn agrees_with(cells: [Summary], found: Analysis, moved: Analysis, order: [Size]) -> Bool {
+  opaque
+  moved.is_reordered(found, order) and every at, index in order {
+    has_run(found.cells, index) or identical(cells.get(index), moved.cells.get(at))
+  }
+}
+
+// Whether `placed` is `found`, but for what the never-run cells do, which it takes from `order`.
+pub spec fn is_placed(placed: Analysis, found: Analysis, order: [Size]) -> Bool {
+  identical(placed, Analysis { ..found, cells: placed.cells })
+    and placed.cells.size == found.cells.size
+    and (every index, cell in found.cells.value {
+      cell.counter is none or identical(placed.cells[index], cell)
+    })
+    and ((every cell in found.cells.value { cell.counter is not none })
+      or any moved: Analysis { agrees_with(placed.cells, found, moved, order) })
+}
+
+// Whether some order changes what a never-run cell does.
+spec fn depends_on_order(found: Analysis) -> Bool {
+  opaque
+  any placed: Analysis, order: List<Size> {
+    is_placed(placed, found, order) and not identical(placed.cells, found.cells)
+  }
+}
+
+proof fn order_matters(placed: Analysis, found: Analysis, order: List<Size>) {
+  require is_placed(placed, found, order)
+  claim identical(placed.cells, found.cells) or depends_on_order(found)
+}
+
+// Whether the plan has just the input's summaries, unless some order changes them.
+pub spec fn Plan.is_for(self, found: Analysis) -> Bool {
+  (identical(@cells, found.cells) and identical(@given, found.given)) or depends_on_order(found)
+}
+
 fn place(found: Analysis, order: [Size]) -> Analysis {
-  (result, places) = (found.reordered(order), places_in(order))
+  proved require is_order(found.cells, order), found.definitions.cells.size == found.cells.size
+  claim is_placed(result, found, order)
+
+  (moved, places) = (found.reordered(order), places_in(order))
   cells = List.filled_by(found.cells.size, index => {
     if found.cells[index].counter is none {
-      copy result.cells[places[index]]
+      copy moved.cells[places[index]]
     } else {
       copy found.cells[index]
     }
   })
 
+  prove every at, index in order { index < cells.size and places[index] == at }
+  prove agrees_with(cells, found, moved, order)
   Analysis { ..found, cells: Frozen.of(cells) }
 }
 
+fn honors_links(placed: Analysis, order: [Size]) -> Bool {
+  claim result == has_all_links(placed.cells, placed.given, order)
+
+  honors(placed.cells, order, find_links(placed.cells, placed.given))
+}
+
+// Whether each read that wasn't planned for keeps a definition above it, if it had one.
+fn loses_no_new_read(placed: [Summary], planned: [Summary], order: [Size]) -> Bool {
+  claim if identical(placed, planned) { result }
+
+  find_lost(placed, order).all(lost => planned[lost.reader].reads.has(lost.name))
+}
+
 pub fn settle(found: Analysis) -> Settled {
+  proved require found.is_summed_up()
+  claim is_permutation(result.choice.order, file_order(found.cells.size))
+  claim is_placed(result.placed, found, result.choice.order)
+  claim has_all_links(result.placed.cells, found.given, result.choice.order)
+  claim keeps_ties(found.cells, result.choice.order)
+  claim if found.is_good_order(file_order(found.cells.size)) {
+    result.choice.order == file_order(found.cells.size)
+  }
+
+  claim result.plan.is_for(found)
+  claim is_favored(result.plan.cells, result.plan.given, found.reruns(), result.choice)
+
+  spec unchanged = file_order(found.cells.size)
+  proof chains.permutation_is_order(found.cells, unchanged, unchanged)
+  proof chains.links_are_the_rule(found.cells, found.given, unchanged)
+
   reruns = found.reruns()
   var plan = Plan { cells: found.cells, given: found.given }, calls = List<Link>()
   for tries in 0..=max_tries {
+    invariant has_counters_of(plan.cells, found.cells)
+    invariant tries == 0 or (depends_on_order(found) and not found.is_good_order(unchanged))
+    invariant tries > 0
+      or (identical(plan.cells, found.cells) and identical(plan.given, found.given))
+
     if tries == max_tries { plan.put_calls_last(found.definitions) }
 
     // The limit is halved each time, so that all of the searches take at most twice as long as one.
     choice = choose_order(plan.cells, plan.given, reruns, usual_search_limit >> tries, calls)
     if tries == 0
-        and (choice.order.is_sorted() or found.cells.all(cell => cell.counter is not none)) {
+        and (choice.order == file_order(found.cells.size)
+          or found.cells.all(cell => cell.counter is not none)) {
       return Settled { plan, choice, placed: found }
     }
 
-    // A name that a call turns out to read should keep the definition that was above it, too.
+    proof chains.permutation_is_order(found.cells, choice.order, unchanged)
     placed = place(found, choice.order)
-    is_done = honors(placed.cells, choice.order, find_links(placed.cells, placed.given))
-      and (tries == max_tries
-        or find_lost(placed.cells, choice.order)
-          .all(lost => plan.cells[lost.reader].reads.has(lost.name)))
+    proof order_matters(placed, found, choice.order)
+    is_done = honors_links(placed, choice.order)
+      and (tries == max_tries or loses_no_new_read(placed.cells, plan.cells, choice.order))
     if is_done { return Settled { plan, choice, placed } }
 
     plan.cells.edit_value(cells => allow_for(edit cells, placed.cells))

@@ -1,7 +1,9 @@
 // Decides the order of the cells. The planner only proposes one, and it's checked here.
 import ./arrange { count_moves, places_in }
 import ./drafts { choose_draft }
-import ./hints { Choice, blocked_is_outweighed, find_hints, is_blocked, kept_in, win_back_all }
+import ./hints {
+  Choice, blocked_is_outweighed, find_hints, is_blocked, kept_in, stays_blocked, win_back_all,
+}
 import ./links { Link, Summary, file_order, find_links, find_ties, honors, run_order }
 import ./meaning {
   happens, is_hint, is_outweighed, is_required, is_ruled_out, keeps, keeps_ties, place,
@@ -28,19 +30,57 @@ fn keeps_more(order: [Size], other: [Size], reruns: [Link]) -> Bool {
 
 // Whether every cell has run, and `order` keeps no rerun cell or definition above its read. Sorting
 // by counter keeps none, so it's a right answer only if that's so of every right answer.
-pub spec fn could_sort(cells: [Summary], given: Set<Text>, reruns: [Link], order: [Size]) -> Bool {
+spec fn could_sort(cells: [Summary], given: Set<Text>, reruns: [Link], order: [Size]) -> Bool {
   (every cell in cells { cell.counter is not none }) and every link: Link {
     if reruns.has(link) or is_hint(cells, given, link) { not keeps(order, link) }
   }
 }
 
+// Whether the choice meets the rules that decide among the orders that honor the links.
+pub spec fn is_favored(cells: [Summary], given: Set<Text>, reruns: [Link], choice: Choice) -> Bool {
+  opaque
+  order = choice.order
+
+  // A rerun cell goes above its read, unless the links, the ties and the other rerun cells that are
+  // above theirs rule that out, or the search gave up on it.
+  keeps_reruns = every rerun in reruns {
+    keeps(order, rerun)
+      or is_ruled_out(cells, given, reruns, order, rerun)
+      or choice.unsettled.has(rerun)
+  }
+
+  // A definition stays above a read with no link, unless those rules and the other such definitions
+  // that are kept rule that out, or the search gave up on it.
+  keeps_hints = every hint: Link {
+    if is_hint(cells, given, hint) {
+      keeps(order, hint)
+        or is_outweighed(cells, given, reruns, order, hint)
+        or choice.unsettled.has(hint)
+    }
+  }
+
+  // If sorting by counter is as right, another order is chosen only if it drags none or fewer
+  // cells.
+  beats_sorting = not could_sort(cells, given, reruns, order)
+    or order == file_order(cells.size)
+    or order == run_order(cells)
+    or count_moves(order) < count_moves(run_order(cells))
+  keeps_reruns and keeps_hints and beats_sorting
+}
+
 // Returns the cells by their counters, if that's as right as `order` and drags no more of them.
-fn prefer_sorted(cells: [Summary], hints: [Link], take order: List<Size>) -> List<Size> {
+fn prefer_sorted(cells: [Summary], hints: [Link], order: [Size]) -> List<Size> {
+  claim result == order or every hint in hints { not keeps(order, hint) }
+  claim if (every cell in cells { cell.counter is not none })
+      and (every hint in hints { not keeps(result, hint) }) {
+    result == run_order(cells) or count_moves(result) < count_moves(run_order(cells))
+  }
+
   sorted = run_order(cells)
   is_as_good = cells.all(cell => cell.counter is not none)
     and count_moves(sorted) <= count_moves(order)
     and kept_in(order, hints).is_empty()
-  if is_as_good { sorted } else { order }
+  if is_as_good { sorted } else { copy order }
 }
 
 // `reruns` has the reads that have a rerun cell, each with that as its source. The sources of
@@ -52,6 +92,7 @@ pub fn choose_order(
   search_limit: Int,
   wishes: [Link] = [],
 ) -> Choice {
+  proved require every rerun in reruns { rerun.reader < cells.size }
   claim is_permutation(result.order, file_order(cells.size))
   claim every link: Link {
     if is_required(cells, given, link) { happens(cells, result.order, link) }
@@ -65,29 +106,7 @@ pub fn choose_order(
 
   // The result still says which cell ran first.
   claim keeps_ties(cells, result.order)
-
-  // A rerun cell goes above its read, unless the links, the ties and the other rerun cells that are
-  // above theirs rule that out, or the search gave up on it.
-  claim every rerun in reruns {
-    keeps(result.order, rerun)
-      or is_ruled_out(cells, given, reruns, result.order, rerun)
-      or result.unsettled.has(rerun)
-  }
-
-  // A definition stays above a read with no link, unless those rules and the other such
-  // definitions that are kept rule that out, or the search gave up on it.
-  claim every hint: Link {
-    if is_hint(cells, given, hint) {
-      keeps(result.order, hint)
-        or is_outweighed(cells, given, reruns, result.order, hint)
-        or result.unsettled.has(hint)
-    }
-  }
-
-  // If sorting by counter is as right, another order is chosen only if it drags fewer cells.
-  claim if could_sort(cells, given, reruns, result.order) {
-    result.order == run_order(cells) or count_moves(result.order) < count_moves(run_order(cells))
-  }
+  claim is_favored(cells, given, reruns, result)
 
   links = find_links(cells, given)
   unchanged = file_order(cells.size)
@@ -112,11 +131,25 @@ pub fn choose_order(
   }
 
   won = win_back_all(cells, links, reruns, hints, draft, search_limit)
-  choice = Choice { order: prefer_sorted(cells, wanted, won.order), unsettled: won.unsettled }
+  choice = Choice { order: prefer_sorted(cells, wanted, won.order), unsettled: copy won.unsettled }
   if not has_each_once(choice.order, cells.size)
       or not honors(cells, choice.order, links)
       or not follows_ties(cells, choice.order) {
     panic("the planner proposed a wrong order")
+  }
+
+  prove every hint: Link {
+    (not is_blocked(cells, links, reruns, won.order, hint)
+        or is_blocked(cells, links, reruns, choice.order, hint))
+      and (not is_blocked(cells, links, reruns + hints, won.order, hint)
+        or is_blocked(cells, links, reruns + hints, choice.order, hint))
+  } by {
+    stays_blocked(cells, links, reruns, won.order, reruns, choice.order, hint)
+    stays_blocked(cells, links, reruns + hints, won.order, reruns + hints, choice.order, hint)
+  }
+
+  prove if could_sort(cells, given, reruns, choice.order) {
+    every hint in wanted { not keeps(choice.order, hint) }
   }
 
   prove every hint: Link {

@@ -29,7 +29,7 @@ spec fn is_missing(found: Analysis, order: [Size], reader: Int, name: Str) -> Bo
 }
 
 // Whether each read that has no definition is reported, by its name and its cell's line.
-pub spec fn has_all_missing(
+spec fn has_all_undefined(
   problems: [Problem],
   book: Notebook,
   found: Analysis,
@@ -38,11 +38,32 @@ pub spec fn has_all_missing(
   (every name in found.missing_in_header { mentions(problems, 1, "reads", name) })
     and every reader, cell in book.cells {
       every name: Text {
-        if is_missing(found, order, reader, name) or is_deleted(found, order, Size(reader), name) {
-          mentions(problems, cell.line, "reads", name)
-        }
+        if is_missing(found, order, reader, name) { mentions(problems, cell.line, "reads", name) }
       }
     }
+}
+
+// Whether each read of a name that's been set, but has no value by then, is reported in that way.
+spec fn has_all_deleted(
+  problems: [Problem],
+  book: Notebook,
+  found: Analysis,
+  order: [Size],
+) -> Bool {
+  every reader: Size, name: Text {
+    if is_deleted(found, order, reader, name) {
+      book.cells.get(reader) is some(cell) and mentions(problems, cell.line, "reads", name)
+    }
+  }
+}
+
+pub spec fn has_all_missing(
+  problems: [Problem],
+  book: Notebook,
+  found: Analysis,
+  order: [Size],
+) -> Bool {
+  has_all_undefined(problems, book, found, order) and has_all_deleted(problems, book, found, order)
 }
 
 // Whether a read that the counters give no value goes unreported only if reruns are allowed, and
@@ -163,6 +184,12 @@ pub spec fn has_all_displaced(
     }
 }
 
+pub proof fn nothing_to_displace(book: Notebook, found: Analysis) {
+  require not encoding.has_candidate(book)
+  require every code in found.definitions.cells { code.used.future_imports.is_empty() }
+  claim every order: List<Size> { has_all_displaced([], book, found, order) }
+}
+
 spec fn overtakes_no_import(found: Analysis, order: [Size]) -> Bool {
   every at, index in order {
     not is_overtaken(order, at) or future_imports(found, index).is_empty()
@@ -269,7 +296,7 @@ fn missing_definitions(
   reads: [Link],
 ) -> List<Problem> {
   proved require is_order(found.cells, order), lists_missing(reads, found, order)
-  claim has_all_missing(result, book, found, order)
+  claim has_all_undefined(result, book, found, order)
   claim if lacks_nothing(found, order) { result.is_empty() }
 
   writers = find_writers(found.cells)
@@ -290,13 +317,19 @@ fn missing_definitions(
     }
   }
 
-  deleted = find_deleted(found, order).keys().map(((reader, name)) => {
+  in_header + reads.map(missing => {
+    describe_missing(book, found.cells, missing, writers.get(missing.name) else [])
+  })
+}
+
+fn deleted_names(book: Notebook, found: Analysis, order: [Size]) -> List<Problem> {
+  proved require is_order(found.cells, order)
+  claim has_all_deleted(result, book, found, order)
+  claim if lacks_nothing(found, order) { result.is_empty() }
+
+  find_deleted(found, order).keys().map(((reader, name)) => {
     rest = ", but by then it's been deleted, or was only an `except`'s name"
     problem_with(book.cells[reader].line, label(book.cells[reader]), "reads", name, rest)
-  })
-
-  in_header + deleted + reads.map(missing => {
-    describe_missing(book, found.cells, missing, writers.get(missing.name) else [])
   })
 }
 
@@ -455,6 +488,7 @@ pub fn problems(
     repeated_counters(book)
       + broken_links(book, found, choice.order)
       + missing_definitions(book, found, choice.order, missing)
+      + deleted_names(book, found, choice.order)
       + lost_definitions(book, found, before, choice.order, missing)
       + unsettled_hints(book, choice)
       + overtaken_imports(book, found, new_order)
@@ -462,6 +496,7 @@ pub fn problems(
   ).sorted_by(problem => problem.line)
   proof keeps_mentions(broken_links(book, found, choice.order), by_line)
   proof keeps_mentions(missing_definitions(book, found, choice.order, missing), by_line)
+  proof keeps_mentions(deleted_names(book, found, choice.order), by_line)
   proof keeps_mentions(lost_definitions(book, found, before, choice.order, missing), by_line)
   proof keeps_mentions(unsettled_hints(book, choice), by_line)
   by_line

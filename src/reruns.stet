@@ -53,6 +53,17 @@ pub spec fn is_imported_first(cells: [Summary], codes: [Code], name: Str) -> Boo
   }
 }
 
+// `writers` has the cells that may set the name.
+fn imports_first(cells: [Summary], codes: [Code], name: Text, writers: [Size]) -> Bool {
+  proved require cells.size == codes.size, lists_writers(writers, cells, cells.size, name)
+  claim result == is_imported_first(cells, codes, name)
+
+  source = writers.first() else return false
+  writers.all(writer => writer == source)
+    and codes[source].used.effects.get(name)?.may_import is some(true)
+    and not cells[..source].any(cell => cell.reads.has(name))
+}
+
 // Returns the builtins' names that are imported in that way, which then don't count as builtins.
 pub fn find_replaced_builtins(cells: [Summary], codes: [Code]) -> Set<Text> {
   require cells.size == codes.size
@@ -61,13 +72,7 @@ pub fn find_replaced_builtins(cells: [Summary], codes: [Code]) -> Set<Text> {
   }
 
   writers = find_writers(cells)
-  builtins.names.filter(name => {
-    writers.get(name) is some(list)
-      and list.first() is some(source)
-      and list.last() == source
-      and codes[source].used.effects.get(name)?.may_import is some(true)
-      and not cells[..source].any(cell => cell.reads.has(name))
-  })
+  builtins.names.filter(name => imports_first(cells, codes, name, writers.get(name) else []))
 }
 
 // Returns each read that has a rerun cell, with that cell as its source.

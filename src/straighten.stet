@@ -3,10 +3,11 @@ import ./analysis { Analysis, analyze }
 import ./chains { is_order, keeps_values }
 import ./encoding
 import ./hints { Choice }
-import ./links { Link, file_order }
-import ./meaning { is_hint, is_outweighed, is_ruled_out, keeps, keeps_ties }
-import ./never_run { Plan, Settled, settle }
+import ./links { file_order }
+import ./meaning { keeps_ties }
+import ./never_run { Plan, Settled, is_placed, settle }
 import ./notebook { Notebook, is_passage }
+import ./order { is_favored }
 import ./report {
   Problem, displaces_nothing, has_all_broken, has_all_displaced, has_all_lost, has_all_missing,
   has_all_unsettled, hides_nothing, is_flawless,
@@ -43,10 +44,13 @@ pub fn straighten(text: Str, allows_reruns: Bool) -> Straightened {
       and result.found.allows_reruns == allows_reruns
   }
 
+  // What a never-run cell does is taken from the result.
+  claim if succeeds { is_placed(result.placed, result.found, result.choice.order) }
+
   // The output has each cell once, with its text unchanged, in an order that honors the links.
   claim if succeeds {
     is_permutation(result.choice.order, file_order(result.book.cells.size))
-      and result.found.honors_links(result.choice.order)
+      and result.placed.honors_links(result.choice.order)
       and result.output.bytes
         == result.book.header.bytes
           + result.book.laid_out(result.choice.order)
@@ -55,7 +59,7 @@ pub fn straighten(text: Str, allows_reruns: Bool) -> Straightened {
 
   // Whichever way the blocks go, a read that had a value gets it from the same cell.
   claim if succeeds {
-    keeps_values(result.found.cells, result.found.given, result.choice.order)
+    keeps_values(result.placed.cells, result.found.given, result.choice.order)
   }
 
   // Cells with the same counter keep their order, so the output says the same of when they ran.
@@ -73,49 +77,22 @@ pub fn straighten(text: Str, allows_reruns: Bool) -> Straightened {
     }
   }
 
-  // A rerun cell goes above its read if it can.
+  // A rerun cell goes above its read if it can, a definition that was above a read with no link
+  // stays there if it can, and the counters' order wins a tie.
   claim if succeeds {
-    every rerun: Link {
-      if result.found.has_rerun(rerun) {
-        keeps(result.choice.order, rerun)
-          or is_ruled_out(
-            result.found.cells,
-            result.found.given,
-            result.found.reruns(),
-            result.choice.order,
-            rerun,
-          )
-          or result.choice.unsettled.has(rerun)
-      }
-    }
-  }
-
-  // A definition that was above a read with no link stays there if it can.
-  claim if succeeds {
-    every hint: Link {
-      if is_hint(result.found.cells, result.found.given, hint) {
-        keeps(result.choice.order, hint)
-          or is_outweighed(
-            result.found.cells,
-            result.found.given,
-            result.found.reruns(),
-            result.choice.order,
-            hint,
-          )
-          or result.choice.unsettled.has(hint)
-      }
-    }
+    result.plan.is_for(result.found)
+      and is_favored(result.plan.cells, result.plan.given, result.found.reruns(), result.choice)
   }
 
   // Each read with no definition is reported, and so is each one that the search gave up on.
   claim if succeeds {
-    has_all_missing(result.problems, result.book, result.found, result.choice.order)
+    has_all_missing(result.problems, result.book, result.placed, result.choice.order)
       and has_all_unsettled(result.problems, result.book, result.choice)
   }
 
   // Such a read is only let off if its definition is above it.
   claim if succeeds {
-    hides_nothing(result.problems, result.book, result.found, result.choice.order)
+    hides_nothing(result.problems, result.book, result.placed, result.choice.order)
   }
 
   // No read is moved above all of its definitions without a word.
@@ -147,11 +124,9 @@ pub fn straighten(text: Str, allows_reruns: Bool) -> Straightened {
   found = analyze(book, allows_reruns)
   Settled { plan, choice, placed } = settle(found)
   spec unchanged = file_order(book.cells.size)
-  proof chains.permutation_is_order(found.cells, unchanged, unchanged)
-  proof chains.permutation_is_order(found.cells, choice.order, unchanged)
-  proof chains.links_are_the_rule(found.cells, found.given, unchanged)
-  proof chains.links_are_the_rule(found.cells, found.given, choice.order)
-  proof chains.good_order_keeps_values(found.cells, found.given, choice.order)
+  proof chains.permutation_is_order(placed.cells, choice.order, unchanged)
+  proof chains.links_are_the_rule(placed.cells, found.given, choice.order)
+  proof chains.good_order_keeps_values(placed.cells, found.given, choice.order)
 
   output = book.render(choice.order)
   prove if choice.order == file_order(book.cells.size) { output == text } by {
@@ -190,9 +165,15 @@ pub fn check(text: Str, allows_reruns: Bool) -> Checked {
         or not is_flawless(result.book, result.found, result.found.cells, order))
   }
 
+  // It reports what the new order would displace, which is nothing if no order could.
   claim if succeeds {
-    choice = settle(result.found).choice
-    has_all_displaced(result.problems, result.book, result.found, choice.order)
+    (every order: List<Size> { has_all_displaced([], result.book, result.found, order) })
+      or has_all_displaced(
+        result.problems,
+        result.book,
+        result.found,
+        settle(result.found).choice.order,
+      )
   }
 
   claim if notebook.parse(text) returns parsed and analyze(parsed, allows_reruns) returns _ {
@@ -212,5 +193,11 @@ pub fn check(text: Str, allows_reruns: Bool) -> Checked {
 
   problems = report.problems(book, found, found.cells, Choice { order: unchanged }, new_order)
   proof report.nothing_is_hidden(problems, book, found, file_order(book.cells.size))
+  prove if not is_at_risk {
+    every order: List<Size> { has_all_displaced([], book, found, order) }
+  } by {
+    report.nothing_to_displace(book, found)
+  }
+
   Checked { book, found, problems }
 }
