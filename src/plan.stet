@@ -48,11 +48,16 @@ fn handovers(variables: [Variable]) -> List<Edge> {
   edges
 }
 
-// Finds each run of turns whose handovers are on a cycle, and sorts it by when its writers ran.
+// Finds each run of turns whose handovers are on a cycle, and sorts it by when its writers ran. A
+// writer that gets the variable from another stays in the run, or else one that's in the way of a
+// long chain of updates would take a pass for each.
 fn Variable.restore_run_order(edit self, cycles: Cycles, ranks: [Size]) {
+  linked = Set.of(@readers.values().join([]))
   var sorted = List<Size>()
   for turn in 1..=@writers.size {
-    if turn < @writers.size and @handover(turn).any(edge => cycles.has(edge)) { continue }
+    is_joined = @writers.get(turn) is some(writer)
+      and (linked.has(writer) or @handover(turn).any(edge => cycles.has(edge)))
+    if is_joined { continue }
     sorted.append(@writers[sorted.size..turn].sorted_by(writer => ranks[writer]))
   }
 
