@@ -86,7 +86,7 @@ pub fn choose_draft(cells: [Summary], links: [Link], hints: [Link]) -> List<Size
   var least = cost(best, ranks, is_guide)
   for start in starts {
     if count_moves(start) > least.0 { continue }
-    order = plan.propose_from(start, cells, links, edges)
+    order = plan.propose_from(start, cells, links, edges) else continue
     price = cost(order, ranks, is_guide)
     if price < least and kept_in(order, hints).has_all(kept_in(best, hints)) {
       best = order

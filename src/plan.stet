@@ -88,40 +88,45 @@ pub fn fixed_edges(cells: [Summary], links: [Link]) -> List<Edge> {
 }
 
 // Returns an order near `start`, whose turns begin as `draft` has them. It follows the `hints` too,
-// where the turns that were chosen allow it.
+// where the turns that were chosen allow it. Returns none if that takes too many passes.
 fn mend(
   cells: [Summary],
   links: [Link],
   hints: [Edge],
   start: [Size],
   draft: [Size],
-) -> List<Size> {
+  max_passes: Int,
+) -> List<Size>? {
   ranks = places_in(run_order(cells))
   fixed = fixed_edges(cells, links)
   var variables = variables_of(cells, links, draft)
 
   // This ends, because a cycle has an edge that goes against the run order. That can only be a
   // handover between two turns that ran the other way round, so each pass leaves fewer such pairs.
-  loop {
+  for _ in 0..max_passes {
     edges = copy fixed + handovers(variables)
     cycles = Cycles(cells.size, edges)
     if not edges.any(edge => cycles.has(edge)) { return arrange_with_hints(start, edges, hints) }
 
     for edit variable in variables { variable.restore_run_order(cycles, ranks) }
   }
+
+  none
 }
 
 // Starts from the file's order, and has the turns begin as they are once sources are above their
 // readers.
 pub fn propose(cells: [Summary], links: [Link], hints: [Edge]) -> List<Size> {
   start = file_order(cells.size)
-  mend(cells, links, hints, start, arrange_with_hints(start, fixed_edges(cells, links), hints))
+  draft = arrange_with_hints(start, fixed_edges(cells, links), hints)
+  mend(cells, links, hints, start, draft, Int.max_value()) else panic("the passes end")
 }
 
-// Starts from another order, and has the turns begin as they are once it follows the hints.
-pub fn propose_from(start: [Size], cells: [Summary], links: [Link], hints: [Edge]) -> List<Size> {
+// Starts from another order, and has the turns begin as they are once it follows the hints. It's
+// only an alternative, so in a huge notebook it gives up after a few passes.
+pub fn propose_from(start: [Size], cells: [Summary], links: [Link], hints: [Edge]) -> List<Size>? {
   draft = arrange_with_hints(start, [], hints)
-  mend(cells, links, hints, draft, draft)
+  mend(cells, links, hints, draft, draft, 4 + 200_000 / (cells.size + 1))
 }
 
 // Takes an order that honors the links and follows `kept`, and returns another that does, with the

@@ -51,7 +51,10 @@ test "a link wins over such a definition" {
 test "every proposal has each cell once, and honors the links" (samples: List<Sample>) {
   cells = samples.map(sample => sample.summary())
   links = find_links(cells, Set.of(["d"]))
-  order = planned(cells, Set.of(["d"]))
-  expect order.sorted() == List.filled_by(cells.size, index => index)
-  expect honors(cells, order, links)
+  backward =
+    propose_from(file_order(cells.size).reversed(), cells, links, []) else panic("it's small")
+  for order in [planned(cells, Set.of(["d"])), backward] {
+    expect order.sorted() == List.filled_by(cells.size, index => index)
+    expect honors(cells, order, links)
+  }
 }

@@ -106,6 +106,18 @@ cells += [(" ", "add()")] * (COUNT // 2)
 cells += [(at + 1, f"print(rows{at})\ndef add(): rows{at + 1}.append(1)") for at in range(COUNT // 2)]
 assert with_reruns("never-run calls that keep moving", cells).stdout.endswith("# %% [ ]\nadd()\n" * (COUNT // 2))
 
+# A never-run call is in the way of a long chain of updates.
+cells = [(1, "rows = [n]"), (" ", "add()")] + [(at, "rows.append(1)") for at in range(2, COUNT)]
+done = with_reruns("a call in a chain", cells + [(0, "n = 1\ndef add(): rows.append(1)")])
+assert done.stdout.endswith("# %% [ ]\nadd()\n")
+
+# One misplaced cell is all that moves, with two long sections, a never-run cell and a rerun cell.
+cells = [(at, "df = pd.f()" if at % (COUNT // 2) == 0 else "df.head()") for at in range(COUNT)]
+cells.insert(COUNT // 4, (" ", "print(1)"))
+imports, misplaced = (COUNT + 1, "import pd"), (COUNT, "print(df)")
+done = with_reruns("one misplaced cell", [imports, misplaced, *cells])
+assert done.stdout == "".join(f"# %% [{counter}]\n{code}\n" for counter, code in [imports, *cells, misplaced])
+
 # However many definitions are missing, each of them is printed.
 text = "".join(f"# %% [{COUNT - at}]\nprint(v{at})\n" for at in range(COUNT))
 done = subprocess.run([os.environ["PROGRAM"]], input=text, text=True, capture_output=True, timeout=60)
