@@ -2,7 +2,7 @@
 // Pulling one source up can change the turns of a variable, and so swap whole sections.
 import ./arrange { count_moves, longest_rise, places_in }
 import ./hints { kept_in }
-import ./links { Link, Summary, edge_of, file_order, find_writers, run_order }
+import ./links { Link, Summary, edge_of, file_order, find_writers, replay, run_order }
 import ./plan
 
 // For each link that the file's order breaks, its two cells and any that's in their way.
@@ -70,9 +70,22 @@ fn cost(order: [Size], ranks: [Size], is_guide: [Bool]) -> (Int, Int, Int) {
   )
 }
 
+// The never-run cells' reads that have no definition above them in the file, but get one in
+// `order`.
+pub fn find_gained(cells: [Summary], order: [Size]) -> List<Link> {
+  if cells.all(cell => cell.counter is not none) { return [] }
+
+  writers = find_writers(cells)
+  replay(cells, order).keys().filter(link => {
+    cells[link.reader].counter is none
+      and cells[link.reader].reads.has(link.name)
+      and link.source is not none
+      and writers[link.name][0] >= link.reader
+  })
+}
+
 // Returns an order that honors the links, and keeps the hints that it readily can.
 pub fn choose_draft(cells: [Summary], links: [Link], hints: [Link]) -> List<Size> {
-  edges = hints.filter_map(edge_of)
   ranks = places_in(run_order(cells))
   suspects = find_suspects(cells, links)
   is_guide = find_guides(cells, hints, suspects)
@@ -82,13 +95,17 @@ pub fn choose_draft(cells: [Summary], links: [Link], hints: [Link]) -> List<Size
     [Set.of(file_order(cells.size)), suspects, Set()].map(loose => put_back(ranks, is_guide, loose))
   starts.dedup()
 
-  var best = plan.propose(cells, links, edges)
+  var best = plan.propose(cells, links, hints.filter_map(edge_of))
   var least = cost(best, ranks, is_guide)
+
+  // No other start may cost a read the definition that the first proposal gives it.
+  wanted = find_gained(cells, best) + hints
+  edges = wanted.filter_map(edge_of)
   for start in starts {
     if count_moves(start) > least.0 { continue }
     order = plan.propose_from(start, cells, links, edges) else continue
     price = cost(order, ranks, is_guide)
-    if price < least and kept_in(order, hints).has_all(kept_in(best, hints)) {
+    if price < least and kept_in(order, wanted).has_all(kept_in(best, wanted)) {
       best = order
       least = price
     }

@@ -7,8 +7,9 @@ import ./analysis { Analysis }
 import ./arrange { places_in }
 import ./chains { has_all_links, has_run, is_order }
 import ./definitions { Definitions }
+import ./drafts { find_gained }
 import ./hints { Choice }
-import ./links { Link, Summary, file_order, find_links, find_lost, honors, replay }
+import ./links { Link, Summary, file_order, find_links, find_lost, honors }
 import ./meaning { keeps_ties }
 import ./order { choose_order, is_favored, usual_search_limit }
 
@@ -53,13 +54,6 @@ fn Plan.put_calls_last(edit self, definitions: Definitions) {
         cell.writes.push(barrier)
       }
     }
-  })
-}
-
-// The never-run cells' reads of functions, each with the source that it gets in `order`.
-fn find_calls(placed: Analysis, order: [Size]) -> List<Link> {
-  replay(placed.cells, order).keys().filter(link => {
-    placed.cells[link.reader].counter is none and placed.definitions.has_function(link.name)
   })
 }
 
@@ -150,7 +144,7 @@ pub fn settle(found: Analysis) -> Settled {
   proof chains.links_are_the_rule(found.cells, found.given, unchanged)
 
   reruns = found.reruns()
-  var plan = Plan { cells: found.cells, given: found.given }, calls = List<Link>()
+  var plan = Plan { cells: found.cells, given: found.given }, gained = List<Link>()
   for tries in 0..=max_tries {
     invariant has_counters_of(plan.cells, found.cells)
     invariant tries == 0 or (depends_on_order(found) and not found.is_good_order(unchanged))
@@ -160,7 +154,7 @@ pub fn settle(found: Analysis) -> Settled {
     if tries == max_tries { plan.put_calls_last(found.definitions) }
 
     // The limit is halved each time, so that all of the searches take at most twice as long as one.
-    choice = choose_order(plan.cells, plan.given, reruns, usual_search_limit >> tries, calls)
+    choice = choose_order(plan.cells, plan.given, reruns, usual_search_limit >> tries, gained)
     if tries == 0
         and (choice.order == file_order(found.cells.size)
           or found.cells.all(cell => cell.counter is not none)) {
@@ -175,7 +169,7 @@ pub fn settle(found: Analysis) -> Settled {
     if is_done { return Settled { plan, choice, placed } }
 
     plan.cells.edit_value(cells => allow_for(edit cells, placed.cells))
-    calls = find_calls(placed, choice.order)
+    gained = find_gained(placed.cells, choice.order)
   }
 
   panic("a cell that's below all that ran can't break their links")

@@ -220,6 +220,11 @@ test "if sorting by counter is right, another order has to drag fewer cells" (
   expect order == sorted or dragged(order) < dragged(sorted) or not kept_by(order, pairs).is_empty()
 }
 
+test "dragging fewer cells doesn't cost a never-run cell the definition that it would get" {
+  cells = [cell(2, "= a"), cell(3, "="), cell(none, "a? = a"), cell(0, "a ="), cell(5, "= a")]
+  expect is_above(chosen(cells), 3, 2)
+}
+
 type Line = sets | changes | reads | other
 type Extra = never_ran | run_again | imports
 type Slot = Size where it < 9
