@@ -69,9 +69,9 @@ None.
   changes the variable or may leave it as it was, so do the cells that get the variable from that one.
 - If following those functions shows that a second cell changes the name, as when a method of `A` has
   `A.count += 1`, the read loses its rerun cell and is reported. It still follows the function.
-- Python's builtins, and names that the text above the first marker defines, aren't missing. A cell
-  that read one before another cell replaced it is put above that cell. That's reported if it leaves
-  the read above all of its definitions, since the other cell may just have been run again.
+- Python's builtins, and names that the text above the first marker defines, need no cell to define
+  them. A cell that read one before another cell replaced it is put above that cell. That's reported if
+  it leaves the read above all of its definitions, since the other cell may just have been run again.
 - With `--reruns`, the header's own read of a builtin still gets the builtin, and doesn't keep a cell's
   import from replacing it. That cell's own read of it, above its import, is reported as missing.
 - A builtin or a name from the header counts as the first thing that a read depends on. So a later

@@ -115,12 +115,12 @@ which that isn't so. A value that no other cell reads links nothing, so cells th
 own `i` stay put.
 
 If every cell has run and sorting by counter is a right answer, another order is chosen only if it takes
-fewer dragged cells. With never-run or rerun cells, putting the others back by their counters is tried
-too, so one misplaced cell doesn't swap the sections that use its variable.
+fewer dragged cells. If there are never-run or rerun cells, it also tries leaving those where they are
+and putting the misplaced ones back by their counters, which wins a tie in the same way.
 
-A read isn't missing if an earlier-run cell may have set the name, or its own cell may have on the way
-there. A loop's earlier passes don't count for that, so `for x in xs: total += x` with no other `total`
-is reported.
+A read isn't missing if an earlier-run cell may have left a value in the name, or its own cell may have
+on the way there. A loop's earlier passes don't count for that, so `for x in xs: total += x` with no
+other `total` is reported.
 
 A cell can't leave a value in a name that it ends by deleting, or has only as an `except`'s name. A read
 that could get its value only from such cells is reported, whatever the options, and so is one that
@@ -137,8 +137,9 @@ When a lambda is the whole value assigned to a variable, as in `f = lambda x: x 
 in its body are read wherever `f` is read while it holds that lambda, and reports name that cell. This
 goes for a lambda above the first marker too, and on into any stored lambda that it uses, even itself.
 Its defaults are read where they're written. Where the counters don't say what `f` held, it's taken
-from the nearest definition above the read in the input, or for a never-run cell, in the result. Each name that's reached is one more read, so
-a chain of 2,000 lambdas, each called by a cell of its own, takes about ten seconds.
+from the nearest definition above the read in the input, or for a never-run cell, in the result. Each
+name that's reached is one more read, so a chain of 2,000 lambdas, each called by a cell of its own,
+takes about ten seconds.
 
 A `def` sets its name, and then follows the same rule. Its parameters and the names that it binds are
 its own, and its decorators, defaults and types are read where they're written. Where a variable may
@@ -201,12 +202,12 @@ one of them uses `Circle`, that's reported as missing, which is a false alarm.
 
 ## How sure it is
 The proofs start from two things that are only tested: what one marker line says, and what a piece of
-Python does by itself. That's which names it reads, how surely it has set them at each point, and what
-its functions read and change. The proofs say nothing of a run that panics or never ends.
+Python does by itself. That's which names it reads and imports, how surely it has set or deleted them
+at each point, and what its functions read and change. The proofs say nothing of a run that panics or
+never ends.
 
-Below, any cell that may set a name counts as a definition of it, even one that deletes it or has it
-only as an `except`'s `as` name. So it isn't proved that a notebook with nothing reported runs from the
-top without a `NameError`.
+Below, a cell that only may leave a value in a name counts as a definition of it. So it isn't proved that
+a notebook with nothing reported runs from the top without a `NameError`.
 
 **Proved,** from the bytes that are read to the text that's written:
 - A code cell moves together with all of the prose directly above it, and is ordered by its own counter
@@ -218,25 +219,30 @@ top without a `NameError`.
   functions change.
 - A read follows each function that its own cell, an earlier cell or the header may have left in the
   variable, unless that has surely been replaced. The counters say which cells are earlier. Where they
-  don't, the input's order does, and not the result's. So if a function is moved above a never-run cell
-  that calls it, that call isn't followed, and a name that it lacks can go unreported.
+  don't, the input's order does for a cell that ran, and the result's for one that never ran.
 - The reads that have a rerun cell are exactly those under "Cells that were run again", and there are
-  none without `--reruns`. Each follows its rerun cell's functions. Which other reads follow them too is
-  only tested.
-- A missing read goes unreported only with `--reruns`, and only if the one other cell that may set its
-  name is above it.
+  none without `--reruns`. So are the names that stop counting as builtins. Each read that has a rerun
+  cell in the input follows that cell's functions. Which other reads follow them too is only tested.
+- A read that nothing before it may have left a value for goes unreported only with `--reruns`, and only
+  if the one other cell that may set its name is above it and may leave a value there. Builtins and
+  dotted names are never missing.
 - An order honors the links exactly if it meets the rule under "Links", where a builtin or a name from
   the header comes before every cell. A notebook whose order already does comes back byte for byte,
   provided that each rerun cell is above its read.
 - In an order that honors the links, whichever way the blocks go, a read that has a value when the
   cells run by their counters gets it from the same cell.
+- If every cell has run, the order is the input's, or the counters', or one that drags fewer cells than
+  the counters' does, unless it keeps a rerun cell or a definition above a read with no link. Counting
+  the dragged cells is only tested.
 - Each of these is printed with its line, and the exit code is then 1, unless the run fails first:
   - A missing read, by name, unless its rerun cell is above it.
+  - A read of a name that's been deleted, or was only an `except`'s, by name.
   - A read that had a definition in a cell above it and now has none, by name.
   - With `--check`, a read whose links are broken, by name.
   - A `from __future__` import that a cell is moved above, and an encoding comment that's found to have
     moved up, with or without `--check`.
-- If there's none of those, no counter is repeated and no search was cut off, nothing is reported.
+- If there's none of those, no counter is repeated and no search was cut off, nothing is reported. The
+  exception is where the new order changes what a cell that ran reads or sets, or which names are builtins.
 - What's written is the straightened input, once, to where `--out` says. `--check` writes no notebook,
   and nor does a run whose notebook is refused. A run that fails exits with 2.
 
@@ -246,15 +252,17 @@ that saves it.
 **Checked on every run,** by checks that are proved to be enough. If one ever failed, the tool would
 stop before it wrote anything.
 - The new order has each cell exactly once, and every linked read comes from the cells that the
-  counters indicate. Cells with the same counter keep their order.
+  counters indicate, allowing for what the never-run cells call in that order. Cells with the same
+  counter keep their order.
 - A rerun cell is above its read, unless no order could put it there without breaking those rules or
   putting another rerun cell below its read.
 - If a read with no link had definitions above it, the nearest one is still above it, though another
   may now come between them. The exception is where no order could keep it there without breaking those
   rules, or giving up a rerun cell or another such definition.
 
-For those last two, it's proved that the search leaves out no order, and that you're told if it's cut
-off.
+For rerun cells and definitions, it's proved that the search leaves out no order, and that you're told
+if it's cut off. If moving a function changes what a never-run cell does, the search takes that cell to do
+all that it did in any order that was tried, which may rule out more orders than it has to.
 
 **Only tested:**
 - Which names a statement reads and sets, which calls change a variable, which lambdas are stored,
@@ -269,6 +277,12 @@ off.
   rerun cell that has to stay below moves nothing in a notebook that honors its links. A model checks
   the order and the reports of 2,000 random notebooks with `--reruns`, and Python runs those that have
   nothing to report.
+- Which names a cell can't leave a value in. Python runs about 600 random cells that delete names and
+  catch exceptions, with their blocks going every way.
+- That `--check` passes the result of a run that exits with 0. Such a run does check its result again if
+  the new order changes what any cell does. Python runs 3,000 random notebooks with never-run calls,
+  before and after, and each such result is given to `--check`.
+- That one misplaced cell goes back to its place when there are never-run or rerun cells elsewhere.
 - That what can't be followed is refused at any depth. Sixteen such statements are tried inside every
   kind of block.
 - Finding the `from __future__` imports, and the comment that Python takes as the encoding. Python

@@ -143,6 +143,7 @@ pub fn settle(found: Analysis) -> Settled {
   proof chains.permutation_is_order(found.cells, unchanged, unchanged)
   proof chains.links_are_the_rule(found.cells, found.given, unchanged)
 
+  // `gained` has the definitions that the last order gave the calls, which the next should too.
   reruns = found.reruns()
   var plan = Plan { cells: found.cells, given: found.given }, gained = List<Link>()
   for tries in 0..=max_tries {
