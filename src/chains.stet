@@ -8,9 +8,9 @@ import ./meaning {
 
 pub spec fn has_run(cells: [Summary], cell: Int) -> Bool { cells.get(cell)?.counter is not none }
 
-// Whether `order` has each cell once.
+// Whether `order` has each cell once. No list in the program is longer than this.
 pub spec fn is_order(cells: [Summary], order: [Size]) -> Bool {
-  has_no_repeats(order) and every cell: Size {
+  cells.size <= 1 << 48 and has_no_repeats(order) and every cell: Size {
     if cell < cells.size { place(order, cell) < order.size }
   }
 }
@@ -118,7 +118,7 @@ pub spec fn keeps_values(cells: [Summary], given: Set<Text>, order: [Size]) -> B
 }
 
 pub proof fn good_order_keeps_values(cells: [Summary], given: Set<Text>, order: [Size]) {
-  require breaks_nothing(cells, given, order)
+  require is_order(cells, order), breaks_nothing(cells, given, order)
   claim keeps_values(cells, given, order)
 
   prove every skipped: Set<Size>, link: Link {
@@ -140,6 +140,7 @@ proof fn supplied_read_keeps_value(
   skipped: Set<Size>,
   link: Link,
 ) {
+  require is_order(cells, order)
   claim if is_supplied(cells, given, order, link.reader, link.name)
       and gives_as_run(cells, given, skipped, link) {
     gives_in(cells, order, skipped, link)
@@ -353,6 +354,7 @@ pub proof fn awaited_is_depended_on(cells: [Summary], order: [Size], at: Int, na
 }
 
 pub proof fn permutation_is_order(cells: [Summary], order: [Size], all: [Size]) {
+  require cells.size <= 1 << 48
   require all.size == cells.size, (every at, cell in all { cell == at }), is_permutation(order, all)
   claim is_order(cells, order)
 }

@@ -33,7 +33,8 @@ spec fn may_have_value(found: Analysis, order: [Size], reader: Size, name: Str) 
 }
 
 // A dotted name may be any attribute, and a builtin is back once the name is deleted.
-fn needs_value(found: Analysis, name: Str) -> Bool {
+spec fn needs_value(found: Analysis, name: Str) -> Bool {
+  opaque
   not name.has('.') and not (builtins.names.has(name) and found.given.has(name))
 }
 
@@ -135,6 +136,13 @@ spec fn stepped(before: Bool?, cell: Summary, writes: [Text], name: Text) -> Boo
   not cell.emptied.has(name) or (before is some(true) and cell.unsure.has(name))
 }
 
+fn can_be_missing(found: Analysis, name: Str) -> Bool {
+  claim result == needs_value(found, name)
+
+  is_builtin = builtins.names.has(name) and found.given.has(name)
+  not is_builtin and not name.has('.')
+}
+
 // The names that the cell reads after their values were removed.
 fn deleted_in(found: Analysis, cell: Summary, has_value: Map<Text, Bool>) -> List<Text> {
   claim every name: Text {
@@ -146,9 +154,21 @@ fn deleted_in(found: Analysis, cell: Summary, has_value: Map<Text, Bool>) -> Lis
             and has_value.get(name) is some(false))))
   }
 
-  unfilled = cell.reads.keys()
-    .filter(name => has_value.get(name) is some(false) and not cell.excused.has(name))
-  (unfilled + cell.lacks.keys()).filter(name => needs_value(found, name))
+  var names = cell.lacks.keys()
+  for name in cell.reads {
+    invariant every each: Text {
+      names.has(each)
+        == (cell.lacks.has(each)
+          or (cell.reads.has(each)
+            and not _rest.has(each)
+            and not cell.excused.has(each)
+            and has_value.get(each) is some(false)))
+    }
+
+    if has_value.get(name) is some(false) and not cell.excused.has(name) { names.push(name) }
+  }
+
+  names.filter(name => can_be_missing(found, name))
 }
 
 // Returns such reads by the cells that `have_run`, or else by the others. `sequence` has the order

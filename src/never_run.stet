@@ -5,7 +5,7 @@
 // do in it. If that spoils it, it chooses again, allowing for all that they've been seen to do.
 import ./analysis { Analysis }
 import ./arrange { places_in }
-import ./chains { has_all_links, has_run, is_order }
+import ./chains { has_run, is_order }
 import ./definitions { Definitions }
 import ./drafts { find_gained }
 import ./hints { Choice }
@@ -114,8 +114,10 @@ fn place(found: Analysis, order: [Size]) -> Analysis {
 }
 
 fn honors_links(placed: Analysis, order: [Size]) -> Bool {
-  claim result == has_all_links(placed.cells, placed.given, order)
+  proved require is_order(placed.cells, order)
+  claim result == placed.honors_links(order)
 
+  proof chains.links_are_the_rule(placed.cells, placed.given, order)
   honors(placed.cells, order, find_links(placed.cells, placed.given))
 }
 
@@ -130,7 +132,8 @@ pub fn settle(found: Analysis) -> Settled {
   proved require found.is_summed_up()
   claim is_permutation(result.choice.order, file_order(found.cells.size))
   claim is_placed(result.placed, found, result.choice.order)
-  claim has_all_links(result.placed.cells, found.given, result.choice.order)
+  claim is_order(result.placed.cells, result.choice.order)
+  claim result.placed.honors_links(result.choice.order)
   claim keeps_ties(found.cells, result.choice.order)
   claim if found.is_good_order(file_order(found.cells.size)) {
     result.choice.order == file_order(found.cells.size)
@@ -156,13 +159,14 @@ pub fn settle(found: Analysis) -> Settled {
 
     // The limit is halved each time, so that all of the searches take at most twice as long as one.
     choice = choose_order(plan.cells, plan.given, reruns, usual_search_limit >> tries, gained)
+    proof chains.permutation_is_order(found.cells, choice.order, unchanged)
+    proof chains.links_are_the_rule(found.cells, found.given, choice.order)
     if tries == 0
         and (choice.order == file_order(found.cells.size)
           or found.cells.all(cell => cell.counter is not none)) {
       return Settled { plan, choice, placed: found }
     }
 
-    proof chains.permutation_is_order(found.cells, choice.order, unchanged)
     placed = place(found, choice.order)
     proof order_matters(placed, found, choice.order)
     is_done = honors_links(placed, choice.order)

@@ -123,10 +123,7 @@ pub fn straighten(text: Str, allows_reruns: Bool) -> Straightened {
   book = notebook.parse(text)
   found = analyze(book, allows_reruns)
   Settled { plan, choice, placed } = settle(found)
-  spec unchanged = file_order(book.cells.size)
-  proof chains.permutation_is_order(placed.cells, choice.order, unchanged)
-  proof chains.links_are_the_rule(placed.cells, found.given, choice.order)
-  proof chains.good_order_keeps_values(placed.cells, found.given, choice.order)
+  proof chains.good_order_keeps_values(placed.cells, placed.given, choice.order)
 
   output = book.render(choice.order)
   prove if choice.order == file_order(book.cells.size) { output == text } by {
