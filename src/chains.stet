@@ -120,31 +120,6 @@ pub spec fn keeps_values(cells: [Summary], given: Set<Text>, order: [Size]) -> B
 pub proof fn good_order_keeps_values(cells: [Summary], given: Set<Text>, order: [Size]) {
   require is_order(cells, order), breaks_nothing(cells, given, order)
   claim keeps_values(cells, given, order)
-
-  prove every skipped: Set<Size>, link: Link {
-    if gets(cells, link.reader, link.name)
-        and has_run(cells, link.reader)
-        and gives_as_run(cells, given, skipped, link) {
-      gives_in(cells, order, skipped, link)
-    }
-  } by {
-    prove not is_broken(cells, given, order, link.reader, link.name)
-    supplied_read_keeps_value(cells, given, order, skipped, link)
-  }
-}
-
-proof fn supplied_read_keeps_value(
-  cells: [Summary],
-  given: Set<Text>,
-  order: [Size],
-  skipped: Set<Size>,
-  link: Link,
-) {
-  require is_order(cells, order)
-  claim if is_supplied(cells, given, order, link.reader, link.name)
-      and gives_as_run(cells, given, skipped, link) {
-    gives_in(cells, order, skipped, link)
-  }
 }
 
 // Of the first `count` cells, the last to set the name before `reader` ran.

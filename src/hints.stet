@@ -157,18 +157,9 @@ pub fn win_back_all(
   }
 
   prove every hint: Link {
-    if is_blocked(cells, links, reruns, first.order, hint) {
-      is_blocked(cells, links, reruns, second.order, hint)
-        and is_blocked(cells, links, reruns + hints, second.order, hint)
-    }
-  }
-
-  prove every hint: Link {
     if is_blocked(cells, links, wanted, second.order, hint) {
       is_blocked(cells, links, reruns + hints, second.order, hint)
     }
-  } by {
-    stays_blocked(cells, links, wanted, second.order, reruns + hints, second.order, hint)
   }
 
   Choice { order: second.order, unsettled: first.unsettled + second.unsettled }

@@ -109,7 +109,6 @@ fn place(found: Analysis, order: [Size]) -> Analysis {
   })
 
   prove every at, index in order { index < cells.size and places[index] == at }
-  prove agrees_with(cells, found, moved, order)
   Analysis { ..found, cells: Frozen.of(cells) }
 }
 

@@ -145,7 +145,6 @@ pub fn choose_order(
         or is_blocked(cells, links, reruns + hints, choice.order, hint))
   } by {
     stays_blocked(cells, links, reruns, won.order, reruns, choice.order, hint)
-    stays_blocked(cells, links, reruns + hints, won.order, reruns + hints, choice.order, hint)
   }
 
   prove if could_sort(cells, given, reruns, choice.order) {

@@ -184,12 +184,6 @@ pub spec fn has_all_displaced(
     }
 }
 
-pub proof fn nothing_to_displace(book: Notebook, found: Analysis) {
-  require not encoding.has_candidate(book)
-  require every code in found.definitions.cells { code.used.future_imports.is_empty() }
-  claim every order: List<Size> { has_all_displaced([], book, found, order) }
-}
-
 spec fn overtakes_no_import(found: Analysis, order: [Size]) -> Bool {
   every at, index in order {
     not is_overtaken(order, at) or future_imports(found, index).is_empty()

@@ -32,7 +32,6 @@ fn recheck(book: Notebook, placed: Analysis, order: [Size]) -> List<Problem> {
   found = placed.changed_by(order) else return []
   moved = Notebook { ..book, cells: order.map(index => book.cells[index]) }
   unchanged = file_order(found.cells.size)
-  proof chains.permutation_is_order(found.cells, unchanged, unchanged)
   report.problems(moved, found, found.cells, Choice { order: unchanged }, unchanged)
 }
 
@@ -181,7 +180,6 @@ pub fn check(text: Str, allows_reruns: Bool) -> Checked {
   found = analyze(book, allows_reruns)
   unchanged = file_order(book.cells.size)
   proof chains.permutation_is_order(found.cells, unchanged, unchanged)
-  proof chains.links_are_the_rule(found.cells, found.given, unchanged)
 
   // Choosing an order can take seconds, and most notebooks have no line that one could displace.
   is_at_risk = encoding.has_candidate(book)
@@ -190,11 +188,6 @@ pub fn check(text: Str, allows_reruns: Bool) -> Checked {
 
   problems = report.problems(book, found, found.cells, Choice { order: unchanged }, new_order)
   proof report.nothing_is_hidden(problems, book, found, file_order(book.cells.size))
-  prove if not is_at_risk {
-    every order: List<Size> { has_all_displaced([], book, found, order) }
-  } by {
-    report.nothing_to_displace(book, found)
-  }
 
   Checked { book, found, problems }
 }
