@@ -1,7 +1,8 @@
 # Notes
 
 ## Open questions about the spec
-None.
+- **Should `del f` read the names in the function `f`?** It does, as any read of `f` does, and links stay
+  as they were. So `del df, f` is now reported if `f` uses `df`, though Python runs it.
 
 ## Rules that must always hold
 1. When I run the result from the top, each variable comes from the cell that the counters say it

@@ -198,7 +198,8 @@ on one of these.** Their cells can end up in the wrong order, with nothing repor
 A name in a type counts as read, even after `from __future__ import annotations`.
 
 `class Circle(Shape)` reads the names in `Shape`'s methods, though Python runs none of them there. So if
-one of them uses `Circle`, that's reported as missing, which is a false alarm.
+one of them uses `Circle`, that's reported as missing, which is a false alarm. In the same way, `del f`
+reads the names in `f`, so deleting one of those before `f` is reported.
 
 ## How sure it is
 The proofs start from two things that are only tested: what one marker line says, and what a piece of

@@ -807,6 +807,14 @@ test "a read of a deleted name is reported" with scenarios {
   })
 }
 
+test "deleting a function reads its names, even one that's just been deleted" with scenarios {
+  defines = "# %% [1]\na = 1\ndef f(): a\n"
+  with_tool(() => {
+    expect_order([defines, "# %% [2]\ndel f, a\n"], [0, 1])
+    expect_problems(defines + "# %% [2]\ndel a, f\n", ["line 4: cell [2] reads `a`, {no_value}"])
+  })
+}
+
 test "a builtin is back once its name is deleted, but a name from the header isn't" with scenarios {
   with_tool(() => {
     expect_order(["# %% [1]\nmax = 1; del max; max\n", "# %% [2]\nmax\n"], [0, 1])
