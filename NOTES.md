@@ -1,9 +1,5 @@
 # Notes
 
-## Open questions about the spec
-- **Should `del f` read the names in the function `f`?** It does, as any read of `f` does, and links stay
-  as they were. So `del df, f` is now reported if `f` uses `df`, though Python runs it.
-
 ## Rules that must always hold
 1. When I run the result from the top, each variable comes from the cell that the counters say it
    came from, whichever way my branches and loops go. That counts the calls that change a variable,
@@ -14,86 +10,85 @@
    order also has each rerun cell above its read.
 4. My prose stays directly above the code that it explains.
 5. I'm told of every variable that has no definition, and of every read that's moved above all of
-   its definitions. With `--reruns`, a missing read goes unreported only if its definition is above it.
-   A cell that can't leave a value in a name never hides a missing read.
+   its definitions. Only with `--reruns` does a read have a rerun cell, and it then goes unreported
+   only if that cell is above it. A cell that can't leave a value in a name never hides a missing read.
 6. A statement of a kind that the tool can't follow is refused, however deep it lies, and my file is
    left as it was.
 7. A mistyped marker, of the form that the README gives, never passes as a comment.
-8. Without `--reruns`, no read has a rerun cell, so none of the rules for those changes an answer.
-9. If a run exits with 0, `--check` with the same options passes its result.
+8. If a run exits with 0, `--check` with the same options passes its result.
 
 ## Other rules
-- Assigning to an item or an attribute, as in `table["a"] = 1`, reads `table` and makes a new
-  version of it. So does `table.at(0).b = 1`, or `table(0).b = 1`, since the first name is taken.
-  But `filter(0).b = 1` sets nothing, even if the notebook has defined or imported its own `filter`.
-- Parentheses make no difference to a call that changes its object, so `(rows).append(1)` sets `rows`.
-  It sets nothing if the object has an operator or doesn't begin with a variable, as in
-  `(a or b).append(1)` or `[a].pop()`.
-- `f = table["a"] = lambda: k` reads `k` where it's written, and also wherever `f` is read.
-- A variable holds its lambda until it's given another value. `f.name = "a"` reads `f`, and so the
-  lambda's names, and leaves the lambda there. A lambda that's never read reads only its defaults.
-- `add = lambda x: rows.append(x)` doesn't change `rows`, though a `def` would.
+
+### What code reads and sets
+- A change to an object reads and sets its first name, whatever parentheses, items and calls follow,
+  as in `(rows).append(1)` or `table(0).b = 1`. A `for` or a `with` can make one, as `=` does. But
+  `(a or b).append(1)` and `[a].pop()` set nothing, and nor does `filter(0).b = 1`, even if the notebook
+  has its own `filter`.
 - `import a.b` sets `a.b` as well as `a`, so a cell that uses `a.b` is linked to it, whatever else has
-  imported `a` since. `a.b` is never reported as missing, since it may be an attribute.
-- A `for` or a `with` may assign to an item or an attribute, as `=` does.
+  imported `a` since.
 - `break`, `continue` and `raise` don't change what's surely set, so `if a: b = 1` with `else: raise`
   only may set `b`. With `except*`, an earlier clause may have run before a later one.
-- A variable may hold a function that a loop's earlier pass gave it. It may hold any that it's given
-  anywhere in a `try` that stopped, or in a loop that has a `break` or a `continue` in it.
-- A `try` that's stopped may leave any value that it gave a name on the way, and a `break` or a
-  `continue` may leave one that a `finally` would delete. A cell that changes a variable leaves it a value.
-- A name that the header can't leave a value in is reported where a cell reads it, but has no rerun
-  cell. A builtin is back once its name is deleted, so that's not reported.
+- A `try` that's stopped may leave any value or function that it gave a name on the way. A `break` or a
+  `continue` may leave any function that its loop gave a name, or a value that a `finally` would delete.
+  A variable may also hold a function from a loop's earlier pass.
+- A variable holds its function until it's given another value, so `f.name = "a"` reads the function's
+  names and leaves it there. `f = table["a"] = lambda: k` reads `k` where it's written, and also wherever
+  `f` is read.
 - A function's outside names include those of every function, lambda and class inside it.
-- A class's methods include the lambdas that its body stores and the methods of classes inside it, but
-  not those that it inherits. If its body reads one of them, that reads the method's names, except in
-  `@size.setter` or `__radd__ = __add__`, which call nothing.
-- Reading a class reads the names in its methods, even where it's only a base, as in `class B(A)`.
+- A class's methods include the lambdas that its body stores and the methods of classes inside it. If
+  its body reads one of them, that reads the method's names, except in `@size.setter` or
+  `__radd__ = __add__`, which call nothing.
 - Until a class's body has surely bound a name, a read of it there may get the notebook's variable, and
   is linked. Its comprehensions and lambdas never see the class's names, as in Python. If the body
   changes a variable of the notebook's, the cell may set it.
+
+### Missing reads
+- A dotted name such as `a.b` is never missing, since it may be an attribute. Nor is a builtin, even
+  once its name is deleted.
+- A name that the header sets needs no cell to define it. If the header can't leave a value in it, a
+  cell's read is reported, but has no rerun cell. Code that changes a variable leaves it a value.
+- If only cells that ran later define a variable, no cell moves on account of the missing read, unless
+  `--reruns` gives it a rerun cell.
+- A never-run cell's read is missing only if nothing above it in the result may leave it a value.
+- If there's nothing else to report, I'm told what `--check` would find in the result, as when a function
+  is moved above a cell that only may set that name itself before it calls it.
+
+### The order
+- A builtin or a name from the header is the first thing that a read depends on. So a later cell's
+  `max = 9` goes below a read of `max`, even one that follows `if a: max = 1`. That's reported if it
+  leaves the read above all of its definitions, since the later cell may just have been run again.
+- Of two cells with the same counter, the upper one is taken to have run first, and stays the upper
+  one. That guess is reported.
+- A rerun cell goes above its read, unless no order can do that while it honors the links, keeps cells
+  with one counter in order, and keeps the other rerun cells that were put above theirs. On the same
+  terms, and at the cost of no rerun cell or other such definition, a read with no link keeps the
+  nearest definition above it.
+- The search for those orders is cut off after a fixed amount of work, a few seconds at most. Then I'm
+  told of each definition or rerun cell that it gave up on, with exit code 1.
+- A notebook that honors its links is rearranged only if that adds to the rerun cells that are above
+  their reads.
+- Few cells move, but not always the fewest possible. Of the orders that are tried and drag as many,
+  the one that's nearest to the counters' order is taken.
+- A cell that never ran has no links, but it's kept from overwriting a value that another cell needs.
+  That counts what its calls would have changed in the input, or in an order that was tried. If ten
+  orders in a row are spoiled by such calls, they all go below the cells that ran.
+
+### With `--reruns`
+- A read follows its rerun cell's function even if that cell can't go above it. If the reading cell
+  changes the variable or may leave it as it was, so do the cells that get the variable from that one.
+- If a call shows that a second cell changes the name, the read loses its rerun cell and is reported,
+  though it still follows the function. That's so if `add(1)` and `add(2)` each append to `rows`, or a
+  method of `A` has `A.count += 1`. If the call never ran, and changes the name only in the result, the
+  rerun cell still goes above the read.
+- The header's own read of a builtin still gets the builtin, and doesn't keep a cell's import from
+  replacing it. That cell's own read of it, above its import, is reported as missing.
+
+### The file
 - `return` outside a function, `break` or `continue` outside a loop, a clause that's out of place, and
   type parameters, as in `def f[T]()`, are refused. So are more than 99 levels of indentation, and tabs
   and spaces that are mixed in a way that Python refuses.
 - A decorator with no `def` or `class` below it is refused only inside a block, or if it ends a cell
   and any cell begins with a `def` or a `class`.
-- If a variable is defined only by cells that ran later, as when one was run again, the read is
-  reported as missing, and no cell moves on its account, unless `--reruns` gives it a rerun cell.
-- A read that isn't missing has no rerun cell. That goes for a builtin, a name from the header, a
-  submodule such as `a.b`, and a name that the reading cell may have set by then.
-- If `add(1)` and `add(2)` each append to `rows`, and `rows = []` was run again, the first one's read
-  of `rows` has no rerun cell and is reported, though only one could be meant.
-- A rerun cell goes above its read unless no order can do that while it honors the links, keeps cells
-  with one counter in order, and keeps the other rerun cells that were put above theirs. A notebook
-  that honors its links is rearranged only if that adds to the rerun cells that are above their reads.
-- A read follows its rerun cell's function even if that cell can't go above it. If the reading cell
-  changes the variable or may leave it as it was, so do the cells that get the variable from that one.
-- If following those functions shows that a second cell changes the name, as when a method of `A` has
-  `A.count += 1`, the read loses its rerun cell and is reported. It still follows the function.
-- Python's builtins, and names that the text above the first marker defines, need no cell to define
-  them. A cell that read one before another cell replaced it is put above that cell. That's reported if
-  it leaves the read above all of its definitions, since the other cell may just have been run again.
-- With `--reruns`, the header's own read of a builtin still gets the builtin, and doesn't keep a cell's
-  import from replacing it. That cell's own read of it, above its import, is reported as missing.
-- A builtin or a name from the header counts as the first thing that a read depends on. So a later
-  cell's `max = 9` can't stay above `if a: max = 1` and a read of `max`.
-- Of two cells with the same counter, the upper one is taken to have run first, and stays the upper
-  one. That guess is reported.
-- Few cells move, but not always the fewest possible. Of the orders that are tried and drag as many,
-  the one that's nearest to the counters' order is taken.
-- A cell that never ran has no links, but it's kept from overwriting a value that another cell needs.
-  Its reads are reported only if nothing above it in the result may leave them a value.
-- A never-run call also stays clear of what it would have changed in the input, or in an order that was
-  tried. If ten orders in a row are spoiled by such calls, they all go below the cells that ran.
-- If a never-run call changes a name in the result, it's a second cell that may set it. The name's rerun
-  cell still goes above its read, but the read is reported.
-- If there's nothing else to report, I'm told what `--check` would find in the result, as when a function
-  is moved above a cell that only may set that name itself before it calls it.
-- If a read has no link but has a definition above it, the nearest one stays above it, unless no
-  order can do that while it honors the links, keeps cells with one counter in order, and keeps the
-  rerun cells and the other such definitions that were kept. The search for these orders is cut off
-  after a fixed amount of work, a few seconds at most. Then I'm told of each definition or rerun cell
-  that it gave up on, with exit code 1.
 - A marker with no counter, or a file with text but no markers, is refused. An empty file isn't.
 - A marker at the start of a line always begins a cell, even inside a multi-line string, which is then
   refused as unclosed. A mistyped one is refused there too, and in prose and in the header.
