@@ -1,7 +1,7 @@
 // Has the planner start from several orders, and keeps the proposal that drags the fewest cells.
 // Pulling one source up can change the turns of a variable, and so swap whole sections.
 import ./arrange { count_moves, longest_rise, places_in }
-import ./hints { kept_in }
+import ./wishes { kept_in }
 import ./links { Link, Summary, edge_of, file_order, find_writers, replay, run_order }
 import ./plan
 
@@ -23,10 +23,10 @@ fn find_suspects(cells: [Summary], links: [Link]) -> Set<Size> {
 }
 
 // Whether each cell's counter is a guide to where it belongs. It's not if the cell never ran, or
-// may have been run again: a hint needs it, or it ran later than every suspect.
-fn find_guides(cells: [Summary], hints: [Link], suspects: Set<Size>) -> List<Bool> {
+// may have been run again: a wish needs it, or it ran later than every suspect.
+fn find_guides(cells: [Summary], wishes: [Link], suspects: Set<Size>) -> List<Bool> {
   latest = suspects.filter_map(cell => cells[cell].counter).max()
-  sources = Set.of(hints.filter_map(hint => hint.source))
+  sources = Set.of(wishes.filter_map(wish => wish.source))
   List.filled_by(cells.size, cell => {
     cells[cell].counter is some(counter)
       and latest is some(last)
@@ -70,9 +70,9 @@ fn cost(order: [Size], ranks: [Size], is_guide: [Bool]) -> (Int, Int, Int) {
   )
 }
 
-// The never-run cells' reads that have no definition above them in the file, but get one in
-// `order`.
-pub fn find_gained(cells: [Summary], order: [Size]) -> List<Link> {
+// The gains: the never-run cells' reads that have no definition above them in the file, but get one
+// in `order`.
+pub fn find_gains(cells: [Summary], order: [Size]) -> List<Link> {
   if cells.all(cell => cell.counter is not none) { return [] }
 
   writers = find_writers(cells)
@@ -84,28 +84,28 @@ pub fn find_gained(cells: [Summary], order: [Size]) -> List<Link> {
   })
 }
 
-// Returns an order that honors the links, and keeps the hints that it readily can.
-pub fn choose_draft(cells: [Summary], links: [Link], hints: [Link]) -> List<Size> {
+// Returns an order that honors the links, and keeps the wishes that it readily can.
+pub fn choose_draft(cells: [Summary], links: [Link], wishes: [Link]) -> List<Size> {
   ranks = places_in(run_order(cells))
   suspects = find_suspects(cells, links)
-  is_guide = find_guides(cells, hints, suspects)
+  is_guide = find_guides(cells, wishes, suspects)
 
   // Any of three may be best: to put back every guide, just the suspects, or none.
   var starts =
     [Set.of(file_order(cells.size)), suspects, Set()].map(loose => put_back(ranks, is_guide, loose))
   starts.dedup()
 
-  var best = plan.propose(cells, links, hints.filter_map(edge_of))
+  var best = plan.propose(cells, links, wishes.filter_map(edge_of))
   var least = cost(best, ranks, is_guide)
 
   // No other start may cost a read the definition that the first proposal gives it.
-  wanted = find_gained(cells, best) + hints
-  edges = wanted.filter_map(edge_of)
+  with_gains = find_gains(cells, best) + wishes
+  edges = with_gains.filter_map(edge_of)
   for start in starts {
     if count_moves(start) > least.0 { continue }
     order = plan.propose_from(start, cells, links, edges) else continue
     price = cost(order, ranks, is_guide)
-    if price < least and kept_in(order, wanted).has_all(kept_in(best, wanted)) {
+    if price < least and kept_in(order, with_gains).has_all(kept_in(best, with_gains)) {
       best = order
       least = price
     }

@@ -7,8 +7,8 @@ import ./analysis { Analysis }
 import ./arrange { places_in }
 import ./chains { has_run, is_order }
 import ./definitions { Definitions }
-import ./drafts { find_gained }
-import ./hints { Choice }
+import ./drafts { find_gains }
+import ./wishes { Choice }
 import ./links { Link, Summary, file_order, find_links, find_lost, honors }
 import ./meaning { keeps_ties }
 import ./order { choose_order, is_favored, usual_search_limit }
@@ -145,9 +145,9 @@ pub fn settle(found: Analysis) -> Settled {
   proof chains.permutation_is_order(found.cells, unchanged, unchanged)
   proof chains.links_are_the_rule(found.cells, found.given, unchanged)
 
-  // `gained` has the definitions that the last order gave the calls, which the next should too.
+  // `gains` has the definitions that the last order gave the calls, which the next should too.
   reruns = found.reruns()
-  var plan = Plan { cells: found.cells, given: found.given }, gained = List<Link>()
+  var plan = Plan { cells: found.cells, given: found.given }, gains = List<Link>()
   for tries in 0..=max_tries {
     invariant has_counters_of(plan.cells, found.cells)
     invariant tries == 0 or (depends_on_order(found) and not found.is_good_order(unchanged))
@@ -157,7 +157,7 @@ pub fn settle(found: Analysis) -> Settled {
     if tries == max_tries { plan.put_calls_last(found.definitions) }
 
     // The limit is halved each time, so that all of the searches take at most twice as long as one.
-    choice = choose_order(plan.cells, plan.given, reruns, usual_search_limit >> tries, gained)
+    choice = choose_order(plan.cells, plan.given, reruns, usual_search_limit >> tries, gains)
     proof chains.permutation_is_order(found.cells, choice.order, unchanged)
     proof chains.links_are_the_rule(found.cells, found.given, choice.order)
     if tries == 0
@@ -173,7 +173,7 @@ pub fn settle(found: Analysis) -> Settled {
     if is_done { return Settled { plan, choice, placed } }
 
     plan.cells.edit_value(cells => allow_for(edit cells, placed.cells))
-    gained = find_gained(placed.cells, choice.order)
+    gains = find_gains(placed.cells, choice.order)
   }
 
   panic("a cell that's below all that ran can't break their links")

@@ -1,7 +1,7 @@
 // Decides the order of the cells. The planner only proposes one, and it's checked here.
 import ./arrange { count_moves, places_in }
 import ./drafts { choose_draft }
-import ./hints {
+import ./wishes as hints {
   Choice, blocked_is_outweighed, find_hints, is_blocked, kept_in, stays_blocked, win_back_all,
 }
 import ./links { Link, Summary, file_order, find_links, find_ties, honors, run_order }
@@ -46,7 +46,7 @@ pub spec fn is_favored(cells: [Summary], given: Set<Text>, reruns: [Link], choic
   keeps_reruns = every rerun in reruns {
     keeps(order, rerun)
       or is_ruled_out(cells, given, reruns, order, rerun)
-      or choice.unsettled.has(rerun)
+      or choice.given_up.has(rerun)
   }
 
   // A definition stays above a read with no link, unless those rules and the other such definitions
@@ -55,7 +55,7 @@ pub spec fn is_favored(cells: [Summary], given: Set<Text>, reruns: [Link], choic
     if is_hint(cells, given, hint) {
       keeps(order, hint)
         or is_outweighed(cells, given, reruns, order, hint)
-        or choice.unsettled.has(hint)
+        or choice.given_up.has(hint)
     }
   }
 
@@ -69,28 +69,28 @@ pub spec fn is_favored(cells: [Summary], given: Set<Text>, reruns: [Link], choic
 }
 
 // Returns the cells by their counters, if that's as right as `order` and drags no more of them.
-fn prefer_sorted(cells: [Summary], hints: [Link], order: [Size]) -> List<Size> {
-  claim result == order or every hint in hints { not keeps(order, hint) }
+fn prefer_sorted(cells: [Summary], wishes: [Link], order: [Size]) -> List<Size> {
+  claim result == order or every wish in wishes { not keeps(order, wish) }
   claim if (every cell in cells { cell.counter is not none })
-      and (every hint in hints { not keeps(result, hint) }) {
+      and (every wish in wishes { not keeps(result, wish) }) {
     result == run_order(cells) or count_moves(result) < count_moves(run_order(cells))
   }
 
   sorted = run_order(cells)
   is_as_good = cells.all(cell => cell.counter is not none)
     and count_moves(sorted) <= count_moves(order)
-    and kept_in(order, hints).is_empty()
+    and kept_in(order, wishes).is_empty()
   if is_as_good { sorted } else { copy order }
 }
 
 // `reruns` has the reads that have a rerun cell, each with that as its source. The sources of
-// the `wishes` go above their readers too, where that's easy.
+// the `gains` go above their readers too, where that's easy.
 pub fn choose_order(
   cells: [Summary],
   given: Set<Text>,
   reruns: [Link],
   search_limit: Int,
-  wishes: [Link] = [],
+  gains: [Link] = [],
 ) -> Choice {
   proved require every rerun in reruns { rerun.reader < cells.size }
   claim is_permutation(result.order, file_order(cells.size))
@@ -120,8 +120,8 @@ pub fn choose_order(
   }
 
   hints = find_hints(cells, links)
-  wanted = reruns + copy hints
-  proposed = choose_draft(cells, links, copy wanted + wishes)
+  wishes = reruns + copy hints
+  proposed = choose_draft(cells, links, copy wishes + gains)
 
   // A rerun cell that can't go above its read is no reason to move anything.
   draft = if is_honored and not keeps_more(proposed, unchanged, reruns) {
@@ -131,33 +131,33 @@ pub fn choose_order(
   }
 
   won = win_back_all(cells, links, reruns, hints, draft, search_limit)
-  choice = Choice { order: prefer_sorted(cells, wanted, won.order), unsettled: copy won.unsettled }
+  choice = Choice { order: prefer_sorted(cells, wishes, won.order), given_up: copy won.given_up }
   if not has_each_once(choice.order, cells.size)
       or not honors(cells, choice.order, links)
       or not follows_ties(cells, choice.order) {
     panic("the planner proposed a wrong order")
   }
 
-  prove every hint: Link {
-    (not is_blocked(cells, links, reruns, won.order, hint)
-        or is_blocked(cells, links, reruns, choice.order, hint))
-      and (not is_blocked(cells, links, reruns + hints, won.order, hint)
-        or is_blocked(cells, links, reruns + hints, choice.order, hint))
+  prove every wish: Link {
+    (not is_blocked(cells, links, reruns, won.order, wish)
+        or is_blocked(cells, links, reruns, choice.order, wish))
+      and (not is_blocked(cells, links, reruns + hints, won.order, wish)
+        or is_blocked(cells, links, reruns + hints, choice.order, wish))
   } by {
-    stays_blocked(cells, links, reruns, won.order, reruns, choice.order, hint)
+    stays_blocked(cells, links, reruns, won.order, reruns, choice.order, wish)
   }
 
   prove if could_sort(cells, given, reruns, choice.order) {
-    every hint in wanted { not keeps(choice.order, hint) }
+    every wish in wishes { not keeps(choice.order, wish) }
   }
 
-  prove every hint: Link {
-    (not is_blocked(cells, links, reruns, choice.order, hint)
-        or is_ruled_out(cells, given, reruns, choice.order, hint))
-      and (not is_blocked(cells, links, reruns + hints, choice.order, hint)
-        or is_outweighed(cells, given, reruns, choice.order, hint))
+  prove every wish: Link {
+    (not is_blocked(cells, links, reruns, choice.order, wish)
+        or is_ruled_out(cells, given, reruns, choice.order, wish))
+      and (not is_blocked(cells, links, reruns + hints, choice.order, wish)
+        or is_outweighed(cells, given, reruns, choice.order, wish))
   } by {
-    blocked_is_outweighed(cells, given, links, reruns, hints, choice.order, hint)
+    blocked_is_outweighed(cells, given, links, reruns, hints, choice.order, wish)
   }
 
   choice

@@ -8,7 +8,7 @@ expect not has_each_once([0, 1], 3) and not has_each_once([0, 1, 1], 3)
 fn chosen(cells: [Summary], allows_reruns: Bool = false) -> List<Size> {
   reruns: List<Link> = if allows_reruns { find_reruns(cells, Set()) } else { [] }
   choice = choose_order(cells, Set(), reruns, usual_search_limit)
-  expect choice.unsettled.is_empty()
+  expect choice.given_up.is_empty()
   choice.order
 }
 

@@ -75,10 +75,10 @@ fn Cycles.new(count: Size, edges: [Edge]) -> Cycles {
 
 fn Cycles.has(self, edge: Edge) -> Bool { @components[edge.above] == @components[edge.below] }
 
-// Follows all of the edges, and those hints that don't close a cycle.
-fn arrange_with_hints(start: [Size], edges: [Edge], hints: [Edge]) -> List<Size> {
-  cycles = Cycles(start.size, edges + hints)
-  arrange_near(start, edges + hints.filter(hint => not cycles.has(hint)))
+// Follows all of the edges, and those wishes that don't close a cycle.
+fn arrange_with_wishes(start: [Size], edges: [Edge], wishes: [Edge]) -> List<Size> {
+  cycles = Cycles(start.size, edges + wishes)
+  arrange_near(start, edges + wishes.filter(wish => not cycles.has(wish)))
 }
 
 // The edges that hold whatever the turns: a source is above its readers, and cells with the same
@@ -87,12 +87,12 @@ pub fn fixed_edges(cells: [Summary], links: [Link]) -> List<Edge> {
   links.filter_map(edge_of) + find_ties(cells)
 }
 
-// Returns an order near `start`, whose turns begin as `draft` has them. It follows the `hints` too,
-// where the turns that were chosen allow it. Returns none if that takes too many passes.
+// Returns an order near `start`, whose turns begin as `draft` has them. It follows the `wishes`
+// too, where the turns that were chosen allow it. Returns none if that takes too many passes.
 fn mend(
   cells: [Summary],
   links: [Link],
-  hints: [Edge],
+  wishes: [Edge],
   start: [Size],
   draft: [Size],
   max_passes: Int,
@@ -106,7 +106,7 @@ fn mend(
   for _ in 0..max_passes {
     edges = copy fixed + handovers(variables)
     cycles = Cycles(cells.size, edges)
-    if not edges.any(edge => cycles.has(edge)) { return arrange_with_hints(start, edges, hints) }
+    if not edges.any(edge => cycles.has(edge)) { return arrange_with_wishes(start, edges, wishes) }
 
     for edit variable in variables { variable.restore_run_order(cycles, ranks) }
   }
@@ -116,17 +116,17 @@ fn mend(
 
 // Starts from the file's order, and has the turns begin as they are once sources are above their
 // readers.
-pub fn propose(cells: [Summary], links: [Link], hints: [Edge]) -> List<Size> {
+pub fn propose(cells: [Summary], links: [Link], wishes: [Edge]) -> List<Size> {
   start = file_order(cells.size)
-  draft = arrange_with_hints(start, fixed_edges(cells, links), hints)
-  mend(cells, links, hints, start, draft, Int.max_value()) else panic("the passes end")
+  draft = arrange_with_wishes(start, fixed_edges(cells, links), wishes)
+  mend(cells, links, wishes, start, draft, Int.max_value()) else panic("the passes end")
 }
 
-// Starts from another order, and has the turns begin as they are once it follows the hints. It's
+// Starts from another order, and has the turns begin as they are once it follows the wishes. It's
 // only an alternative, so in a huge notebook it gives up after a few passes.
-pub fn propose_from(start: [Size], cells: [Summary], links: [Link], hints: [Edge]) -> List<Size>? {
-  draft = arrange_with_hints(start, [], hints)
-  mend(cells, links, hints, draft, draft, 4 + 200_000 / (cells.size + 1))
+pub fn propose_from(start: [Size], cells: [Summary], links: [Link], wishes: [Edge]) -> List<Size>? {
+  draft = arrange_with_wishes(start, [], wishes)
+  mend(cells, links, wishes, draft, draft, 4 + 200_000 / (cells.size + 1))
 }
 
 // Takes an order that honors the links and follows `kept`, and returns another that does, with the

@@ -1,4 +1,4 @@
-import ./hints { find_hints }
+import ./wishes { find_hints }
 import ./links { find_links, honors }
 import ./samples { Sample, cell }
 

@@ -3,7 +3,7 @@ import ./analysis { Analysis }
 import ./chains { is_broken, is_order }
 import ./deleted { find_deleted, finds_no_value, is_deleted }
 import ./encoding { find_moved_comment }
-import ./hints { Choice }
+import ./wishes { Choice }
 import ./links { Link, Summary, find_broken, find_lost, find_missing, find_writers }
 import ./meaning { gets, happens, holder, is_lost, is_undefined, keeps, may_fill, place, sets }
 import ./notebook { Cell, Notebook }
@@ -132,9 +132,9 @@ pub spec fn has_all_lost(
 }
 
 // Whether each definition that the search gave up on is reported.
-pub spec fn has_all_unsettled(problems: [Problem], book: Notebook, choice: Choice) -> Bool {
-  every hint in choice.unsettled {
-    book.cells.get(hint.reader) is some(cell) and mentions(problems, cell.line, "had", hint.name)
+pub spec fn has_all_given_up(problems: [Problem], book: Notebook, choice: Choice) -> Bool {
+  every wish in choice.given_up {
+    book.cells.get(wish.reader) is some(cell) and mentions(problems, cell.line, "had", wish.name)
   }
 }
 
@@ -395,16 +395,16 @@ fn repeated_counters(book: Notebook) -> List<Problem> {
   repeats
 }
 
-fn unsettled_hints(book: Notebook, choice: Choice) -> List<Problem> {
-  claim has_all_unsettled(result, book, choice)
-  claim result.size == choice.unsettled.size
+fn given_up_wishes(book: Notebook, choice: Choice) -> List<Problem> {
+  claim has_all_given_up(result, book, choice)
+  claim result.size == choice.given_up.size
 
-  choice.unsettled.map(hint => {
-    reader = book.cells[hint.reader]
-    source = book.cells[hint.source else panic("a hint has a source")]
+  choice.given_up.map(wish => {
+    reader = book.cells[wish.reader]
+    source = book.cells[wish.source else panic("a wish has a source")]
     rest = " from {label_with_line(source)}, "
       + "and the search for an order that keeps that above it took too long"
-    problem_with(reader.line, label(reader), "had", hint.name, rest)
+    problem_with(reader.line, label(reader), "had", wish.name, rest)
   })
 }
 
@@ -467,12 +467,12 @@ pub fn problems(
   claim has_all_missing(result, book, found, choice.order)
   claim has_all_broken(result, book, found, choice.order)
   claim has_all_lost(result, book, before, choice.order)
-  claim has_all_unsettled(result, book, choice)
+  claim has_all_given_up(result, book, choice)
   claim has_all_displaced(result, book, found, new_order)
 
   // There's no false alarm.
   claim if is_flawless(book, found, before, choice.order)
-      and choice.unsettled.is_empty()
+      and choice.given_up.is_empty()
       and displaces_nothing(book, found, new_order) {
     result.is_empty()
   }
@@ -484,7 +484,7 @@ pub fn problems(
       + missing_definitions(book, found, choice.order, missing)
       + deleted_names(book, found, choice.order)
       + lost_definitions(book, found, before, choice.order, missing)
-      + unsettled_hints(book, choice)
+      + given_up_wishes(book, choice)
       + overtaken_imports(book, found, new_order)
       + moved_comment(book, new_order)
   ).sorted_by(problem => problem.line)
@@ -492,7 +492,7 @@ pub fn problems(
   proof keeps_mentions(missing_definitions(book, found, choice.order, missing), by_line)
   proof keeps_mentions(deleted_names(book, found, choice.order), by_line)
   proof keeps_mentions(lost_definitions(book, found, before, choice.order, missing), by_line)
-  proof keeps_mentions(unsettled_hints(book, choice), by_line)
+  proof keeps_mentions(given_up_wishes(book, choice), by_line)
   by_line
 }
 

@@ -2,7 +2,7 @@
 import ./analysis { Analysis, analyze }
 import ./chains { is_order, keeps_values }
 import ./encoding
-import ./hints { Choice }
+import ./wishes { Choice }
 import ./links { file_order }
 import ./meaning { keeps_ties }
 import ./never_run { Plan, Settled, is_placed, settle }
@@ -10,7 +10,7 @@ import ./notebook { Notebook, is_passage }
 import ./order { is_favored }
 import ./report {
   Problem, displaces_nothing, has_all_broken, has_all_displaced, has_all_lost, has_all_missing,
-  has_all_unsettled, hides_nothing, is_flawless,
+  has_all_given_up, hides_nothing, is_flawless,
 }
 
 pub data Straightened {
@@ -86,7 +86,7 @@ pub fn straighten(text: Str, allows_reruns: Bool) -> Straightened {
   // Each read with no definition is reported, and so is each one that the search gave up on.
   claim if succeeds {
     has_all_missing(result.problems, result.book, result.placed, result.choice.order)
-      and has_all_unsettled(result.problems, result.book, result.choice)
+      and has_all_given_up(result.problems, result.book, result.choice)
   }
 
   // Such a read is only let off if its definition is above it.
@@ -108,7 +108,7 @@ pub fn straighten(text: Str, allows_reruns: Bool) -> Straightened {
   claim if succeeds
       and is_flawless(result.book, result.placed, result.found.cells, result.choice.order) {
     result.problems.is_empty()
-      or not result.choice.unsettled.is_empty()
+      or not result.choice.given_up.is_empty()
       or result.placed.changed_by(result.choice.order) is not none
       or (result.choice.order != file_order(result.book.cells.size)
         and not displaces_nothing(result.book, result.found, result.choice.order))
