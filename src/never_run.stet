@@ -6,12 +6,11 @@
 import ./analysis { Analysis }
 import ./arrange { places_in }
 import ./chains { has_run, is_order }
+import ./choice { Choice, choose_order, is_favored, usual_search_limit }
 import ./definitions { Definitions }
 import ./drafts { find_gains }
-import ./wishes { Choice }
 import ./links { Link, Summary, file_order, find_links, find_lost, honors }
 import ./meaning { keeps_ties }
-import ./order { choose_order, is_favored, usual_search_limit }
 
 // What an order is chosen for: the cells' summaries, and the names that exist before any runs.
 pub data Plan { cells: Frozen<List<Summary>>, given: Set<Text> }

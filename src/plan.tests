@@ -1,6 +1,6 @@
-import ./wishes { find_hints }
 import ./links { find_links, honors }
 import ./samples { Sample, cell }
+import ./wishes { find_hints }
 
 fn planned(cells: [Summary], given: Set<Text> = Set()) -> List<Size> {
   links = find_links(cells, given)

@@ -1,9 +1,9 @@
 // Words what the user is told. Its line numbers are those of the input.
 import ./analysis { Analysis }
 import ./chains { is_broken, is_order }
+import ./choice { Choice }
 import ./deleted { find_deleted, finds_no_value, is_deleted }
 import ./encoding { find_moved_comment }
-import ./wishes { Choice }
 import ./links { Link, Summary, find_broken, find_lost, find_missing, find_writers }
 import ./meaning { gets, happens, holder, is_lost, is_undefined, keeps, may_fill, place, sets }
 import ./notebook { Cell, Notebook }

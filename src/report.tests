@@ -1,6 +1,6 @@
 import ./analysis { analyze }
+import ./choice { choose_order }
 import ./notebook
-import ./order { choose_order }
 
 test "a definition that's dropped because the search gave up is reported" {
   book = notebook.parse("# %% [1]\na = 1\n# %% [3]\na = b = 2\n# %% [2]\na, b\n")

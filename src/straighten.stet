@@ -1,16 +1,15 @@
 // Takes a notebook from its text to the result, and claims the rules for the whole way.
 import ./analysis { Analysis, analyze }
 import ./chains { is_order, keeps_values }
+import ./choice { Choice, is_favored }
 import ./encoding
-import ./wishes { Choice }
 import ./links { file_order }
 import ./meaning { keeps_ties }
 import ./never_run { Plan, Settled, is_placed, settle }
 import ./notebook { Notebook, is_passage }
-import ./order { is_favored }
 import ./report {
-  Problem, displaces_nothing, has_all_broken, has_all_displaced, has_all_lost, has_all_missing,
-  has_all_given_up, hides_nothing, is_flawless,
+  Problem, displaces_nothing, has_all_broken, has_all_displaced, has_all_given_up, has_all_lost,
+  has_all_missing, hides_nothing, is_flawless,
 }
 
 pub data Straightened {

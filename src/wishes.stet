@@ -6,15 +6,13 @@
 // - A gain is a never-run cell's read with a definition that only a new order put above it. The
 //   drafts try to keep those, but they aren't won back.
 import ./arrange { Edge, places_in }
+import ./choice { Choice }
 import ./links { Link, Summary, edge_of, find_nearest }
 import ./meaning {
   follows, is_allowed, is_hint, is_outweighed, is_required, is_ruled_out, keeps, keeps_ties,
 }
 import ./plan
 import ./search { find_order }
-
-// `given_up` has the wishes on which the search gave up.
-pub data Choice { order: List<Size>, given_up: List<Link> = [] }
 
 pub fn find_hints(cells: [Summary], links: [Link]) -> List<Link> {
   claim every given: Set<Text> {

@@ -1,13 +1,16 @@
-// Decides the order of the cells. The planner only proposes one, and it's checked here.
+// Chooses an order for one set of summaries. The planner only proposes one, and it's checked here.
 import ./arrange { count_moves, places_in }
 import ./drafts { choose_draft }
-import ./wishes as hints {
-  Choice, blocked_is_outweighed, find_hints, is_blocked, kept_in, stays_blocked, win_back_all,
-}
 import ./links { Link, Summary, file_order, find_links, find_ties, honors, run_order }
 import ./meaning {
   happens, is_hint, is_outweighed, is_required, is_ruled_out, keeps, keeps_ties, place,
 }
+import ./wishes {
+  blocked_is_outweighed, find_hints, is_blocked, kept_in, stays_blocked, win_back_all,
+}
+
+// `given_up` has the wishes on which the search gave up.
+pub data Choice { order: List<Size>, given_up: List<Link> = [] }
 
 // This is about a second of searching, or a few in a huge notebook.
 pub const usual_search_limit = 20_000_000
