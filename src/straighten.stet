@@ -5,8 +5,9 @@ import ./choice { Choice, is_favored }
 import ./encoding
 import ./links { file_order }
 import ./meaning { keeps_ties }
-import ./never_run { Plan, Settled, is_placed, settle }
+import ./never_run { Basis, has_calls_from }
 import ./notebook { Notebook, is_passage }
+import ./order { Ordering, order_cells }
 import ./report {
   Problem, displaces_nothing, has_all_broken, has_all_displaced, has_all_given_up, has_all_lost,
   has_all_missing, hides_nothing, is_flawless,
@@ -14,41 +15,43 @@ import ./report {
 
 pub data Straightened {
   book: Notebook,
-  found: Analysis,
-  placed: Analysis,  // The same, but with what the never-run cells do in the new order.
-  plan: Plan,
+  before: Analysis,  // The input's.
+  after: Analysis,   // The same, but with what the never-run cells do in the new order.
+  basis: Basis,
   choice: Choice,
   output: Text,
   problems: List<Problem>,
 }
 
-pub data Checked { book: Notebook, found: Analysis, problems: List<Problem> }
+pub data Checked { book: Notebook, before: Analysis, problems: List<Problem> }
 
-// Returns what `--check` will find in the result, beyond what `placed` shows.
-fn recheck(book: Notebook, placed: Analysis, order: [Size]) -> List<Problem> {
-  claim if placed.changed_by(order) is none { result.is_empty() }
+// Returns what `--check` will find in the result, beyond what `after` shows.
+fn recheck(book: Notebook, after: Analysis, order: [Size]) -> List<Problem> {
+  claim if after.changed_by(order) is none { result.is_empty() }
 
-  found = placed.changed_by(order) else return []
+  changed = after.changed_by(order) else return []
   moved = Notebook { ..book, cells: order.map(index => book.cells[index]) }
-  unchanged = file_order(found.cells.size)
-  report.problems(moved, found, found.cells, Choice { order: unchanged }, unchanged)
+  unchanged = file_order(changed.cells.size)
+  report.problems(moved, changed, changed.cells, Choice { order: unchanged }, unchanged)
 }
 
 pub fn straighten(text: Str, allows_reruns: Bool) -> Straightened {
   // The cells are those of the text, and each is ordered by its own counter and code.
   claim if succeeds {
     result.book.is_split_from(text)
-      and result.found.describes(result.book)
-      and result.found.allows_reruns == allows_reruns
+      and result.before.describes(result.book)
+      and result.before.allows_reruns == allows_reruns
   }
 
   // What a never-run cell does is taken from the result.
-  claim if succeeds { is_placed(result.placed, result.found, result.choice.order) }
+  claim if succeeds {
+    has_calls_from(result.after, result.before, result.choice.order)
+  }
 
   // The output has each cell once, with its text unchanged, in an order that honors the links.
   claim if succeeds {
     is_permutation(result.choice.order, file_order(result.book.cells.size))
-      and result.placed.honors_links(result.choice.order)
+      and result.after.honors_links(result.choice.order)
       and result.output.bytes
         == result.book.header.bytes
           + result.book.laid_out(result.choice.order)
@@ -57,14 +60,14 @@ pub fn straighten(text: Str, allows_reruns: Bool) -> Straightened {
 
   // Whichever way the blocks go, a read that had a value gets it from the same cell.
   claim if succeeds {
-    keeps_values(result.placed.cells, result.found.given, result.choice.order)
+    keeps_values(result.after.cells, result.before.given, result.choice.order)
   }
 
   // Cells with the same counter keep their order, so the output says the same of when they ran.
-  claim if succeeds { keeps_ties(result.found.cells, result.choice.order) }
+  claim if succeeds { keeps_ties(result.before.cells, result.choice.order) }
 
   // A notebook that's already in a good order comes back byte for byte.
-  claim if succeeds and result.found.is_good_order(file_order(result.book.cells.size)) {
+  claim if succeeds and result.before.is_good_order(file_order(result.book.cells.size)) {
     result.output == text
   }
 
@@ -78,39 +81,39 @@ pub fn straighten(text: Str, allows_reruns: Bool) -> Straightened {
   // A rerun cell goes above its read if it can, a definition that was above a read with no link
   // stays there if it can, and the counters' order wins a tie.
   claim if succeeds {
-    result.plan.is_for(result.found)
-      and is_favored(result.plan.cells, result.plan.given, result.found.reruns(), result.choice)
+    result.basis.is_for(result.before)
+      and is_favored(result.basis.cells, result.basis.given, result.before.reruns(), result.choice)
   }
 
   // Each read with no definition is reported, and so is each one that the search gave up on.
   claim if succeeds {
-    has_all_missing(result.problems, result.book, result.placed, result.choice.order)
+    has_all_missing(result.problems, result.book, result.after, result.choice.order)
       and has_all_given_up(result.problems, result.book, result.choice)
   }
 
   // Such a read is only let off if its definition is above it.
   claim if succeeds {
-    hides_nothing(result.problems, result.book, result.placed, result.choice.order)
+    hides_nothing(result.problems, result.book, result.after, result.choice.order)
   }
 
   // No read is moved above all of its definitions without a word.
   claim if succeeds {
-    has_all_lost(result.problems, result.book, result.found.cells, result.choice.order)
+    has_all_lost(result.problems, result.book, result.before.cells, result.choice.order)
   }
 
   // Each line that's put where it may keep Python from starting is reported.
   claim if succeeds {
-    has_all_displaced(result.problems, result.book, result.found, result.choice.order)
+    has_all_displaced(result.problems, result.book, result.before, result.choice.order)
   }
 
   // There's no false alarm, and a notebook that isn't rearranged has no such line.
   claim if succeeds
-      and is_flawless(result.book, result.placed, result.found.cells, result.choice.order) {
+      and is_flawless(result.book, result.after, result.before.cells, result.choice.order) {
     result.problems.is_empty()
       or not result.choice.given_up.is_empty()
-      or result.placed.changed_by(result.choice.order) is not none
+      or result.after.changed_by(result.choice.order) is not none
       or (result.choice.order != file_order(result.book.cells.size)
-        and not displaces_nothing(result.book, result.found, result.choice.order))
+        and not displaces_nothing(result.book, result.before, result.choice.order))
   }
 
   // A notebook whose markers and code can be read is never refused.
@@ -119,9 +122,9 @@ pub fn straighten(text: Str, allows_reruns: Bool) -> Straightened {
   }
 
   book = notebook.parse(text)
-  found = analyze(book, allows_reruns)
-  Settled { plan, choice, placed } = settle(found)
-  proof chains.good_order_keeps_values(placed.cells, placed.given, choice.order)
+  before = analyze(book, allows_reruns)
+  Ordering { basis, choice, after } = order_cells(before)
+  proof chains.good_order_keeps_values(after.cells, after.given, choice.order)
 
   output = book.render(choice.order)
   prove if choice.order == file_order(book.cells.size) { output == text } by {
@@ -136,10 +139,10 @@ pub fn straighten(text: Str, allows_reruns: Bool) -> Straightened {
     }
   }
 
-  var problems = report.problems(book, placed, found.cells, choice, choice.order)
-  if problems.is_empty() { problems = recheck(book, placed, choice.order) }
-  proof report.nothing_is_hidden(problems, book, placed, choice.order)
-  Straightened { book, found, placed, plan, choice, output, problems }
+  var problems = report.problems(book, after, before.cells, choice, choice.order)
+  if problems.is_empty() { problems = recheck(book, after, choice.order) }
+  proof report.nothing_is_hidden(problems, book, after, choice.order)
+  Straightened { book, before, after, basis, choice, output, problems }
 }
 
 // Finds what's wrong with the notebook in the order that it has, and what straightening it would
@@ -147,27 +150,27 @@ pub fn straighten(text: Str, allows_reruns: Bool) -> Straightened {
 pub fn check(text: Str, allows_reruns: Bool) -> Checked {
   claim if succeeds {
     result.book.is_split_from(text)
-      and result.found.describes(result.book)
-      and result.found.allows_reruns == allows_reruns
+      and result.before.describes(result.book)
+      and result.before.allows_reruns == allows_reruns
   }
 
   claim if succeeds {
     order = file_order(result.book.cells.size)
-    has_all_missing(result.problems, result.book, result.found, order)
-      and hides_nothing(result.problems, result.book, result.found, order)
-      and has_all_broken(result.problems, result.book, result.found, order)
+    has_all_missing(result.problems, result.book, result.before, order)
+      and hides_nothing(result.problems, result.book, result.before, order)
+      and has_all_broken(result.problems, result.book, result.before, order)
       and (result.problems.is_empty()
-        or not is_flawless(result.book, result.found, result.found.cells, order))
+        or not is_flawless(result.book, result.before, result.before.cells, order))
   }
 
   // It reports what the new order would displace, which is nothing if no order could.
   claim if succeeds {
-    (every order: List<Size> { has_all_displaced([], result.book, result.found, order) })
+    (every order: List<Size> { has_all_displaced([], result.book, result.before, order) })
       or has_all_displaced(
         result.problems,
         result.book,
-        result.found,
-        settle(result.found).choice.order,
+        result.before,
+        order_cells(result.before).choice.order,
       )
   }
 
@@ -176,17 +179,17 @@ pub fn check(text: Str, allows_reruns: Bool) -> Checked {
   }
 
   book = notebook.parse(text)
-  found = analyze(book, allows_reruns)
+  before = analyze(book, allows_reruns)
   unchanged = file_order(book.cells.size)
-  proof chains.permutation_is_order(found.cells, unchanged, unchanged)
+  proof chains.permutation_is_order(before.cells, unchanged, unchanged)
 
   // Choosing an order can take seconds, and most notebooks have no line that one could displace.
   is_at_risk = encoding.has_candidate(book)
-    or found.definitions.cells.any(code => not code.used.future_imports.is_empty())
-  new_order = if is_at_risk { settle(found).choice.order } else { unchanged }
+    or before.definitions.cells.any(code => not code.used.future_imports.is_empty())
+  new_order = if is_at_risk { order_cells(before).choice.order } else { unchanged }
 
-  problems = report.problems(book, found, found.cells, Choice { order: unchanged }, new_order)
-  proof report.nothing_is_hidden(problems, book, found, file_order(book.cells.size))
+  problems = report.problems(book, before, before.cells, Choice { order: unchanged }, new_order)
+  proof report.nothing_is_hidden(problems, book, before, file_order(book.cells.size))
 
-  Checked { book, found, problems }
+  Checked { book, before, problems }
 }

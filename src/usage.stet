@@ -143,8 +143,8 @@ fn Script.assign(edit self, targets: [Token]) {
 fn Script.assign_one(edit self, target: [Token]) {
   if target is [:group(:round | :square, inner)] { return @assign(inner) }
 
-  is_place = target is [_] | [_, :symbol(".") | :group(_, _), ..]
-  name = if is_place { name_of(target[0]) } else { none }
+  is_assignable = target is [_] | [_, :symbol(".") | :group(_, _), ..]
+  name = if is_assignable { name_of(target[0]) } else { none }
   variable = name else fail Unsupported { message: "expected a variable to set" }
 
   if target.size == 1 { return @define(variable) }
