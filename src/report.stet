@@ -4,7 +4,7 @@ import ./chains { is_broken, is_order }
 import ./choice { Choice }
 import ./deleted { find_deleted, finds_no_value, is_deleted }
 import ./encoding { find_moved_comment }
-import ./links { Link, Summary, find_broken, find_lost, find_missing, find_writers }
+import ./links { Link, Summary, file_order, find_broken, find_lost, find_missing, find_writers }
 import ./meaning { gets, happens, holder, is_lost, is_undefined, keeps, may_fill, place, sets }
 import ./notebook { Cell, Notebook }
 
@@ -21,10 +21,13 @@ pub spec fn Problem.says(self, line: Int, words: Str, name: Str) -> Bool {
 }
 
 // Whether the read has no definition, not even a rerun cell that's above it in `order`.
-spec fn is_missing(found: Analysis, order: [Size], reader: Int, name: Str) -> Bool {
+spec fn is_missing(analysis: Analysis, order: [Size], reader: Int, name: Str) -> Bool {
   opaque
-  is_undefined(found.cells, found.given, order, reader, name) and not any rerun: Link {
-    found.has_rerun(rerun) and rerun.reader == reader and rerun.name == name and keeps(order, rerun)
+  is_undefined(analysis.cells, analysis.given, order, reader, name) and not any rerun: Link {
+    analysis.has_rerun(rerun)
+      and rerun.reader == reader
+      and rerun.name == name
+      and keeps(order, rerun)
   }
 }
 
@@ -32,13 +35,15 @@ spec fn is_missing(found: Analysis, order: [Size], reader: Int, name: Str) -> Bo
 spec fn has_all_undefined(
   problems: [Problem],
   book: Notebook,
-  found: Analysis,
+  analysis: Analysis,
   order: [Size],
 ) -> Bool {
-  (every name in found.missing_in_header { mentions(problems, 1, "reads", name) })
+  (every name in analysis.missing_in_header { mentions(problems, 1, "reads", name) })
     and every reader, cell in book.cells {
       every name: Text {
-        if is_missing(found, order, reader, name) { mentions(problems, cell.line, "reads", name) }
+        if is_missing(analysis, order, reader, name) {
+          mentions(problems, cell.line, "reads", name)
+        }
       }
     }
 }
@@ -47,11 +52,11 @@ spec fn has_all_undefined(
 spec fn has_all_deleted(
   problems: [Problem],
   book: Notebook,
-  found: Analysis,
+  analysis: Analysis,
   order: [Size],
 ) -> Bool {
   every reader: Size, name: Text {
-    if is_deleted(found, order, reader, name) {
+    if is_deleted(analysis, order, reader, name) {
       book.cells.get(reader) is some(cell) and mentions(problems, cell.line, "reads", name)
     }
   }
@@ -60,10 +65,11 @@ spec fn has_all_deleted(
 pub spec fn has_all_missing(
   problems: [Problem],
   book: Notebook,
-  found: Analysis,
+  analysis: Analysis,
   order: [Size],
 ) -> Bool {
-  has_all_undefined(problems, book, found, order) and has_all_deleted(problems, book, found, order)
+  has_all_undefined(problems, book, analysis, order)
+    and has_all_deleted(problems, book, analysis, order)
 }
 
 // Whether a read that the counters give no value goes unreported only if reruns are allowed, and
@@ -71,20 +77,20 @@ pub spec fn has_all_missing(
 pub spec fn hides_nothing(
   problems: [Problem],
   book: Notebook,
-  found: Analysis,
+  analysis: Analysis,
   order: [Size],
 ) -> Bool {
   opaque
   every reader, cell in book.cells {
     every name: Text {
-      if (is_undefined(found.cells, found.given, order, reader, name)
-            or finds_no_value(found, order, Size(reader), name))
+      if (is_undefined(analysis.cells, analysis.given, order, reader, name)
+            or finds_no_value(analysis, order, Size(reader), name))
           and not mentions(problems, cell.line, "reads", name) {
-        found.allows_reruns and any source: Size {
-          may_fill(found.cells, source, name)
+        analysis.allows_reruns and any source: Size {
+          may_fill(analysis.cells, source, name)
             and place(order, source) < place(order, Size(reader))
             and every other: Size {
-              not sets(found.cells, other, name) or other == source or other == reader
+              not sets(analysis.cells, other, name) or other == source or other == reader
             }
         }
       }
@@ -95,22 +101,22 @@ pub spec fn hides_nothing(
 pub proof fn nothing_is_hidden(
   problems: [Problem],
   book: Notebook,
-  found: Analysis,
+  analysis: Analysis,
   order: [Size],
 ) {
-  require is_order(found.cells, order), has_all_missing(problems, book, found, order)
-  claim hides_nothing(problems, book, found, order)
+  require is_order(analysis.cells, order), has_all_missing(problems, book, analysis, order)
+  claim hides_nothing(problems, book, analysis, order)
 }
 
 // Whether each read that `order` gets wrong is reported.
 pub spec fn has_all_broken(
   problems: [Problem],
   book: Notebook,
-  found: Analysis,
+  analysis: Analysis,
   order: [Size],
 ) -> Bool {
   every reader: Size, name: Text {
-    if is_broken(found.cells, found.given, order, reader, name) {
+    if is_broken(analysis.cells, analysis.given, order, reader, name) {
       book.cells.get(reader) is some(cell) and mentions(problems, cell.line, "read", name)
     }
   }
@@ -143,8 +149,8 @@ spec fn Problem.has_word(self, line: Int, word: Str) -> Bool {
   @line == line and @message.bytes.contains(word.bytes)
 }
 
-spec fn future_imports(found: Analysis, cell: Size) -> [Int] {
-  if found.definitions.cells.get(cell) is some(code) { code.used.future_imports } else { [] }
+spec fn future_imports(analysis: Analysis, cell: Size) -> [Int] {
+  if analysis.definitions.cells.get(cell) is some(code) { code.used.future_imports } else { [] }
 }
 
 // Whether the cell at `at` in `order` has one above it that was below it in the file.
@@ -156,11 +162,11 @@ spec fn is_overtaken(order: [Size], at: Int) -> Bool {
 spec fn has_all_imports(
   problems: [Problem],
   book: Notebook,
-  found: Analysis,
+  analysis: Analysis,
   order: [Size],
 ) -> Bool {
   every at, index in order {
-    every lines in future_imports(found, index) {
+    every lines in future_imports(analysis, index) {
       if is_overtaken(order, at) {
         book.cells.get(index) is some(cell)
           and any problem in problems { problem.has_word(cell.line + lines, "__future__") }
@@ -173,10 +179,10 @@ spec fn has_all_imports(
 pub spec fn has_all_displaced(
   problems: [Problem],
   book: Notebook,
-  found: Analysis,
+  analysis: Analysis,
   order: [Size],
 ) -> Bool {
-  has_all_imports(problems, book, found, order)
+  has_all_imports(problems, book, analysis, order)
     and if find_moved_comment(book, order) is some(line) {
       any problem in problems { problem.has_word(line, "encoding") }
     } else {
@@ -184,23 +190,23 @@ pub spec fn has_all_displaced(
     }
 }
 
-spec fn overtakes_no_import(found: Analysis, order: [Size]) -> Bool {
+spec fn overtakes_no_import(analysis: Analysis, order: [Size]) -> Bool {
   every at, index in order {
-    not is_overtaken(order, at) or future_imports(found, index).is_empty()
+    not is_overtaken(order, at) or future_imports(analysis, index).is_empty()
   }
 }
 
-pub spec fn displaces_nothing(book: Notebook, found: Analysis, order: [Size]) -> Bool {
-  overtakes_no_import(found, order) and find_moved_comment(book, order) is none
+pub spec fn displaces_nothing(book: Notebook, analysis: Analysis, order: [Size]) -> Bool {
+  overtakes_no_import(analysis, order) and find_moved_comment(book, order) is none
 }
 
-spec fn lacks_nothing(found: Analysis, order: [Size]) -> Bool {
-  found.missing_in_header.is_empty() and every reader: Size, name: Text {
-    not is_missing(found, order, reader, name) and not is_deleted(found, order, reader, name)
+spec fn lacks_nothing(analysis: Analysis, order: [Size]) -> Bool {
+  analysis.missing_in_header.is_empty() and every reader: Size, name: Text {
+    not is_missing(analysis, order, reader, name) and not is_deleted(analysis, order, reader, name)
   }
 }
 
-spec fn loses_nothing(before: [Summary], order: [Size]) -> Bool {
+pub spec fn loses_nothing(before: [Summary], order: [Size]) -> Bool {
   every link: Link { not is_lost(before, order, link) }
 }
 
@@ -210,11 +216,8 @@ spec fn has_distinct_counters(book: Notebook) -> Bool {
   }
 }
 
-pub spec fn is_flawless(book: Notebook, found: Analysis, before: [Summary], order: [Size]) -> Bool {
-  lacks_nothing(found, order)
-    and loses_nothing(before, order)
-    and found.is_good_order(order)
-    and has_distinct_counters(book)
+pub spec fn is_flawless(book: Notebook, analysis: Analysis, order: [Size]) -> Bool {
+  lacks_nothing(analysis, order) and analysis.is_good_order(order) and has_distinct_counters(book)
 }
 
 // Words a message such as "cell [3] reads `a`, but …".
@@ -255,73 +258,74 @@ fn describe_missing(book: Notebook, cells: [Summary], missing: Link, writers: [S
 }
 
 // Whether `reads` has those that are missing, each with the source that it gets in `order`.
-spec fn lists_missing(reads: [Link], found: Analysis, order: [Size]) -> Bool {
+spec fn lists_missing(reads: [Link], analysis: Analysis, order: [Size]) -> Bool {
   every link: Link {
     reads.has(link)
-      == (happens(found.cells, order, link) and is_missing(found, order, link.reader, link.name))
+      == (happens(analysis.cells, order, link)
+        and is_missing(analysis, order, link.reader, link.name))
   }
 }
 
-fn missing_reads(found: Analysis, order: [Size]) -> List<Link> {
-  proved require is_order(found.cells, order)
-  claim lists_missing(result, found, order)
+fn missing_reads(analysis: Analysis, order: [Size]) -> List<Link> {
+  proved require is_order(analysis.cells, order)
+  claim lists_missing(result, analysis, order)
 
-  reruns = Set.of(found.reruns())
+  reruns = Set.of(analysis.reruns())
   prove every link: Link {
-    if happens(found.cells, order, link) {
+    if happens(analysis.cells, order, link) {
       reruns.has(link) == any rerun: Link {
-        found.has_rerun(rerun)
+        analysis.has_rerun(rerun)
           and rerun.reader == link.reader
           and rerun.name == link.name
           and keeps(order, rerun)
       }
     }
   } by {
-    chains.rerun_supplies(found.cells, found.given, order, link)
+    chains.rerun_supplies(analysis.cells, analysis.given, order, link)
   }
 
-  find_missing(found.cells, found.given, order).filter(link => not reruns.has(link))
+  find_missing(analysis.cells, analysis.given, order).filter(link => not reruns.has(link))
 }
 
 fn missing_definitions(
   book: Notebook,
-  found: Analysis,
+  analysis: Analysis,
   order: [Size],
   reads: [Link],
 ) -> List<Problem> {
-  proved require is_order(found.cells, order), lists_missing(reads, found, order)
-  claim has_all_undefined(result, book, found, order)
-  claim if lacks_nothing(found, order) { result.is_empty() }
+  proved require is_order(analysis.cells, order), lists_missing(reads, analysis, order)
+  claim has_all_undefined(result, book, analysis, order)
+  claim if lacks_nothing(analysis, order) { result.is_empty() }
 
-  writers = find_writers(found.cells)
-  in_header = found.missing_in_header.map(name => {
+  writers = find_writers(analysis.cells)
+  in_header = analysis.missing_in_header.map(name => {
     problem_with(1, "the header", "reads", name, ", but doesn't define it first")
   })
 
-  prove every reader in 0..found.cells.size {
+  prove every reader in 0..analysis.cells.size {
     every name: Text {
-      if is_missing(found, order, reader, name) {
+      if is_missing(analysis, order, reader, name) {
         any link in reads { link.reader == reader and link.name == name }
       }
     }
   } by {
     prove every at in 0..order.size {
-      spec link = Link { reader: order[at], name, source: holder(found.cells, order, at, name) }
-      if gets(found.cells, order[at], name) { happens(found.cells, order, link) }
+      spec link = Link { reader: order[at], name, source: holder(analysis.cells, order, at, name) }
+      if gets(analysis.cells, order[at], name) { happens(analysis.cells, order, link) }
     }
   }
 
   in_header + reads.map(missing => {
-    describe_missing(book, found.cells, missing, writers.get(missing.name) else [])
+    describe_missing(book, analysis.cells, missing, writers.get(missing.name) else [])
   })
 }
 
-fn deleted_names(book: Notebook, found: Analysis, order: [Size]) -> List<Problem> {
-  proved require is_order(found.cells, order)
-  claim has_all_deleted(result, book, found, order)
-  claim if lacks_nothing(found, order) { result.is_empty() }
+fn deleted_names(book: Notebook, analysis: Analysis, order: [Size]) -> List<Problem> {
+  proved require is_order(analysis.cells, order)
+  claim has_all_deleted(result, book, analysis, order)
+  claim if lacks_nothing(analysis, order) { result.is_empty() }
 
-  find_deleted(found, order).keys().map(((reader, name)) => {
+  find_deleted(analysis, order).keys().map(((reader, name)) => {
     rest = ", but by then it's been deleted, or was only an `except`'s name"
     problem_with(book.cells[reader].line, label(book.cells[reader]), "reads", name, rest)
   })
@@ -331,14 +335,14 @@ fn deleted_names(book: Notebook, found: Analysis, order: [Size]) -> List<Problem
 // put its readers above it, and that's wrong. Nothing in the file tells whether it was.
 fn lost_definitions(
   book: Notebook,
-  found: Analysis,
+  analysis: Analysis,
   before: [Summary],
   order: [Size],
   reads: [Link],
 ) -> List<Problem> {
-  proved require is_order(found.cells, order), lists_missing(reads, found, order)
+  proved require is_order(analysis.cells, order), lists_missing(reads, analysis, order)
   claim every link: Link {
-    if is_lost(before, order, link) and not is_missing(found, order, link.reader, link.name) {
+    if is_lost(before, order, link) and not is_missing(analysis, order, link.reader, link.name) {
       book.cells.get(link.reader) is some(cell) and mentions(result, cell.line, "reads", link.name)
     }
   }
@@ -356,16 +360,16 @@ fn lost_definitions(
     })
 }
 
-fn broken_links(book: Notebook, found: Analysis, order: [Size]) -> List<Problem> {
-  proved require is_order(found.cells, order)
-  claim has_all_broken(result, book, found, order)
-  claim if found.honors_links(order) { result.is_empty() }
+fn broken_links(book: Notebook, analysis: Analysis, order: [Size]) -> List<Problem> {
+  proved require is_order(analysis.cells, order)
+  claim has_all_broken(result, book, analysis, order)
+  claim if analysis.honors_links(order) { result.is_empty() }
 
-  find_broken(found.cells, found.given, order).map(link => {
+  find_broken(analysis.cells, analysis.given, order).map(link => {
     reader = book.cells[link.reader]
     rest = match link.source {
       none => " before any cell had set it, but won't in this order"
-      some(source) if found.cells[source].unsure.has(link.name) =>
+      some(source) if analysis.cells[source].unsure.has(link.name) =>
         " from {label_with_line(book.cells[source])} or from before it, but may not in this order"
       some(source) => " from {label_with_line(book.cells[source])}, but won't in this order"
     }
@@ -416,19 +420,19 @@ fn describe_import(line: Int, above: Cell) -> Problem {
   Problem { line, message }
 }
 
-fn overtaken_imports(book: Notebook, found: Analysis, order: [Size]) -> List<Problem> {
-  claim has_all_imports(result, book, found, order)
-  claim if overtakes_no_import(found, order) { result.is_empty() }
+fn overtaken_imports(book: Notebook, analysis: Analysis, order: [Size]) -> List<Problem> {
+  claim has_all_imports(result, book, analysis, order)
+  claim if overtakes_no_import(analysis, order) { result.is_empty() }
 
   var overtaken = List<Problem>(), lowest: Size = 0  // The lowest in the file of the cells so far.
   for at, index in order {
     invariant every above in 0..at { order[above] <= lowest }
     invariant lowest == 0 or any above in 0..at { order[above] == lowest }
-    invariant has_all_imports(overtaken, book, found, order[..at])
-    invariant if overtakes_no_import(found, order) { overtaken.is_empty() }
+    invariant has_all_imports(overtaken, book, analysis, order[..at])
+    invariant if overtakes_no_import(analysis, order) { overtaken.is_empty() }
 
     if index < lowest {
-      overtaken.append(found.definitions.cells[index].used.future_imports.map(lines => {
+      overtaken.append(analysis.definitions.cells[index].used.future_imports.map(lines => {
         describe_import(book.cells[index].line + lines, book.cells[lowest])
       }))
     }
@@ -452,48 +456,104 @@ fn moved_comment(book: Notebook, order: [Size]) -> List<Problem> {
   [Problem { line, message }]
 }
 
-// Returns what may keep the notebook from doing in the chosen order what it did for its author, and
-// from starting at all in `new_order`. Those two orders differ only when it's being checked.
-// `found` has what the cells do in the chosen order, and `before` has what they did in the input.
-pub fn problems(
+// Returns the lines that `order` puts where they may keep Python from starting.
+fn displaced_lines(book: Notebook, analysis: Analysis, order: [Size]) -> List<Problem> {
+  claim has_all_displaced(result, book, analysis, order)
+  claim if displaces_nothing(book, analysis, order) { result.is_empty() }
+
+  overtaken_imports(book, analysis, order) + moved_comment(book, order)
+}
+
+// Problems with the same line keep their order.
+fn by_line(problems: [Problem]) -> List<Problem> {
+  claim result.size == problems.size and every problem in problems { result.has(problem) }
+
+  problems.sorted_by(problem => problem.line)
+}
+
+// Returns what's wrong with the straightened notebook, whose order honors the links. `before` has
+// what the cells did in the input, and `after` what they do in the result.
+pub fn of_result(
   book: Notebook,
-  found: Analysis,
-  before: [Summary],
+  before: Analysis,
+  after: Analysis,
   choice: Choice,
-  new_order: [Size],
 ) -> List<Problem> {
-  require found.cells.size == book.cells.size
-  proved require is_order(found.cells, choice.order)
-  claim has_all_missing(result, book, found, choice.order)
-  claim has_all_broken(result, book, found, choice.order)
-  claim has_all_lost(result, book, before, choice.order)
+  require after.cells.size == book.cells.size
+  proved require is_order(after.cells, choice.order)
+  claim has_all_missing(result, book, after, choice.order)
+  claim has_all_lost(result, book, before.cells, choice.order)
   claim has_all_given_up(result, book, choice)
-  claim has_all_displaced(result, book, found, new_order)
+  claim has_all_displaced(result, book, before, choice.order)
 
   // There's no false alarm.
-  claim if is_flawless(book, found, before, choice.order)
+  claim if is_flawless(book, after, choice.order)
+      and loses_nothing(before.cells, choice.order)
       and choice.given_up.is_empty()
-      and displaces_nothing(book, found, new_order) {
+      and displaces_nothing(book, before, choice.order) {
     result.is_empty()
   }
 
-  missing = missing_reads(found, choice.order)
-  by_line = (
+  order = choice.order
+  missing = missing_reads(after, order)
+  problems = by_line(
     repeated_counters(book)
-      + broken_links(book, found, choice.order)
-      + missing_definitions(book, found, choice.order, missing)
-      + deleted_names(book, found, choice.order)
-      + lost_definitions(book, found, before, choice.order, missing)
+      + missing_definitions(book, after, order, missing)
+      + deleted_names(book, after, order)
+      + lost_definitions(book, after, before.cells, order, missing)
       + given_up_wishes(book, choice)
-      + overtaken_imports(book, found, new_order)
-      + moved_comment(book, new_order)
-  ).sorted_by(problem => problem.line)
-  proof keeps_mentions(broken_links(book, found, choice.order), by_line)
-  proof keeps_mentions(missing_definitions(book, found, choice.order, missing), by_line)
-  proof keeps_mentions(deleted_names(book, found, choice.order), by_line)
-  proof keeps_mentions(lost_definitions(book, found, before, choice.order, missing), by_line)
-  proof keeps_mentions(given_up_wishes(book, choice), by_line)
-  by_line
+      + displaced_lines(book, before, order)
+  )
+  proof keeps_mentions(missing_definitions(book, after, order, missing), problems)
+  proof keeps_mentions(deleted_names(book, after, order), problems)
+  proof keeps_mentions(lost_definitions(book, after, before.cells, order, missing), problems)
+  proof keeps_mentions(given_up_wishes(book, choice), problems)
+  problems
+}
+
+// Returns what's wrong with the notebook in the order that it has.
+pub fn of_present_order(book: Notebook, analysis: Analysis) -> List<Problem> {
+  require analysis.cells.size == book.cells.size
+  claim has_all_missing(result, book, analysis, file_order(book.cells.size))
+  claim has_all_broken(result, book, analysis, file_order(book.cells.size))
+
+  // There's no false alarm.
+  claim if is_flawless(book, analysis, file_order(book.cells.size)) { result.is_empty() }
+
+  order = file_order(book.cells.size)
+  proof chains.permutation_is_order(analysis.cells, order, order)
+  missing = missing_reads(analysis, order)
+  problems = by_line(
+    repeated_counters(book)
+      + broken_links(book, analysis, order)
+      + missing_definitions(book, analysis, order, missing)
+      + deleted_names(book, analysis, order)
+  )
+  proof keeps_mentions(broken_links(book, analysis, order), problems)
+  proof keeps_mentions(missing_definitions(book, analysis, order, missing), problems)
+  proof keeps_mentions(deleted_names(book, analysis, order), problems)
+  problems
+}
+
+// Returns the problems, along with the lines that `new_order` would displace.
+pub fn with_displaced(
+  problems: [Problem],
+  book: Notebook,
+  analysis: Analysis,
+  new_order: [Size],
+) -> List<Problem> {
+  claim every line: Int, words: Text, name: Text {
+    if mentions(problems, line, words, name) { mentions(result, line, words, name) }
+  }
+
+  claim has_all_displaced(result, book, analysis, new_order)
+  claim if problems.is_empty() and displaces_nothing(book, analysis, new_order) {
+    result.is_empty()
+  }
+
+  all = by_line(copy problems + displaced_lines(book, analysis, new_order))
+  proof keeps_mentions(problems, all)
+  all
 }
 
 proof fn keeps_mentions(few: [Problem], more: [Problem]) {

@@ -4,10 +4,10 @@ import ./notebook
 
 test "a definition that's dropped because the search gave up is reported" {
   book = notebook.parse("# %% [1]\na = 1\n# %% [3]\na = b = 2\n# %% [2]\na, b\n")
-  found = analyze(book)
-  choice = choose_order(found.cells, found.given, [], search_limit: each(0, 10))
+  analysis = analyze(book)
+  choice = choose_order(analysis.cells, analysis.given, [], search_limit: each(0, 10))
   expect choice.order == [0, 2, 1]
-  expect problems(book, found, found.cells, choice, choice.order)
+  expect of_result(book, analysis, analysis, choice)
       .map(problem => "{problem.line}: {problem.message}")
     == [
       "5: cell [2] reads `b`, but no cell that ran before it defines it, and none above it does",
@@ -17,10 +17,11 @@ test "a definition that's dropped because the search gave up is reported" {
 
 test "so is a rerun cell that the search gave up on, and its read is missing" {
   book = notebook.parse("# %% [1]\na = 1\n# %% [2]\na, b\n# %% [3]\na = b = 2\n")
-  found = analyze(book, allows_reruns: true)
-  choice = choose_order(found.cells, found.given, found.reruns(), search_limit: each(0, 10))
+  analysis = analyze(book, allows_reruns: true)
+  choice =
+    choose_order(analysis.cells, analysis.given, analysis.reruns(), search_limit: each(0, 10))
   expect choice.order == [0, 1, 2]
-  expect problems(book, found, found.cells, choice, choice.order)
+  expect of_result(book, analysis, analysis, choice)
       .map(problem => "{problem.line}: {problem.message}")
     == [
       "3: cell [2] reads `b`, but no cell that ran before it defines it, and none above it does",
@@ -31,9 +32,7 @@ test "so is a rerun cell that the search gave up on, and its read is missing" {
 // The lines that are reported as displaced if the cells are put in `order`.
 fn displaced(text: Str, order: [Size]) -> List<Int> {
   book = notebook.parse(text)
-  (overtaken_imports(book, analyze(book), order) + moved_comment(book, order)).map(
-    each => each.line
-  )
+  displaced_lines(book, analyze(book), order).map(each => each.line)
 }
 
 test "a __future__ import is displaced only by a cell that was below it" {

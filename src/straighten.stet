@@ -10,7 +10,7 @@ import ./notebook { Notebook, is_passage }
 import ./order { Ordering, order_cells }
 import ./report {
   Problem, displaces_nothing, has_all_broken, has_all_displaced, has_all_given_up, has_all_lost,
-  has_all_missing, hides_nothing, is_flawless,
+  has_all_missing, hides_nothing, is_flawless, loses_nothing,
 }
 
 pub data Straightened {
@@ -23,7 +23,7 @@ pub data Straightened {
   problems: List<Problem>,
 }
 
-pub data Checked { book: Notebook, before: Analysis, problems: List<Problem> }
+pub data Checked { book: Notebook, analysis: Analysis, problems: List<Problem> }
 
 // Returns what `--check` will find in the result, beyond what `after` shows.
 fn recheck(book: Notebook, after: Analysis, order: [Size]) -> List<Problem> {
@@ -31,8 +31,7 @@ fn recheck(book: Notebook, after: Analysis, order: [Size]) -> List<Problem> {
 
   changed = after.changed_by(order) else return []
   moved = Notebook { ..book, cells: order.map(index => book.cells[index]) }
-  unchanged = file_order(changed.cells.size)
-  report.problems(moved, changed, changed.cells, Choice { order: unchanged }, unchanged)
+  report.of_present_order(moved, changed)
 }
 
 pub fn straighten(text: Str, allows_reruns: Bool) -> Straightened {
@@ -108,7 +107,8 @@ pub fn straighten(text: Str, allows_reruns: Bool) -> Straightened {
 
   // There's no false alarm, and a notebook that isn't rearranged has no such line.
   claim if succeeds
-      and is_flawless(result.book, result.after, result.before.cells, result.choice.order) {
+      and is_flawless(result.book, result.after, result.choice.order)
+      and loses_nothing(result.before.cells, result.choice.order) {
     result.problems.is_empty()
       or not result.choice.given_up.is_empty()
       or result.after.changed_by(result.choice.order) is not none
@@ -139,7 +139,7 @@ pub fn straighten(text: Str, allows_reruns: Bool) -> Straightened {
     }
   }
 
-  var problems = report.problems(book, after, before.cells, choice, choice.order)
+  var problems = report.of_result(book, before, after, choice)
   if problems.is_empty() { problems = recheck(book, after, choice.order) }
   proof report.nothing_is_hidden(problems, book, after, choice.order)
   Straightened { book, before, after, basis, choice, output, problems }
@@ -150,27 +150,26 @@ pub fn straighten(text: Str, allows_reruns: Bool) -> Straightened {
 pub fn check(text: Str, allows_reruns: Bool) -> Checked {
   claim if succeeds {
     result.book.is_split_from(text)
-      and result.before.describes(result.book)
-      and result.before.allows_reruns == allows_reruns
+      and result.analysis.describes(result.book)
+      and result.analysis.allows_reruns == allows_reruns
   }
 
   claim if succeeds {
     order = file_order(result.book.cells.size)
-    has_all_missing(result.problems, result.book, result.before, order)
-      and hides_nothing(result.problems, result.book, result.before, order)
-      and has_all_broken(result.problems, result.book, result.before, order)
-      and (result.problems.is_empty()
-        or not is_flawless(result.book, result.before, result.before.cells, order))
+    has_all_missing(result.problems, result.book, result.analysis, order)
+      and hides_nothing(result.problems, result.book, result.analysis, order)
+      and has_all_broken(result.problems, result.book, result.analysis, order)
+      and (result.problems.is_empty() or not is_flawless(result.book, result.analysis, order))
   }
 
   // It reports what the new order would displace, which is nothing if no order could.
   claim if succeeds {
-    (every order: List<Size> { has_all_displaced([], result.book, result.before, order) })
+    (every order: List<Size> { has_all_displaced([], result.book, result.analysis, order) })
       or has_all_displaced(
         result.problems,
         result.book,
-        result.before,
-        order_cells(result.before).choice.order,
+        result.analysis,
+        order_cells(result.analysis).choice.order,
       )
   }
 
@@ -179,17 +178,18 @@ pub fn check(text: Str, allows_reruns: Bool) -> Checked {
   }
 
   book = notebook.parse(text)
-  before = analyze(book, allows_reruns)
-  unchanged = file_order(book.cells.size)
-  proof chains.permutation_is_order(before.cells, unchanged, unchanged)
+  analysis = analyze(book, allows_reruns)
+  var problems = report.of_present_order(book, analysis)
 
   // Choosing an order can take seconds, and most notebooks have no line that one could displace.
   is_at_risk = encoding.has_candidate(book)
-    or before.definitions.cells.any(code => not code.used.future_imports.is_empty())
-  new_order = if is_at_risk { order_cells(before).choice.order } else { unchanged }
+    or analysis.definitions.cells.any(code => not code.used.future_imports.is_empty())
+  if is_at_risk {
+    problems = report.with_displaced(problems, book, analysis, order_cells(analysis).choice.order)
+  }
 
-  problems = report.problems(book, before, before.cells, Choice { order: unchanged }, new_order)
-  proof report.nothing_is_hidden(problems, book, before, file_order(book.cells.size))
-
-  Checked { book, before, problems }
+  spec unchanged = file_order(book.cells.size)
+  proof chains.permutation_is_order(analysis.cells, unchanged, unchanged)
+  proof report.nothing_is_hidden(problems, book, analysis, unchanged)
+  Checked { book, analysis, problems }
 }
