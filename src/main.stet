@@ -2,8 +2,8 @@
 import cli
 import io
 import ./analysis { analyze }
+import ./messages { Problem }
 import ./notebook { Unreadable }
-import ./report { Problem }
 import ./straighten { check, straighten }
 
 // Reorders a notebook's cells so that it runs from the top as it did for its author.

@@ -5,13 +5,15 @@ import ./choice { Choice, is_favored }
 import ./encoding
 import ./links { file_order }
 import ./meaning { keeps_ties }
+import ./messages { Problem }
 import ./never_run { Basis, has_calls_from }
 import ./notebook { Notebook, is_passage }
 import ./order { Ordering, order_cells }
-import ./report {
-  Problem, displaces_nothing, has_all_broken, has_all_displaced, has_all_given_up, has_all_lost,
+import ./promises {
+  displaces_nothing, has_all_broken, has_all_displaced, has_all_given_up, has_all_lost,
   has_all_missing, hides_nothing, is_flawless, loses_nothing,
 }
+import ./report
 
 pub data Straightened {
   book: Notebook,
@@ -141,7 +143,7 @@ pub fn straighten(text: Str, allows_reruns: Bool) -> Straightened {
 
   var problems = report.of_result(book, before, after, choice)
   if problems.is_empty() { problems = recheck(book, after, choice.order) }
-  proof report.nothing_is_hidden(problems, book, after, choice.order)
+  proof promises.nothing_is_hidden(problems, book, after, choice.order)
   Straightened { book, before, after, basis, choice, output, problems }
 }
 
@@ -190,6 +192,6 @@ pub fn check(text: Str, allows_reruns: Bool) -> Checked {
 
   spec unchanged = file_order(book.cells.size)
   proof chains.permutation_is_order(analysis.cells, unchanged, unchanged)
-  proof report.nothing_is_hidden(problems, book, analysis, unchanged)
+  proof promises.nothing_is_hidden(problems, book, analysis, unchanged)
   Checked { book, analysis, problems }
 }
