@@ -4,7 +4,7 @@ import ./builtins
 import ./chains { breaks_nothing }
 import ./definitions { Code, Definitions, Held, Rerun }
 import ./effects { Access, Use }
-import ./lambdas { Spots, find_uses, is_used, is_within }
+import ./functions { Spots, find_uses, is_used, is_within }
 import ./links { Link, Summary, file_order, find_writers }
 import ./meaning { is_rerun, keeps }
 import ./notebook { Cell, Notebook, Unreadable, byte_order_mark }

@@ -1,4 +1,5 @@
 // Follows a read of a variable into each function that it may hold, and from those into the next.
+// A stored lambda is a function too, and a class's methods count as one.
 import ./definitions { Held }
 import ./effects { Access, Effect, Step, Use }
 
