@@ -1,15 +1,15 @@
 // Reads the code in a notebook, and sums up each cell.
-import scan
 import ./builtins
 import ./chains { breaks_nothing }
-import ./definitions { Code, Definitions, Held, Rerun }
+import ./code { Code, is_code_in, read_code }
+import ./definitions { Definitions, Held, Rerun }
 import ./effects { Access, Use }
 import ./functions { Spots, find_uses, is_used, is_within }
 import ./links { Link, Summary, file_order, find_writers }
 import ./meaning { is_rerun, keeps }
-import ./notebook { Cell, Notebook, Unreadable, byte_order_mark }
+import ./notebook { Notebook }
 import ./reruns { find_replaced_builtins, find_reruns, is_imported_first }
-import ./usage { Usage, stray_decorator }
+import ./usage { Usage }
 
 pub data Analysis {
   cells: Frozen<List<Summary>>,
@@ -18,14 +18,6 @@ pub data Analysis {
   missing_in_header: List<Text>,
   definitions: Frozen<Definitions>,
   allows_reruns: Bool,
-}
-
-// Whether the code has the cell's counter, and what the Python reader finds in it.
-spec fn is_code_of(code: Code, cell: Cell) -> Bool {
-  opaque
-  code.counter == cell.counter
-    and usage.of_code(cell.code) returns used
-    and identical(code.used, used)
 }
 
 // Whether the code uses the name in any way before it has surely set it.
@@ -69,13 +61,6 @@ spec fn sums_up(summary: Summary, counter: Size?, used: Usage, held: Held) -> Bo
   }
 }
 
-spec fn has_code_of(definitions: Definitions, book: Notebook) -> Bool {
-  definitions.cells.size == book.cells.size
-    and (every index, code in definitions.cells { is_code_of(code, book.cells[index]) })
-    and usage.of_code(book.header.trim_prefix(byte_order_mark)) returns header
-    and identical(definitions.header, header)
-}
-
 // Whether each cell has its own summary, and the header gives what it sets.
 pub spec fn Analysis.is_summed_up(self) -> Bool {
   @cells.size == @definitions.cells.size
@@ -109,7 +94,9 @@ spec fn Analysis.follows_reruns(self) -> Bool {
 }
 
 pub spec fn Analysis.describes(self, book: Notebook) -> Bool {
-  has_code_of(@definitions, book) and @is_summed_up() and @follows_reruns()
+  is_code_in(book, @definitions.header, @definitions.cells)
+    and @is_summed_up()
+    and @follows_reruns()
 }
 
 // Whether each read comes from the cells that the counters indicate, if they run in `order`.
@@ -133,46 +120,6 @@ pub fn Analysis.reruns(self) -> List<Link> {
   claim every link: Link { result.has(link) == @has_rerun(link) }
 
   if @allows_reruns { find_reruns(@cells, @given) } else { [] }
-}
-
-fn line_at(code: Str, first_line: Int, offset: Size) -> Int {
-  first_line + scan.position(code, offset).line - 1
-}
-
-fn usage_of(code: Str, first_line: Int) -> Usage {
-  claim if succeeds { usage.of_code(code) returns used and identical(result, used) }
-
-  usage.of_code(code) catch rejected {
-    var message = copy rejected.message
-    if rejected.opened is some(offset) {
-      message.add(" below line {line_at(code, first_line, offset)}")
-    }
-
-    fail Unreadable { line: line_at(code, first_line, rejected.offset), message }
-  }
-}
-
-fn code_of(cell: Cell) -> Code {
-  claim if succeeds { is_code_of(result, cell) }
-
-  Code { counter: cell.counter, used: usage_of(cell.code, cell.line) }
-}
-
-// Refuses a decorator that's cut off from a definition, or that a move could put above one.
-fn check_decorators(book: Notebook, header: Usage, cells: [Code]) {
-  if not cells.any(code => code.used.begins_with_definition) { return }
-
-  if header.last_decorator is some(offset) {
-    fail Unreadable {
-      line: line_at(book.header.trim_prefix(byte_order_mark), 1, offset),
-      message: stray_decorator,
-    }
-  }
-
-  for index, cell in book.cells {
-    offset = cells[index].used.last_decorator else continue
-    fail Unreadable { line: line_at(cell.code, cell.line, offset), message: stray_decorator }
-  }
 }
 
 // The names that are used where they aren't surely set.
@@ -367,9 +314,7 @@ pub fn analyze(book: Notebook, allows_reruns: Bool = false) -> Analysis {
     result.describes(book) and result.allows_reruns == allows_reruns
   }
 
-  header = usage_of(book.header.trim_prefix(byte_order_mark), 1)
-  cells = book.cells.map(code_of)
-  check_decorators(book, header, cells)
+  (header, cells) = read_code(book)
   analyze_code(header, cells, allows_reruns)
 }
 

@@ -1,10 +1,9 @@
 // Finds the functions that a variable may have held when a cell began to run.
 import ./builtins
+import ./code { Code }
 import ./effects { Use }
 import ./links { Link }
 import ./usage { Usage }
-
-pub data Code { counter: Size?, used: Usage }
 
 // Whether the cell may give the variable another value.
 spec fn defines(cells: [Code], cell: Int, name: Str) -> Bool {

@@ -1,6 +1,6 @@
 // Finds the missing reads for which only one cell could be meant, if that was run again later.
 import ./builtins
-import ./definitions { Code }
+import ./code { Code }
 import ./links { Link, Summary, find_writers, lists_writers }
 import ./meaning { gets, is_rerun, sets }
 
