@@ -3,12 +3,11 @@ import ./builtins
 import ./chains { breaks_nothing }
 import ./code { Code, is_code_in, read_code }
 import ./definitions { Definitions, Held, Rerun }
-import ./effects { Access, Use }
-import ./functions { Spots, find_uses, is_used, is_within }
-import ./links { Link, Summary, file_order, find_writers }
+import ./links { Link, file_order, find_writers }
 import ./meaning { is_rerun, keeps }
 import ./notebook { Notebook }
 import ./reruns { find_replaced_builtins, find_reruns, is_imported_first }
+import ./summary { Summary, is_emptied, is_lacked, is_wanted, is_written, summarize, sums_up }
 import ./usage { Usage }
 
 pub data Analysis {
@@ -18,47 +17,6 @@ pub data Analysis {
   missing_in_header: List<Text>,
   definitions: Frozen<Definitions>,
   allows_reruns: Bool,
-}
-
-// Whether the code uses the name in any way before it has surely set it.
-spec fn is_read(used: Usage, held: Held, name: Text) -> Bool {
-  any access: Access { is_used(used.steps, held, Use { name, access }, :unsure) }
-}
-
-// Whether it gets the name where it can't have given it a value.
-spec fn is_wanted(used: Usage, held: Held, name: Text) -> Bool {
-  is_used(used.steps, held, Use { name, access: :get }, :unfilled)
-}
-
-// Whether it gets the name after it has surely removed its value.
-spec fn is_lacked(used: Usage, held: Held, name: Text) -> Bool {
-  is_used(used.steps, held, Use { name, access: :get }, :removed)
-}
-
-// Whether it may set the name, but can't leave a value in it.
-spec fn is_emptied(used: Usage, name: Text) -> Bool {
-  used.effects.get(name)?.value is some(:removed | :kept)
-}
-
-// Whether it may set the name, or reads a function that changes it.
-spec fn is_written(used: Usage, held: Held, name: Text) -> Bool {
-  used.effects.has(name) or is_used(used.steps, held, Use { name, access: :change }, :anywhere)
-}
-
-// Whether the summary has the counter, and all that the code reads and sets, whether itself or
-// through the functions that variables hold for it.
-spec fn sums_up(summary: Summary, counter: Size?, used: Usage, held: Held) -> Bool {
-  opaque
-  summary.counter == counter and every name: Text {
-    summary.reads.has(name) == is_read(used, held, name)
-      and summary.excused.has(name)
-        == (is_read(used, held, name) and not is_wanted(used, held, name))
-      and summary.writes.has(name) == is_written(used, held, name)
-      and summary.unsure.has(name)
-        == (is_written(used, held, name) and used.effects.get(name)?.sets is not some(:surely))
-      and summary.emptied.has(name) == is_emptied(used, name)
-      and summary.lacks.has(name) == is_lacked(used, held, name)
-  }
 }
 
 // Whether each cell has its own summary, and the header gives what it sets.
@@ -120,92 +78,6 @@ pub fn Analysis.reruns(self) -> List<Link> {
   claim every link: Link { result.has(link) == @has_rerun(link) }
 
   if @allows_reruns { find_reruns(@cells, @given) } else { [] }
-}
-
-// The names that are used where they aren't surely set.
-fn names_taken(uses: Map<Use, Spots>) -> List<Text> {
-  claim every name: Text {
-    result.has(name) == any access: Access { is_within(uses, Use { name, access }, :unsure) }
-  }
-
-  uses.keys().filter(use => uses[use].is_unsure).map(use => copy use.name)
-}
-
-fn names_changed(uses: Map<Use, Spots>) -> List<Text> {
-  claim every name: Text {
-    result.has(name) == is_within(uses, Use { name, access: :change }, :anywhere)
-  }
-
-  uses.keys().filter(use => use.access is :change).map(use => copy use.name)
-}
-
-fn names_lacked(uses: Map<Use, Spots>) -> List<Text> {
-  claim every name: Text { result.has(name) == is_within(uses, Use { name }, :removed) }
-
-  uses.filter_map((use, spots) => if use.access is :get and spots.is_removed {
-    copy use.name
-  } else {
-    none
-  })
-}
-
-fn names_emptied(used: Usage) -> Set<Text> {
-  claim every name: Text { result.has(name) == is_emptied(used, name) }
-
-  Set.of(used.effects.keys().filter(name => used.effects[name].value is not :filled))
-}
-
-fn summarize(counter: Size?, used: Usage, held: Held) -> Summary {
-  claim sums_up(result, counter, used, held)
-  claim every name: Text {
-    if is_wanted(used, held, name) { result.reads.has(name) }
-  }
-
-  uses = find_uses(used.steps, held)
-  names = names_taken(uses)
-  changed = names_changed(uses)
-  prove every name: Text { names.has(name) == is_read(used, held, name) }
-  prove every name: Text {
-    (uses.get(Use { name })?.is_unfilled is some(true)) == is_wanted(used, held, name)
-  } by {
-    prove is_within(uses, Use { name }, :unfilled) == is_wanted(used, held, name)
-  }
-
-  prove every name: Text {
-    if is_wanted(used, held, name) { names.has(name) }
-  } by {
-    prove if is_wanted(used, held, name) { is_within(uses, Use { name }, :unsure) }
-  }
-
-  prove every name: Text {
-    (used.effects.has(name) or changed.has(name)) == is_written(used, held, name)
-  }
-
-  writes = used.effects.keys() + changed.filter(name => not used.effects.has(name))
-  summary = Summary {
-    counter,
-    reads: Set.of(names.sorted_by(name => name.has('.'))),  // Variables are reported first.
-    writes,
-    unsure: Set.of(writes.filter(name => used.effects.get(name)?.sets is not some(:surely))),
-    excused: Set.of(names.filter(name => uses.get(Use { name })?.is_unfilled is not some(true))),
-    emptied: names_emptied(used),
-    lacks: Set.of(names_lacked(uses)),
-  }
-
-  prove every name: Text { summary.reads.has(name) == is_read(used, held, name) }
-  prove every name: Text { summary.writes.has(name) == is_written(used, held, name) }
-  prove every name: Text { summary.lacks.has(name) == is_lacked(used, held, name) }
-  prove every name: Text { summary.emptied.has(name) == is_emptied(used, name) }
-  prove every name: Text {
-    summary.excused.has(name) == (is_read(used, held, name) and not is_wanted(used, held, name))
-  }
-
-  prove every name: Text {
-    summary.unsure.has(name)
-      == (is_written(used, held, name) and used.effects.get(name)?.sets is not some(:surely))
-  }
-
-  summary
 }
 
 // The names that the header reads without a value.

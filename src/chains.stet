@@ -1,10 +1,11 @@
 // States the rule for a read that may depend on several cells, and proves that the links come to
 // the same thing, and that it keeps each value. None of this runs.
-import ./links { Link, Summary }
+import ./links { Link }
 import ./meaning {
   depends_on, gets, happens, has_no_repeats, holder, holder_is_last_writer, is_indicated, is_needed,
   is_required, is_rerun, is_run_order, keeps, meets, place, ran_before, sets, surely_sets,
 }
+import ./summary { Summary }
 
 pub spec fn has_run(cells: [Summary], cell: Int) -> Bool { cells.get(cell)?.counter is not none }
 

@@ -1,10 +1,11 @@
 // Chooses an order for one set of summaries. The planner only proposes one, and it's checked here.
 import ./arrange { count_moves, places_in }
 import ./drafts { choose_draft }
-import ./links { Link, Summary, file_order, find_links, find_ties, honors, run_order }
+import ./links { Link, file_order, find_links, find_ties, honors, run_order }
 import ./meaning {
   happens, is_hint, is_outweighed, is_required, is_ruled_out, keeps, keeps_ties, place,
 }
+import ./summary { Summary }
 import ./wishes {
   blocked_is_outweighed, find_hints, is_blocked, kept_in, stays_blocked, win_back_all,
 }

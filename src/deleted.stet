@@ -2,8 +2,9 @@
 import ./analysis { Analysis }
 import ./builtins
 import ./chains { has_run, is_order }
-import ./links { Summary, run_order }
+import ./links { run_order }
 import ./meaning { gets, is_run_order, may_fill, place, ran_before, sets, surely_sets }
+import ./summary { Summary }
 
 spec fn removes(cells: [Summary], cell: Int, name: Str) -> Bool {
   surely_sets(cells, cell, name) and not may_fill(cells, cell, name)

@@ -1,8 +1,9 @@
 // Has the planner start from several orders, and keeps the proposal that drags the fewest cells.
 // Pulling one source up can change the turns of a variable, and so swap whole sections.
 import ./arrange { count_moves, longest_rise, places_in }
-import ./links { Link, Summary, edge_of, file_order, find_writers, replay, run_order }
+import ./links { Link, edge_of, file_order, find_writers, replay, run_order }
 import ./plan
+import ./summary { Summary }
 import ./wishes { kept_in }
 
 // For each link that the file's order breaks, its two cells and any that's in their way.

@@ -2,20 +2,10 @@
 import ./arrange { Edge }
 import ./chains { has_run, is_awaited, is_broken, is_order, is_supplied }
 import ./meaning {
-  depends_on, surely_sets, is_needed, follows, gets, happens, holder, is_indicated, is_lost,
-  is_nearest_above, is_required, is_run_order, keeps_ties, meets, ran_before, sets,
+  depends_on, follows, gets, happens, holder, is_indicated, is_lost, is_nearest_above, is_needed,
+  is_required, is_run_order, keeps_ties, meets, ran_before, sets, surely_sets,
 }
-
-// All that matters about a cell for its place in the order.
-pub data Summary {
-  counter: Size?,
-  reads: Set<Text>,
-  writes: List<Text>,
-  unsure: Set<Text> = Set(),   // The names in `writes` that it only may set.
-  excused: Set<Text> = Set(),  // The names in `reads` that it may have given a value by then.
-  emptied: Set<Text> = Set(),  // The names in `writes` that it can't leave a value in.
-  lacks: Set<Text> = Set(),    // The names that it gets after it has surely removed their values.
-}
+import ./summary { Summary }
 
 // Says that the cell `reader` gets the variable `name` from the cell `source`. If that's none, no
 // cell has set the variable yet. A cell that only may set a variable gets it too, since it may pass

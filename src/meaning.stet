@@ -1,6 +1,7 @@
 // Defines the terms that the claims use, and proves how they relate. None of this runs.
 import ./arrange { Edge }
-import ./links { Link, Summary }
+import ./links { Link }
+import ./summary { Summary }
 
 // Whether the cell may set the name, surely or not.
 pub spec fn sets(cells: [Summary], cell: Int, name: Str) -> Bool {

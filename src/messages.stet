@@ -1,6 +1,7 @@
 // Words what the user is told. Its line numbers are those of the input.
-import ./links { Link, Summary }
+import ./links { Link }
 import ./notebook { Cell, Notebook }
+import ./summary { Summary }
 
 pub data Problem { line: Int, message: Text }
 

@@ -6,7 +6,7 @@ import ./analysis { Analysis }
 import ./arrange { places_in }
 import ./chains { has_run, is_order }
 import ./definitions { Definitions }
-import ./links { Summary }
+import ./summary { Summary }
 
 // What an order is chosen for: the cells' summaries, and the names that exist before any runs.
 pub data Basis { cells: Frozen<List<Summary>>, given: Set<Text> }

@@ -14,9 +14,10 @@ import ./analysis { Analysis }
 import ./chains { is_order }
 import ./choice { Choice, choose_order, is_favored, usual_search_limit }
 import ./drafts { find_gains }
-import ./links { Link, Summary, file_order, find_links, find_lost, honors }
+import ./links { Link, file_order, find_links, find_lost, honors }
 import ./meaning { keeps_ties }
 import ./never_run { Basis, depends_on_order, has_calls_from, has_counters_of, with_calls_from }
+import ./summary { Summary }
 
 pub data Ordering {
   choice: Choice,

@@ -6,7 +6,8 @@
 // back to the order in which they ran, which is known to work.
 import graph
 import ./arrange { Edge, arrange, arrange_near, places_in }
-import ./links { Link, Summary, edge_of, file_order, find_ties, run_order }
+import ./links { Link, edge_of, file_order, find_ties, run_order }
+import ./summary { Summary }
 
 // `writers` is in the order of their turns, and `readers` is keyed by their source.
 type Variable { writers: List<Size> = [], readers: Map<Size?, List<Size>> = Map() }

@@ -4,10 +4,11 @@ import ./chains { is_broken, is_order }
 import ./choice { Choice }
 import ./deleted { finds_no_value, is_deleted }
 import ./encoding { find_moved_comment }
-import ./links { Link, Summary }
+import ./links { Link }
 import ./meaning { is_lost, is_undefined, keeps, may_fill, place, sets }
 import ./messages { Problem }
 import ./notebook { Notebook }
+import ./summary { Summary }
 
 // Whether a message for this line has `words`, and then the name in backticks.
 pub spec fn mentions(problems: [Problem], line: Int, words: Str, name: Str) -> Bool {

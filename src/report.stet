@@ -4,7 +4,7 @@ import ./chains { is_order }
 import ./choice { Choice }
 import ./deleted { find_deleted }
 import ./encoding { find_moved_comment }
-import ./links { Link, Summary, file_order, find_broken, find_lost, find_missing, find_writers }
+import ./links { Link, file_order, find_broken, find_lost, find_missing, find_writers }
 import ./meaning { gets, happens, holder, is_lost, keeps }
 import ./messages { Problem }
 import ./notebook { Notebook }
@@ -14,6 +14,7 @@ import ./promises {
   is_flawless, is_missing, keeps_mentions, lacks_nothing, loses_nothing, mentions,
   overtakes_no_import,
 }
+import ./summary { Summary }
 
 // Whether `reads` has those that are missing, each with the source that it gets in `order`.
 spec fn lists_missing(reads: [Link], analysis: Analysis, order: [Size]) -> Bool {

@@ -1,8 +1,9 @@
 // Finds the missing reads for which only one cell could be meant, if that was run again later.
 import ./builtins
 import ./code { Code }
-import ./links { Link, Summary, find_writers, lists_writers }
+import ./links { Link, find_writers, lists_writers }
 import ./meaning { gets, is_rerun, sets }
+import ./summary { Summary }
 
 // The one cell other than `reader` that's among the writers, if there's just one.
 fn only_other(writers: [Size], reader: Size) -> Size? {

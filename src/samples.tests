@@ -1,5 +1,5 @@
 // Builds cells for the tests of several modules.
-import ./links { Summary }
+import ./summary { Summary }
 
 fn names(list: Str) -> List<Text> { list.words().map(word => copy word) }
 

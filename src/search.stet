@@ -6,8 +6,9 @@
 // problem is NP-complete, so the search has a budget.
 import graph
 import ./arrange { Edge, arrange_near, places_in }
-import ./links { Link, Summary, replay }
+import ./links { Link, replay }
 import ./meaning { cannot_follow, follows, is_allowed, place }
+import ./summary { Summary }
 
 // `:impossible` has some of the edges, which no order that honors the links can follow together.
 pub type Outcome = found(List<Size>) | impossible(Set<Edge>) | gave_up

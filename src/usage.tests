@@ -1,7 +1,7 @@
 import ./analysis { analyze }
 import ./builtins
-import ./links { Summary }
 import ./notebook
+import ./summary { Summary }
 
 fn summary_of(code: Str) -> Summary { analyze(notebook.parse("# %% [1]\n{code}")).cells[0] }
 

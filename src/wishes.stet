@@ -7,12 +7,13 @@
 //   drafts try to keep those, but they aren't won back.
 import ./arrange { Edge, places_in }
 import ./choice { Choice }
-import ./links { Link, Summary, edge_of, find_nearest }
+import ./links { Link, edge_of, find_nearest }
 import ./meaning {
   follows, is_allowed, is_hint, is_outweighed, is_required, is_ruled_out, keeps, keeps_ties,
 }
 import ./plan
 import ./search { find_order }
+import ./summary { Summary }
 
 pub fn find_hints(cells: [Summary], links: [Link]) -> List<Link> {
   claim every given: Set<Text> {
