@@ -1,14 +1,14 @@
-// Reads the code in a notebook, and sums up each cell.
+// What a whole notebook does: each cell's summary, and the names that exist before any runs.
 import ./builtins
 import ./chains { breaks_nothing }
-import ./code { Code, is_code_in, read_code }
-import ./definitions { Definitions, Held, Rerun }
-import ./links { Link, file_order, find_writers }
+import ./code { is_code_in, read_code }
+import ./definitions { Definitions, Held }
+import ./links { Link }
 import ./meaning { is_rerun, keeps }
 import ./notebook { Notebook }
+import ./passes { analyze_code }
 import ./reruns { find_replaced_builtins, find_reruns, is_imported_first }
 import ./summary { Summary, is_emptied, is_lacked, is_wanted, is_written, summarize, sums_up }
-import ./usage { Usage }
 
 pub data Analysis {
   cells: Frozen<List<Summary>>,
@@ -44,7 +44,7 @@ pub spec fn Analysis.is_summed_up(self) -> Bool {
 }
 
 // Whether each read follows its rerun cell's functions, and none is assumed unless that's allowed.
-spec fn Analysis.follows_reruns(self) -> Bool {
+pub spec fn Analysis.follows_reruns(self) -> Bool {
   opaque
   (@allows_reruns or @definitions.reruns.is_empty()) and every link: Link {
     if @has_rerun(link) { @definitions.is_followed(link) }
@@ -93,7 +93,7 @@ fn missing_in(header: Summary) -> List<Text> {
   unfilled.keys().filter(name => not builtins.names.has(name) and not name.has('.'))
 }
 
-fn summarize_all(take definitions: Definitions, allows_reruns: Bool) -> Analysis {
+pub fn summarize_all(take definitions: Definitions, allows_reruns: Bool) -> Analysis {
   claim result.is_summed_up() and result.allows_reruns == allows_reruns
   claim identical(result.definitions, definitions)
 
@@ -131,56 +131,6 @@ fn summarize_all(take definitions: Definitions, allows_reruns: Bool) -> Analysis
   }
 }
 
-// Has the reads in `reruns` follow their rerun cells' functions.
-fn Analysis.assume_reruns(edit self, reruns: [Link]) {
-  claim identical(@definitions.header, old @definitions.header)
-  claim identical(@definitions.cells, old @definitions.cells)
-
-  // If just one cell may set a name, it's the rerun cell of any earlier read that turns up.
-  // Assuming that now saves a pass for each function in a chain of calls.
-  for name, writers in find_writers(@cells) {
-    if writers is [cell] and not @given.has(name) and not @cells[cell].emptied.has(name) {
-      @definitions.edit_value(all => all.assume_rerun(name, Rerun { cell }))
-    }
-  }
-
-  // If the reader may set it too, a read that came before that one has no rerun cell.
-  for rerun in reruns {
-    if not @cells[rerun.reader].writes.has(rerun.name) { continue }
-    cell = rerun.source else panic("a rerun has a source")
-    since = @cells[rerun.reader].counter else panic("a rerun's reader has run")
-    @definitions.edit_value(all => all.assume_rerun(rerun.name, Rerun { cell, since }))
-  }
-}
-
-// Whether this sums up that code, and follows its reruns.
-spec fn Analysis.is_of(self, header: Usage, cells: [Code]) -> Bool {
-  identical(@definitions.header, header)
-    and identical(@definitions.cells[..], cells)
-    and @is_summed_up()
-    and @follows_reruns()
-}
-
-fn analyze_code(take header: Usage, take cells: List<Code>, allows_reruns: Bool) -> Analysis {
-  claim result.is_of(header, cells) and result.allows_reruns == allows_reruns
-
-  var definitions = Definitions(header, cells)
-
-  // Following a rerun cell's function can lead to more reads that have one. This ends, because each
-  // pass assumes a rerun for another name, and cells only gain names that they read and may set.
-  loop {
-    invariant identical(definitions.header, old header) and identical(definitions.cells, old cells)
-    invariant allows_reruns or definitions.reruns.is_empty()
-
-    var found = summarize_all(definitions, allows_reruns)
-    unfollowed = found.reruns().filter(rerun => not found.definitions.accounts_for(rerun))
-    if unfollowed.is_empty() { return found }
-
-    found.assume_reruns(unfollowed)
-    definitions = (take found.definitions).into_owned()
-  }
-}
-
 pub fn analyze(book: Notebook, allows_reruns: Bool = false) -> Analysis {
   claim if succeeds {
     result.describes(book) and result.allows_reruns == allows_reruns
@@ -188,37 +138,4 @@ pub fn analyze(book: Notebook, allows_reruns: Bool = false) -> Analysis {
 
   (header, cells) = read_code(book)
   analyze_code(header, cells, allows_reruns)
-}
-
-// Whether this is the analysis of the same code as `other`, with its cells in `order`.
-pub spec fn Analysis.is_reordered(self, other: Analysis, order: [Size]) -> Bool {
-  opaque
-  @definitions.cells.size == order.size
-    and @cells.size == order.size
-    and identical(@definitions.header, other.definitions.header)
-    and (every at, index in order {
-      index < other.definitions.cells.size
-        and identical(@definitions.cells[at], other.definitions.cells[index])
-    })
-    and @is_summed_up()
-    and @allows_reruns == other.allows_reruns
-}
-
-// Returns the analysis that the notebook gets once its cells are in `order`.
-pub fn Analysis.reordered(self, order: [Size]) -> Analysis {
-  claim result.is_reordered(self, order)
-
-  analyze_code(@definitions.header, order.map(index => @definitions.cells[index]), @allows_reruns)
-}
-
-// Returns that analysis, if it says something else of any cell or name than this one does. It can,
-// since the order decides which function a read follows where the counters don't, and whether an
-// import replaces a builtin.
-pub fn Analysis.changed_by(self, order: [Size]) -> Analysis? {
-  if order.is_sorted() or not (@allows_reruns or @definitions.has_any_function()) { return none }
-
-  moved = @reordered(order)
-  is_same =
-    moved.given == @given and file_order(order.size).all(at => moved.cells[at] == @cells[order[at]])
-  if is_same { none } else { moved }
 }

@@ -6,6 +6,7 @@ import ./analysis { Analysis }
 import ./arrange { places_in }
 import ./chains { has_run, is_order }
 import ./definitions { Definitions }
+import ./reordering { is_reordered, reordered }
 import ./summary { Summary }
 
 // What an order is chosen for: the cells' summaries, and the names that exist before any runs.
@@ -53,7 +54,7 @@ pub fn Basis.put_calls_last(edit self, definitions: Definitions) {
 // of each never-run cell.
 spec fn agrees_with(cells: [Summary], before: Analysis, moved: Analysis, order: [Size]) -> Bool {
   opaque
-  moved.is_reordered(before, order) and every at, index in order {
+  is_reordered(moved, before, order) and every at, index in order {
     has_run(before.cells, index) or identical(cells.get(index), moved.cells.get(at))
   }
 }
@@ -91,7 +92,7 @@ pub fn with_calls_from(before: Analysis, order: [Size]) -> Analysis {
   proved require is_order(before.cells, order), before.definitions.cells.size == before.cells.size
   claim has_calls_from(result, before, order)
 
-  (moved, places) = (before.reordered(order), places_in(order))
+  (moved, places) = (reordered(before, order), places_in(order))
   cells = List.filled_by(before.cells.size, index => {
     if before.cells[index].counter is none {
       copy moved.cells[places[index]]

@@ -13,6 +13,7 @@ import ./promises {
   displaces_nothing, has_all_broken, has_all_displaced, has_all_given_up, has_all_lost,
   has_all_missing, hides_nothing, is_flawless, loses_nothing,
 }
+import ./reordering { changed_by }
 import ./report
 
 pub data Straightened {
@@ -29,9 +30,9 @@ pub data Checked { book: Notebook, analysis: Analysis, problems: List<Problem> }
 
 // Returns what `--check` will find in the result, beyond what `after` shows.
 fn recheck(book: Notebook, after: Analysis, order: [Size]) -> List<Problem> {
-  claim if after.changed_by(order) is none { result.is_empty() }
+  claim if changed_by(after, order) is none { result.is_empty() }
 
-  changed = after.changed_by(order) else return []
+  changed = changed_by(after, order) else return []
   moved = Notebook { ..book, cells: order.map(index => book.cells[index]) }
   report.of_present_order(moved, changed)
 }
@@ -113,7 +114,7 @@ pub fn straighten(text: Str, allows_reruns: Bool) -> Straightened {
       and loses_nothing(result.before.cells, result.choice.order) {
     result.problems.is_empty()
       or not result.choice.given_up.is_empty()
-      or result.after.changed_by(result.choice.order) is not none
+      or changed_by(result.after, result.choice.order) is not none
       or (result.choice.order != file_order(result.book.cells.size)
         and not displaces_nothing(result.book, result.before, result.choice.order))
   }
