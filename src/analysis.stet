@@ -8,12 +8,14 @@ import ./meaning { is_rerun, keeps }
 import ./notebook { Notebook }
 import ./passes { analyze_code }
 import ./reruns { find_replaced_builtins, find_reruns, is_imported_first }
-import ./summary { Summary, is_emptied, is_lacked, is_wanted, is_written, summarize, sums_up }
+import ./summary {
+  Summary, gets_removed, gets_unfilled, is_written, leaves_unfilled, summarize, sums_up,
+}
 
 pub data Analysis {
   cells: Frozen<List<Summary>>,
-  given: Set<Text>,  // The names that exist before the first cell runs.
-  emptied_by_header: Set<Text>,
+  given: Set<Text>,               // The names that exist before the first cell runs.
+  unfilled_by_header: Set<Text>,  // Those that the header sets, but can't leave a value in.
   missing_in_header: List<Text>,
   definitions: Frozen<Definitions>,
   allows_reruns: Bool,
@@ -34,10 +36,10 @@ pub spec fn Analysis.is_summed_up(self) -> Bool {
       is_builtin = builtins.names.has(name)
         and not (@allows_reruns and is_imported_first(@cells, @definitions.cells, name))
       @given.has(name) == (is_written(@definitions.header, top, name) or is_builtin)
-        and @emptied_by_header.has(name) == is_emptied(@definitions.header, name)
+        and @unfilled_by_header.has(name) == leaves_unfilled(@definitions.header, name)
         and @missing_in_header.has(name)
-          == ((is_wanted(@definitions.header, top, name)
-              or is_lacked(@definitions.header, top, name))
+          == ((gets_unfilled(@definitions.header, top, name)
+              or gets_removed(@definitions.header, top, name))
             and not builtins.names.has(name)
             and not name.has('.'))
     }
@@ -84,12 +86,13 @@ pub fn Analysis.reruns(self) -> List<Link> {
 fn missing_in(header: Summary) -> List<Text> {
   claim every name: Text {
     result.has(name)
-      == (((header.reads.has(name) and not header.excused.has(name)) or header.lacks.has(name))
+      == (((header.reads.has(name) and not header.filled_reads.has(name))
+          or header.removed_reads.has(name))
         and not builtins.names.has(name)
         and not name.has('.'))
   }
 
-  unfilled = header.reads.difference(header.excused).union(header.lacks)
+  unfilled = header.reads.difference(header.filled_reads).union(header.removed_reads)
   unfilled.keys().filter(name => not builtins.names.has(name) and not name.has('.'))
 }
 
@@ -102,10 +105,10 @@ pub fn summarize_all(take definitions: Definitions, allows_reruns: Bool) -> Anal
   prove every name: Text {
     held = Held { definitions, cell: none }
     top.writes.has(name) == is_written(definitions.header, held, name)
-      and (top.reads.has(name) and not top.excused.has(name))
-        == is_wanted(definitions.header, held, name)
-      and top.lacks.has(name) == is_lacked(definitions.header, held, name)
-      and top.emptied.has(name) == is_emptied(definitions.header, name)
+      and (top.reads.has(name) and not top.filled_reads.has(name))
+        == gets_unfilled(definitions.header, held, name)
+      and top.removed_reads.has(name) == gets_removed(definitions.header, held, name)
+      and top.unfilled_writes.has(name) == leaves_unfilled(definitions.header, name)
   }
 
   cells = List.filled_by(definitions.cells.size, index => {
@@ -124,7 +127,7 @@ pub fn summarize_all(take definitions: Definitions, allows_reruns: Bool) -> Anal
   Analysis {
     cells: Frozen.of(cells),
     given,
-    emptied_by_header: top.emptied,
+    unfilled_by_header: top.unfilled_writes,
     missing_in_header: missing_in(top),
     definitions: Frozen.of(definitions),
     allows_reruns,

@@ -19,7 +19,7 @@ spec fn precedes(cells: [Summary], order: [Size], reader: Size, a: Size, b: Size
 // removed since.
 spec fn may_have_value(found: Analysis, order: [Size], reader: Size, name: Str) -> Bool {
   cells = found.cells
-  (found.given.has(name) and not found.emptied_by_header.has(name) and every other: Size {
+  (found.given.has(name) and not found.unfilled_by_header.has(name) and every other: Size {
     not (removes(cells, other, name) and precedes(cells, order, reader, other, reader))
   })
     or any source: Size {
@@ -43,9 +43,9 @@ spec fn needs_value(found: Analysis, name: Str) -> Bool {
 pub spec fn finds_no_value(found: Analysis, order: [Size], reader: Size, name: Str) -> Bool {
   reader < found.cells.size
     and needs_value(found, name)
-    and (found.cells[reader].lacks.has(name)
+    and (found.cells[reader].removed_reads.has(name)
       or (gets(found.cells, reader, name)
-        and not found.cells[reader].excused.has(name)
+        and not found.cells[reader].filled_reads.has(name)
         and not may_have_value(found, order, reader, name)))
 }
 
@@ -59,14 +59,14 @@ spec fn has_been_set(found: Analysis, order: [Size], reader: Size, name: Str) ->
 pub spec fn is_deleted(found: Analysis, order: [Size], reader: Size, name: Str) -> Bool {
   opaque
   finds_no_value(found, order, reader, name)
-    and (found.cells[reader].lacks.has(name) or has_been_set(found, order, reader, name))
+    and (found.cells[reader].removed_reads.has(name) or has_been_set(found, order, reader, name))
 }
 
 // Whether the name may have a value once the first `count` cells of `sequence` have run, or none if
 // it hasn't been set.
 spec fn value_after(found: Analysis, sequence: [Size], count: Int, name: Str) -> Bool? {
   if count <= 0 or count > sequence.size {
-    return if found.given.has(name) { not found.emptied_by_header.has(name) } else { none }
+    return if found.given.has(name) { not found.unfilled_by_header.has(name) } else { none }
   }
 
   (cell, before) = (sequence[count - 1], value_after(found, sequence, count - 1, name))
@@ -81,7 +81,7 @@ proof fn value_by_place(found: Analysis, sequence: [Size], count: Int, name: Str
     == (found.given.has(name) or any at in 0..count { sets(found.cells, sequence[at], name) })
   claim (value_after(found, sequence, count, name) is some(true))
     == ((found.given.has(name)
-        and not found.emptied_by_header.has(name)
+        and not found.unfilled_by_header.has(name)
         and every at in 0..count { not removes(found.cells, sequence[at], name) })
       or any at in 0..count {
         may_fill(found.cells, sequence[at], name)
@@ -128,13 +128,13 @@ fn step_past(edit has_value: Map<Text, Bool>, cell: Summary) {
     }
 
     edit value = has_value.get_or_insert(name, false)
-    value = not cell.emptied.has(name) or (value and cell.unsure.has(name))
+    value = not cell.unfilled_writes.has(name) or (value and cell.unsure.has(name))
   }
 }
 
 spec fn stepped(before: Bool?, cell: Summary, writes: [Text], name: Text) -> Bool? {
   if not writes.has(name) { return before }
-  not cell.emptied.has(name) or (before is some(true) and cell.unsure.has(name))
+  not cell.unfilled_writes.has(name) or (before is some(true) and cell.unsure.has(name))
 }
 
 fn can_be_missing(found: Analysis, name: Str) -> Bool {
@@ -149,24 +149,24 @@ fn deleted_in(found: Analysis, cell: Summary, has_value: Map<Text, Bool>) -> Lis
   claim every name: Text {
     result.has(name)
       == (needs_value(found, name)
-        and (cell.lacks.has(name)
+        and (cell.removed_reads.has(name)
           or (cell.reads.has(name)
-            and not cell.excused.has(name)
+            and not cell.filled_reads.has(name)
             and has_value.get(name) is some(false))))
   }
 
-  var names = cell.lacks.keys()
+  var names = cell.removed_reads.keys()
   for name in cell.reads {
     invariant every each: Text {
       names.has(each)
-        == (cell.lacks.has(each)
+        == (cell.removed_reads.has(each)
           or (cell.reads.has(each)
             and not _rest.has(each)
-            and not cell.excused.has(each)
+            and not cell.filled_reads.has(each)
             and has_value.get(each) is some(false)))
     }
 
-    if has_value.get(name) is some(false) and not cell.excused.has(name) { names.push(name) }
+    if has_value.get(name) is some(false) and not cell.filled_reads.has(name) { names.push(name) }
   }
 
   names.filter(name => can_be_missing(found, name))
@@ -192,7 +192,7 @@ fn deleted_along(
   }
 
   var deleted = Set<(Size, Text)>()
-  var has_value = Map.of(found.given.keys(), name => (name, not found.emptied_by_header.has(name)))
+  var has_value = Map.of(found.given.keys(), name => (name, not found.unfilled_by_header.has(name)))
   for at, reader in sequence {
     invariant every name: Text {
       has_value.get(name) == value_after(found, sequence, at, name)

@@ -25,8 +25,9 @@ pub data Use { name: Text, access: Access = :get }
 // of its methods.
 pub type Lookup = usual | outside | naming
 
-// Whether code surely leaves a variable with no value, may at most leave the one that it had, or
-// may give it one.
+// The most that code can leave in a variable, whichever way it goes. It has `removed` the value if
+// there's surely none, has `kept` it if there's at most the one that was there, and has `filled`
+// the variable if it may have given it one. In the first two cases, the variable is unfilled.
 pub table Value | rank: Int {
   removed       | 0
   kept          | 1
@@ -34,12 +35,16 @@ pub table Value | rank: Int {
 }
 
 // What some code does to one variable.
+//
+// `value` is the best case, which decides whether a read is missing. `may_remove` is the worst
+// case, which decides whether a class's body may fall back on the notebook's variable. After
+// `a = 1` and `if b: del a`, `value` is `filled` and `may_remove` is true.
 pub data Effect {
   sets: Chance = :no,      // That it binds it, or makes a new version, as `a[0] = 1` does.
   binds: Chance = :no,     // That it gives it another value.
   body: Set<Use> = Set(),  // The outside uses of each function that it may leave there.
-  may_delete: Bool = false,
   value: Value = :kept,
+  may_remove: Bool = false,
   may_import: Bool = false,
 }
 
@@ -54,10 +59,10 @@ fn Effect.follow_with(edit self, next: Effect) {
   if next.value is not :kept { @value = next.value }
   if next.binds is :surely {
     @body = next.body
-    @may_delete = next.may_delete
+    @may_remove = next.may_remove
   } else {
     @body.add_all(next.body)
-    @may_delete = @may_delete or next.may_delete
+    @may_remove = @may_remove or next.may_remove
   }
 }
 
@@ -65,7 +70,7 @@ fn Effect.allow(edit self, other: Effect) {
   @sets = blend(@sets, other.sets)
   @binds = blend(@binds, other.binds)
   @body.add_all(other.body)
-  @may_delete = @may_delete or other.may_delete
+  @may_remove = @may_remove or other.may_remove
   @may_import = @may_import or other.may_import
   if @value.rank < other.value.rank { @value = other.value }
 }

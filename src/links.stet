@@ -302,13 +302,14 @@ pub fn honors(cells: [Summary], order: [Size], links: [Link]) -> Bool {
 
 // Returns the reads that have no definition, each with the source that it gets in `order`. A cell
 // that ran lacks one if no cell that defines the name ran before it. A cell that never ran lacks
-// one if none comes above it. A dotted name never lacks one, and nor does one that's excused.
+// one if none comes above it. A dotted name never lacks one, and nor does one that its own cell
+// may have filled.
 pub fn find_missing(cells: [Summary], given: Set<Text>, order: [Size]) -> List<Link> {
   claim every link: Link {
     result.has(link)
       == (happens(cells, order, link)
         and gets(cells, link.reader, link.name)
-        and not cells[link.reader].excused.has(link.name)
+        and not cells[link.reader].filled_reads.has(link.name)
         and not given.has(link.name)
         and not link.name.has('.')
         and if cells[link.reader].counter is none {
@@ -330,7 +331,7 @@ pub fn find_missing(cells: [Summary], given: Set<Text>, order: [Size]) -> List<L
 
     is_undefined
       and is_read(cells, link)
-      and not cells[link.reader].excused.has(link.name)
+      and not cells[link.reader].filled_reads.has(link.name)
       and not given.has(link.name)
       and not link.name.has('.')
   })

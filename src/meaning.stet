@@ -13,7 +13,7 @@ pub spec fn surely_sets(cells: [Summary], cell: Int, name: Str) -> Bool {
 }
 
 pub spec fn may_fill(cells: [Summary], cell: Int, name: Str) -> Bool {
-  sets(cells, cell, name) and not cells[cell].emptied.has(name)
+  sets(cells, cell, name) and not cells[cell].unfilled_writes.has(name)
 }
 
 pub spec fn gets(cells: [Summary], cell: Int, name: Str) -> Bool {
@@ -107,7 +107,7 @@ pub spec fn is_undefined(
   name: Str,
 ) -> Bool {
   gets(cells, reader, name)
-    and not cells[reader].excused.has(name)
+    and not cells[reader].filled_reads.has(name)
     and not given.has(name)
     and not name.has('.')
     and any at in 0..order.size {
@@ -127,7 +127,7 @@ pub spec fn is_undefined(
 // cell.
 pub spec fn is_rerun(cells: [Summary], given: Set<Text>, link: Link) -> Bool {
   gets(cells, link.reader, link.name)
-    and not cells[link.reader].excused.has(link.name)
+    and not cells[link.reader].filled_reads.has(link.name)
     and not given.has(link.name)
     and not link.name.has('.')
     and link.source is some(source)

@@ -40,7 +40,7 @@ pub fn undefined_read(book: Notebook, cells: [Summary], missing: Link, writers: 
   } else if reader.counter is none {
     "no cell above it defines it"
   } else if missing.source is some(source) {
-    if cells[source].emptied.has(missing.name) {
+    if cells[source].unfilled_writes.has(missing.name) {
       "no cell that ran before it defines it"
     } else {
       "no cell that ran before it defines it; it will get the value from "

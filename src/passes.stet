@@ -16,7 +16,7 @@ fn assume_reruns(edit analysis: Analysis, reruns: [Link]) {
   for name, writers in find_writers(analysis.cells) {
     if writers is [cell]
         and not analysis.given.has(name)
-        and not analysis.cells[cell].emptied.has(name) {
+        and not analysis.cells[cell].unfilled_writes.has(name) {
       analysis.definitions.edit_value(all => all.assume_rerun(name, Rerun { cell }))
     }
   }

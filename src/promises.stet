@@ -190,7 +190,7 @@ pub spec fn displaces_nothing(book: Notebook, analysis: Analysis, order: [Size])
   overtakes_no_import(analysis, order) and find_moved_comment(book, order) is none
 }
 
-pub spec fn lacks_nothing(analysis: Analysis, order: [Size]) -> Bool {
+pub spec fn misses_nothing(analysis: Analysis, order: [Size]) -> Bool {
   analysis.missing_in_header.is_empty() and every reader: Size, name: Text {
     not is_missing(analysis, order, reader, name) and not is_deleted(analysis, order, reader, name)
   }
@@ -207,7 +207,7 @@ pub spec fn has_distinct_counters(book: Notebook) -> Bool {
 }
 
 pub spec fn is_flawless(book: Notebook, analysis: Analysis, order: [Size]) -> Bool {
-  lacks_nothing(analysis, order) and analysis.is_good_order(order) and has_distinct_counters(book)
+  misses_nothing(analysis, order) and analysis.is_good_order(order) and has_distinct_counters(book)
 }
 
 pub proof fn keeps_mentions(few: [Problem], more: [Problem]) {

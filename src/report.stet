@@ -11,7 +11,7 @@ import ./notebook { Notebook }
 import ./promises {
   displaces_nothing, has_all_broken, has_all_deleted, has_all_displaced, has_all_given_up,
   has_all_imports, has_all_lost, has_all_missing, has_all_undefined, has_distinct_counters,
-  is_flawless, is_missing, keeps_mentions, lacks_nothing, loses_nothing, mentions,
+  is_flawless, is_missing, keeps_mentions, loses_nothing, mentions, misses_nothing,
   overtakes_no_import,
 }
 import ./summary { Summary }
@@ -54,7 +54,7 @@ fn missing_definitions(
 ) -> List<Problem> {
   proved require is_order(analysis.cells, order), lists_missing(reads, analysis, order)
   claim has_all_undefined(result, book, analysis, order)
-  claim if lacks_nothing(analysis, order) { result.is_empty() }
+  claim if misses_nothing(analysis, order) { result.is_empty() }
 
   writers = find_writers(analysis.cells)
   in_header = analysis.missing_in_header.map(name => messages.undefined_in_header(name))
@@ -80,7 +80,7 @@ fn missing_definitions(
 fn deleted_names(book: Notebook, analysis: Analysis, order: [Size]) -> List<Problem> {
   proved require is_order(analysis.cells, order)
   claim has_all_deleted(result, book, analysis, order)
-  claim if lacks_nothing(analysis, order) { result.is_empty() }
+  claim if misses_nothing(analysis, order) { result.is_empty() }
 
   find_deleted(analysis, order)
     .keys()

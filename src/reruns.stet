@@ -36,9 +36,9 @@ fn rerun_cell(
       == (result is not none and result == source)
   }
 
-  if cells[reader].excused.has(name) or given.has(name) or name.has('.') { return none }
+  if cells[reader].filled_reads.has(name) or given.has(name) or name.has('.') { return none }
   source = try only_other(writers, reader)
-  if cells[source].emptied.has(name) { return none }
+  if cells[source].unfilled_writes.has(name) { return none }
   if (try cells[reader].counter) < (try cells[source].counter) { source } else { none }
 }
 

@@ -17,7 +17,7 @@ test "both cells have to have run, and the rerun cell with a higher counter" {
 }
 
 test "a read that isn't missing has none" {
-  excused = Summary { ..cell(2, "a? = a"), excused: Set.of(["a"]) }
-  expect find_reruns([excused, cell(3, "a =")], Set()).is_empty()
+  filled = Summary { ..cell(2, "a? = a"), filled_reads: Set.of(["a"]) }
+  expect find_reruns([filled, cell(3, "a =")], Set()).is_empty()
   expect find_reruns([cell(2, "= a b.c"), cell(3, "a b.c =")], Set.of(["a"])).is_empty()
 }

@@ -43,7 +43,7 @@ pub fn outside_class(body: [Action]) -> List<Use> {
       :use(use, lookup) => {
         effect = effects.get(variable_of(use.name)) else Effect {}
         if lookup is :usual { uses.add_all(effect.body) }
-        if effect.binds is :surely and not effect.may_delete { continue }
+        if effect.binds is :surely and not effect.may_remove { continue }
         if effect.binds is :no or use.access is :change { uses.add(use) }
         if is_bound(at_end, use) { uses.add(Use { ..use, access: :fall_back }) }
       }

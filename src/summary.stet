@@ -4,15 +4,16 @@ import ./effects { Access, Use }
 import ./functions { Spots, find_uses, is_used, is_within }
 import ./usage { Usage }
 
-// All that matters about a cell for its place in the order.
+// All that matters about a cell for its place in the order. effects.stet's `Value` says what it
+// means for a name to be filled, unfilled or removed.
 pub data Summary {
   counter: Size?,
   reads: Set<Text>,
   writes: List<Text>,
-  unsure: Set<Text> = Set(),   // The names in `writes` that it only may set.
-  excused: Set<Text> = Set(),  // The names in `reads` that it may have given a value by then.
-  emptied: Set<Text> = Set(),  // The names in `writes` that it can't leave a value in.
-  lacks: Set<Text> = Set(),    // The names that it gets after it has surely removed their values.
+  unsure: Set<Text> = Set(),           // The names in `writes` that it only may set.
+  unfilled_writes: Set<Text> = Set(),  // The names in `writes` that it can't leave a value in.
+  filled_reads: Set<Text> = Set(),     // The names in `reads` that it may have filled by then.
+  removed_reads: Set<Text> = Set(),    // The names that it gets once it has surely removed them.
 }
 
 // Whether the code uses the name in any way before it has surely set it.
@@ -21,17 +22,17 @@ spec fn is_read(used: Usage, held: Held, name: Text) -> Bool {
 }
 
 // Whether it gets the name where it can't have given it a value.
-pub spec fn is_wanted(used: Usage, held: Held, name: Text) -> Bool {
+pub spec fn gets_unfilled(used: Usage, held: Held, name: Text) -> Bool {
   is_used(used.steps, held, Use { name, access: :get }, :unfilled)
 }
 
 // Whether it gets the name after it has surely removed its value.
-pub spec fn is_lacked(used: Usage, held: Held, name: Text) -> Bool {
+pub spec fn gets_removed(used: Usage, held: Held, name: Text) -> Bool {
   is_used(used.steps, held, Use { name, access: :get }, :removed)
 }
 
 // Whether it may set the name, but can't leave a value in it.
-pub spec fn is_emptied(used: Usage, name: Text) -> Bool {
+pub spec fn leaves_unfilled(used: Usage, name: Text) -> Bool {
   used.effects.get(name)?.value is some(:removed | :kept)
 }
 
@@ -46,13 +47,13 @@ pub spec fn sums_up(summary: Summary, counter: Size?, used: Usage, held: Held) -
   opaque
   summary.counter == counter and every name: Text {
     summary.reads.has(name) == is_read(used, held, name)
-      and summary.excused.has(name)
-        == (is_read(used, held, name) and not is_wanted(used, held, name))
+      and summary.filled_reads.has(name)
+        == (is_read(used, held, name) and not gets_unfilled(used, held, name))
       and summary.writes.has(name) == is_written(used, held, name)
       and summary.unsure.has(name)
         == (is_written(used, held, name) and used.effects.get(name)?.sets is not some(:surely))
-      and summary.emptied.has(name) == is_emptied(used, name)
-      and summary.lacks.has(name) == is_lacked(used, held, name)
+      and summary.unfilled_writes.has(name) == leaves_unfilled(used, name)
+      and summary.removed_reads.has(name) == gets_removed(used, held, name)
   }
 }
 
@@ -73,7 +74,7 @@ fn names_changed(uses: Map<Use, Spots>) -> List<Text> {
   uses.keys().filter(use => use.access is :change).map(use => copy use.name)
 }
 
-fn names_lacked(uses: Map<Use, Spots>) -> List<Text> {
+fn names_removed(uses: Map<Use, Spots>) -> List<Text> {
   claim every name: Text { result.has(name) == is_within(uses, Use { name }, :removed) }
 
   uses.filter_map((use, spots) => if use.access is :get and spots.is_removed {
@@ -83,8 +84,8 @@ fn names_lacked(uses: Map<Use, Spots>) -> List<Text> {
   })
 }
 
-fn names_emptied(used: Usage) -> Set<Text> {
-  claim every name: Text { result.has(name) == is_emptied(used, name) }
+fn names_unfilled(used: Usage) -> Set<Text> {
+  claim every name: Text { result.has(name) == leaves_unfilled(used, name) }
 
   Set.of(used.effects.keys().filter(name => used.effects[name].value is not :filled))
 }
@@ -92,7 +93,7 @@ fn names_emptied(used: Usage) -> Set<Text> {
 pub fn summarize(counter: Size?, used: Usage, held: Held) -> Summary {
   claim sums_up(result, counter, used, held)
   claim every name: Text {
-    if is_wanted(used, held, name) { result.reads.has(name) }
+    if gets_unfilled(used, held, name) { result.reads.has(name) }
   }
 
   uses = find_uses(used.steps, held)
@@ -100,15 +101,15 @@ pub fn summarize(counter: Size?, used: Usage, held: Held) -> Summary {
   changed = names_changed(uses)
   prove every name: Text { names.has(name) == is_read(used, held, name) }
   prove every name: Text {
-    (uses.get(Use { name })?.is_unfilled is some(true)) == is_wanted(used, held, name)
+    (uses.get(Use { name })?.is_unfilled is some(true)) == gets_unfilled(used, held, name)
   } by {
-    prove is_within(uses, Use { name }, :unfilled) == is_wanted(used, held, name)
+    prove is_within(uses, Use { name }, :unfilled) == gets_unfilled(used, held, name)
   }
 
   prove every name: Text {
-    if is_wanted(used, held, name) { names.has(name) }
+    if gets_unfilled(used, held, name) { names.has(name) }
   } by {
-    prove if is_wanted(used, held, name) { is_within(uses, Use { name }, :unsure) }
+    prove if gets_unfilled(used, held, name) { is_within(uses, Use { name }, :unsure) }
   }
 
   prove every name: Text {
@@ -121,17 +122,26 @@ pub fn summarize(counter: Size?, used: Usage, held: Held) -> Summary {
     reads: Set.of(names.sorted_by(name => name.has('.'))),  // Variables are reported first.
     writes,
     unsure: Set.of(writes.filter(name => used.effects.get(name)?.sets is not some(:surely))),
-    excused: Set.of(names.filter(name => uses.get(Use { name })?.is_unfilled is not some(true))),
-    emptied: names_emptied(used),
-    lacks: Set.of(names_lacked(uses)),
+    filled_reads: Set.of(
+      names.filter(name => uses.get(Use { name })?.is_unfilled is not some(true))
+    ),
+    unfilled_writes: names_unfilled(used),
+    removed_reads: Set.of(names_removed(uses)),
   }
 
   prove every name: Text { summary.reads.has(name) == is_read(used, held, name) }
   prove every name: Text { summary.writes.has(name) == is_written(used, held, name) }
-  prove every name: Text { summary.lacks.has(name) == is_lacked(used, held, name) }
-  prove every name: Text { summary.emptied.has(name) == is_emptied(used, name) }
   prove every name: Text {
-    summary.excused.has(name) == (is_read(used, held, name) and not is_wanted(used, held, name))
+    summary.removed_reads.has(name) == gets_removed(used, held, name)
+  }
+
+  prove every name: Text {
+    summary.unfilled_writes.has(name) == leaves_unfilled(used, name)
+  }
+
+  prove every name: Text {
+    summary.filled_reads.has(name)
+      == (is_read(used, held, name) and not gets_unfilled(used, held, name))
   }
 
   prove every name: Text {

@@ -162,7 +162,7 @@ fn Script.delete(edit self, targets: [Token]) {
     } else {
       @evaluate(target)
       if target is [token] and name_of(token) is some(name) {
-        @actions.push(:set(name, Effect { ..binding(), may_delete: true, value: :removed }))
+        @actions.push(:set(name, Effect { ..binding(), may_remove: true, value: :removed }))
       } else {
         @assign_one(target)
       }

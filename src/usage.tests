@@ -12,7 +12,7 @@ fn marked(names: [Text], doubtful: Set<Text>) -> List<Text> {
 // A name that the code may have set by then has a `?`.
 fn reads(code: Str) -> List<Text> {
   summary = summary_of(code)
-  marked(summary.reads.keys(), summary.excused)
+  marked(summary.reads.keys(), summary.filled_reads)
 }
 
 fn members(code: Str) -> List<Text> { reads(code).filter(name => name.has('.')) }
@@ -331,7 +331,7 @@ test "a cell can't leave a value in a name that it deletes, or has only as an `e
     "while b:\n try: 0\n except E as a: continue",
     "while b:\n if b: continue\n a = 1\n while b: break\n del a",
   )
-  expect summary_of(code).emptied == Set.of(["a"])
+  expect summary_of(code).unfilled_writes == Set.of(["a"])
 }
 
 test "it may if any way through it does" {
@@ -343,7 +343,7 @@ test "it may if any way through it does" {
     "while b:\n a = 1\n if b: break\n del a",
     "while b:\n try: continue\n finally: a = 1\n del a",
   )
-  expect summary_of(code).emptied.is_empty()
+  expect summary_of(code).unfilled_writes.is_empty()
 }
 
 test "a function isn't in the loop that's around it" {

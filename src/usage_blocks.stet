@@ -145,7 +145,7 @@ fn Script.run_handler(edit self, clause: Clause) -> Map<Text, Effect> {
   // Several `except*` clauses may run, each after the last has ended or failed.
   if is_grouped { @apply(effects_if_stopped(@actions.last_items(1))) }
   if caught is some(name) {
-    effects[name] = Effect { sets: :maybe, binds: :maybe, may_delete: true, value: :removed }
+    effects[name] = Effect { sets: :maybe, binds: :maybe, may_remove: true, value: :removed }
   }
 
   effects
