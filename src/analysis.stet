@@ -4,7 +4,8 @@ import ./chains { breaks_nothing }
 import ./code { is_code_in, read_code }
 import ./definitions { Definitions, Held }
 import ./links { Link }
-import ./meaning { is_rerun, keeps }
+import ./meaning { is_rerun, keeps, needs_value }
+import ./missing { missing_in }
 import ./notebook { Notebook }
 import ./passes { analyze_code }
 import ./reruns { find_replaced_builtins, find_reruns, is_imported_first }
@@ -40,8 +41,7 @@ pub spec fn Analysis.is_summed_up(self) -> Bool {
         and @missing_in_header.has(name)
           == ((gets_unfilled(@definitions.header, top, name)
               or gets_removed(@definitions.header, top, name))
-            and not builtins.names.has(name)
-            and not name.has('.'))
+            and needs_value(builtins.names, name))
     }
 }
 
@@ -80,20 +80,6 @@ pub fn Analysis.reruns(self) -> List<Link> {
   claim every link: Link { result.has(link) == @has_rerun(link) }
 
   if @allows_reruns { find_reruns(@cells, @given) } else { [] }
-}
-
-// The names that the header reads without a value.
-fn missing_in(header: Summary) -> List<Text> {
-  claim every name: Text {
-    result.has(name)
-      == (((header.reads.has(name) and not header.filled_reads.has(name))
-          or header.removed_reads.has(name))
-        and not builtins.names.has(name)
-        and not name.has('.'))
-  }
-
-  unfilled = header.reads.difference(header.filled_reads).union(header.removed_reads)
-  unfilled.keys().filter(name => not builtins.names.has(name) and not name.has('.'))
 }
 
 pub fn summarize_all(take definitions: Definitions, allows_reruns: Bool) -> Analysis {

@@ -1,9 +1,9 @@
 // Finds the reads of a name that has been set, but has no value by then.
 import ./analysis { Analysis }
-import ./builtins
 import ./chains { has_run, is_order }
 import ./links { run_order }
-import ./meaning { gets, is_run_order, may_fill, place, ran_before, sets, surely_sets }
+import ./meaning { gets, is_run_order, may_fill, needs_value, place, ran_before, sets, surely_sets }
+import ./missing { can_be_missing }
 import ./summary { Summary }
 
 spec fn removes(cells: [Summary], cell: Int, name: Str) -> Bool {
@@ -17,9 +17,9 @@ spec fn precedes(cells: [Summary], order: [Size], reader: Size, a: Size, b: Size
 
 // Whether the header or an earlier cell may have left a value in the name, that none has surely
 // removed since.
-spec fn may_have_value(found: Analysis, order: [Size], reader: Size, name: Str) -> Bool {
-  cells = found.cells
-  (found.given.has(name) and not found.unfilled_by_header.has(name) and every other: Size {
+spec fn may_have_value(analysis: Analysis, order: [Size], reader: Size, name: Str) -> Bool {
+  cells = analysis.cells
+  (analysis.given.has(name) and not analysis.unfilled_by_header.has(name) and every other: Size {
     not (removes(cells, other, name) and precedes(cells, order, reader, other, reader))
   })
     or any source: Size {
@@ -33,62 +33,57 @@ spec fn may_have_value(found: Analysis, order: [Size], reader: Size, name: Str) 
     }
 }
 
-// A dotted name may be any attribute, and a builtin is back once the name is deleted.
-spec fn needs_value(found: Analysis, name: Str) -> Bool {
-  opaque
-  not name.has('.') and not (builtins.names.has(name) and found.given.has(name))
-}
-
 // Whether the cell reads the name where neither it nor anything before it can have left a value.
-pub spec fn finds_no_value(found: Analysis, order: [Size], reader: Size, name: Str) -> Bool {
-  reader < found.cells.size
-    and needs_value(found, name)
-    and (found.cells[reader].removed_reads.has(name)
-      or (gets(found.cells, reader, name)
-        and not found.cells[reader].filled_reads.has(name)
-        and not may_have_value(found, order, reader, name)))
+pub spec fn finds_no_value(analysis: Analysis, order: [Size], reader: Size, name: Str) -> Bool {
+  reader < analysis.cells.size
+    and needs_value(analysis.given, name)
+    and (analysis.cells[reader].removed_reads.has(name)
+      or (gets(analysis.cells, reader, name)
+        and not analysis.cells[reader].filled_reads.has(name)
+        and not may_have_value(analysis, order, reader, name)))
 }
 
-spec fn has_been_set(found: Analysis, order: [Size], reader: Size, name: Str) -> Bool {
-  found.given.has(name) or any other: Size {
-    sets(found.cells, other, name) and precedes(found.cells, order, reader, other, reader)
+spec fn has_been_set(analysis: Analysis, order: [Size], reader: Size, name: Str) -> Bool {
+  analysis.given.has(name) or any other: Size {
+    sets(analysis.cells, other, name) and precedes(analysis.cells, order, reader, other, reader)
   }
 }
 
 // Whether it finds no value even though the name has been set.
-pub spec fn is_deleted(found: Analysis, order: [Size], reader: Size, name: Str) -> Bool {
+pub spec fn is_deleted(analysis: Analysis, order: [Size], reader: Size, name: Str) -> Bool {
   opaque
-  finds_no_value(found, order, reader, name)
-    and (found.cells[reader].removed_reads.has(name) or has_been_set(found, order, reader, name))
+  finds_no_value(analysis, order, reader, name)
+    and (analysis.cells[reader].removed_reads.has(name)
+      or has_been_set(analysis, order, reader, name))
 }
 
 // Whether the name may have a value once the first `count` cells of `sequence` have run, or none if
 // it hasn't been set.
-spec fn value_after(found: Analysis, sequence: [Size], count: Int, name: Str) -> Bool? {
+spec fn value_after(analysis: Analysis, sequence: [Size], count: Int, name: Str) -> Bool? {
   if count <= 0 or count > sequence.size {
-    return if found.given.has(name) { not found.unfilled_by_header.has(name) } else { none }
+    return if analysis.given.has(name) { not analysis.unfilled_by_header.has(name) } else { none }
   }
 
-  (cell, before) = (sequence[count - 1], value_after(found, sequence, count - 1, name))
-  if not sets(found.cells, cell, name) { return before }
-  may_fill(found.cells, cell, name)
-    or (before is some(true) and not removes(found.cells, cell, name))
+  (cell, before) = (sequence[count - 1], value_after(analysis, sequence, count - 1, name))
+  if not sets(analysis.cells, cell, name) { return before }
+  may_fill(analysis.cells, cell, name)
+    or (before is some(true) and not removes(analysis.cells, cell, name))
 }
 
-proof fn value_by_place(found: Analysis, sequence: [Size], count: Int, name: Str) {
+proof fn value_by_place(analysis: Analysis, sequence: [Size], count: Int, name: Str) {
   require 0 <= count <= sequence.size
-  claim (value_after(found, sequence, count, name) is not none)
-    == (found.given.has(name) or any at in 0..count { sets(found.cells, sequence[at], name) })
-  claim (value_after(found, sequence, count, name) is some(true))
-    == ((found.given.has(name)
-        and not found.unfilled_by_header.has(name)
-        and every at in 0..count { not removes(found.cells, sequence[at], name) })
+  claim (value_after(analysis, sequence, count, name) is not none)
+    == (analysis.given.has(name) or any at in 0..count { sets(analysis.cells, sequence[at], name) })
+  claim (value_after(analysis, sequence, count, name) is some(true))
+    == ((analysis.given.has(name)
+        and not analysis.unfilled_by_header.has(name)
+        and every at in 0..count { not removes(analysis.cells, sequence[at], name) })
       or any at in 0..count {
-        may_fill(found.cells, sequence[at], name)
-          and every later in at + 1..count { not removes(found.cells, sequence[later], name) }
+        may_fill(analysis.cells, sequence[at], name)
+          and every later in at + 1..count { not removes(analysis.cells, sequence[later], name) }
       })
 
-  if count > 0 { value_by_place(found, sequence, count - 1, name) }
+  if count > 0 { value_by_place(analysis, sequence, count - 1, name) }
 }
 
 // Whether `sequence` has the cells that precede the one at `at` above it, in their order.
@@ -106,14 +101,14 @@ spec fn leads_up_to(cells: [Summary], order: [Size], sequence: [Size], at: Int) 
     }
 }
 
-proof fn value_at_read(found: Analysis, order: [Size], sequence: [Size], at: Int, name: Str) {
-  require leads_up_to(found.cells, order, sequence, at)
-  claim (value_after(found, sequence, at, name) is not none)
-    == has_been_set(found, order, sequence[at], name)
-  claim (value_after(found, sequence, at, name) is some(true))
-    == may_have_value(found, order, sequence[at], name)
+proof fn value_at_read(analysis: Analysis, order: [Size], sequence: [Size], at: Int, name: Str) {
+  require leads_up_to(analysis.cells, order, sequence, at)
+  claim (value_after(analysis, sequence, at, name) is not none)
+    == has_been_set(analysis, order, sequence[at], name)
+  claim (value_after(analysis, sequence, at, name) is some(true))
+    == may_have_value(analysis, order, sequence[at], name)
 
-  value_by_place(found, sequence, at, name)
+  value_by_place(analysis, sequence, at, name)
 }
 
 // Takes whether each name that's been set may have a value, and brings that past the cell.
@@ -137,18 +132,11 @@ spec fn stepped(before: Bool?, cell: Summary, writes: [Text], name: Text) -> Boo
   not cell.unfilled_writes.has(name) or (before is some(true) and cell.unsure.has(name))
 }
 
-fn can_be_missing(found: Analysis, name: Str) -> Bool {
-  claim result == needs_value(found, name)
-
-  is_builtin = builtins.names.has(name) and found.given.has(name)
-  not is_builtin and not name.has('.')
-}
-
 // The names that the cell reads after their values were removed.
-fn deleted_in(found: Analysis, cell: Summary, has_value: Map<Text, Bool>) -> List<Text> {
+fn deleted_in(analysis: Analysis, cell: Summary, has_value: Map<Text, Bool>) -> List<Text> {
   claim every name: Text {
     result.has(name)
-      == (needs_value(found, name)
+      == (needs_value(analysis.given, name)
         and (cell.removed_reads.has(name)
           or (cell.reads.has(name)
             and not cell.filled_reads.has(name)
@@ -169,47 +157,50 @@ fn deleted_in(found: Analysis, cell: Summary, has_value: Map<Text, Bool>) -> Lis
     if has_value.get(name) is some(false) and not cell.filled_reads.has(name) { names.push(name) }
   }
 
-  names.filter(name => can_be_missing(found, name))
+  names.filter(name => can_be_missing(analysis.given, name))
 }
 
 // Returns such reads by the cells that `have_run`, or else by the others. `sequence` has the order
 // that counts for those.
 fn deleted_along(
-  found: Analysis,
+  analysis: Analysis,
   sequence: [Size],
   have_run: Bool,
   order: ProofOnly<[Size]>,
 ) -> Set<(Size, Text)> {
   proved require every at, cell in sequence {
-    if has_run(found.cells, cell) == have_run { leads_up_to(found.cells, order, sequence, at) }
+    if has_run(analysis.cells, cell) == have_run {
+      leads_up_to(analysis.cells, order, sequence, at)
+    }
   }
 
   claim every reader: Size, name: Text {
     result.has((reader, name))
       == (sequence.has(reader)
-        and has_run(found.cells, reader) == have_run
-        and is_deleted(found, order, reader, name))
+        and has_run(analysis.cells, reader) == have_run
+        and is_deleted(analysis, order, reader, name))
   }
 
   var deleted = Set<(Size, Text)>()
-  var has_value = Map.of(found.given.keys(), name => (name, not found.unfilled_by_header.has(name)))
+  var has_value =
+    Map.of(analysis.given.keys(), name => (name, not analysis.unfilled_by_header.has(name)))
   for at, reader in sequence {
     invariant every name: Text {
-      has_value.get(name) == value_after(found, sequence, at, name)
+      has_value.get(name) == value_after(analysis, sequence, at, name)
     }
 
     invariant every done: Size, name: Text {
       deleted.has((done, name))
         == (sequence[..at].has(done)
-          and has_run(found.cells, done) == have_run
-          and is_deleted(found, order, done, name))
+          and has_run(analysis.cells, done) == have_run
+          and is_deleted(analysis, order, done, name))
     }
 
-    cell = found.cells[reader]
+    cell = analysis.cells[reader]
     if (cell.counter is not none) == have_run {
-      names = deleted_in(found, cell, has_value)
-      prove every name: Text { names.has(name) == is_deleted(found, order, reader, name) } by {
-        value_at_read(found, order, sequence, at, name)
+      names = deleted_in(analysis, cell, has_value)
+      prove every name: Text { names.has(name) == is_deleted(analysis, order, reader, name) } by {
+        value_at_read(analysis, order, sequence, at, name)
       }
 
       deleted.extend(names.map(name => (reader, name)))
@@ -222,14 +213,14 @@ fn deleted_along(
 }
 
 // Returns the cell and the name of each such read.
-pub fn find_deleted(found: Analysis, order: [Size]) -> Set<(Size, Text)> {
-  proved require is_order(found.cells, order)
+pub fn find_deleted(analysis: Analysis, order: [Size]) -> Set<(Size, Text)> {
+  proved require is_order(analysis.cells, order)
   claim every reader: Size, name: Text {
-    result.has((reader, name)) == is_deleted(found, order, reader, name)
+    result.has((reader, name)) == is_deleted(analysis, order, reader, name)
   }
 
-  as_run = run_order(found.cells)
-  prove is_run_order(found.cells, as_run)
-  deleted_along(found, as_run, true, proof_only(order))
-    .union(deleted_along(found, order, false, proof_only(order)))
+  as_run = run_order(analysis.cells)
+  prove is_run_order(analysis.cells, as_run)
+  deleted_along(analysis, as_run, true, proof_only(order))
+    .union(deleted_along(analysis, order, false, proof_only(order)))
 }

@@ -37,6 +37,8 @@ pub fn dotted_names(tokens: [Token]) -> List<Text> {
   names
 }
 
+pub fn is_dotted(name: Str) -> Bool { name.has('.') }
+
 pub fn variable_of(name: Str) -> Str { name.cut('.').0 }
 
 // Returns the position of the first token from `start` on that passes `is_wanted`, or else the end.

@@ -141,7 +141,7 @@ pub fn run_order(cells: [Summary]) -> List<Size> {
     .sorted_by(index => (cells[index].counter is none, cells[index].counter else 0, index))
 }
 
-fn replay_as_run(cells: [Summary]) -> Set<Link> {
+pub fn replay_as_run(cells: [Summary]) -> Set<Link> {
   claim every link: Link {
     is_indicated(cells, link)
       == (link.reader < cells.size and result.has(link) and cells[link.reader].counter is not none)
@@ -298,43 +298,6 @@ pub fn honors(cells: [Summary], order: [Size], links: [Link]) -> Bool {
 
   actual = replay(cells, order)
   links.all(link => actual.has(link))
-}
-
-// Returns the reads that have no definition, each with the source that it gets in `order`. A cell
-// that ran lacks one if no cell that defines the name ran before it. A cell that never ran lacks
-// one if none comes above it. A dotted name never lacks one, and nor does one that its own cell
-// may have filled.
-pub fn find_missing(cells: [Summary], given: Set<Text>, order: [Size]) -> List<Link> {
-  claim every link: Link {
-    result.has(link)
-      == (happens(cells, order, link)
-        and gets(cells, link.reader, link.name)
-        and not cells[link.reader].filled_reads.has(link.name)
-        and not given.has(link.name)
-        and not link.name.has('.')
-        and if cells[link.reader].counter is none {
-          link.source is none
-        } else {
-          every other in 0..cells.size {
-            not (sets(cells, other, link.name) and ran_before(cells, other, link.reader))
-          }
-        })
-  }
-
-  as_run = replay_as_run(cells)
-  replay(cells, order).keys().filter(link => {
-    is_undefined = if cells[link.reader].counter is none {
-      link.source is none
-    } else {
-      as_run.has(Link { ..link, source: none })
-    }
-
-    is_undefined
-      and is_read(cells, link)
-      and not cells[link.reader].filled_reads.has(link.name)
-      and not given.has(link.name)
-      and not link.name.has('.')
-  })
 }
 
 // Returns the reads that have a definition above them in the file, each with the nearest one.

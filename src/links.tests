@@ -1,3 +1,4 @@
+import ./missing { find_missing }
 import ./samples { cell }
 
 test "a read comes from the last writer that ran before it" {

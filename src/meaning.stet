@@ -1,5 +1,6 @@
 // Defines the terms that the claims use, and proves how they relate. None of this runs.
 import ./arrange { Edge }
+import ./builtins
 import ./links { Link }
 import ./summary { Summary }
 
@@ -96,9 +97,22 @@ pub spec fn is_required(cells: [Summary], given: Set<Text>, link: Link) -> Bool 
     and is_needed(cells, link.reader, link.name)
 }
 
-// Whether the cell reads a name that has no definition. If the cell ran, that means that none ran
-// before it, and otherwise that `order` has none above it. A dotted name needs no definition, since
-// it may be any attribute, and nor does one that the cell may have set itself.
+// A dotted name may be any attribute, and a builtin is back once the name is deleted.
+pub spec fn needs_value(given: Set<Text>, name: Str) -> Bool {
+  opaque
+  not name.has('.') and not (builtins.names.has(name) and given.has(name))
+}
+
+// Whether the cell reads a name that needs a value, which only another cell can have given it.
+pub spec fn needs_cell(cells: [Summary], given: Set<Text>, reader: Int, name: Str) -> Bool {
+  gets(cells, reader, name)
+    and not cells[reader].filled_reads.has(name)
+    and not given.has(name)
+    and needs_value(given, name)
+}
+
+// Whether such a read has no definition. If the cell ran, that means that none ran before it, and
+// otherwise that `order` has none above it.
 pub spec fn is_undefined(
   cells: [Summary],
   given: Set<Text>,
@@ -106,30 +120,23 @@ pub spec fn is_undefined(
   reader: Int,
   name: Str,
 ) -> Bool {
-  gets(cells, reader, name)
-    and not cells[reader].filled_reads.has(name)
-    and not given.has(name)
-    and not name.has('.')
-    and any at in 0..order.size {
-      order[at] == reader
-        and if cells[reader].counter is none {
-          holder(cells, order, at, name) is none
-        } else {
-          every other in 0..cells.size {
-            not (sets(cells, other, name) and ran_before(cells, other, reader))
-          }
+  needs_cell(cells, given, reader, name) and any at in 0..order.size {
+    order[at] == reader
+      and if cells[reader].counter is none {
+        holder(cells, order, at, name) is none
+      } else {
+        every other in 0..cells.size {
+          not (sets(cells, other, name) and ran_before(cells, other, reader))
         }
-    }
+      }
+  }
 }
 
 // Whether the link is a missing read by a cell that ran, and its source is the only other cell that
 // may set the name, may leave a value in it, and has a higher counter. That's the read's rerun
 // cell.
 pub spec fn is_rerun(cells: [Summary], given: Set<Text>, link: Link) -> Bool {
-  gets(cells, link.reader, link.name)
-    and not cells[link.reader].filled_reads.has(link.name)
-    and not given.has(link.name)
-    and not link.name.has('.')
+  needs_cell(cells, given, link.reader, link.name)
     and link.source is some(source)
     and may_fill(cells, source, link.name)
     and (every other in 0..cells.size {

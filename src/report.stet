@@ -4,9 +4,10 @@ import ./chains { is_order }
 import ./choice { Choice }
 import ./deleted { find_deleted }
 import ./encoding { find_moved_comment }
-import ./links { Link, file_order, find_broken, find_lost, find_missing, find_writers }
+import ./links { Link, file_order, find_broken, find_lost, find_writers }
 import ./meaning { gets, happens, holder, is_lost, keeps }
 import ./messages { Problem }
+import ./missing { find_missing }
 import ./notebook { Notebook }
 import ./promises {
   displaces_nothing, has_all_broken, has_all_deleted, has_all_displaced, has_all_given_up,

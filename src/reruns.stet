@@ -3,6 +3,7 @@ import ./builtins
 import ./code { Code }
 import ./links { Link, find_writers, lists_writers }
 import ./meaning { gets, is_rerun, sets }
+import ./missing { needs_definition }
 import ./summary { Summary }
 
 // The one cell other than `reader` that's among the writers, if there's just one.
@@ -30,13 +31,13 @@ fn rerun_cell(
   name: Text,
   writers: [Size],
 ) -> Size? {
-  proved require gets(cells, reader, name), lists_writers(writers, cells, cells.size, name)
+  proved require lists_writers(writers, cells, cells.size, name)
   claim every source: Size? {
     is_rerun(cells, given, Link { reader, name, source })
       == (result is not none and result == source)
   }
 
-  if cells[reader].filled_reads.has(name) or given.has(name) or name.has('.') { return none }
+  if not needs_definition(cells, given, reader, name) { return none }
   source = try only_other(writers, reader)
   if cells[source].unfilled_writes.has(name) { return none }
   if (try cells[reader].counter) < (try cells[source].counter) { source } else { none }

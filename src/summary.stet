@@ -1,6 +1,7 @@
 // Sums up what one cell reads and sets, whether itself or through functions.
 import ./definitions { Held }
 import ./effects { Access, Use }
+import ./expressions { is_dotted }
 import ./functions { Spots, find_uses, is_used, is_within }
 import ./usage { Usage }
 
@@ -119,7 +120,7 @@ pub fn summarize(counter: Size?, used: Usage, held: Held) -> Summary {
   writes = used.effects.keys() + changed.filter(name => not used.effects.has(name))
   summary = Summary {
     counter,
-    reads: Set.of(names.sorted_by(name => name.has('.'))),  // Variables are reported first.
+    reads: Set.of(names.sorted_by(name => is_dotted(name))),  // Variables are reported first.
     writes,
     unsure: Set.of(writes.filter(name => used.effects.get(name)?.sets is not some(:surely))),
     filled_reads: Set.of(
