@@ -17,6 +17,7 @@ pub fn can_be_missing(given: Set<Text>, name: Str) -> Bool {
 
 // Whether the cell has a read of the name that's missing unless another cell defines it.
 pub fn needs_definition(cells: [Summary], given: Set<Text>, reader: Size, name: Str) -> Bool {
+  proved require reader < cells.size
   claim result == needs_cell(cells, given, reader, name)
 
   not given.has(name)

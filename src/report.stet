@@ -83,9 +83,8 @@ fn deleted_names(book: Notebook, analysis: Analysis, order: [Size]) -> List<Prob
   claim has_all_deleted(result, book, analysis, order)
   claim if misses_nothing(analysis, order) { result.is_empty() }
 
-  find_deleted(analysis, order)
-    .keys()
-    .map(((reader, name)) => { messages.deleted_read(book.cells[reader], name) })
+  deleted = find_deleted(analysis, order).keys()
+  deleted.map(((reader, name)) => messages.deleted_read(book.cells[reader], name))
 }
 
 // A builtin, say, is never missing. But if the cell that replaced it was run again, the counters
@@ -132,7 +131,6 @@ fn repeated_counters(book: Notebook) -> List<Problem> {
 
     counter = cell.counter else continue
     if lines.get(counter) is some(line) { repeats.push(messages.repeated_counter(cell, line)) }
-
     lines[counter] = cell.line
   }
 
@@ -189,10 +187,11 @@ fn displaced_lines(book: Notebook, analysis: Analysis, order: [Size]) -> List<Pr
 }
 
 // Problems with the same line keep their order.
-fn by_line(problems: [Problem]) -> List<Problem> {
+fn by_line(take problems: List<Problem>) -> List<Problem> {
   claim result.size == problems.size and every problem in problems { result.has(problem) }
 
-  problems.sorted_by(problem => problem.line)
+  problems.sort_by(problem => problem.line)
+  problems
 }
 
 // Returns what's wrong with the straightened notebook, whose order honors the links. `before` has
@@ -261,7 +260,7 @@ pub fn of_present_order(book: Notebook, analysis: Analysis) -> List<Problem> {
 
 // Returns the problems, along with the lines that `new_order` would displace.
 pub fn with_displaced(
-  problems: [Problem],
+  take problems: List<Problem>,
   book: Notebook,
   analysis: Analysis,
   new_order: [Size],
@@ -275,7 +274,7 @@ pub fn with_displaced(
     result.is_empty()
   }
 
-  all = by_line(copy problems + displaced_lines(book, analysis, new_order))
-  proof keeps_mentions(problems, all)
+  all = by_line(problems + displaced_lines(book, analysis, new_order))
+  proof keeps_mentions(old problems, all)
   all
 }

@@ -31,7 +31,7 @@ fn rerun_cell(
   name: Text,
   writers: [Size],
 ) -> Size? {
-  proved require lists_writers(writers, cells, cells.size, name)
+  proved require reader < cells.size, lists_writers(writers, cells, cells.size, name)
   claim every source: Size? {
     is_rerun(cells, given, Link { reader, name, source })
       == (result is not none and result == source)

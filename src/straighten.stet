@@ -182,17 +182,16 @@ pub fn check(text: Str, allows_reruns: Bool) -> Checked {
 
   book = notebook.parse(text)
   analysis = analyze(book, allows_reruns)
-  var problems = report.of_present_order(book, analysis)
+  unchanged = file_order(book.cells.size)
+  proof chains.permutation_is_order(analysis.cells, unchanged, unchanged)
 
   // Choosing an order can take seconds, and most notebooks have no line that one could displace.
   is_at_risk = encoding.has_candidate(book)
     or analysis.definitions.cells.any(code => not code.used.future_imports.is_empty())
-  if is_at_risk {
-    problems = report.with_displaced(problems, book, analysis, order_cells(analysis).choice.order)
-  }
+  new_order = if is_at_risk { order_cells(analysis).choice.order } else { unchanged }
 
-  spec unchanged = file_order(book.cells.size)
-  proof chains.permutation_is_order(analysis.cells, unchanged, unchanged)
-  proof promises.nothing_is_hidden(problems, book, analysis, unchanged)
+  present = report.of_present_order(book, analysis)
+  problems = report.with_displaced(present, book, analysis, new_order)
+  proof promises.nothing_is_hidden(problems, book, analysis, file_order(book.cells.size))
   Checked { book, analysis, problems }
 }
