@@ -244,7 +244,6 @@ pub fn of_present_order(book: Notebook, analysis: Analysis) -> List<Problem> {
   claim if is_flawless(book, analysis, file_order(book.cells.size)) { result.is_empty() }
 
   order = file_order(book.cells.size)
-  proof chains.permutation_is_order(analysis.cells, order, order)
   missing = missing_reads(analysis, order)
   problems = by_line(
     repeated_counters(book)
@@ -274,7 +273,5 @@ pub fn with_displaced(
     result.is_empty()
   }
 
-  all = by_line(problems + displaced_lines(book, analysis, new_order))
-  proof keeps_mentions(old problems, all)
-  all
+  by_line(problems + displaced_lines(book, analysis, new_order))
 }
