@@ -108,6 +108,15 @@ pub fn Definitions.has_function(self, name: Str) -> Bool { @functions.has(name) 
 
 pub fn Definitions.has_any_function(self) -> Bool { not @functions.is_empty() }
 
+spec fn leaves_no_function(used: Usage) -> Bool {
+  every name: Text, inner: Use { not leaves(used, name, inner) }
+}
+
+// Whether neither the header nor any cell leaves a function that uses an outside name.
+pub spec fn Definitions.has_no_function(self) -> Bool {
+  leaves_no_function(@header) and every code in @cells { leaves_no_function(code.used) }
+}
+
 pub fn Definitions.assume_rerun(edit self, name: Str, rerun: Rerun) {
   claim identical(@header, old @header) and identical(@cells, old @cells)
 

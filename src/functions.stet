@@ -257,3 +257,32 @@ proof fn body_is_reached(steps: [Step], held: Held, use: Use) {
     }
   }
 }
+
+spec fn hold_the_same(a: Held, b: Held) -> Bool {
+  every name: Text, inner: Use { a.holds(name, inner) == b.holds(name, inner) }
+}
+
+proof fn same_functions_same_reach(steps: [Step], a: Held, b: Held, depth: Int) {
+  require hold_the_same(a, b)
+  claim every use: Use {
+    reaches(steps, a, depth, use) == reaches(steps, b, depth, use)
+  }
+
+  if depth > 0 { same_functions_same_reach(steps, a, b, depth - 1) }
+}
+
+// What the steps use depends on nothing outside them but the functions that variables hold.
+pub proof fn same_functions_same_uses(steps: [Step], a: Held, b: Held) {
+  require hold_the_same(a, b)
+  claim every use: Use, spot: Spot { is_used(steps, a, use, spot) == is_used(steps, b, use, spot) }
+
+  prove every depth: Depth {
+    every use: Use {
+      reaches(steps, a, depth.count, use) == reaches(steps, b, depth.count, use)
+    }
+  } by {
+    same_functions_same_reach(steps, a, b, depth.count)
+  }
+
+  if steps.size > 0 { same_functions_same_uses(steps[..steps.size - 1], a, b) }
+}

@@ -15,8 +15,8 @@ import ./chains { is_order }
 import ./choice { Choice, choose_order, is_favored, usual_search_limit }
 import ./drafts { find_gains }
 import ./links { Link, file_order, find_links, find_lost, honors }
-import ./meaning { keeps_ties }
-import ./never_run { Basis, depends_on_order, has_calls_from, has_counters_of, with_calls_from }
+import ./meaning { gets, keeps_ties }
+import ./never_run { Basis, depends_on_order, has_calls_from, with_calls_from }
 import ./summary { Summary }
 
 pub data Ordering {
@@ -38,7 +38,11 @@ fn honors_links(after: Analysis, order: [Size]) -> Bool {
 
 // Whether each read that wasn't expected keeps a definition above it, if it had one.
 fn loses_no_new_read(after: [Summary], expected: [Summary], order: [Size]) -> Bool {
-  claim if identical(after, expected) { result }
+  claim if every cell: Size, name: Text {
+    if gets(after, cell, name) { gets(expected, cell, name) }
+  } {
+    result
+  }
 
   find_lost(after, order).all(lost => expected[lost.reader].reads.has(lost.name))
 }
@@ -55,6 +59,8 @@ pub fn order_cells(before: Analysis) -> Ordering {
     result.choice.order == file_order(before.cells.size)
   }
 
+  claim depends_on_order(before)
+    or is_favored(before.cells, before.given, before.reruns(), result.choice)
   claim result.basis.is_for(before)
   claim is_favored(result.basis.cells, result.basis.given, before.reruns(), result.choice)
 
@@ -66,17 +72,17 @@ pub fn order_cells(before: Analysis) -> Ordering {
   reruns = before.reruns()
   var basis = Basis { cells: before.cells, given: before.given }, gains = List<Link>()
   for tries in 0..=max_tries {
-    invariant has_counters_of(basis.cells, before.cells)
+    // The basis has no barrier until the last try.
+    invariant tries > max_tries or basis.is_plainly_for(before)
     invariant tries == 0 or (depends_on_order(before) and not before.is_good_order(unchanged))
     invariant tries > 0
       or (identical(basis.cells, before.cells) and identical(basis.given, before.given))
 
-    if tries == max_tries { basis.put_calls_last(before.definitions) }
+    if tries == max_tries { basis.put_calls_last(before) }
 
     // The limit is halved each time, so that all of the searches take at most twice as long as one.
     choice = choose_order(basis.cells, basis.given, reruns, usual_search_limit >> tries, gains)
     proof chains.permutation_is_order(before.cells, choice.order, unchanged)
-    proof chains.links_are_the_rule(before.cells, before.given, choice.order)
     if tries == 0
         and (choice.order == file_order(before.cells.size)
           or before.cells.all(cell => cell.counter is not none)) {
@@ -84,7 +90,14 @@ pub fn order_cells(before: Analysis) -> Ordering {
     }
 
     after = with_calls_from(before, choice.order)
-    proof never_run.order_matters(after, before, choice.order)
+    prove if not depends_on_order(before) {
+      after.honors_links(choice.order) and every cell: Size, name: Text {
+        if gets(after.cells, cell, name) { gets(before.cells, cell, name) }
+      }
+    } by {
+      never_run.same_calls_spoil_nothing(after, before, choice.order)
+    }
+
     is_done = honors_links(after, choice.order)
       and (tries == max_tries or loses_no_new_read(after.cells, basis.cells, choice.order))
     if is_done { return Ordering { basis, choice, after } }

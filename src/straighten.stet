@@ -6,7 +6,7 @@ import ./encoding
 import ./links { file_order }
 import ./meaning { keeps_ties }
 import ./messages { Problem }
-import ./never_run { Basis, has_calls_from }
+import ./never_run { Basis, depends_on_order, has_calls_from }
 import ./notebook { Notebook, is_passage }
 import ./order { Ordering, order_cells }
 import ./promises {
@@ -82,6 +82,11 @@ pub fn straighten(text: Str, allows_reruns: Bool) -> Straightened {
 
   // A rerun cell goes above its read if it can, a definition that was above a read with no link
   // stays there if it can, and the counters' order wins a tie.
+  claim if succeeds and not depends_on_order(result.before) {
+    is_favored(result.before.cells, result.before.given, result.before.reruns(), result.choice)
+  }
+
+  // If some order gives a never-run cell more to do, that may count in deciding whether they can.
   claim if succeeds {
     result.basis.is_for(result.before)
       and is_favored(result.basis.cells, result.basis.given, result.before.reruns(), result.choice)
