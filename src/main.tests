@@ -7,6 +7,34 @@ fn refusal(message: Str) -> CommandResult {
   CommandResult { exit_code: 2, stderr: "straighten: {message}\n" }
 }
 
+// What a run gives if it prints `stdout` and reports these problems.
+fn answer(stdout: Str, problems: [Str]) -> CommandResult {
+  stderr = problems.map(problem => "straighten: {problem}\n").join("")
+  CommandResult { exit_code: if problems.is_empty() { 0 } else { 1 }, stdout, stderr }
+}
+
+// Expects a run to report these problems, and to put the cells in `order`, or else to leave them as
+// they are. A second run has to move nothing, and `--check` to give the result the same exit code.
+fn expect_run(
+  cells: [Str],
+  order: [Size]? = none,
+  problems: [Str] = [],
+  top: Str = "",
+  options: Str = "",
+) {
+  input = top + cells.join("")
+  stdout = if order is some(moved) {
+    top + moved.map(at => copy cells[at]).join("")
+  } else {
+    copy input
+  }
+
+  expected = answer(stdout, problems)
+  expect run_command(options, input: input) == expected
+  expect run_command(options, input: stdout).stdout == stdout
+  expect run_command("{options} --check", input: stdout).exit_code == expected.exit_code
+}
+
 const straight = "# %% [1]\na = 1\n# %% [2]\nb = a\n"
 
 test "a notebook comes from a file or from standard input" with scenarios {
@@ -59,11 +87,9 @@ test "that's reported, since the cell that replaces it may just have been run ag
     with scenarios {
   (defines, reads) = ("# %% [5]\nmax = 100\n", "# %% [2]\nprint(max + 1)\n")
   with_tool(() => {
-    expect run_command("", input: defines + reads) == CommandResult {
-      exit_code: 1,
-      stdout: reads + defines,
-      stderr: "straighten: line 3: cell [2] reads `max`, but is now above its definition in cell [5] at line 1\n",
-    }
+    expect run_command("", input: defines + reads) == answer(reads + defines, [
+      "line 3: cell [2] reads `max`, but is now above its definition in cell [5] at line 1",
+    ])
 
     expect run_command("", input: reads + defines) == CommandResult { stdout: reads + defines }
   })
@@ -87,12 +113,6 @@ test "a submodule that's only imported later isn't missing, since it may be an a
   })
 }
 
-// Expects the cells to come back in `order`, with nothing to report.
-fn expect_order(cells: [Str], order: [Size], top: Str = "") {
-  stdout = top + order.map(index => copy cells[index]).join("")
-  expect run_command("", input: top + cells.join("")) == CommandResult { stdout }
-}
-
 test "a change that's made by a call stays above those who saw it" with scenarios {
   (x, y) = each(("1", "2"), ("len(rows) + 1", "x * 2"))
   cells: List<Str> = [
@@ -102,7 +122,7 @@ test "a change that's made by a call stays above those who saw it" with scenario
     "# %% [2]\nx = {x}\n",
     "# %% [3]\ny = {y}\n",
   ]
-  with_tool(() => expect_order(cells, [0, 3, 4, 1, 2]))
+  with_tool(() => expect_run(cells, [0, 3, 4, 1, 2]))
 }
 
 test "so does one that's made in place" with scenarios {
@@ -112,7 +132,7 @@ test "so does one that's made in place" with scenarios {
     "# %% [3]\ndf['n'].fillna(0, inplace=True)\n",
     "# %% [2]\ndf.dropna(inplace=True)\n",
   ]
-  with_tool(() => expect_order(cells, [0, 3, 2, 1]))
+  with_tool(() => expect_run(cells, [0, 3, 2, 1]))
 }
 
 test "other calls move nothing" with scenarios {
@@ -123,7 +143,7 @@ test "other calls move nothing" with scenarios {
     "# %% [3]\nranked = np.sort(df['n'])\n",
     "# %% [4]\ndf.dropna(inplace=False)\n",
   ]
-  with_tool(() => expect_order(cells, [0, 1, 2, 3, 4]))
+  with_tool(() => expect_run(cells, [0, 1, 2, 3, 4]))
 }
 
 test "a stored lambda gets the values that it had where it was used" with scenarios {
@@ -134,7 +154,7 @@ test "a stored lambda gets the values that it had where it was used" with scenar
     "# %% [4]\nprint(f(10))\n",
     "# %% [3]\nk = 2\n",
   ]
-  with_tool(() => expect_order(cells, [0, 1, 3, 2]))
+  with_tool(() => expect_run(cells, [0, 1, 3, 2]))
 }
 
 test "so its variables can be set after it, and it can call itself" with scenarios {
@@ -147,7 +167,7 @@ test "so its variables can be set after it, and it can call itself" with scenari
     ),
   )
   cells: List<Str> = ["# %% [1]\n{defines}\n", "# %% [2]\n{sets}\n", "# %% [3]\n{uses}\n"]
-  with_tool(() => expect_order(cells, [0, 1, 2]))
+  with_tool(() => expect_run(cells, [0, 1, 2]))
 }
 
 test "a loop's cell comes after what it adds to" with scenarios {
@@ -158,8 +178,8 @@ test "a loop's cell comes after what it adds to" with scenarios {
     "# %% [2]\ntotal = sales[0]\n",
   ]
   with_tool(() => {
-    expect_order(cells, [2, 3, 1, 0])
-    expect_problems("# %% [1]\nxs = [1, 2]\n\n# %% [2]\nfor x in xs:\n    total += x\n", [
+    expect_run(cells, [2, 3, 1, 0])
+    expect_run(["# %% [1]\nxs = [1, 2]\n\n# %% [2]\nfor x in xs:\n    total += x\n"], problems: [
       "line 4: cell [2] reads `total`, but no other cell defines it",
     ])
   })
@@ -173,7 +193,7 @@ test "a read comes after each cell that may have set its variable" with scenario
     "# %% [1]\nrate = 1\n",
   ]
   with_tool(
-    () => expect_order(
+    () => expect_run(
       cells,
       [3, 1, 0, 2],
       top: "offers = []\nif not offers:\n    typed = \"none\"\n",
@@ -188,7 +208,7 @@ test "a change that a function makes stays above those who saw it" with scenario
     "# %% [3]\nadd_all([1, 2])\n",
     "# %% [2]\nk = len(rows) + 2\n",
   ]
-  with_tool(() => expect_order(cells, [0, 3, 2, 1]))
+  with_tool(() => expect_run(cells, [0, 3, 2, 1]))
 }
 
 test "a never-run call of a function that's moved above it changes nothing that's read"
@@ -199,7 +219,7 @@ test "a never-run call of a function that's moved above it changes nothing that'
     "# %% [3]\nprint(rows)\n",
     "# %% [1]\nn = 1\ndef add(x): rows.append(x)\n",
   ]
-  with_tool(() => expect_order(cells, [3, 0, 2, 1]))
+  with_tool(() => expect_run(cells, [3, 0, 2, 1]))
 }
 
 test "that holds for a name from the header, and when --reruns moves the function" with scenarios {
@@ -209,7 +229,7 @@ test "that holds for a name from the header, and when --reruns moves the functio
     "# %% [3]\nprint(rows)\n",
     "# %% [9]\nimport math\ndef add(x): rows.append(x)\n",
   ]
-  with_tool(() => expect_rerun(["rows = []\n"] + cells, [0, 4, 1, 3, 2]))
+  with_tool(() => expect_run(["rows = []\n"] + cells, [0, 4, 1, 3, 2], options: "--reruns"))
 }
 
 test "a call that's moved below one function after another still ends up harmless" with scenarios {
@@ -220,18 +240,15 @@ test "a call that's moved below one function after another still ends up harmles
     rest.add("# %% [{n + 1}]\nprint(rows{n})\ndef add(): rows{min(n + 1, count)}.append(1)\n")
   }
 
-  with_tool(() => expect_order([top, "# %% [ ]\nadd()\n", rest], [0, 2, 1]))
+  with_tool(() => expect_run([top, "# %% [ ]\nadd()\n", rest], [0, 2, 1]))
 }
 
 test "a name that such a call lacks is reported" with scenarios {
   calls = "# %% [2]\nk = n\n# %% [ ]\nprint(convert(k))\n"
   defines = "# %% [1]\nn = 1\ndef convert(x): return x * rate\n"
   with_tool(() => {
-    expect run_command("", input: calls + defines) == CommandResult {
-      exit_code: 1,
-      stdout: defines + calls,
-      stderr: "straighten: line 3: cell [ ] reads `rate`, but no other cell defines it\n",
-    }
+    expect run_command("", input: calls + defines)
+      == answer(defines + calls, ["line 3: cell [ ] reads `rate`, but no other cell defines it"])
   })
 }
 
@@ -244,7 +261,7 @@ test "a class's body gets its values where it's written, and its methods where i
     "# %% [1]\nprices = \{\"tea\": 2, \"old\": 9}\n",
     "# %% [2]\ndel prices[\"old\"]\n",
   ]
-  with_tool(() => expect_order(cells, [3, 4, 2, 1, 0]))
+  with_tool(() => expect_run(cells, [3, 4, 2, 1, 0]))
 }
 
 test "a change through `super()` or `type(self)` moves nothing" with scenarios {
@@ -253,13 +270,13 @@ test "a change through `super()` or `type(self)` moves nothing" with scenarios {
     "# %% [3]\na = Rows()\n",
     "# %% [2]\nb = Rows()\n",
   ]
-  with_tool(() => expect_order(cells, [0, 1, 2]))
+  with_tool(() => expect_run(cells, [0, 1, 2]))
 }
 
 test "a base class's methods count as read, even if they name the new class" with scenarios {
   shape = "# %% [1]\nclass Shape:\n    def round(self): return Circle()\n"
   with_tool(() => {
-    expect_problems(shape + "# %% [2]\nclass Circle(Shape): pass\n", [
+    expect_run([shape + "# %% [2]\nclass Circle(Shape): pass\n"], problems: [
       "line 4: cell [2] reads `Circle`, but no other cell defines it",
     ])
   })
@@ -274,7 +291,7 @@ test "names that are surely set, or are a function's own, move nothing" with sce
     "# %% [2]\nfor i in range(2):\n    print(i)\n",
     "# %% [1]\ni = mode = json = None\n",
   ]
-  with_tool(() => expect_order(cells, [0, 1, 2, 3, 4, 5]))
+  with_tool(() => expect_run(cells, [0, 1, 2, 3, 4, 5]))
 }
 
 test "what can't be followed is refused, however deep it lies" with scenarios {
@@ -289,7 +306,7 @@ test "a decorator can't be cut off from its function" with scenarios {
   input = each("# %% [1]\n@id\n# %% [2]\n", "\n@id\n# %% [2]\n@id\n", "if 1:\n  @id\n# %% [1]\n")
   with_tool(() => {
     expect run_command("", input: input + "def f(): pass\n") == refusal(message)
-    expect_order(["# %% [1]\n@id\n", "# %% [2]\na = 1\n"], [0, 1])  // As before there were blocks.
+    expect_run(["# %% [1]\n@id\n", "# %% [2]\na = 1\n"], [0, 1])  // No definition could follow it.
   })
 }
 
@@ -310,22 +327,21 @@ test "--check names a read whose cells aren't in the order that they ran" with s
     "# %% [4]\nprint(rate)\n",
   ]
   with_tool(() => {
-    expect run_command("--check", input: cells.join("")) == CommandResult {
-      exit_code: 1,
-      stderr: "straighten: line 10: cell [4] read `rate` from cell [3] at line 4 or from before it, but may not in this order\n",
-    }
+    expect run_command("--check", input: cells.join("")) == answer("", [
+      "line 10: cell [4] read `rate` from cell [3] at line 4 or from before it, but may not in this order",
+    ])
 
-    expect_order(cells, [0, 2, 1, 3])
-    expect_order(cells[..3], [0, 1, 2])
+    expect_run(cells, [0, 2, 1, 3])
+    expect_run(cells[..3], [0, 1, 2])
   })
 }
 
 test "a read isn't missing if it may have been set" with scenarios {
   (sets, reads) = ("if id: a = 1\n", "print(a)\n")
   with_tool(() => {
-    expect_order(["# %% [2]\n{reads}", "# %% [1]\n{sets}"], [1, 0])
-    expect_order(["# %% [1]\n{sets}{reads}"], [0])
-    expect_order(["# %% [1]\n{reads}"], [0], top: sets + reads)
+    expect_run(["# %% [2]\n{reads}", "# %% [1]\n{sets}"], [1, 0])
+    expect_run(["# %% [1]\n{sets}{reads}"], [0])
+    expect_run(["# %% [1]\n{reads}"], [0], top: sets + reads)
   })
 }
 
@@ -336,11 +352,11 @@ test "every lambda that a cell may have left in a variable is followed" with sce
     "# %% [3]\nf()\n",
   ]
   with_tool(() => {
-    expect_problems("f = lambda: a\n" + cells.join(""), [
+    expect_run(["f = lambda: a\n" + cells.join("")], problems: [
       "line 6: cell [3] reads `b`, but no other cell defines it",
       "line 6: cell [3] reads `a`, but no other cell defines it",
     ])
-    expect_order([cells[0], "# %% [2]\nf = 0\n", cells[2]], [0, 1, 2], top: "f = lambda: a\n")
+    expect_run([cells[0], "# %% [2]\nf = 0\n", cells[2]], [0, 1, 2], top: "f = lambda: a\n")
   })
 }
 
@@ -381,28 +397,22 @@ test "a mistyped marker is refused, with its line" with scenarios {
   })
 }
 
-// Expects the notebook to come back unchanged, with these problems.
-fn expect_problems(text: Str, problems: [Str]) {
-  stderr = problems.map(problem => "straighten: {problem}\n").join("")
-  expect run_command("", input: text) == CommandResult { exit_code: 1, stdout: text, stderr }
-}
-
 test "missing definitions are reported, and move nothing" with scenarios {
   with_tool(() => {
-    expect_problems("# %% [1]\na += len(b) + b\n", [
+    expect_run(["# %% [1]\na += len(b) + b\n"], problems: [
       "line 1: cell [1] reads `a`, but no other cell defines it",
       "line 1: cell [1] reads `b`, but no other cell defines it",
     ])
-    expect_problems("# %% [5]\na = 1\n# %% [2]\nb = a\n", [
+    expect_run(["# %% [5]\na = 1\n# %% [2]\nb = a\n"], problems: [
       "line 3: cell [2] reads `a`, but no cell that ran before it defines it; it will get the value from cell [5] at line 1",
     ])
-    expect_problems("# %% [2]\nb = a\n# %% [ ]\na = 1\n", [
+    expect_run(["# %% [2]\nb = a\n# %% [ ]\na = 1\n"], problems: [
       "line 1: cell [2] reads `a`, but no cell that ran before it defines it, and none above it does",
     ])
-    expect_problems("# %% [ ]\nb = a\n# %% [1]\na = 1\n# %% [ ]\nc = a + b\n", [
+    expect_run(["# %% [ ]\nb = a\n# %% [1]\na = 1\n# %% [ ]\nc = a + b\n"], problems: [
       "line 1: cell [ ] reads `a`, but no cell above it defines it",
     ])
-    expect_problems("b = a\n# %% [1]\na = b\n", [
+    expect_run(["b = a\n# %% [1]\na = b\n"], problems: [
       "line 1: the header reads `a`, but doesn't define it first",
     ])
   })
@@ -416,9 +426,9 @@ test "a lambda in the header is followed, until a cell replaces it" with scenari
     "# %% [4]\nprint(f)\n",
   ]
   with_tool(() => {
-    expect_order(cells[..2], [1, 0], top: "f = lambda: k\n")
-    expect_order(cells[2..], [0, 1], top: "f = lambda: k\n")
-    expect_problems("f = lambda: k\nf()\n" + cells[1], [
+    expect_run(cells[..2], [1, 0], top: "f = lambda: k\n")
+    expect_run(cells[2..], [0, 1], top: "f = lambda: k\n")
+    expect_run(["f = lambda: k\nf()\n" + cells[1]], problems: [
       "line 1: the header reads `k`, but doesn't define it first",
     ])
   })
@@ -427,8 +437,8 @@ test "a lambda in the header is followed, until a cell replaces it" with scenari
 test "a report names the cell that reads the lambda's variable" with scenarios {
   defines = "# %% [1]\nf = lambda: k\n"
   with_tool(() => {
-    expect_order([defines], [0])
-    expect_problems(defines + "# %% [2]\nf()\n", [
+    expect_run([defines], [0])
+    expect_run([defines + "# %% [2]\nf()\n"], problems: [
       "line 3: cell [2] reads `k`, but no other cell defines it",
     ])
     expect run_command("--check", input: defines + "# %% [3]\nf()\n# %% [2]\nk = 1\n").stderr
@@ -441,14 +451,14 @@ test "where the counters don't say which lambda was read, it's the nearest one a
   (far, near) = ("# %% [9]\nf = lambda: a\n", "# %% [8]\nf = lambda: b\n")
   below = "# %% [7]\nf = lambda: c\n"
   with_tool(() => {
-    expect_problems(far + near + "# %% [ ]\nf()\n" + below, [
+    expect_run([far + near + "# %% [ ]\nf()\n" + below], problems: [
       "line 5: cell [ ] reads `b`, but no other cell defines it",
     ])
-    expect_problems(far + near + "# %% [1]\nf()\n" + below, [
+    expect_run([far + near + "# %% [1]\nf()\n" + below], problems: [
       "line 5: cell [1] reads `f`, but no cell that ran before it defines it; it will get the value from cell [8] at line 3",
       "line 5: cell [1] reads `b`, but no other cell defines it",
     ])
-    expect_problems("f = lambda: d\n# %% [ ]\nf()\n" + below, [
+    expect_run(["f = lambda: d\n# %% [ ]\nf()\n" + below], problems: [
       "line 2: cell [ ] reads `d`, but no other cell defines it",
     ])
   })
@@ -456,11 +466,8 @@ test "where the counters don't say which lambda was read, it's the nearest one a
 
 test "a missing definition doesn't stop the rest from being straightened" with scenarios {
   with_tool(() => {
-    expect run_command("", input: total + price) == CommandResult {
-      exit_code: 1,
-      stdout: price + total,
-      stderr: "straighten: line 4: cell [3] reads `math`, but no other cell defines it\n",
-    }
+    expect run_command("", input: total + price)
+      == answer(price + total, ["line 4: cell [3] reads `math`, but no other cell defines it"])
   })
 }
 
@@ -468,17 +475,15 @@ test "a definition stays above its reader, though a link makes its cell move" wi
   (first, third) = ("# %% [1]\na = 1\n", "# %% [3]\na = 2; b = 5\n")
   second = "# %% [2]\nprint(a, b)\n"
   with_tool(() => {
-    expect run_command("", input: first + third + second) == CommandResult {
-      exit_code: 1,
-      stdout: third + first + second,
-      stderr: "straighten: line 5: cell [2] reads `b`, but no cell that ran before it defines it; it will get the value from cell [3] at line 3\n",
-    }
+    expect run_command("", input: first + third + second) == answer(third + first + second, [
+      "line 5: cell [2] reads `b`, but no cell that ran before it defines it; it will get the value from cell [3] at line 3",
+    ])
   })
 }
 
 test "a repeated counter is reported" with scenarios {
   with_tool(() => {
-    expect_problems("# %% [1]\na = 1\n# %% [1]\nb = a\n# %% [ ]\n# %% [ ]\n", [
+    expect_run(["# %% [1]\na = 1\n# %% [1]\nb = a\n# %% [ ]\n# %% [ ]\n"], problems: [
       "line 3: cell [1] has the same counter as line 1, and is taken to have run later",
     ])
   })
@@ -493,46 +498,38 @@ test "cells with the same counter stay in order, so a second pass changes no val
   })
 }
 
-// Expects the result to be written with this one problem, and `--check` to report it too.
-fn expect_warned(input: Str, stdout: Str, problem: Str) {
-  stderr = "straighten: {problem}\n"
-  expect run_command("", input: input) == CommandResult { exit_code: 1, stdout, stderr }
-
-  checked = run_command("--check", input: input)
-  expect checked.exit_code == 1 and checked.stdout == "" and checked.stderr.contains(stderr)
-}
-
 test "a __future__ import that ends up below another cell is reported" with scenarios {
   future = "# %% [2]\nfrom __future__ import annotations{each("; ", "\n")}rate = 2\n"
   (first, last) = ("# %% [1]\nrate = 1; base = 5\n", "# %% [3]\nprint(base * rate)\n")
   line = future.count("\n") + 1
-  with_tool(
-    () => expect_warned(
-      future + first + last,
-      first + future + last,
-      "line 2: the new order puts cell [1] at line {line} above this `from __future__` import, which Python wants first",
-    )
-  )
+  problem = "line 2: the new order puts cell [1] at line {line} above this `from __future__` import, which Python wants first"
+  with_tool(() => {
+    expect run_command("", input: future + first + last) == answer(first + future + last, [problem])
+    expect run_command("--check", input: future + first + last) == answer("", [
+      problem,
+      "line {line + 2}: cell [3] read `rate` from cell [2] at line 1, but won't in this order",
+    ])
+  })
 }
 
 test "so is a comment that moves to where it names the encoding" with scenarios {
   (reads, sets) = ("# %% [2]\nprint(a)\n", "# %% [1]\n# Label encoding: words\na = 1\n")
-  with_tool(
-    () => expect_warned(
-      reads + sets,
-      sets + reads,
-      "line 4: the new order puts this comment in the first two lines, where Python takes it to name the file's encoding",
-    )
-  )
+  problem = "line 4: the new order puts this comment in the first two lines, where Python takes it to name the file's encoding"
+  with_tool(() => {
+    expect run_command("", input: reads + sets) == answer(sets + reads, [problem])
+    expect run_command("--check", input: reads + sets) == answer("", [
+      "line 1: cell [2] read `a` from cell [1] at line 3, but won't in this order",
+      problem,
+    ])
+  })
 }
 
 test "--check lists the broken links, and writes no notebook" with scenarios {
   with_tool(() => {
     expect run_command("--check", input: header + price + total) == CommandResult {}
-    expect run_command("--check", input: header + total + price) == CommandResult {
-      exit_code: 1,
-      stderr: "straighten: line 7: cell [3] read `price` from cell [2] at line 13, but won't in this order\n",
-    }
+    expect run_command("--check", input: header + total + price) == answer("", [
+      "line 7: cell [3] read `price` from cell [2] at line 13, but won't in this order",
+    ])
 
     expect run_command("--check", input: "# %% [2]\nid = 1\n# %% [1]\nid(0)\n").stderr
       == "straighten: line 3: cell [1] read `id` before any cell had set it, but won't in this order\n"
@@ -551,7 +548,7 @@ const sections: List<Text> = [
 
 test "one misplaced cell doesn't swap two sections" with scenarios {
   last = each("", "# %% [ ]\nprint(1)\n")
-  with_tool(() => expect_order(["# %% [7]\nprint(df)\n", sections.join(""), last], [1, 0, 2]))
+  with_tool(() => expect_run(["# %% [7]\nprint(df)\n", sections.join(""), last], [1, 0, 2]))
 }
 
 const setup = "# %% [markdown]\n# Setup\n# %% [5]\nimport pandas as pd\n"
@@ -564,27 +561,14 @@ test "with --reruns, a read whose rerun cell is above it counts as defined" with
   with_tool(() => {
     expect run_command("--reruns", input: setup + loads) == CommandResult { stdout: setup + loads }
     expect run_command("--check --reruns", input: setup + loads) == CommandResult {}
-    expect run_command("--check --reruns", input: loads + setup)
-      == CommandResult { exit_code: 1, stderr: "straighten: line 1: {no_pd}\n" }
-    expect_problems(loads + setup, ["line 1: {no_pd}"])
+    expect run_command("--check --reruns", input: loads + setup) == answer("", ["line 1: {no_pd}"])
+    expect_run([loads + setup], problems: ["line 1: {no_pd}"])
   })
-}
-
-// Expects `--reruns` to put the cells in `order` and report these problems, and then to move
-// nothing.
-fn expect_rerun(cells: [Str], order: [Size], problems: [Str] = []) {
-  stdout = order.map(index => copy cells[index]).join("")
-  stderr = problems.map(problem => "straighten: {problem}\n").join("")
-  exit_code: u8 = if problems.is_empty() { 0 } else { 1 }
-  expect run_command("--reruns", input: cells.join(""))
-    == CommandResult { exit_code, stdout, stderr }
-  expect run_command("--reruns", input: stdout).stdout == stdout
-  expect run_command("--reruns --check", input: stdout).exit_code == exit_code
 }
 
 test "a rerun cell goes above its readers, with its prose" with scenarios {
   with_tool(() => {
-    expect_rerun(["# Sales\n", loads, setup], [0, 2, 1])
+    expect_run(["# Sales\n", loads, setup], [0, 2, 1], options: "--reruns")
     write_file("in.py", loads + setup)
     expect run_command("in.py --reruns -o in.py") == CommandResult {}
     expect read_file("in.py") == setup + loads
@@ -595,8 +579,8 @@ test "it doesn't make a misplaced cell swap two sections" with scenarios {
   (misplaced, rest) = ("# %% [7]\nprint(df)\n", sections.join("").replace("\"raw\"", "pd.f()"))
   imports = "# %% [9]\nimport pandas as pd\n"
   with_tool(() => {
-    expect_rerun([imports, misplaced, rest], [0, 2, 1])
-    expect_rerun([misplaced, rest, imports], [2, 1, 0])
+    expect_run([imports, misplaced, rest], [0, 2, 1], options: "--reruns")
+    expect_run([misplaced, rest, imports], [2, 1, 0], options: "--reruns")
   })
 }
 
@@ -606,23 +590,24 @@ test "a rerun cell may have one of its own" with scenarios {
     "# %% [4]\ndf = pd.read_csv(\"a.csv\")\n",
     "# %% [6]\nimport pandas as pd\n",
   ]
-  with_tool(() => expect_rerun(cells, [2, 1, 0]))
+  with_tool(() => expect_run(cells, [2, 1, 0], options: "--reruns"))
 }
 
 test "a rerun cell doesn't overwrite what its reader got from another" with scenarios {
   cells: List<Str> = ["# %% [1]\nk = 1\n", "# %% [2]\npd.f(k)\n", "# %% [5]\nimport pd; k = 2\n"]
-  with_tool(() => expect_rerun(cells, [2, 0, 1]))
+  with_tool(() => expect_run(cells, [2, 0, 1], options: "--reruns"))
 }
 
 test "one that would break a link stays below, and the read is reported" with scenarios {
   (reads, sets) = each(("df = pd.f()", "df.head()"), ("pd.f(max)", "max = 1"))
   cells: List<Str> = ["# %% [2]\n{reads}\n", "# %% [5]\nimport pd; {sets}\n"]
   with_tool(() => {
-    expect_rerun(cells, [0, 1], ["line 1: {no_pd}"])
-    expect_rerun(
+    expect_run(cells, [0, 1], ["line 1: {no_pd}"], options: "--reruns")
+    expect_run(
       cells + ["# %% [3]\nnp.f()\n", "# %% [6]\nimport np\n"],
       [0, 1, 3, 2],
       ["line 1: {no_pd}"],
+      options: "--reruns",
     )
   })
 }
@@ -640,8 +625,8 @@ test "a read follows its rerun cell's function, to names that have rerun cells t
     "# %% [4]\nk = 1\n",
   ]
   with_tool(() => {
-    expect_rerun(cells, [1, 2, 0])
-    expect_rerun(chain, [1, 2, 3, 0])
+    expect_run(cells, [1, 2, 0], options: "--reruns")
+    expect_run(chain, [1, 2, 3, 0], options: "--reruns")
   })
 }
 
@@ -651,7 +636,12 @@ test "a name that it reaches is reported if that's missing" with scenarios {
     "# %% [7]\ndef convert(x):\n    return x * rate\n",
   ]
   with_tool(() => {
-    expect_rerun(cells, [1, 0], ["line 1: cell [3] reads `rate`, but no other cell defines it"])
+    expect_run(
+      cells,
+      [1, 0],
+      ["line 1: cell [3] reads `rate`, but no other cell defines it"],
+      options: "--reruns",
+    )
     expect run_command("--check --reruns", input: cells.join("")).stderr.contains("`rate`")
   })
 }
@@ -663,13 +653,14 @@ test "a change that it makes stays above those who saw it" with scenarios {
     "# %% [7]\nrows = []\ndef add(x): rows.append(x)\n",
   ]
   with_tool(() => {
-    expect_rerun(cells, [2, 1, 0])
-    expect_rerun(
+    expect_run(cells, [2, 1, 0], options: "--reruns")
+    expect_run(
       cells + ["# %% [4]\nadd(2)\n"],
       [2, 1, 0, 3],
       [
         "line 3: cell [2] reads `rows`, but no cell that ran before it defines it; it will get the value from cell [7] at line 5",
       ],
+      options: "--reruns",
     )
   })
 }
@@ -687,7 +678,7 @@ test "the function is passed on by a reader that doesn't surely replace it" with
     "# %% [3]\nk += 1\n",
     "# %% [7]\ndef f(): return k\n",
   ]
-  with_tool(() => expect_rerun(cells, order.map(index => Size(index))))
+  with_tool(() => expect_run(cells, order.map(index => Size(index)), options: "--reruns"))
 }
 
 test "a read that has no rerun cell doesn't follow a function that's below it" with scenarios {
@@ -717,8 +708,8 @@ test "a read loses its rerun cell if the function has a second cell change the n
     "# %% [7]\nclass A:\n    def m(self): A.count += 1\n",
   ]
   with_tool(() => {
-    expect_rerun(cells[1..], [1, 0])
-    expect_rerun(cells, [0, 1, 2], ["line 1: {no_pd.replace("pd", "A")}"])
+    expect_run(cells[1..], [1, 0], options: "--reruns")
+    expect_run(cells, [0, 1, 2], ["line 1: {no_pd.replace("pd", "A")}"], options: "--reruns")
   })
 }
 
@@ -743,7 +734,7 @@ test "every other missing read is reported as it is without the option" with sce
   sets = "# %% [5]\nrate = 1\n# %% [6]\nrate = 2\n# %% [ ]\ntax = 3\n"
   with_tool(() => {
     expect_no_rerun(each(reads + sets, sets + reads), 1)
-    expect_problems(reads + sets, [
+    expect_run([reads + sets], problems: [
       "line 1: cell [2] reads `rate`, but no cell that ran before it defines it, and none above it does",
       "line 1: cell [2] reads `tax`, but no cell that ran before it defines it, and none above it does",
     ])
@@ -757,7 +748,7 @@ test "a builtin's name that only the rerun imports set is like any other" with s
     "# %% [2]\nr = math.pi\n",
     "# %% [3]\nprint({name}(r, 2))\n",
   ]
-  with_tool(() => expect_rerun(cells, [0, 1, 2]))
+  with_tool(() => expect_run(cells, [0, 1, 2], options: "--reruns"))
 }
 
 test "but it's the builtin if a cell above the import reads it" with scenarios {
@@ -766,7 +757,7 @@ test "but it's the builtin if a cell above the import reads it" with scenarios {
     "# %% [1]\nr = 3\n",
     "# %% [3]\nfrom math import pow\nprint(pow(r, 2))\n",
   ]
-  with_tool(() => expect_rerun(cells, [1, 0, 2]))
+  with_tool(() => expect_run(cells, [1, 0, 2], options: "--reruns"))
 }
 
 test "what --check would find in the result is reported, with its line in the input"
@@ -777,8 +768,18 @@ test "what --check would find in the result is reported, with its line in the in
   // In the result, `f` may hold the function that has moved above the call.
   calls: List<Str> = ["# %% [2]\nif id: f = id\nf(pd)\n", "# %% [3]\nimport pd\ndef f(x): k\n"]
   with_tool(() => {
-    expect_rerun(imports, [1, 0], ["line 3: cell [1] reads `pow`, but no other cell defines it"])
-    expect_rerun(calls, [1, 0], ["line 1: cell [2] reads `k`, but no other cell defines it"])
+    expect_run(
+      imports,
+      [1, 0],
+      ["line 3: cell [1] reads `pow`, but no other cell defines it"],
+      options: "--reruns",
+    )
+    expect_run(
+      calls,
+      [1, 0],
+      ["line 1: cell [2] reads `k`, but no other cell defines it"],
+      options: "--reruns",
+    )
   })
 }
 
@@ -788,11 +789,12 @@ test "a cell that deletes a name is never its rerun cell" with scenarios {
     "# %% [5]\nraw = [3, 1]; clean = sorted(raw); del raw\n",
   ]
   with_tool(() => {
-    expect_rerun(cells, [0, 1], ["line 1: {no_pd.replace("pd", "raw")}"])
-    expect_rerun(
+    expect_run(cells, [0, 1], ["line 1: {no_pd.replace("pd", "raw")}"], options: "--reruns")
+    expect_run(
       cells.reversed(),
       [0, 1],
       ["line 3: cell [2] reads `raw`, but no cell that ran before it defines it"],
+      options: "--reruns",
     )
   })
 }
@@ -802,7 +804,7 @@ const no_value = "but by then it's been deleted, or was only an `except`'s name"
 test "a read of a deleted name is reported" with scenarios {
   input = "# %% [1]\nsales = 1\n# %% [2]\ndel sales\n# %% [3]\nprint(sales)\n"
   with_tool(() => {
-    expect_problems(input, ["line 5: cell [3] reads `sales`, {no_value}"])
+    expect_run([input], problems: ["line 5: cell [3] reads `sales`, {no_value}"])
     expect_no_rerun(input, 1)
   })
 }
@@ -810,18 +812,20 @@ test "a read of a deleted name is reported" with scenarios {
 test "deleting a function reads its names, even one that's just been deleted" with scenarios {
   defines = "# %% [1]\na = 1\ndef f(): a\n"
   with_tool(() => {
-    expect_order([defines, "# %% [2]\ndel f, a\n"], [0, 1])
-    expect_problems(defines + "# %% [2]\ndel a, f\n", ["line 4: cell [2] reads `a`, {no_value}"])
+    expect_run([defines, "# %% [2]\ndel f, a\n"], [0, 1])
+    expect_run([defines + "# %% [2]\ndel a, f\n"], problems: [
+      "line 4: cell [2] reads `a`, {no_value}",
+    ])
   })
 }
 
 test "a builtin is back once its name is deleted, but a name from the header isn't" with scenarios {
   with_tool(() => {
-    expect_order(["# %% [1]\nmax = 1; del max; max\n", "# %% [2]\nmax\n"], [0, 1])
-    expect_problems("a = 1\n# %% [1]\ndel a\n# %% [ ]\na\n", [
+    expect_run(["# %% [1]\nmax = 1; del max; max\n", "# %% [2]\nmax\n"], [0, 1])
+    expect_run(["a = 1\n# %% [1]\ndel a\n# %% [ ]\na\n"], problems: [
       "line 4: cell [ ] reads `a`, {no_value}",
     ])
-    expect_problems("a = 1; del a; a\n# %% [1]\n", [
+    expect_run(["a = 1; del a; a\n# %% [1]\n"], problems: [
       "line 1: the header reads `a`, but doesn't define it first",
     ])
   })
