@@ -13,7 +13,7 @@ test "one reader is pushed down below its many definitions" {
   expect arranged(5, [(2, 0), (4, 0)]) == [1, 2, 3, 4, 0]
 }
 
-test "each stretch makes its own choice" {
+test "each stretch of the notebook chooses for itself whether to pull or push" {
   expect arranged(8, [(3, 0), (3, 2), (5, 4), (7, 4)]) == [3, 0, 1, 2, 5, 6, 7, 4]
 }
 

@@ -60,7 +60,9 @@ test "the order agrees with a model of the spec" (samples: List<Sample>) {
   expect (order == unchanged) == is_right(cells, unchanged)
 }
 
-test "so do the reads that are found to be broken" (samples: List<Sample>) {
+test "the reads that are found to be broken agree with a model of the spec" (
+  samples: List<Sample>,
+) {
   cells = samples.map(sample => sample.summary())
   unchanged = List.filled_by(cells.size, index => Size(index))
   broken = find_broken(cells, Set(), unchanged).map(link => (link.reader, link.name))
@@ -110,7 +112,7 @@ test "a definition stays above a read with no link, if any order allows it" (sam
   expect_none_better(samples.map(sample => sample.summary()), all_orders(6))
 }
 
-test "that holds for every notebook of three cells and two names" {
+test "a definition stays above its read in each three-cell notebook that allows it" {
   names = ["", "a", "b", "a b"]
   lines = names.flat_map(writes => names.map(reads => "{writes} = {reads}"))
   counters = each(all_orders(3))
@@ -174,7 +176,7 @@ test "a rerun cell goes above its read, if any order allows it" (samples: [Sampl
   expect_reruns_first(samples.map(sample => sample.summary()), all_orders(5))
 }
 
-test "that too holds for every notebook of three cells and two names" {
+test "a rerun cell goes above its read in each three-cell notebook that allows it" {
   names = ["", "a", "b", "a b"]
   lines = names.flat_map(writes => names.map(reads => "{writes} = {reads}"))
   counters = each(all_orders(3))

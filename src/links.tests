@@ -40,7 +40,7 @@ test "a read is linked back through each cell that may have set the name, to one
     == [Link { reader: 2, name: "a", source: 1 }, Link { reader: 3, name: "a", source: 2 }]
 }
 
-test "if none surely did, only a given value needs to be kept from later cells" {
+test "if no cell surely set a name, only a given value needs to be kept from later cells" {
   cells = [cell(3, "a ="), cell(1, "a? ="), cell(2, "= a")]
   expect find_broken(cells, Set(), [0, 1, 2]).is_empty()
   expect find_broken(cells, Set.of(["a"]), [0, 1, 2]) == [Link { reader: 2, name: "a", source: 1 }]

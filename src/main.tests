@@ -83,8 +83,7 @@ test "a builtin, or a name from the header, is read before a cell replaces it" w
   })
 }
 
-test "that's reported, since the cell that replaces it may just have been run again"
-    with scenarios {
+test "a builtin's reader that's moved above the cell that replaces it is reported" with scenarios {
   (defines, reads) = ("# %% [5]\nmax = 100\n", "# %% [2]\nprint(max + 1)\n")
   with_tool(() => {
     expect run_command("", input: defines + reads) == answer(reads + defines, [
@@ -125,7 +124,7 @@ test "a change that's made by a call stays above those who saw it" with scenario
   with_tool(() => expect_run(cells, [0, 3, 4, 1, 2]))
 }
 
-test "so does one that's made in place" with scenarios {
+test "a change that's made with `inplace=True` stays above those who saw it" with scenarios {
   cells: List<Str> = [
     "# %% [1]\nimport pandas as pd\ndf = pd.read_csv('a.csv')\n",
     "# %% [4]\nprint(df.sum())\n",
@@ -135,7 +134,7 @@ test "so does one that's made in place" with scenarios {
   with_tool(() => expect_run(cells, [0, 3, 2, 1]))
 }
 
-test "other calls move nothing" with scenarios {
+test "a call that only reads its object moves nothing" with scenarios {
   cells: List<Str> = [
     "# %% [1]\nimport numpy as np\nimport pandas as pd\ndf = pd.read_csv('a.csv')\n",
     "# %% [5]\nprint(df, np.pi)\n",
@@ -157,7 +156,7 @@ test "a stored lambda gets the values that it had where it was used" with scenar
   with_tool(() => expect_run(cells, [0, 1, 3, 2]))
 }
 
-test "so its variables can be set after it, and it can call itself" with scenarios {
+test "a stored lambda's variables can be set after it, and it can call itself" with scenarios {
   (defines, sets, uses) = each(
     ("f = lambda x: x * k", "k = 2", "print(f(10))"),
     (
@@ -222,7 +221,8 @@ test "a never-run call of a function that's moved above it changes nothing that'
   with_tool(() => expect_run(cells, [3, 0, 2, 1]))
 }
 
-test "that holds for a name from the header, and when --reruns moves the function" with scenarios {
+test "a never-run call leaves a header's name alone, when --reruns moves its function up"
+    with scenarios {
   cells: List<Str> = [
     "# %% [2]\nprint(math.pi)\n",
     "# %% [ ]\nadd(5)\n",
@@ -232,7 +232,8 @@ test "that holds for a name from the header, and when --reruns moves the functio
   with_tool(() => expect_run(["rows = []\n"] + cells, [0, 4, 1, 3, 2], options: "--reruns"))
 }
 
-test "a call that's moved below one function after another still ends up harmless" with scenarios {
+test "a never-run call that's moved below one function after another ends up harmless"
+    with scenarios {
   count = each(2, 30)
   var top = "# %% [1]\ndef add(): rows1.append(1)\n", rest = ""
   for n in 1..=count {
@@ -243,7 +244,7 @@ test "a call that's moved below one function after another still ends up harmles
   with_tool(() => expect_run([top, "# %% [ ]\nadd()\n", rest], [0, 2, 1]))
 }
 
-test "a name that such a call lacks is reported" with scenarios {
+test "a name that a never-run call lacks in the result is reported" with scenarios {
   calls = "# %% [2]\nk = n\n# %% [ ]\nprint(convert(k))\n"
   defines = "# %% [1]\nn = 1\ndef convert(x): return x * rate\n"
   with_tool(() => {
@@ -369,7 +370,7 @@ test "code that can't be followed is refused, with its line" with scenarios {
   })
 }
 
-test "so is indentation that wouldn't run, and a block that carries on into the next cell"
+test "indentation that wouldn't run is refused, as is a block that goes on in the next cell"
     with scenarios {
   (input, message) = each(
     ("# %% [1]\na = 1\n  b = 2\n", "line 3: this line's indentation matches no block that's open"),
@@ -512,7 +513,7 @@ test "a __future__ import that ends up below another cell is reported" with scen
   })
 }
 
-test "so is a comment that moves to where it names the encoding" with scenarios {
+test "a comment that moves to where it names the encoding is reported" with scenarios {
   (reads, sets) = ("# %% [2]\nprint(a)\n", "# %% [1]\n# Label encoding: words\na = 1\n")
   problem = "line 4: the new order puts this comment in the first two lines, where Python takes it to name the file's encoding"
   with_tool(() => {
@@ -575,7 +576,7 @@ test "a rerun cell goes above its readers, with its prose" with scenarios {
   })
 }
 
-test "it doesn't make a misplaced cell swap two sections" with scenarios {
+test "a rerun cell doesn't make a misplaced cell swap two sections" with scenarios {
   (misplaced, rest) = ("# %% [7]\nprint(df)\n", sections.join("").replace("\"raw\"", "pd.f()"))
   imports = "# %% [9]\nimport pandas as pd\n"
   with_tool(() => {
@@ -584,7 +585,7 @@ test "it doesn't make a misplaced cell swap two sections" with scenarios {
   })
 }
 
-test "a rerun cell may have one of its own" with scenarios {
+test "a rerun cell may have a rerun cell of its own" with scenarios {
   cells: List<Str> = [
     "# %% [1]\nprint(df)\n",
     "# %% [4]\ndf = pd.read_csv(\"a.csv\")\n",
@@ -598,7 +599,7 @@ test "a rerun cell doesn't overwrite what its reader got from another" with scen
   with_tool(() => expect_run(cells, [2, 0, 1], options: "--reruns"))
 }
 
-test "one that would break a link stays below, and the read is reported" with scenarios {
+test "a rerun cell that would break a link stays below, and the read is reported" with scenarios {
   (reads, sets) = each(("df = pd.f()", "df.head()"), ("pd.f(max)", "max = 1"))
   cells: List<Str> = ["# %% [2]\n{reads}\n", "# %% [5]\nimport pd; {sets}\n"]
   with_tool(() => {
@@ -630,7 +631,7 @@ test "a read follows its rerun cell's function, to names that have rerun cells t
   })
 }
 
-test "a name that it reaches is reported if that's missing" with scenarios {
+test "a missing name in a rerun cell's function is reported" with scenarios {
   cells: List<Str> = [
     "# %% [3]\nprint(convert(2))\n",
     "# %% [7]\ndef convert(x):\n    return x * rate\n",
@@ -646,7 +647,7 @@ test "a name that it reaches is reported if that's missing" with scenarios {
   })
 }
 
-test "a change that it makes stays above those who saw it" with scenarios {
+test "a change that a rerun cell's function makes stays above those who saw it" with scenarios {
   cells: List<Str> = [
     "# %% [3]\nprint(rows)\n",
     "# %% [2]\nadd(1)\n",
@@ -665,7 +666,8 @@ test "a change that it makes stays above those who saw it" with scenarios {
   })
 }
 
-test "the function is passed on by a reader that doesn't surely replace it" with scenarios {
+test "a rerun cell's function is passed on by a reader that doesn't surely replace it"
+    with scenarios {
   (reads, order) = each(
     ("f.name = 'a'", [0, 4, 1, 3, 2]),
     ("if f(): f = id", [0, 4, 1, 3, 2]),
@@ -729,7 +731,7 @@ fn expect_no_rerun(input: Str, exit_code: u8) {
   }
 }
 
-test "every other missing read is reported as it is without the option" with scenarios {
+test "a missing read with no rerun cell is reported as it is without --reruns" with scenarios {
   reads = "# %% [2]\nprint(rate, tax)\n"
   sets = "# %% [5]\nrate = 1\n# %% [6]\nrate = 2\n# %% [ ]\ntax = 3\n"
   with_tool(() => {
@@ -741,7 +743,7 @@ test "every other missing read is reported as it is without the option" with sce
   })
 }
 
-test "a builtin's name that only the rerun imports set is like any other" with scenarios {
+test "with --reruns, a builtin's name that only one import sets is like any other" with scenarios {
   (module, name) = each(("math", "pow"), ("IPython.display", "display"))
   cells: List<Str> = [
     "# %% [9]\nimport math; from {module} import {name}\n",
@@ -751,7 +753,8 @@ test "a builtin's name that only the rerun imports set is like any other" with s
   with_tool(() => expect_run(cells, [0, 1, 2], options: "--reruns"))
 }
 
-test "but it's the builtin if a cell above the import reads it" with scenarios {
+test "with --reruns, an imported builtin stays a builtin if a cell above the import reads it"
+    with scenarios {
   cells: List<Str> = [
     "# %% [2]\nprint(pow(r, 2))\n",
     "# %% [1]\nr = 3\n",

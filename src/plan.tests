@@ -16,7 +16,7 @@ test "sections that reuse a name keep their order, though they ran the other way
   expect planned([cell(3, "t ="), cell(1, "t ="), cell(4, "= t"), cell(2, "= t")]) == [0, 2, 1, 3]
 }
 
-test "such sections swap if the upper one needs the lower one's result" {
+test "sections that reuse a name swap if the upper one needs the lower one's result" {
   cells = [cell(3, "t ="), cell(4, "= t a"), cell(1, "t ="), cell(2, "a = t")]
   expect planned(cells) == [2, 3, 0, 1]
 }
@@ -44,7 +44,7 @@ test "a read without a link keeps the definition that's above it" {
     == [2, 3, 0, 1]
 }
 
-test "a link wins over such a definition" {
+test "a link wins over a definition that's above a read with no link" {
   expect planned([cell(2, "a = b"), cell(1, "b = a")]) == [1, 0]
 }
 

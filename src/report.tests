@@ -15,7 +15,7 @@ test "a definition that's dropped because the search gave up is reported" {
     ]
 }
 
-test "so is a rerun cell that the search gave up on, and its read is missing" {
+test "a rerun cell that the search gave up on is reported, and its read is missing" {
   book = notebook.parse("# %% [1]\na = 1\n# %% [2]\na, b\n# %% [3]\na = b = 2\n")
   analysis = analyze(book, allows_reruns: true)
   choice =

@@ -6,17 +6,17 @@ test "a missing read's rerun cell is the only other that may set the name" {
   expect find_reruns([sets, reads], Set()) == [Link { reader: 1, name: "a", source: 0 }]
 }
 
-test "there's none if a second cell may set it, even one that never ran" {
+test "a read has no rerun cell if a second cell may set the name, even one that never ran" {
   second = cell(each(1, 9, none), each("a =", "a? ="))
   expect find_reruns([cell(2, "= a"), cell(3, "a ="), second], Set()).is_empty()
 }
 
-test "both cells have to have run, and the rerun cell with a higher counter" {
+test "a read has a rerun cell only if both have run, and the rerun cell later" {
   expect find_reruns([cell(2, "= a"), cell(each(1, 2, none), "a =")], Set()).is_empty()
   expect find_reruns([cell(none, "= a"), cell(3, "a =")], Set()).is_empty()
 }
 
-test "a read that isn't missing has none" {
+test "a read that isn't missing has no rerun cell" {
   filled = Summary { ..cell(2, "a? = a"), filled_reads: Set.of(["a"]) }
   expect find_reruns([filled, cell(3, "a =")], Set()).is_empty()
   expect find_reruns([cell(2, "= a b.c"), cell(3, "a b.c =")], Set.of(["a"])).is_empty()

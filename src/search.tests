@@ -14,7 +14,7 @@ test "a writer that has to be above a reader goes above its source too" {
   expect search(cells, 1, 2, limit: 5) == :gave_up
 }
 
-test "it can't if it needs that source" {
+test "a writer can't go above a reader if it needs that reader's source" {
   expect search([cell(1, "a b ="), cell(3, "a = b"), cell(2, "= a")], 1, 2) is :impossible(_)
 }
 

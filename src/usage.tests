@@ -25,7 +25,7 @@ fn shown(code: Str) -> Text {
   "{variables.join(" ")} -> {writes.join(" ")}".trim()
 }
 
-test "assignments" {
+test "an assignment reads its value and sets its targets" {
   expect shown("a = b + c * b") == "b c -> a"
   expect shown("a = b = c") == "c -> a b"
   expect shown("a, (b, *c), [d] = e") == "e -> a b c d"
@@ -41,7 +41,7 @@ test "an update reads the variable and sets it" {
   expect shown("a.b.c //= 2") == "a -> a"
 }
 
-test "so does a statement that only calls a method that changes its object" {
+test "a statement that only calls a changing method reads its object and sets it" {
   expect shown("groups['a'].append(b)") == "groups b -> groups"
   expect shown(each("a.b().fit()", "(a\n  .sort())", "(a).add(1)", "a.b(1, inplace=True)"))
     == "a -> a"
@@ -72,14 +72,14 @@ test "no change through a call of a builtin's name sets a variable" {
   }
 }
 
-test "but one through any other name does, or through a builtin's that isn't called" {
+test "a change sets its variable if that's no builtin's name, or isn't called" {
   (name, rest) = each(("f", "(a)"), ("list", ""), ("list", "[0](a)"), ("list", ".b(a)"))
   expect summary_of(each(object_changes).replace("@", "{name}{rest}")).writes == [name]
 }
 
 expect shown("(super)().append(a)") == "super a ->"
 
-test "any other call only reads" {
+test "a call only reads, unless it's a whole statement with a changing method" {
   code = each(
     "a.head()",
     "a.pop().strip()",
@@ -104,7 +104,7 @@ test "attributes and the labels of arguments aren't variables" {
   expect shown("print(a.b.c(d), sep=e)") == "print a d e ->"
 }
 
-test "imports" {
+test "an import sets its names and submodules" {
   expect shown("import os.path, numpy as np, a.b as c") == "-> os os.path np c"
   expect shown("from ..a.b import (c,\n  d as e,\n)") == "-> c e"
 }
@@ -189,13 +189,13 @@ test "a stored lambda reads its defaults at once, and its body where its variabl
   expect shown("f = g = lambda: a; f = 1; g") == "a -> f g"
 }
 
-test "it's followed into the lambdas that the variables hold by then" {
+test "a stored lambda is followed into the lambdas that the variables hold by then" {
   expect shown("f = lambda: g(); g = lambda: f(a); f()") == "a -> f g"
   expect shown("f = lambda: g(); g = 1; f(); g = lambda: a; f()") == "a -> f g"
   expect shown("f = lambda: g(); g = 1; f.b = 1; g = lambda: a; f()") == "a -> f g"
 }
 
-test "a lambda that's kept any other way reads where it's written" {
+test "a lambda that isn't just stored in variables reads where it's written" {
   code = each(
     "f = lambda: a, 1",
     "f, = lambda: a,",
@@ -259,7 +259,7 @@ test "a loop only may set its variables, and what its body or `else` sets" {
   expect shown("while True: a = 1\nelse: b = a\nb") == "a? b? -> a? b?"
 }
 
-test "its earlier passes excuse no read, but their lambdas are followed" {
+test "a loop's earlier passes fill no name for a read, but their lambdas are followed" {
   expect shown("for x in xs: total += x") == "xs total -> x? total?"
   expect shown("while not done: done = 1") == "done -> done?"
   expect shown("f = 0\nwhile f: f = lambda: a") == "a -> f"
@@ -274,7 +274,7 @@ test "a `try` surely sets what its `finally` does, and what every way through it
   expect shown("try: a = 1\nfinally: b = 2") == "-> a b"
 }
 
-test "it can stop anywhere" {
+test "a `try` can stop anywhere" {
   expect shown("try: a = 1\nexcept: a") == "a? -> a?"
   expect shown("try: a = 1\nexcept: a = 2\nfinally: a") == "a? -> a"
   expect shown("try: 0\nexcept: a = 1\nelse: a") == "a -> a?"
@@ -334,7 +334,7 @@ test "a cell can't leave a value in a name that it deletes, or has only as an `e
   expect summary_of(code).unfilled_writes == Set.of(["a"])
 }
 
-test "it may if any way through it does" {
+test "a cell may leave a value in a name if any way through it does" {
   code = each(
     "del a; a = 1",
     "a = 1\nif b: del a",
@@ -359,7 +359,7 @@ test "code that reads a function may set what it changes" {
   expect shown(code + "a = 0; f()") == "-> f g a"
 }
 
-test "but not what's its own, or what a lambda changes" {
+test "code that reads a function doesn't set that one's own names, or what a lambda changes" {
   expect shown("def f(a):\n  b = []\n  def g(): a.pop(); b.pop()\nf()") == "-> f"
   expect shown(each("def f(): return a.pop()", "f = lambda: a.pop()") + "\nf()") == "a -> f"
 }
@@ -371,11 +371,11 @@ test "a class reads its bases and body at once, and its methods where it's read"
   expect shown(code + "A") == "a b c f e d h -> A h?"
 }
 
-test "so a subclass reads the methods of its base" {
+test "a subclass reads the methods of its base" {
   expect shown("class A:\n  def m(s): B\nclass B(A): pass") == "B -> A B"
 }
 
-test "a name that its body binds is the notebook's only until then" {
+test "a name that a class's body binds is the notebook's only until then" {
   expect shown("class A: a = a; b = a, __qualname__") == "a -> A"
   expect shown("class A:\n  if 1: a = 1\n  b = a") == "a? -> A"
   expect shown("class A: a = b = 1; del a, b; a") == "a? -> A"
@@ -383,13 +383,13 @@ test "a name that its body binds is the notebook's only until then" {
   expect shown("def f(a, b):\n  class A: a = a + b\nf") == "a? -> f"
 }
 
-test "what's nested in its body doesn't see its names" {
+test "what's nested in a class's body doesn't see the class's names" {
   expect shown("class A: a = b = 1; [a for _ in b]") == "a -> A"
   expect shown("class A: a = b = 1; [lambda c=b: a]") == "a -> A"
   expect shown("class A:\n  a = 1\n  class B:\n    c = a\n    def m(s): b\nA") == "a b -> A"
 }
 
-test "a method's names are read at once if the body may call it" {
+test "a method's names are read at once if its class's body may call it" {
   code = "class A:\n  def m(s): a\n  "
   expect shown(code + "b = m(0)") == "a -> A"
   expect shown(code + each("b = m", "@m.setter\n  def m(s): 0")) == "-> A"
