@@ -112,19 +112,29 @@ test "a definition stays above a read with no link, if any order allows it" (sam
   expect_none_better(samples.map(sample => sample.summary()), all_orders(6))
 }
 
-test "a definition stays above its read in each three-cell notebook that allows it" {
+// Every notebook of three cells and two names that has these counters.
+fn small_notebooks(counters: [Size]) -> List<List<Summary>> {
   names = ["", "a", "b", "a b"]
   lines = names.flat_map(writes => names.map(reads => "{writes} = {reads}"))
-  counters = each(all_orders(3))
-  orders = all_orders(3)
+  var notebooks = List<List<Summary>>()
   for top in lines {
     for middle in lines {
       for bottom in lines {
-        cells = [cell(counters[0], top), cell(counters[1], middle), cell(counters[2], bottom)]
-        expect_none_better(cells, orders)
+        notebooks.push([
+          cell(counters[0], top),
+          cell(counters[1], middle),
+          cell(counters[2], bottom),
+        ])
       }
     }
   }
+
+  notebooks
+}
+
+test "a definition stays above its read in each three-cell notebook that allows it" {
+  orders = all_orders(3)
+  for cells in small_notebooks(each(orders)) { expect_none_better(cells, orders) }
 }
 
 // For each read that has a rerun cell, that cell and the reader.
@@ -177,18 +187,8 @@ test "a rerun cell goes above its read, if any order allows it" (samples: [Sampl
 }
 
 test "a rerun cell goes above its read in each three-cell notebook that allows it" {
-  names = ["", "a", "b", "a b"]
-  lines = names.flat_map(writes => names.map(reads => "{writes} = {reads}"))
-  counters = each(all_orders(3))
   orders = all_orders(3)
-  for top in lines {
-    for middle in lines {
-      for bottom in lines {
-        cells = [cell(counters[0], top), cell(counters[1], middle), cell(counters[2], bottom)]
-        expect_reruns_first(cells, orders)
-      }
-    }
-  }
+  for cells in small_notebooks(each(orders)) { expect_reruns_first(cells, orders) }
 }
 
 test "a rerun cell goes above its read even if that costs another read its definition" {
