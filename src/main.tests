@@ -31,6 +31,30 @@ test "--out saves to another file, or in place" with scenarios {
   })
 }
 
+test "a notebook that's straightened in place passes --check, and then stays as it is"
+    with scenarios {
+  (title, end) = ("# Sales\n\n", "# %% [md]\n# The end.\n")
+  reads = "# %% [markdown]\n# The total.\n\n# %% [2]\ntotal = price * 2\n\n"
+  sets = "# %% [1]\nprice = 40\n\n"
+  with_tool(() => {
+    write_file("sales.py", title + reads + sets + end)
+    expect run_command("sales.py -o sales.py") == CommandResult {}
+    expect run_command("--check sales.py") == CommandResult {}
+    expect run_command("sales.py") == CommandResult { stdout: title + sets + reads + end }
+  })
+}
+
+test "a byte-order mark and CR LF line breaks come back as they were" with scenarios {
+  with_tool(() => {
+    expect run_command("-", input: "\u{FEFF}# %% [2]\r\nb = a\r\n# %% [1]\r\na = 1")
+      == CommandResult { stdout: "\u{FEFF}# %% [1]\r\na = 1\r\n# %% [2]\r\nb = a\r\n" }
+  })
+}
+
+test "an empty notebook comes back empty" with scenarios {
+  with_tool(() => { expect run_command("", input: "") == CommandResult {} })
+}
+
 test "a notebook that's refused is left as it was" with scenarios {
   text = total + price + "# %% [4]\nglobal price\n"
   with_tool(() => {

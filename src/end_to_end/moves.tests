@@ -35,6 +35,15 @@ test "a submodule stays above its reader, though another import set the package'
   })
 }
 
+test "a submodule's import goes above the later import of its package" with scenarios {
+  cells: List<Str> = [
+    "# %% [3]\nimport xml\n",
+    "# %% [4]\nprint(xml.dom.Node)\n",
+    "# %% [2]\nimport xml.dom\n",
+  ]
+  with_tool(() => expect_run(cells, [2, 0, 1]))
+}
+
 test "a loop's cell comes after what it adds to" with scenarios {
   cells: List<Str> = [
     "# %% [4]\nprint(total)\n",

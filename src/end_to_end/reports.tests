@@ -78,6 +78,19 @@ test "deleting a function reads its names, even one that's just been deleted" wi
   })
 }
 
+test "any read of a function or a class reads its names, though Python calls nothing"
+    with scenarios {
+  net = "# %% [1]\nclass Net:\n  def f(self): return k\nk = 1; m = Net()\n# %% [2]\ndel k\n"
+  with_tool(() => {
+    expect_run(["# %% [1]\ndf = [1]\ndef f(): return df\n# %% [2]\ndel df, f\n"], problems: [
+      "line 4: cell [2] reads `df`, {no_value}",
+    ])
+    expect_run([net, "# %% [3]\nisinstance(m, Net)\n"], problems: [
+      "line 7: cell [3] reads `k`, {no_value}",
+    ])
+  })
+}
+
 test "a builtin is back once its name is deleted, but a name from the header isn't" with scenarios {
   with_tool(() => {
     expect_run(["# %% [1]\nmax = 1; del max; max\n", "# %% [2]\nmax\n"], [0, 1])
@@ -96,6 +109,18 @@ test "a repeated counter is reported" with scenarios {
       "line 3: cell [1] has the same counter as line 1, and is taken to have run later",
     ])
   })
+}
+
+test "a repeated counter is reported with its lines in the input, though its cells move"
+    with scenarios {
+  cells: List<Str> = ["# %% [4]\nprint(a)\n", "# %% [3]\na = 1\n", "# %% [3]\na = a + 1\n"]
+  with_tool(
+    () => expect_run(
+      cells,
+      [1, 2, 0],
+      ["line 5: cell [3] has the same counter as line 3, and is taken to have run later"],
+    )
+  )
 }
 
 test "a __future__ import that ends up below another cell is reported" with scenarios {
