@@ -11,9 +11,10 @@ import collections
 import os
 import random
 import re
-import subprocess
 import symtable
 import types
+
+from tool import one_dragged, reported, shuffled, straighten
 
 NAMES = ["a", "b", "c", "f", "g"]
 
@@ -270,22 +271,11 @@ def expected_reports(header, as_run, in_file):
     return missing, broken
 
 
-def straighten(text, *options):
-    done = subprocess.run([os.environ["PROGRAM"], *options], input=text, text=True, capture_output=True)
-    assert done.returncode == bool(done.stderr), (text, done.stderr)
-    return done
-
-
-def reported(stderr, words):
-    return {(int(counter or -1), name) for counter, name in re.findall(rf"(?:cell \[(\d+)\]|the header) {words}", stderr)}
-
-
 tried = collections.Counter()
 for seed in range(int(os.environ.get("CASES", 1500))):
     rng = random.Random(seed)
     header, as_run = make_notebook(rng)
-    in_file = rng.sample(as_run, len(as_run)) if seed % 2 else list(as_run)
-    in_file.insert(rng.randrange(len(as_run)), in_file.pop(rng.randrange(len(as_run))))
+    in_file = one_dragged(rng, shuffled(rng, as_run) if seed % 2 else as_run)
     text = header + "".join(in_file)
     output = straighten(text).stdout
     reordered = sorted(as_run, key=output.index)

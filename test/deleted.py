@@ -8,7 +8,8 @@ import itertools
 import os
 import random
 import re
-import subprocess
+
+from tool import straighten
 
 # X is a name. Each `abs()` is a choice, and so is whether `pow()` raises and how often `range()` yields.
 SIMPLE = ["<X> = 1", "<X> = 1", "del <X>", "del <X>", "pass"]
@@ -82,8 +83,7 @@ def may_have_value(codes):
 
 
 def is_reported(text, counter, *options):
-    done = subprocess.run([os.environ["PROGRAM"], *options], input=text, text=True, capture_output=True)
-    assert done.returncode == bool(done.stderr), (text, done.stderr)
+    done = straighten(text, *options)
     line = text[:text.index(f"# %% [{counter}]")].count("\n") + 1
     return bool(re.search(rf"line {line}: cell \[{counter}\] reads `a`", done.stderr))
 

@@ -7,8 +7,9 @@ it's a lambda. So a cell sees the same both times exactly if all of its reads co
 import os
 import random
 import re
-import subprocess
 import types
+
+from tool import one_dragged, shuffled, straighten
 
 NAMES = ["a", "b", "f", "g", "h"]
 
@@ -71,16 +72,9 @@ def observe(cells):
     return seen
 
 
-def one_dragged(rng, cells):
-    """This often leaves a notebook that still works."""
-    cells = list(cells)
-    cells.insert(rng.randrange(len(cells)), cells.pop(rng.randrange(len(cells))))
-    return cells
-
-
-def straighten(text):
-    done = subprocess.run([os.environ["PROGRAM"]], input=text, text=True, capture_output=True)
-    assert re.sub(MOVED_ABOVE, "", done.stderr) == "" and done.returncode == bool(done.stderr), (text, done)
+def result_of(text):
+    done = straighten(text)
+    assert re.sub(MOVED_ABOVE, "", done.stderr) == "", (text, done)
     return done.stdout
 
 
@@ -88,12 +82,12 @@ left_alone = 0
 for seed in range(int(os.environ.get("CASES", 600))):
     rng = random.Random(seed)
     as_run = make_cells(rng)
-    for in_file in [rng.sample(as_run, len(as_run)), one_dragged(rng, as_run)]:
-        output = straighten(HEADER + "".join(in_file))
+    for in_file in [shuffled(rng, as_run), one_dragged(rng, as_run)]:
+        output = result_of(HEADER + "".join(in_file))
         reordered = sorted(as_run, key=output.index)
         assert HEADER + "".join(reordered) == output, f"seed {seed}: the cells' text changed"
         assert observe(reordered) == observe(as_run) != None, f"seed {seed}: a value changed"
-        assert straighten(output) == output, f"seed {seed}: a second pass moved something"
+        assert result_of(output) == output, f"seed {seed}: a second pass moved something"
         if observe(in_file) == observe(as_run):
             assert reordered == in_file, f"seed {seed}: a notebook that worked was rearranged"
             left_alone += in_file != as_run

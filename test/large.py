@@ -3,8 +3,9 @@
 import itertools
 import os
 import random
-import subprocess
 import time
+
+from tool import run, shuffled
 
 COUNT = int(os.environ.get("CELLS", 20_000))
 rng = random.Random(1)
@@ -14,13 +15,25 @@ def name(count):
     return f"v{rng.randrange(count)}"
 
 
-def shuffled(cells):
-    return rng.sample(cells, len(cells))
+def text_of(cells):
+    return "".join(f"# %% [{counter}]\n{code}\n" for counter, code in cells)
 
 
-def nudged(cells):
-    return sorted(cells, key=lambda cell: cell[0] + rng.randrange(8))
+def timed(label, text, *options, timeout=60):
+    """Straightens the notebook, and expects the result to have the same cells."""
+    start = time.monotonic()
+    done = run(text, *options, timeout=timeout)
+    print(f"{label}: {time.monotonic() - start:.2f} s", flush=True)
+    assert sorted(done.stdout.split("# %%")) == sorted(text.split("# %%"))
+    return done
 
+
+DISORDERS = {
+    "unchanged": list,
+    "shuffled": lambda cells: shuffled(rng, cells),
+    "nudged": lambda cells: sorted(cells, key=lambda cell: cell[0] + rng.randrange(8)),
+    "reversed": reversed,
+}
 
 # Each gives the code of the cell that ran at a time.
 SHAPES = {
@@ -39,14 +52,10 @@ SHAPES = {
 for shape, code_at in SHAPES.items():
     cells = [(0, " = ".join(f"v{n}" for n in range(500)) + " = 0")]
     cells += [(at, code_at(at)) for at in range(1, COUNT)]
-    for disorder in [shuffled, nudged, reversed]:
-        text = "".join(f"# %% [{counter}]\n{code}\n" for counter, code in disorder(cells))
-        start = time.monotonic()
-        done = subprocess.run([os.environ["PROGRAM"]], input=text, text=True, capture_output=True, timeout=60)
-        print(f"{shape}, {disorder.__name__}: {time.monotonic() - start:.2f} s", flush=True)
+    for disorder in ["shuffled", "nudged", "reversed"]:
+        done = timed(f"{shape}, {disorder}", text_of(DISORDERS[disorder](cells)))
         assert (done.returncode, done.stderr) == (0, ""), done.stderr[:500]
-        assert sorted(done.stdout.split("# %%")) == sorted(text.split("# %%"))
-        subprocess.run([os.environ["PROGRAM"], "--check"], input=done.stdout, text=True, check=True)
+        assert run(done.stdout, "--check").returncode == 0
 
 
 def session(count):
@@ -56,34 +65,26 @@ def session(count):
         cell[1] += rng.choice(["", "; t = 1", "; print(t)"]) if at else "; t = 1"
     for later in range(count // 5):
         rng.choice(cells)[0] = count + later
-    return "".join(f"# %% [{counter}]\n{code}\n" for counter, code in cells)
+    return text_of(cells)
 
 
 # The search for an order that keeps each definition finishes at a real size, and is cut off at a huge one.
 for count, should_finish in [(300, True), (20_000, False)]:
-    text = session(count)
-    start = time.monotonic()
-    done = subprocess.run([os.environ["PROGRAM"]], input=text, text=True, capture_output=True, timeout=60)
-    print(f"a session of {count} cells: {time.monotonic() - start:.2f} s", flush=True)
+    done = timed(f"a session of {count} cells", session(count))
     assert done.returncode == 1 and ("took too long" not in done.stderr) == should_finish, done.stderr[:500]
-    assert sorted(done.stdout.split("# %%")) == sorted(text.split("# %%"))
-    checked = subprocess.run([os.environ["PROGRAM"], "--check"], input=done.stdout, text=True, capture_output=True)
+    checked = run(done.stdout, "--check")
     assert checked.returncode == 1 and "won't in this order" not in checked.stderr
 
 
 def with_reruns(shape, cells, is_mended=True):
-    text = "".join(f"# %% [{counter}]\n{code}\n" for counter, code in cells)
-    start = time.monotonic()
-    done = subprocess.run([os.environ["PROGRAM"], "--reruns"], input=text, text=True, capture_output=True, timeout=60)
-    print(f"--reruns, {shape}: {time.monotonic() - start:.2f} s", flush=True)
+    done = timed(f"--reruns, {shape}", text_of(cells), "--reruns")
     assert done.returncode == (not is_mended), done.stderr[:500]
-    assert sorted(done.stdout.split("# %%")) == sorted(text.split("# %%"))
-    checked = subprocess.run([os.environ["PROGRAM"], "--reruns", "--check"], input=done.stdout, text=True, capture_output=True)
+    checked = run(done.stdout, "--reruns", "--check")
     assert checked.returncode == done.returncode and "won't in this order" not in checked.stderr, checked.stderr[:500]
     return done
 
 
-for disorder in [list, shuffled]:
+for disorder in [DISORDERS["unchanged"], DISORDERS["shuffled"]]:
     with_reruns("one import", disorder([(at, "pd.f()") for at in range(COUNT)] + [(COUNT, "import pd")]))
     with_reruns("a chain", disorder([(at, f"v{at} = v{at + 1}") for at in range(COUNT)] + [(COUNT, f"v{COUNT} = 0")]))
     lambdas = [(at, f"f{at} = lambda: f{at + 1}()") for at in range(1, COUNT)]
@@ -116,11 +117,11 @@ cells = [(at, "df = pd.f()" if at % (COUNT // 2) == 0 else "df.head()") for at i
 cells.insert(COUNT // 4, (" ", "print(1)"))
 imports, misplaced = (COUNT + 1, "import pd"), (COUNT, "print(df)")
 done = with_reruns("one misplaced cell", [imports, misplaced, *cells])
-assert done.stdout == "".join(f"# %% [{counter}]\n{code}\n" for counter, code in [imports, *cells, misplaced])
+assert done.stdout == text_of([imports, *cells, misplaced])
 
 # However many definitions are missing, each of them is printed.
 text = "".join(f"# %% [{COUNT - at}]\nprint(v{at})\n" for at in range(COUNT))
-done = subprocess.run([os.environ["PROGRAM"]], input=text, text=True, capture_output=True, timeout=60)
+done = run(text)
 assert (done.returncode, done.stdout) == (1, text)
 assert done.stderr.splitlines() == [
     f"straighten: line {2 * at + 1}: cell [{COUNT - at}] reads `v{at}`, but no other cell defines it"
@@ -130,8 +131,9 @@ assert done.stderr.splitlines() == [
 # Within a cell, a chain of lambdas isn't followed again for each read.
 links = "".join(f"f{at + 1} = lambda: f{at}()\nf{at + 1}()\n" for at in range(COUNT))
 text = "# %% [1]\nf0 = 0\n" + links + f"g = lambda: f{COUNT}(); g()\n" * COUNT
-done = subprocess.run([os.environ["PROGRAM"]], input=text, text=True, capture_output=True, timeout=10)
+done = run(text, timeout=10)
 assert (done.returncode, done.stdout) == (0, text), done.stderr[:500]
+
 
 # One cell with very many blocks, clauses or methods, or with the deepest blocks, is read quickly.
 def nested(*heads):
@@ -151,9 +153,7 @@ for code in [
     nested("class A:"),
 ]:
     text = "# %% [1]\n" + code
-    start = time.monotonic()
-    done = subprocess.run([os.environ["PROGRAM"]], input=text, text=True, capture_output=True, timeout=20)
-    print(f"{code[:12]!r}: {time.monotonic() - start:.2f} s", flush=True)
+    done = timed(repr(code[:12]), text, timeout=20)
     assert (done.returncode, done.stdout) == (0, text), done.stderr[:500]
 
 # Code that repeats or nests any few tokens is read or refused quickly, whether or not it's Python.
@@ -163,5 +163,5 @@ for pair in itertools.product(TOKENS, repeat=2):
     for code in [piece * 100_000, f"({piece}" * 100 + ")" * 100, f"({piece}" * 100 + " in a)" * 100]:
         for line in [f"a {code}", f"a = lambda {code}", f"a.a({code})", f"[a for {code} in a]", f"[a for {code}]"]:
             text = f"# %% [1]\n{line}\n"
-            done = subprocess.run([os.environ["PROGRAM"]], input=text, text=True, capture_output=True, timeout=10)
+            done = run(text, timeout=10)
             assert done.returncode in (0, 1, 2), (line[:50], done.stderr[:500])

@@ -8,7 +8,8 @@ import collections
 import os
 import random
 import re
-import subprocess
+
+from tool import shuffled, straighten
 
 # V is a list, F is a function, and N is the statement's own number. `id` notes what it's given.
 SURE = ["<V> = [<N>]"] * 2 + ["id(<V>)"] * 4 + ["<F>()"] * 2 + [
@@ -39,12 +40,6 @@ def run(cells):
     return seen, stopped
 
 
-def straighten(text, *options):
-    done = subprocess.run([os.environ["PROGRAM"], *options], input=text, text=True, capture_output=True)
-    assert done.returncode == bool(done.stderr), (text, done.stderr)
-    return done
-
-
 tried = collections.Counter()
 for seed in range(int(os.environ.get("CASES", 3000))):
     rng = random.Random(seed)
@@ -54,7 +49,7 @@ for seed in range(int(os.environ.get("CASES", 3000))):
         drawn = (make_cell(rng, counter, SURE + DOUBTFUL * (not is_sure)) for _ in range(20))
         as_run.append(next((cell for cell in drawn if not is_sure or not run(as_run + [cell])[1]), f"# %% [{counter}]\n"))
     cells = as_run + [make_cell(rng, " ", NEVER_RUN) for _ in range(rng.randint(is_sure, 2))]
-    in_file = rng.sample(cells, len(cells))
+    in_file = shuffled(rng, cells)
     text = "".join(in_file)
 
     for options in [[], ["--reruns"]]:

@@ -8,7 +8,8 @@ import ast
 import os
 import random
 import re
-import subprocess
+
+from tool import shuffled, straighten
 
 # Each <E> becomes a name of its own that's no encoding, so Python's error says which line it took.
 COMMENTS = [
@@ -37,7 +38,7 @@ def make_notebook(rng):
     eol, count = rng.choice(["\n", "\r\n"]), rng.randint(2, 4)
     values = ["0"] + [f"v{rng.randrange(at)}" for at in range(1, count)]
     cells = [f"{rng.choice(PROSE)}# %% [{at}]<T>\n{rng.choice(OPENINGS)}v{at} = {values[at]}\n" for at in range(count)]
-    return rng.choice(["", "\ufeff"]) + filled(rng.choice(HEADERS)), [filled(cell) for cell in rng.sample(cells, count)]
+    return rng.choice(["", "\ufeff"]) + filled(rng.choice(HEADERS)), [filled(cell) for cell in shuffled(rng, cells)]
 
 
 def error_in(text):
@@ -65,9 +66,9 @@ def expected_reports(header, cells, reordered):
     return sorted(reports)
 
 
-def run(text, *options):
-    done = subprocess.run([os.environ["PROGRAM"], *options], input=text.encode(), capture_output=True)
-    reports = re.findall(r"line (\d+): .*(__future__|encoding)", done.stderr.decode())
+def run_and_list(text, *options):
+    done = straighten(text, *options)
+    reports = re.findall(r"line (\d+): .*(__future__|encoding)", done.stderr)
     return done, sorted((int(line), word) for line, word in reports)
 
 
@@ -75,8 +76,8 @@ broken = {"__future__": 0, "encoding": 0}
 for seed in range(int(os.environ.get("CASES", 1500))):
     header, cells = make_notebook(random.Random(seed))
     text = header + "".join(cells)
-    done, reports = run(text)
-    output = done.stdout.decode()
+    done, reports = run_and_list(text)
+    output = done.stdout
     reordered = sorted(cells, key=output.index)
     assert header + "".join(reordered) == output, f"seed {seed}: the cells' text changed"
     if error_in(output) and not error_in(text):
@@ -85,7 +86,7 @@ for seed in range(int(os.environ.get("CASES", 1500))):
 
     assert reports == expected_reports(header, cells, reordered), f"seed {seed}: {text!r} gave {reports}"
     assert (done.returncode, len(done.stderr.splitlines())) == (bool(reports), len(reports)), (seed, done)
-    checked, checked_reports = run(text, "--check")
+    checked, checked_reports = run_and_list(text, "--check")
     assert (checked.returncode, checked_reports) == (output != text, reports), (seed, checked)
 
 print(f"files that Python would no longer start: {broken}")

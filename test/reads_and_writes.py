@@ -10,9 +10,10 @@ import dis
 import os
 import random
 import re
-import subprocess
 import sys
 import warnings
+
+from tool import run
 
 CASES = int(os.environ.get("CASES", 3000))
 
@@ -165,16 +166,12 @@ def reached(names, bodies):
     return more if more == set(names) else reached(more, bodies)
 
 
-def straighten(text):
-    return subprocess.run([os.environ["PROGRAM"]], input=text.encode(), capture_output=True)
-
-
 def tool_usage(code, names):
     """All that a first cell reads is reported as missing, and so is all that it leaves unset for a second."""
     text = f"# %% [1]\n{code}\n# %% [2]\n{', '.join(names)}\n"
-    done = straighten(text)
-    assert done.returncode in (0, 1) and done.stdout.decode() == text, (code, done)
-    missing = lambda cell: set(re.findall(rf"cell \[{cell}\] reads `(.*?)`", done.stderr.decode()))
+    done = run(text)
+    assert done.returncode in (0, 1) and done.stdout == text, (code, done)
+    missing = lambda cell: set(re.findall(rf"cell \[{cell}\] reads `(.*?)`", done.stderr))
     return missing(1), names - missing(2)
 
 
@@ -252,9 +249,9 @@ for code in [
     compile(code, "cell", "exec")
     for openings in [[], *([each] for each in OPENINGS), *(random.Random(seed).choices(OPENINGS, k=5) for seed in range(5))]:
         lines = [" " * depth + line for depth, part in enumerate([*openings, code]) for line in part.split("\n")]
-        done = straighten("# %% [1]\n" + "".join(line + "\n" for line in lines))
-        assert (done.returncode, done.stdout) == (2, b""), (lines, done)
-        assert f"line {1 + len(lines) - code.count(chr(10))}:".encode() in done.stderr, (lines, done)
+        done = run("# %% [1]\n" + "".join(line + "\n" for line in lines))
+        assert (done.returncode, done.stdout) == (2, ""), (lines, done)
+        assert f"line {1 + len(lines) - code.count(chr(10))}:" in done.stderr, (lines, done)
 
 # Lines with any indentation are accepted exactly if Python compiles each of their cells.
 LINES = ["a"] * 5 + [
@@ -276,7 +273,7 @@ for seed in range(CASES):
         compiles = all([compile(cell, "cell", "exec") for cell in cells])
     except SyntaxError:
         compiles = False
-    assert straighten("".join(cells)).returncode in ((0, 1) if compiles else (2,)), f"seed {seed}: {cells}"
+    assert run("".join(cells)).returncode in ((0, 1) if compiles else (2,)), f"seed {seed}: {cells}"
     accepted += compiles
 
 assert CASES / 10 < accepted < CASES * 9 / 10, "too few tried each side of the rule"
@@ -287,10 +284,10 @@ for seed in range(200):
     start = rng.choice(["", "<statement> ; ", "<target> = ", "<target> = <target> = ", "<place> : <term> = ", "<place> <update> "])
     form = start + rng.choice(["%", "%%", "!", "!!"]) + rng.choice(["<name>", "<name> <value>", "<name> -<name> <value>"])
     code = re.sub(r"<([a-z-]+)>", lambda slot: expand(rng, slot[1], 2), form)
-    done = straighten(f"# %% [1]\n{code}\n")
-    assert (done.returncode, done.stdout) == (2, b""), f"seed {seed}: {code!r} wasn't refused"
+    done = run(f"# %% [1]\n{code}\n")
+    assert (done.returncode, done.stdout) == (2, ""), f"seed {seed}: {code!r} wasn't refused"
 
 # The tool has the builtins of Python 3.11, and later versions add more.
 if sys.version_info < (3, 12):
-    done = straighten(f"# %% [1]\n{', '.join(dir(builtins))}\n")
-    assert (done.returncode, done.stderr) == (0, b""), done.stderr
+    done = run(f"# %% [1]\n{', '.join(dir(builtins))}\n")
+    assert (done.returncode, done.stderr) == (0, ""), done.stderr

@@ -1,17 +1,17 @@
 #!/usr/bin/env python3
 """Tries `--reruns` on random notebooks in which some cells were run again, in two ways.
 
-A model of the ticket says which reads are reported, and tries every order to see that none puts more
-rerun cells above their reads. And if nothing is reported, Python runs the result from the top, and
-each read has to get the value that its author saw.
+A model of the rules in README.md and NOTES.md says which reads are reported, and tries every order to see
+that none puts more rerun cells above their reads. And if nothing is reported, Python runs the result from
+the top, and each read has to get the value that its author saw.
 """
 import collections
 import itertools
 import os
 import random
-import re
-import subprocess
 import types
+
+from tool import reported, shuffled, straighten
 
 NAMES = "abcdefgh"
 
@@ -163,16 +163,6 @@ def new_variables(statements=()):
     return variables
 
 
-def straighten(cells, *options):
-    done = subprocess.run([os.environ["PROGRAM"], *options], input=text_of(cells), text=True, capture_output=True)
-    assert done.returncode == bool(done.stderr), (text_of(cells), done.stderr)
-    return done
-
-
-def reported(stderr, words):
-    return {(int(counter), name) for counter, name in re.findall(rf"cell \[(\d+)\] {words}", stderr)}
-
-
 def check(in_file, tried):
     summaries, depends, missing = analyze(in_file)
     reruns = {read for read, source in missing.items() if source}
@@ -197,8 +187,8 @@ def check(in_file, tried):
         assert found == expected, f"the model: {expected}\nthe tool: {found}"
         assert len(stderr.splitlines()) == sum(map(len, found)), stderr
 
-    expect_reports(straighten(in_file, "--check", "--reruns").stderr, in_file)
-    done = straighten(in_file, "--reruns")
+    expect_reports(straighten(text_of(in_file), "--check", "--reruns").stderr, in_file)
+    done = straighten(text_of(in_file), "--reruns")
     result = sorted(in_file, key=lambda cell: done.stdout.index(f"# %% [{cell.counter}]"))
     assert text_of(result) == done.stdout and not broken(result)
     expect_reports(done.stderr, result)
@@ -211,7 +201,7 @@ def check(in_file, tried):
         first_runs = {each for read in reruns for each in left_by([missing[read]]).get(read[1], ())}
         as_run = run(by_counter(in_file), new_variables(sorted(first_runs, key=lambda each: each.number)))
         assert run(result, new_variables()) == as_run, "a value changed"
-        assert straighten(result, "--reruns").stdout == done.stdout, "a second pass moved something"
+        assert straighten(text_of(result), "--reruns").stdout == done.stdout, "a second pass moved something"
 
     tried.update(
         ran=bool(reruns and not done.stderr), moved=kept > mended(in_file), left_below=kept != reruns,
@@ -223,7 +213,7 @@ tried = collections.Counter()
 for seed in range(int(os.environ.get("CASES", 2000))):
     rng = random.Random(seed)
     cells = make_cells(rng)
-    in_file = [cells, by_counter(cells), rng.sample(cells, len(cells))][seed % 3]
+    in_file = [cells, by_counter(cells), shuffled(rng, cells)][seed % 3]
     try:
         check(in_file, tried)
     except Exception:

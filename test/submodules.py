@@ -6,8 +6,9 @@ though only the last of them set the variable.
 """
 import os
 import random
-import subprocess
 import sys
+
+from tool import shuffled, straighten_quietly
 
 MODULES = ["kit", "kit.a", "kit.b", "kit.a.a", "kit.a.c", "kit.a.c.b"]
 USES = ["<M>.__name__", "[<M>.__name__ for _ in 'a']", "(lambda: <M>.__name__)()", "f'{<M> .__name__}'"]
@@ -44,15 +45,9 @@ def make_cells(rng):
     return cells
 
 
-def straighten(cells):
-    done = subprocess.run([os.environ["PROGRAM"]], input="".join(cells), text=True, capture_output=True)
-    assert (done.returncode, done.stderr) == (0, ""), (cells, done)
-    return done.stdout
-
-
 for seed in range(400):
     rng = random.Random(seed)
     as_run = make_cells(rng)
-    assert straighten(as_run) == "".join(as_run), f"seed {seed}: cells in the order that they ran were moved"
-    output = straighten(rng.sample(as_run, len(as_run)))
+    assert straighten_quietly("".join(as_run)) == "".join(as_run), f"seed {seed}: cells in the order that they ran were moved"
+    output = straighten_quietly("".join(shuffled(rng, as_run)))
     assert runs([output]), f"seed {seed}: the result fails from the top:\n{output}"

@@ -1,16 +1,16 @@
 #!/usr/bin/env python3
-"""Has Python run random notebooks, first by their counters and then as straightened.
+"""Has Python run random notebooks of simple statements, first by their counters and then as straightened.
 
 Each value records the cell that made it and the values that went into it, so a cell sees the same
 both times exactly if all of its reads come from the same cells.
 """
 import builtins
 import copy
-import os
 import random
-import subprocess
 import types
 import warnings
+
+from tool import one_dragged, shuffled, straighten_quietly
 
 NAMES = ["a", "b", "c", "größe"]
 
@@ -111,34 +111,17 @@ def already_works(cells, as_run):
         return False
 
 
-def shuffled(rng, cells):
-    return rng.sample(cells, len(cells))
-
-
-def one_dragged(rng, cells):
-    """This often leaves a notebook that still works."""
-    cells = list(cells)
-    cells.insert(rng.randrange(len(cells)), cells.pop(rng.randrange(len(cells))))
-    return cells
-
-
-def straighten(text):
-    done = subprocess.run([os.environ["PROGRAM"]], input=text.encode(), capture_output=True)
-    assert (done.returncode, done.stderr) == (0, b""), (text, done)
-    return done.stdout.decode()
-
-
 warnings.simplefilter("ignore")  # Python warns of `0for`, but runs it.
 left_alone = 0
 for seed in range(400):
     rng = random.Random(seed)
     as_run = make_cells(rng)
     for in_file in [shuffled(rng, as_run), one_dragged(rng, as_run)]:
-        output = straighten("".join(in_file))
+        output = straighten_quietly("".join(in_file))
         reordered = sorted(as_run, key=output.index)
         assert "".join(reordered) == output, f"seed {seed}: the cells' text changed"
         assert observe(reordered) == observe(as_run), f"seed {seed}: a value changed"
-        assert straighten(output) == output, f"seed {seed}: a second pass moved something"
+        assert straighten_quietly(output) == output, f"seed {seed}: a second pass moved something"
         if already_works(in_file, as_run):
             assert reordered == in_file, f"seed {seed}: a notebook that worked was rearranged"
             left_alone += in_file != as_run
