@@ -182,24 +182,34 @@ import pandas as pd
   get the import in place of the builtin.
 
 ### Limits
-Only variables and imported submodules are followed, so **compare the results if your notebook relies
-on one of these.** Their cells can end up in the wrong order, with nothing reported.
-- A change made by any other call, as in `shuffle(rows)` or `last = rows.pop()`, through another name
-  for the same object, or through a file. A change to a module is also forgotten once the module is
-  imported again.
-- A function that changes its argument, as `def add(rows): rows.append(1)` does, or a method that
-  changes `self`. A lambda's body changes nothing, since it isn't a statement.
-- A function that's reached through an instance or another name, as in `menu.cost()`, or `g()` after
+The tool follows only variables and imported submodules, so **compare the results if your notebook
+relies on one of these.** Its cells can end up in the wrong order, with nothing reported.
+- A change isn't seen if it's made by any other call, as in `shuffle(rows)` or `last = rows.pop()`,
+  through another name for the same object, or through a file. Using up an iterator isn't a change.
+- A function may change its argument unseen, as `def add(rows): rows.append(1)` does, and a method may
+  change `self`. A lambda's body changes nothing, since it isn't a statement.
+- A function isn't followed through an instance or another name, as in `menu.cost()`, or `g()` after
   `g = f`. That includes an inherited method, and a function that a decorator calls or returns. Its
   variables are read and changed only where `Menu`, `f` or the decorator itself is read.
-- A generator, or a lambda that's kept any other way, as in a list or by `g = f`, whose variables
-  change before it's used. It counts as reading them where it's written, or where `f` is read.
+- A generator, or a lambda that's kept in a list or by `g = f`, reads its variables where it's written,
+  or where `f` is read, even if they change before it's used.
+- A submodule that's imported with `as` or `from`, or read through an alias, isn't followed.
+- An import doesn't read `sys.path`, and a function that imports a module itself changes it unseen.
+  A change to a module is also forgotten once the module is imported again.
+- Names in strings aren't read, as in `df.query("n > @k")`.
+- `with suppress(…)` is taken to run to its end.
+- `--reruns` doesn't help a read that isn't missing. It also exits with 0 when rerun imports part a
+  reader from a cell that set the module's options.
+- `## %% [2]`, `# % [2]`, a marker with a no-break space and one that follows code pass as comments, so
+  their code joins the cell above.
+- If a never-run cell reads from a misplaced one, two sections can still swap.
 
-A name in a type counts as read, even after `from __future__ import annotations`.
-
-`class Circle(Shape)` reads the names in `Shape`'s methods, though Python runs none of them there. So if
-one of them uses `Circle`, that's reported as missing, which is a false alarm. In the same way, `del f`
-reads the names in `f`, so deleting one of those before `f` is reported.
+The tool also differs from Python in these ways.
+- Any read of a function or a class reads its names, even where Python calls nothing, which can raise
+  a false alarm. So `del df, f` is reported if `f` uses `df`, and so is `isinstance(m, Net)` once a name
+  in `Net`'s methods is deleted, or `class Circle(Shape)` if a method of `Shape` uses `Circle`.
+- A name in a type counts as read, even after `from __future__ import annotations`.
+- `(a or b)["k"] = 1` is refused, and `async` in a comprehension isn't.
 
 ## How sure it is
 The proofs start from two things that are only tested: what one marker line says, and what a piece of
