@@ -1,11 +1,12 @@
 # Notebook Cell Straightener
 
-Reorders a notebook's cells so that running it from the top gives each variable the value that its
-author saw. It works out from the run counters which cell supplied each variable, moves as few cells
-as it readily can, takes their prose along, and reports missing definitions. It runs no code.
+If you run a notebook's cells out of order, the file that you share may fail from the top. This command
+reorders the cells so that each variable gets the value that you saw. It works out from the run counters
+which cell supplied each variable, moves as few cells as it readily can, takes their prose along, and
+reports missing definitions. It runs none of your code.
 
 ## Using it
-Build it with `stet release -o out/straighten`. Given this `sales.py`:
+Build it with `stet release -o out/straighten`, and save this notebook as `sales.py`:
 
 ```python
 # Sales report
@@ -26,7 +27,7 @@ tax = 0.25
 print(total - discount)
 ```
 
-`out/straighten sales.py` prints:
+Then `out/straighten sales.py` prints it with the total below the two cells that it needs:
 
 ```python
 # Sales report
@@ -47,7 +48,7 @@ total = price * (1 + tax)
 print(total - discount)
 ```
 
-and reports, on standard error:
+It also reports the name that no cell defines, on standard error, and exits with 1:
 
 ```text
 straighten: line 15: cell [4] reads `discount`, but no other cell defines it
@@ -70,7 +71,7 @@ reported, by `--check` too:
 - A comment that has moved into the first two lines from below them, and that Python takes as naming
   the file's encoding, such as `# Label encoding: words`.
 
-Two lines above the first marker, with the import among them, prevent both.
+To prevent both, put at least two lines above the first marker, with the import among them.
 
 ## The notebook
 A notebook is a UTF-8 Python file in which each cell begins with a marker. A title may follow it.
@@ -107,6 +108,8 @@ No condition is worked out, so a cell either surely sets a variable or only may 
 - `del a` and `del a[k]` read and set `a`.
 
 ### Links
+A *link* ties a read to the cells that supplied its value, and the new order honors every link.
+
 A read needs no other cell if its own cell has surely set the name by then, as with a loop's variable
 inside the loop. Otherwise it depends on the last cell that surely set the name before it ran, if any,
 and on each that may have set it since. Those come above it in the order that they ran, and no other
@@ -212,95 +215,56 @@ The tool also differs from Python in these ways.
 - `(a or b)["k"] = 1` is refused, and `async` in a comprehension isn't.
 
 ## How sure it is
-The proofs start from two things that are only tested: what one marker line says, and what a piece of
-Python does by itself. That's which names it reads and imports, how surely it has set or deleted them
-at each point, and what its functions read and change. The proofs say nothing of a run that panics or
-never ends.
+It's proved that the tool loses no text, keeps prose with its code, leaves a good notebook alone and
+reports the missing names. Every run checks that each variable comes from the right cell before it
+writes anything. **How the tool reads your Python is only tested,** and the rest relies on that.
 
-Below, a cell that only may leave a value in a name counts as a definition of it. So it isn't proved that
-a notebook with nothing reported runs from the top without a `NameError`.
+So it isn't proved that the result runs. The limits above apply, and a cell that only may set a name
+counts as defining it. The proofs also say nothing of a run that crashes or never ends.
 
-**Proved,** from the bytes that are read to the text that's written:
-- A code cell moves together with all of the prose directly above it, and is ordered by its own counter
-  and code, and the functions that it reads. Each is whole in the output, and nothing is added but a
-  line break after a last line that had none.
-- A line that has the shape of a mistyped marker never passes as a comment.
-- A cell reads exactly the names that its code leads to, through any number of functions and stored
-  lambdas, where it hasn't surely set them. It may set exactly what its own code may, and what those
-  functions change.
-- A read follows each function that its own cell, an earlier cell or the header may have left in the
-  variable, unless that has surely been replaced. The counters say which cells are earlier. Where they
-  don't, the input's order does for a cell that ran, and the result's for one that never ran.
-- The reads that have a rerun cell are exactly those under "Cells that were run again", and there are
-  none without `--reruns`. So are the names that stop counting as builtins. Each read that has a rerun
-  cell in the input follows that cell's functions. Which other reads follow them too is only tested.
-- A read that nothing before it may have left a value for goes unreported only with `--reruns`, and only
-  if the one other cell that may set its name is above it and may leave a value there. Builtins and
-  dotted names are never missing.
-- An order honors the links exactly if it meets the rule under "Links", where a builtin or a name from
-  the header comes before every cell. A notebook whose order already does comes back byte for byte,
-  provided that each rerun cell is above its read.
-- In an order that honors the links, whichever way the blocks go, a read that has a value when the
-  cells run by their counters gets it from the same cell.
-- If every cell has run, the order is the input's, or the counters', or one that drags fewer cells than
-  the counters' does, unless it keeps a rerun cell or a definition above a read with no link. Counting
-  the dragged cells is only tested.
-- Each of these is printed with its line, and the exit code is then 1, unless the run fails first:
-  - A missing read, by name, unless its rerun cell is above it.
-  - A read of a name that's been deleted, or was only an `except`'s, by name.
-  - A read that had a definition in a cell above it and now has none, by name.
-  - With `--check`, a read whose links are broken, by name.
-  - A `from __future__` import that a cell is moved above, and an encoding comment that's found to have
-    moved up, with or without `--check`.
-- If there's none of those, no counter is repeated and no search was cut off, nothing is reported. The
-  exception is where the new order changes what a cell that ran reads or sets, or which names are builtins.
-- What's written is the straightened input, once, to where `--out` says. `--check` writes no notebook,
-  and nor does a run whose notebook is refused. A run that fails exits with 2.
+### Proved
+- Each cell is in the result whole, with its prose directly above it. Nothing is added but a line break
+  after a last line that had none.
+- A notebook that's already in a good order comes back byte for byte.
+- If an order honors the links, each read that had a value gets it from the same cell, whichever way
+  the branches and loops go.
+- A cell reads and sets exactly what its own code and the functions that it reaches do. Rerun cells are
+  exactly those described above, and there are none without `--reruns`.
+- These are reported with their line, and the exit code is then 1: a missing name with no rerun cell
+  above it, a deleted name, a read that's moved above all of its definitions, a `from __future__` import
+  or an encoding comment that's found to be displaced, and, with `--check`, a read that the present
+  order gets wrong.
+- Nothing else is reported, except a repeated counter, a search that was cut off, or what `--check`
+  would find where the new order changes what a cell does or which names are builtins.
+- If every cell has run, a new order is the counters' own or drags fewer cells than that, unless it
+  keeps a rerun cell or a definition above a read with no link.
+- A mistyped marker, of the form given above, never passes as a comment.
+- The result is written once, where you asked. `--check` writes no notebook, nor does a run whose
+  notebook is refused, and a run that fails exits with 2.
 
-For standard output, that goes as far as the bytes that are printed. For a file, it stops at the call
-that saves it.
+### Checked on every run
+If one of these checks failed, the tool would stop before it wrote anything. They're proved to be enough.
+- The new order has each cell once, honors every link, and keeps cells with the same counter in order.
+- A rerun cell goes above its read, and a read with no link keeps the nearest definition above it,
+  unless no order allows that along with the others that are kept. It's proved that the search misses
+  no order, and that you're told if it's cut off.
 
-**Checked on every run,** by checks that are proved to be enough. If one ever failed, the tool would
-stop before it wrote anything.
-- The new order has each cell exactly once, and every linked read comes from the cells that the
-  counters indicate, allowing for what the never-run cells call in that order. Cells with the same
-  counter keep their order.
-- A rerun cell is above its read, unless no order could put it there without breaking those rules or
-  putting another rerun cell below its read.
-- If a read with no link had definitions above it, the nearest one is still above it, though another
-  may now come between them. The exception is where no order could keep it there without breaking those
-  rules, or giving up a rerun cell or another such definition.
+If moving cells can make a never-run cell read or set more names, that search may rule out more orders
+than it has to. It may take the cell to do what it does in other orders, or keep its calls below every
+cell that ran. It's proved to assume nothing else, and neither of these in any other notebook.
 
-For rerun cells and definitions, it's proved that the search leaves out no order, and that you're told
-if it's cut off. If moving a function changes what a never-run cell does, the search takes that cell to do
-all that it did in any order that was tried, which may rule out more orders than it has to.
+### Only tested
+- Tests check which names a piece of Python reads, sets, changes and deletes, and which code is refused.
+  They compare thousands of generated cells with Python's compiler, and have Python run thousands of
+  random notebooks before and after.
+- They check that an order is always found, that it moves few cells, and that the search finishes on
+  300 cells. A slow model tries every order of small notebooks, and a script straightens some of 20,000
+  cells.
+- They check that `--check` passes any result that had exit code 0, and that a read with no rerun cell
+  follows a later cell's function only where NOTES.md says.
+- They check the reading of markers, the list of builtins, the counting of dragged cells, the finding
+  of `from __future__` imports, encoding comments and repeated counters, and the wording of each report.
+- They check that a saved file holds the result, and is the old one or the new one whatever fails.
 
-**Only tested:**
-- Which names a statement reads and sets, which calls change a variable, which lambdas are stored,
-  and which code is refused. Over 4,500 generated cells are compared with Python's compiler, which
-  notices a read too many as well as one too few. Python also runs random notebooks that import
-  submodules, and ones that store lambdas.
-- The rules for blocks, and which names are a function's or a class's own. Python runs 1,500 random
-  notebooks before and after, each with its branches and loops going up to eight ways. For about half,
-  a model of the rules gives the missing and misplaced reads. Python's compiler says which names are
-  outside ones in over 1,000 functions and classes, and which of 3,000 notebooks are indented well.
-- That a read with no rerun cell follows a later cell's function only where NOTES.md says, and that a
-  rerun cell that has to stay below moves nothing in a notebook that honors its links. A model checks
-  the order and the reports of 2,000 random notebooks with `--reruns`, and Python runs those that have
-  nothing to report.
-- Which names a cell can't leave a value in. Python runs about 600 random cells that delete names and
-  catch exceptions, with their blocks going every way.
-- That `--check` passes the result of a run that exits with 0. Such a run does check its result again if
-  the new order changes what any cell does. Python runs 3,000 random notebooks with never-run calls,
-  before and after, and each such result is given to `--check`.
-- That one misplaced cell goes back to its place when there are never-run or rerun cells elsewhere.
-- That what can't be followed is refused at any depth. Sixteen such statements are tried inside every
-  kind of block.
-- Finding the `from __future__` imports, and the comment that Python takes as the encoding. Python
-  compiles 1,500 random notebooks before and after.
-- Reading a marker's tag, the list of builtins, the rest of each message, and that a repeated counter
-  is reported.
-- That an order is always found and moves few cells, and that the search finishes on a notebook of
-  300 cells. A model tries every order of small notebooks, Python runs random ones before and after,
-  and a script straightens some of 20,000 cells.
-- That a saved file holds the result, and is the old one or the new one whatever fails.
+`stet prove --thorough` runs the proofs, and `stet test --thorough --scripts` runs the tests. The main
+claims are in src/straighten.stet and src/main.stet, and src/order.stet maps how an order is found.
